@@ -1,0 +1,24 @@
+// The line that each branch follows, which is what the sweep proposes.
+import ./plane { Point }
+import ./scale { Scale }
+import ./tree { Tree }
+
+// A place that a branch passes, and the way that it's heading there, as a vector of length 1.
+pub data Knot { at: Point, heading: Point }
+
+// `courses` has each branch's knots, of which the last is its fork or its destination. A trunk's
+// first knot is the origin, and any other branch starts from its parent's last knot.
+pub data Plan { origin: Point, scale: Scale, tree: Tree, courses: List<List<Knot>> }
+
+// The space that a band tries to leave between itself and anything else.
+pub fn gap(scale: Scale) -> F64 { 2.0 * scale.min_width }
+
+pub fn arrowhead_width(scale: Scale, band_width: F64) -> F64 {
+  1.6 * band_width + 3.0 * scale.min_width
+}
+
+pub fn arrowhead_length(scale: Scale, band_width: F64) -> F64 { band_width + 4.0 * scale.min_width }
+
+pub fn Plan.width(self, branch: Int) -> F64 { @scale.drawn_width(@tree.branches[branch].amount) }
+
+pub fn Plan.end(self, branch: Int) -> Knot { @courses[branch][@courses[branch].size - 1] }

@@ -1,0 +1,55 @@
+import math { pi }
+import ./plane { point }
+
+type Coordinate = Int where -100 <= it <= 100
+type Degrees = Int where 1 <= it <= 89
+
+fn swept(targets: [Point], max_turn: F64 = pi / 4.0) -> Plan {
+  scale = Scale.new(targets.size, 0.1, 2.0)
+  tree = Tree.new(targets.map(_ => 1))
+  var plan = Plan { origin: point(0.0, 0.0), scale, tree, courses: [] }
+  grow(edit plan, targets, max_turn)
+  plan
+}
+
+test "a symmetric pair meets on the line between them" {
+  at = meeting_point(point(100.0, 20.0), point(100.0, -20.0), pi / 4.0) else panic("no meeting")
+  expect distance(at, point(80.0, 0.0)) < 1e-9
+}
+
+test "a point that's on the way to another is where they meet" {
+  near = point(50.0, 0.0)
+  expect meeting_point(near, point(100.0, 10.0), pi / 4.0) == near
+  expect meeting_point(point(100.0, 10.0), near, pi / 4.0) == near
+}
+
+test "neither branch turns more than it may" (coordinates: [Coordinate; 4], degrees: Degrees) {
+  a = point(F64(coordinates[0]) + 0.5, F64(coordinates[1]))
+  b = point(F64(coordinates[2]) + 0.5, F64(coordinates[3]))
+  max_turn = F64(degrees).to_radians()
+  at = meeting_point(a, b, max_turn) else {
+    expect turn_between(a, b).abs() >= 2.0 * max_turn
+    return
+  }
+
+  for end in [a, b] {
+    expect distance(at, end) < 1e-6 or turn_between(at, end - at).abs() <= max_turn + 1e-6
+  }
+}
+
+test "neighbors join first, and are ordered from left to right" {
+  plan = swept([point(100.0, -40.0), point(100.0, 30.0), point(100.0, 40.0)])
+  expect plan.tree.branches[3].end == :fork(2, 1) and plan.tree.branches[4].end == :fork(3, 0)
+  expect plan.courses[4][0].at == plan.origin
+}
+
+test "branches stay apart if joining would take too sharp a turn" {
+  targets = [point(100.0, 60.0), point(100.0, -60.0)]
+  expect swept(targets, pi / 4.0).tree.branches.size == 3
+  expect swept(targets, pi / 8.0).tree.branches.size == 2
+}
+
+test "a destination on the way to another is still a tip" {
+  plan = swept([point(50.0, 0.0), point(100.0, 0.0)])
+  expect plan.tree.branches.size == 3 and plan.end(2).at.x < 50.0
+}
