@@ -1,0 +1,45 @@
+// The smooth curve from one knot to the next, which is a cubic Bézier curve.
+import ./course { Knot }
+import ./plane { Point, distance, turn_between }
+
+// The most that a flattened curve turns in one step, in radians. It's about 3 degrees.
+const max_step_turn = 0.05
+
+// A curve that doubles back has a cusp, which no amount of halving makes flat.
+const max_halvings = 8
+
+pub data Curve { a: Point, b: Point, c: Point, d: Point }
+
+pub fn Curve.between(from: Knot, to: Knot) -> Curve {
+  handle = distance(from.at, to.at) / 3.0
+  Curve { a: from.at, b: from.at + from.heading * handle, c: to.at - to.heading * handle, d: to.at }
+}
+
+// Returns knots along the curves through `knots`, close enough to be joined by straight lines.
+pub fn flatten(knots: [Knot]) -> List<Knot> {
+  var steps: List<Knot> = [knots[0]]
+  for i in 1..knots.size {
+    Curve.between(knots[i - 1], knots[i]).add_steps(edit steps, knots[i].heading, max_halvings)
+  }
+
+  steps
+}
+
+fn Curve.add_steps(self, edit steps: List<Knot>, last_heading: Point, halvings: Int) {
+  turn = turn_between(@b - @a, @c - @b).abs() + turn_between(@c - @b, @d - @c).abs()
+  if turn <= max_step_turn or halvings <= 0 {
+    return steps.push(Knot { at: @d, heading: last_heading })
+  }
+
+  (first, second) = @halves()
+  heading = (second.b - first.c).normalize() else last_heading
+  first.add_steps(edit steps, heading, halvings - 1)
+  second.add_steps(edit steps, last_heading, halvings - 1)
+}
+
+fn Curve.halves(self) -> (Curve, Curve) {
+  (ab, bc, cd) = (@a.mix(@b, 0.5), @b.mix(@c, 0.5), @c.mix(@d, 0.5))
+  (abc, bcd) = (ab.mix(bc, 0.5), bc.mix(cd, 0.5))
+  middle = abc.mix(bcd, 0.5)
+  (Curve { a: @a, b: ab, c: abc, d: middle }, Curve { a: middle, b: bcd, c: cd, d: @d })
+}

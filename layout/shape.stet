@@ -1,0 +1,70 @@
+// Gives a branch's course its thickness.
+import ./course { Knot, Plan, arrowhead_length, arrowhead_width }
+import ./curve
+import ./plane { Point, distance }
+
+// `left` and `right` are the corners of its base.
+pub data Arrowhead { left: Point, point: Point, right: Point }
+
+// The spine runs along the middle of the band, up to its fork or the base of its arrowhead.
+pub data Shape { width: F64, spine: List<Knot>, arrowhead: Arrowhead? }
+
+pub fn Shape.of(plan: Plan, branch: Int) -> Shape {
+  spine = curve.flatten(spine_knots(plan, branch))
+  Shape { width: plan.width(branch), spine, arrowhead: arrowhead(plan, branch) }
+}
+
+// Goes counterclockwise, from the right corner of the band's start.
+pub fn Shape.outline(self) -> List<Point> {
+  var outline = @spine.map(knot => beside(knot, -@width / 2.0))
+  if @arrowhead is some(head) { outline.extend([head.right, head.point, head.left]) }
+  for knot in reverse @spine { outline.push(beside(knot, @width / 2.0)) }
+  outline
+}
+
+// The point that's `offset` to the left of a knot.
+pub fn beside(knot: Knot, offset: F64) -> Point { knot.at + knot.heading.perpendicular() * offset }
+
+// The knots that the middle of a band passes through.
+pub fn spine_knots(plan: Plan, branch: Int) -> List<Knot> {
+  var knots = copy plan.courses[branch]
+  if plan.tree.branches[branch].end is :tip(_) {
+    knots[knots.size - 1] = arrowhead_base(plan, branch)
+  }
+
+  if plan.tree.branches[branch].parent is some(parent) {
+    knots.insert(0, start_in_fork(plan, branch, parent))
+  } else {
+    // A trunk runs straight until it's clear of the origin, where all the trunks lie on each other.
+    heading = knots[0].heading
+    length = min(plan.scale.max_width / 2.0, distance(plan.origin, knots[1].at) / 2.0)
+    knots.insert(1, Knot { at: plan.origin + heading * length, heading })
+  }
+
+  knots
+}
+
+// Each branch of a fork starts flush with its own side of the parent. Their widths add up to the
+// parent's, so they fill it exactly, unless one was widened.
+fn start_in_fork(plan: Plan, branch: Int, parent: Int) -> Knot {
+  :fork(left, _) = plan.tree.branches[parent].end else panic("a parent ends in a fork")
+  fork = plan.end(parent)
+  offset = (plan.width(parent) - plan.width(branch)) / 2.0
+  Knot { ..fork, at: beside(fork, if branch == left { offset } else { -offset }) }
+}
+
+pub fn arrowhead(plan: Plan, branch: Int) -> Arrowhead? {
+  if plan.tree.branches[branch].end is not :tip(_) { return none }
+
+  base = arrowhead_base(plan, branch)
+  half = arrowhead_width(plan.scale, plan.width(branch)) / 2.0
+  Arrowhead { left: beside(base, half), point: plan.end(branch).at, right: beside(base, -half) }
+}
+
+// An arrowhead near the origin is shortened, so that some band is left to show the amount.
+fn arrowhead_base(plan: Plan, branch: Int) -> Knot {
+  tip = plan.end(branch)
+  length =
+    min(arrowhead_length(plan.scale, plan.width(branch)), distance(plan.origin, tip.at) / 2.0)
+  Knot { ..tip, at: tip.at - tip.heading * length }
+}
