@@ -1,0 +1,57 @@
+// Prints an SVG map of where a port's grain goes.
+import flowmap { Destination, FlowMap, Point, point }
+import markup
+
+data Market { name: Str, x: F64, y: F64, kilotonnes: Int }
+
+const port = point(70.0, 330.0)
+
+const markets = [
+  Market { name: "Aldwick", x: 330.0, y: 70.0, kilotonnes: 90 },
+  Market { name: "Brevik", x: 560.0, y: 60.0, kilotonnes: 140 },
+  Market { name: "Corran", x: 800.0, y: 80.0, kilotonnes: 210 },
+  Market { name: "Dunmore", x: 850.0, y: 180.0, kilotonnes: 12 },
+  Market { name: "Eskel", x: 860.0, y: 300.0, kilotonnes: 380 },
+  Market { name: "Farrow", x: 690.0, y: 250.0, kilotonnes: 60 },
+  Market { name: "Galt", x: 840.0, y: 440.0, kilotonnes: 160 },
+  Market { name: "Hythe", x: 760.0, y: 560.0, kilotonnes: 110 },
+  Market { name: "Ivel", x: 520.0, y: 570.0, kilotonnes: 25 },
+  Market { name: "Jura", x: 300.0, y: 540.0, kilotonnes: 130 },
+]
+
+fn polygon_path(corners: [Point]) -> Text {
+  pairs = corners.map(corner => "{corner.x.to_fixed(2)},{corner.y.to_fixed(2)}")
+  "M{pairs.join(" ")}Z"
+}
+
+// One path for many bands leaves no hairlines at the forks, as separate ones would.
+fn bands_path(map: FlowMap, is_widened: Bool) -> Text {
+  bands = map.bands.filter(band => band.is_widened == is_widened)
+  bands.map(band => polygon_path(band.outline)).join("")
+}
+
+fn label(market: Market) -> Html {
+  "<text x='{market.x + 8.0}' y='{market.y + 5.0}'>{market.name} {market.kilotonnes}</text>"
+}
+
+fn picture(map: FlowMap) -> Html {
+  """
+    <svg xmlns="http://www.w3.org/2000/svg" viewBox="0 0 1000 640" font-family="sans-serif" font-size="14">
+    <rect width="1000" height="640" fill="#eef5f9"/>
+    <path d="{bands_path(map, true)}" fill="#e9a178"/>
+    <path d="{bands_path(map, false)}" fill="#c2491d"/>
+    <circle cx="{port.x}" cy="{port.y}" r="{0.7 * map.scale.max_width}" fill="#59250f"/>
+    {markets.map(label)}
+    <rect x="20" y="606" width="40" height="{map.scale.true_width(500)}" fill="#c2491d"/>
+    <text x="68" y="618">500 kilotonnes. Pale arrows are drawn wider than their amounts.</text>
+    </svg>
+    """
+}
+
+fn main() {
+  destinations =
+    markets.map(market => Destination { at: point(market.x, market.y), amount: market.kilotonnes })
+
+  map = flowmap.layout(port, destinations, max_width: 36.0)
+  Console.print(picture(map).xml())
+}
