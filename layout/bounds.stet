@@ -1,0 +1,67 @@
+// Bounding boxes, and an index that finds the ones near a place without trying them all.
+import ./plane { Point }
+
+pub data Bounds { low: Point, high: Point }
+
+pub fn Bounds.of(points: [Point]) -> Bounds {
+  var bounds = Bounds { low: points[0], high: points[0] }
+  for at in points { bounds = bounds.merged(Bounds { low: at, high: at }) }
+  bounds
+}
+
+pub fn Bounds.merged(self, other: Bounds) -> Bounds {
+  Bounds { low: @low.min(other.low), high: @high.max(other.high) }
+}
+
+pub fn Bounds.touches(self, other: Bounds) -> Bool {
+  @low.x <= other.high.x
+    and other.low.x <= @high.x
+    and @low.y <= other.high.y
+    and other.low.y <= @high.y
+}
+
+// A binary tree of boxes. Each node is followed by its descendants, which end at `after`, and a
+// leaf has an item.
+pub type Index { nodes: List<Node> }
+data Node { bounds: Bounds, item: Int?, after: Int }
+
+pub fn Index.new(boxes: [Bounds]) -> Index {
+  var index = Index { nodes: [] }, items = List.filled_by(boxes.size, i => i)
+  if not items.is_empty() { index.add_subtree(boxes, edit items) }
+  index
+}
+
+fn Index.add_subtree(edit self, boxes: [Bounds], edit items: [Int]) {
+  var bounds = boxes[items[0]]
+  for item in items { bounds = bounds.merged(boxes[item]) }
+
+  at = @nodes.size
+  @nodes.push(Node { bounds, item: if items.size == 1 { items[0] } else { none }, after: at + 1 })
+  if items.size == 1 { return }
+
+  axis = (bounds.high - bounds.low).dominant_axis()
+  items.sort_by(item => (boxes[item].low + boxes[item].high).component(axis))
+  half = items.size / 2
+  @add_subtree(boxes, edit items[..half])
+  @add_subtree(boxes, edit items[half..])
+  @nodes[at].after = @nodes.size
+}
+
+// Returns the positions of the boxes that touch this one, in no particular order.
+pub fn Index.touching(self, bounds: Bounds) -> List<Int> { @matching(box => box.touches(bounds)) }
+
+// If `matches` accepts a box, it has to accept every box that contains that one.
+pub fn Index.matching(self, matches: fn(Bounds) -> Bool) -> List<Int> {
+  var found = List<Int>(), at = 0
+  while at < @nodes.size {
+    node = @nodes[at]
+    if matches(node.bounds) {
+      if node.item is some(item) { found.push(item) }
+      at += 1
+    } else {
+      at = node.after
+    }
+  }
+
+  found
+}

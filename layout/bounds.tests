@@ -1,0 +1,16 @@
+import ./plane { point }
+
+fn box(numbers: [u8; 4]) -> Bounds {
+  Bounds.of([point(F64(numbers[0]), F64(numbers[1])), point(F64(numbers[2]), F64(numbers[3]))])
+}
+
+test "boxes touch if they share so much as a corner" {
+  expect box([0, 0, 2, 2]).touches(box([3, 3, 2, 2]))
+  expect not box([0, 0, 2, 2]).touches(box(each([3, 0, 4, 2], [0, 3, 2, 4])))
+}
+
+test "the index finds what trying every box does" (all: List<[u8; 4]>, wanted: [u8; 4]) {
+  boxes = all.map(box)
+  expected = List.filled_by(boxes.size, i => i).filter(i => boxes[i].touches(box(wanted)))
+  expect Index.new(boxes).touching(box(wanted)).sorted() == expected
+}
