@@ -10,6 +10,7 @@
 pub module
 
 import ./layout/course { Plan }
+import ./layout/overlaps
 import ./layout/plane
 import ./layout/scale as scales { max_length }
 import ./layout/shape { Shape }
@@ -20,6 +21,8 @@ pub type Point = plane.Point
 pub type End = tree.End
 pub type Scale = scales.Scale
 pub type Arrowhead = shape.Arrowhead
+pub type Overlap = overlaps.Overlap
+pub type Obstruction = overlaps.Obstruction
 
 pub fn point(x: F64, y: F64) -> Point { plane.point(x, y) }
 
@@ -53,7 +56,7 @@ pub data Band {
 }
 
 // `bands[i]` is the arrow to destination i. The bands that end in forks come after those.
-pub data FlowMap { bands: List<Band>, scale: Scale }
+pub data FlowMap { bands: List<Band>, overlaps: List<Overlap>, scale: Scale }
 
 // Why a layout was refused. Each number is an index in the list that was passed.
 pub type Problem =
@@ -102,8 +105,9 @@ pub fn layout(
   targets = destinations.map(destination => destination.at)
   sweep.grow(edit plan, targets, options.max_turn_degrees.to_radians())
 
-  bands = List.filled_by(plan.tree.branches.size, i => band(plan, i, Shape.of(plan, i)))
-  FlowMap { bands, scale }
+  shapes = List.filled_by(plan.tree.branches.size, i => Shape.of(plan, i))
+  bands = List.filled_by(shapes.size, i => band(plan, i, shapes[i]))
+  FlowMap { bands, overlaps: overlaps.find(plan, shapes), scale }
 }
 
 fn band(plan: Plan, index: Int, drawn: Shape) -> Band {

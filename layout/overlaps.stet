@@ -1,0 +1,103 @@
+// Finds what overlaps in the finished picture, by cutting each band into triangles.
+import ./bounds { Bounds, Index }
+import ./course { Plan }
+import ./plane { Point, direction }
+import ./scale { Scale }
+import ./shape { Shape, beside }
+import ./triangle { Triangle }
+
+// What a band lies on. A band lies on itself if it loops, or bends too tightly for its width.
+pub type Obstruction = band(Int) | itself
+
+// `at` is one point where they overlap. Two bands are reported once, with the lower index as
+// `band`.
+pub data Overlap { band: Int, other: Obstruction, at: Point }
+
+// `step` counts along the band's spine, and is none for its arrowhead.
+data Piece { triangle: Triangle, step: Int? }
+
+data Mesh { pieces: List<Piece>, index: Index, bounds: Bounds }
+
+pub fn find(plan: Plan, shapes: [Shape]) -> List<Overlap> {
+  meshes = shapes.map(drawn => Mesh.of(drawn, plan.scale))
+  index = Index.new(meshes.map(mesh => mesh.bounds))
+  var overlaps = List<Overlap>()
+  for band, mesh in meshes {
+    for other in index.touching(mesh.bounds).sorted() {
+      if other < band { continue }
+      at = contact(plan, meshes, band, other) else continue
+      overlaps.push(Overlap { band, other: if other == band { :itself } else { :band(other) }, at })
+    }
+  }
+
+  overlaps
+}
+
+// Bands that run side by side may graze each other, since their curves are drawn as short lines. So
+// a sliver that's too thin to see is trimmed from each.
+fn Mesh.of(drawn: Shape, scale: Scale) -> Mesh {
+  trim = scale.min_width / 10.0
+  margin = scale.min_width * 1e-5
+  half = drawn.width / 2.0 - trim
+
+  var pieces = List<Piece>()
+  for step in 0..drawn.spine.size - 1 {
+    (from, to) = (drawn.spine[step], drawn.spine[step + 1])
+    for corner in [beside(from, half), beside(to, -half)] {
+      triangle = Triangle.of(beside(from, -half), beside(to, half), corner, margin) else continue
+      pieces.push(Piece { triangle, step })
+    }
+  }
+
+  if drawn.arrowhead is some(head) {
+    center = (head.left + head.point + head.right) / 3.0
+    corners = [head.left, head.point, head.right].map(at => at + direction(at, center) * trim)
+    if Triangle.of(corners[0], corners[1], corners[2], margin) is some(triangle) {
+      pieces.push(Piece { triangle, step: none })
+    }
+  }
+
+  index = Index.new(pieces.map(piece => Bounds.of(piece.triangle.corners)))
+  Mesh { pieces, index, bounds: Bounds.of(drawn.outline()) }
+}
+
+// Returns a point where two bands overlap, if they do anywhere but where they have to.
+fn contact(plan: Plan, meshes: [Mesh], a: Int, b: Int) -> Point? {
+  shared_by_a = shared_steps(plan, meshes, a, b)
+  shared_by_b = shared_steps(plan, meshes, b, a)
+  for i, piece in meshes[a].pieces {
+    for j in meshes[b].index.touching(Bounds.of(piece.triangle.corners)) {
+      other = meshes[b].pieces[j]
+      if a == b and j <= i { continue }
+      if piece.is_within(shared_by_a) and other.is_within(shared_by_b) { continue }
+      if piece.triangle.meet(other.triangle) is some(at) { return at }
+    }
+  }
+
+  none
+}
+
+fn Piece.is_within(self, steps: Int) -> Bool { @step is some(step) and step < steps }
+
+// How many of a's first steps are meant to lie on b. Trunks all start on the origin. And a fork has
+// no room for a widened band, which lies on the other branch until they first part.
+fn shared_steps(plan: Plan, meshes: [Mesh], a: Int, b: Int) -> Int {
+  (first, second) = (plan.tree.branches[a], plan.tree.branches[b])
+  if a == b or first.parent != second.parent { return 0 }
+  if first.parent is none { return 1 }
+  if not plan.scale.needs_widening(min(first.amount, second.amount)) { return 0 }
+
+  var steps = 0
+  for piece in meshes[a].pieces {
+    step = piece.step else break
+    if step > steps { break }
+    if meshes[b].is_under(piece.triangle) { steps = step + 1 }
+  }
+
+  steps
+}
+
+fn Mesh.is_under(self, triangle: Triangle) -> Bool {
+  nearby = @index.touching(Bounds.of(triangle.corners))
+  nearby.any(i => @pieces[i].triangle.meet(triangle) is not none)
+}

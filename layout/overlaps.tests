@@ -1,0 +1,57 @@
+import ./course { Knot }
+import ./plane { distance, point, turned }
+import ./tree { Tree }
+
+fn knot(x: F64, y: F64, degrees: F64 = 0.0) -> Knot {
+  Knot { at: point(x, y), heading: turned(point(1.0, 0.0), degrees.to_radians()) }
+}
+
+// Bands are from 1 to 10 wide.
+fn overlaps_of(take tree: Tree, take courses: List<List<Knot>>) -> List<Overlap> {
+  scale = Scale.new(tree.amounts.sum(), 1.0, 10.0)
+  plan = Plan { origin: point(0.0, 0.0), scale, tree, courses }
+  find(plan, List.filled_by(plan.courses.size, i => Shape.of(plan, i)))
+}
+
+// A trunk runs east, and forks at x = 50.
+fn overlaps_of_fork(amounts: [Int], left: [Knot], right: [Knot]) -> List<Overlap> {
+  var tree = Tree.new(amounts)
+  _ = tree.join(0, 1)
+  overlaps_of(tree, [left, right, [knot(0.0, 0.0), knot(50.0, 0.0)]])
+}
+
+test "a clean fork has no overlaps, even if its branches are widened" {
+  amounts = each([1, 1], [999, 1], [0, 0])
+  expect overlaps_of_fork(amounts, [knot(150.0, 40.0)], [knot(150.0, -40.0)]).is_empty()
+}
+
+test "branches that leave a fork on the wrong sides cross" {
+  [overlap] =
+    overlaps_of_fork([1, 1], [knot(150.0, -40.0)], [knot(150.0, 40.0)]) else panic("not one")
+  expect overlap.band == 0 and overlap.other == :band(1) and 50.0 < overlap.at.x < 100.0
+}
+
+test "a widened branch that parts from the other and then crosses it is reported" {
+  right = [knot(100.0, -30.0), knot(200.0, 60.0, 45.0)]
+  [overlap] = overlaps_of_fork([999, 1], [knot(300.0, 0.0)], right) else panic("not one")
+  expect overlap.other == :band(1) and overlap.at.x > 100.0
+}
+
+test "a widened branch whose arrowhead never gets clear is reported" {
+  overlaps = overlaps_of_fork([999, 1], [knot(300.0, 0.0)], [knot(100.0, -4.5)])
+  expect overlaps.map(overlap => overlap.other) == [:band(1)]
+}
+
+test "trunks may share the origin, but no more" {
+  east = [knot(0.0, 0.0), knot(100.0, 0.0)]
+  north = [knot(0.0, 0.0, 90.0), knot(0.0, 100.0, 90.0)]
+  close = [knot(0.0, 0.0, 20.0), knot(100.0, 40.0, 20.0)]
+  expect overlaps_of(Tree.new([1, 1]), [east, north]).is_empty()
+  expect overlaps_of(Tree.new([1, 1]), [east, close]).size == 1
+}
+
+test "a bend that's too tight for its band lies on itself" {
+  course = [knot(0.0, 0.0), knot(50.0, 0.0), knot(52.0, 2.0, 90.0), knot(52.0, 90.0, 90.0)]
+  [overlap] = overlaps_of(Tree.new([1]), [course]) else panic("not one")
+  expect overlap.other == :itself and distance(overlap.at, point(50.0, 2.0)) < 6.0
+}
