@@ -1,7 +1,7 @@
 // Merges flows from one origin to many destinations into a branching tree of smooth bands, each as
 // wide as the amount that it carries.
 //
-//     map = flowmap.layout(port, destinations, max_width: 30.0)
+//     map = flowmap.layout(port, destinations, obstacles, max_width: 30.0)
 //     for band in map.bands { fill_polygon(band.outline) }
 //
 // Points and widths share one flat unit, such as pixels, so project a globe's coordinates first.
@@ -15,9 +15,11 @@ import ./layout/plane
 import ./layout/scale as scales { max_length }
 import ./layout/shape { Shape }
 import ./layout/sweep
+import ./layout/terrain { Terrain }
 import ./layout/tree { Tree }
 
 pub type Point = plane.Point
+pub type Obstacle = terrain.Obstacle
 pub type End = tree.End
 pub type Scale = scales.Scale
 pub type Arrowhead = shape.Arrowhead
@@ -63,6 +65,8 @@ pub type Problem =
   | bad_origin
   | bad_destination(Int)
   | destination_at_origin(Int)
+  | bad_obstacle(Int)
+  | empty_obstacle(Int)
   | negative_amount(Int)
   | total_too_large
   | bad_max_width
@@ -76,6 +80,8 @@ Problem is Shown {
       :bad_origin => "the origin's coordinates must be from -1e50 to 1e50"
       :bad_destination(i) => "destination {i}'s coordinates must be from -1e50 to 1e50"
       :destination_at_origin(i) => "destination {i} is at the origin, so no arrow can lead to it"
+      :bad_obstacle(i) => "obstacle {i}'s coordinates must be from -1e50 to 1e50"
+      :empty_obstacle(i) => "obstacle {i} needs at least two different points"
       :negative_amount(i) => "destination {i} has a negative amount"
       :total_too_large => "the amounts add up to more than an Int holds"
       :bad_max_width => "max_width must be over 0 and at most 1e50"
@@ -91,23 +97,26 @@ Problem is Shown {
 pub fn layout(
   origin: Point,
   destinations: [Destination],
+  obstacles: [Obstacle],
   max_width: F64,
   options: Options = Options {},
 ) -> FlowMap fails Problem {
   min_width = options.min_width else (max_width / 20.0)
   check_places(origin, destinations)
-  check_widths(min_width, max_width, largest_coordinate(origin, destinations))
+  check_obstacles(obstacles)
+  check_widths(min_width, max_width, largest_coordinate(origin, destinations, obstacles))
   if not 0.0 < options.max_turn_degrees < 90.0 { fail :bad_max_turn }
 
   amounts = destinations.map(destination => destination.amount)
   scale = Scale.new(checked_total(amounts), min_width, max_width)
+  ground = Terrain.new(obstacles)
   var plan = Plan { origin, scale, tree: Tree.new(amounts), courses: [] }
   targets = destinations.map(destination => destination.at)
   sweep.grow(edit plan, targets, options.max_turn_degrees.to_radians())
 
   shapes = List.filled_by(plan.tree.branches.size, i => Shape.of(plan, i))
   bands = List.filled_by(shapes.size, i => band(plan, i, shapes[i]))
-  FlowMap { bands, overlaps: overlaps.find(plan, shapes), scale }
+  FlowMap { bands, overlaps: overlaps.find(plan, ground, shapes), scale }
 }
 
 fn band(plan: Plan, index: Int, drawn: Shape) -> Band {
@@ -134,9 +143,20 @@ fn check_places(origin: Point, destinations: [Destination]) fails Problem {
   }
 }
 
-fn largest_coordinate(origin: Point, destinations: [Destination]) -> F64 {
+fn check_obstacles(obstacles: [Obstacle]) fails Problem {
+  for i, Obstacle { outline } in obstacles {
+    if not outline.all(is_in_range) { fail :bad_obstacle(i) }
+    if outline.all(corner => corner == outline[0]) { fail :empty_obstacle(i) }
+  }
+}
+
+fn largest_coordinate(origin: Point, destinations: [Destination], obstacles: [Obstacle]) -> F64 {
   var largest = origin.max_abs_component()
   for destination in destinations { largest = max(largest, destination.at.max_abs_component()) }
+  for obstacle in obstacles {
+    for corner in obstacle.outline { largest = max(largest, corner.max_abs_component()) }
+  }
+
   largest
 }
 

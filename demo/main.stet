@@ -52,6 +52,6 @@ fn main() {
   destinations =
     markets.map(market => Destination { at: point(market.x, market.y), amount: market.kilotonnes })
 
-  map = flowmap.layout(port, destinations, max_width: 36.0)
+  map = flowmap.layout(port, destinations, [], max_width: 36.0)
   Console.print(picture(map).xml())
 }

@@ -4,10 +4,11 @@ import ./course { Plan }
 import ./plane { Point, direction }
 import ./scale { Scale }
 import ./shape { Shape, beside }
+import ./terrain { Terrain }
 import ./triangle { Triangle }
 
 // What a band lies on. A band lies on itself if it loops, or bends too tightly for its width.
-pub type Obstruction = band(Int) | itself
+pub type Obstruction = band(Int) | obstacle(Int) | itself
 
 // `at` is one point where they overlap. Two bands are reported once, with the lower index as
 // `band`.
@@ -18,7 +19,7 @@ data Piece { triangle: Triangle, step: Int? }
 
 data Mesh { pieces: List<Piece>, index: Index, bounds: Bounds }
 
-pub fn find(plan: Plan, shapes: [Shape]) -> List<Overlap> {
+pub fn find(plan: Plan, terrain: Terrain, shapes: [Shape]) -> List<Overlap> {
   meshes = shapes.map(drawn => Mesh.of(drawn, plan.scale))
   index = Index.new(meshes.map(mesh => mesh.bounds))
   var overlaps = List<Overlap>()
@@ -27,6 +28,10 @@ pub fn find(plan: Plan, shapes: [Shape]) -> List<Overlap> {
       if other < band { continue }
       at = contact(plan, meshes, band, other) else continue
       overlaps.push(Overlap { band, other: if other == band { :itself } else { :band(other) }, at })
+    }
+
+    for obstacle, at in mesh.obstacles_under(terrain) {
+      overlaps.push(Overlap { band, other: :obstacle(obstacle), at })
     }
   }
 
@@ -59,6 +64,21 @@ fn Mesh.of(drawn: Shape, scale: Scale) -> Mesh {
 
   index = Index.new(pieces.map(piece => Bounds.of(piece.triangle.corners)))
   Mesh { pieces, index, bounds: Bounds.of(drawn.outline()) }
+}
+
+// Returns a point on each obstacle that the band lies on. If no edge passes through a triangle,
+// it's either all in or all out.
+fn Mesh.obstacles_under(self, terrain: Terrain) -> Map<Int, Point> {
+  var found = Map<Int, Point>()
+  for Piece { triangle, .. } in @pieces {
+    for edge in terrain.edges_in(Bounds.of(triangle.corners)) {
+      if triangle.meet_segment(edge.from, edge.to) is some(at) { found[edge.obstacle] = at }
+    }
+
+    for obstacle in terrain.obstacles_at(triangle.center()) { found[obstacle] = triangle.center() }
+  }
+
+  found
 }
 
 // Returns a point where two bands overlap, if they do anywhere but where they have to.

@@ -1,5 +1,6 @@
 import ./course { Knot }
 import ./plane { distance, point, turned }
+import ./terrain { Obstacle }
 import ./tree { Tree }
 
 fn knot(x: F64, y: F64, degrees: F64 = 0.0) -> Knot {
@@ -7,10 +8,14 @@ fn knot(x: F64, y: F64, degrees: F64 = 0.0) -> Knot {
 }
 
 // Bands are from 1 to 10 wide.
-fn overlaps_of(take tree: Tree, take courses: List<List<Knot>>) -> List<Overlap> {
+fn overlaps_of(
+  take tree: Tree,
+  take courses: List<List<Knot>>,
+  obstacles: [Obstacle] = [],
+) -> List<Overlap> {
   scale = Scale.new(tree.amounts.sum(), 1.0, 10.0)
   plan = Plan { origin: point(0.0, 0.0), scale, tree, courses }
-  find(plan, List.filled_by(plan.courses.size, i => Shape.of(plan, i)))
+  find(plan, Terrain.new(obstacles), List.filled_by(plan.courses.size, i => Shape.of(plan, i)))
 }
 
 // A trunk runs east, and forks at x = 50.
@@ -54,4 +59,19 @@ test "a bend that's too tight for its band lies on itself" {
   course = [knot(0.0, 0.0), knot(50.0, 0.0), knot(52.0, 2.0, 90.0), knot(52.0, 90.0, 90.0)]
   [overlap] = overlaps_of(Tree.new([1]), [course]) else panic("not one")
   expect overlap.other == :itself and distance(overlap.at, point(50.0, 2.0)) < 6.0
+}
+
+test "a band lies on an obstacle that it clips, covers or is inside, but not one that it touches" {
+  obstacles = [
+    Obstacle.rectangle(point(20.0, 4.5), point(30.0, 20.0)),
+    Obstacle.rectangle(point(40.0, 5.0), point(50.0, 20.0)),
+    Obstacle.circle(point(60.0, 1.0), 0.1),
+    Obstacle.rectangle(point(100.0, -9.0), point(120.0, 9.0)),
+    Obstacle.circle(point(0.0, 0.0), 500.0),
+    Obstacle.circle(point(87.0, 7.0), 0.5),
+  ]
+
+  overlaps = overlaps_of(Tree.new([1]), [[knot(0.0, 0.0), knot(100.0, 0.0)]], obstacles)
+  expect overlaps.size == 4
+  expect [0, 2, 4, 5].all(i => overlaps.any(overlap => overlap.other == :obstacle(i)))
 }

@@ -1,5 +1,5 @@
 // The package's rules, written out plainly from what a caller can see.
-import flowmap { Band, Destination, FlowMap, Point, point }
+import flowmap { Band, Destination, FlowMap, Obstacle, Point, point }
 
 pub const home = point(0.0, 0.0)
 
@@ -124,16 +124,34 @@ fn is_on_band(band: Band, at: Point) -> Bool {
     }
 }
 
+fn is_on_obstacle(obstacle: Obstacle, at: Point, map: FlowMap) -> Bool {
+  outline = obstacle.outline
+  is_deep_in(outline, at, 0.0) or any i, from in outline {
+    distance_to_segment(at, from, outline[(i + 1) % outline.size]) <= 1e-4 * map.scale.min_width
+  }
+}
+
 // Each overlap that's reported is real, and each that the probes find is reported.
-pub fn expect_honest_overlaps(map: FlowMap, origin: Point) {
+pub fn expect_honest_overlaps(map: FlowMap, origin: Point, obstacles: [Obstacle]) {
   for overlap in map.overlaps {
     expect is_on_band(map.bands[overlap.band], overlap.at)
-    if overlap.other is :band(other) { expect is_on_band(map.bands[other], overlap.at) }
+    match overlap.other {
+      :band(other) => expect is_on_band(map.bands[other], overlap.at)
+      :obstacle(other) => expect is_on_obstacle(obstacles[other], overlap.at, map)
+      :itself => {}
+    }
   }
 
   depth = 0.3 * map.scale.min_width
   for i, band in map.bands {
     points = probes(band, depth)
+    for j, obstacle in obstacles {
+      if points.any(at => is_deep_in(obstacle.outline, at, depth))
+          or obstacle.outline.any(corner => is_deep_in(band.outline, corner, depth)) {
+        expect map.overlaps.any(each => each.band == i and each.other == :obstacle(j))
+      }
+    }
+
     for j, other in map.bands {
       are_siblings = band.parent == other.parent
       are_trunks = are_siblings and band.parent is none
@@ -153,9 +171,15 @@ pub fn expect_honest_overlaps(map: FlowMap, origin: Point) {
   }
 }
 
-pub fn expect_rules(map: FlowMap, origin: Point, destinations: [Destination], max_width: F64) {
+pub fn expect_rules(
+  map: FlowMap,
+  origin: Point,
+  destinations: [Destination],
+  obstacles: [Obstacle],
+  max_width: F64,
+) {
   expect_sound_tree(map, destinations)
   expect_true_widths(map, destinations, max_width)
   expect_one_piece(map, origin, destinations)
-  expect_honest_overlaps(map, origin)
+  expect_honest_overlaps(map, origin, obstacles)
 }

@@ -1,30 +1,42 @@
-import flowmap { Options, layout, point }
+import flowmap { Obstacle, Options, layout, point }
 import ./helpers { home, to }
 
 const one = [to(100.0, 0.0, 1)]
 
 test "a coordinate that's out of range is refused" {
   bad = each(F64.nan(), F64.infinity(), -1e51)
-  expect layout(point(0.0, bad), one, 10.0) fails :bad_origin
-  expect layout(home, [to(1.0, 1.0, 1), to(bad, 0.0, 1)], 10.0) fails :bad_destination(1)
+  expect layout(point(0.0, bad), one, [], 10.0) fails :bad_origin
+  expect layout(home, [to(1.0, 1.0, 1), to(bad, 0.0, 1)], [], 10.0) fails :bad_destination(1)
 }
 
 test "amounts that can't be drawn or added are refused" {
-  expect layout(home, [to(1.0, 1.0, 1), to(2.0, 0.0, -1)], 10.0) fails :negative_amount(1)
-  expect layout(home, [to(1.0, 1.0, Int.max_value()), to(2.0, 0.0, 1)], 10.0) fails :total_too_large
+  expect layout(home, [to(1.0, 1.0, 1), to(2.0, 0.0, -1)], [], 10.0) fails :negative_amount(1)
+  expect layout(
+    home,
+    [to(1.0, 1.0, Int.max_value()), to(2.0, 0.0, 1)],
+    [],
+    10.0,
+  ) fails :total_too_large
 }
 
 test "a width that's out of range is refused" {
   bad = each(0.0, -1.0, F64.nan(), 1e51)
-  expect layout(home, one, bad) fails :bad_max_width
-  expect layout(home, one, 10.0, Options { min_width: bad }) fails :bad_min_width
+  expect layout(home, one, [], bad) fails :bad_max_width
+  expect layout(home, one, [], 10.0, Options { min_width: bad }) fails :bad_min_width
 }
 
 test "a band that rounding would distort is refused" {
-  expect layout(home, [to(1e12, 0.0, 1)], 10.0) fails :too_thin
+  expect layout(home, [to(1e12, 0.0, 1)], [], 10.0) fails :too_thin
 }
 
 test "an angle that's out of range is refused" {
   options = Options { max_turn_degrees: each(0.0, 90.0, F64.nan()) }
-  expect layout(home, one, 10.0, options) fails :bad_max_turn
+  expect layout(home, one, [], 10.0, options) fails :bad_max_turn
+}
+
+test "an obstacle that's out of range, or has no size, is refused" {
+  fine = Obstacle.circle(point(50.0, 50.0), 5.0)
+  expect layout(home, one, [fine, Obstacle.circle(home, F64.nan())], 10.0) fails :bad_obstacle(1)
+  expect layout(home, one, [Obstacle.circle(home, 0.0)], 10.0) fails :empty_obstacle(0)
+  expect layout(home, one, [Obstacle { outline: [] }], 10.0) fails :empty_obstacle(0)
 }

@@ -1,41 +1,60 @@
-import flowmap { Options, layout, point }
+import flowmap { Obstacle, Options, layout, point }
 import ./helpers { expect_rules, home, to }
 
 // Few values, so that destinations often coincide or lie in a line.
 type Cell = Int where -4 <= it <= 4
 type Stop { column: Cell, row: Cell, amount: u8 }
 type Stops = List<Stop> where it.size <= 8
+type Outline = List<(Cell, Cell)> where 2 <= it.size <= 5 and it[0] != it[1]
+type Outlines = List<Outline> where it.size <= 3
 type Width = Int where 1 <= it <= 200
 type Degrees = Int where 1 <= it <= 89
 
-test "any layout keeps the rules" (stops: Stops, width: Width, degrees: Degrees) {
+test "any layout keeps the rules" (
+  stops: Stops,
+  outlines: Outlines,
+  width: Width,
+  degrees: Degrees,
+) {
   destinations = stops.map(stop => to(50.0 * F64(stop.column), 50.0 * F64(stop.row), stop.amount))
+  obstacles = outlines.map(corners => Obstacle {
+    outline: corners.map(((column, row)) => point(25.0 * F64(column), 25.0 * F64(row))),
+  })
+
   options = Options { max_turn_degrees: F64(degrees) }
   if destinations.find_where(each => each.at == home) is some(i) {
-    expect layout(home, destinations, F64(width), options) fails :destination_at_origin(i)
+    expect layout(home, destinations, obstacles, F64(width), options) fails :destination_at_origin(
+      i
+    )
   }
 
   origin = point(0.0, 25.0)
-  expect_rules(layout(origin, destinations, F64(width), options), origin, destinations, F64(width))
+  expect_rules(
+    layout(origin, destinations, obstacles, F64(width), options),
+    origin,
+    destinations,
+    obstacles,
+    F64(width),
+  )
 }
 
 test "a trunk divides among its destinations, and a trickle is widened" {
-  map = layout(home, [to(400.0, 80.0, 60), to(400.0, -80.0, 39), to(380.0, -140.0, 1)], 20.0)
+  map = layout(home, [to(400.0, 80.0, 60), to(400.0, -80.0, 39), to(380.0, -140.0, 1)], [], 20.0)
   expect map.bands.map(band => band.amount) == [60, 39, 1, 40, 100]
   expect map.bands.map(band => band.width.to_fixed(1)) == ["12.0", "7.8", "1.0", "8.0", "20.0"]
   expect map.bands.map(band => band.is_widened) == [false, false, true, false, false]
   expect map.bands[3].end == :fork(1, 2) and map.bands[4].end == :fork(0, 3)
 }
 
-test "no destinations give no bands" { expect layout(home, [], 20.0).bands.is_empty() }
+test "no destinations give no bands" { expect layout(home, [], [], 20.0).bands.is_empty() }
 
 test "the largest and smallest maps keep the rules" {
   unit = each(1e-49, 1e47)
   destinations = [to(900.0 * unit, 0.0, Int.max_value() - 1), to(800.0 * unit, 300.0 * unit, 1)]
-  expect_rules(layout(home, destinations, 20.0 * unit), home, destinations, 20.0 * unit)
+  expect_rules(layout(home, destinations, [], 20.0 * unit), home, destinations, [], 20.0 * unit)
 }
 
 test "a destination right beside the origin keeps the rules" {
   destinations = [to(each(1e-300, 1e-9, 1.0), 0.0, 5), to(100.0, 10.0, 5)]
-  expect_rules(layout(home, destinations, 20.0), home, destinations, 20.0)
+  expect_rules(layout(home, destinations, [], 20.0), home, destinations, [], 20.0)
 }

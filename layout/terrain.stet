@@ -1,0 +1,61 @@
+// The obstacles, and what can be asked about them.
+import math { pi, tau }
+import ./bounds { Bounds, Index }
+import ./plane { Point, point, turned }
+
+const circle_sides = 24
+
+// A polygon for the bands to keep off. It needn't be convex, may go either way round, and may
+// repeat its first point at the end. Two points make a wall.
+pub data Obstacle { outline: List<Point> }
+
+pub fn Obstacle.rectangle(corner: Point, opposite: Point) -> Obstacle {
+  Obstacle { outline: [corner, point(opposite.x, corner.y), opposite, point(corner.x, opposite.y)] }
+}
+
+// A polygon that just encloses the circle.
+pub fn Obstacle.circle(center: Point, radius: F64) -> Obstacle {
+  spoke = point(radius / (pi / F64(circle_sides)).cos(), 0.0)
+  outline =
+    List.filled_by(circle_sides, i => center + turned(spoke, tau * F64(i) / F64(circle_sides)))
+  Obstacle { outline }
+}
+
+pub data Edge { obstacle: Int, from: Point, to: Point }
+
+// No edge has a length of 0, and each obstacle's edges are together and in order.
+pub type Terrain { pub readonly edges: List<Edge>, index: Index }
+
+pub fn Terrain.new(obstacles: [Obstacle]) -> Terrain {
+  var edges = List<Edge>()
+  for obstacle, Obstacle { outline } in obstacles {
+    for i, from in outline {
+      to = outline[(i + 1) % outline.size]
+      if from != to { edges.push(Edge { obstacle, from, to }) }
+    }
+  }
+
+  Terrain { index: Index.new(edges.map(edge => Bounds.of([edge.from, edge.to]))), edges }
+}
+
+// Returns the edges that may pass through a box.
+pub fn Terrain.edges_in(self, bounds: Bounds) -> List<Edge> {
+  @index.touching(bounds).map(i => @edges[i])
+}
+
+// Returns the obstacles whose outlines a ray from the point crosses an odd number of times.
+pub fn Terrain.obstacles_at(self, at: Point) -> List<Int> {
+  var found = List<Int>()
+  for edge in @edges_in(Bounds { low: at, high: point(F64.infinity(), at.y) }) {
+    rises = edge.to.y > at.y
+    if (edge.from.y > at.y) == rises { continue }
+    if ((edge.to - edge.from).cross(at - edge.from) > 0.0) != rises { continue }
+    if found.find(edge.obstacle) is some(i) {
+      _ = found.swap_remove(i)
+    } else {
+      found.push(edge.obstacle)
+    }
+  }
+
+  found
+}
