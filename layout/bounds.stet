@@ -1,5 +1,5 @@
 // Bounding boxes, and an index that finds the ones near a place without trying them all.
-import ./plane { Point }
+import ./plane { Point, direction, point }
 
 pub data Bounds { low: Point, high: Point }
 
@@ -11,6 +11,10 @@ pub fn Bounds.of(points: [Point]) -> Bounds {
 
 pub fn Bounds.merged(self, other: Bounds) -> Bounds {
   Bounds { low: @low.min(other.low), high: @high.max(other.high) }
+}
+
+pub fn Bounds.grown(self, margin: F64) -> Bounds {
+  Bounds { low: @low - point(margin, margin), high: @high + point(margin, margin) }
 }
 
 pub fn Bounds.touches(self, other: Bounds) -> Bool {
@@ -50,8 +54,19 @@ fn Index.add_subtree(edit self, boxes: [Bounds], edit items: [Int]) {
 // Returns the positions of the boxes that touch this one, in no particular order.
 pub fn Index.touching(self, bounds: Bounds) -> List<Int> { @matching(box => box.touches(bounds)) }
 
+// Returns the positions of the boxes that may be within `reach` of a segment.
+pub fn Index.along(self, from: Point, to: Point, reach: F64) -> List<Int> {
+  around = Bounds.of([from, to]).grown(reach)
+  normal = direction(from, to).perpendicular()
+  @matching(box => {
+    half_size = (box.high - box.low) / 2.0
+    box.touches(around)
+      and (box.low + half_size - from).dot(normal).abs() <= reach + half_size.dot(normal.abs())
+  })
+}
+
 // If `matches` accepts a box, it has to accept every box that contains that one.
-pub fn Index.matching(self, matches: fn(Bounds) -> Bool) -> List<Int> {
+fn Index.matching(self, matches: fn(Bounds) -> Bool) -> List<Int> {
   var found = List<Int>(), at = 0
   while at < @nodes.size {
     node = @nodes[at]

@@ -1,4 +1,4 @@
-import ./plane { point }
+import ./plane { distance_between_segments }
 
 fn box(numbers: [u8; 4]) -> Bounds {
   Bounds.of([point(F64(numbers[0]), F64(numbers[1])), point(F64(numbers[2]), F64(numbers[3]))])
@@ -13,4 +13,17 @@ test "the index finds what trying every box does" (all: List<[u8; 4]>, wanted: [
   boxes = all.map(box)
   expected = List.filled_by(boxes.size, i => i).filter(i => boxes[i].touches(box(wanted)))
   expect Index.new(boxes).touching(box(wanted)).sorted() == expected
+}
+
+test "the index misses nothing that's near a segment" (
+  all: List<[u8; 4]>,
+  ends: [u8; 4],
+  reach: u8,
+) {
+  boxes = all.map(box)
+  (from, to) = (point(F64(ends[0]), F64(ends[1])), point(F64(ends[2]), F64(ends[3])))
+  found = Index.new(boxes).along(from, to, F64(reach) + 0.001)
+  for i, Bounds { low, high } in boxes {
+    if distance_between_segments(from, to, low, high) <= F64(reach) { expect found.has(i) }
+  }
 }

@@ -16,3 +16,28 @@ pub fn turned(vector: Point, radians: F64) -> Point {
 
 // The counterclockwise turn from one direction to another, from -pi to pi.
 pub fn turn_between(from: Point, to: Point) -> F64 { from.cross(to).atan2(from.dot(to)) }
+
+pub fn distance_to_segment(at: Point, from: Point, to: Point) -> F64 {
+  (along, offset) = (to - from, at - from)
+  reach = offset.dot(along)
+  if reach <= 0.0 { return offset.length() }
+  if reach >= along.length_squared() { return distance(at, to) }
+  along.cross(offset).abs() / along.length()
+}
+
+// If the segments ab and cd cross, returns how far along ab that is, from 0 to 1. A point that's
+// exactly on the other segment counts as being to its right, so a chain of segments that crosses at
+// one of its joints crosses once.
+pub fn crossing(a: Point, b: Point, c: Point, d: Point) -> F64? {
+  if ((b - a).cross(c - a) > 0.0) == ((b - a).cross(d - a) > 0.0) { return none }
+  (side_a, side_b) = ((d - c).cross(a - c), (d - c).cross(b - c))
+  if (side_a > 0.0) == (side_b > 0.0) { none } else { side_a / (side_a - side_b) }
+}
+
+pub fn distance_between_segments(a: Point, b: Point, c: Point, d: Point) -> F64 {
+  if crossing(a, b, c, d) is not none { return 0.0 }
+  min(
+    min(distance_to_segment(a, c, d), distance_to_segment(b, c, d)),
+    min(distance_to_segment(c, a, b), distance_to_segment(d, a, b)),
+  )
+}

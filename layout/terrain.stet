@@ -1,7 +1,7 @@
 // The obstacles, and what can be asked about them.
 import math { pi, tau }
 import ./bounds { Bounds, Index }
-import ./plane { Point, point, turned }
+import ./plane { Point, crossing, distance, distance_between_segments, point, turned }
 
 const circle_sides = 24
 
@@ -58,4 +58,40 @@ pub fn Terrain.obstacles_at(self, at: Point) -> List<Int> {
   }
 
   found
+}
+
+// How badly a straight stretch fits among the obstacles. `squeeze` adds up, for each obstacle, how
+// much of the clearance is missing where it's nearest. `buried` is the length that's inside them.
+pub data Fit { squeeze: F64, crossings: Int, buried: F64 }
+
+pub fn Terrain.fit(self, from: Point, to: Point, clearance: F64) -> Fit {
+  var nearby = @index.along(from, to, clearance)
+  nearby.sort()
+
+  var squeeze = 0.0, cuts = List<F64>()
+  for group in nearby.chunks_by(i => @edges[i].obstacle) {
+    var room = clearance
+    for i in group {
+      edge = @edges[i]
+      room = min(room, distance_between_segments(from, to, edge.from, edge.to))
+      if crossing(from, to, edge.from, edge.to) is some(share) { cuts.push(share) }
+    }
+
+    squeeze += clearance - room
+  }
+
+  Fit { squeeze, crossings: cuts.size, buried: @buried_length(from, to, cuts) }
+}
+
+// `cuts` says how far along the segment each edge crosses it.
+fn Terrain.buried_length(self, from: Point, to: Point, take cuts: List<F64>) -> F64 {
+  cuts.sort()
+  cuts.push(1.0)
+  var start = 0.0, share = 0.0
+  for end in cuts {
+    if not @obstacles_at(from.mix(to, (start + end) / 2.0)).is_empty() { share += end - start }
+    start = end
+  }
+
+  share * distance(from, to)
 }

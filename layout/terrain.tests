@@ -20,3 +20,15 @@ test "a repeated point adds no edge" {
   (a, b, c) = (point(0.0, 0.0), point(4.0, 0.0), point(0.0, 4.0))
   expect Terrain.new([Obstacle { outline: [a, b, b, c, a] }]).edges.size == 3
 }
+
+test "a stretch may pass an obstacle, squeeze by it, cut through it or lie in it" {
+  terrain = Terrain.new([Obstacle.rectangle(point(4.0, 0.0), point(8.0, 10.0))])
+  expect terrain.fit(point(0.0, 13.0), point(16.0, 13.0), 3.0)
+    == Fit { squeeze: 0.0, crossings: 0, buried: 0.0 }
+  expect terrain.fit(point(0.0, 11.0), point(16.0, 11.0), 3.0)
+    == Fit { squeeze: 2.0, crossings: 0, buried: 0.0 }
+  expect terrain.fit(point(0.0, 5.0), point(16.0, 5.0), 3.0)
+    == Fit { squeeze: 3.0, crossings: 2, buried: 4.0 }
+  expect terrain.fit(point(6.0, 4.0), point(6.0, 6.0), 1.0)
+    == Fit { squeeze: 0.0, crossings: 0, buried: 2.0 }
+}
