@@ -1,7 +1,9 @@
 // The obstacles, and what can be asked about them.
 import math { pi, tau }
 import ./bounds { Bounds, Index }
-import ./plane { Point, crossing, distance, distance_between_segments, point, turned }
+import ./plane {
+  Point, crossing, distance, distance_between_segments, distance_to_segment, point, turned,
+}
 
 const circle_sides = 24
 
@@ -58,6 +60,16 @@ pub fn Terrain.obstacles_at(self, at: Point) -> List<Int> {
   }
 
   found
+}
+
+// Returns the distance to the nearest edge, or `reach` if that's less.
+pub fn Terrain.room_at(self, at: Point, reach: F64) -> F64 {
+  var room = reach
+  for edge in @edges_in(Bounds.of([at]).grown(reach)) {
+    room = min(room, distance_to_segment(at, edge.from, edge.to))
+  }
+
+  room
 }
 
 // How badly a straight stretch fits among the obstacles. `squeeze` adds up, for each obstacle, how

@@ -1,0 +1,130 @@
+// The best way back to the origin from anywhere, as a chain of waypoints that stand off the
+// obstacles' corners. There's always a way: squeezing past an obstacle, or even crossing one, is
+// allowed, but costs more than any reasonable detour.
+import math { pi }
+import ./bounds { Bounds }
+import ./plane { Point, direction, distance, turn_between, turned }
+import ./terrain { Terrain }
+
+// The origin is a waypoint too, and its own `next`.
+pub const origin_waypoint = 0
+
+// Waypoints stand this many clearances off, which leaves slack for the legs between them.
+const standoff = 1.25
+
+// Scraping an obstacle has a toll of 1, and this is the toll for crossing one of its edges.
+const crossing_toll = 3.0
+
+// A toll of 1 is as bad as a detour of this many times the map's diagonal.
+const detour_per_toll = 10.0
+
+// A way back, whose first leg leads to the waypoint `next`. `toll` is for all of its legs.
+pub data Way { next: Int, length: F64, toll: F64 }
+
+pub data Waypoint { at: Point, way: Way }
+
+// Each waypoint comes after the one that it leads to.
+pub type Routes { terrain: Terrain, detour: F64, pub readonly waypoints: List<Waypoint> }
+
+// `clearance` is the room that the widest band needs on each side of its middle.
+pub fn Routes.new(
+  take terrain: Terrain,
+  origin: Point,
+  targets: [Point],
+  clearance: F64,
+) -> Routes {
+  places = corner_waypoints(terrain, clearance)
+  bounds = Bounds.of(places + targets + [origin])
+  start = Waypoint { at: origin, way: Way { next: origin_waypoint, length: 0.0, toll: 0.0 } }
+  detour = detour_per_toll * distance(bounds.low, bounds.high)
+  var routes = Routes { terrain, detour, waypoints: [start] }
+
+  // This is Dijkstra's algorithm, with a leg between every two waypoints.
+  var waiting =
+    places.map(at => Waypoint { at, way: routes.way_by(origin_waypoint, at, clearance) })
+  while waiting.find_min_by(waypoint => routes.cost(waypoint.way)) is some(nearest) {
+    routes.waypoints.push(waiting.swap_remove(nearest))
+    for edit waypoint in waiting {
+      routes.try_way(edit waypoint.way, routes.waypoints.size - 1, waypoint.at, clearance)
+    }
+  }
+
+  routes
+}
+
+// Returns the best way back from a point, for a band that needs this much clearance.
+pub fn Routes.way_from(self, at: Point, clearance: F64) -> Way {
+  var best = @way_by(origin_waypoint, at, clearance)
+  for next in 1..@waypoints.size { @try_way(edit best, next, at, clearance) }
+  best
+}
+
+// Returns the first waypoint that the ways back from both a and b pass.
+pub fn Routes.common_waypoint(self, take a: Int, take b: Int) -> Int {
+  while a != b {
+    if a > b { a = @waypoints[a].way.next } else { b = @waypoints[b].way.next }
+  }
+
+  a
+}
+
+// It's 0 for a leg that keeps its clearance.
+pub fn Routes.toll(self, from: Point, to: Point, clearance: F64) -> F64 {
+  fit = @terrain.fit(from, to, clearance)
+  (fit.squeeze + fit.buried) / clearance + crossing_toll * F64(fit.crossings)
+}
+
+fn Routes.cost(self, way: Way) -> F64 { way.length + @detour * way.toll }
+
+fn Routes.way_by(self, next: Int, at: Point, clearance: F64) -> Way {
+  waypoint = @waypoints[next]
+  toll = waypoint.way.toll + @toll(at, waypoint.at, clearance)
+  Way { next, length: waypoint.way.length + distance(at, waypoint.at), toll }
+}
+
+// Working out a toll is slow, so it's skipped for a leg that couldn't win even without one.
+fn Routes.try_way(self, edit best: Way, next: Int, at: Point, clearance: F64) {
+  waypoint = @waypoints[next]
+  if @cost(waypoint.way) + distance(at, waypoint.at) >= @cost(best) { return }
+  way = @way_by(next, at, clearance)
+  if @cost(way) < @cost(best) { best = way }
+}
+
+// A detailed coastline has many more corners than a band could follow, so a waypoint that's close
+// to an earlier one is left out.
+fn corner_waypoints(terrain: Terrain, clearance: F64) -> List<Point> {
+  var places = List<Point>()
+  for edges in terrain.edges.chunks_by(edge => edge.obstacle) {
+    for i, edge in edges {
+      after = edges[(i + 1) % edges.size].to
+      for offset in corner_offsets(direction(edge.from, edge.to), direction(edge.to, after)) {
+        (at, room) = roomiest_place(terrain, edge.to, offset, clearance) else continue
+        if places.all(other => distance(at, other) > room / 2.0) { places.push(at) }
+      }
+    }
+  }
+
+  places
+}
+
+// Returns points on the outside of a turn, whose legs stay 1 away from its corner and edges. A turn
+// that's sharper than a right angle gets two.
+fn corner_offsets(before: Point, after: Point) -> List<Point> {
+  turn = turn_between(before, after)
+  count = if turn.abs() > pi / 2.0 { 2 } else { 1 }
+  half_step = turn / F64(2 * count)
+  outside = if turn > 0.0 { -before.perpendicular() } else { before.perpendicular() }
+  outward = outside / half_step.cos()
+  List.filled_by(count, i => turned(outward, half_step * F64(2 * i + 1)))
+}
+
+// Returns a place along `offset` from a corner, and how much room it has. It's nearer than usual in
+// a narrow channel, and there's none if it would be inside an obstacle.
+fn roomiest_place(terrain: Terrain, corner: Point, offset: Point, clearance: F64) -> (Point, F64)? {
+  places = [1.0, 0.7, 0.5, 0.3, 0.15, 0.05].filter_map(share => {
+    at = corner + offset * (standoff * clearance * share)
+    if terrain.obstacles_at(at).is_empty() { (at, terrain.room_at(at, clearance)) } else { none }
+  })
+
+  places.max_by(((_, room)) => room)
+}

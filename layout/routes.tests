@@ -1,0 +1,60 @@
+import ./plane { point }
+import ./terrain { Obstacle }
+
+const home = point(0.0, 0.0)
+const goal = point(200.0, 0.0)
+
+fn block(left: F64, bottom: F64, right: F64, top: F64) -> Obstacle {
+  Obstacle.rectangle(point(left, bottom), point(right, top))
+}
+
+// The way back from the goal, and the waypoints that it passes.
+fn way_back(obstacles: [Obstacle]) -> (Way, List<Point>) {
+  routes = Routes.new(Terrain.new(obstacles), home, [goal], 8.0)
+  way = routes.way_from(goal, 8.0)
+  var passed = List<Point>(), next = way.next
+  while next != origin_waypoint {
+    passed.push(routes.waypoints[next].at)
+    next = routes.waypoints[next].way.next
+  }
+
+  (way, passed)
+}
+
+test "with nothing in the way, it's straight" {
+  expect way_back([block(90.0, 20.0, 110.0, 60.0)]).0
+    == Way { next: origin_waypoint, length: 200.0, toll: 0.0 }
+}
+
+test "it goes round the nearer end of an obstacle, whichever way that's drawn" {
+  outline = block(80.0, -90.0, 120.0, 40.0).outline
+  (way, passed) = way_back([Obstacle { outline: each(outline, outline.reversed()) }])
+  expect way.toll == 0.0 and passed.size == 2
+  expect distance(passed[0], point(130.0, 50.0)) < 1e-9
+    and distance(passed[1], point(70.0, 50.0)) < 1e-9
+}
+
+test "it goes round a wall" {
+  (way, passed) = way_back([Obstacle { outline: [point(100.0, -90.0), point(100.0, 40.0)] }])
+  expect way.toll == 0.0 and passed.all(at => at.y > 40.0)
+}
+
+test "it backs out of a bay that opens away from the origin" {
+  (way, passed) = way_back([
+    block(150.0, -50.0, 160.0, 50.0),
+    block(150.0, 40.0, 260.0, 50.0),
+    block(150.0, -50.0, 280.0, -40.0),
+  ])
+  expect way.toll == 0.0 and passed[0].x > 260.0
+}
+
+test "it takes a gap that's wide enough, and goes round one that isn't" {
+  half = each(9.0, 4.0)
+  (way, passed) = way_back([block(90.0, half, 110.0, 99.0), block(90.0, -99.0, 110.0, -half)])
+  expect way.toll == 0.0 and passed.is_empty() == (half > 8.0)
+}
+
+test "a goal inside an obstacle is reached from its nearer side" {
+  (way, passed) = way_back([block(50.0, -20.0, 205.0, 20.0)])
+  expect way.toll > 0.0 and passed[0].x > 205.0
+}
