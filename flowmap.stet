@@ -9,9 +9,10 @@
 
 pub module
 
-import ./layout/course { Plan }
+import ./layout/course { Plan, clearance }
 import ./layout/overlaps
 import ./layout/plane
+import ./layout/routes { Routes }
 import ./layout/scale as scales { max_length }
 import ./layout/shape { Shape }
 import ./layout/sweep
@@ -112,7 +113,8 @@ pub fn layout(
   ground = Terrain.new(obstacles)
   var plan = Plan { origin, scale, tree: Tree.new(amounts), courses: [] }
   targets = destinations.map(destination => destination.at)
-  sweep.grow(edit plan, targets, options.max_turn_degrees.to_radians())
+  routes = Routes.new(ground, origin, targets, clearance(scale, max_width))
+  sweep.grow(edit plan, targets, routes, options.max_turn_degrees.to_radians())
 
   shapes = List.filled_by(plan.tree.branches.size, i => Shape.of(plan, i))
   bands = List.filled_by(shapes.size, i => band(plan, i, shapes[i]))

@@ -1,5 +1,5 @@
 // Prints an SVG map of where a port's grain goes.
-import flowmap { Destination, FlowMap, Point, point }
+import flowmap { Destination, FlowMap, Obstacle, Point, point }
 import markup
 
 data Market { name: Str, x: F64, y: F64, kilotonnes: Int }
@@ -17,6 +17,22 @@ const markets = [
   Market { name: "Hythe", x: 760.0, y: 560.0, kilotonnes: 110 },
   Market { name: "Ivel", x: 520.0, y: 570.0, kilotonnes: 25 },
   Market { name: "Jura", x: 300.0, y: 540.0, kilotonnes: 130 },
+]
+
+const long_island = [
+  (250.0, 190.0),
+  (330.0, 150.0),
+  (440.0, 170.0),
+  (520.0, 230.0),
+  (500.0, 290.0),
+  (420.0, 260.0),
+  (370.0, 320.0),
+  (290.0, 290.0),
+]
+
+const islands = [
+  Obstacle { outline: long_island.map(((x, y)) => point(x, y)) },
+  Obstacle.circle(point(610.0, 440.0), 48.0),
 ]
 
 fn polygon_path(corners: [Point]) -> Text {
@@ -38,6 +54,7 @@ fn picture(map: FlowMap) -> Html {
   """
     <svg xmlns="http://www.w3.org/2000/svg" viewBox="0 0 1000 640" font-family="sans-serif" font-size="14">
     <rect width="1000" height="640" fill="#eef5f9"/>
+    <path d="{islands.map(island => polygon_path(island.outline)).join("")}" fill="#c5d3b4"/>
     <path d="{bands_path(map, true)}" fill="#e9a178"/>
     <path d="{bands_path(map, false)}" fill="#c2491d"/>
     <circle cx="{port.x}" cy="{port.y}" r="{0.7 * map.scale.max_width}" fill="#59250f"/>
@@ -52,6 +69,8 @@ fn main() {
   destinations =
     markets.map(market => Destination { at: point(market.x, market.y), amount: market.kilotonnes })
 
-  map = flowmap.layout(port, destinations, [], max_width: 36.0)
+  map = flowmap.layout(port, destinations, islands, max_width: 36.0)
+  for overlap in map.overlaps { Log.line("band {overlap.band} lies on {overlap.other}") }
+
   Console.print(picture(map).xml())
 }

@@ -1,18 +1,33 @@
-// Decides which branches join, and roughly where. A circle shrinks toward the origin, and each
-// branch that it has reached grows inward until it meets another at a gentle enough angle.
-import ./course { Knot, Plan, arrowhead_length, gap }
-import ./plane { Point, direction, distance, turn_between, turned }
-import ./scale { Scale }
-import ./tree { Tree }
+// Decides which branches join, and roughly where. The sweep closes in on the origin, measuring
+// distance along the ways around the obstacles. Each branch that it has reached grows inward, and
+// bends at each waypoint, until it meets another at a gentle enough angle.
+import ./course { Knot, Plan, arrowhead_length, clearance, gap }
+import ./plane { Point, direction, distance, point, turn_between, turned }
+import ./routes { Routes, Way, Waypoint, origin_waypoint }
 
-// The inner end of a branch that hasn't joined another yet.
-data Front { at: Point, remaining: F64 }
+// Tolls that differ by less than this only differ by rounding.
+const toll_slack = 1e-6
+
+// A fork that an obstacle rules out is tried again at this share of its distance from its source.
+const retreat = 0.7
+const max_retreats = 6
+
+// The inner end of a branch that hasn't joined another yet. A branch gets a new one at each bend.
+data Front { branch: Size, at: Point, way: Way }
 
 // `remaining` is how far from the origin the sweep is when the event happens.
-data Event { remaining: F64, branch: Size, action: Action }
-type Action = appear | join(Size, Point)
+data Event { remaining: F64, front: Size, action: Action }
+type Action = appear | join(Size, Point) | bend
+
+// A proposal to join another front, at a fork that's `offset` from the waypoint that feeds it.
+data Join { other: Size, source: Waypoint, offset: Point, retreats: Int = 0 }
+
+fn Join.fork(self) -> Point { @source.at + @offset }
+
+fn Join.remaining(self) -> F64 { @source.way.length + @offset.length() }
 
 type Sweep {
+  routes: read Routes,
   max_turn: F64,
   fronts: List<Front> = [],
   active: Set<Size> = Set(),
@@ -20,27 +35,32 @@ type Sweep {
 }
 
 // `plan` has a tip for each of the targets, and no courses yet. `max_turn` is in radians.
-pub fn grow(edit plan: Plan, targets: [Point], max_turn: F64) {
-  var sweep = Sweep { max_turn }
+pub fn grow(edit plan: Plan, targets: [Point], routes: Routes, max_turn: F64) {
+  var sweep = Sweep { routes, max_turn }
   for target in targets { sweep.start_branch(edit plan, target) }
 
-  while sweep.events.pop(is_earlier) is some(event) {
-    match event.action {
+  while sweep.events.pop(is_earlier) is some(Event { front, action, .. }) {
+    if action is not :appear and not sweep.active.has(front) { continue }
+
+    match action {
       :appear => {
-        sweep.active.add(event.branch)
-        sweep.schedule(plan, event.branch)
+        sweep.active.add(front)
+        sweep.schedule(plan, front)
       }
-      :join(other, at) => sweep.try_join(edit plan, event.branch, other, at)
+      :join(other, at) if sweep.active.has(other) => sweep.join(edit plan, front, other, at)
+      :join(_, _) => sweep.schedule(plan, front)
+      :bend => sweep.bend(edit plan, front)
     }
   }
 
-  for trunk in sweep.active {
-    heading = direction(plan.origin, plan.courses[trunk][0].at)
-    plan.courses[trunk].insert(0, Knot { at: plan.origin, heading })
+  for front in sweep.active {
+    edit course = plan.courses[sweep.fronts[front].branch]
+    course.insert(0, Knot { at: plan.origin, heading: direction(plan.origin, course[0].at) })
   }
 }
 
-// In a tie a join goes first, so that many destinations in one place pair off as they appear.
+// In a tie a join goes first, so that branches which meet at a waypoint round it together, and many
+// destinations in one place pair off as they appear.
 fn is_earlier(a: Event, b: Event) -> Bool {
   (a.remaining, a.action is :join(_, _)) > (b.remaining, b.action is :join(_, _))
 }
@@ -49,48 +69,115 @@ fn is_earlier(a: Event, b: Event) -> Bool {
 // or to keep its fork apart from the next.
 fn Sweep.start_branch(edit self, edit plan: Plan, end: Point) {
   branch = plan.courses.size
-  heading = direction(plan.origin, end)
-  plan.courses.push([Knot { at: end, heading }])
+  width = plan.width(branch)
+  var way = @routes.way_from(end, clearance(plan.scale, width))
 
+  // A bend this close to the end would only be a kink.
+  while way.next != origin_waypoint and distance(end, @next_place(way)) < gap(plan.scale) {
+    way = @routes.waypoints[way.next].way
+  }
+
+  plan.courses.push([Knot { at: end, heading: direction(@next_place(way), end) }])
   room = match plan.tree.branches[branch].end {
-    :tip(_) => 2.0 * arrowhead_length(plan.scale, plan.width(branch))
-    :fork(_, _) => plan.width(branch) / 2.0 + gap(plan.scale)
+    :tip(_) => 2.0 * arrowhead_length(plan.scale, width)
+    :fork(_, _) => clearance(plan.scale, width)
   }
 
-  at = end - heading * min(room, distance(plan.origin, end) / 4.0)
-  remaining = distance(plan.origin, at)
-  @fronts.push(Front { at, remaining })
-  @events.push(Event { remaining, branch, action: :appear }, is_earlier)
+  @add_front(branch, end, way, room)
 }
 
-// Plans the first join that's open to a branch.
-fn Sweep.schedule(edit self, plan: Plan, branch: Size) {
-  var joins = List<Event>()
-  for other in @active {
-    if other == branch { continue }
-    a = @fronts[branch].at - plan.origin
-    b = @fronts[other].at - plan.origin
-    offset = meeting_point(a, b, @max_turn) else continue
-    action = Action.join(other, plan.origin + offset)
-    joins.push(Event { remaining: offset.length(), branch, action })
+fn Sweep.next_place(self, way: Way) -> Point { @routes.waypoints[way.next].at }
+
+// Adds a front that's up to `room` along the way back from a knot.
+fn Sweep.add_front(edit self, branch: Size, from: Point, way: Way, room: F64) {
+  next = @routes.waypoints[way.next]
+  at = from + direction(from, next.at) * min(room, distance(from, next.at) / 4.0)
+  remaining = next.way.length + distance(at, next.at)
+  @events.push(Event { remaining, front: @fronts.size, action: :appear }, is_earlier)
+  @fronts.push(Front { branch, at, way: Way { ..way, length: remaining } })
+}
+
+// Plans what a front does next. With no join open to it and no bend ahead, it waits for others.
+fn Sweep.schedule(edit self, plan: Plan, front: Size) {
+  next = @fronts[front].way.next
+  at_bend = @routes.waypoints[next].way.length
+  if @first_join(plan, front, at_bend) is some(join) {
+    action = Action.join(join.other, join.fork())
+    @events.push(Event { remaining: join.remaining(), front, action }, is_earlier)
+  } else if next != origin_waypoint {
+    @events.push(Event { remaining: at_bend, front, action: :bend }, is_earlier)
+  }
+}
+
+// Returns the first join that the obstacles allow, with at least `limit` still to go. Checking one
+// is slow, so they're checked in order.
+fn Sweep.first_join(self, plan: Plan, front: Size, limit: F64) -> Join? {
+  var joins = Heap.of(@active.filter_map(other => @propose_join(front, other)), is_farther)
+  while joins.pop(is_farther) is some(join) and join.remaining() >= limit {
+    if @is_clear(plan, @fronts[front], @fronts[join.other], join.fork()) { return join }
+    if join.retreats < max_retreats {
+      joins.push(
+        Join { ..join, offset: join.offset * retreat, retreats: join.retreats + 1 },
+        is_farther,
+      )
+    }
   }
 
-  if joins.max_by(join => join.remaining) is some(first) { @events.push(first, is_earlier) }
+  none
 }
 
-// Either branch may have joined a third since this was planned.
-fn Sweep.try_join(edit self, edit plan: Plan, branch: Size, other: Size, at: Point) {
-  if not @active.has(branch) { return }
-  if not @active.has(other) { return @schedule(plan, branch) }
+fn is_farther(a: Join, b: Join) -> Bool { a.remaining() > b.remaining() }
 
-  outward = direction(plan.origin, at)
-  turn = turn_between(outward, plan.courses[branch][0].at - at)
-  other_turn = turn_between(outward, plan.courses[other][0].at - at)
-  (left, right) = if turn > other_turn { (branch, other) } else { (other, branch) }
-  _ = plan.tree.join(left, right)
-  _ = @active.swap_remove(left)
-  _ = @active.swap_remove(right)
+// The flow to both comes from the waypoint that they share, which stands in for the origin. If
+// they're both heading straight for it, they join there at any angle, since they can't both have
+// it.
+fn Sweep.propose_join(self, front: Size, other: Size) -> Join? {
+  if other == front { return none }
+
+  (a, b) = (@fronts[front], @fronts[other])
+  common = @routes.common_waypoint(a.way.next, b.way.next)
+  source = @routes.waypoints[common]
+  offset = meeting_point(a.at - source.at, b.at - source.at, @max_turn) else {
+    if common == origin_waypoint or a.way.next != b.way.next { return none }
+    point(0.0, 0.0)
+  }
+
+  Join { other, source, offset }
+}
+
+// Whether a fork there is on the way back for both, and no worse for obstacles than staying apart.
+fn Sweep.is_clear(self, plan: Plan, a: Front, b: Front, fork: Point) -> Bool {
+  for front in [a, b] {
+    room = clearance(plan.scale, plan.width(front.branch))
+    alone = @routes.toll(front.at, @next_place(front.way), room)
+    if @routes.toll(front.at, fork, room) > alone + toll_slack { return false }
+  }
+
+  way = @routes.way_from(
+    fork,
+    clearance(plan.scale, max(plan.width(a.branch), plan.width(b.branch))),
+  )
+  way.toll <= a.way.toll + b.way.toll + toll_slack
+    and way.length <= min(a.way.length, b.way.length) + gap(plan.scale)
+}
+
+fn Sweep.join(edit self, edit plan: Plan, front: Size, other: Size, at: Point) {
+  (a, b) = (@fronts[front].branch, @fronts[other].branch)
+  is_a_left = (plan.courses[b][0].at - at).cross(plan.courses[a][0].at - at) > 0.0
+  _ = if is_a_left { plan.tree.join(a, b) } else { plan.tree.join(b, a) }
+  _ = @active.swap_remove(front)
+  _ = @active.swap_remove(other)
   @start_branch(edit plan, at)
+}
+
+fn Sweep.bend(edit self, edit plan: Plan, front: Size) {
+  branch = @fronts[front].branch
+  waypoint = @routes.waypoints[@fronts[front].way.next]
+  arriving = direction(@next_place(waypoint.way), waypoint.at)
+  leaving = direction(waypoint.at, plan.courses[branch][0].at)
+  plan.courses[branch].insert(0, Knot { at: waypoint.at, heading: direction(-arriving, leaving) })
+  _ = @active.swap_remove(front)
+  @add_front(branch, waypoint.at, waypoint.way, gap(plan.scale))
 }
 
 // Returns the farthest point from (0, 0) at which a flow that's heading straight out can reach both

@@ -1,14 +1,17 @@
 import math { pi }
-import ./plane { point }
+import ./scale { Scale }
+import ./terrain { Obstacle, Terrain }
+import ./tree { Tree }
 
 type Coordinate = Int where -100 <= it <= 100
 type Degrees = Int where 1 <= it <= 89
 
-fn swept(targets: [Point], max_turn: F64 = pi / 4.0) -> Plan {
+fn swept(targets: [Point], max_turn: F64 = pi / 4.0, obstacles: [Obstacle] = []) -> Plan {
   scale = Scale.new(targets.size, 0.1, 2.0)
   tree = Tree.new(targets.map(_ => 1))
   var plan = Plan { origin: point(0.0, 0.0), scale, tree, courses: [] }
-  grow(edit plan, targets, max_turn)
+  routes = Routes.new(Terrain.new(obstacles), plan.origin, targets, clearance(scale, 2.0))
+  grow(edit plan, targets, routes, max_turn)
   plan
 }
 
@@ -52,4 +55,17 @@ test "branches stay apart if joining would take too sharp a turn" {
 test "a destination on the way to another is still a tip" {
   plan = swept([point(50.0, 0.0), point(100.0, 0.0)])
   expect plan.tree.branches.size == 3 and plan.end(2).at.x < 50.0
+}
+
+test "branches join behind an obstacle, and go round it as one" {
+  obstacle = Obstacle.rectangle(point(40.0, -40.0), point(60.0, 20.0))
+  plan = swept([point(150.0, 10.0), point(150.0, -10.0)], obstacles: [obstacle])
+  [_, first_bend, second_bend, fork] = plan.courses[2] else panic("the trunk should bend twice")
+  expect first_bend.at.y > 20.0 and second_bend.at.y > 20.0 and fork.at.x > 100.0
+}
+
+test "branches don't join inside an obstacle that lies between them" {
+  obstacle = Obstacle.rectangle(point(40.0, -5.0), point(120.0, 5.0))
+  plan = swept([point(100.0, 20.0), point(100.0, -20.0)], obstacles: [obstacle])
+  expect plan.tree.branches.size == 3 and plan.end(2).at.x < 40.0
 }
