@@ -12,6 +12,7 @@ pub module
 import ./layout/course { Plan, clearance }
 import ./layout/overlaps
 import ./layout/plane
+import ./layout/relax
 import ./layout/routes { Routes }
 import ./layout/scale as scales { max_length }
 import ./layout/shape { Shape }
@@ -115,6 +116,7 @@ pub fn layout(
   targets = destinations.map(destination => destination.at)
   routes = Routes.new(ground, origin, targets, clearance(scale, max_width))
   sweep.grow(edit plan, targets, routes, options.max_turn_degrees.to_radians())
+  relax.relax(edit plan, ground)
 
   shapes = List.filled_by(plan.tree.branches.size, i => Shape.of(plan, i))
   bands = List.filled_by(shapes.size, i => band(plan, i, shapes[i]))

@@ -15,6 +15,16 @@ pub fn Curve.between(from: Knot, to: Knot) -> Curve {
   Curve { a: from.at, b: from.at + from.heading * handle, c: to.at - to.heading * handle, d: to.at }
 }
 
+// `share` goes from 0 at the start to 1 at the end.
+pub fn Curve.at(self, share: F64) -> Point {
+  rest = 1.0 - share
+  @a
+    + (
+      (@b - @a) * (3.0 * rest * rest) + (@c - @a) * (3.0 * rest * share)
+        + (@d - @a) * (share * share)
+    ) * share
+}
+
 // Returns knots along the curves through `knots`, close enough to be joined by straight lines.
 pub fn flatten(knots: [Knot]) -> List<Knot> {
   var steps: List<Knot> = [knots[0]]

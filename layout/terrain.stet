@@ -45,6 +45,11 @@ pub fn Terrain.edges_in(self, bounds: Bounds) -> List<Edge> {
   @index.touching(bounds).map(i => @edges[i])
 }
 
+// Whether a box is out in the open. It may be false for one that's only near an edge.
+pub fn Terrain.is_clear_of(self, bounds: Bounds) -> Bool {
+  @index.touching(bounds).is_empty() and @obstacles_at(bounds.low).is_empty()
+}
+
 // Returns the obstacles whose outlines a ray from the point crosses an odd number of times.
 pub fn Terrain.obstacles_at(self, at: Point) -> List<Int> {
   var found = List<Int>()

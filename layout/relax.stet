@@ -1,0 +1,136 @@
+// Improves on the sweep's proposal by trial and error. It nudges one knot at a time, by less in
+// each round, and keeps a change only if the picture scores better. The tree stays as it is, apart
+// from which side of a fork each branch takes.
+import ./bounds { Bounds }
+import ./course { Knot, Plan, clearance }
+import ./plane { Point, direction, distance, turned }
+import ./shape
+import ./sketch { Sketch }
+import ./terrain { Terrain }
+
+// A knot's first nudges are this share of the way to its neighbors, or this many radians.
+const first_nudge = 0.5
+const nudge_decay = 0.88
+const rounds = 30
+
+// Each number is a knot's position in its branch's course.
+type Change = turn(Int, F64) | shift(Int, Point) | drop(Int) | flip
+
+type Relaxer { terrain: read Terrain, ease: F64, sketches: List<Sketch> }
+
+pub fn relax(edit plan: Plan, terrain: Terrain) {
+  if plan.courses.is_empty() { return }
+
+  ease = ease_of(plan)
+  sketches = List.filled_by(plan.courses.size, branch => Sketch.of(plan, branch, ease))
+  var relaxer = Relaxer { terrain, ease, sketches }, nudge = first_nudge
+  for _ in 0..rounds {
+    for branch in reverse 0..plan.courses.size { relaxer.improve(edit plan, branch, nudge) }
+    nudge *= nudge_decay
+  }
+}
+
+// Bends are in proportion to the typical distance between destinations.
+fn ease_of(plan: Plan) -> F64 {
+  count = plan.tree.amounts.size
+  bounds = Bounds.of(List.filled_by(count, tip => plan.end(tip).at) + [plan.origin])
+  0.15 * distance(bounds.low, bounds.high) / F64(count).sqrt()
+}
+
+fn Relaxer.improve(edit self, edit plan: Plan, branch: Int, nudge: F64) {
+  // Moving a fork moves the start of both its branches.
+  family: List<Int> = match plan.tree.branches[branch].end {
+    :tip(_) => [branch]
+    :fork(left, right) => [branch, left, right]
+  }
+
+  last = plan.courses[branch].size - 1
+  for knot in 0..last {
+    @try_each(edit plan, [branch], nudges(plan, branch, knot, nudge))
+  }
+
+  @try_each(edit plan, family, nudges(plan, branch, last, nudge))
+  @try_each(edit plan, [branch], bend_changes(plan, branch))
+}
+
+fn is_trunk(plan: Plan, branch: Int) -> Bool { plan.tree.branches[branch].parent is none }
+
+// The origin and the destinations may only turn.
+fn nudges(plan: Plan, branch: Int, index: Int, nudge: F64) -> List<Change> {
+  knot = plan.courses[branch][index]
+  is_last = index == plan.courses[branch].size - 1
+  is_fixed = if is_last {
+    plan.tree.branches[branch].end is :tip(_)
+  } else {
+    index == 0 and is_trunk(plan, branch)
+  }
+
+  var changes = List<Change>()
+  for angle in [nudge, -nudge] { changes.push(:turn(index, angle)) }
+  if is_fixed { return changes }
+
+  before = if index > 0 {
+    plan.courses[branch][index - 1].at
+  } else {
+    shape.spine_knots(plan, branch)[0].at
+  }
+
+  step = nudge * (distance(before, knot.at) / 2.0 + plan.scale.max_width)
+  for offset in [knot.heading * step, knot.heading.perpendicular() * step / 2.0] {
+    changes.extend([:shift(index, offset), :shift(index, -offset)])
+  }
+
+  if is_last { changes.push(:flip) }
+  changes
+}
+
+fn bend_changes(plan: Plan, branch: Int) -> List<Change> {
+  var changes = List<Change>()
+  first = if is_trunk(plan, branch) { 1 } else { 0 }
+  for index in reverse first..plan.courses[branch].size - 1 { changes.push(:drop(index)) }
+  changes
+}
+
+// `family` is the branches whose shapes the changes affect, of which the first is the one to
+// change.
+fn Relaxer.try_each(edit self, edit plan: Plan, family: [Int], changes: [Change]) {
+  if changes.is_empty() { return }
+
+  branch = family[0]
+  var best = @score(plan, family.map(each => @sketches[each]), F64.infinity())
+  for change in changes {
+    course = copy plan.courses[branch]
+    apply(edit plan, branch, change)
+    sketches = family.map(each => Sketch.of(plan, each, @ease))
+    score = @score(plan, sketches, best)
+    if score < best {
+      best = score
+      for i, sketch in take sketches { @sketches[family[i]] = sketch }
+    } else {
+      plan.courses[branch] = course
+      if change is :flip { plan.tree.flip(branch) }
+    }
+  }
+}
+
+fn apply(edit plan: Plan, branch: Int, change: Change) {
+  edit course = plan.courses[branch]
+  match change {
+    :turn(index, angle) => course[index].heading = turned(course[index].heading, angle)
+    :shift(index, offset) => course[index].at += offset
+    :drop(index) => _ = course.remove(index)
+    :flip => plan.tree.flip(branch)
+  }
+}
+
+// Adds up all the faults that involve the family. It stops early once they reach `limit`.
+fn Relaxer.score(self, plan: Plan, sketches: [Sketch], limit: F64) -> F64 {
+  var score = 0.0
+  for sketch in sketches { score += sketch.strain }
+  for sketch in sketches {
+    if score >= limit { return score }
+    score += sketch.obstruction(@terrain, plan.scale)
+  }
+
+  score
+}
