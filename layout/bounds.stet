@@ -26,11 +26,12 @@ pub fn Bounds.touches(self, other: Bounds) -> Bool {
 
 // A binary tree of boxes. Each node is followed by its descendants, which end at `after`, and a
 // leaf has an item.
-pub type Index { nodes: List<Node> }
+pub type Index { nodes: List<Node>, leaves: List<Int> }
 data Node { bounds: Bounds, item: Int?, after: Int }
 
 pub fn Index.new(boxes: [Bounds]) -> Index {
-  var index = Index { nodes: [] }, items = List.filled_by(boxes.size, i => i)
+  var index = Index { nodes: [], leaves: List.filled(boxes.size, 0) }
+  var items = List.filled_by(boxes.size, i => i)
   if not items.is_empty() { index.add_subtree(boxes, edit items) }
   index
 }
@@ -41,7 +42,10 @@ fn Index.add_subtree(edit self, boxes: [Bounds], edit items: [Int]) {
 
   at = @nodes.size
   @nodes.push(Node { bounds, item: if items.size == 1 { items[0] } else { none }, after: at + 1 })
-  if items.size == 1 { return }
+  if items.size == 1 {
+    @leaves[items[0]] = at
+    return
+  }
 
   axis = (bounds.high - bounds.low).dominant_axis()
   items.sort_by(item => (boxes[item].low + boxes[item].high).component(axis))
@@ -49,6 +53,19 @@ fn Index.add_subtree(edit self, boxes: [Bounds], edit items: [Int]) {
   @add_subtree(boxes, edit items[..half])
   @add_subtree(boxes, edit items[half..])
   @nodes[at].after = @nodes.size
+}
+
+// Replaces a box. Searches slow down if boxes move far from where they began.
+pub fn Index.update(edit self, item: Int, bounds: Bounds) {
+  leaf = @leaves[item]
+  var at = 0
+  while at != leaf {
+    @nodes[at].bounds = @nodes[at].bounds.merged(bounds)
+    second_child = @nodes[at + 1].after
+    at = if leaf < second_child { at + 1 } else { second_child }
+  }
+
+  @nodes[leaf].bounds = bounds
 }
 
 // Returns the positions of the boxes that touch this one, in no particular order.

@@ -27,3 +27,10 @@ test "the index misses nothing that's near a segment" (
     if distance_between_segments(from, to, low, high) <= F64(reach) { expect found.has(i) }
   }
 }
+
+test "the index follows boxes that move" (moves: List<([u8; 4], [u8; 4])>, wanted: [u8; 4]) {
+  var index = Index.new(moves.map(((before, _)) => box(before)))
+  for i, (_, after) in moves { index.update(i, box(after)) }
+  expected = List.filled_by(moves.size, i => i).filter(i => box(moves[i].1).touches(box(wanted)))
+  expect index.touching(box(wanted)).sorted() == expected
+}

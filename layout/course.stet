@@ -11,10 +11,13 @@ pub data Knot { at: Point, heading: Point }
 pub data Plan { origin: Point, scale: Scale, tree: Tree, courses: List<List<Knot>> }
 
 // The space that a band tries to leave between itself and anything else.
-pub fn gap(scale: Scale) -> F64 { 2.0 * scale.min_width }
+pub fn gap(scale: Scale) -> F64 { scale.min_width + scale.max_width / 20.0 }
 
 // The room that a band needs on each side of its middle.
 pub fn clearance(scale: Scale, band_width: F64) -> F64 { band_width / 2.0 + gap(scale) }
+
+// How far the trunks run straight from the origin, where they lie on each other.
+pub fn hub_radius(scale: Scale) -> F64 { scale.max_width / 2.0 }
 
 pub fn arrowhead_width(scale: Scale, band_width: F64) -> F64 {
   1.6 * band_width + 3.0 * scale.min_width

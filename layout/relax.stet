@@ -1,11 +1,12 @@
 // Improves on the sweep's proposal by trial and error. It nudges one knot at a time, by less in
 // each round, and keeps a change only if the picture scores better. The tree stays as it is, apart
 // from which side of a fork each branch takes.
-import ./bounds { Bounds }
-import ./course { Knot, Plan, clearance }
-import ./plane { Point, direction, distance, turned }
+import ./bounds { Bounds, Index }
+import ./course { Plan, gap }
+import ./lineage { Lineage }
+import ./plane { Point, distance, turned }
 import ./shape
-import ./sketch { Sketch }
+import ./sketch { Kinship, Sketch }
 import ./terrain { Terrain }
 
 // A knot's first nudges are this share of the way to its neighbors, or this many radians.
@@ -13,18 +14,32 @@ const first_nudge = 0.5
 const nudge_decay = 0.88
 const rounds = 30
 
+// Clashes between bands count for this share at first, and twice as much in each round until they
+// count in full. That lets the tree smooth itself out before its bands start to hem each other in.
+const first_pressure = 0.03
+
 // Each number is a knot's position in its branch's course.
 type Change = turn(Int, F64) | shift(Int, Point) | drop(Int) | flip
 
-type Relaxer { terrain: read Terrain, ease: F64, sketches: List<Sketch> }
+type Relaxer {
+  terrain: read Terrain,
+  ease: F64,
+  lineage: Lineage,
+  sketches: List<Sketch>,
+  index: Index,
+  pressure: F64 = 1.0,
+}
 
 pub fn relax(edit plan: Plan, terrain: Terrain) {
   if plan.courses.is_empty() { return }
 
   ease = ease_of(plan)
   sketches = List.filled_by(plan.courses.size, branch => Sketch.of(plan, branch, ease))
-  var relaxer = Relaxer { terrain, ease, sketches }, nudge = first_nudge
-  for _ in 0..rounds {
+  index = Index.new(sketches.map(sketch => sketch.bounds))
+  var relaxer = Relaxer { terrain, ease, lineage: Lineage.of(plan.tree), sketches, index }
+  var nudge = first_nudge
+  for round in 0..rounds {
+    relaxer.pressure = min(1.0, first_pressure * (2.0).powi(round))
     for branch in reverse 0..plan.courses.size { relaxer.improve(edit plan, branch, nudge) }
     nudge *= nudge_decay
   }
@@ -50,7 +65,7 @@ fn Relaxer.improve(edit self, edit plan: Plan, branch: Int, nudge: F64) {
   }
 
   @try_each(edit plan, family, nudges(plan, branch, last, nudge))
-  @try_each(edit plan, [branch], bend_changes(plan, branch))
+  @try_each(edit plan, [branch], drops(plan, branch))
 }
 
 fn is_trunk(plan: Plan, branch: Int) -> Bool { plan.tree.branches[branch].parent is none }
@@ -84,7 +99,8 @@ fn nudges(plan: Plan, branch: Int, index: Int, nudge: F64) -> List<Change> {
   changes
 }
 
-fn bend_changes(plan: Plan, branch: Int) -> List<Change> {
+// The sweep bends at every waypoint, and a smooth curve can often do without most of them.
+fn drops(plan: Plan, branch: Int) -> List<Change> {
   var changes = List<Change>()
   first = if is_trunk(plan, branch) { 1 } else { 0 }
   for index in reverse first..plan.courses[branch].size - 1 { changes.push(:drop(index)) }
@@ -97,15 +113,18 @@ fn Relaxer.try_each(edit self, edit plan: Plan, family: [Int], changes: [Change]
   if changes.is_empty() { return }
 
   branch = family[0]
-  var best = @score(plan, family.map(each => @sketches[each]), F64.infinity())
+  var best = @score(plan, family, family.map(each => @sketches[each]), F64.infinity())
   for change in changes {
     course = copy plan.courses[branch]
     apply(edit plan, branch, change)
     sketches = family.map(each => Sketch.of(plan, each, @ease))
-    score = @score(plan, sketches, best)
+    score = @score(plan, family, sketches, best)
     if score < best {
       best = score
-      for i, sketch in take sketches { @sketches[family[i]] = sketch }
+      for i, sketch in take sketches {
+        @index.update(family[i], sketch.bounds)
+        @sketches[family[i]] = sketch
+      }
     } else {
       plan.courses[branch] = course
       if change is :flip { plan.tree.flip(branch) }
@@ -124,13 +143,35 @@ fn apply(edit plan: Plan, branch: Int, change: Change) {
 }
 
 // Adds up all the faults that involve the family. It stops early once they reach `limit`.
-fn Relaxer.score(self, plan: Plan, sketches: [Sketch], limit: F64) -> F64 {
+fn Relaxer.score(self, plan: Plan, family: [Int], sketches: [Sketch], limit: F64) -> F64 {
   var score = 0.0
   for sketch in sketches { score += sketch.strain }
-  for sketch in sketches {
+
+  for i, sketch in sketches {
     if score >= limit { return score }
+
     score += sketch.obstruction(@terrain, plan.scale)
+    for j in 0..i {
+      score += @pressure
+        * sketch.clash(sketches[j], @kinship(plan, family[i], family[j]), plan.scale)
+    }
+
+    for other in @index.touching(sketch.bounds.grown(gap(plan.scale))) {
+      if score >= limit { return score }
+      if family.has(other) { continue }
+      score += @pressure
+        * sketch.clash(@sketches[other], @kinship(plan, family[i], other), plan.scale)
+    }
   }
 
   score
+}
+
+fn Relaxer.kinship(self, plan: Plan, a: Int, b: Int) -> Kinship {
+  if @lineage.are_in_line(a, b) { return :in_line }
+  if plan.tree.branches[a].parent is some(parent) and plan.tree.branches[b].parent == parent {
+    return :siblings(plan.width(a) + plan.width(b) - plan.width(parent))
+  }
+
+  :unrelated
 }

@@ -1,4 +1,5 @@
 import ./overlaps
+import ./course { Knot }
 import ./plane { point, turn_between }
 import ./scale { Scale }
 import ./shape { Shape }
@@ -31,13 +32,30 @@ test "a band is eased off an obstacle that it clips" {
   expect overlap_count(plan, terrain) == 0
 }
 
-test "a trunk lines up with the heavier of its branches" {
-  var tree = Tree.new([9, 1])
+// A trunk runs east, and forks at x = 150.
+fn forked(amounts: [Int], left: Knot, right: Knot) -> Plan {
+  var tree = Tree.new(amounts)
   _ = tree.join(0, 1)
-  trunk = [eastward(0.0, 0.0), eastward(150.0, 0.0)]
-  var plan = plan_of(tree, [[eastward(200.0, 50.0)], [eastward(200.0, -50.0)], trunk])
+  plan_of(tree, [[left], [right], [eastward(0.0, 0.0), eastward(150.0, 0.0)]])
+}
+
+test "a trunk lines up with the heavier of its branches" {
+  var plan = forked([9, 1], eastward(200.0, 50.0), eastward(200.0, -50.0))
   relax(edit plan, Terrain.new([]))
   fork = plan.end(2).at
   expect turn_between(fork, plan.end(0).at - fork).abs()
     < turn_between(fork, plan.end(1).at - fork).abs() / 2.0
+}
+
+test "branches that cross change sides" {
+  var plan = forked([1, 1], eastward(250.0, -50.0), eastward(250.0, 50.0))
+  relax(edit plan, Terrain.new([]))
+  expect plan.tree.branches[2].end == :fork(1, 0) and overlap_count(plan, Terrain.new([])) == 0
+}
+
+test "a band gives way to a destination that's in its path" {
+  var plan = forked(each([9, 1], [1, 9], [999, 1]), eastward(400.0, 0.0), eastward(200.0, 0.0))
+  expect overlap_count(plan, Terrain.new([])) == 1
+  relax(edit plan, Terrain.new([]))
+  expect overlap_count(plan, Terrain.new([])) == 0
 }

@@ -1,5 +1,5 @@
 // Gives a branch's course its thickness.
-import ./course { Knot, Plan, arrowhead_length, arrowhead_width }
+import ./course { Knot, Plan, arrowhead_length, arrowhead_width, hub_radius }
 import ./curve
 import ./plane { Point, distance }
 
@@ -35,9 +35,8 @@ pub fn spine_knots(plan: Plan, branch: Int) -> List<Knot> {
   if plan.tree.branches[branch].parent is some(parent) {
     knots.insert(0, start_in_fork(plan, branch, parent))
   } else {
-    // A trunk runs straight until it's clear of the origin, where all the trunks lie on each other.
     heading = knots[0].heading
-    length = min(plan.scale.max_width / 2.0, distance(plan.origin, knots[1].at) / 2.0)
+    length = min(hub_radius(plan.scale), distance(plan.origin, knots[1].at) / 2.0)
     knots.insert(1, Knot { at: plan.origin + heading * length, heading })
   }
 

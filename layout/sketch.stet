@@ -1,11 +1,11 @@
 // A rough, cheap stand-in for a band's shape, with scores for how bad it looks. Each score is a
 // length: how much longer the widest band could fairly be made to be rid of the fault.
 import ./bounds { Bounds }
-import ./course { Knot, Plan, gap }
+import ./course { Plan, gap, hub_radius }
 import ./curve { Curve }
-import ./plane { Point, crossing, direction, distance, distance_between_segments }
+import ./plane { Point, direction, distance, distance_between_segments }
 import ./scale { Scale }
-import ./shape
+import ./shape { Arrowhead }
 import ./terrain { Terrain }
 
 // Where each curve is cut into strokes. They're shorter near the start, which is beside a sibling.
@@ -15,11 +15,25 @@ const cuts = [0.05, 0.13, 0.25, 0.4, 0.55, 0.7, 0.85, 1.0]
 const crowding_weight = 1.0
 const overlap_weight = 30.0
 
+// Sliding a crossing along doesn't get rid of it, so it costs as much as this many of the widest
+// band's widths, however thin the bands are.
+const crossing_weight = 40.0
+
+// Siblings leave one fork, where they overlap by this much because one was widened. Of two bands
+// that are in line, one is upstream of the other.
+pub type Kinship = siblings(F64) | in_line | unrelated
+
 // Everything within `radius` of a segment.
 data Stroke { from: Point, to: Point, radius: F64, length: F64 }
 
-// `strain` scores the band's own length and bends.
-pub type Sketch { strokes: List<Stroke>, pub readonly bounds: Bounds, pub readonly strain: F64 }
+// The strokes after the first `body_size` are the arrowhead. `strain` scores the band's own length
+// and bends.
+pub type Sketch {
+  strokes: List<Stroke>,
+  body_size: Int,
+  pub readonly bounds: Bounds,
+  pub readonly strain: F64,
+}
 
 fn stroke(from: Point, to: Point, radius: F64) -> Stroke {
   Stroke { from, to, radius, length: distance(from, to) }
@@ -31,32 +45,46 @@ fn Stroke.bounds(self) -> Bounds {
 
 // `ease` is the radius of a comfortable bend in a thin band.
 pub fn Sketch.of(plan: Plan, branch: Int, ease: F64) -> Sketch {
-  width = plan.width(branch)
-  knots = shape.spine_knots(plan, branch)
-  first = if plan.tree.branches[branch].parent is none { 1 } else { 0 }
+  radius = plan.width(branch) / 2.0
+  var knots = shape.spine_knots(plan, branch), strain = 0.0
 
-  var strokes = List<Stroke>(), from = knots[first].at
+  // Trunks may share the stretch that leaves the origin, so that's left out. But it mustn't be cut
+  // short, or the bands beyond it would have no room.
+  if plan.tree.branches[branch].parent is none {
+    origin = knots.remove(0).at
+    strain += 4.0 * overlap_weight * (hub_radius(plan.scale) - distance(origin, knots[0].at))
+  }
+
+  var strokes = List<Stroke>(), from = knots[0].at
   strokes.reserve(cuts.size * knots.size)
-  for i in first + 1..knots.size {
+  for i in 1..knots.size {
     curve = Curve.between(knots[i - 1], knots[i])
     for cut in cuts {
       to = curve.at(cut)
-      strokes.push(stroke(from, to, width / 2.0))
+      strokes.push(stroke(from, to, radius))
+
+      // Otherwise a fork could slip past its destination, and leave an arrow that hooks back.
+      strain += overlap_weight * max(0.0, (from - to).dot(knots[i - 1].heading))
       from = to
     }
   }
 
-  strain = strain_of(strokes, knots[0].heading, knots[knots.size - 1].heading, ease, plan.scale)
+  strain += strain_of(strokes, knots[0].heading, knots[knots.size - 1].heading, ease, plan.scale)
+  body_size = strokes.size
   if shape.arrowhead(plan, branch) is some(head) {
-    center = from.mix(head.point, 0.2)
-    radius = distance(head.left, head.right) / 2.0
-    strokes.push(Stroke { from: center, to: center, radius, length: radius })
-    strokes.push(stroke(center, head.point, 0.0))
+    strokes.extend(arrowhead_strokes(head, plan.scale))
   }
 
   var bounds = strokes[0].bounds()
   for each in strokes { bounds = bounds.merged(each.bounds()) }
-  Sketch { strokes, bounds, strain }
+  Sketch { strokes, body_size, bounds, strain }
+}
+
+// A disc around its base, with room to spare so that it stands out, and a line to its point.
+fn arrowhead_strokes(head: Arrowhead, scale: Scale) -> [Stroke; 2] {
+  center = head.left.mix(head.right, 0.5).mix(head.point, 0.2)
+  radius = distance(head.left, head.right) / 2.0 + scale.min_width
+  [Stroke { from: center, to: center, radius, length: radius }, stroke(center, head.point, 0.0)]
 }
 
 // A wide band counts for more, so trunks run straight and twigs do the turning. But it counts for
@@ -95,6 +123,42 @@ fn crowding(length: F64, space: F64, gap: F64) -> F64 {
   length * (crowding_weight * missing * missing + overlap_weight * max(-space, 0.0) / gap)
 }
 
+// Scores how two bands get in each other's way.
+pub fn Sketch.clash(self, other: Sketch, kinship: Kinship, scale: Scale) -> F64 {
+  wanted = gap(scale)
+  var score = 0.0
+  for i, mine in @strokes {
+    around = mine.bounds().grown(wanted)
+    if not around.touches(other.bounds) { continue }
+
+    for j, theirs in other.strokes {
+      if not around.touches(theirs.bounds()) { continue }
+
+      apart = distance_between_segments(mine.from, mine.to, theirs.from, theirs.to)
+      var space = apart - mine.radius - theirs.radius
+      are_bodies = i < @body_size and j < other.body_size
+      is_at_fork = match kinship {
+        :siblings(_) => i == 0 and j == 0
+        :in_line => i == 0 or j == 0
+        :unrelated => false
+      }
+
+      if apart == 0.0 and not is_at_fork { score += crossing_weight * scale.max_width }
+      match kinship {
+        :siblings(allowance) if are_bodies and space < 0.0 => space = min(space + allowance, 0.0)
+        // Their rounded strokes reach into each other, though their real ends only touch.
+        :in_line if are_bodies => continue
+        else => {}
+      }
+
+      score += crowding(min(mine.length, theirs.length) + wanted, space, wanted)
+    }
+  }
+
+  score
+}
+
+// Scores how the obstacles get in a band's way.
 pub fn Sketch.obstruction(self, terrain: Terrain, scale: Scale) -> F64 {
   wanted = gap(scale)
   if terrain.is_clear_of(@bounds.grown(wanted)) { return 0.0 }
@@ -104,8 +168,8 @@ pub fn Sketch.obstruction(self, terrain: Terrain, scale: Scale) -> F64 {
     reach = radius + wanted
     fit = terrain.fit(from, to, reach)
     score += crowding(length + wanted, wanted - fit.squeeze, wanted)
-    score += overlap_weight * (2.0 * fit.buried + F64(fit.crossings) * scale.max_width) * reach
-      / wanted
+    trespass = 2.0 * fit.buried + F64(fit.crossings) * scale.max_width
+    score += overlap_weight * trespass * reach / wanted
   }
 
   score
