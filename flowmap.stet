@@ -9,16 +9,14 @@
 
 pub module
 
-import ./layout/course { Plan, clearance }
+import ./layout/course { Plan }
+import ./layout/drawing { Drawing, Job }
 import ./layout/overlaps
 import ./layout/plane
-import ./layout/relax
-import ./layout/routes { Routes }
 import ./layout/scale as scales { max_length }
 import ./layout/shape { Shape }
-import ./layout/sweep
 import ./layout/terrain { Terrain }
-import ./layout/tree { Tree }
+import ./layout/tree
 
 pub type Point = plane.Point
 pub type Obstacle = terrain.Obstacle
@@ -111,16 +109,16 @@ pub fn layout(
 
   amounts = destinations.map(destination => destination.amount)
   scale = Scale.new(checked_total(amounts), min_width, max_width)
-  ground = Terrain.new(obstacles)
-  var plan = Plan { origin, scale, tree: Tree.new(amounts), courses: [] }
-  targets = destinations.map(destination => destination.at)
-  routes = Routes.new(ground, origin, targets, clearance(scale, max_width))
-  sweep.grow(edit plan, targets, routes, options.max_turn_degrees.to_radians())
-  relax.relax(edit plan, ground)
+  Drawing { plan, shapes, overlaps } = drawing.draw(Job {
+    origin,
+    targets: destinations.map(destination => destination.at),
+    amounts,
+    terrain: Terrain.new(obstacles),
+    scale,
+    max_turn: options.max_turn_degrees.to_radians(),
+  })
 
-  shapes = List.filled_by(plan.tree.branches.size, i => Shape.of(plan, i))
-  bands = List.filled_by(shapes.size, i => band(plan, i, shapes[i]))
-  FlowMap { bands, overlaps: overlaps.find(plan, ground, shapes), scale }
+  FlowMap { bands: List.filled_by(shapes.size, i => band(plan, i, shapes[i])), overlaps, scale }
 }
 
 fn band(plan: Plan, index: Int, drawn: Shape) -> Band {

@@ -14,10 +14,6 @@ const first_nudge = 0.5
 const nudge_decay = 0.88
 const rounds = 30
 
-// Clashes between bands count for this share at first, and twice as much in each round until they
-// count in full. That lets the tree smooth itself out before its bands start to hem each other in.
-const first_pressure = 0.03
-
 // Each number is a knot's position in its branch's course.
 type Change = turn(Int, F64) | shift(Int, Point) | drop(Int) | flip
 
@@ -30,7 +26,10 @@ type Relaxer {
   pressure: F64 = 1.0,
 }
 
-pub fn relax(edit plan: Plan, terrain: Terrain) {
+// Clashes between bands count for the share `first_pressure` at first, and twice as much in each
+// round until they count in full. That lets the tree smooth itself out before its bands start to
+// hem each other in.
+pub fn relax(edit plan: Plan, terrain: Terrain, first_pressure: F64) {
   if plan.courses.is_empty() { return }
 
   ease = ease_of(plan)

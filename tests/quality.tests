@@ -1,0 +1,102 @@
+// Reporting every overlap would keep the rules, so these check that fair maps have none.
+import flowmap { Destination, FlowMap, Obstacle, Point, layout, point }
+import math { tau }
+import random
+import ./helpers { expect_rules, home, to }
+
+fn clean_layout(origin: Point, destinations: [Destination], obstacles: [Obstacle]) -> FlowMap {
+  map = layout(origin, destinations, obstacles, 30.0)
+  expect_rules(map, origin, destinations, obstacles, 30.0)
+  expect map.overlaps == []
+  map
+}
+
+fn block(left: F64, bottom: F64, right: F64, top: F64) -> Obstacle {
+  Obstacle.rectangle(point(left, bottom), point(right, top))
+}
+
+fn trunk_count(map: FlowMap) -> Int { map.bands.count(band => band.parent is none) }
+
+const fan = [to(700.0, 150.0, 5), to(800.0, 0.0, 20), to(650.0, -120.0, 9), to(560.0, 30.0, 1)]
+
+test "destinations on one side share a trunk" {
+  expect trunk_count(clean_layout(home, fan, [])) == 1
+}
+
+test "destinations on opposite sides don't" {
+  expect trunk_count(clean_layout(home, [to(300.0, 0.0, 3), to(-300.0, 0.0, 1)], [])) == 2
+}
+
+test "destinations in a line" {
+  _ = clean_layout(home, List.filled_by(8, i => to(100.0 * F64(i + 1), 0.0, 10)), [])
+}
+
+test "destinations in a ring" {
+  ring = List.filled_by(24, i => tau * F64(i) / 24.0)
+  _ = clean_layout(home, ring.map(angle => to(400.0 * angle.cos(), 400.0 * angle.sin(), 10)), [])
+}
+
+test "two destinations in one place" {
+  _ = clean_layout(home, [to(400.0, 0.0, 5), to(400.0, 0.0, 5)], [])
+}
+
+test "an obstacle dead ahead" {
+  wall = Obstacle { outline: [point(300.0, -200.0), point(300.0, 200.0)] }
+  obstacle =
+    each(Obstacle.circle(point(300.0, 0.0), 120.0), block(250.0, -200.0, 350.0, 200.0), wall)
+  _ = clean_layout(home, fan, [obstacle])
+}
+
+test "a strait that's just wide enough" {
+  _ = clean_layout(home, fan, [block(200.0, 80.0, 400.0, 900.0), block(200.0, -900.0, 400.0, 44.0)])
+}
+
+test "a channel that doubles back" {
+  _ = clean_layout(home, fan, [
+    block(150.0, -900.0, 170.0, 200.0),
+    block(300.0, -200.0, 320.0, 900.0),
+  ])
+}
+
+test "an origin in a bay that opens away from the destinations" {
+  bay = [
+    block(80.0, -90.0, 100.0, 90.0),
+    block(-100.0, 70.0, 100.0, 90.0),
+    block(-100.0, -90.0, 100.0, -70.0),
+  ]
+  _ = clean_layout(home, fan, bay)
+}
+
+test "ports on the coasts of an island" {
+  ports = [to(300.0, 0.0, 4), to(400.0, 100.0, 2), to(500.0, 0.0, 3), to(450.0, -100.0, 1)]
+  _ = clean_layout(home, ports, [block(300.0, -100.0, 500.0, 100.0)])
+}
+
+// A trunk's square end is centered on the origin, so a corner of it has to be ashore.
+test "an origin on the coast only overlaps it where the trunks start" {
+  destinations = [to(-500.0, 0.0, 4), to(60.0, 300.0, 2)]
+  map = layout(home, destinations, [block(-300.0, -100.0, 0.0, 100.0)], 30.0)
+  expect map.overlaps.all(overlap => overlap.other == :obstacle(0) and overlap.at.length() < 15.0)
+}
+
+test "only the arrow to a destination inside an obstacle lies on it" {
+  map = layout(home, fan, [Obstacle.circle(point(720.0, 160.0), 50.0)], 30.0)
+  expect map.overlaps.map(overlap => (overlap.band, overlap.other)) == [(0, :obstacle(0))]
+}
+
+test "scattered destinations among islands" {
+  var rng = random.new(each(0..20)), islands = List<Point>(), destinations = List<Destination>()
+  for _ in 0..4 {
+    islands.push(point(200.0 + 800.0 * rng.float(), 600.0 * rng.float() - 300.0))
+  }
+
+  while destinations.size < 15 {
+    next = to(80.0 + 900.0 * rng.float(), 600.0 * rng.float() - 300.0, rng.between(1, 12).pow(3))
+    is_at_sea = islands.all(island => (island - next.at).length() > 80.0)
+    if is_at_sea and destinations.all(other => (other.at - next.at).length() > 40.0) {
+      destinations.push(next)
+    }
+  }
+
+  _ = clean_layout(home, destinations, islands.map(center => Obstacle.circle(center, 60.0)))
+}
