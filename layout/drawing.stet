@@ -22,35 +22,38 @@ pub data Job {
 
 pub data Drawing { plan: Plan, shapes: List<Shape>, overlaps: List<Overlap> }
 
-// Relaxing can get stuck in a tangle that another start would avoid. So a drawing with overlaps is
-// tried again, with a different pressure, or with joins that turn less than they may.
-data Approach { turn_share: F64, first_pressure: F64 }
+// A drawing that has overlaps is tried again another way. Relaxing can get stuck in a tangle that
+// it would avoid with a different pressure, or with joins that turn less than they may. And routes
+// are chosen before the flow along them is known, so some approaches take straits that only a share
+// of the widest band would fit through, and others go round.
+data Approach { turn_share: F64, first_pressure: F64, strait_share: F64 }
 
 const approaches = [
-  Approach { turn_share: 1.0, first_pressure: 0.03 },
-  Approach { turn_share: 1.0, first_pressure: 1.0 },
-  Approach { turn_share: 0.85, first_pressure: 0.1 },
-  Approach { turn_share: 0.7, first_pressure: 0.03 },
+  Approach { turn_share: 1.0, first_pressure: 0.03, strait_share: 0.3 },
+  Approach { turn_share: 1.0, first_pressure: 1.0, strait_share: 1.1 },
+  Approach { turn_share: 0.85, first_pressure: 0.1, strait_share: 0.6 },
+  Approach { turn_share: 0.7, first_pressure: 0.03, strait_share: 1.1 },
 ]
 
 // Returns the first drawing that has no overlaps, or else the one with the fewest.
 pub fn draw(job: Job) -> Drawing {
-  routes =
-    Routes.new(job.terrain, job.origin, job.targets, clearance(job.scale, job.scale.max_width))
-  var best = attempt(job, routes, approaches[0])
+  places = routes.corner_places(job.terrain, clearance(job.scale, job.scale.max_width))
+  var best = attempt(job, places, approaches[0])
   for approach in approaches[1..] {
     if best.overlaps.is_empty() { break }
 
-    drawing = attempt(job, routes, approach)
+    drawing = attempt(job, places, approach)
     if drawing.overlaps.size < best.overlaps.size { best = drawing }
   }
 
   best
 }
 
-fn attempt(job: Job, routes: Routes, approach: Approach) -> Drawing {
+fn attempt(job: Job, places: [Point], approach: Approach) -> Drawing {
+  strait = job.scale.max_width * approach.strait_share
+  ways = Routes.new(job.terrain, job.origin, job.targets, places, strait / 2.0)
   var plan = Plan { origin: job.origin, scale: job.scale, tree: Tree.new(job.amounts), courses: [] }
-  sweep.grow(edit plan, job.targets, routes, job.max_turn * approach.turn_share)
+  sweep.grow(edit plan, job.targets, ways, job.max_turn * approach.turn_share)
   relax.relax(edit plan, job.terrain, approach.first_pressure)
   shapes = List.filled_by(plan.tree.branches.size, branch => Shape.of(plan, branch))
   Drawing { overlaps: overlaps.find(plan, job.terrain, shapes), plan, shapes }

@@ -4,13 +4,14 @@
 import math { pi }
 import ./bounds { Bounds }
 import ./plane { Point, direction, distance, turn_between, turned }
-import ./terrain { Terrain }
+import ./terrain { Edge, Terrain }
 
 // The origin is a waypoint too, and its own `next`.
 pub const origin_waypoint = 0
 
 // Waypoints stand this many clearances off, which leaves slack for the legs between them.
 const standoff = 1.25
+const place_steps = 16
 
 // Scraping an obstacle has a toll of 1, and this is the toll for crossing one of its edges.
 const crossing_toll = 3.0
@@ -26,14 +27,14 @@ pub data Waypoint { at: Point, way: Way }
 // Each waypoint comes after the one that it leads to.
 pub type Routes { terrain: Terrain, detour: F64, pub readonly waypoints: List<Waypoint> }
 
-// `clearance` is the room that the widest band needs on each side of its middle.
+// `places` are where the waypoints go, and `clearance` is the room that a leg needs on each side.
 pub fn Routes.new(
   take terrain: Terrain,
   origin: Point,
   targets: [Point],
+  places: [Point],
   clearance: F64,
 ) -> Routes {
-  places = corner_waypoints(terrain, clearance)
   bounds = Bounds.of(places + targets + [origin])
   start = Waypoint { at: origin, way: Way { next: origin_waypoint, length: 0.0, toll: 0.0 } }
   detour = detour_per_toll * distance(bounds.low, bounds.high)
@@ -90,21 +91,38 @@ fn Routes.try_way(self, edit best: Way, next: Int, at: Point, clearance: F64) {
   if @cost(way) < @cost(best) { best = way }
 }
 
+// Returns places for waypoints, with this much room wherever there is that much.
+//
 // A detailed coastline has many more corners than a band could follow, so a waypoint that's close
 // to an earlier one is left out.
-fn corner_waypoints(terrain: Terrain, clearance: F64) -> List<Point> {
+pub fn corner_places(terrain: Terrain, clearance: F64) -> List<Point> {
   var places = List<Point>()
   for edges in terrain.edges.chunks_by(edge => edge.obstacle) {
     for i, edge in edges {
       after = edges[(i + 1) % edges.size].to
-      for offset in corner_offsets(direction(edge.from, edge.to), direction(edge.to, after)) {
-        (at, room) = roomiest_place(terrain, edge.to, offset, clearance) else continue
-        if places.all(other => distance(at, other) > room / 2.0) { places.push(at) }
+      offsets = corner_offsets(direction(edge.from, edge.to), direction(edge.to, after))
+      corners = offsets.filter_map(offset => roomiest_place(terrain, edge.to, offset, clearance))
+      for Place { at, room } in corners + strait_places(terrain, edge, clearance) {
+        if places.all(other => distance(at, other) > min(room, clearance) / 2.0) { places.push(at) }
       }
     }
   }
 
   places
+}
+
+data Place { at: Point, room: F64 }
+
+// If a long edge is one shore of a strait, its corners' places may be out of line with the water.
+// So these are in the middle of the strait, level with each end.
+fn strait_places(terrain: Terrain, edge: Edge, clearance: F64) -> List<Place> {
+  if distance(edge.from, edge.to) < clearance { return [] }
+
+  normal = direction(edge.from, edge.to).perpendicular()
+  starts = [(edge.from, normal), (edge.from, -normal), (edge.to, normal), (edge.to, -normal)]
+  places =
+    starts.filter_map(((corner, offset)) => roomiest_place(terrain, corner, offset, clearance))
+  places.filter(place => place.room < clearance)
 }
 
 // Returns points on the outside of a turn, whose legs stay 1 away from its corner and edges. A turn
@@ -118,13 +136,17 @@ fn corner_offsets(before: Point, after: Point) -> List<Point> {
   List.filled_by(count, i => turned(outward, half_step * F64(2 * i + 1)))
 }
 
-// Returns a place along `offset` from a corner, and how much room it has. It's nearer than usual in
-// a narrow channel, and there's none if it would be inside an obstacle.
-fn roomiest_place(terrain: Terrain, corner: Point, offset: Point, clearance: F64) -> (Point, F64)? {
-  places = [1.0, 0.7, 0.5, 0.3, 0.15, 0.05].filter_map(share => {
-    at = corner + offset * (standoff * clearance * share)
-    if terrain.obstacles_at(at).is_empty() { (at, terrain.room_at(at, clearance)) } else { none }
-  })
+// Steps away from a corner, until it's far enough or would be getting nearer to something else.
+// Returns none if that way leads into an obstacle, or has next to no room.
+fn roomiest_place(terrain: Terrain, corner: Point, offset: Point, clearance: F64) -> Place? {
+  step = standoff * clearance / F64(place_steps)
+  var best = Place { at: corner, room: 0.0 }
+  for i in 1..=place_steps {
+    at = corner + offset * (step * F64(i))
+    room = terrain.room_at(at, 2.0 * standoff * clearance)
+    if room <= best.room { break }
+    best = Place { at, room }
+  }
 
-  places.max_by(((_, room)) => room)
+  if best.room >= step and terrain.obstacles_at(best.at).is_empty() { best } else { none }
 }

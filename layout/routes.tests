@@ -10,7 +10,8 @@ fn block(left: F64, bottom: F64, right: F64, top: F64) -> Obstacle {
 
 // The way back from the goal, and the waypoints that it passes.
 fn way_back(obstacles: [Obstacle]) -> (Way, List<Point>) {
-  routes = Routes.new(Terrain.new(obstacles), home, [goal], 8.0)
+  terrain = Terrain.new(obstacles)
+  routes = Routes.new(terrain, home, [goal], corner_places(terrain, 8.0), 8.0)
   way = routes.way_from(goal, 8.0)
   var passed = List<Point>(), next = way.next
   while next != origin_waypoint {

@@ -160,7 +160,7 @@ pub fn Sketch.clash(self, other: Sketch, kinship: Kinship, scale: Scale) -> F64 
 
 // Scores how the obstacles get in a band's way.
 pub fn Sketch.obstruction(self, terrain: Terrain, scale: Scale) -> F64 {
-  wanted = gap(scale)
+  wanted = 2.0 * gap(scale)
   if terrain.is_clear_of(@bounds.grown(wanted)) { return 0.0 }
 
   var score = 0.0

@@ -1,4 +1,5 @@
 import math { pi }
+import ./routes { corner_places }
 import ./scale { Scale }
 import ./terrain { Obstacle, Terrain }
 import ./tree { Tree }
@@ -10,7 +11,9 @@ fn swept(targets: [Point], max_turn: F64 = pi / 4.0, obstacles: [Obstacle] = [])
   scale = Scale.new(targets.size, 0.1, 2.0)
   tree = Tree.new(targets.map(_ => 1))
   var plan = Plan { origin: point(0.0, 0.0), scale, tree, courses: [] }
-  routes = Routes.new(Terrain.new(obstacles), plan.origin, targets, clearance(scale, 2.0))
+  terrain = Terrain.new(obstacles)
+  room = clearance(scale, 2.0)
+  routes = Routes.new(terrain, plan.origin, targets, corner_places(terrain, room), room)
   grow(edit plan, targets, routes, max_turn)
   plan
 }

@@ -47,8 +47,22 @@ test "an obstacle dead ahead" {
   _ = clean_layout(home, fan, [obstacle])
 }
 
-test "a strait that's just wide enough" {
-  _ = clean_layout(home, fan, [block(200.0, 80.0, 400.0, 900.0), block(200.0, -900.0, 400.0, 44.0)])
+// Going round would take a band more than 900 from the origin's line.
+fn strait(width: F64) -> List<Obstacle> {
+  [block(200.0, 80.0, 400.0, 900.0), block(200.0, -900.0, 400.0, 80.0 - width)]
+}
+
+fn goes_round(map: FlowMap) -> Bool {
+  map.bands.any(band => band.centerline.any(at => at.y.abs() > 900.0))
+}
+
+test "a trunk takes a strait that's just wide enough, and goes round one that isn't" {
+  expect not goes_round(clean_layout(home, fan, strait(36.0)))
+  expect goes_round(clean_layout(home, fan, strait(24.0)))
+}
+
+test "a thin band takes a strait that the widest couldn't" {
+  expect not goes_round(clean_layout(home, fan + [to(-300.0, 0.0, 150)], strait(15.0)))
 }
 
 test "a channel that doubles back" {
