@@ -9,14 +9,20 @@
 
 pub module
 
+part rules
+
 import ./layout/course { Plan }
 import ./layout/drawing { Drawing, Job }
 import ./layout/overlaps
 import ./layout/plane
-import ./layout/scale as scales { max_length }
+import ./layout/scale as scales { max_length, min_length }
 import ./layout/shape { Shape }
 import ./layout/terrain { Terrain }
 import ./layout/tree
+
+// A band has to be at least this share of each coordinate. Rounding would distort a thinner one,
+// and could invent or hide its overlaps.
+const precision = 1e-9
 
 pub type Point = plane.Point
 pub type Obstacle = terrain.Obstacle
@@ -101,81 +107,114 @@ pub fn layout(
   max_width: F64,
   options: Options = Options {},
 ) -> FlowMap fails Problem {
+  claim succeeds == is_drawable(origin, destinations, obstacles, max_width, options)
+  claim if succeeds { conserves_amounts(result.bands, destinations) }
+  claim if succeeds { has_one_tip_each(result.bands, destinations) }
+  claim if succeeds { has_one_path_each(result.bands) }
+  claim if succeeds { shares_one_scale(result, destinations, max_width) }
+  claim if succeeds {
+    every band in result.bands { 0.0 < band.width <= max_width }
+  }
+
+  job = checked_job(origin, destinations, obstacles, max_width, options)
+  Drawing { plan, shapes, overlaps } = drawing.draw(job)
+  FlowMap { bands: bands_of(plan, shapes), overlaps, scale: plan.scale }
+}
+
+fn bands_of(plan: Plan, shapes: [Shape]) -> List<Band> {
+  require shapes.size == plan.tree.branches.size
+  claim result.size == shapes.size
+  claim every i, band in result {
+    branch = plan.tree.branches[i]
+    band.amount == branch.amount and band.parent == branch.parent and band.end == branch.end
+  }
+
+  claim result.sum(from_origin) == plan.tree.amounts.sum()
+  claim every band in result { is_to_scale(band, plan.scale) }
+  claim if plan.scale.total == plan.tree.amounts.sum() {
+    every band in result { 0.0 < band.width <= plan.scale.max_width }
+  }
+
+  var bands = List<Band>()
+  for i, branch in plan.tree.branches {
+    bands.push(Band {
+      amount: branch.amount,
+      parent: branch.parent,
+      end: branch.end,
+      width: plan.scale.drawn_width(branch.amount),
+      is_widened: plan.scale.needs_widening(branch.amount),
+      outline: shapes[i].outline(),
+      centerline: shapes[i].spine.map(knot => knot.at),
+      arrowhead: shapes[i].arrowhead,
+    })
+  }
+
+  bands
+}
+
+fn checked_job(
+  origin: Point,
+  destinations: [Destination],
+  obstacles: [Obstacle],
+  max_width: F64,
+  options: Options,
+) -> Job fails Problem {
+  claim succeeds == is_drawable(origin, destinations, obstacles, max_width, options)
+  claim if succeeds {
+    result.amounts == destinations.map(each => each.amount)
+      and result.scale.total == total_of(destinations)
+      and result.amounts.sum() == total_of(destinations)
+      and identical(result.scale.max_width, max_width)
+  }
+
   min_width = options.min_width else (max_width / 20.0)
-  check_places(origin, destinations)
-  check_obstacles(obstacles)
-  check_widths(min_width, max_width, largest_coordinate(origin, destinations, obstacles))
-  if not 0.0 < options.max_turn_degrees < 90.0 { fail :bad_max_turn }
-
-  amounts = destinations.map(destination => destination.amount)
-  scale = Scale.new(checked_total(amounts), min_width, max_width)
-  Drawing { plan, shapes, overlaps } = drawing.draw(Job {
-    origin,
-    targets: destinations.map(destination => destination.at),
-    amounts,
-    terrain: Terrain.new(obstacles),
-    scale,
-    max_turn: options.max_turn_degrees.to_radians(),
-  })
-
-  FlowMap { bands: List.filled_by(shapes.size, i => band(plan, i, shapes[i])), overlaps, scale }
-}
-
-fn band(plan: Plan, index: Int, drawn: Shape) -> Band {
-  branch = plan.tree.branches[index]
-  Band {
-    amount: branch.amount,
-    parent: branch.parent,
-    end: branch.end,
-    width: plan.width(index),
-    is_widened: plan.scale.needs_widening(branch.amount),
-    outline: drawn.outline(),
-    centerline: drawn.spine.map(knot => knot.at),
-    arrowhead: drawn.arrowhead,
-  }
-}
-
-fn is_in_range(at: Point) -> Bool { at.x.abs() <= max_length and at.y.abs() <= max_length }
-
-fn check_places(origin: Point, destinations: [Destination]) fails Problem {
-  if not is_in_range(origin) { fail :bad_origin }
-  for i, destination in destinations {
-    if not is_in_range(destination.at) { fail :bad_destination(i) }
-    if destination.at == origin { fail :destination_at_origin(i) }
-  }
-}
-
-fn check_obstacles(obstacles: [Obstacle]) fails Problem {
-  for i, Obstacle { outline } in obstacles {
-    if not outline.all(is_in_range) { fail :bad_obstacle(i) }
-    if outline.all(corner => corner == outline[0]) { fail :empty_obstacle(i) }
-  }
-}
-
-fn largest_coordinate(origin: Point, destinations: [Destination], obstacles: [Obstacle]) -> F64 {
-  var largest = origin.max_abs_component()
-  for destination in destinations { largest = max(largest, destination.at.max_abs_component()) }
-  for obstacle in obstacles {
-    for corner in obstacle.outline { largest = max(largest, corner.max_abs_component()) }
-  }
-
-  largest
-}
-
-fn check_widths(min_width: F64, max_width: F64, largest_coordinate: F64) fails Problem {
   if not 0.0 < max_width <= max_length { fail :bad_max_width }
   if not 0.0 < min_width <= max_width { fail :bad_min_width }
+  if min_width < min_length or min_width < precision * max_width { fail :too_thin }
+  if not 0.0 < options.max_turn_degrees < 90.0 { fail :bad_max_turn }
 
-  // Rounding would distort a thinner band, and could invent or hide its overlaps.
-  if min_width < max(1.0 / max_length, 1e-9 * max(max_width, largest_coordinate)) { fail :too_thin }
+  check_point(origin, min_width, :bad_origin)
+  total = checked_total(origin, destinations, min_width)
+  check_obstacles(obstacles, min_width)
+  Job {
+    origin,
+    targets: destinations.map(each => each.at),
+    amounts: destinations.map(each => each.amount),
+    terrain: Terrain.new(obstacles),
+    scale: Scale.new(total, min_width, max_width),
+    max_turn: options.max_turn_degrees.to_radians(),
+  }
 }
 
-fn checked_total(amounts: [Int]) -> Int fails Problem {
-  var total = 0
-  for i, amount in amounts {
-    if amount < 0 { fail :negative_amount(i) }
-    total = total.checked_add(amount) else fail :total_too_large
+fn check_point(at: Point, min_width: F64, take out_of_range: Problem) fails Problem {
+  claim succeeds == is_usable(at, min_width)
+
+  (x, y) = (at.x.abs(), at.y.abs())
+  if not (x <= max_length and y <= max_length) { fail out_of_range }
+  if not (precision * x <= min_width and precision * y <= min_width) { fail :too_thin }
+}
+
+// Checks each destination, and returns the total of their amounts.
+fn checked_total(origin: Point, destinations: [Destination], min_width: F64) -> Int fails Problem {
+  claim succeeds
+    == (total_of(destinations) <= Int.max_value()
+      and every each in destinations { is_reachable(each, origin, min_width) })
+  claim if succeeds { result == total_of(destinations) and result >= 0 }
+
+  for i, destination in destinations {
+    check_point(destination.at, min_width, :bad_destination(i))
+    if destination.at == origin { fail :destination_at_origin(i) }
+    if destination.amount < 0 { fail :negative_amount(i) }
   }
 
-  total
+  Int.of(destinations.sum(each => i128(each.amount))) else fail :total_too_large
+}
+
+fn check_obstacles(obstacles: [Obstacle], min_width: F64) fails Problem {
+  claim succeeds == every obstacle in obstacles { is_solid(obstacle, min_width) }
+
+  for i, obstacle in obstacles {
+    for corner in obstacle.outline { check_point(corner, min_width, :bad_obstacle(i)) }
+    if obstacle.outline.all(corner => corner == obstacle.outline[0]) { fail :empty_obstacle(i) }
+  }
 }

@@ -37,6 +37,8 @@ pub fn Index.new(boxes: [Bounds]) -> Index {
 }
 
 fn Index.add_subtree(edit self, boxes: [Bounds], edit items: [Int]) {
+  claim terminates
+
   var bounds = boxes[items[0]]
   for item in items { bounds = bounds.merged(boxes[item]) }
 
@@ -50,6 +52,8 @@ fn Index.add_subtree(edit self, boxes: [Bounds], edit items: [Int]) {
   axis = (bounds.high - bounds.low).dominant_axis()
   items.sort_by(item => (boxes[item].low + boxes[item].high).component(axis))
   half = items.size / 2
+
+  // allow(deep-input): each level halves the items.
   @add_subtree(boxes, edit items[..half])
   @add_subtree(boxes, edit items[half..])
   @nodes[at].after = @nodes.size

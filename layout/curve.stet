@@ -36,6 +36,8 @@ pub fn flatten(knots: [Knot]) -> List<Knot> {
 }
 
 fn Curve.add_steps(self, edit steps: List<Knot>, last_heading: Point, halvings: Int) {
+  claim terminates
+
   turn = turn_between(@b - @a, @c - @b).abs() + turn_between(@c - @b, @d - @c).abs()
   if turn <= max_step_turn or halvings <= 0 {
     return steps.push(Knot { at: @d, heading: last_heading })
@@ -43,6 +45,8 @@ fn Curve.add_steps(self, edit steps: List<Knot>, last_heading: Point, halvings: 
 
   (first, second) = @halves()
   heading = (second.b - first.c).normalize() else last_heading
+
+  // allow(deep-input): it goes at most max_halvings deep.
   first.add_steps(edit steps, heading, halvings - 1)
   second.add_steps(edit steps, last_heading, halvings - 1)
 }

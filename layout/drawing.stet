@@ -37,6 +37,8 @@ const approaches = [
 
 // Returns the first drawing that has no overlaps, or else the one with the fewest.
 pub fn draw(job: Job) -> Drawing {
+  claim is_for(result, job)
+
   places = routes.corner_places(job.terrain, clearance(job.scale, job.scale.max_width))
   var best = attempt(job, places, approaches[0])
   for approach in approaches[1..] {
@@ -50,6 +52,8 @@ pub fn draw(job: Job) -> Drawing {
 }
 
 fn attempt(job: Job, places: [Point], approach: Approach) -> Drawing {
+  claim is_for(result, job)
+
   strait = job.scale.max_width * approach.strait_share
   ways = Routes.new(job.terrain, job.origin, job.targets, places, strait / 2.0)
   var plan = Plan { origin: job.origin, scale: job.scale, tree: Tree.new(job.amounts), courses: [] }
@@ -57,4 +61,10 @@ fn attempt(job: Job, places: [Point], approach: Approach) -> Drawing {
   relax.relax(edit plan, job.terrain, approach.first_pressure)
   shapes = List.filled_by(plan.tree.branches.size, branch => Shape.of(plan, branch))
   Drawing { overlaps: overlaps.find(plan, job.terrain, shapes), plan, shapes }
+}
+
+pub spec fn is_for(drawing: Drawing, job: Job) -> Bool {
+  drawing.plan.tree.amounts == job.amounts
+    and identical(drawing.plan.scale, job.scale)
+    and drawing.shapes.size == drawing.plan.tree.branches.size
 }

@@ -1,6 +1,8 @@
 // How amounts become widths, and the sizes that follow from those.
 
-// Lengths are squared and multiplied together, and beyond this those products could overflow.
+// Lengths are squared and multiplied together, and beyond these the products could overflow or
+// vanish.
+pub const min_length = 1e-50
 pub const max_length = 1e50
 
 // The widest width goes to `total`. If that's 0, every band is widened.

@@ -17,9 +17,11 @@ pub type Tree { pub readonly amounts: List<Int>, pub readonly branches: List<Bra
   claim every i in @amounts.size..@branches.size { is_balanced_fork(@branches, i) }
   claim every i in 0..@branches.size { is_fed_by_parent(@branches, i) }
   claim @branches.sum(trunk_amount) == @amounts.sum()
+  claim every branch in @branches { 0 <= branch.amount <= @amounts.sum() }
 
 // Starts with a trunk of its own for each destination.
 pub fn Tree.new(amounts: [Int]) -> Tree {
+  require amounts.all(amount => amount >= 0)
   claim result.amounts == amounts
 
   branches =
@@ -66,6 +68,6 @@ spec fn is_fed_by_parent(branches: [Branch], i: Int) -> Bool {
     }
 }
 
-pub spec fn trunk_amount(branch: Branch) -> Int {
+spec fn trunk_amount(branch: Branch) -> Int {
   if branch.parent is none { branch.amount } else { 0 }
 }

@@ -1,0 +1,95 @@
+// The terms that `layout`'s claims use. They're only for proofs, and are never compiled.
+part of flowmap
+
+// What enters a fork leaves it, and what leaves the origin is what the destinations get.
+pub spec fn conserves_amounts(bands: [Band], destinations: [Destination]) -> Bool {
+  bands.sum(from_origin) == total_of(destinations) and every band in bands {
+    if band.end is :fork(left, right) {
+      0 <= left < bands.size
+        and 0 <= right < bands.size
+        and band.amount == bands[left].amount + bands[right].amount
+    }
+  }
+}
+
+spec fn from_origin(band: Band) -> Int {
+  if band.parent is none { band.amount } else { 0 }
+}
+
+// Band i is the arrow to destination i, and no other band is an arrow.
+pub spec fn has_one_tip_each(bands: [Band], destinations: [Destination]) -> Bool {
+  destinations.size <= bands.size and every i, band in bands {
+    if i < destinations.size {
+      band.end == :tip(i) and band.amount == destinations[i].amount
+    } else {
+      band.end is :fork(_, _)
+    }
+  }
+}
+
+// A band leaves a fork exactly if that's its parent, so there's only one way into it. And parents
+// come later in the list, so going back that way can't loop, and has to end at the origin.
+pub spec fn has_one_path_each(bands: [Band]) -> Bool {
+  every i, band in bands {
+    (if band.parent is some(parent) {
+      i < parent < bands.size
+        and bands[parent].end is :fork(left, right)
+        and (i == left or i == right)
+    })
+      and if band.end is :fork(left, right) {
+        0 <= left < i
+          and 0 <= right < i
+          and left != right
+          and bands[left].parent == i
+          and bands[right].parent == i
+      }
+  }
+}
+
+pub spec fn shares_one_scale(map: FlowMap, destinations: [Destination], max_width: F64) -> Bool {
+  map.scale.total == total_of(destinations)
+    and identical(map.scale.max_width, max_width)
+    and every band in map.bands { is_to_scale(band, map.scale) }
+}
+
+// A band has its share of the widest width, unless that's too thin, and then it's marked.
+spec fn is_to_scale(band: Band, scale: Scale) -> Bool {
+  true_width = scale.max_width * (F64(band.amount) / F64(max(scale.total, 1)))
+  band.is_widened == (true_width < scale.min_width)
+    and identical(band.width, if band.is_widened { scale.min_width } else { true_width })
+}
+
+pub spec fn is_drawable(
+  origin: Point,
+  destinations: [Destination],
+  obstacles: [Obstacle],
+  max_width: F64,
+  options: Options,
+) -> Bool {
+  min_width = options.min_width else (max_width / 20.0)
+  1e-50 <= min_width <= max_width <= 1e50
+    and 1e-9 * max_width <= min_width
+    and 0.0 < options.max_turn_degrees < 90.0
+    and total_of(destinations) <= Int.max_value()
+    and is_usable(origin, min_width)
+    and (every each in destinations { is_reachable(each, origin, min_width) })
+    and every obstacle in obstacles { is_solid(obstacle, min_width) }
+}
+
+spec fn is_reachable(destination: Destination, origin: Point, min_width: F64) -> Bool {
+  destination.amount >= 0 and destination.at != origin and is_usable(destination.at, min_width)
+}
+
+spec fn is_solid(obstacle: Obstacle, min_width: F64) -> Bool {
+  (every corner in obstacle.outline { is_usable(corner, min_width) })
+    and any corner in obstacle.outline { corner != obstacle.outline[0] }
+}
+
+spec fn is_usable(at: Point, min_width: F64) -> Bool {
+  at.x.abs() <= 1e50
+    and at.y.abs() <= 1e50
+    and 1e-9 * at.x.abs() <= min_width
+    and 1e-9 * at.y.abs() <= min_width
+}
+
+spec fn total_of(destinations: [Destination]) -> Int { destinations.sum(each => each.amount) }
