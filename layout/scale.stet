@@ -18,8 +18,6 @@ pub fn Scale.true_width(self, amount: Int) -> F64 {
   claim if 0 <= amount <= @total { result <= @max_width }
 
   share = F64(amount) / F64(max(@total, 1))
-  prove 0.0 < @max_width <= 1e50
-  prove if 0 <= amount <= @total { 0.0 <= F64(amount) <= F64(max(@total, 1)) }
   prove if 0 <= amount <= @total { 0.0 <= share <= 1.0 }
   @max_width * share
 }
