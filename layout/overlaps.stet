@@ -1,7 +1,7 @@
 // Finds what overlaps in the finished picture, by cutting each band into triangles.
 import ./bounds { Bounds, Index }
 import ./course { Plan }
-import ./plane { Point, direction }
+import ./plane { Point, distance }
 import ./scale { Scale }
 import ./shape { Shape, beside }
 import ./terrain { Terrain }
@@ -56,7 +56,9 @@ fn Mesh.of(drawn: Shape, scale: Scale) -> Mesh {
 
   if drawn.arrowhead is some(head) {
     center = (head.left + head.point + head.right) / 3.0
-    corners = [head.left, head.point, head.right].map(at => at + direction(at, center) * trim)
+    corners = [head.left, head.point, head.right].map(
+      at => at.mix(center, min(trim / distance(at, center), 0.5))
+    )
     if Triangle.of(corners[0], corners[1], corners[2], margin) is some(triangle) {
       pieces.push(Piece { triangle, step: none })
     }

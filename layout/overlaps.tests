@@ -75,3 +75,8 @@ test "a band lies on an obstacle that it clips, covers or is inside, but not one
   expect overlaps.size == 4
   expect [0, 2, 4, 5].all(i => overlaps.any(overlap => overlap.other == :obstacle(i)))
 }
+
+test "a squashed arrowhead doesn't reach what's behind it" {
+  wall = Obstacle { outline: [point(-0.01, -50.0), point(-0.01, 50.0)] }
+  expect overlaps_of(Tree.new([1]), [[knot(0.0, 0.0), knot(0.02, 0.0)]], [wall]).is_empty()
+}

@@ -1,4 +1,5 @@
 import flowmap { Obstacle, Options, layout, point }
+import random
 import ./helpers { expect_rules, home, to }
 
 // Few values, so that destinations often coincide or lie in a line.
@@ -57,4 +58,21 @@ test "the largest and smallest maps keep the rules" {
 test "a destination right beside the origin keeps the rules" {
   destinations = [to(each(1e-300, 1e-9, 1.0), 0.0, 5), to(100.0, 10.0, 5)]
   expect_rules(layout(home, destinations, [], 20.0), home, destinations, [], 20.0)
+}
+
+test "bands that are far wider than the map keep the rules" {
+  destinations = [to(70.0, 0.0, 1), to(-50.0, 50.0, 1), to(0.0, -90.0, 1)]
+  map = layout(home, destinations, [], 5000.0, Options { min_width: 5000.0 })
+  expect_rules(map, home, destinations, [], 5000.0)
+}
+
+test "a map that's as far out as its widths allow keeps the rules" {
+  var rng = random.new(each(0..4))
+  (min_width, max_width) = each((1.0, 20.0), (20.0, 20.0), (1e-5, 60.0))
+  edge = min_width * 1e9 - 400.0
+  places = List.filled_by(10, _ => point(edge + 400.0 * rng.float(), edge + 400.0 * rng.float()))
+  destinations = places[4..].map(at => to(at.x, at.y, rng.below(10).pow(rng.below(8))))
+  obstacles = [Obstacle { outline: places[1..4] }]
+  map = layout(places[0], destinations, obstacles, max_width, Options { min_width })
+  expect_rules(map, places[0], destinations, obstacles, max_width)
 }
