@@ -73,31 +73,55 @@ pub fn Index.update(edit self, item: Int, bounds: Bounds) {
 }
 
 // Returns the positions of the boxes that touch this one, in no particular order.
-pub fn Index.touching(self, bounds: Bounds) -> List<Int> { @matching(box => box.touches(bounds)) }
+pub fn Index.touching(self, bounds: Bounds) -> List<Int> {
+  var found = List<Int>()
+  _ = @search(
+    box => box.touches(bounds),
+    item => {
+      found.push(item)
+      false
+    },
+  )
+
+  found
+}
 
 // Returns the positions of the boxes that may be within `reach` of a segment.
 pub fn Index.along(self, from: Point, to: Point, reach: F64) -> List<Int> {
-  around = Bounds.of([from, to]).grown(reach)
-  normal = direction(from, to).perpendicular()
-  @matching(box => {
-    half_size = (box.high - box.low) / 2.0
-    box.touches(around)
-      and (box.low + half_size - from).dot(normal).abs() <= reach + half_size.dot(normal.abs())
+  var found = List<Int>()
+  _ = @any_along(from, to, reach, item => {
+    found.push(item)
+    false
   })
+
+  found
 }
 
-// If `matches` accepts a box, it has to accept every box that contains that one.
-fn Index.matching(self, matches: fn(Bounds) -> Bool) -> List<Int> {
-  var found = List<Int>(), at = 0
+// Whether any of those passes a test. It stops at the first that does.
+pub fn Index.any_along(self, from: Point, to: Point, reach: F64, passes: fn(Int) -> Bool) -> Bool {
+  around = Bounds.of([from, to]).grown(reach)
+  normal = direction(from, to).perpendicular()
+  @search(box => box.touches(around) and box.distance_to_line(from, normal) <= reach, passes)
+}
+
+// It's negative if the line passes through the box.
+fn Bounds.distance_to_line(self, on_line: Point, normal: Point) -> F64 {
+  half_size = (@high - @low) / 2.0
+  (@low + half_size - on_line).dot(normal).abs() - half_size.dot(normal.abs())
+}
+
+// If `is_near` accepts a box, it has to accept every box that contains that one.
+fn Index.search(self, is_near: fn(Bounds) -> Bool, passes: fn(Int) -> Bool) -> Bool {
+  var at = 0
   while at < @nodes.size {
     node = @nodes[at]
-    if matches(node.bounds) {
-      if node.item is some(item) { found.push(item) }
+    if is_near(node.bounds) {
+      if node.item is some(item) and passes(item) { return true }
       at += 1
     } else {
       at = node.after
     }
   }
 
-  found
+  false
 }

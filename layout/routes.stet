@@ -40,13 +40,20 @@ pub fn Routes.new(
   detour = detour_per_toll * distance(bounds.low, bounds.high)
   var routes = Routes { terrain, detour, waypoints: [start] }
 
-  // This is Dijkstra's algorithm, with a leg between every two waypoints.
+  // This is Dijkstra's algorithm, with a leg between every two waypoints that can see each other.
+  // One that's walled off is reached straight from the origin, or from another that was.
   var waiting =
     places.map(at => Waypoint { at, way: routes.way_by(origin_waypoint, at, clearance) })
   while waiting.find_min_by(waypoint => routes.cost(waypoint.way)) is some(nearest) {
     routes.waypoints.push(waiting.swap_remove(nearest))
     for edit waypoint in waiting {
-      routes.try_way(edit waypoint.way, routes.waypoints.size - 1, waypoint.at, clearance)
+      routes.try_way(
+        edit waypoint.way,
+        routes.waypoints.size - 1,
+        waypoint.at,
+        clearance,
+        may_cross: false,
+      )
     }
   }
 
@@ -56,7 +63,11 @@ pub fn Routes.new(
 // Returns the best way back from a point, for a band that needs this much clearance.
 pub fn Routes.way_from(self, at: Point, clearance: F64) -> Way {
   var best = @way_by(origin_waypoint, at, clearance)
-  for next in 1..@waypoints.size { @try_way(edit best, next, at, clearance) }
+  for may_cross in [false, true] {
+    for next in 1..@waypoints.size { @try_way(edit best, next, at, clearance, may_cross) }
+    if best.toll < crossing_toll { break }
+  }
+
   best
 }
 
@@ -84,9 +95,11 @@ fn Routes.way_by(self, next: Int, at: Point, clearance: F64) -> Way {
 }
 
 // Working out a toll is slow, so it's skipped for a leg that couldn't win even without one.
-fn Routes.try_way(self, edit best: Way, next: Int, at: Point, clearance: F64) {
+fn Routes.try_way(self, edit best: Way, next: Int, at: Point, clearance: F64, may_cross: Bool) {
   waypoint = @waypoints[next]
   if @cost(waypoint.way) + distance(at, waypoint.at) >= @cost(best) { return }
+  if not may_cross and @terrain.blocks(at, waypoint.at) { return }
+
   way = @way_by(next, at, clearance)
   if @cost(way) < @cost(best) { best = way }
 }

@@ -77,6 +77,11 @@ pub fn Terrain.room_at(self, at: Point, reach: F64) -> F64 {
   room
 }
 
+// Whether a straight stretch crosses an edge. It's much quicker than `fit`.
+pub fn Terrain.blocks(self, from: Point, to: Point) -> Bool {
+  @index.any_along(from, to, 0.0, i => crossing(from, to, @edges[i].from, @edges[i].to) is not none)
+}
+
 // How badly a straight stretch fits among the obstacles. `squeeze` adds up, for each obstacle, how
 // much of the clearance is missing where it's nearest. `buried` is the length that's inside them.
 pub data Fit { squeeze: F64, crossings: Int, buried: F64 }
