@@ -111,7 +111,7 @@ pub fn layout(
   claim if succeeds { conserves_amounts(result.bands, destinations) }
   claim if succeeds { has_one_tip_each(result.bands, destinations) }
   claim if succeeds { has_one_path_each(result.bands) }
-  claim if succeeds { shares_one_scale(result, destinations, max_width) }
+  claim if succeeds { shares_one_scale(result, destinations, max_width, options) }
   claim if succeeds {
     every band in result.bands { 0.0 < band.width <= max_width }
   }
@@ -164,7 +164,7 @@ fn checked_job(
     result.amounts == destinations.map(each => each.amount)
       and result.scale.total == total_of(destinations)
       and result.amounts.sum() == total_of(destinations)
-      and identical(result.scale.max_width, max_width)
+      and has_widths(result.scale, max_width, options)
   }
 
   min_width = options.min_width else (max_width / 20.0)

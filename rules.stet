@@ -46,10 +46,20 @@ pub spec fn has_one_path_each(bands: [Band]) -> Bool {
   }
 }
 
-pub spec fn shares_one_scale(map: FlowMap, destinations: [Destination], max_width: F64) -> Bool {
+pub spec fn shares_one_scale(
+  map: FlowMap,
+  destinations: [Destination],
+  max_width: F64,
+  options: Options,
+) -> Bool {
   map.scale.total == total_of(destinations)
-    and identical(map.scale.max_width, max_width)
+    and has_widths(map.scale, max_width, options)
     and every band in map.bands { is_to_scale(band, map.scale) }
+}
+
+spec fn has_widths(scale: Scale, max_width: F64, options: Options) -> Bool {
+  identical(scale.max_width, max_width)
+    and identical(scale.min_width, options.min_width else (max_width / 20.0))
 }
 
 // A band has its share of the widest width, unless that's too thin, and then it's marked.
