@@ -16,6 +16,23 @@
 3. Widths can be compared: every band uses the same scale, and a band that was widened to be visible
    is marked.
 4. No band is wider than I allowed.
-5. If a band lies on an obstacle, on another band or on itself, I'm told.
+5. If a band lies on an obstacle, on another band or on itself, I'm told. README.md names the
+   three harmless exceptions.
 6. The picture is one piece: each band starts where its parent ends, heading the same way, and each
    arrow's point is exactly on its destination.
+
+## Other rules
+- `layout` refuses a negative amount, a total that overflows an Int, a destination exactly on the
+  origin, and an obstacle without two different points.
+- It refuses a `max_turn_degrees` that isn't over 0 and under 90, and a `min_width` over `max_width`.
+- It refuses numbers that floats can't work with: a coordinate or a width that's NaN or beyond 1e50,
+  and a `min_width` under 1e-50, or under a billionth of `max_width` or of any coordinate.
+- No destinations give an empty map. An amount of 0 still gets an arrow, which is widened.
+- Destinations in the same place get an arrow each.
+- An origin or a destination inside an obstacle is still served, and the overlap is reported. An
+  origin right on an obstacle's edge is usually reported too, since a trunk's end is square.
+- Where an obstacle's outline crosses itself, its inside is by the even-odd rule.
+- `max_turn_degrees` decides which branches join. Smoothing then moves the forks, so the drawn angles
+  differ. Branches that round the same corner of an obstacle join there at any angle.
+- Even a thin band goes round a strait that's narrower than about 0.3 of `max_width`, if it can.
+- The same input always gives the same map.

@@ -1,4 +1,90 @@
 # flowmap
 
 Merges flows from one origin to many destinations into a branching tree of smooth bands, each as
-wide as the amount it carries.
+wide as the amount it carries. It steers them around obstacles, ends each in an arrowhead, and
+reports any overlap that it couldn't remove. You get polygons, to draw however you like.
+
+Add it to a Stet project with `stet add PATH/TO/THIS/FOLDER local/flowmap`.
+
+```stet
+import local/flowmap { Destination, Obstacle, point }
+
+fn main() {
+  port = point(0.0, 0.0)
+  destinations = [
+    Destination { at: point(400.0, 80.0), amount: 60 },
+    Destination { at: point(400.0, -80.0), amount: 39 },
+    Destination { at: point(380.0, -140.0), amount: 1 },
+  ]
+
+  island = Obstacle.circle(point(150.0, 40.0), 50.0)
+  map = flowmap.layout(port, destinations, [island], max_width: 20.0)
+  for band in map.bands {
+    // To draw it, fill the polygon band.outline.
+    note = if band.is_widened { " (widened)" } else { "" }
+    Console.print("{band.amount} is {band.width.to_fixed(1)} wide{note}")
+  }
+
+  for overlap in map.overlaps { Console.print("band {overlap.band} lies on {overlap.other}") }
+}
+```
+```
+60 is 12.0 wide
+39 is 7.8 wide
+1 is 1.0 wide (widened)
+40 is 8.0 wide
+100 is 20.0 wide
+```
+
+demo/main.stet draws a whole map, with labels and a legend. Build it with
+`stet build demo/main.stet -o tmp/demo`, and then run `tmp/demo > tmp/exports.svg`.
+
+## What goes in
+Points and widths share one flat unit, such as pixels, so project longitudes and latitudes first.
+
+| Argument of `layout` | What it is |
+|-|-|
+| `origin` | Where the flow starts. |
+| `destinations` | A point and an amount for each. Amounts are whole numbers, 0 or more. |
+| `obstacles` | `Obstacle { outline }` for any polygon, or `Obstacle.circle` or `Obstacle.rectangle`. |
+| `max_width` | The width of the total of all the amounts. An arrowhead is wider than its band. |
+| `options.min_width` | A thinner band is widened to this, and marked. The default is `max_width / 20`. |
+| `options.max_turn_degrees` | Two branches join if neither has to turn more than this. The default is 45. A smaller angle gives earlier forks and more trunks. |
+
+Input that can't be drawn fails with a `Problem`, whose message says what's wrong.
+
+## What comes out
+- `map.bands` has a band for each stretch between forks. `bands[i]` is the arrow to destination i.
+  Each has its `amount`, `width`, `is_widened`, `outline`, `centerline` and `arrowhead`, and its
+  `parent` and `end` link it into the tree. Fill the outlines as one path, with the nonzero rule, to
+  avoid hairlines at the forks.
+- `map.overlaps` says which band lies on which other band or obstacle, or on itself, and where.
+  A smaller `max_width` often clears them.
+- `map.scale.true_width(amount)` gives the width for a legend.
+
+Three kinds of overlap aren't reported. Trunks may lie on each other for their first `max_width / 2`,
+so cover the origin with a marker. A widened band has no room in its fork, and may lie on the other
+branch until they first part. And a graze that's within a tenth of `min_width` of the bands' edges is
+ignored.
+
+Fifty destinations take about 0.04 seconds, a thousand about 1, and ten thousand about 40. A map with
+overlaps is tried up to four ways, and one that's hopelessly crowded is much slower: 200 destinations
+on one spot take half a minute.
+
+## What's proved
+For every call of `layout` that returns a map:
+- The amount entering each fork equals the sum of the amounts leaving it, and the trunks add up to
+  the destinations' total.
+- Every destination is the tip of exactly one band, which carries its amount, and exactly one chain
+  of bands leads there from the origin.
+- Every band's `width` is its share of `max_width`, unless that's under `min_width`. Then it's
+  `min_width`, and just those bands are marked. No `width` is over `max_width`.
+
+It's also proved that `layout` refuses just the input that NOTES.md lists. That it always finishes,
+and never panics, is only tested. That a branch is joined only once is checked at each join.
+
+## What's only tested
+All of the geometry: that each outline is as wide as its `width` says, that bands meet flush at their
+forks, that each arrow's point is on its destination, and that overlaps are reported when they're
+there and only then. The tests measure the outlines of generated maps to check those. Avoiding
+overlaps is a search that can miss, and is tested on straits, bays, coasts and scattered islands.
