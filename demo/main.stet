@@ -1,5 +1,5 @@
 // Prints an SVG map of where a port's grain goes.
-import flowmap { Destination, FlowMap, Obstacle, Point, point }
+import flowmap { Band, Destination, FlowMap, Obstacle, Point, point }
 import markup
 
 data Market { name: Str, x: F64, y: F64, kilotonnes: Int }
@@ -46,11 +46,16 @@ fn bands_path(map: FlowMap, is_widened: Bool) -> Text {
   bands.map(band => polygon_path(band.outline)).join("")
 }
 
-fn label(market: Market) -> Html {
-  "<text x='{market.x + 8.0}' y='{market.y + 5.0}'>{market.name} {market.kilotonnes}</text>"
+// Puts a market's name just beyond the point of its arrow.
+fn label(market: Market, arrow: Band) -> Html {
+  tip = point(market.x, market.y)
+  heading = (tip - arrow.centerline[arrow.centerline.size - 1]).normalize_or_zero()
+  at = tip + heading * point(48.0, 18.0)
+  "<text x='{at.x.round()}' y='{at.y.round() + 5.0}' text-anchor='middle'>{market.name} {market.kilotonnes}</text>"
 }
 
 fn picture(map: FlowMap) -> Html {
+  labels = List.filled_by(markets.size, i => label(markets[i], map.bands[i]))
   """
     <svg xmlns="http://www.w3.org/2000/svg" viewBox="0 0 1000 640" font-family="sans-serif" font-size="14">
     <rect width="1000" height="640" fill="#eef5f9"/>
@@ -58,7 +63,7 @@ fn picture(map: FlowMap) -> Html {
     <path d="{bands_path(map, true)}" fill="#e9a178"/>
     <path d="{bands_path(map, false)}" fill="#c2491d"/>
     <circle cx="{port.x}" cy="{port.y}" r="{0.7 * map.scale.max_width}" fill="#59250f"/>
-    {markets.map(label)}
+    {labels}
     <rect x="20" y="606" width="40" height="{map.scale.true_width(500)}" fill="#c2491d"/>
     <text x="68" y="618">500 kilotonnes. Pale arrows are drawn wider than their amounts.</text>
     </svg>
