@@ -1,13 +1,5 @@
 # Notes
 
-## Open questions about the spec
-- **May amounts be fractions?** The spec wants sums to be equal, and floats can't promise that. So
-  amounts are whole numbers, and a caller with 2.5 tonnes passes 2,500 kilograms.
-- **Must there be only one trunk?** The spec joins branches only "where their turning angles
-  permit". So destinations on opposite sides of the origin get a trunk each.
-- **Which band gets the widest width?** We give it to the total of all the amounts. With several
-  trunks their widths add up to it, and so the scale doesn't jump when a destination moves.
-
 ## Rules that must always hold
 1. Nothing is lost or invented: what enters a fork equals the sum of what leaves it, and what leaves
    the origin equals the sum of the destinations' amounts.
@@ -22,6 +14,10 @@
    arrow's point is exactly on its destination.
 
 ## Other rules
+- Amounts are whole numbers, so that their sums are exact. A caller with 2.5 tonnes passes 2,500
+  kilograms.
+- There may be several trunks. Destinations on opposite sides of the origin get one each.
+- The widest width goes to the total of all the amounts, which several trunks share.
 - `layout` refuses a negative amount, a total that overflows an Int, a destination exactly on the
   origin, and an obstacle without two different points.
 - It refuses a `max_turn_degrees` that isn't over 0 and under 90, and a `min_width` over `max_width`.
