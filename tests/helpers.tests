@@ -1,9 +1,22 @@
 // The package's rules, written out plainly from what a caller can see.
-import flowmap { Band, Destination, FlowMap, Obstacle, Point, point }
+import flowmap { Band, Destination, FlowMap, Obstacle, Point, layout, point }
 
 pub const home = point(0.0, 0.0)
 
 pub fn to(x: F64, y: F64, amount: Int) -> Destination { Destination { at: point(x, y), amount } }
+
+pub fn block(left: F64, bottom: F64, right: F64, top: F64) -> Obstacle {
+  Obstacle.rectangle(point(left, bottom), point(right, top))
+}
+
+pub fn trunk_count(map: FlowMap) -> Int { map.bands.count(band => band.parent is none) }
+
+// Whether an arrowhead's heading, from the middle of its base to its point, is within 90 degrees of
+// the straight line from the origin.
+pub fn points_outward(arrow: Band, origin: Point) -> Bool {
+  head = arrow.arrowhead else panic("only a tip has an arrowhead")
+  (head.point - head.left.mix(head.right, 0.5)).dot(head.point - origin) > 0.0
+}
 
 fn is_near(a: Point, b: Point, map: FlowMap) -> Bool {
   (a - b).length() <= 1e-4 * map.scale.min_width
@@ -182,4 +195,12 @@ pub fn expect_rules(
   expect_true_widths(map, destinations, max_width)
   expect_one_piece(map, origin, destinations)
   expect_honest_overlaps(map, origin, obstacles)
+}
+
+// Lays out a map that should keep the rules and have no overlaps.
+pub fn clean_layout(origin: Point, destinations: [Destination], obstacles: [Obstacle]) -> FlowMap {
+  map = layout(origin, destinations, obstacles, 30.0)
+  expect_rules(map, origin, destinations, obstacles, 30.0)
+  expect map.overlaps == []
+  map
 }

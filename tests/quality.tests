@@ -2,20 +2,7 @@
 import flowmap { Destination, FlowMap, Obstacle, Point, layout, point }
 import math { tau }
 import random
-import ./helpers { expect_rules, home, to }
-
-fn clean_layout(origin: Point, destinations: [Destination], obstacles: [Obstacle]) -> FlowMap {
-  map = layout(origin, destinations, obstacles, 30.0)
-  expect_rules(map, origin, destinations, obstacles, 30.0)
-  expect map.overlaps == []
-  map
-}
-
-fn block(left: F64, bottom: F64, right: F64, top: F64) -> Obstacle {
-  Obstacle.rectangle(point(left, bottom), point(right, top))
-}
-
-fn trunk_count(map: FlowMap) -> Int { map.bands.count(band => band.parent is none) }
+import ./helpers { block, clean_layout, home, to, trunk_count }
 
 const fan = [to(700.0, 150.0, 5), to(800.0, 0.0, 20), to(650.0, -120.0, 9), to(560.0, 30.0, 1)]
 
