@@ -12,6 +12,9 @@
    three harmless exceptions.
 6. The picture is one piece: each band starts where its parent ends, heading the same way, and each
    arrow's point is exactly on its destination.
+7. With no obstacles, no arrow points back toward the origin: its heading, from the middle of its
+   arrowhead's base to its point, is within 90 degrees of the straight line from the origin to its
+   destination. An obstacle that's nowhere near that line is no excuse.
 
 ## Other rules
 - Amounts are whole numbers, so that their sums are exact. A caller with 2.5 tonnes passes 2,500

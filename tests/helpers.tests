@@ -15,7 +15,8 @@ pub fn trunk_count(map: FlowMap) -> Int { map.bands.count(band => band.parent is
 // the straight line from the origin.
 pub fn points_outward(arrow: Band, origin: Point) -> Bool {
   head = arrow.arrowhead else panic("only a tip has an arrowhead")
-  (head.point - head.left.mix(head.right, 0.5)).dot(head.point - origin) > 0.0
+  straight = head.point - origin
+  (head.point - head.left.mix(head.right, 0.5)).dot(straight / straight.max_abs_component()) > 0.0
 }
 
 fn is_near(a: Point, b: Point, map: FlowMap) -> Bool {
@@ -184,6 +185,31 @@ pub fn expect_honest_overlaps(map: FlowMap, origin: Point, obstacles: [Obstacle]
   }
 }
 
+// Whether a circle around the obstacle is well clear of a straight line.
+fn is_nowhere_near(obstacle: Obstacle, from: Point, to: Point, map: FlowMap) -> Bool {
+  center = obstacle.outline[0].mix(obstacle.outline[obstacle.outline.size / 2], 0.5)
+  space = distance_to_segment(center, from, to) - 2.0 * map.scale.max_width
+  obstacle.outline.all(corner => (corner - center).length() < space)
+}
+
+// An arrow that has no obstacle to excuse it points outward. With no obstacles at all, no fork on
+// the way to a destination is beyond it.
+pub fn expect_no_hooks(map: FlowMap, origin: Point, obstacles: [Obstacle]) {
+  for arrow in map.bands {
+    head = arrow.arrowhead else continue
+    if obstacles.all(obstacle => is_nowhere_near(obstacle, origin, head.point, map)) {
+      expect points_outward(arrow, origin)
+    }
+
+    var upstream = arrow.parent
+    while obstacles.is_empty() and upstream is some(band) {
+      line = map.bands[band].centerline
+      expect (line[line.size - 1] - origin).length() <= (head.point - origin).length()
+      upstream = map.bands[band].parent
+    }
+  }
+}
+
 pub fn expect_rules(
   map: FlowMap,
   origin: Point,
@@ -194,6 +220,7 @@ pub fn expect_rules(
   expect_sound_tree(map, destinations)
   expect_true_widths(map, destinations, max_width)
   expect_one_piece(map, origin, destinations)
+  expect_no_hooks(map, origin, obstacles)
   expect_honest_overlaps(map, origin, obstacles)
 }
 

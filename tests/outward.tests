@@ -1,6 +1,10 @@
 // An arrow doesn't run past its destination and come back, unless an obstacle makes it.
-import flowmap { Destination, FlowMap, Obstacle }
-import ./helpers { block, clean_layout, home, points_outward, to, trunk_count }
+import flowmap { Destination, FlowMap, Obstacle, Options, layout, point }
+import math { tau }
+import random
+import ./helpers {
+  block, clean_layout, expect_no_hooks, expect_rules, home, points_outward, to, trunk_count,
+}
 
 // The length of the way to a destination, along the middles of its bands and on to its point.
 fn way_length(map: FlowMap, tip: Int, destination: Destination) -> F64 {
@@ -69,4 +73,59 @@ test "an arrow points back into a bay that opens away from the origin" {
 
   arrow = clean_layout(home, [to(260.0, 0.0, 5)], bay).bands[0]
   expect arrow.centerline.any(at => at.x > 340.0) and not points_outward(arrow, home)
+}
+
+// Scatters destinations over a share of the circle, with more going to the nearer ones.
+fn partners(seed: Int, count: Size, share: F64, spacing: F64) -> List<Destination> {
+  var rng = random.new(seed), destinations = List<Destination>()
+  while destinations.size < count {
+    (range, angle) = (50.0 + 500.0 * rng.float(), tau * share * rng.float())
+    amount = (1e7 * (0.2 + rng.float()) / (range * range)).to_int() else panic("it's small")
+    next = to(range * angle.cos(), range * angle.sin(), amount)
+    if destinations.all(other => (other.at - next.at).length() >= spacing) {
+      destinations.push(next)
+    }
+  }
+
+  destinations
+}
+
+test "maps that send more to nearer destinations have no hooks or overlaps" {
+  _ = clean_layout(home, partners(each(0..10), each(3, 20), each(0.25, 1.0), 40.0), [])
+}
+
+test "a neighbor that gets any share of the flow has no hook or overlap" {
+  near = to(each(45.0, 60.0, 70.0, 80.0, 110.0), 0.0, each(20, 100, 400, 2000))
+  _ = clean_layout(home, [near, to(400.0, each(0.0, 50.0, -200.0), 100)], [])
+}
+
+test "crowding doesn't excuse a hook" {
+  destinations = partners(each(0..12), 12, 0.1, 0.0)
+  expect_rules(layout(home, destinations, [], 50.0), home, destinations, [], 50.0)
+}
+
+type Offset = Int where -200 <= it <= 200
+type Stops = List<(Offset, Offset, u8)> where it.size <= 6
+type Width = Int where 1 <= it <= 200
+type Degrees = Int where 1 <= it <= 89
+
+test "no map of open water has a hook" (stops: Stops, width: Width, degrees: Degrees) {
+  origin = point(0.5, 0.25)
+  destinations = stops.map(((x, y, amount)) => to(F64(x), F64(y), amount))
+  map = layout(origin, destinations, [], F64(width), Options { max_turn_degrees: F64(degrees) })
+  expect_no_hooks(map, origin, [])
+}
+
+test "a destination that only rounding keeps from the origin has no hook" {
+  (start, step) = each((0.0, 1e-300), (0.0, 1e-15), (0.3, 1e-16), (1e8, 2e-8))
+  (origin, angle) = (point(start, start), tau * F64(each(0..12)) / 12.0)
+  near = to(start + step * angle.cos(), start + step * angle.sin(), 5)
+  destinations = [near, to(start + 100.0, start + 10.0, 5)]
+  expect_rules(layout(origin, destinations, [], 20.0), origin, destinations, [], 20.0)
+}
+
+// The way bends at the corner of the obstacle, and leaves little room for a fork after that.
+test "an arrow that has just rounded an obstacle has no hook" {
+  near = to(each(290.0, 310.0, 330.0, 350.0), each(40.0, 55.0), each(5, 20, 80))
+  _ = outward_layout([near, to(600.0, 0.0, 20)], [block(200.0, -300.0, 250.0, 50.0)])
 }
