@@ -1,7 +1,7 @@
 // Decides which branches join, and roughly where. The sweep closes in on the origin, measuring
 // distance along the ways around the obstacles. Each branch that it has reached grows inward, and
 // bends at each waypoint, until it meets another at a gentle enough angle.
-import ./course { Knot, Plan, arrowhead_length, clearance, gap }
+import ./course { Knot, Plan, arrowhead_length, clearance, gap, hub_radius }
 import ./plane { Point, direction, distance, point, turn_between, turned }
 import ./routes { Routes, Way, Waypoint, origin_waypoint }
 
@@ -53,10 +53,12 @@ pub fn grow(edit plan: Plan, targets: [Point], routes: Routes, max_turn: F64) {
     }
   }
 
-  for front in sweep.active {
-    edit course = plan.courses[sweep.fronts[front].branch]
-    course.insert(0, Knot { at: plan.origin, heading: direction(plan.origin, course[0].at) })
-  }
+  for front in sweep.active { make_trunk(edit plan, sweep.fronts[front].branch) }
+}
+
+fn make_trunk(edit plan: Plan, branch: Size) {
+  edit course = plan.courses[branch]
+  course.insert(0, Knot { at: plan.origin, heading: direction(plan.origin, course[0].at) })
 }
 
 // In a tie a join goes first, so that branches which meet at a waypoint round it together, and many
@@ -83,15 +85,27 @@ fn Sweep.start_branch(edit self, edit plan: Plan, end: Point) {
     :fork(_, _) => clearance(plan.scale, width)
   }
 
-  @add_front(branch, end, way, room)
+  @add_front(edit plan, branch, way, room)
 }
 
 fn Sweep.next_place(self, way: Way) -> Point { @routes.waypoints[way.next].at }
 
-// Adds a front that's up to `room` along the way back from a knot.
-fn Sweep.add_front(edit self, branch: Size, from: Point, way: Way, room: F64) {
+// Adds a front that's `room` along the way back from a branch's first knot. A fork with less room
+// than that could only be drawn as a hook, so a branch that's too near the origin joins no other.
+fn Sweep.add_front(edit self, edit plan: Plan, branch: Size, take way: Way, take room: F64) {
+  var from = plan.courses[branch][0].at
+  while way.next != origin_waypoint and distance(from, @next_place(way)) <= room {
+    room -= distance(from, @next_place(way))
+    from = @next_place(way)
+    way = @add_bend(edit plan, branch, way)
+  }
+
+  if way.next == origin_waypoint and distance(from, plan.origin) - room < hub_radius(plan.scale) {
+    return make_trunk(edit plan, branch)
+  }
+
   next = @routes.waypoints[way.next]
-  at = from + direction(from, next.at) * min(room, distance(from, next.at) / 4.0)
+  at = from + direction(from, next.at) * room
   remaining = next.way.length + distance(at, next.at)
   @events.push(Event { remaining, front: @fronts.size, action: :appear }, is_earlier)
   @fronts.push(Front { branch, at, way: Way { ..way, length: remaining } })
@@ -172,12 +186,18 @@ fn Sweep.join(edit self, edit plan: Plan, front: Size, other: Size, at: Point) {
 
 fn Sweep.bend(edit self, edit plan: Plan, front: Size) {
   branch = @fronts[front].branch
-  waypoint = @routes.waypoints[@fronts[front].way.next]
+  way = @add_bend(edit plan, branch, @fronts[front].way)
+  _ = @active.swap_remove(front)
+  @add_front(edit plan, branch, way, gap(plan.scale))
+}
+
+// Extends a branch back to the next waypoint, and returns the rest of its way.
+fn Sweep.add_bend(self, edit plan: Plan, branch: Size, way: Way) -> Way {
+  waypoint = @routes.waypoints[way.next]
   arriving = direction(@next_place(waypoint.way), waypoint.at)
   leaving = direction(waypoint.at, plan.courses[branch][0].at)
   plan.courses[branch].insert(0, Knot { at: waypoint.at, heading: direction(-arriving, leaving) })
-  _ = @active.swap_remove(front)
-  @add_front(branch, waypoint.at, waypoint.way, gap(plan.scale))
+  waypoint.way
 }
 
 // Returns the farthest point from (0, 0) at which a flow that's heading straight out can reach both

@@ -60,6 +60,15 @@ test "a destination on the way to another is still a tip" {
   expect plan.tree.branches.size == 3 and plan.end(2).at.x < 50.0
 }
 
+test "a destination that has no room for a fork gets its own trunk" {
+  expect swept([point(3.0, 0.0), point(100.0, 0.0)]).tree.branches.size == 2
+}
+
+test "a fork is never inside an arrowhead" {
+  plan = swept([point(each(4.0, 5.0, 50.0), 0.0), point(100.0, 0.0)])
+  expect plan.end(2).at.x < plan.end(0).at.x - arrowhead_length(plan.scale, plan.width(0))
+}
+
 test "branches join behind an obstacle, and go round it as one" {
   obstacle = Obstacle.rectangle(point(40.0, -40.0), point(60.0, 20.0))
   plan = swept([point(150.0, 10.0), point(150.0, -10.0)], obstacles: [obstacle])
