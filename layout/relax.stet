@@ -1,9 +1,10 @@
 // Improves on the sweep's proposal by trial and error. It nudges one knot at a time, by less in
-// each round, and keeps a change only if the picture scores better. The tree stays as it is, apart
-// from which side of a fork each branch takes.
+// each round, and keeps a change only if it makes no hook and the picture scores better. The tree
+// stays as it is, apart from which side of a fork each branch takes.
 import ./bounds { Bounds, Index }
 import ./course { Plan, gap }
 import ./lineage { Lineage }
+import ./outward { Limits }
 import ./plane { Point, distance, turned }
 import ./shape
 import ./sketch { Kinship, Sketch }
@@ -21,6 +22,7 @@ type Relaxer {
   terrain: read Terrain,
   ease: F64,
   lineage: Lineage,
+  limits: Limits,
   sketches: List<Sketch>,
   index: Index,
   pressure: F64 = 1.0,
@@ -35,7 +37,15 @@ pub fn relax(edit plan: Plan, terrain: Terrain, first_pressure: F64) {
   ease = ease_of(plan)
   sketches = List.filled_by(plan.courses.size, branch => Sketch.of(plan, branch, ease))
   index = Index.new(sketches.map(sketch => sketch.bounds))
-  var relaxer = Relaxer { terrain, ease, lineage: Lineage.of(plan.tree), sketches, index }
+  var relaxer = Relaxer {
+    terrain,
+    ease,
+    lineage: Lineage.of(plan.tree),
+    limits: Limits.of(plan),
+    sketches,
+    index,
+  }
+
   var nudge = first_nudge
   for round in 0..rounds {
     relaxer.pressure = min(1.0, first_pressure * (2.0).powi(round))
@@ -118,7 +128,7 @@ fn Relaxer.try_each(edit self, edit plan: Plan, family: [Int], changes: [Change]
     apply(edit plan, branch, change)
     sketches = family.map(each => Sketch.of(plan, each, @ease))
     score = @score(plan, family, sketches, best)
-    if score < best {
+    if score < best and @limits.allow(plan, branch) {
       best = score
       for i, sketch in take sketches {
         @index.update(family[i], sketch.bounds)

@@ -48,11 +48,14 @@ pub fn Sketch.of(plan: Plan, branch: Int, ease: F64) -> Sketch {
   radius = plan.width(branch) / 2.0
   var knots = shape.spine_knots(plan, branch), strain = 0.0
 
-  // Trunks may share the stretch that leaves the origin, so that's left out. But it mustn't be cut
-  // short, or the bands beyond it would have no room.
+  // Trunks may share the stretch that leaves the origin, so that's left out. But a fork mustn't
+  // cut it short, or the bands beyond would have no room. An arrow may, since it could only make
+  // more room by turning its head back.
   if plan.tree.branches[branch].parent is none {
     origin = knots.remove(0).at
-    strain += 4.0 * overlap_weight * (hub_radius(plan.scale) - distance(origin, knots[0].at))
+    if plan.tree.branches[branch].end is :fork(_, _) {
+      strain += 4.0 * overlap_weight * (hub_radius(plan.scale) - distance(origin, knots[0].at))
+    }
   }
 
   var strokes = List<Stroke>(), from = knots[0].at
@@ -63,7 +66,7 @@ pub fn Sketch.of(plan: Plan, branch: Int, ease: F64) -> Sketch {
       to = curve.at(cut)
       strokes.push(stroke(from, to, radius))
 
-      // Otherwise a fork could slip past its destination, and leave an arrow that hooks back.
+      // Otherwise a band could double back between two of its knots.
       strain += overlap_weight * max(0.0, (from - to).dot(knots[i - 1].heading))
       from = to
     }
