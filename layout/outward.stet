@@ -7,9 +7,9 @@ import ./plane { Point, direction, distance }
 // rounding can't take it over a right angle.
 const min_alignment = 0.03
 
-// An arrow that the obstacles turn by less than about 45 degrees has no more excuse than one in the
-// open.
-const direct_alignment = 0.7
+// An arrow that the obstacles turn by less than 60 degrees has no more excuse than one in the open.
+// One that they turn more may need to go over a right angle to keep off them.
+const direct_alignment = 0.5
 
 // `bearings` has the way that each arrow should point, and `reaches` has how far from the origin
 // each branch may end.

@@ -20,7 +20,7 @@ fn forked(degrees: F64) -> Plan {
 }
 
 test "an arrow may turn aside but not back, even if an obstacle has turned it a little" {
-  limits = Limits.of(forked(each(0.0, 40.0)))
+  limits = Limits.of(forked(each(0.0, 55.0)))
   side = each(1.0, -1.0)
   expect limits.allow(forked(85.0 * side), 0) and not limits.allow(forked(90.0 * side), 0)
 }

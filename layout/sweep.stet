@@ -177,7 +177,9 @@ fn Sweep.is_clear(self, plan: Plan, a: Front, b: Front, fork: Point) -> Bool {
 
 fn Sweep.join(edit self, edit plan: Plan, front: Size, other: Size, at: Point) {
   (a, b) = (@fronts[front].branch, @fronts[other].branch)
-  is_a_left = (plan.courses[b][0].at - at).cross(plan.courses[a][0].at - at) > 0.0
+
+  // Their ends decide their sides. A first bend may be one that they share, or that swings wide.
+  is_a_left = (plan.end(b).at - at).cross(plan.end(a).at - at) > 0.0
   _ = if is_a_left { plan.tree.join(a, b) } else { plan.tree.join(b, a) }
   _ = @active.swap_remove(front)
   _ = @active.swap_remove(other)

@@ -76,6 +76,12 @@ test "branches join behind an obstacle, and go round it as one" {
   expect first_bend.at.y > 20.0 and second_bend.at.y > 20.0 and fork.at.x > 100.0
 }
 
+test "a branch that bends round a corner still takes the side that it ends on" {
+  obstacle = Obstacle.rectangle(point(40.0, -40.0), point(44.0, 5.0))
+  plan = swept([point(46.0, 4.5), point(150.0, -5.0)], obstacles: [obstacle])
+  expect plan.tree.branches[2].end == :fork(1, 0)
+}
+
 test "branches don't join inside an obstacle that lies between them" {
   obstacle = Obstacle.rectangle(point(40.0, -5.0), point(120.0, 5.0))
   plan = swept([point(100.0, 20.0), point(100.0, -20.0)], obstacles: [obstacle])
