@@ -21,7 +21,8 @@
   kilograms.
 - There may be several trunks. Destinations on opposite sides of the origin get one each.
 - A branch also gets its own trunk if it has no room to fork. A destination needs about twice its
-  arrowhead's length, beyond the first `max_width / 2` from the origin.
+  arrowhead's length, beyond the first `max_width / 2` from the origin, and up to twice that on a
+  map that would otherwise have overlaps.
 - The widest width goes to the total of all the amounts, which several trunks share.
 - `layout` refuses a negative amount, a total that overflows an Int, a destination exactly on the
   origin, and an obstacle without two different points.

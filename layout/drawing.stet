@@ -23,16 +23,17 @@ pub data Job {
 pub data Drawing { plan: Plan, shapes: List<Shape>, overlaps: List<Overlap> }
 
 // A drawing that has overlaps is tried again another way. Relaxing can get stuck in a tangle that
-// it would avoid with a different pressure, or with joins that turn less than they may. And routes
-// are chosen before the flow along them is known, so some approaches take straits that only a share
-// of the widest band would fit through, and others go round.
-data Approach { turn_share: F64, first_pressure: F64, strait_share: F64 }
+// it would avoid with a different pressure, with joins that turn less than they may, or with forks
+// that leave more room. And routes are chosen before the flow along them is known, so some
+// approaches take straits that only a share of the widest band would fit through, and others go
+// round.
+data Approach { turn_share: F64, first_pressure: F64, strait_share: F64, roominess: F64 }
 
 const approaches = [
-  Approach { turn_share: 1.0, first_pressure: 0.03, strait_share: 0.3 },
-  Approach { turn_share: 1.0, first_pressure: 1.0, strait_share: 1.1 },
-  Approach { turn_share: 0.85, first_pressure: 0.1, strait_share: 0.6 },
-  Approach { turn_share: 0.7, first_pressure: 0.03, strait_share: 1.1 },
+  Approach { turn_share: 1.0, first_pressure: 0.03, strait_share: 0.3, roominess: 1.0 },
+  Approach { turn_share: 1.0, first_pressure: 1.0, strait_share: 1.1, roominess: 1.0 },
+  Approach { turn_share: 0.85, first_pressure: 0.1, strait_share: 0.6, roominess: 1.5 },
+  Approach { turn_share: 0.7, first_pressure: 0.03, strait_share: 1.1, roominess: 2.0 },
 ]
 
 // Returns the first drawing that has no overlaps, or else the one with the fewest.
@@ -57,7 +58,7 @@ fn attempt(job: Job, places: [Point], approach: Approach) -> Drawing {
   strait = job.scale.max_width * approach.strait_share
   ways = Routes.new(job.terrain, job.origin, job.targets, places, strait / 2.0)
   var plan = Plan { origin: job.origin, scale: job.scale, tree: Tree.new(job.amounts), courses: [] }
-  sweep.grow(edit plan, job.targets, ways, job.max_turn * approach.turn_share)
+  sweep.grow(edit plan, job.targets, ways, job.max_turn * approach.turn_share, approach.roominess)
   relax.relax(edit plan, job.terrain, approach.first_pressure)
   shapes = List.filled_by(plan.tree.branches.size, branch => Shape.of(plan, branch))
   Drawing { overlaps: overlaps.find(plan, job.terrain, shapes), plan, shapes }

@@ -29,14 +29,16 @@ fn Join.remaining(self) -> F64 { @source.way.length + @offset.length() }
 type Sweep {
   routes: read Routes,
   max_turn: F64,
+  roominess: F64,
   fronts: List<Front> = [],
   active: Set<Size> = Set(),
   events: Heap<Event> = Heap(),
 }
 
-// `plan` has a tip for each of the targets, and no courses yet. `max_turn` is in radians.
-pub fn grow(edit plan: Plan, targets: [Point], routes: Routes, max_turn: F64) {
-  var sweep = Sweep { routes, max_turn }
+// `plan` has a tip for each of the targets, and no courses yet. `max_turn` is in radians, and
+// `roominess` multiplies the room that's left between a branch's end and the fork before it.
+pub fn grow(edit plan: Plan, targets: [Point], routes: Routes, max_turn: F64, roominess: F64) {
+  var sweep = Sweep { routes, max_turn, roominess }
   for target in targets { sweep.start_branch(edit plan, target) }
 
   while sweep.events.pop(is_earlier) is some(Event { front, action, .. }) {
@@ -85,7 +87,7 @@ fn Sweep.start_branch(edit self, edit plan: Plan, end: Point) {
     :fork(_, _) => clearance(plan.scale, width)
   }
 
-  @add_front(edit plan, branch, way, room)
+  @add_front(edit plan, branch, way, room * @roominess)
 }
 
 fn Sweep.next_place(self, way: Way) -> Point { @routes.waypoints[way.next].at }

@@ -14,7 +14,7 @@ fn swept(targets: [Point], max_turn: F64 = pi / 4.0, obstacles: [Obstacle] = [])
   terrain = Terrain.new(obstacles)
   room = clearance(scale, 2.0)
   routes = Routes.new(terrain, plan.origin, targets, corner_places(terrain, room), room)
-  grow(edit plan, targets, routes, max_turn)
+  grow(edit plan, targets, routes, max_turn, roominess: 1.0)
   plan
 }
 
