@@ -3,7 +3,7 @@
 import ./bounds { Bounds }
 import ./course { Plan, gap, hub_radius }
 import ./curve { Curve }
-import ./plane { Point, direction, distance, distance_between_segments }
+import ./plane { Point, direction, distance, distance_between_segments, distance_to_segment }
 import ./scale { Scale }
 import ./shape { Arrowhead }
 import ./terrain { Terrain }
@@ -26,11 +26,12 @@ pub type Kinship = siblings(F64) | in_line | unrelated
 // Everything within `radius` of a segment.
 data Stroke { from: Point, to: Point, radius: F64, length: F64 }
 
-// The strokes after the first `body_size` are the arrowhead. `strain` scores the band's own length
-// and bends.
+// The strokes after the first `body_size` are the arrowhead. `hub` is the stretch by which a trunk
+// leaves the origin. `strain` scores the band's own length and bends.
 pub type Sketch {
   strokes: List<Stroke>,
   body_size: Int,
+  hub: Stroke?,
   pub readonly bounds: Bounds,
   pub readonly strain: F64,
 }
@@ -46,13 +47,14 @@ fn Stroke.bounds(self) -> Bounds {
 // `ease` is the radius of a comfortable bend in a thin band.
 pub fn Sketch.of(plan: Plan, branch: Int, ease: F64) -> Sketch {
   radius = plan.width(branch) / 2.0
-  var knots = shape.spine_knots(plan, branch), strain = 0.0
+  var knots = shape.spine_knots(plan, branch), strain = 0.0, hub: Stroke? = none
 
-  // Trunks may share the stretch that leaves the origin, so that's left out. But a fork mustn't
+  // Trunks may share the stretch that leaves the origin, so that's kept apart. But a fork mustn't
   // cut it short, or the bands beyond would have no room. An arrow may, since it could only make
   // more room by turning its head back.
   if plan.tree.branches[branch].parent is none {
     origin = knots.remove(0).at
+    hub = stroke(origin, knots[0].at, radius)
     if plan.tree.branches[branch].end is :fork(_, _) {
       strain += 4.0 * overlap_weight * (hub_radius(plan.scale) - distance(origin, knots[0].at))
     }
@@ -80,7 +82,7 @@ pub fn Sketch.of(plan: Plan, branch: Int, ease: F64) -> Sketch {
 
   var bounds = strokes[0].bounds()
   for each in strokes { bounds = bounds.merged(each.bounds()) }
-  Sketch { strokes, body_size, bounds, strain }
+  Sketch { strokes, body_size, hub, bounds, strain }
 }
 
 // A disc around its base, with room to spare so that it stands out, and a line to its point.
@@ -126,10 +128,22 @@ fn crowding(length: F64, space: F64, gap: F64) -> F64 {
   length * (crowding_weight * missing * missing + overlap_weight * max(-space, 0.0) / gap)
 }
 
+// A trunk has to be off another by the end of its hub, so it leaves a wide one at a wide angle.
+fn hub_clash(mine: Stroke, theirs: Stroke, gap: F64) -> F64 {
+  alignment = direction(mine.from, mine.to).dot(direction(theirs.from, theirs.to))
+  corner_reach = mine.radius * max(alignment, 0.0)
+  space = distance_to_segment(mine.to, theirs.from, theirs.to) - theirs.radius - corner_reach
+  crowding(theirs.length, space, gap)
+}
+
 // Scores how two bands get in each other's way.
 pub fn Sketch.clash(self, other: Sketch, kinship: Kinship, scale: Scale) -> F64 {
   wanted = gap(scale)
   var score = 0.0
+  if @hub is some(mine) and other.hub is some(theirs) {
+    score += hub_clash(mine, theirs, wanted) + hub_clash(theirs, mine, wanted)
+  }
+
   for i, mine in @strokes {
     around = mine.bounds().grown(wanted)
     if not around.touches(other.bounds) { continue }
