@@ -8,7 +8,13 @@ pub fn point(x: F64, y: F64) -> Point { vectors.vec2(x, y) }
 pub fn distance(a: Point, b: Point) -> F64 { (b - a).length() }
 
 // Returns a vector of length 1. Between equal points any direction is as good as another.
-pub fn direction(from: Point, to: Point) -> Point { (to - from).normalize() else point(1.0, 0.0) }
+pub fn direction(from: Point, to: Point) -> Point {
+  var offset = to - from
+
+  // Squaring a very short offset would round it away.
+  if offset.length_squared() < 1e-300 { offset = offset * 1e200 }
+  offset.normalize() else point(1.0, 0.0)
+}
 
 pub fn turned(vector: Point, radians: F64) -> Point {
   vector.rotate(point(radians.cos(), radians.sin()))

@@ -3,6 +3,10 @@ import ./course { Knot, Plan, arrowhead_length, arrowhead_width, hub_radius }
 import ./curve
 import ./plane { Point, distance }
 
+// An arrowhead is at least this share of `min_width` long. That's too short to see, but rounding
+// its corners could make a shorter one point any way at all.
+const least_arrowhead = 5e-5
+
 // `left` and `right` are the corners of its base.
 pub data Arrowhead { left: Point, point: Point, right: Point }
 
@@ -29,7 +33,7 @@ pub fn beside(knot: Knot, offset: F64) -> Point { knot.at + knot.heading.perpend
 pub fn spine_knots(plan: Plan, branch: Int) -> List<Knot> {
   var knots = copy plan.courses[branch]
   if plan.tree.branches[branch].end is :tip(_) {
-    knots[knots.size - 1] = arrowhead_base(plan, branch)
+    knots[knots.size - 1] = behind(plan.end(branch), head_length(plan, branch))
   }
 
   if plan.tree.branches[branch].parent is some(parent) {
@@ -55,15 +59,17 @@ fn start_in_fork(plan: Plan, branch: Int, parent: Int) -> Knot {
 pub fn arrowhead(plan: Plan, branch: Int) -> Arrowhead? {
   if plan.tree.branches[branch].end is not :tip(_) { return none }
 
-  base = arrowhead_base(plan, branch)
+  tip = plan.end(branch)
+  length = max(head_length(plan, branch), least_arrowhead * plan.scale.min_width)
+  base = behind(tip, length)
   half = arrowhead_width(plan.scale, plan.width(branch)) / 2.0
-  Arrowhead { left: beside(base, half), point: plan.end(branch).at, right: beside(base, -half) }
+  Arrowhead { left: beside(base, half), point: tip.at, right: beside(base, -half) }
 }
 
 // An arrowhead near the origin is shortened, so that some band is left to show the amount.
-fn arrowhead_base(plan: Plan, branch: Int) -> Knot {
-  tip = plan.end(branch)
-  length =
-    min(arrowhead_length(plan.scale, plan.width(branch)), distance(plan.origin, tip.at) / 2.0)
-  Knot { ..tip, at: tip.at - tip.heading * length }
+fn head_length(plan: Plan, branch: Int) -> F64 {
+  range = distance(plan.origin, plan.end(branch).at)
+  min(arrowhead_length(plan.scale, plan.width(branch)), range / 2.0)
 }
+
+fn behind(knot: Knot, length: F64) -> Knot { Knot { ..knot, at: knot.at - knot.heading * length } }
