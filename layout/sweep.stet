@@ -94,8 +94,8 @@ fn Sweep.next_place(self, way: Way) -> Point { @routes.waypoints[way.next].at }
 
 // Adds a front that's `room` along the way back from a branch's first knot. A fork with less room
 // than that could only be drawn as a hook, so a branch that's too near the origin joins no other.
-fn Sweep.add_front(edit self, edit plan: Plan, branch: Size, take way: Way, take room: F64) {
-  var from = plan.courses[branch][0].at
+fn Sweep.add_front(edit self, edit plan: Plan, branch: Size, whole_way: Way, take room: F64) {
+  var from = plan.courses[branch][0].at, way = whole_way
   while way.next != origin_waypoint and distance(from, @next_place(way)) <= room {
     room -= distance(from, @next_place(way))
     from = @next_place(way)
