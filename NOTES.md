@@ -24,6 +24,9 @@
   arrowhead's length, beyond the first `max_width / 2` from the origin, and up to twice that on a
   map that would otherwise have overlaps.
 - The widest width goes to the total of all the amounts, which several trunks share.
+- With no obstacles, no fork is farther from the origin than a destination that it feeds.
+- An arrow that obstacles turn by less than 60 degrees still points outward. One that they turn more
+  stays within 90 degrees of the last leg of its way round them.
 - `layout` refuses a negative amount, a total that overflows an Int, a destination exactly on the
   origin, and an obstacle without two different points.
 - It refuses a `max_turn_degrees` that isn't over 0 and under 90, and a `min_width` over `max_width`.

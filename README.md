@@ -51,6 +51,11 @@ Points and widths share one flat unit, such as pixels, so project longitudes and
 | `options.min_width` | A thinner band is widened to this, and marked. The default is `max_width / 20`. |
 | `options.max_turn_degrees` | Two branches join if neither has to turn more than this. The default is 45. A smaller angle gives earlier forks and more trunks. |
 
+An arrow doesn't run past its destination and come back, unless an obstacle makes it. With no
+obstacles, each arrowhead points within 90 degrees of the straight line from the origin to its
+destination, even if that leaves an overlap. A destination that's too near the origin for a fork gets
+its own trunk.
+
 Input that can't be drawn fails with a `Problem`, whose message says what's wrong.
 
 ## What comes out
@@ -85,6 +90,8 @@ and never panics, is only tested. That a branch is joined only once is checked a
 
 ## What's only tested
 All of the geometry: that each outline is as wide as its `width` says, that bands meet flush at their
-forks, that each arrow's point is on its destination, and that overlaps are reported when they're
-there and only then. The tests measure the outlines of generated maps to check those. Avoiding
-overlaps is a search that can miss, and is tested on straits, bays, coasts and scattered islands.
+forks, that each arrow's point is on its destination, that no arrow points back toward the origin
+unless an obstacle is near its way, and that overlaps are reported when they're there and only then.
+The tests measure the outlines of generated maps to check those. Avoiding overlaps is a search that
+can miss, and is tested on straits, bays, coasts, scattered islands and big flows to near
+destinations.
