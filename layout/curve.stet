@@ -5,8 +5,8 @@ import ./plane { Point, distance, turn_between }
 // The most that a flattened curve turns in one step, in radians. It's about 3 degrees.
 const max_step_turn = 0.05
 
-// A curve that doubles back has a cusp, which no amount of halving makes flat.
-const max_halvings = 8
+// This is enough to take the longest curve of any map down to the shortest step.
+const max_halvings = 50
 
 pub data Curve { a: Point, b: Point, c: Point, d: Point }
 
@@ -25,21 +25,30 @@ pub fn Curve.at(self, share: F64) -> Point {
     ) * share
 }
 
-// Returns knots along the curves through `knots`, close enough to be joined by straight lines.
-pub fn flatten(knots: [Knot]) -> List<Knot> {
+// Returns knots along the curves through `knots`, close enough to be joined by straight lines. A
+// curve that doubles back has a cusp, which no amount of halving makes flat, so a step that's no
+// longer than `shortest` may turn by any angle.
+pub fn flatten(knots: [Knot], shortest: F64) -> List<Knot> {
   var steps: List<Knot> = [knots[0]]
   for i in 1..knots.size {
-    Curve.between(knots[i - 1], knots[i]).add_steps(edit steps, knots[i].heading, max_halvings)
+    curve = Curve.between(knots[i - 1], knots[i])
+    curve.add_steps(edit steps, knots[i].heading, shortest, max_halvings)
   }
 
   steps
 }
 
-fn Curve.add_steps(self, edit steps: List<Knot>, last_heading: Point, halvings: Int) {
+fn Curve.add_steps(
+  self,
+  edit steps: List<Knot>,
+  last_heading: Point,
+  shortest: F64,
+  halvings: Int,
+) {
   claim terminates
 
   turn = turn_between(@b - @a, @c - @b).abs() + turn_between(@c - @b, @d - @c).abs()
-  if turn <= max_step_turn or halvings <= 0 {
+  if turn <= max_step_turn or @longest_length() <= shortest or halvings <= 0 {
     return steps.push(Knot { at: @d, heading: last_heading })
   }
 
@@ -47,9 +56,12 @@ fn Curve.add_steps(self, edit steps: List<Knot>, last_heading: Point, halvings: 
   heading = (second.b - first.c).normalize() else last_heading
 
   // allow(deep-input): it goes at most max_halvings deep.
-  first.add_steps(edit steps, heading, halvings - 1)
-  second.add_steps(edit steps, last_heading, halvings - 1)
+  first.add_steps(edit steps, heading, shortest, halvings - 1)
+  second.add_steps(edit steps, last_heading, shortest, halvings - 1)
 }
+
+// A curve is no longer than the lines through its control points.
+fn Curve.longest_length(self) -> F64 { distance(@a, @b) + distance(@b, @c) + distance(@c, @d) }
 
 fn Curve.halves(self) -> (Curve, Curve) {
   (ab, bc, cd) = (@a.mix(@b, 0.5), @b.mix(@c, 0.5), @c.mix(@d, 0.5))

@@ -7,6 +7,10 @@ import ./plane { Point, distance }
 // its corners could make a shorter one point any way at all.
 const least_arrowhead = 5e-5
 
+// A bend isn't cut into steps that are much shorter than this share of `min_width`, since rounding
+// would decide which way they point.
+const least_step = 5e-5
+
 // `left` and `right` are the corners of its base.
 pub data Arrowhead { left: Point, point: Point, right: Point }
 
@@ -14,7 +18,7 @@ pub data Arrowhead { left: Point, point: Point, right: Point }
 pub data Shape { width: F64, spine: List<Knot>, arrowhead: Arrowhead? }
 
 pub fn Shape.of(plan: Plan, branch: Int) -> Shape {
-  spine = curve.flatten(spine_knots(plan, branch))
+  spine = curve.flatten(spine_knots(plan, branch), least_step * plan.scale.min_width)
   Shape { width: plan.width(branch), spine, arrowhead: arrowhead(plan, branch) }
 }
 

@@ -9,6 +9,10 @@ pub fn block(left: F64, bottom: F64, right: F64, top: F64) -> Obstacle {
   Obstacle.rectangle(point(left, bottom), point(right, top))
 }
 
+pub fn polygon(corners: [(F64, F64)]) -> Obstacle {
+  Obstacle { outline: corners.map(((x, y)) => point(x, y)) }
+}
+
 pub fn trunk_count(map: FlowMap) -> Int { map.bands.count(band => band.parent is none) }
 
 // Whether an arrowhead's heading, from the middle of its base to its point, is within 90 degrees of
@@ -63,7 +67,27 @@ pub fn expect_true_widths(map: FlowMap, destinations: [Destination], max_width: 
       expect (left - right).length().is_near(band.width, 1e-4 * map.scale.min_width)
       expect is_near(left.mix(right, 0.5), middle, map)
     }
+
+    expect not is_pinched(band, map)
   }
+}
+
+// Whether a band is too narrow anywhere, when it's measured square to the way that it's going. Its
+// curves are drawn as short lines, which may cost it a fifth of a percent.
+fn is_pinched(band: Band, map: FlowMap) -> Bool {
+  line = band.centerline
+  for step in 1..line.size {
+    // Rounding decides which way a shorter step than this points.
+    if is_near(line[step - 1], line[step], map) { continue }
+
+    heading = (line[step] - line[step - 1]).normalize_or_zero()
+    for i in [step - 1, step] {
+      across = band.outline[band.outline.size - 1 - i] - band.outline[i]
+      if heading.cross(across) < 0.998 * band.width { return true }
+    }
+  }
+
+  false
 }
 
 pub fn expect_one_piece(map: FlowMap, origin: Point, destinations: [Destination]) {

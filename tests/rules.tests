@@ -1,6 +1,6 @@
 import flowmap { Obstacle, Options, layout, point }
 import random
-import ./helpers { expect_rules, home, to }
+import ./helpers { expect_rules, home, polygon, to }
 
 // Few values, so that destinations often coincide or lie in a line.
 type Cell = Int where -4 <= it <= 4
@@ -75,4 +75,11 @@ test "a map that's as far out as its widths allow keeps the rules" {
   obstacles = [Obstacle { outline: places[1..4] }]
   map = layout(places[0], destinations, obstacles, max_width, Options { min_width })
   expect_rules(map, places[0], destinations, obstacles, max_width)
+}
+
+test "a band isn't pinched where it doubles back from an obstacle's corner" {
+  (origin, destinations) = (point(0.0, 25.0), [to(50.0, -150.0, 0), to(50.0, 100.0, 0)])
+  obstacles = [polygon([(-50.0, -25.0), (0.0, 25.0), (25.0, 0.0)])]
+  map = layout(origin, destinations, obstacles, 1.0, Options { max_turn_degrees: 1.0 })
+  expect_rules(map, origin, destinations, obstacles, 1.0)
 }
