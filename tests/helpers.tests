@@ -1,5 +1,5 @@
 // The package's rules, written out plainly from what a caller can see.
-import flowmap { Band, Destination, FlowMap, Obstacle, Point, layout, point }
+import flowmap { Band, Destination, FlowMap, Obstacle, Options, Point, layout, point }
 
 pub const home = point(0.0, 0.0)
 
@@ -56,15 +56,23 @@ pub fn expect_sound_tree(map: FlowMap, destinations: [Destination]) {
 }
 
 // Measures each outline, so that what's drawn is checked as well as what's reported.
-pub fn expect_true_widths(map: FlowMap, destinations: [Destination], max_width: F64) {
+pub fn expect_true_widths(
+  map: FlowMap,
+  destinations: [Destination],
+  max_width: F64,
+  options: Options,
+) {
+  min_width = options.min_width else (max_width / 20.0)
+  expect map.scale.min_width == min_width and map.scale.max_width == max_width
+
   total = destinations.sum(each => each.amount)
   for band in map.bands {
     true_width = if total == 0 { 0.0 } else { F64(band.amount) / F64(total) * max_width }
-    expect band.width == max(true_width, map.scale.min_width) and band.width <= max_width
+    expect band.width == max(true_width, min_width) and band.width <= max_width
     expect band.is_widened == (band.width > true_width)
     for i, middle in band.centerline {
       (right, left) = (band.outline[i], band.outline[band.outline.size - 1 - i])
-      expect (left - right).length().is_near(band.width, 1e-4 * map.scale.min_width)
+      expect (left - right).length().is_near(band.width, 1e-4 * min_width)
       expect is_near(left.mix(right, 0.5), middle, map)
     }
 
@@ -234,24 +242,37 @@ pub fn expect_no_hooks(map: FlowMap, origin: Point, obstacles: [Obstacle]) {
   }
 }
 
-pub fn expect_rules(
+fn expect_rules(
   map: FlowMap,
   origin: Point,
   destinations: [Destination],
   obstacles: [Obstacle],
   max_width: F64,
+  options: Options = Options {},
 ) {
   expect_sound_tree(map, destinations)
-  expect_true_widths(map, destinations, max_width)
+  expect_true_widths(map, destinations, max_width, options)
   expect_one_piece(map, origin, destinations)
   expect_no_hooks(map, origin, obstacles)
   expect_honest_overlaps(map, origin, obstacles)
 }
 
+// Lays out a map that should keep the rules.
+pub fn sound_layout(
+  origin: Point,
+  destinations: [Destination],
+  obstacles: [Obstacle],
+  max_width: F64,
+  options: Options = Options {},
+) -> FlowMap {
+  map = layout(origin, destinations, obstacles, max_width, options)
+  expect_rules(map, origin, destinations, obstacles, max_width, options)
+  map
+}
+
 // Lays out a map that should keep the rules and have no overlaps.
 pub fn clean_layout(origin: Point, destinations: [Destination], obstacles: [Obstacle]) -> FlowMap {
-  map = layout(origin, destinations, obstacles, 30.0)
-  expect_rules(map, origin, destinations, obstacles, 30.0)
+  map = sound_layout(origin, destinations, obstacles, 30.0)
   expect map.overlaps == []
   map
 }

@@ -3,7 +3,7 @@ import flowmap { Destination, FlowMap, Obstacle, Options, layout, point }
 import math { tau }
 import random
 import ./helpers {
-  block, clean_layout, expect_no_hooks, expect_rules, home, points_outward, to, trunk_count,
+  block, clean_layout, expect_no_hooks, home, points_outward, sound_layout, to, trunk_count,
 }
 
 // The length of the way to a destination, along the middles of its bands and on to its point.
@@ -101,7 +101,7 @@ test "a neighbor that gets any share of the flow has no hook or overlap" {
 
 test "crowding doesn't excuse a hook" {
   destinations = partners(each(0..12), 12, 0.1, 0.0)
-  expect_rules(layout(home, destinations, [], 50.0), home, destinations, [], 50.0)
+  _ = sound_layout(home, destinations, [], 50.0)
 }
 
 type Offset = Int where -200 <= it <= 200
@@ -121,7 +121,7 @@ test "a destination that only rounding keeps from the origin has no hook" {
   (origin, angle) = (point(start, start), tau * F64(each(0..12)) / 12.0)
   near = to(start + step * angle.cos(), start + step * angle.sin(), 5)
   destinations = [near, to(start + 100.0, start + 10.0, 5)]
-  expect_rules(layout(origin, destinations, [], 20.0), origin, destinations, [], 20.0)
+  _ = sound_layout(origin, destinations, [], 20.0)
 }
 
 // The way bends at the corner of the obstacle, and leaves little room for a fork after that.

@@ -1,6 +1,7 @@
 import flowmap { Obstacle, Options, layout, point }
 import random
-import ./helpers { expect_rules, home, polygon, to }
+import ./crowds { crowded }
+import ./helpers { home, polygon, sound_layout, to }
 
 // Few values, so that destinations often coincide or lie in a line.
 type Cell = Int where -4 <= it <= 4
@@ -10,33 +11,40 @@ type Outline = List<(Cell, Cell)> where 2 <= it.size <= 5 and it[0] != it[1]
 type Outlines = List<Outline> where it.size <= 3
 type Width = Int where 1 <= it <= 200
 type Degrees = Int where 1 <= it <= 89
+type Thinness = Int where 1 <= it <= 1000
 
 test "any layout keeps the rules" (
   stops: Stops,
   outlines: Outlines,
   width: Width,
   degrees: Degrees,
+  thinness: Thinness?,
 ) {
   destinations = stops.map(stop => to(50.0 * F64(stop.column), 50.0 * F64(stop.row), stop.amount))
   obstacles = outlines.map(corners => Obstacle {
     outline: corners.map(((column, row)) => point(25.0 * F64(column), 25.0 * F64(row))),
   })
 
-  options = Options { max_turn_degrees: F64(degrees) }
+  min_width = thinness.map(times => F64(width) / F64(times))
+  options = Options { min_width, max_turn_degrees: F64(degrees) }
   if destinations.find_where(each => each.at == home) is some(i) {
     expect layout(home, destinations, obstacles, F64(width), options) fails :destination_at_origin(
       i
     )
   }
 
-  origin = point(0.0, 25.0)
-  expect_rules(
-    layout(origin, destinations, obstacles, F64(width), options),
-    origin,
-    destinations,
-    obstacles,
-    F64(width),
-  )
+  _ = sound_layout(point(0.0, 25.0), destinations, obstacles, F64(width), options)
+}
+
+test "any crowded layout keeps the rules" (seed: Int) { _ = crowded(seed).sound_layout() }
+
+test "these crowded layouts keep the rules" { _ = crowded(each(0..60)).sound_layout() }
+
+test "the least width may be anything from a billionth of the widest to all of it" {
+  min_width = each(2000.0 * 1e-9, 0.01, 0.5, 7.0, 400.0, 1999.0, 2000.0)
+  destinations = List.filled_by(6, i => to(900.0, 300.0 * F64(i) - 800.0, (100).pow(i)))
+  map = sound_layout(home, destinations, [], 2000.0, Options { min_width })
+  expect map.bands[0].is_widened and map.bands[0].width == min_width
 }
 
 test "a trunk divides among its destinations, and a trickle is widened" {
@@ -52,18 +60,17 @@ test "no destinations give no bands" { expect layout(home, [], [], 20.0).bands.i
 test "the largest and smallest maps keep the rules" {
   unit = each(1e-49, 1e47)
   destinations = [to(900.0 * unit, 0.0, Int.max_value() - 1), to(800.0 * unit, 300.0 * unit, 1)]
-  expect_rules(layout(home, destinations, [], 20.0 * unit), home, destinations, [], 20.0 * unit)
+  _ = sound_layout(home, destinations, [], 20.0 * unit)
 }
 
 test "a destination right beside the origin keeps the rules" {
   destinations = [to(each(1e-300, 1e-9, 1.0), 0.0, 5), to(100.0, 10.0, 5)]
-  expect_rules(layout(home, destinations, [], 20.0), home, destinations, [], 20.0)
+  _ = sound_layout(home, destinations, [], 20.0)
 }
 
 test "bands that are far wider than the map keep the rules" {
   destinations = [to(70.0, 0.0, 1), to(-50.0, 50.0, 1), to(0.0, -90.0, 1)]
-  map = layout(home, destinations, [], 5000.0, Options { min_width: 5000.0 })
-  expect_rules(map, home, destinations, [], 5000.0)
+  _ = sound_layout(home, destinations, [], 5000.0, Options { min_width: 5000.0 })
 }
 
 test "a map that's as far out as its widths allow keeps the rules" {
@@ -73,13 +80,11 @@ test "a map that's as far out as its widths allow keeps the rules" {
   places = List.filled_by(10, _ => point(edge + 400.0 * rng.float(), edge + 400.0 * rng.float()))
   destinations = places[4..].map(at => to(at.x, at.y, rng.below(10).pow(rng.below(8))))
   obstacles = [Obstacle { outline: places[1..4] }]
-  map = layout(places[0], destinations, obstacles, max_width, Options { min_width })
-  expect_rules(map, places[0], destinations, obstacles, max_width)
+  _ = sound_layout(places[0], destinations, obstacles, max_width, Options { min_width })
 }
 
 test "a band isn't pinched where it doubles back from an obstacle's corner" {
   (origin, destinations) = (point(0.0, 25.0), [to(50.0, -150.0, 0), to(50.0, 100.0, 0)])
   obstacles = [polygon([(-50.0, -25.0), (0.0, 25.0), (25.0, 0.0)])]
-  map = layout(origin, destinations, obstacles, 1.0, Options { max_turn_degrees: 1.0 })
-  expect_rules(map, origin, destinations, obstacles, 1.0)
+  _ = sound_layout(origin, destinations, obstacles, 1.0, Options { max_turn_degrees: 1.0 })
 }
