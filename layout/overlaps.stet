@@ -1,7 +1,7 @@
 // Finds what overlaps in the finished picture, by cutting each band into triangles.
 import ./bounds { Bounds, Index }
-import ./course { Plan }
-import ./plane { Point, distance }
+import ./course { Knot, Plan }
+import ./plane { Point, crossing, distance }
 import ./scale { Scale }
 import ./shape { Shape, beside }
 import ./terrain { Terrain }
@@ -17,7 +17,8 @@ pub data Overlap { band: Int, other: Obstruction, at: Point }
 // `step` counts along the band's spine, and is none for its arrowhead.
 data Piece { triangle: Triangle, step: Int? }
 
-data Mesh { pieces: List<Piece>, index: Index, bounds: Bounds }
+// `fold` is a point where the band bends too tightly for its width.
+data Mesh { pieces: List<Piece>, index: Index, bounds: Bounds, fold: Point? }
 
 pub fn find(plan: Plan, terrain: Terrain, shapes: [Shape]) -> List<Overlap> {
   meshes = shapes.map(drawn => Mesh.of(drawn, plan.scale))
@@ -45,13 +46,12 @@ fn Mesh.of(drawn: Shape, scale: Scale) -> Mesh {
   margin = scale.min_width * 1e-5
   half = drawn.width / 2.0 - trim
 
-  var pieces = List<Piece>()
+  var pieces = List<Piece>(), fold: Point? = none
   for step in 0..drawn.spine.size - 1 {
-    (from, to) = (drawn.spine[step], drawn.spine[step + 1])
-    for corner in [beside(from, half), beside(to, -half)] {
-      triangle = Triangle.of(beside(from, -half), beside(to, half), corner, margin) else continue
-      pieces.push(Piece { triangle, step })
-    }
+    Cut { parts, pivot } = cut(drawn.spine[step], drawn.spine[step + 1], half)
+    triangles = parts.filter_map(part => Triangle.of(part[0], part[1], part[2], margin))
+    if fold is none and triangles.size == 2 { fold = pivot }
+    for triangle in triangles { pieces.push(Piece { triangle, step }) }
   }
 
   if drawn.arrowhead is some(head) {
@@ -65,7 +65,24 @@ fn Mesh.of(drawn: Shape, scale: Scale) -> Mesh {
   }
 
   index = Index.new(pieces.map(piece => Bounds.of(piece.triangle.corners)))
-  Mesh { pieces, index, bounds: Bounds.of(drawn.outline()) }
+  Mesh { pieces, index, bounds: Bounds.of(drawn.outline()), fold }
+}
+
+// Two triangles that cover one step of a band, and nothing else. If its inner edge runs backward,
+// its ends cross, and the triangles meet only at that `pivot`.
+data Cut { parts: [[Point; 3]; 2], pivot: Point? = none }
+
+// `half` is half of the band's width.
+fn cut(from: Knot, to: Knot, half: F64) -> Cut {
+  (a, b, c, d) = (beside(from, -half), beside(to, -half), beside(to, half), beside(from, half))
+  if crossing(a, d, b, c) is some(share) {
+    pivot = a.mix(d, share)
+    return Cut { parts: [[a, b, pivot], [c, d, pivot]], pivot }
+  }
+
+  // If a corner is dented, only one of the diagonals is inside.
+  is_inside = ((c - a).cross(b - a) > 0.0) != ((c - a).cross(d - a) > 0.0)
+  Cut { parts: if is_inside { [[a, c, d], [a, c, b]] } else { [[b, d, a], [b, d, c]] } }
 }
 
 // Returns a point on each obstacle that the band lies on. If no edge passes through a triangle,
@@ -85,6 +102,8 @@ fn Mesh.obstacles_under(self, terrain: Terrain) -> Map<Int, Point> {
 
 // Returns a point where two bands overlap, if they do anywhere but where they have to.
 fn contact(plan: Plan, meshes: [Mesh], a: Int, b: Int) -> Point? {
+  if a == b and meshes[a].fold is some(at) { return at }
+
   shared_by_a = shared_steps(plan, meshes, a, b)
   shared_by_b = shared_steps(plan, meshes, b, a)
   for i, piece in meshes[a].pieces {

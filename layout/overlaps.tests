@@ -80,3 +80,11 @@ test "a squashed arrowhead doesn't reach what's behind it" {
   wall = Obstacle { outline: [point(-0.01, -50.0), point(-0.01, 50.0)] }
   expect overlaps_of(Tree.new([1]), [[knot(0.0, 0.0), knot(0.02, 0.0)]], [wall]).is_empty()
 }
+
+test "a band that folds at its fork doesn't reach the branch on the outside of the bend" {
+  var tree = Tree.new([1, 1])
+  _ = tree.join(0, 1)
+  trunk = [knot(0.0, 0.0), knot(50.0, 0.0), knot(52.0, -1.0, -50.0)]
+  overlaps = overlaps_of(tree, [[knot(170.0, -80.0, -30.0)], [knot(80.0, -120.0, -80.0)], trunk])
+  expect overlaps.map(overlap => (overlap.band, overlap.other)) == [(1, :band(2)), (2, :itself)]
+}

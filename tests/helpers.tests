@@ -1,5 +1,7 @@
 // The package's rules, written out plainly from what a caller can see.
 import flowmap { Band, Destination, FlowMap, Obstacle, Options, Point, layout, point }
+import ./ink { distance_to_segment }
+import ./reports { expect_honest_overlaps }
 
 pub const home = point(0.0, 0.0)
 
@@ -123,100 +125,6 @@ pub fn expect_one_piece(map: FlowMap, origin: Point, destinations: [Destination]
   }
 }
 
-fn distance_to_segment(at: Point, from: Point, to: Point) -> F64 {
-  along = (to - from).normalize_or_zero()
-  (at - from - along * (at - from).dot(along).clamp(0.0, (to - from).length())).length()
-}
-
-// Whether a point is in a polygon, and at least `depth` from its edges.
-fn is_deep_in(polygon: [Point], at: Point, depth: F64) -> Bool {
-  var is_inside = false
-  for i, from in polygon {
-    to = polygon[(i + 1) % polygon.size]
-    if (from.y > at.y) != (to.y > at.y)
-        and from.mix(to, (at.y - from.y) / (to.y - from.y)).x > at.x {
-      is_inside = not is_inside
-    }
-  }
-
-  is_inside and every i, from in polygon {
-    distance_to_segment(at, from, polygon[(i + 1) % polygon.size]) >= depth
-  }
-}
-
-// Points that are well inside a band: along its middle and both sides, and in its arrowhead.
-fn probes(band: Band, depth: F64) -> List<Point> {
-  var points = List<Point>()
-  for i in 1..band.centerline.size - 1 {
-    (right, left) = (band.outline[i], band.outline[band.outline.size - 1 - i])
-    for share in [depth / band.width, 0.5, 1.0 - depth / band.width] {
-      points.push(right.mix(left, share))
-    }
-  }
-
-  if band.arrowhead is some(head)
-      and (head.point - head.left.mix(head.right, 0.5)).length() > 3.0 * depth {
-    points.push((head.left + head.point + head.right) / 3.0)
-  }
-
-  points
-}
-
-fn is_on_band(band: Band, at: Point) -> Bool {
-  line = band.centerline
-  band.arrowhead is some(head) and is_deep_in([head.left, head.point, head.right], at, 0.0)
-    or any i in 1..line.size {
-      distance_to_segment(at, line[i - 1], line[i]) <= band.width / 2.0
-    }
-}
-
-fn is_on_obstacle(obstacle: Obstacle, at: Point, map: FlowMap) -> Bool {
-  outline = obstacle.outline
-  is_deep_in(outline, at, 0.0) or any i, from in outline {
-    distance_to_segment(at, from, outline[(i + 1) % outline.size]) <= 1e-4 * map.scale.min_width
-  }
-}
-
-// Each overlap that's reported is real, and each that the probes find is reported.
-pub fn expect_honest_overlaps(map: FlowMap, origin: Point, obstacles: [Obstacle]) {
-  for overlap in map.overlaps {
-    expect is_on_band(map.bands[overlap.band], overlap.at)
-    match overlap.other {
-      :band(other) => expect is_on_band(map.bands[other], overlap.at)
-      :obstacle(other) => expect is_on_obstacle(obstacles[other], overlap.at, map)
-      :itself => {}
-    }
-  }
-
-  depth = 0.3 * map.scale.min_width
-  for i, band in map.bands {
-    points = probes(band, depth)
-    for j, obstacle in obstacles {
-      if points.any(at => is_deep_in(obstacle.outline, at, depth))
-          or obstacle.outline.any(corner => is_deep_in(band.outline, corner, depth)) {
-        expect map.overlaps.any(each => each.band == i and each.other == :obstacle(j))
-      }
-    }
-
-    for j, other in map.bands {
-      are_siblings = band.parent == other.parent
-      are_trunks = are_siblings and band.parent is none
-
-      // Where a widened band may lie on its sibling is tested by examples, in overlaps.tests.
-      if i == j or (are_siblings and not are_trunks and (band.is_widened or other.is_widened)) {
-        continue
-      }
-
-      for at in points {
-        if are_trunks and (at - origin).length() <= 0.71 * map.scale.max_width { continue }
-        if is_deep_in(other.outline, at, depth) {
-          expect map.overlaps.any(each => each.band == min(i, j) and each.other == :band(max(i, j)))
-        }
-      }
-    }
-  }
-}
-
 // Whether a circle around the obstacle is well clear of a straight line.
 fn is_nowhere_near(obstacle: Obstacle, from: Point, to: Point, map: FlowMap) -> Bool {
   center = obstacle.outline[0].mix(obstacle.outline[obstacle.outline.size / 2], 0.5)
@@ -254,7 +162,7 @@ fn expect_rules(
   expect_true_widths(map, destinations, max_width, options)
   expect_one_piece(map, origin, destinations)
   expect_no_hooks(map, origin, obstacles)
-  expect_honest_overlaps(map, origin, obstacles)
+  expect_honest_overlaps(map, obstacles)
 }
 
 // Lays out a map that should keep the rules.

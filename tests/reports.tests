@@ -1,0 +1,105 @@
+// Each overlap that's reported is real, and each that's real is reported.
+import flowmap { Band, FlowMap, Obstacle, Obstruction, Overlap, Point }
+import ./ink { Ink, Segment, crossings, is_in, sides }
+
+// These are shares of `min_width`. What's deeper than a tenth has to be reported, so the search
+// follows rails that are a little deeper than that, and what it finds is safely beyond a graze.
+const graze = 0.11
+const rail_depth = 0.12
+const rounding = 1e-4
+
+// `core` is the part of a band that nothing may lie on.
+data Target { core: Ink, rails: List<Segment>, ends: List<Segment>, slack: F64 }
+
+fn Target.of(band: Band, map: FlowMap) -> Target {
+  core = Ink.of(band, graze * map.scale.min_width)
+  Target {
+    rails: Ink.of(band, rail_depth * map.scale.min_width).rails(),
+    ends: [core.rungs[0], core.rungs[core.rungs.size - 1]],
+    slack: 10.0 * rounding * map.scale.min_width,
+    core,
+  }
+}
+
+// A band's square ends aren't shaved, and they touch its parent and its branches.
+fn Target.layers(self, at: Point, skipped: Int = 0) -> Int {
+  if @ends.any(end => end.distance(at) <= @slack) { 0 } else { @core.layers(at, skipped) }
+}
+
+// If a band overlaps something, either their edges cross, or an edge of one is inside the other.
+fn Target.suspects(self, edges: [Segment]) -> List<Point> {
+  crossings(@rails, edges) + @rails.map(rail => rail.from.mix(rail.to, 0.5))
+}
+
+fn lies_on_obstacle(band: Target, obstacle: Obstacle) -> Bool {
+  shore = obstacle.outline + crossings(sides(obstacle.outline), band.rails)
+  inland = band.suspects([]).filter(at => is_in(obstacle.outline, at))
+  (shore + inland).any(at => band.layers(at) > 0)
+}
+
+// Each band may share its first few tiles, but only with the other's first few.
+fn lies_on_band(a: Target, b: Target, shared_by_a: Int, shared_by_b: Int) -> Bool {
+  a.suspects(b.rails).any(at => {
+    b.layers(at) > 0
+      and a.layers(at) > 0
+      and a.layers(at, shared_by_a) + b.layers(at, shared_by_b) > 0
+  })
+}
+
+// How many of a band's first tiles may lie on another band, by README.md's exceptions.
+fn shared_tiles(band: Band, other: Band, map: FlowMap) -> Int {
+  if band.parent != other.parent { return 0 }
+
+  line = band.centerline
+  if band.parent is none {
+    hub = map.scale.max_width / 2.0 + rounding * map.scale.min_width
+    return (line.find_where(at => (at - line[0]).length() > hub) else line.size) - 1
+  }
+
+  if not (band.is_widened or other.is_widened) { return 0 }
+
+  sibling = Ink.of(other, 0.0)
+  parting = Ink.of(band, 0.0).rungs[1..].find_where(rung => not sibling.meets(rung))
+  (parting else (line.size - 2)) + 1
+}
+
+fn is_real(overlap: Overlap, map: FlowMap, obstacles: [Obstacle]) -> Bool {
+  (at, slack) = (overlap.at, rounding * map.scale.min_width)
+  is_on(map.bands[overlap.band], at, map) and match overlap.other {
+    :band(other) => overlap.band < other and is_on(map.bands[other], at, map)
+    :obstacle(other) => {
+      outline = obstacles[other].outline
+      is_in(outline, at) or sides(outline).any(side => side.distance(at) <= slack)
+    }
+    :itself => true
+  }
+}
+
+fn is_on(band: Band, at: Point, map: FlowMap) -> Bool {
+  Ink.of(band, 0.0).reaches(at, rounding * map.scale.min_width)
+}
+
+fn report_count(map: FlowMap, band: Int, other: Obstruction) -> Int {
+  map.overlaps.count(overlap => overlap.band == band and overlap.other == other)
+}
+
+pub fn expect_honest_overlaps(map: FlowMap, obstacles: [Obstacle]) {
+  for overlap in map.overlaps {
+    expect is_real(overlap, map, obstacles)
+    expect report_count(map, overlap.band, overlap.other) == 1
+  }
+
+  targets = map.bands.map(band => Target.of(band, map))
+  for i, band in map.bands {
+    for j, obstacle in obstacles {
+      expect report_count(map, i, :obstacle(j)) > 0 or not lies_on_obstacle(targets[i], obstacle)
+    }
+
+    for j, other in map.bands {
+      if i == j or report_count(map, min(i, j), :band(max(i, j))) > 0 { continue }
+
+      (mine, theirs) = (shared_tiles(band, other, map), shared_tiles(other, band, map))
+      expect not lies_on_band(targets[i], targets[j], mine, theirs)
+    }
+  }
+}
