@@ -88,3 +88,27 @@ test "a band that folds at its fork doesn't reach the branch on the outside of t
   overlaps = overlaps_of(tree, [[knot(170.0, -80.0, -30.0)], [knot(80.0, -120.0, -80.0)], trunk])
   expect overlaps.map(overlap => (overlap.band, overlap.other)) == [(1, :band(2)), (2, :itself)]
 }
+
+// It heads east, turns left three times, and ends heading south at x = 60.
+fn looped(last_y: F64) -> List<Overlap> {
+  turns = [knot(100.0, 0.0), knot(140.0, 40.0, 90.0), knot(100.0, 80.0, 180.0)]
+  overlaps_of(Tree.new([1]), [
+    [knot(0.0, 0.0)] + turns + [knot(60.0, 40.0, 270.0), knot(60.0, last_y, 270.0)],
+  ])
+}
+
+test "a band that loops lies on itself where it crosses" {
+  [overlap] = looped(-60.0) else panic("not one")
+  expect overlap.other == :itself and (overlap.at - point(60.0, 0.0)).max_abs_component() < 5.0
+}
+
+test "an arrowhead lies on its own band once it's past the edge" {
+  expect looped(5.5).is_empty()
+  [overlap] = looped(each(4.0, 0.0, -7.0)) else panic("not one")
+  expect overlap.other == :itself and (overlap.at - point(60.0, 0.0)).max_abs_component() < 10.0
+}
+
+test "a band that doubles straight back lies on itself" {
+  course = [knot(0.0, 0.0), knot(100.0, 0.0), knot(50.0, 0.0, 180.0)]
+  expect overlaps_of(Tree.new([1]), [course]).map(overlap => overlap.other) == [:itself]
+}

@@ -11,6 +11,10 @@ pub data Request {
   options: Options,
 }
 
+pub fn Request.layout(self) -> FlowMap {
+  flowmap.layout(@origin, @destinations, @obstacles, @max_width, @options)
+}
+
 pub fn Request.sound_layout(self) -> FlowMap {
   helpers.sound_layout(@origin, @destinations, @obstacles, @max_width, @options)
 }

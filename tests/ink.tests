@@ -104,3 +104,12 @@ pub fn Ink.reaches(self, at: Point, slack: F64) -> Bool {
 pub fn Ink.meets(self, segment: Segment) -> Bool {
   @tiles.any(tile => is_in(tile, segment.from) or not crossings(sides(tile), [segment]).is_empty())
 }
+
+// Whether an edge runs backward by more than `slack`, between rung i and the next.
+pub fn Ink.folds(self, i: Int, slack: F64) -> Bool {
+  (before, after) = (@rungs[i], @rungs[i + 1])
+  [before, after].all(rung => {
+    ahead = (rung.from - rung.to).normalize_or_zero().perpendicular()
+    min((after.from - before.from).dot(ahead), (after.to - before.to).dot(ahead)) < -slack
+  })
+}

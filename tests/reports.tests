@@ -1,5 +1,5 @@
 // Each overlap that's reported is real, and each that's real is reported.
-import flowmap { Band, FlowMap, Obstacle, Obstruction, Overlap, Point }
+import flowmap { Band, FlowMap, Obstacle, Obstruction, Overlap, Point, point }
 import ./ink { Ink, Segment, crossings, is_in, sides }
 
 // These are shares of `min_width`. What's deeper than a tenth has to be reported, so the search
@@ -37,6 +37,11 @@ fn lies_on_obstacle(band: Target, obstacle: Obstacle) -> Bool {
   (shore + inland).any(at => band.layers(at) > 0)
 }
 
+fn lies_on_itself(band: Target) -> Bool {
+  band.suspects(band.rails).any(at => band.layers(at) > 1)
+    or any i in 0..band.core.rungs.size - 1 { band.core.folds(i, band.slack) }
+}
+
 // Each band may share its first few tiles, but only with the other's first few.
 fn lies_on_band(a: Target, b: Target, shared_by_a: Int, shared_by_b: Int) -> Bool {
   a.suspects(b.rails).any(at => {
@@ -71,8 +76,18 @@ fn is_real(overlap: Overlap, map: FlowMap, obstacles: [Obstacle]) -> Bool {
       outline = obstacles[other].outline
       is_in(outline, at) or sides(outline).any(side => side.distance(at) <= slack)
     }
-    :itself => true
+    :itself => is_doubled(map.bands[overlap.band], at, slack)
   }
+}
+
+// Whether a band covers a point twice, or folds there. The point may be on the edge of a layer.
+fn is_doubled(band: Band, at: Point, slack: F64) -> Bool {
+  whole = Ink.of(band, 0.0)
+  nudges = [point(0.0, 0.0), point(slack, 0.0), point(0.0, slack)]
+  nudges.any(nudge => whole.layers(at + nudge) > 1 or whole.layers(at - nudge) > 1)
+    or any i in 0..whole.rungs.size - 1 {
+      whole.folds(i, 0.0) and whole.rungs[i].distance(at) <= slack
+    }
 }
 
 fn is_on(band: Band, at: Point, map: FlowMap) -> Bool {
@@ -91,6 +106,7 @@ pub fn expect_honest_overlaps(map: FlowMap, obstacles: [Obstacle]) {
 
   targets = map.bands.map(band => Target.of(band, map))
   for i, band in map.bands {
+    expect report_count(map, i, :itself) > 0 or not lies_on_itself(targets[i])
     for j, obstacle in obstacles {
       expect report_count(map, i, :obstacle(j)) > 0 or not lies_on_obstacle(targets[i], obstacle)
     }

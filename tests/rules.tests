@@ -1,4 +1,4 @@
-import flowmap { Obstacle, Options, layout, point }
+import flowmap { Obstacle, Options, Overlap, layout, point }
 import random
 import ./crowds { crowded }
 import ./helpers { home, polygon, sound_layout, to }
@@ -38,7 +38,27 @@ test "any layout keeps the rules" (
 
 test "any crowded layout keeps the rules" (seed: Int) { _ = crowded(seed).sound_layout() }
 
-test "these crowded layouts keep the rules" { _ = crowded(each(0..60)).sound_layout() }
+test "these crowded layouts keep the rules" { _ = crowded(each(0..150)).sound_layout() }
+
+// Otherwise the checks on overlaps could pass without having any to judge.
+test "those layouts have overlaps of every kind" {
+  var kinds = Set<Text>()
+  for seed in 0..150 {
+    map = crowded(seed).layout()
+    for Overlap { band, other, .. } in map.overlaps {
+      mine = map.bands[band]
+      kinds.add(match other {
+        :itself => "itself"
+        :obstacle(_) => "obstacle"
+        :band(i) if map.bands[i].parent != mine.parent => "stranger"
+        :band(_) if mine.parent is none => "trunk"
+        :band(i) => if mine.is_widened or map.bands[i].is_widened { "widened" } else { "sibling" }
+      })
+    }
+  }
+
+  expect kinds.keys().sorted() == ["itself", "obstacle", "sibling", "stranger", "trunk", "widened"]
+}
 
 test "the least width may be anything from a billionth of the widest to all of it" {
   min_width = each(2000.0 * 1e-9, 0.01, 0.5, 7.0, 400.0, 1999.0, 2000.0)
