@@ -100,6 +100,18 @@ fn is_pinched(band: Band, map: FlowMap) -> Bool {
   false
 }
 
+// An arrowhead sits squarely on the end of its band, is wider than that, and points onward.
+fn expect_fitted_arrowhead(arrow: Band, map: FlowMap) {
+  head = arrow.arrowhead else panic("a tip has an arrowhead")
+  count = arrow.centerline.size
+  expect arrow.outline[count..arrow.outline.size - count] == [head.right, head.point, head.left]
+
+  (end, base) = (arrow.centerline[count - 1], head.left - head.right)
+  expect base.length() > arrow.width and base.cross(head.point - head.right) < 0.0
+  expect is_near(head.left.mix(head.right, 0.5), end, map)
+  expect is_near(end + base * (arrow.width / 2.0 / base.length()), arrow.outline[count + 3], map)
+}
+
 pub fn expect_one_piece(map: FlowMap, origin: Point, destinations: [Destination]) {
   for band in map.bands {
     expect band.outline.all(corner => corner.is_finite())
@@ -109,6 +121,7 @@ pub fn expect_one_piece(map: FlowMap, origin: Point, destinations: [Destination]
       :tip(destination) => {
         expect band.arrowhead?.point == destinations[destination].at
         expect band.outline.has(destinations[destination].at)
+        expect_fitted_arrowhead(band, map)
       }
       :fork(left, right) => {
         expect band.arrowhead is none
