@@ -1,5 +1,10 @@
 # Notes
 
+## Open question
+- Should a smaller `max_turn_degrees` also draw forks nearer the origin? README.md used to say that
+  it does, but smoothing undoes it: two destinations 20 degrees apart fork in the same place at 12
+  degrees as at 80. For now the angle only decides which branches join.
+
 ## Rules that must always hold
 1. Nothing is lost or invented: what enters a fork equals the sum of what leaves it, and what leaves
    the origin equals the sum of the destinations' amounts.

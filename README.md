@@ -49,7 +49,7 @@ Points and widths share one flat unit, such as pixels, so project longitudes and
 | `obstacles` | `Obstacle { outline }` for any polygon, or `Obstacle.circle` or `Obstacle.rectangle`. |
 | `max_width` | The width of the total of all the amounts. An arrowhead is wider than its band. |
 | `options.min_width` | A thinner band is widened to this, and marked. The default is `max_width / 20`. |
-| `options.max_turn_degrees` | Two branches join if neither has to turn more than this. The default is 45. A smaller angle gives earlier forks and more trunks. |
+| `options.max_turn_degrees` | Two branches join if neither has to turn more than this. The default is 45. A smaller angle gives more trunks. Smoothing then decides where each fork is drawn. |
 
 An arrow doesn't run past its destination and come back, unless an obstacle makes it. With no
 obstacles, each arrowhead points within 90 degrees of the straight line from the origin to its

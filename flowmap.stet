@@ -41,7 +41,7 @@ pub data Options {
   // A band that would be thinner is widened to this, and marked. The default is `max_width / 20`.
   min_width: F64? = none,
   // Two branches join if neither has to turn more than this from the way that the flow is heading.
-  // It's over 0 and under 90. A larger angle gives fewer trunks, which divide later.
+  // It's over 0 and under 90. A larger angle gives fewer trunks.
   max_turn_degrees: F64 = 45.0,
 }
 
@@ -99,14 +99,15 @@ Problem is Shown {
   }
 }
 
-// Lays out the flows. The total of the amounts is drawn `max_width` wide.
+// Lays out the flows. The total of the amounts is drawn `max_width` wide. It can't read a clock or
+// anything else, so the same input always gives the same map.
 pub fn layout(
   origin: Point,
   destinations: [Destination],
   obstacles: [Obstacle],
   max_width: F64,
   options: Options = Options {},
-) -> FlowMap fails Problem {
+) -> FlowMap fails Problem uses nothing {
   claim succeeds == is_drawable(origin, destinations, obstacles, max_width, options)
   claim if succeeds { conserves_amounts(result.bands, destinations) }
   claim if succeeds { has_one_tip_each(result.bands, destinations) }

@@ -55,6 +55,11 @@ test "branches stay apart if joining would take too sharp a turn" {
   expect swept(targets, pi / 8.0).tree.branches.size == 2
 }
 
+test "a smaller angle gives an earlier fork" {
+  targets = [point(100.0, 10.0), point(100.0, -10.0)]
+  expect swept(targets, pi / 8.0).end(2).at.x < swept(targets, pi / 4.0).end(2).at.x - 10.0
+}
+
 test "a destination on the way to another is still a tip" {
   plan = swept([point(50.0, 0.0), point(100.0, 0.0)])
   expect plan.tree.branches.size == 3 and plan.end(2).at.x < 50.0
