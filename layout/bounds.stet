@@ -4,6 +4,8 @@ import ./plane { Point, direction, point }
 pub data Bounds { low: Point, high: Point }
 
 pub fn Bounds.of(points: [Point]) -> Bounds {
+  require not points.is_empty()
+
   var bounds = Bounds { low: points[0], high: points[0] }
   for at in points { bounds = bounds.merged(Bounds { low: at, high: at }) }
   bounds
@@ -27,25 +29,47 @@ pub fn Bounds.touches(self, other: Bounds) -> Bool {
 // A binary tree of boxes. Each node is followed by its descendants, which end at `after`, and a
 // leaf has an item.
 pub type Index { nodes: List<Node>, leaves: List<Int> }
+  claim are_linked(@nodes, @leaves.size)
+  claim every leaf in @leaves { 0 <= leaf < @nodes.size }
+
 data Node { bounds: Bounds, item: Int?, after: Int }
 
-pub fn Index.new(boxes: [Bounds]) -> Index {
-  var index = Index { nodes: [], leaves: List.filled(boxes.size, 0) }
-  var items = List.filled_by(boxes.size, i => i)
-  if not items.is_empty() { index.add_subtree(boxes, edit items) }
-  index
+spec fn are_linked(nodes: [Node], item_count: Int) -> Bool {
+  every at, node in nodes {
+    at < node.after and if node.item is some(item) { 0 <= item < item_count }
+  }
 }
 
-fn Index.add_subtree(edit self, boxes: [Bounds], edit items: [Int]) {
+// How many boxes it has.
+pub spec fn Index.count(self) -> Int { @leaves.size }
+
+pub fn Index.new(boxes: [Bounds]) -> Index {
   claim terminates
+  claim never panics except ["deep recursion"]
+  claim result.count() == boxes.size
+
+  var nodes = List<Node>(), leaves = List.filled(boxes.size, 0)
+  var items = List.filled_by(boxes.size, i => i)
+  if not items.is_empty() { add_subtree(edit nodes, edit leaves, boxes, edit items) }
+  Index { nodes, leaves }
+}
+
+fn add_subtree(edit nodes: List<Node>, edit leaves: [Int], boxes: [Bounds], edit items: [Int]) {
+  proved require leaves.size == boxes.size and are_linked(nodes, boxes.size)
+  proved require every leaf in leaves { 0 <= leaf <= nodes.size }
+  proved require items.size > 0 and every item in items { 0 <= item < boxes.size }
+  claim terminates
+  claim never panics except ["deep recursion"]
+  claim nodes.size > old nodes.size and are_linked(nodes, boxes.size)
+  claim every leaf in leaves { 0 <= leaf < nodes.size }
 
   var bounds = boxes[items[0]]
   for item in items { bounds = bounds.merged(boxes[item]) }
 
-  at = @nodes.size
-  @nodes.push(Node { bounds, item: if items.size == 1 { items[0] } else { none }, after: at + 1 })
+  at = nodes.size
+  nodes.push(Node { bounds, item: if items.size == 1 { items[0] } else { none }, after: at + 1 })
   if items.size == 1 {
-    @leaves[items[0]] = at
+    leaves[items[0]] = at
     return
   }
 
@@ -54,16 +78,24 @@ fn Index.add_subtree(edit self, boxes: [Bounds], edit items: [Int]) {
   half = items.size / 2
 
   // allow(deep-input): each level halves the items.
-  @add_subtree(boxes, edit items[..half])
-  @add_subtree(boxes, edit items[half..])
-  @nodes[at].after = @nodes.size
+  add_subtree(edit nodes, edit leaves, boxes, edit items[..half])
+  add_subtree(edit nodes, edit leaves, boxes, edit items[half..])
+  nodes[at].after = nodes.size
 }
 
 // Replaces a box. Searches slow down if boxes move far from where they began.
 pub fn Index.update(edit self, item: Int, bounds: Bounds) {
+  require 0 <= item < @leaves.size
+  claim terminates
+  claim never panics
+  claim @count() == (old self).count()
+
   leaf = @leaves[item]
   var at = 0
   while at != leaf {
+    invariant 0 <= at <= leaf and are_linked(@nodes, @leaves.size)
+    decreases leaf - at
+
     @nodes[at].bounds = @nodes[at].bounds.merged(bounds)
     second_child = @nodes[at + 1].after
     at = if leaf < second_child { at + 1 } else { second_child }
@@ -74,6 +106,10 @@ pub fn Index.update(edit self, item: Int, bounds: Bounds) {
 
 // Returns the positions of the boxes that touch this one, in no particular order.
 pub fn Index.touching(self, bounds: Bounds) -> List<Int> {
+  claim terminates
+  claim never panics
+  claim every item in result { 0 <= item < @count() }
+
   var found = List<Int>()
   _ = @search(
     box => box.touches(bounds),
@@ -88,6 +124,10 @@ pub fn Index.touching(self, bounds: Bounds) -> List<Int> {
 
 // Returns the positions of the boxes that may be within `reach` of a segment.
 pub fn Index.along(self, from: Point, to: Point, reach: F64) -> List<Int> {
+  claim terminates
+  claim never panics
+  claim every item in result { 0 <= item < @count() }
+
   var found = List<Int>()
   _ = @any_along(from, to, reach, item => {
     found.push(item)
@@ -114,6 +154,9 @@ fn Bounds.distance_to_line(self, on_line: Point, normal: Point) -> F64 {
 fn Index.search(self, is_near: fn(Bounds) -> Bool, passes: fn(Int) -> Bool) -> Bool {
   var at = 0
   while at < @nodes.size {
+    invariant at >= 0
+    decreases @nodes.size - at
+
     node = @nodes[at]
     if is_near(node.bounds) {
       if node.item is some(item) and passes(item) { return true }
