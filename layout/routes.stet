@@ -26,6 +26,10 @@ pub data Waypoint { at: Point, way: Way }
 
 // Each waypoint comes after the one that it leads to.
 pub type Routes { terrain: Terrain, detour: F64, pub readonly waypoints: List<Waypoint> }
+  claim @waypoints.size > 0
+  claim every i, waypoint in @waypoints { 0 <= waypoint.way.next < max(i, 1) }
+
+pub spec fn Routes.has(self, waypoint: Int) -> Bool { 0 <= waypoint < @waypoints.size }
 
 // `places` are where the waypoints go, and `clearance` is the room that a leg needs on each side.
 pub fn Routes.new(
@@ -35,6 +39,9 @@ pub fn Routes.new(
   places: [Point],
   clearance: F64,
 ) -> Routes {
+  claim terminates
+  claim never panics
+
   bounds = Bounds.of(places + targets + [origin])
   start = Waypoint { at: origin, way: Way { next: origin_waypoint, length: 0.0, toll: 0.0 } }
   detour = detour_per_toll * distance(bounds.low, bounds.high)
@@ -45,6 +52,9 @@ pub fn Routes.new(
   var waiting =
     places.map(at => Waypoint { at, way: routes.way_by(origin_waypoint, at, clearance) })
   while waiting.find_min_by(waypoint => routes.cost(waypoint.way)) is some(nearest) {
+    invariant every waypoint in waiting { routes.has(waypoint.way.next) }
+    decreases waiting.size
+
     routes.waypoints.push(waiting.swap_remove(nearest))
     for edit waypoint in waiting {
       routes.try_way(
@@ -62,6 +72,10 @@ pub fn Routes.new(
 
 // Returns the best way back from a point, for a band that needs this much clearance.
 pub fn Routes.way_from(self, at: Point, clearance: F64) -> Way {
+  claim terminates
+  claim never panics
+  claim @has(result.next)
+
   var best = @way_by(origin_waypoint, at, clearance)
   for may_cross in [false, true] {
     for next in 1..@waypoints.size { @try_way(edit best, next, at, clearance, may_cross) }
@@ -73,7 +87,15 @@ pub fn Routes.way_from(self, at: Point, clearance: F64) -> Way {
 
 // Returns the first waypoint that the ways back from both a and b pass.
 pub fn Routes.common_waypoint(self, take a: Int, take b: Int) -> Int {
+  require 0 <= a < @waypoints.size, 0 <= b < @waypoints.size
+  claim terminates
+  claim never panics
+  claim @has(result)
+
   while a != b {
+    invariant @has(a) and @has(b)
+    decreases a + b
+
     if a > b { a = @waypoints[a].way.next } else { b = @waypoints[b].way.next }
   }
 
@@ -82,6 +104,9 @@ pub fn Routes.common_waypoint(self, take a: Int, take b: Int) -> Int {
 
 // It's 0 for a leg that keeps its clearance.
 pub fn Routes.toll(self, from: Point, to: Point, clearance: F64) -> F64 {
+  claim terminates
+  claim never panics
+
   fit = @terrain.fit(from, to, clearance)
   (fit.squeeze + fit.buried) / clearance + crossing_toll * F64(fit.crossings)
 }
@@ -96,6 +121,11 @@ fn Routes.way_by(self, next: Int, at: Point, clearance: F64) -> Way {
 
 // Working out a toll is slow, so it's skipped for a leg that couldn't win even without one.
 fn Routes.try_way(self, edit best: Way, next: Int, at: Point, clearance: F64, may_cross: Bool) {
+  proved require @has(next)
+  claim terminates
+  claim never panics
+  claim best.next == next or best.next == old best.next
+
   waypoint = @waypoints[next]
   if @cost(waypoint.way) + distance(at, waypoint.at) >= @cost(best) { return }
   if not may_cross and @terrain.blocks(at, waypoint.at) { return }
@@ -109,6 +139,9 @@ fn Routes.try_way(self, edit best: Way, next: Int, at: Point, clearance: F64, ma
 // A detailed coastline has many more corners than a band could follow, so a waypoint that's close
 // to an earlier one is left out.
 pub fn corner_places(terrain: Terrain, clearance: F64) -> List<Point> {
+  claim terminates
+  claim never panics
+
   var places = List<Point>()
   for edges in terrain.edges.chunks_by(edge => edge.obstacle) {
     for i, edge in edges {

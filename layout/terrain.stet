@@ -27,8 +27,12 @@ pub data Edge { obstacle: Int, from: Point, to: Point }
 
 // No edge has a length of 0, and each obstacle's edges are together and in order.
 pub type Terrain { pub readonly edges: List<Edge>, index: Index }
+  claim @index.count() == @edges.size
 
 pub fn Terrain.new(obstacles: [Obstacle]) -> Terrain {
+  claim terminates
+  claim never panics except ["deep recursion"]
+
   var edges = List<Edge>()
   for obstacle, Obstacle { outline } in obstacles {
     for i, from in outline {
@@ -42,6 +46,9 @@ pub fn Terrain.new(obstacles: [Obstacle]) -> Terrain {
 
 // Returns the edges that may pass through a box.
 pub fn Terrain.edges_in(self, bounds: Bounds) -> List<Edge> {
+  claim terminates
+  claim never panics
+
   @index.touching(bounds).map(i => @edges[i])
 }
 
@@ -52,6 +59,9 @@ pub fn Terrain.is_clear_of(self, bounds: Bounds) -> Bool {
 
 // Returns the obstacles whose outlines a ray from the point crosses an odd number of times.
 pub fn Terrain.obstacles_at(self, at: Point) -> List<Int> {
+  claim terminates
+  claim never panics
+
   var found = List<Int>()
   for edge in @edges_in(Bounds { low: at, high: point(F64.infinity(), at.y) }) {
     rises = edge.to.y > at.y
@@ -79,6 +89,9 @@ pub fn Terrain.room_at(self, at: Point, reach: F64) -> F64 {
 
 // Whether a straight stretch crosses an edge. It's much quicker than `fit`.
 pub fn Terrain.blocks(self, from: Point, to: Point) -> Bool {
+  claim terminates
+  claim never panics
+
   @index.any_along(from, to, 0.0, i => crossing(from, to, @edges[i].from, @edges[i].to) is not none)
 }
 
@@ -87,6 +100,9 @@ pub fn Terrain.blocks(self, from: Point, to: Point) -> Bool {
 pub data Fit { squeeze: F64, crossings: Int, buried: F64 }
 
 pub fn Terrain.fit(self, from: Point, to: Point, clearance: F64) -> Fit {
+  claim terminates
+  claim never panics
+
   var nearby = @index.along(from, to, clearance)
   nearby.sort()
 
