@@ -166,6 +166,7 @@ fn checked_job(
       and result.scale.total == total_of(destinations)
       and result.amounts.sum() == total_of(destinations)
       and has_widths(result.scale, max_width, options)
+      and drawing.is_valid(result)
   }
 
   min_width = options.min_width else (max_width / 20.0)

@@ -10,6 +10,13 @@ pub data Knot { at: Point, heading: Point }
 // first knot is the origin, and any other branch starts from its parent's last knot.
 pub data Plan { origin: Point, scale: Scale, tree: Tree, courses: List<List<Knot>> }
 
+// Every branch has a course, and a trunk's has a knot besides the origin.
+pub spec fn Plan.is_complete(self) -> Bool {
+  @courses.size == @tree.branches.size and every branch in 0..@courses.size {
+    @courses[branch].size >= if @tree.branches[branch].parent is none { 2 } else { 1 }
+  }
+}
+
 // The space that a band tries to leave between itself and anything else.
 pub fn gap(scale: Scale) -> F64 { scale.min_width + scale.max_width / 20.0 }
 

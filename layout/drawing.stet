@@ -38,6 +38,7 @@ const approaches = [
 
 // Returns the first drawing that has no overlaps, or else the one with the fewest.
 pub fn draw(job: Job) -> Drawing {
+  proved require is_valid(job)
   claim is_for(result, job)
 
   places = routes.corner_places(job.terrain, clearance(job.scale, job.scale.max_width))
@@ -53,6 +54,7 @@ pub fn draw(job: Job) -> Drawing {
 }
 
 fn attempt(job: Job, places: [Point], approach: Approach) -> Drawing {
+  proved require is_valid(job)
   claim is_for(result, job)
 
   strait = job.scale.max_width * approach.strait_share
@@ -62,6 +64,12 @@ fn attempt(job: Job, places: [Point], approach: Approach) -> Drawing {
   relax.relax(edit plan, job.terrain, approach.first_pressure)
   shapes = List.filled_by(plan.tree.branches.size, branch => Shape.of(plan, branch))
   Drawing { overlaps: overlaps.find(plan, job.terrain, shapes), plan, shapes }
+}
+
+pub spec fn is_valid(job: Job) -> Bool {
+  job.targets.size == job.amounts.size
+    and job.amounts.sum() <= Int.max_value()
+    and every amount in job.amounts { amount >= 0 }
 }
 
 pub spec fn is_for(drawing: Drawing, job: Job) -> Bool {

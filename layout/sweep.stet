@@ -1,6 +1,8 @@
 // Decides which branches join, and roughly where. The sweep closes in on the origin, measuring
 // distance along the ways around the obstacles. Each branch that it has reached grows inward, and
 // bends at each waypoint, until it meets another at a gentle enough angle.
+part sweep_rules
+
 import ./course { Knot, Plan, arrowhead_length, clearance, gap, hub_radius }
 import ./plane { Point, direction, distance, point, turn_between, turned }
 import ./routes { Routes, Way, Waypoint, origin_waypoint }
@@ -33,29 +35,67 @@ type Sweep {
   fronts: List<Front> = [],
   active: Set<Size> = Set(),
   events: Heap<Event> = Heap(),
+  leads: ProofOnly<List<Lead>> = proof_only([]),
 }
 
 // `plan` has a tip for each of the targets, and no courses yet. `max_turn` is in radians, and
 // `roominess` multiplies the room that's left between a branch's end and the fork before it.
 pub fn grow(edit plan: Plan, targets: [Point], routes: Routes, max_turn: F64, roominess: F64) {
-  var sweep = Sweep { routes, max_turn, roominess }
-  for target in targets { sweep.start_branch(edit plan, target) }
+  proved require plan.courses.is_empty() and plan.tree.branches.size == targets.size
+  proved require every branch in plan.tree.branches { branch.parent is none }
+  claim terminates
+  claim never panics
+  claim plan.is_complete()
 
-  while sweep.events.pop(is_earlier) is some(Event { front, action, .. }) {
-    if action is not :appear and not sweep.active.has(front) { continue }
+  var sweep = Sweep { routes, max_turn, roominess }
+  for i, target in targets {
+    invariant sweep.is_sound(plan)
+      and plan.courses.size == i
+      and identical(plan.tree, old plan.tree)
+
+    sweep.start_branch(edit plan, target)
+  }
+
+  sweep.run(edit plan)
+  for front in sweep.active {
+    invariant plan.courses.size == plan.tree.branches.size and plan.courses.size == sweep.leads.size
+    invariant every branch, lead in sweep.leads {
+      plan.courses[branch].size > 0
+        and (is_finished(plan, branch) or (lead.stage == :active and _rest.has(lead.front)))
+    }
+
+    make_trunk(edit plan, sweep.fronts[front].branch)
+  }
+}
+
+// Handles each event in turn, until there are none.
+fn Sweep.run(edit self, edit plan: Plan) {
+  proved require @is_sound(plan) and plan.courses.size == plan.tree.branches.size
+  claim terminates
+  claim never panics
+  claim @is_sound(plan) and plan.courses.size == plan.tree.branches.size and @events.is_empty()
+
+  while @next_event() is some(Event { front, action, .. }) {
+    invariant @is_sound(plan) and plan.courses.size == plan.tree.branches.size
+    decreases (open_count(@leads), bends_left(@leads), coming_count(@leads), @stale_count())
+
+    if action is not :appear and not @active.has(front) { continue }
 
     match action {
       :appear => {
-        sweep.active.add(front)
-        sweep.schedule(plan, front)
+        spec before = @leads
+        prove @is_at(front, :coming)
+        @active.add(front)
+        @leads = proof_only(@with_lead(front, :active))
+        prove open_count(@leads) == open_count(before) and bends_left(@leads) == bends_left(before)
+        prove coming_count(@leads) < coming_count(before)
+        @schedule(plan, front)
       }
-      :join(other, at) if sweep.active.has(other) => sweep.join(edit plan, front, other, at)
-      :join(_, _) => sweep.schedule(plan, front)
-      :bend => sweep.bend(edit plan, front)
+      :join(other, at) if @active.has(other) => @join(edit plan, front, other, at)
+      :join(_, _) => @schedule(plan, front)
+      :bend => @bend(edit plan, front)
     }
   }
-
-  for front in sweep.active { make_trunk(edit plan, sweep.fronts[front].branch) }
 }
 
 fn make_trunk(edit plan: Plan, branch: Size) {
@@ -72,16 +112,28 @@ fn is_earlier(a: Event, b: Event) -> Bool {
 // Gives the next branch its end. Its front starts a little way in, to leave room for its arrowhead
 // or to keep its fork apart from the next.
 fn Sweep.start_branch(edit self, edit plan: Plan, end: Point) {
+  proved require @is_sound(plan) and plan.courses.size < plan.tree.branches.size
+  proved require plan.tree.branches[plan.courses.size].parent is none
+  claim terminates
+  claim never panics
+  claim @is_sound(plan) and identical(plan.tree, old plan.tree)
+  claim plan.courses.size == old plan.courses.size + 1
+  claim open_count(@leads) <= open_count(old @leads) + 1
+
   branch = plan.courses.size
   width = plan.width(branch)
   var way = @routes.way_from(end, clearance(plan.scale, width))
 
   // A bend this close to the end would only be a kink.
   while way.next != origin_waypoint and distance(end, @next_place(way)) < gap(plan.scale) {
+    invariant @routes.has(way.next)
+    decreases way.next
+
     way = @routes.waypoints[way.next].way
   }
 
   plan.courses.push([Knot { at: end, heading: direction(@next_place(way), end) }])
+  @leads = proof_only(@leads + [no_lead])
   room = match plan.tree.branches[branch].end {
     :tip(_) => 2.0 * arrowhead_length(plan.scale, width)
     :fork(_, _) => clearance(plan.scale, width)
@@ -95,8 +147,20 @@ fn Sweep.next_place(self, way: Way) -> Point { @routes.waypoints[way.next].at }
 // Adds a front that's `room` along the way back from a branch's first knot. A fork with less room
 // than that could only be drawn as a hook, so a branch that's too near the origin joins no other.
 fn Sweep.add_front(edit self, edit plan: Plan, branch: Size, whole_way: Way, take room: F64) {
+  proved require @is_sound_but_for(plan, branch) and @routes.has(whole_way.next)
+  proved require branch < @leads.size and @leads[branch] == no_lead
+  proved require plan.tree.branches[branch].parent is none
+  claim terminates
+  claim never panics
+  claim @is_sound(plan) and identical(plan.tree, old plan.tree)
+  claim @leads == (old @leads).with_item_at(branch, @leads[branch])
+  claim @leads[branch].next <= whole_way.next
+
   var from = plan.courses[branch][0].at, way = whole_way
   while way.next != origin_waypoint and distance(from, @next_place(way)) <= room {
+    invariant 0 <= way.next <= whole_way.next and only_lengthens(old plan, plan)
+    decreases way.next
+
     room -= distance(from, @next_place(way))
     from = @next_place(way)
     way = @add_bend(edit plan, branch, way)
@@ -109,27 +173,87 @@ fn Sweep.add_front(edit self, edit plan: Plan, branch: Size, whole_way: Way, tak
   next = @routes.waypoints[way.next]
   at = from + direction(from, next.at) * room
   remaining = next.way.length + distance(at, next.at)
-  @events.push(Event { remaining, front: @fronts.size, action: :appear }, is_earlier)
+  @leads = proof_only(
+    @leads.with_item_at(branch, Lead { stage: :coming, front: @fronts.size, next: way.next })
+  )
+  @post(Event { remaining, front: @fronts.size, action: :appear })
   @fronts.push(Front { branch, at, way: Way { ..way, length: remaining } })
+}
+
+fn Sweep.post(edit self, event: Event) {
+  claim terminates
+  claim never panics
+  claim identical(self, Sweep { ..old self, events: @events })
+  claim every each in @events.items() {
+    identical(each, event) or any was in old @events.items() { identical(each, was) }
+  }
+
+  claim every front: Int {
+    @arrivals(front) == (old self).arrivals(front) + Int(is_arrival(event, front))
+  }
+
+  claim @stale_count() == (old self).stale_count() + Int(is_stale(event, @active))
+
+  @events.push(event, is_earlier)
+}
+
+fn Sweep.next_event(edit self) -> Event? {
+  claim terminates
+  claim never panics
+  claim identical(self, Sweep { ..old self, events: @events })
+  claim (result is none) == (old @events).is_empty() and @events.size <= old @events.size
+  claim if result is some(event) {
+    (every each in @events.items() + [event] {
+      any was in old @events.items() { identical(each, was) }
+    })
+      and (every front: Int {
+        @arrivals(front) == (old self).arrivals(front) - Int(is_arrival(event, front))
+      })
+      and @stale_count() == (old self).stale_count() - Int(is_stale(event, @active))
+  } else {
+    identical(self, old self)
+  }
+
+  @events.pop(is_earlier)
 }
 
 // Plans what a front does next. With no join open to it and no bend ahead, it waits for others.
 fn Sweep.schedule(edit self, plan: Plan, front: Size) {
+  proved require @is_sound(plan) and @active.has(front)
+  claim terminates
+  claim never panics
+  claim @is_sound(plan) and @leads == old @leads and @stale_count() == (old self).stale_count()
+
   next = @fronts[front].way.next
   at_bend = @routes.waypoints[next].way.length
   if @first_join(plan, front, at_bend) is some(join) {
     action = Action.join(join.other, join.fork())
-    @events.push(Event { remaining: join.remaining(), front, action }, is_earlier)
+    @post(Event { remaining: join.remaining(), front, action })
   } else if next != origin_waypoint {
-    @events.push(Event { remaining: at_bend, front, action: :bend }, is_earlier)
+    @post(Event { remaining: at_bend, front, action: :bend })
   }
 }
 
 // Returns the first join that the obstacles allow, with at least `limit` still to go. Checking one
 // is slow, so they're checked in order.
 fn Sweep.first_join(self, plan: Plan, front: Size, limit: F64) -> Join? {
-  var joins = Heap.of(@active.filter_map(other => @propose_join(front, other)), is_farther)
+  proved require @is_sound(plan) and @active.has(front)
+  claim terminates
+  claim never panics
+  claim if result is some(join) { join.other != front and @active.has(join.other) }
+
+  var proposals = List<Join>()
+  for other in @active {
+    invariant every each in proposals { each.other != front and @active.has(each.other) }
+
+    if @propose_join(front, other) is some(join) { proposals.push(join) }
+  }
+
+  var joins = Heap.of(proposals, is_farther)
   while joins.pop(is_farther) is some(join) and join.remaining() >= limit {
+    invariant every each in joins.items() { each.other != front and @active.has(each.other) }
+    decreases joins.items().sum(tries_left)
+
     if @is_clear(plan, @fronts[front], @fronts[join.other], join.fork()) { return join }
     if join.retreats < max_retreats {
       joins.push(
@@ -148,6 +272,11 @@ fn is_farther(a: Join, b: Join) -> Bool { a.remaining() > b.remaining() }
 // they're both heading straight for it, they join there at any angle, since they can't both have
 // it.
 fn Sweep.propose_join(self, front: Size, other: Size) -> Join? {
+  proved require @has_front(front) and @has_front(other)
+  claim terminates
+  claim never panics
+  claim if result is some(join) { join.other == other and other != front }
+
   if other == front { return none }
 
   (a, b) = (@fronts[front], @fronts[other])
@@ -163,6 +292,13 @@ fn Sweep.propose_join(self, front: Size, other: Size) -> Join? {
 
 // Whether a fork there is on the way back for both, and no worse for obstacles than staying apart.
 fn Sweep.is_clear(self, plan: Plan, a: Front, b: Front, fork: Point) -> Bool {
+  proved require every front in [a, b] {
+    front.branch < plan.tree.branches.size and @routes.has(front.way.next)
+  }
+
+  claim terminates
+  claim never panics
+
   for front in [a, b] {
     room = clearance(plan.scale, plan.width(front.branch))
     alone = @routes.toll(front.at, @next_place(front.way), room)
@@ -178,21 +314,43 @@ fn Sweep.is_clear(self, plan: Plan, a: Front, b: Front, fork: Point) -> Bool {
 }
 
 fn Sweep.join(edit self, edit plan: Plan, front: Size, other: Size, at: Point) {
+  proved require @is_sound(plan) and plan.courses.size == plan.tree.branches.size
+  proved require @active.has(front) and @active.has(other) and front != other
+  claim terminates
+  claim never panics
+  claim @is_sound(plan) and plan.courses.size == plan.tree.branches.size
+  claim open_count(@leads) < open_count(old @leads)
+
   (a, b) = (@fronts[front].branch, @fronts[other].branch)
 
   // Their ends decide their sides. A first bend may be one that they share, or that swings wide.
   is_a_left = (plan.end(b).at - at).cross(plan.end(a).at - at) > 0.0
   _ = if is_a_left { plan.tree.join(a, b) } else { plan.tree.join(b, a) }
-  _ = @active.swap_remove(front)
-  _ = @active.swap_remove(other)
+  @retire(front)
+  @retire(other)
   @start_branch(edit plan, at)
 }
 
 fn Sweep.bend(edit self, edit plan: Plan, front: Size) {
+  proved require @is_sound(plan)
+    and @active.has(front)
+    and @fronts[front].way.next != origin_waypoint
+  claim terminates
+  claim never panics
+  claim @is_sound(plan) and identical(plan.tree, old plan.tree) and @leads.size == old @leads.size
+  claim open_count(@leads) <= open_count(old @leads) and bends_left(@leads) < bends_left(old @leads)
+
   branch = @fronts[front].branch
   way = @add_bend(edit plan, branch, @fronts[front].way)
-  _ = @active.swap_remove(front)
+  @retire(front)
   @add_front(edit plan, branch, way, gap(plan.scale))
+}
+
+fn Sweep.retire(edit self, front: Size) {
+  proved require front < @fronts.size and @fronts[front].branch < @leads.size
+
+  _ = @active.swap_remove(front)
+  @leads = proof_only(@leads.with_item_at(@fronts[front].branch, no_lead))
 }
 
 // Extends a branch back to the next waypoint, and returns the rest of its way.

@@ -11,6 +11,7 @@ pub data Branch { amount: Int, parent: Int?, end: End }
 // the branches that it divides into, so following parents always ends at a trunk.
 pub type Tree { pub readonly amounts: List<Int>, pub readonly branches: List<Branch> }
   claim @amounts.size <= @branches.size
+  claim @amounts.sum() <= Int.max_value()
   claim every i, amount in @amounts {
     @branches[i].end == :tip(i) and @branches[i].amount == amount
   }
@@ -22,7 +23,10 @@ pub type Tree { pub readonly amounts: List<Int>, pub readonly branches: List<Bra
 // Starts with a trunk of its own for each destination.
 pub fn Tree.new(amounts: [Int]) -> Tree {
   require amounts.all(amount => amount >= 0)
-  claim result.amounts == amounts
+  proved require amounts.sum() <= Int.max_value()
+  claim never panics
+  claim result.amounts == amounts and result.branches.size == amounts.size
+  claim every branch in result.branches { branch.parent is none }
 
   branches =
     List.filled_by(amounts.size, i => Branch { amount: amounts[i], parent: none, end: :tip(i) })
@@ -33,6 +37,7 @@ pub fn Tree.new(amounts: [Int]) -> Tree {
 pub fn Tree.join(edit self, left: Size, right: Size) -> Size {
   require left < @branches.size, right < @branches.size, left != right
   require @branches[left].parent is none, @branches[right].parent is none
+  claim never panics
 
   fork = @branches.size
   amount = @branches[left].amount + @branches[right].amount
