@@ -17,6 +17,8 @@ pub spec fn Plan.is_complete(self) -> Bool {
   }
 }
 
+pub spec fn Plan.has(self, branch: Int) -> Bool { @is_complete() and 0 <= branch < @courses.size }
+
 // The space that a band tries to leave between itself and anything else.
 pub fn gap(scale: Scale) -> F64 { scale.min_width + scale.max_width / 20.0 }
 

@@ -29,6 +29,11 @@ pub fn Curve.at(self, share: F64) -> Point {
 // curve that doubles back has a cusp, which no amount of halving makes flat, so a step that's no
 // longer than `shortest` may turn by any angle.
 pub fn flatten(knots: [Knot], shortest: F64) -> List<Knot> {
+  require not knots.is_empty()
+  claim terminates
+  claim never panics except ["deep recursion"]
+  claim result.size > 0 and identical(result[0], knots[0])
+
   var steps: List<Knot> = [knots[0]]
   for i in 1..knots.size {
     curve = Curve.between(knots[i - 1], knots[i])
@@ -46,6 +51,8 @@ fn Curve.add_steps(
   halvings: Int,
 ) {
   claim terminates
+  claim never panics except ["deep recursion"]
+  claim steps.size > old steps.size and identical(steps[..old steps.size], old steps[..])
 
   turn = turn_between(@b - @a, @c - @b).abs() + turn_between(@c - @b, @d - @c).abs()
   if turn <= max_step_turn or @longest_length() <= shortest or halvings <= 0 {

@@ -15,10 +15,21 @@ const direct_alignment = 0.5
 // each branch may end.
 pub type Limits { bearings: List<Point>, reaches: List<F64> }
 
+pub spec fn Limits.fit(self, plan: Plan) -> Bool {
+  @bearings.size == plan.tree.amounts.size and @reaches.size == plan.tree.branches.size
+}
+
 // `plan` is as the sweep left it, when each arrow only turns as the obstacles make it.
 pub fn Limits.of(plan: Plan) -> Limits {
+  proved require plan.is_complete()
+  claim terminates
+  claim never panics
+  claim result.fit(plan)
+
   var bearings = List<Point>(), reaches = List<F64>()
   for i, branch in plan.tree.branches {
+    invariant reaches.size == i and bearings.size == min(i, plan.tree.amounts.size)
+
     end = plan.end(i)
     range = distance(plan.origin, end.at)
     match branch.end {
@@ -38,6 +49,10 @@ pub fn Limits.of(plan: Plan) -> Limits {
 
 // Whether a branch may end as it now does.
 pub fn Limits.allow(self, plan: Plan, branch: Int) -> Bool {
+  proved require plan.has(branch) and @fit(plan)
+  claim terminates
+  claim never panics
+
   end = plan.end(branch)
   match plan.tree.branches[branch].end {
     :tip(_) => end.heading.dot(@bearings[branch]) >= min_alignment

@@ -18,9 +18,15 @@ pub data Overlap { band: Int, other: Obstruction, at: Point }
 data Piece { triangle: Triangle, step: Int? }
 
 // `fold` is a point where the band bends too tightly for its width.
-data Mesh { pieces: List<Piece>, index: Index, bounds: Bounds, fold: Point? }
+type Mesh { pieces: List<Piece>, index: Index, bounds: Bounds, fold: Point? }
+  claim @index.count() == @pieces.size
 
 pub fn find(plan: Plan, terrain: Terrain, shapes: [Shape]) -> List<Overlap> {
+  proved require shapes.size == plan.tree.branches.size
+  proved require every drawn in shapes { drawn.spine.size > 0 }
+  claim terminates
+  claim never panics except ["deep recursion"]
+
   meshes = shapes.map(drawn => Mesh.of(drawn, plan.scale))
   index = Index.new(meshes.map(mesh => mesh.bounds))
   var overlaps = List<Overlap>()
@@ -42,6 +48,10 @@ pub fn find(plan: Plan, terrain: Terrain, shapes: [Shape]) -> List<Overlap> {
 // Bands that run side by side may graze each other, since their curves are drawn as short lines. So
 // a sliver that's too thin to see is trimmed from each.
 fn Mesh.of(drawn: Shape, scale: Scale) -> Mesh {
+  proved require drawn.spine.size > 0
+  claim terminates
+  claim never panics except ["deep recursion"]
+
   trim = scale.min_width / 10.0
   margin = scale.min_width * 1e-5
   half = drawn.width / 2.0 - trim
@@ -102,6 +112,12 @@ fn Mesh.obstacles_under(self, terrain: Terrain) -> Map<Int, Point> {
 
 // Returns a point where two bands overlap, if they do anywhere but where they have to.
 fn contact(plan: Plan, meshes: [Mesh], a: Int, b: Int) -> Point? {
+  proved require meshes.size == plan.tree.branches.size
+    and 0 <= a < meshes.size
+    and 0 <= b < meshes.size
+  claim terminates
+  claim never panics
+
   if a == b and meshes[a].fold is some(at) { return at }
 
   shared_by_a = shared_steps(plan, meshes, a, b)

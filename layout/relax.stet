@@ -32,6 +32,11 @@ type Relaxer {
 // round until they count in full. That lets the tree smooth itself out before its bands start to
 // hem each other in.
 pub fn relax(edit plan: Plan, terrain: Terrain, first_pressure: F64) {
+  proved require plan.is_complete()
+  claim terminates
+  claim never panics except ["deep recursion"]
+  claim keeps_ends(old plan, plan)
+
   if plan.courses.is_empty() { return }
 
   ease = ease_of(plan)
@@ -48,8 +53,15 @@ pub fn relax(edit plan: Plan, terrain: Terrain, first_pressure: F64) {
 
   var nudge = first_nudge
   for round in 0..rounds {
+    invariant relaxer.fits(plan) and keeps_ends(old plan, plan)
+
     relaxer.pressure = min(1.0, first_pressure * (2.0).powi(round))
-    for branch in reverse 0..plan.courses.size { relaxer.improve(edit plan, branch, nudge) }
+    for branch in reverse 0..plan.courses.size {
+      invariant relaxer.fits(plan) and keeps_ends(old plan, plan)
+
+      relaxer.improve(edit plan, branch, nudge)
+    }
+
     nudge *= nudge_decay
   }
 }
@@ -62,6 +74,11 @@ fn ease_of(plan: Plan) -> F64 {
 }
 
 fn Relaxer.improve(edit self, edit plan: Plan, branch: Int, nudge: F64) {
+  proved require @fits(plan) and plan.has(branch)
+  claim terminates
+  claim never panics
+  claim @fits(plan) and keeps_ends(old plan, plan)
+
   // Moving a fork moves the start of both its branches.
   family: List<Int> = match plan.tree.branches[branch].end {
     :tip(_) => [branch]
@@ -70,6 +87,8 @@ fn Relaxer.improve(edit self, edit plan: Plan, branch: Int, nudge: F64) {
 
   last = plan.courses[branch].size - 1
   for knot in 0..last {
+    invariant @fits(plan) and keeps_ends(old plan, plan) and plan.courses[branch].size == last + 1
+
     @try_each(edit plan, [branch], nudges(plan, branch, knot, nudge))
   }
 
@@ -81,6 +100,11 @@ fn is_trunk(plan: Plan, branch: Int) -> Bool { plan.tree.branches[branch].parent
 
 // The origin and the destinations may only turn.
 fn nudges(plan: Plan, branch: Int, index: Int, nudge: F64) -> List<Change> {
+  proved require plan.has(branch) and 0 <= index < plan.courses[branch].size
+  claim terminates
+  claim never panics
+  claim every change in result { change is not :drop(_) and is_allowed(plan, branch, change) }
+
   knot = plan.courses[branch][index]
   is_last = index == plan.courses[branch].size - 1
   is_fixed = if is_last {
@@ -110,6 +134,15 @@ fn nudges(plan: Plan, branch: Int, index: Int, nudge: F64) -> List<Change> {
 
 // The sweep bends at every waypoint, and a smooth curve can often do without most of them.
 fn drops(plan: Plan, branch: Int) -> List<Change> {
+  proved require plan.has(branch)
+  claim terminates
+  claim never panics
+  claim every i, change in result {
+    change is :drop(index)
+      and index == plan.courses[branch].size - 2 - i
+      and is_allowed(plan, branch, change)
+  }
+
   var changes = List<Change>()
   first = if is_trunk(plan, branch) { 1 } else { 0 }
   for index in reverse first..plan.courses[branch].size - 1 { changes.push(:drop(index)) }
@@ -119,11 +152,26 @@ fn drops(plan: Plan, branch: Int) -> List<Change> {
 // `family` is the branches whose shapes the changes affect, of which the first is the one to
 // change.
 fn Relaxer.try_each(edit self, edit plan: Plan, family: [Int], changes: [Change]) {
+  proved require @fits(plan) and family.size > 0 and every each in family { plan.has(each) }
+  proved require are_allowed(plan, family[0], changes)
+  claim terminates
+  claim never panics
+  claim @fits(plan) and keeps_ends(old plan, plan)
+  claim if every change in changes { change is not :drop(_) } {
+    plan.courses[family[0]].size == (old plan).courses[family[0]].size
+  }
+
   if changes.is_empty() { return }
 
   branch = family[0]
   var best = @score(plan, family, family.map(each => @sketches[each]), F64.infinity())
-  for change in changes {
+  for tried, change in changes {
+    invariant @fits(plan) and keeps_ends(old plan, plan)
+    invariant plan.courses[branch].size >= (old plan).courses[branch].size - tried
+    invariant if every each in changes { each is not :drop(_) } {
+      plan.courses[branch].size == (old plan).courses[branch].size
+    }
+
     course = copy plan.courses[branch]
     apply(edit plan, branch, change)
     sketches = family.map(each => Sketch.of(plan, each, @ease))
@@ -131,6 +179,8 @@ fn Relaxer.try_each(edit self, edit plan: Plan, family: [Int], changes: [Change]
     if score < best and @limits.allow(plan, branch) {
       best = score
       for i, sketch in take sketches {
+        invariant @fits(plan)
+
         @index.update(family[i], sketch.bounds)
         @sketches[family[i]] = sketch
       }
@@ -142,6 +192,12 @@ fn Relaxer.try_each(edit self, edit plan: Plan, family: [Int], changes: [Change]
 }
 
 fn apply(edit plan: Plan, branch: Int, change: Change) {
+  proved require plan.has(branch) and is_allowed(plan, branch, change)
+  claim terminates
+  claim never panics
+  claim keeps_ends(old plan, plan)
+  claim plan.courses[branch].size == (old plan).courses[branch].size - Int(change is :drop(_))
+
   edit course = plan.courses[branch]
   match change {
     :turn(index, angle) => course[index].heading = turned(course[index].heading, angle)
@@ -153,6 +209,12 @@ fn apply(edit plan: Plan, branch: Int, change: Change) {
 
 // Adds up all the faults that involve the family. It stops early once they reach `limit`.
 fn Relaxer.score(self, plan: Plan, family: [Int], sketches: [Sketch], limit: F64) -> F64 {
+  proved require @fits(plan)
+    and sketches.size == family.size
+    and every each in family { plan.has(each) }
+  claim terminates
+  claim never panics
+
   var score = 0.0
   for sketch in sketches { score += sketch.strain }
 
@@ -183,4 +245,52 @@ fn Relaxer.kinship(self, plan: Plan, a: Int, b: Int) -> Kinship {
   }
 
   :unrelated
+}
+
+spec fn Relaxer.fits(self, plan: Plan) -> Bool {
+  count = plan.courses.size
+  plan.is_complete()
+    and @limits.fit(plan)
+    and @lineage.count() == count
+    and @sketches.size == count
+    and @index.count() == count
+}
+
+// The same branches feed each other, the trunks start where they did, and the arrows end there.
+pub spec fn keeps_ends(before: Plan, after: Plan) -> Bool {
+  before.is_complete()
+    and after.is_complete()
+    and identical(after.origin, before.origin)
+    and after.courses.size == before.courses.size
+    and after.tree.amounts == before.tree.amounts
+    and every i, branch in before.tree.branches {
+      (was, now) = (before.courses[i], after.courses[i])
+      after.tree.branches[i].parent == branch.parent
+        and (branch.parent is not none or identical(now[0].at, was[0].at))
+        and (i >= before.tree.amounts.size or identical(now[now.size - 1].at, was[was.size - 1].at))
+    }
+}
+
+// A change is to a knot that's there, and doesn't move or drop the origin or a destination.
+spec fn is_allowed(plan: Plan, branch: Int, change: Change) -> Bool {
+  plan.has(branch) and {
+    first = if plan.tree.branches[branch].parent is none { 1 } else { 0 }
+    last = plan.courses[branch].size - 1
+    is_fork = branch >= plan.tree.amounts.size
+    match change {
+      :turn(index, _) => 0 <= index <= last
+      :shift(index, _) => first <= index < last or (index == last and is_fork)
+      :drop(index) => first <= index < last
+      :flip => is_fork
+    }
+  }
+}
+
+// Drops go from the far end, so that each is still in place whichever ones were kept before it.
+spec fn are_allowed(plan: Plan, branch: Int, changes: [Change]) -> Bool {
+  plan.has(branch)
+    and (every change in changes { is_allowed(plan, branch, change) })
+    and ((every change in changes { change is not :drop(_) }) or every i, change in changes {
+      change is :drop(index) and index == plan.courses[branch].size - 2 - i
+    })
 }

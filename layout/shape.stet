@@ -18,12 +18,21 @@ pub data Arrowhead { left: Point, point: Point, right: Point }
 pub data Shape { width: F64, spine: List<Knot>, arrowhead: Arrowhead? }
 
 pub fn Shape.of(plan: Plan, branch: Int) -> Shape {
+  proved require plan.has(branch)
+  claim terminates
+  claim never panics except ["deep recursion"]
+  claim result.spine.size > 0
+
   spine = curve.flatten(spine_knots(plan, branch), least_step * plan.scale.min_width)
   Shape { width: plan.width(branch), spine, arrowhead: arrowhead(plan, branch) }
 }
 
 // Goes counterclockwise, from the right corner of the band's start.
 pub fn Shape.outline(self) -> List<Point> {
+  claim terminates
+  claim never panics
+  claim result.size >= @spine.size
+
   var outline = @spine.map(knot => beside(knot, -@width / 2.0))
   if @arrowhead is some(head) { outline.extend([head.right, head.point, head.left]) }
   for knot in reverse @spine { outline.push(beside(knot, @width / 2.0)) }
@@ -35,6 +44,11 @@ pub fn beside(knot: Knot, offset: F64) -> Point { knot.at + knot.heading.perpend
 
 // The knots that the middle of a band passes through.
 pub fn spine_knots(plan: Plan, branch: Int) -> List<Knot> {
+  proved require plan.has(branch)
+  claim terminates
+  claim never panics
+  claim result.size == plan.courses[branch].size + 1
+
   var knots = copy plan.courses[branch]
   if plan.tree.branches[branch].end is :tip(_) {
     knots[knots.size - 1] = behind(plan.end(branch), head_length(plan, branch))

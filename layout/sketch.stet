@@ -46,6 +46,10 @@ fn Stroke.bounds(self) -> Bounds {
 
 // `ease` is the radius of a comfortable bend in a thin band.
 pub fn Sketch.of(plan: Plan, branch: Int, ease: F64) -> Sketch {
+  proved require plan.has(branch)
+  claim terminates
+  claim never panics
+
   radius = plan.width(branch) / 2.0
   var knots = shape.spine_knots(plan, branch), strain = 0.0, hub: Stroke? = none
 
@@ -138,6 +142,9 @@ fn hub_clash(mine: Stroke, theirs: Stroke, gap: F64) -> F64 {
 
 // Scores how two bands get in each other's way.
 pub fn Sketch.clash(self, other: Sketch, kinship: Kinship, scale: Scale) -> F64 {
+  claim terminates
+  claim never panics
+
   wanted = gap(scale)
   var score = 0.0
   if @hub is some(mine) and other.hub is some(theirs) {
@@ -177,6 +184,9 @@ pub fn Sketch.clash(self, other: Sketch, kinship: Kinship, scale: Scale) -> F64 
 
 // Scores how the obstacles get in a band's way.
 pub fn Sketch.obstruction(self, terrain: Terrain, scale: Scale) -> F64 {
+  claim terminates
+  claim never panics
+
   wanted = 2.0 * gap(scale)
   if terrain.is_clear_of(@bounds.grown(wanted)) { return 0.0 }
 

@@ -4,8 +4,9 @@
 // and a right branch.
 pub type End = tip(Int) | fork(Int, Int)
 
-// A branch with no parent is a trunk, which starts at the origin.
-pub data Branch { amount: Int, parent: Int?, end: End }
+// A branch with no parent is a trunk, which starts at the origin. `tip_count` is how many
+// destinations it feeds.
+pub data Branch { amount: Int, parent: Int?, end: End, tip_count: Int = 1 }
 
 // The first branches are the tips, in the order of their destinations. A fork comes after both of
 // the branches that it divides into, so following parents always ends at a trunk.
@@ -19,6 +20,8 @@ pub type Tree { pub readonly amounts: List<Int>, pub readonly branches: List<Bra
   claim every i in 0..@branches.size { is_fed_by_parent(@branches, i) }
   claim @branches.sum(trunk_amount) == @amounts.sum()
   claim every branch in @branches { 0 <= branch.amount <= @amounts.sum() }
+  claim @branches.sum(trunk_tip_count) == @amounts.size
+  claim every branch in @branches { 0 <= branch.tip_count <= @amounts.size }
 
 // Starts with a trunk of its own for each destination.
 pub fn Tree.new(amounts: [Int]) -> Tree {
@@ -41,9 +44,10 @@ pub fn Tree.join(edit self, left: Size, right: Size) -> Size {
 
   fork = @branches.size
   amount = @branches[left].amount + @branches[right].amount
+  tip_count = @branches[left].tip_count + @branches[right].tip_count
   @branches[left].parent = fork
   @branches[right].parent = fork
-  @branches.push(Branch { amount, parent: none, end: :fork(left, right) })
+  @branches.push(Branch { amount, parent: none, end: :fork(left, right), tip_count })
   fork
 }
 
@@ -62,6 +66,7 @@ spec fn is_balanced_fork(branches: [Branch], i: Int) -> Bool {
     and branches[left].parent == i
     and branches[right].parent == i
     and branches[i].amount == branches[left].amount + branches[right].amount
+    and branches[i].tip_count == branches[left].tip_count + branches[right].tip_count
 }
 
 spec fn is_fed_by_parent(branches: [Branch], i: Int) -> Bool {
@@ -75,4 +80,8 @@ spec fn is_fed_by_parent(branches: [Branch], i: Int) -> Bool {
 
 spec fn trunk_amount(branch: Branch) -> Int {
   if branch.parent is none { branch.amount } else { 0 }
+}
+
+pub spec fn trunk_tip_count(branch: Branch) -> Int {
+  if branch.parent is none { branch.tip_count } else { 0 }
 }
