@@ -108,6 +108,9 @@ pub fn layout(
   max_width: F64,
   options: Options = Options {},
 ) -> FlowMap fails Problem uses nothing {
+  // The two functions that recurse go at most about 50 calls deep, which the prover doesn't count.
+  claim terminates
+  claim never panics except ["deep recursion"]
   claim succeeds == is_drawable(origin, destinations, obstacles, max_width, options)
   claim if succeeds { conserves_amounts(result.bands, destinations) }
   claim if succeeds { has_one_tip_each(result.bands, destinations) }

@@ -39,6 +39,8 @@ const approaches = [
 // Returns the first drawing that has no overlaps, or else the one with the fewest.
 pub fn draw(job: Job) -> Drawing {
   proved require is_valid(job)
+  claim terminates
+  claim never panics except ["deep recursion"]
   claim is_for(result, job)
 
   places = routes.corner_places(job.terrain, clearance(job.scale, job.scale.max_width))
@@ -55,6 +57,8 @@ pub fn draw(job: Job) -> Drawing {
 
 fn attempt(job: Job, places: [Point], approach: Approach) -> Drawing {
   proved require is_valid(job)
+  claim terminates
+  claim never panics except ["deep recursion"]
   claim is_for(result, job)
 
   strait = job.scale.max_width * approach.strait_share
