@@ -115,6 +115,7 @@ pub fn layout(
   claim if succeeds { conserves_amounts(result.bands, destinations) }
   claim if succeeds { has_one_tip_each(result.bands, destinations) }
   claim if succeeds { has_one_path_each(result.bands) }
+  claim if succeeds { joins_its_ends(result.bands, origin, destinations) }
   claim if succeeds { shares_one_scale(result, destinations, max_width, options) }
   claim if succeeds {
     every band in result.bands { 0.0 < band.width <= max_width }
@@ -133,6 +134,7 @@ fn bands_of(plan: Plan, shapes: [Shape]) -> List<Band> {
     band.amount == branch.amount and band.parent == branch.parent and band.end == branch.end
   }
 
+  claim every i, band in result { has_ends_of(band, shapes[i]) }
   claim result.sum(from_origin) == plan.tree.amounts.sum()
   claim every band in result { is_to_scale(band, plan.scale) }
   claim if plan.scale.total == plan.tree.amounts.sum() {
@@ -170,6 +172,8 @@ fn checked_job(
       and result.amounts.sum() == total_of(destinations)
       and has_widths(result.scale, max_width, options)
       and drawing.is_valid(result)
+      and identical(result.origin, origin)
+      and identical(result.targets, destinations.map(each => each.at))
   }
 
   min_width = options.min_width else (max_width / 20.0)

@@ -46,6 +46,29 @@ pub spec fn has_one_path_each(bands: [Band]) -> Bool {
   }
 }
 
+// Each trunk starts on the origin. Each arrow's point is on its destination, and is a corner of its
+// outline. No other band has an arrowhead.
+pub spec fn joins_its_ends(bands: [Band], origin: Point, destinations: [Destination]) -> Bool {
+  every i, band in bands {
+    band.centerline.size > 0
+      and (band.parent is not none or identical(band.centerline[0], origin))
+      and (band.arrowhead is not none) == (i < destinations.size)
+      and if band.arrowhead is some(head) {
+        identical(head.point, destinations[i].at) and is_corner(head.point, band)
+      }
+  }
+}
+
+spec fn is_corner(at: Point, band: Band) -> Bool {
+  any corner in band.outline { identical(corner, at) }
+}
+
+spec fn has_ends_of(band: Band, drawn: Shape) -> Bool {
+  identical(band.centerline, drawn.spine.map(knot => knot.at))
+    and identical(band.arrowhead, drawn.arrowhead)
+    and if band.arrowhead is some(head) { is_corner(head.point, band) }
+}
+
 pub spec fn shares_one_scale(
   map: FlowMap,
   destinations: [Destination],

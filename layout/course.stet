@@ -17,6 +17,22 @@ pub spec fn Plan.is_complete(self) -> Bool {
   }
 }
 
+// Each trunk starts at the origin, and each arrow ends at its target.
+pub spec fn Plan.connects(self, origin: Point, targets: [Point]) -> Bool {
+  @is_complete()
+    and @tree.amounts.size == targets.size
+    and (every i, branch in @tree.branches {
+      branch.parent is not none or identical(@courses[i][0].at, origin)
+    })
+    and @ends_at(targets)
+}
+
+pub spec fn Plan.ends_at(self, targets: [Point]) -> Bool {
+  targets.size <= @courses.size and every i, target in targets {
+    @courses[i].size > 0 and identical(@courses[i][@courses[i].size - 1].at, target)
+  }
+}
+
 pub spec fn Plan.has(self, branch: Int) -> Bool { @is_complete() and 0 <= branch < @courses.size }
 
 // The space that a band tries to leave between itself and anything else.

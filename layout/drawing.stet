@@ -80,4 +80,6 @@ pub spec fn is_for(drawing: Drawing, job: Job) -> Bool {
   drawing.plan.tree.amounts == job.amounts
     and identical(drawing.plan.scale, job.scale)
     and drawing.shapes.size == drawing.plan.tree.branches.size
+    and drawing.plan.connects(job.origin, job.targets)
+    and every branch, drawn in drawing.shapes { drawn.follows(drawing.plan, branch) }
 }

@@ -21,10 +21,20 @@ pub fn Shape.of(plan: Plan, branch: Int) -> Shape {
   proved require plan.has(branch)
   claim terminates
   claim never panics except ["deep recursion"]
-  claim result.spine.size > 0
+  claim result.spine.size > 0 and result.follows(plan, branch)
 
   spine = curve.flatten(spine_knots(plan, branch), least_step * plan.scale.min_width)
   Shape { width: plan.width(branch), spine, arrowhead: arrowhead(plan, branch) }
+}
+
+// A trunk starts where its course does, and a tip has an arrowhead whose point ends its course.
+pub spec fn Shape.follows(self, plan: Plan, branch: Int) -> Bool {
+  plan.has(branch) and @spine.size > 0 and {
+    course = plan.courses[branch]
+    (plan.tree.branches[branch].parent is not none or identical(@spine[0].at, course[0].at))
+      and (@arrowhead is not none) == (branch < plan.tree.amounts.size)
+      and if @arrowhead is some(head) { identical(head.point, course[course.size - 1].at) }
+  }
 }
 
 // Goes counterclockwise, from the right corner of the band's start.
@@ -32,6 +42,9 @@ pub fn Shape.outline(self) -> List<Point> {
   claim terminates
   claim never panics
   claim result.size >= @spine.size
+  claim if @arrowhead is some(head) {
+    result.size > @spine.size + 1 and identical(result[@spine.size + 1], head.point)
+  }
 
   var outline = @spine.map(knot => beside(knot, -@width / 2.0))
   if @arrowhead is some(head) { outline.extend([head.right, head.point, head.left]) }
@@ -48,6 +61,9 @@ pub fn spine_knots(plan: Plan, branch: Int) -> List<Knot> {
   claim terminates
   claim never panics
   claim result.size == plan.courses[branch].size + 1
+  claim if plan.tree.branches[branch].parent is none {
+    identical(result[0], plan.courses[branch][0])
+  }
 
   var knots = copy plan.courses[branch]
   if plan.tree.branches[branch].end is :tip(_) {

@@ -41,17 +41,20 @@ type Sweep {
 // `plan` has a tip for each of the targets, and no courses yet. `max_turn` is in radians, and
 // `roominess` multiplies the room that's left between a branch's end and the fork before it.
 pub fn grow(edit plan: Plan, targets: [Point], routes: Routes, max_turn: F64, roominess: F64) {
-  proved require plan.courses.is_empty() and plan.tree.branches.size == targets.size
+  proved require plan.courses.is_empty()
+    and plan.tree.amounts.size == targets.size
+    and plan.tree.branches.size == targets.size
   proved require every branch in plan.tree.branches { branch.parent is none }
   claim terminates
   claim never panics
-  claim plan.is_complete()
+  claim plan.connects(old plan.origin, targets)
 
   var sweep = Sweep { routes, max_turn, roominess }
   for i, target in targets {
     invariant sweep.is_sound(plan)
       and plan.courses.size == i
       and identical(plan.tree, old plan.tree)
+    invariant identical(plan.origin, old plan.origin) and plan.ends_at(targets[..i])
 
     sweep.start_branch(edit plan, target)
   }
@@ -59,6 +62,7 @@ pub fn grow(edit plan: Plan, targets: [Point], routes: Routes, max_turn: F64, ro
   sweep.run(edit plan)
   for front in sweep.active {
     invariant plan.courses.size == plan.tree.branches.size and plan.courses.size == sweep.leads.size
+    invariant plan.ends_at(targets)
     invariant every branch, lead in sweep.leads {
       plan.courses[branch].size > 0
         and (is_finished(plan, branch) or (lead.stage == :active and _rest.has(lead.front)))
@@ -74,9 +78,11 @@ fn Sweep.run(edit self, edit plan: Plan) {
   claim terminates
   claim never panics
   claim @is_sound(plan) and plan.courses.size == plan.tree.branches.size and @events.is_empty()
+  claim keeps_ends(old plan, plan)
 
   while @next_event() is some(Event { front, action, .. }) {
     invariant @is_sound(plan) and plan.courses.size == plan.tree.branches.size
+    invariant keeps_ends(old plan, plan)
     decreases (open_count(@leads), bends_left(@leads), coming_count(@leads), @stale_count())
 
     if action is not :appear and not @active.has(front) { continue }
@@ -119,6 +125,7 @@ fn Sweep.start_branch(edit self, edit plan: Plan, end: Point) {
   claim @is_sound(plan) and identical(plan.tree, old plan.tree)
   claim plan.courses.size == old plan.courses.size + 1
   claim open_count(@leads) <= open_count(old @leads) + 1
+  claim keeps_ends(old plan, plan) and identical(plan.end(old plan.courses.size).at, end)
 
   branch = plan.courses.size
   width = plan.width(branch)
@@ -155,10 +162,11 @@ fn Sweep.add_front(edit self, edit plan: Plan, branch: Size, whole_way: Way, tak
   claim @is_sound(plan) and identical(plan.tree, old plan.tree)
   claim @leads == (old @leads).with_item_at(branch, @leads[branch])
   claim @leads[branch].next <= whole_way.next
+  claim keeps_ends(old plan, plan)
 
   var from = plan.courses[branch][0].at, way = whole_way
   while way.next != origin_waypoint and distance(from, @next_place(way)) <= room {
-    invariant 0 <= way.next <= whole_way.next and only_lengthens(old plan, plan)
+    invariant 0 <= way.next <= whole_way.next and only_extends(old plan, plan, branch)
     decreases way.next
 
     room -= distance(from, @next_place(way))
@@ -320,6 +328,7 @@ fn Sweep.join(edit self, edit plan: Plan, front: Size, other: Size, at: Point) {
   claim never panics
   claim @is_sound(plan) and plan.courses.size == plan.tree.branches.size
   claim open_count(@leads) < open_count(old @leads)
+  claim keeps_ends(old plan, plan)
 
   (a, b) = (@fronts[front].branch, @fronts[other].branch)
 
@@ -339,6 +348,7 @@ fn Sweep.bend(edit self, edit plan: Plan, front: Size) {
   claim never panics
   claim @is_sound(plan) and identical(plan.tree, old plan.tree) and @leads.size == old @leads.size
   claim open_count(@leads) <= open_count(old @leads) and bends_left(@leads) < bends_left(old @leads)
+  claim keeps_ends(old plan, plan)
 
   branch = @fronts[front].branch
   way = @add_bend(edit plan, branch, @fronts[front].way)

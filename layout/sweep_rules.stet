@@ -73,13 +73,28 @@ spec fn Sweep.arrivals(self, front: Int) -> Int {
 spec fn is_finished(plan: Plan, branch: Int) -> Bool {
   0 <= branch < plan.courses.size
     and branch < plan.tree.branches.size
-    and (plan.tree.branches[branch].parent is not none or plan.courses[branch].size >= 2)
+    and (plan.tree.branches[branch].parent is not none
+      or (plan.courses[branch].size >= 2 and identical(plan.courses[branch][0].at, plan.origin)))
 }
 
-spec fn only_lengthens(before: Plan, after: Plan) -> Bool {
-  identical(after.tree, before.tree)
+// Courses only grow inward, so each branch ends where it did.
+spec fn keeps_ends(before: Plan, after: Plan) -> Bool {
+  identical(after.origin, before.origin)
+    and after.tree.amounts == before.tree.amounts
+    and after.courses.size >= before.courses.size
+    and every branch, was in before.courses {
+      now = after.courses[branch]
+      0 < was.size <= now.size and identical(now[now.size - 1], was[was.size - 1])
+    }
+}
+
+spec fn only_extends(before: Plan, after: Plan, branch: Int) -> Bool {
+  keeps_ends(before, after)
+    and identical(after.tree, before.tree)
     and after.courses.size == before.courses.size
-    and every branch, course in after.courses { course.size >= before.courses[branch].size }
+    and every other, course in after.courses {
+      other == branch or identical(course, before.courses[other])
+    }
 }
 
 // Each event lowers one of the next four counts, and raises none that comes before that one.
