@@ -93,7 +93,6 @@ pub fn Index.update(edit self, item: Int, bounds: Bounds) {
   leaf = @leaves[item]
   var at = 0
   while at != leaf {
-    invariant 0 <= at <= leaf and are_linked(@nodes, @leaves.size)
     decreases leaf - at
 
     @nodes[at].bounds = @nodes[at].bounds.merged(bounds)

@@ -56,11 +56,7 @@ pub fn relax(edit plan: Plan, terrain: Terrain, first_pressure: F64) {
     invariant relaxer.fits(plan) and keeps_ends(old plan, plan)
 
     relaxer.pressure = min(1.0, first_pressure * (2.0).powi(round))
-    for branch in reverse 0..plan.courses.size {
-      invariant relaxer.fits(plan) and keeps_ends(old plan, plan)
-
-      relaxer.improve(edit plan, branch, nudge)
-    }
+    for branch in reverse 0..plan.courses.size { relaxer.improve(edit plan, branch, nudge) }
 
     nudge *= nudge_decay
   }

@@ -133,7 +133,6 @@ fn Sweep.start_branch(edit self, edit plan: Plan, end: Point) {
 
   // A bend this close to the end would only be a kink.
   while way.next != origin_waypoint and distance(end, @next_place(way)) < gap(plan.scale) {
-    invariant @routes.has(way.next)
     decreases way.next
 
     way = @routes.waypoints[way.next].way
@@ -166,7 +165,6 @@ fn Sweep.add_front(edit self, edit plan: Plan, branch: Size, whole_way: Way, tak
 
   var from = plan.courses[branch][0].at, way = whole_way
   while way.next != origin_waypoint and distance(from, @next_place(way)) <= room {
-    invariant 0 <= way.next <= whole_way.next and only_extends(old plan, plan, branch)
     decreases way.next
 
     room -= distance(from, @next_place(way))

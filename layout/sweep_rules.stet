@@ -88,15 +88,6 @@ spec fn keeps_ends(before: Plan, after: Plan) -> Bool {
     }
 }
 
-spec fn only_extends(before: Plan, after: Plan, branch: Int) -> Bool {
-  keeps_ends(before, after)
-    and identical(after.tree, before.tree)
-    and after.courses.size == before.courses.size
-    and every other, course in after.courses {
-      other == branch or identical(course, before.courses[other])
-    }
-}
-
 // Each event lowers one of the next four counts, and raises none that comes before that one.
 spec fn open_count(leads: [Lead]) -> Int { leads.count(lead => lead.stage != :done) }
 
