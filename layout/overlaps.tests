@@ -112,3 +112,18 @@ test "a band that doubles straight back lies on itself" {
   course = [knot(0.0, 0.0), knot(100.0, 0.0), knot(50.0, 0.0, 180.0)]
   expect overlaps_of(Tree.new([1]), [course]).map(overlap => overlap.other) == [:itself]
 }
+
+test "a band that folds in a single step lies on itself" {
+  scale = Scale.new(1, 1.0, 10.0)
+  plan = Plan { origin: point(0.0, 0.0), scale, tree: Tree.new([1]), courses: [] }
+  drawn = Shape { width: 10.0, spine: [knot(0.0, 0.0), knot(0.1, 0.0, 2.5)], arrowhead: none }
+  expect find(plan, Terrain.new([]), [drawn]).map(overlap => overlap.other) == [:itself]
+}
+
+test "a step with a dented corner is cut into triangles that don't overlap" {
+  side = each(1.0, -1.0)
+  parts = cut(knot(0.0, 0.0), knot(0.97, 0.92 * side, -10.0 * side), 5.0).parts
+  [first, second] =
+    parts.filter_map(part => Triangle.of(part[0], part[1], part[2], 1e-9)) else panic("not two")
+  expect first.meet(second) is none
+}

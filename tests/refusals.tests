@@ -25,7 +25,13 @@ test "a width that's out of range is refused" {
   expect layout(home, one, [], 10.0, Options { min_width: bad }) fails :bad_min_width
 }
 
+test "a least width that's over the widest is refused" {
+  expect layout(home, one, [], 10.0, Options { min_width: 10.5 }) fails :bad_min_width
+}
+
 test "a band that rounding would distort is refused" {
+  expect layout(home, one, [], 1e6, Options { min_width: 1e-4 }) fails :too_thin
+  expect layout(home, [to(1e-48, 0.0, 1)], [], 1e-50) fails :too_thin
   expect layout(home, [to(1e12, 0.0, 1)], [], 10.0) fails :too_thin
 }
 
