@@ -41,6 +41,8 @@
 - Destinations in the same place get an arrow each.
 - An origin or a destination inside an obstacle is still served, and the overlap is reported. An
   origin right on an obstacle's edge is usually reported too, since a trunk's end is square.
+- A band lies on itself if it loops, if its arrowhead is on it, or if it bends so tightly that its
+  inner edge runs backward.
 - Where an obstacle's outline crosses itself, its inside is by the even-odd rule.
 - `max_turn_degrees` decides which branches join. Smoothing then moves the forks, so the drawn angles
   differ. Branches that round the same corner of an obstacle join there at any angle.

@@ -84,14 +84,34 @@ For every call of `layout` that returns a map:
   of bands leads there from the origin.
 - Every band's `width` is its share of `max_width`, unless that's under `min_width`. Then it's
   `min_width`, and just those bands are marked. No `width` is over `max_width`.
+- Every trunk's centerline starts exactly on the origin. Every arrow has an arrowhead, whose point is
+  exactly on its destination and is a corner of its outline.
 
-It's also proved that `layout` refuses just the input that NOTES.md lists. That it always finishes,
-and never panics, is only tested. That a branch is joined only once is checked at each join.
+It's also proved that `layout` refuses just the input that NOTES.md lists, and that it always
+finishes and never panics, whatever it's given. The compiler checks that it reads nothing but its
+arguments, such as a clock or random numbers.
+
+The proofs stop here:
+- They don't limit time or memory, and assume that neither runs out.
+- They don't cover running out of stack. Two functions recurse, and neither goes much over 50 calls
+  deep.
+- They trust Stet's standard library, including a few claims about it that nothing proves.
+- They're about `layout`, and not `Obstacle.circle` or `Obstacle.rectangle`.
 
 ## What's only tested
-All of the geometry: that each outline is as wide as its `width` says, that bands meet flush at their
-forks, that each arrow's point is on its destination, that no arrow points back toward the origin
-unless an obstacle is near its way, and that overlaps are reported when they're there and only then.
-The tests measure the outlines of generated maps to check those. Avoiding overlaps is a search that
-can miss, and is tested on straits, bays, coasts, scattered islands and big flows to near
-destinations.
+The rest of the geometry is measured on the outlines of generated maps, many of them crowded, with
+many values of `min_width`:
+- Each outline is as wide as its `width` says. Measured square to the way that the band is going,
+  it's within a fifth of a percent.
+- Bands meet flush at their forks, and each arrowhead sits squarely on its band.
+- No arrow points back toward the origin, unless an obstacle is near its way.
+- Each overlap that's reported is real, and each is reported if it's over 0.12 of `min_width` inside
+  the bands' edges, apart from the exceptions above. That includes a band that lies on itself, and a
+  widened band that meets the other branch again. It's also checked on random tangles of loops and
+  folds.
+
+Examples test which `Problem` a refusal gives, which branches `max_turn_degrees` lets join, and that
+laying a map out twice gives the same map. Nothing compares maps between machines.
+
+Avoiding overlaps is a search that can miss, and is tested on straits, bays, coasts, scattered
+islands and big flows to near destinations.
