@@ -335,6 +335,9 @@ fn Sweep.join(edit self, edit plan: Plan, front: Size, other: Size, at: Point) {
   _ = if is_a_left { plan.tree.join(a, b) } else { plan.tree.join(b, a) }
   @retire(front)
   @retire(other)
+
+  // The fork is the only branch that has no course yet.
+  prove plan.courses.size == plan.tree.branches.size - 1 and @is_sound(plan)
   @start_branch(edit plan, at)
 }
 
