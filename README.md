@@ -88,8 +88,8 @@ For every call of `layout` that returns a map:
   exactly on its destination and is a corner of its outline.
 
 It's also proved that `layout` refuses just the input that NOTES.md lists, and that it always
-finishes and never panics, whatever it's given. The compiler checks that it reads nothing but its
-arguments, such as a clock or random numbers.
+finishes and never panics, whatever it's given. The compiler checks that it can't read a clock,
+random numbers or anything else but its arguments.
 
 The proofs stop here:
 - They don't limit time or memory, and assume that neither runs out.
