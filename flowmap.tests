@@ -3,6 +3,7 @@ import math { tau }
 import random { Rng }
 import ./layout/course { Knot }
 import ./layout/tree { Tree }
+import ./tests/ink { Ink, Segment }
 import ./tests/reports { expect_honest_overlaps }
 
 fn any_knot(edit rng: Rng) -> Knot {
@@ -22,18 +23,62 @@ fn tangle(edit rng: Rng) -> Plan {
   Plan { origin: courses[trunk][0].at, scale, tree: forks, courses }
 }
 
+fn map_of(plan: Plan, obstacles: [Obstacle]) -> FlowMap {
+  shapes = List.filled_by(plan.courses.size, branch => Shape.of(plan, branch))
+  found = overlaps.find(plan, Terrain.new(obstacles), shapes)
+  FlowMap { bands: bands_of(plan, shapes), overlaps: found, scale: plan.scale }
+}
+
 fn expect_honest_tangle(seed: Int) {
   var rng = random.new(seed)
   plan = tangle(edit rng)
   obstacles = [Obstacle { outline: List.filled_by(rng.between(2, 4), _ => any_knot(edit rng).at) }]
-  shapes = List.filled_by(plan.courses.size, branch => Shape.of(plan, branch))
-  found = overlaps.find(plan, Terrain.new(obstacles), shapes)
-  expect_honest_overlaps(
-    FlowMap { bands: bands_of(plan, shapes), overlaps: found, scale: plan.scale },
-    obstacles,
-  )
+  expect_honest_overlaps(map_of(plan, obstacles), obstacles)
 }
 
 test "any tangle is reported truly" (seed: Int) { expect_honest_tangle(seed) }
 
 test "these tangles are reported truly" { expect_honest_tangle(each(0..200)) }
+
+// Lines on a band that chance would never pick: straight across it, from corner to corner of each
+// step, and across its arrowhead, ever nearer to the base.
+fn lines_on(band: Band, min_width: F64) -> List<Segment> {
+  core = Ink.of(band, min_width / 10.0)
+  var lines = List<Segment>()
+  for i in 1..core.rungs.size {
+    (before, after) = (core.rungs[i - 1], core.rungs[i])
+    diagonals = [
+      Segment { from: before.from, to: after.to },
+      Segment { from: before.to, to: after.from },
+    ]
+    lines.push(after)
+    lines.extend(diagonals.filter(line => core.reaches(line.middle(), 1e-9 * min_width)))
+  }
+
+  if band.arrowhead is some(head) {
+    last = core.rungs[core.rungs.size - 1]
+    for halvings in 1..30 {
+      ahead = (head.point - last.middle()) * (0.5).powi(halvings)
+      lines.push(Segment { from: last.from + ahead, to: last.to + ahead })
+    }
+  }
+
+  // A band may start against a wall.
+  lines.filter(line => core.rungs[0].distance(line.middle()) > 1e-3 * min_width)
+}
+
+fn expect_walls_found(seed: Int) {
+  var rng = random.new(seed)
+  plan = tangle(edit rng)
+  (band, reach) = (rng.below(plan.courses.size), (0.01).pow(rng.float()) * 3.0)
+  walls = lines_on(map_of(plan, []).bands[band], plan.scale.min_width).map(line => Obstacle {
+    outline: [line.middle().mix(line.from, reach), line.middle().mix(line.to, reach)],
+  })
+
+  found = map_of(plan, walls).overlaps
+  expect found.count(each => each.band == band and each.other is :obstacle(_)) == walls.size
+}
+
+test "a wall on any band is reported, however they line up" (seed: Int) { expect_walls_found(seed) }
+
+test "walls on these bands are reported, however they line up" { expect_walls_found(each(0..50)) }

@@ -10,6 +10,8 @@ pub fn distance_to_segment(at: Point, from: Point, to: Point) -> F64 {
 
 pub fn Segment.distance(self, at: Point) -> F64 { distance_to_segment(at, @from, @to) }
 
+pub fn Segment.middle(self) -> Point { @from.mix(@to, 0.5) }
+
 fn Segment.separates(self, other: Segment) -> Bool {
   along = @to - @from
   (along.cross(other.from - @from) > 0.0) != (along.cross(other.to - @from) > 0.0)
