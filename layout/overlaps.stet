@@ -1,11 +1,15 @@
 // Finds what overlaps in the finished picture, by cutting each band into triangles.
+import arrays
 import ./bounds { Bounds, Index }
 import ./course { Knot, Plan }
-import ./plane { Point, crossing, distance }
+import ./plane { Point, crossing, distance, distance_to_segment }
 import ./scale { Scale }
-import ./shape { Shape, beside }
+import ./shape { Arrowhead, Shape, beside }
 import ./terrain { Terrain }
 import ./triangle { Triangle }
+
+// This share of `min_width` is more than rounding could move a point by.
+const rounding = 1e-5
 
 // What a band lies on. A band lies on itself if it loops, or bends too tightly for its width.
 pub type Obstruction = band(Int) | obstacle(Int) | itself
@@ -17,8 +21,9 @@ pub data Overlap { band: Int, other: Obstruction, at: Point }
 // `step` counts along the band's spine, and is none for its arrowhead.
 data Piece { triangle: Triangle, step: Int? }
 
-// `fold` is a point where the band bends too tightly for its width.
-type Mesh { pieces: List<Piece>, index: Index, bounds: Bounds, fold: Point? }
+// `start` is the corners of the band's first end. `fold` is a point where it bends too tightly for
+// its width.
+type Mesh { pieces: List<Piece>, index: Index, bounds: Bounds, start: (Point, Point), fold: Point? }
   claim @index.count() == @pieces.size
 
 pub fn find(plan: Plan, terrain: Terrain, shapes: [Shape]) -> List<Overlap> {
@@ -37,7 +42,7 @@ pub fn find(plan: Plan, terrain: Terrain, shapes: [Shape]) -> List<Overlap> {
       overlaps.push(Overlap { band, other: if other == band { :itself } else { :band(other) }, at })
     }
 
-    for obstacle, at in mesh.obstacles_under(terrain) {
+    for obstacle, at in mesh.obstacles_under(terrain, plan.scale) {
       overlaps.push(Overlap { band, other: :obstacle(obstacle), at })
     }
   }
@@ -53,7 +58,7 @@ fn Mesh.of(drawn: Shape, scale: Scale) -> Mesh {
   claim never panics except ["deep recursion"]
 
   trim = scale.min_width / 10.0
-  margin = scale.min_width * 1e-5
+  margin = scale.min_width * rounding
   half = drawn.width / 2.0 - trim
 
   var pieces = List<Piece>(), fold: Point? = none
@@ -65,17 +70,28 @@ fn Mesh.of(drawn: Shape, scale: Scale) -> Mesh {
   }
 
   if drawn.arrowhead is some(head) {
-    center = (head.left + head.point + head.right) / 3.0
-    corners = [head.left, head.point, head.right].map(
-      at => at.mix(center, min(trim / distance(at, center), 0.5))
-    )
-    if Triangle.of(corners[0], corners[1], corners[2], margin) is some(triangle) {
+    for part in head_parts(head, drawn.spine[drawn.spine.size - 1], half, trim) {
+      triangle = Triangle.of(part[0], part[1], part[2], margin) else continue
       pieces.push(Piece { triangle, step: none })
     }
   }
 
   index = Index.new(pieces.map(piece => Bounds.of(piece.triangle.corners)))
-  Mesh { pieces, index, bounds: Bounds.of(drawn.outline()), fold }
+  start = (beside(drawn.spine[0], -half), beside(drawn.spine[0], half))
+  Mesh { pieces, index, bounds: Bounds.of(drawn.outline()), start, fold }
+}
+
+// Trimming an arrowhead takes its base off the band's `end`, so two more triangles fill that gap.
+fn head_parts(head: Arrowhead, end: Knot, half: F64, trim: F64) -> [[Point; 3]; 3] {
+  center = (head.left + head.point + head.right) / 3.0
+  [left, point, right] = arrays.map(
+    [head.left, head.point, head.right],
+    at => at.mix(center, min(trim / distance(at, center), 0.5)),
+  )
+
+  gap = (left - head.left).dot(end.heading)
+  neck = cut(end, Knot { ..end, at: end.at + end.heading * gap }, half).parts
+  [neck[0], neck[1], [left, point, right]]
 }
 
 // Two triangles that cover one step of a band, and nothing else. If its inner edge runs backward,
@@ -97,11 +113,16 @@ fn cut(from: Knot, to: Knot, half: F64) -> Cut {
 
 // Returns a point on each obstacle that the band lies on. If no edge passes through a triangle,
 // it's either all in or all out.
-fn Mesh.obstacles_under(self, terrain: Terrain) -> Map<Int, Point> {
+//
+// A wall may run exactly between two triangles, or two bands, so touching a triangle is enough. But
+// a trunk may start flush against an obstacle, and any other start is also its parent's end.
+fn Mesh.obstacles_under(self, terrain: Terrain, scale: Scale) -> Map<Int, Point> {
+  slack = 3.0 * rounding * scale.min_width
   var found = Map<Int, Point>()
   for Piece { triangle, .. } in @pieces {
-    for edge in terrain.edges_in(Bounds.of(triangle.corners)) {
-      if triangle.meet_segment(edge.from, edge.to) is some(at) { found[edge.obstacle] = at }
+    for edge in terrain.edges_in(Bounds.of(triangle.corners).grown(slack)) {
+      at = triangle.touch_segment(edge.from, edge.to) else continue
+      if distance_to_segment(at, @start.0, @start.1) > slack { found[edge.obstacle] = at }
     }
 
     for obstacle in terrain.obstacles_at(triangle.center()) { found[obstacle] = triangle.center() }

@@ -1,6 +1,6 @@
 // Where a triangle meets a line or another triangle. Only what's more than `margin` inside it
 // counts, so that two which share an edge don't overlap, however that's rounded.
-import ./plane { Point, distance }
+import ./plane { Point, direction, distance }
 
 // The corners go counterclockwise.
 pub type Triangle { pub readonly corners: [Point; 3], margin: F64 }
@@ -27,6 +27,16 @@ pub fn Triangle.meet_segment(self, from: Point, to: Point) -> Point? {
   }
 
   if enters < leaves { from.mix(to, (enters + leaves) / 2.0) } else { none }
+}
+
+// Like `meet_segment`, but a segment that runs along a side counts too.
+pub fn Triangle.touch_segment(self, from: Point, to: Point) -> Point? {
+  aside = direction(from, to).perpendicular() * (3.0 * @margin)
+  for shift in [aside * 0.0, aside, -aside] {
+    if @meet_segment(from + shift, to + shift) is some(at) { return at - shift }
+  }
+
+  none
 }
 
 // Returns a point that's in both.

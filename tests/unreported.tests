@@ -21,3 +21,8 @@ test "a trunk that crosses a wall where it may first bend is reported" {
   walls = fence(block(-300.0, -300.0, 10.0, 300.0))
   expect reports(sound_layout(home, [to(400.0, 0.0, 1)], walls, 20.0)) == [(0, :obstacle(1))]
 }
+
+test "a trunk that starts flush against an obstacle doesn't lie on it" {
+  coast = block(-300.0, -300.0, 0.0, 300.0)
+  expect sound_layout(home, [to(400.0, 0.0, 1)], fence(coast), 20.0).overlaps == []
+}
