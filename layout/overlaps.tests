@@ -30,9 +30,10 @@ test "a clean fork has no overlaps, even if its branches are widened" {
   expect overlaps_of_fork(amounts, [knot(150.0, 40.0)], [knot(150.0, -40.0)]).is_empty()
 }
 
-test "branches that leave a fork on the wrong sides cross" {
+test "branches that leave a fork on the wrong sides cross, even if one is widened" {
+  amounts = each([1, 1], [999, 1], [1, 999])
   [overlap] =
-    overlaps_of_fork([1, 1], [knot(150.0, -40.0)], [knot(150.0, 40.0)]) else panic("not one")
+    overlaps_of_fork(amounts, [knot(150.0, -40.0)], [knot(150.0, 40.0)]) else panic("not one")
   expect overlap.band == 0 and overlap.other == :band(1) and 50.0 < overlap.at.x < 100.0
 }
 

@@ -24,6 +24,10 @@ pub fn sides(polygon: [Point]) -> List<Segment> {
   })
 }
 
+pub fn stretches(line: [Point]) -> List<Segment> {
+  List.filled_by(line.size - 1, i => Segment { from: line[i], to: line[i + 1] })
+}
+
 // The points where a segment of one list crosses a segment of the other.
 pub fn crossings(first: [Segment], second: [Segment]) -> List<Point> {
   var points = List<Point>()
