@@ -1,6 +1,6 @@
 // Each overlap that's reported is real, and each that's real is reported.
 import flowmap { Band, FlowMap, Obstacle, Obstruction, Overlap, Point, point }
-import ./ink { Ink, Segment, crossings, is_in, sides }
+import ./ink { Ink, Segment, crossings, is_in, sides, stretches }
 
 // These are shares of `min_width`. What's deeper than a tenth has to be reported, so the search
 // follows rails that are a little deeper than that, and what it finds is safely beyond a graze.
@@ -68,6 +68,13 @@ fn shared_tiles(band: Band, other: Band, map: FlowMap) -> Int {
   (parting else (line.size - 2)) + 1
 }
 
+// Lack of room in a fork doesn't excuse going from one side of a band to the other. Bands that
+// start on top of each other have no sides yet.
+fn cuts_across(band: Band, other: Band, map: FlowMap) -> Bool {
+  (band.centerline[0] - other.centerline[0]).length() > (0.5 + rounding) * map.scale.min_width
+    and not crossings(stretches(band.centerline), stretches(other.centerline)).is_empty()
+}
+
 fn is_real(overlap: Overlap, map: FlowMap, obstacles: [Obstacle]) -> Bool {
   (at, slack) = (overlap.at, rounding * map.scale.min_width)
   is_on(map.bands[overlap.band], at, map) and match overlap.other {
@@ -116,6 +123,7 @@ pub fn expect_honest_overlaps(map: FlowMap, obstacles: [Obstacle]) {
 
       (mine, theirs) = (shared_tiles(band, other, map), shared_tiles(other, band, map))
       expect not lies_on_band(targets[i], targets[j], mine, theirs)
+      expect band.parent != other.parent or not cuts_across(band, other, map)
     }
   }
 }
