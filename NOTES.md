@@ -43,6 +43,8 @@
   origin right on an obstacle's edge is usually reported too, since a trunk's end is square.
 - A band lies on itself if it loops, if its arrowhead is on it, or if it bends so tightly that its
   inner edge runs backward.
+- Two thin branches whose middles start within half of `min_width` of each other may part on either
+  side, whichever their fork calls left. That isn't reported as cutting across.
 - Where an obstacle's outline crosses itself, its inside is by the even-odd rule.
 - `max_turn_degrees` decides which branches join. Smoothing then moves the forks, so the drawn angles
   differ. Branches that round the same corner of an obstacle join there at any angle.

@@ -69,8 +69,8 @@ Input that can't be drawn fails with a `Problem`, whose message says what's wron
 
 Three kinds of overlap aren't reported. Trunks may lie on each other for their first `max_width / 2`,
 so cover the origin with a marker. A widened band has no room in its fork, and may lie on the other
-branch until they first part. And a graze that's within a tenth of `min_width` of the bands' edges is
-ignored.
+branch until they first part, though it's reported if it cuts across that branch's middle. And a graze
+that's within a tenth of `min_width` of the bands' edges is ignored.
 
 Fifty destinations take about 0.04 seconds, a thousand about 1, and ten thousand about 40. A map with
 overlaps is tried up to four ways, and one that's hopelessly crowded is much slower: 200 destinations

@@ -38,7 +38,8 @@ pub fn find(plan: Plan, terrain: Terrain, shapes: [Shape]) -> List<Overlap> {
   for band, mesh in meshes {
     for other in index.touching(mesh.bounds).sorted() {
       if other < band { continue }
-      at = contact(plan, meshes, band, other) else continue
+      found = contact(plan, meshes, band, other) else crossover(plan, shapes, band, other)
+      at = found else continue
       overlaps.push(Overlap { band, other: if other == band { :itself } else { :band(other) }, at })
     }
 
@@ -178,4 +179,24 @@ fn shared_steps(plan: Plan, meshes: [Mesh], a: Int, b: Int) -> Int {
 fn Mesh.is_under(self, triangle: Triangle) -> Bool {
   nearby = @index.touching(Bounds.of(triangle.corners))
   nearby.any(i => @pieces[i].triangle.meet(triangle) is not none)
+}
+
+// A widened band may lie on the other branch, but not cut across it. Returns a point where the
+// middles of two branches cross. If they start on top of each other, either may take either side.
+fn crossover(plan: Plan, shapes: [Shape], a: Int, b: Int) -> Point? {
+  if plan.tree.branches[a].parent != plan.tree.branches[b].parent { return none }
+
+  (first, second) = (shapes[a].spine, shapes[b].spine)
+  if distance(first[0].at, second[0].at) <= plan.scale.min_width / 2.0 { return none }
+
+  for i in 1..first.size {
+    (from, to) = (first[i - 1].at, first[i].at)
+    for j in 1..second.size {
+      if crossing(from, to, second[j - 1].at, second[j].at) is some(share) {
+        return from.mix(to, share)
+      }
+    }
+  }
+
+  none
 }
