@@ -101,3 +101,11 @@ test "scattered destinations among islands" {
 
   _ = clean_layout(home, destinations, islands.map(center => Obstacle.circle(center, 60.0)))
 }
+
+test "a thin band keeps off the corner that it rounds" {
+  _ = clean_layout(home, [to(1000.0, 50.0, 1)], [block(650.0, -150.0, 750.0, 50.0)], 3.0)
+}
+
+test "thin branches keep off each other in open water" {
+  _ = clean_layout(home, [to(1000.0, 50.0, 20), to(300.0, -100.0, 90)], [], 0.5)
+}
