@@ -85,13 +85,13 @@ test "only the arrow to a destination inside an obstacle lies on it" {
   expect map.overlaps.map(overlap => (overlap.band, overlap.other)) == [(0, :obstacle(0))]
 }
 
-test "scattered destinations among islands" {
-  var rng = random.new(each(0..20)), islands = List<Point>(), destinations = List<Destination>()
-  for _ in 0..4 {
+fn scattered(seed: Int, count: Size, island_count: Size) -> (List<Destination>, List<Obstacle>) {
+  var rng = random.new(seed), islands = List<Point>(), destinations = List<Destination>()
+  for _ in 0..island_count {
     islands.push(point(200.0 + 800.0 * rng.float(), 600.0 * rng.float() - 300.0))
   }
 
-  while destinations.size < 15 {
+  while destinations.size < count {
     next = to(80.0 + 900.0 * rng.float(), 600.0 * rng.float() - 300.0, rng.between(1, 12).pow(3))
     is_at_sea = islands.all(island => (island - next.at).length() > 80.0)
     if is_at_sea and destinations.all(other => (other.at - next.at).length() > 40.0) {
@@ -99,7 +99,17 @@ test "scattered destinations among islands" {
     }
   }
 
-  _ = clean_layout(home, destinations, islands.map(center => Obstacle.circle(center, 60.0)))
+  (destinations, islands.map(center => Obstacle.circle(center, 60.0)))
+}
+
+test "scattered destinations among islands" {
+  (destinations, islands) = scattered(each(0..20), 15, 4)
+  _ = clean_layout(home, destinations, islands)
+}
+
+test "thinner bands don't bring overlaps, however thin they are" {
+  (destinations, islands) = scattered(each(0..10), each(1, 4, 12), each(0, 6))
+  _ = clean_layout(home, destinations, islands, each(3.0, 0.3, 0.001))
 }
 
 test "a thin band keeps off the corner that it rounds" {
