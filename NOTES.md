@@ -49,4 +49,7 @@
 - `max_turn_degrees` decides which branches join. Smoothing then moves the forks, so the drawn angles
   differ. Branches that round the same corner of an obstacle join there at any angle.
 - Even a thin band goes round a strait that's narrower than about 0.3 of `max_width`, if it can.
+- A map of thin bands that has overlaps may be planned for wider ones, up to 2% of its diagonal. Its
+  straits and its room for forks are then those of the wider bands. That never turns an arrow back
+  toward the origin.
 - The same input always gives the same map.

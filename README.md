@@ -73,8 +73,8 @@ branch until they first part, though it's reported if it cuts across that branch
 that's within a tenth of `min_width` of the bands' edges is ignored.
 
 Fifty destinations take about 0.04 seconds, a thousand about 1, and ten thousand about 40. A map with
-overlaps is tried up to four ways, and one that's hopelessly crowded is much slower: 200 destinations
-on one spot take half a minute.
+overlaps is tried up to four ways, or seven if its bands are thin. One that's hopelessly crowded is
+much slower: 200 destinations on one spot take half a minute.
 
 ## What's proved
 For every call of `layout` that returns a map:
@@ -114,4 +114,4 @@ Examples test which `Problem` a refusal gives, which branches `max_turn_degrees`
 laying a map out twice gives the same map. Nothing compares maps between machines.
 
 Avoiding overlaps is a search that can miss, and is tested on straits, bays, coasts, scattered
-islands and big flows to near destinations.
+islands, big flows to near destinations and very thin bands.

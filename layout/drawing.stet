@@ -1,10 +1,11 @@
 // Runs the steps in order: sweep, relax, thicken, and look for overlaps.
+import ./bounds { Bounds }
 import ./course { Plan, clearance }
 import ./overlaps { Overlap }
-import ./plane { Point }
+import ./plane { Point, direction, distance }
 import ./relax
 import ./routes { Routes }
-import ./scale { Scale }
+import ./scale { Scale, max_length }
 import ./shape { Shape }
 import ./sweep
 import ./terrain { Terrain }
@@ -36,6 +37,11 @@ const approaches = [
   Approach { turn_share: 0.7, first_pressure: 0.03, strait_share: 1.1, roominess: 2.0 },
 ]
 
+// The room that the search leaves is in proportion to the bands' widths, but its errors are in
+// proportion to the map. So a map of thin bands that still has overlaps is planned as if its widest
+// band were each of these shares of its diagonal, and then drawn at its true widths.
+const planning_shares = [0.005, 0.01, 0.02]
+
 // Returns the first drawing that has no overlaps, or else the one with the fewest.
 pub fn draw(job: Job) -> Drawing {
   proved require is_valid(job)
@@ -43,29 +49,71 @@ pub fn draw(job: Job) -> Drawing {
   claim never panics except ["deep recursion"]
   claim is_for(result, job)
 
-  places = routes.corner_places(job.terrain, clearance(job.scale, job.scale.max_width))
-  var best = attempt(job, places, approaches[0])
+  places = corner_places(job.terrain, job.scale)
+  var best = attempt(job, job.scale, places, approaches[0])
   for approach in approaches[1..] {
     if best.overlaps.is_empty() { break }
 
-    drawing = attempt(job, places, approach)
+    drawing = attempt(job, job.scale, places, approach)
     if drawing.overlaps.size < best.overlaps.size { best = drawing }
+  }
+
+  bounds = Bounds.of(job.targets + [job.origin])
+  for share in planning_shares {
+    if best.overlaps.is_empty() { break }
+
+    wider = wider_scale(job.scale, share * distance(bounds.low, bounds.high)) else continue
+    drawing = attempt(job, wider, corner_places(job.terrain, wider), approaches[0])
+    if drawing.overlaps.size < best.overlaps.size and not adds_hook(best.plan, drawing.plan) {
+      best = drawing
+    }
   }
 
   best
 }
 
-fn attempt(job: Job, places: [Point], approach: Approach) -> Drawing {
+fn corner_places(terrain: Terrain, scale: Scale) -> List<Point> {
+  routes.corner_places(terrain, clearance(scale, scale.max_width))
+}
+
+// Returns none if the bands are that wide already.
+fn wider_scale(scale: Scale, max_width: F64) -> Scale? {
+  claim never panics
+
+  if not scale.max_width < max_width <= max_length { return none }
+  Scale.new(scale.total, max(scale.min_width, max_width / 20.0), max_width)
+}
+
+// Whether an arrow that pointed outward now points back. An obstacle that only a wider band would
+// have to go round is no excuse for that.
+fn adds_hook(before: Plan, after: Plan) -> Bool {
+  proved require before.is_complete() and after.is_complete()
+  proved require before.tree.amounts == after.tree.amounts
+  claim terminates
+  claim never panics
+
+  any tip in 0..before.tree.amounts.size {
+    points_outward(before, tip) and not points_outward(after, tip)
+  }
+}
+
+fn points_outward(plan: Plan, tip: Int) -> Bool {
+  plan.end(tip).heading.dot(direction(plan.origin, plan.end(tip).at)) > 0.0
+}
+
+// The courses are planned for bands of `scale`, and drawn at the job's own.
+fn attempt(job: Job, scale: Scale, places: [Point], approach: Approach) -> Drawing {
   proved require is_valid(job)
   claim terminates
   claim never panics except ["deep recursion"]
   claim is_for(result, job)
 
-  strait = job.scale.max_width * approach.strait_share
+  strait = scale.max_width * approach.strait_share
   ways = Routes.new(job.terrain, job.origin, job.targets, places, strait / 2.0)
-  var plan = Plan { origin: job.origin, scale: job.scale, tree: Tree.new(job.amounts), courses: [] }
+  var plan = Plan { origin: job.origin, scale, tree: Tree.new(job.amounts), courses: [] }
   sweep.grow(edit plan, job.targets, ways, job.max_turn * approach.turn_share, approach.roominess)
   relax.relax(edit plan, job.terrain, approach.first_pressure)
+  plan.scale = job.scale
   shapes = List.filled_by(plan.tree.branches.size, branch => Shape.of(plan, branch))
   Drawing { overlaps: overlaps.find(plan, job.terrain, shapes), plan, shapes }
 }

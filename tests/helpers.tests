@@ -192,7 +192,12 @@ pub fn sound_layout(
 }
 
 // Lays out a map that should keep the rules and have no overlaps.
-pub fn clean_layout(origin: Point, destinations: [Destination], obstacles: [Obstacle], max_width: F64 = 30.0) -> FlowMap {
+pub fn clean_layout(
+  origin: Point,
+  destinations: [Destination],
+  obstacles: [Obstacle],
+  max_width: F64 = 30.0,
+) -> FlowMap {
   map = sound_layout(origin, destinations, obstacles, max_width)
   expect map.overlaps == []
   map

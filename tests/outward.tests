@@ -129,3 +129,15 @@ test "an arrow that has just rounded an obstacle has no hook" {
   near = to(each(290.0, 310.0, 330.0, 350.0), each(40.0, 55.0), each(5, 20, 80))
   _ = outward_layout([near, to(600.0, 0.0, 20)], [block(200.0, -300.0, 250.0, 50.0)])
 }
+
+// The first obstacle has this map planned again for wider bands, which would go round the channel.
+test "a channel that only a wider band would have to go round doesn't excuse a hook" {
+  obstacles = [
+    block(650.0, -150.0, 750.0, 50.0),
+    block(1.0, 100.0, 100.0, 295.0),
+    block(-100.0, 100.0, -1.0, 295.0),
+  ]
+
+  map = sound_layout(home, [to(1000.0, 50.0, 1), to(0.0, 300.0, 1)], obstacles, 0.1)
+  expect points_outward(map.bands[1], home)
+}
