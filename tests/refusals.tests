@@ -35,6 +35,10 @@ test "a band that rounding would distort is refused" {
   expect layout(home, [to(1e12, 0.0, 1)], [], 10.0) fails :too_thin
 }
 
+test "a least width of just a billionth of the widest is accepted" {
+  expect layout(home, one, [], 2000.0, Options { min_width: 2e-6 }) succeeds
+}
+
 test "an angle that's out of range is refused" {
   options = Options { max_turn_degrees: each(0.0, 90.0, F64.nan()) }
   expect layout(home, one, [], 10.0, options) fails :bad_max_turn
