@@ -39,6 +39,19 @@ test "a least width of just a billionth of the widest is accepted" {
   expect layout(home, one, [], 2000.0, Options { min_width: 2e-6 }) succeeds
 }
 
+// The limit is read from text, as a caller would write it, so it shares no arithmetic with the
+// code.
+test "a billionth of any whole width or coordinate is the least width that's accepted" {
+  length = each(1..=300)
+  billionth = "{length}e-9".to_float() else panic("it's a number")
+  (origin, max_width) =
+    each((home, F64(length)), (point(F64(length), 0.0), 0.5), (point(0.0, F64(-length)), 0.5))
+  expect layout(origin, [], [], max_width, Options { min_width: billionth }) succeeds
+
+  just_under = F64.from_bits(billionth.bits() - 1)
+  expect layout(origin, [], [], max_width, Options { min_width: just_under }) fails :too_thin
+}
+
 test "an angle that's out of range is refused" {
   options = Options { max_turn_degrees: each(0.0, 90.0, F64.nan()) }
   expect layout(home, one, [], 10.0, options) fails :bad_max_turn
