@@ -20,9 +20,9 @@ import ./layout/shape { Shape }
 import ./layout/terrain { Terrain }
 import ./layout/tree
 
-// A band has to be at least this share of each coordinate. Rounding would distort a thinner one,
-// and could invent or hide its overlaps.
-const precision = 1e-9
+// No coordinate may be more than this many times a band's width. Rounding would distort a thinner
+// one, and could invent or hide its overlaps. Unlike 1e-9, this is exact in a float.
+const max_ratio = 1e9
 
 pub type Point = plane.Point
 pub type Obstacle = terrain.Obstacle
@@ -179,7 +179,7 @@ fn checked_job(
   min_width = options.min_width else (max_width / 20.0)
   if not 0.0 < max_width <= max_length { fail :bad_max_width }
   if not 0.0 < min_width <= max_width { fail :bad_min_width }
-  if min_width < min_length or min_width < precision * max_width { fail :too_thin }
+  if min_width < min_length or min_width < max_width / max_ratio { fail :too_thin }
   if not 0.0 < options.max_turn_degrees < 90.0 { fail :bad_max_turn }
 
   check_point(origin, min_width, :bad_origin)
@@ -200,7 +200,7 @@ fn check_point(at: Point, min_width: F64, take out_of_range: Problem) fails Prob
 
   (x, y) = (at.x.abs(), at.y.abs())
   if not (x <= max_length and y <= max_length) { fail out_of_range }
-  if not (precision * x <= min_width and precision * y <= min_width) { fail :too_thin }
+  if not (x / max_ratio <= min_width and y / max_ratio <= min_width) { fail :too_thin }
 }
 
 // Checks each destination, and returns the total of their amounts.

@@ -101,7 +101,7 @@ pub spec fn is_drawable(
 ) -> Bool {
   min_width = options.min_width else (max_width / 20.0)
   1e-50 <= min_width <= max_width <= 1e50
-    and 1e-9 * max_width <= min_width
+    and max_width / 1e9 <= min_width
     and 0.0 < options.max_turn_degrees < 90.0
     and total_of(destinations) <= Int.max_value()
     and is_usable(origin, min_width)
@@ -121,8 +121,8 @@ spec fn is_solid(obstacle: Obstacle, min_width: F64) -> Bool {
 spec fn is_usable(at: Point, min_width: F64) -> Bool {
   at.x.abs() <= 1e50
     and at.y.abs() <= 1e50
-    and 1e-9 * at.x.abs() <= min_width
-    and 1e-9 * at.y.abs() <= min_width
+    and at.x.abs() / 1e9 <= min_width
+    and at.y.abs() / 1e9 <= min_width
 }
 
 spec fn total_of(destinations: [Destination]) -> Int { destinations.sum(each => each.amount) }
