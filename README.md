@@ -83,7 +83,8 @@ For every call of `layout` that returns a map:
 - Every destination is the tip of exactly one band, which carries its amount, and exactly one chain
   of bands leads there from the origin.
 - Every band's `width` is its share of `max_width`, unless that's under `min_width`. Then it's
-  `min_width`, and just those bands are marked. No `width` is over `max_width`.
+  `min_width`, and just those bands are marked. No `width` is over `max_width`. A legend's
+  `scale.true_width` gives the same share for a band's amount.
 - Every trunk's centerline starts exactly on the origin. Every arrow has an arrowhead, whose point is
   exactly on its destination and is a corner of its outline.
 

@@ -85,11 +85,13 @@ spec fn has_widths(scale: Scale, max_width: F64, options: Options) -> Bool {
     and identical(scale.min_width, options.min_width else (max_width / 20.0))
 }
 
-// A band has its share of the widest width, unless that's too thin, and then it's marked.
+// A band has its share of the widest width, unless that's too thin, and then it's marked. A legend
+// gets the same share for the same amount.
 spec fn is_to_scale(band: Band, scale: Scale) -> Bool {
   true_width = scale.max_width * (F64(band.amount) / F64(max(scale.total, 1)))
   band.is_widened == (true_width < scale.min_width)
     and identical(band.width, if band.is_widened { scale.min_width } else { true_width })
+    and identical(scale.true_width(band.amount), true_width)
 }
 
 pub spec fn is_drawable(
