@@ -1,9 +1,24 @@
 # Notes
 
-## Open question
+## Open questions
 - Should a smaller `max_turn_degrees` also draw forks nearer the origin? README.md used to say that
   it does, but smoothing undoes it: two destinations 20 degrees apart fork in the same place at 12
   degrees as at 80. For now the angle only decides which branches join.
+- Must maps with hundreds of obstacles be quick? Finding routes compares every two corners: with 20
+  destinations, 100 small circles take 1.5 seconds, 400 take 30, and 1,600 take minutes. For now
+  README.md warns of it. A quicker search would change some routes.
+- Should a port on the coast count as lying on it? A trunk's square end nearly always does, so such
+  a map is hardly ever free of overlaps, and always takes every try. The alternative is to excuse
+  the first `max_width / 2`, as between trunks.
+- Is it enough to report the overlaps that the search misses? With 15 ports on jagged coasts, 1 map
+  in 6 has one at a `max_width` of 20 on a map 1,200 across, and 7 in 10 at a width of 2. In a maze,
+  1 in 300 has one, and a band may run right through a wall. Fewer would take a finer, slower
+  search.
+- Should the whole way to a destination be limited, as well as its arrowhead's heading? In open
+  water, under 1% of ordinary maps have a way that's 1.6 to 2 times the straight distance, and a few
+  have a thin branch that swings past its destination. A limit would mean more trunks.
+- Should `max_width` limit arrowheads too? For now it doesn't, and the only arrow of a map has a
+  head that's 1.75 times as wide.
 
 ## Rules that must always hold
 1. Nothing is lost or invented: what enters a fork equals the sum of what leaves it, and what leaves
@@ -34,10 +49,13 @@
   stays within 90 degrees of the last leg of its way round them.
 - `layout` refuses a negative amount, a total that overflows an Int, a destination exactly on the
   origin, and an obstacle without two different points.
-- It refuses a `max_turn_degrees` that isn't over 0 and under 90, and a `min_width` over `max_width`.
+- It refuses a `max_turn_degrees` that isn't over 0 and under 90, and a `min_width` over
+  `max_width`.
 - It refuses numbers that floats can't work with: a coordinate or a width that's NaN or beyond 1e50,
-  and a `min_width` under 1e-50, or under a billionth of `max_width` or of any coordinate.
+  and a `min_width` under 1e-50, or under a billionth of `max_width` or of any coordinate. Right at
+  a billionth of a length that a float can't hold, such as 1.1, rounding decides.
 - No destinations give an empty map. An amount of 0 still gets an arrow, which is widened.
+- If every amount is 0, `scale.true_width` answers as if the total were 1.
 - Destinations in the same place get an arrow each.
 - An origin or a destination inside an obstacle is still served, and the overlap is reported. An
   origin right on an obstacle's edge is usually reported too, since a trunk's end is square.
@@ -46,8 +64,9 @@
 - Two thin branches whose middles start within half of `min_width` of each other may part on either
   side, whichever their fork calls left. That isn't reported as cutting across.
 - Where an obstacle's outline crosses itself, its inside is by the even-odd rule.
-- `max_turn_degrees` decides which branches join. Smoothing then moves the forks, so the drawn angles
-  differ. Branches that round the same corner of an obstacle join there at any angle.
+- `max_turn_degrees` decides which branches join. Smoothing then moves the forks, so the drawn
+  angles differ. Branches that round the same corner of an obstacle join there at any angle. A map
+  that would otherwise have overlaps may use as little as 0.7 of the angle.
 - Even a thin band goes round a strait that's narrower than about 0.3 of `max_width`, if it can.
 - A map of thin bands that has overlaps may be planned for wider ones, up to 2% of its diagonal. Its
   straits and its room for forks are then those of the wider bands. That never turns an arrow back

@@ -46,15 +46,15 @@ Points and widths share one flat unit, such as pixels, so project longitudes and
 |-|-|
 | `origin` | Where the flow starts. |
 | `destinations` | A point and an amount for each. Amounts are whole numbers, 0 or more. |
-| `obstacles` | `Obstacle { outline }` for any polygon, or `Obstacle.circle` or `Obstacle.rectangle`. |
-| `max_width` | The width of the total of all the amounts. An arrowhead is wider than its band. |
+| `obstacles` | `Obstacle { outline }` for any polygon, or `Obstacle.circle` or `Obstacle.rectangle`. A circle has 24 sides, and its corners stick out by 1% of its radius. |
+| `max_width` | The width of the total of all the amounts. An arrowhead is 1.6 times as wide as its band, plus 3 `min_width`, so it may be wider than this. |
 | `options.min_width` | A thinner band is widened to this, and marked. The default is `max_width / 20`. |
-| `options.max_turn_degrees` | Two branches join if neither has to turn more than this. The default is 45. A smaller angle gives more trunks. Smoothing then decides where each fork is drawn. |
+| `options.max_turn_degrees` | Two branches join if neither has to turn more than this. The default is 45. A smaller angle gives more trunks, and a map with overlaps may be tried with less. Smoothing then decides where each fork is drawn. |
 
-An arrow doesn't run past its destination and come back, unless an obstacle makes it. With no
-obstacles, each arrowhead points within 90 degrees of the straight line from the origin to its
-destination, even if that leaves an overlap. A destination that's too near the origin for a fork gets
-its own trunk.
+An arrow doesn't turn back toward the origin, unless an obstacle makes it. With no obstacles, each
+arrowhead points within 90 degrees of the straight line from the origin to its destination, even if
+that leaves an overlap. On its way, a thin branch may swing a little beyond its destination. A
+destination that's too near the origin for a fork gets its own trunk.
 
 Input that can't be drawn fails with a `Problem`, whose message says what's wrong.
 
@@ -67,14 +67,18 @@ Input that can't be drawn fails with a `Problem`, whose message says what's wron
   A smaller `max_width` often clears them.
 - `map.scale.true_width(amount)` gives the width for a legend.
 
-Three kinds of overlap aren't reported. Trunks may lie on each other for their first `max_width / 2`,
-so cover the origin with a marker. A widened band has no room in its fork, and may lie on the other
-branch until they first part, though it's reported if it cuts across that branch's middle. And a graze
-that's within a tenth of `min_width` of the bands' edges is ignored.
+Three kinds of overlap aren't reported. Trunks may lie on each other for their first
+`max_width / 2`, so cover the origin with a marker. A widened band has no room in its fork, and may
+lie on the other branch until they first part, though it's reported if it cuts across that branch's
+middle. And a graze that's within a tenth of `min_width` of the bands' edges is ignored.
 
-Fifty destinations take about 0.04 seconds, a thousand about 1, and ten thousand about 40. A map with
-overlaps is tried up to four ways, or seven if its bands are thin. One that's hopelessly crowded is
-much slower: 200 destinations on one spot take half a minute.
+Fifty destinations take about 0.04 seconds, a thousand about 1, and ten thousand about 40. A map
+with overlaps is tried up to four ways, or seven if its bands are thin. One that's hopelessly
+crowded is much slower: 200 destinations on one spot take half a minute or more.
+
+The time also grows with the square of the obstacles' corners, even those far from any band. A coast
+of 10,000 points takes 3 seconds, since close corners count once, but 400 small circles can take 30.
+So leave out obstacles that no flow comes near, and give a cluster of rocks one outline.
 
 ## What's proved
 For every call of `layout` that returns a map:
@@ -85,8 +89,8 @@ For every call of `layout` that returns a map:
 - Every band's `width` is its share of `max_width`, unless that's under `min_width`. Then it's
   `min_width`, and just those bands are marked. No `width` is over `max_width`. A legend's
   `scale.true_width` gives the same share for a band's amount.
-- Every trunk's centerline starts exactly on the origin. Every arrow has an arrowhead, whose point is
-  exactly on its destination and is a corner of its outline.
+- Every trunk's centerline starts exactly on the origin. Every arrow has an arrowhead, whose point
+  is exactly on its destination and is a corner of its outline.
 
 It's also proved that `layout` refuses just the input that NOTES.md lists, and that it always
 finishes and never panics, whatever it's given. The compiler checks that it can't read a clock,
@@ -109,10 +113,11 @@ many values of `min_width`:
 - Each overlap that's reported is real, and each is reported if it's over 0.12 of `min_width` inside
   the bands' edges, apart from the exceptions above. That includes a band that lies on itself, and a
   widened band that meets the other branch again. It's also checked on random tangles of loops and
-  folds.
+  folds, and on walls that line up exactly with a band.
 
 Examples test which `Problem` a refusal gives, which branches `max_turn_degrees` lets join, and that
 laying a map out twice gives the same map. Nothing compares maps between machines.
 
 Avoiding overlaps is a search that can miss, and is tested on straits, bays, coasts, scattered
-islands, big flows to near destinations and very thin bands.
+islands, big flows to near destinations and very thin bands. It misses most often with thin bands to
+ports on a jagged coast. Rarely, a band runs right across an obstacle that it could have gone round.
