@@ -1,5 +1,4 @@
 // Finds what overlaps in the finished picture, by cutting each band into triangles.
-import arrays
 import ./bounds { Bounds, Index }
 import ./course { Knot, Plan }
 import ./plane { Point, crossing, distance, distance_to_segment }
@@ -85,14 +84,13 @@ fn Mesh.of(drawn: Shape, scale: Scale) -> Mesh {
 // Trimming an arrowhead takes its base off the band's `end`, so two more triangles fill that gap.
 fn head_parts(head: Arrowhead, end: Knot, half: F64, trim: F64) -> [[Point; 3]; 3] {
   center = (head.left + head.point + head.right) / 3.0
-  [left, point, right] = arrays.map(
-    [head.left, head.point, head.right],
-    at => at.mix(center, min(trim / distance(at, center), 0.5)),
+  corners = [head.left, head.point, head.right].map(
+    at => at.mix(center, min(trim / distance(at, center), 0.5))
   )
 
-  gap = (left - head.left).dot(end.heading)
+  gap = (corners[0] - head.left).dot(end.heading)
   neck = cut(end, Knot { ..end, at: end.at + end.heading * gap }, half).parts
-  [neck[0], neck[1], [left, point, right]]
+  [neck[0], neck[1], [corners[0], corners[1], corners[2]]]
 }
 
 // Two triangles that cover one step of a band, and nothing else. If its inner edge runs backward,
