@@ -1,6 +1,6 @@
 // The package's rules, written out plainly from what a caller can see.
-import flowmap { Band, Destination, FlowMap, Obstacle, Options, Point, layout, point }
-import ./ink { distance_to_segment }
+import flowmap { Band, Destination, FlowMap, Obstacle, Obstruction, Options, Point, layout, point }
+import ./ink { distance_to_segment, sides }
 import ./reports { expect_honest_overlaps }
 
 pub const home = point(0.0, 0.0)
@@ -13,6 +13,15 @@ pub fn block(left: F64, bottom: F64, right: F64, top: F64) -> Obstacle {
 
 pub fn polygon(corners: [(F64, F64)]) -> Obstacle {
   Obstacle { outline: corners.map(((x, y)) => point(x, y)) }
+}
+
+// A wall along each side of a shape, so that there's no way round and no inside.
+pub fn fence(shape: Obstacle) -> List<Obstacle> {
+  sides(shape.outline).map(side => Obstacle { outline: [side.from, side.to] })
+}
+
+pub fn reports(map: FlowMap) -> List<(Int, Obstruction)> {
+  map.overlaps.map(overlap => (overlap.band, overlap.other))
 }
 
 pub fn trunk_count(map: FlowMap) -> Int { map.bands.count(band => band.parent is none) }

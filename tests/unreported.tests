@@ -1,16 +1,6 @@
 // Maps whose overlaps are easy to miss.
-import flowmap { FlowMap, Obstacle, Obstruction, point }
-import ./helpers { block, home, sound_layout, to }
-import ./ink { crossings, sides, stretches }
-
-// A wall along each side of a shape, so that there's no way round and no inside.
-fn fence(shape: Obstacle) -> List<Obstacle> {
-  sides(shape.outline).map(side => Obstacle { outline: [side.from, side.to] })
-}
-
-fn reports(map: FlowMap) -> List<(Int, Obstruction)> {
-  map.overlaps.map(overlap => (overlap.band, overlap.other))
-}
+import ./helpers { block, fence, home, reports, sound_layout, to }
+import ./ink { crossings, stretches }
 
 test "an arrow that crosses a wall at the base of its head is reported" {
   walls = fence(block(each(376.0, 376.02), -300.0, 700.0, 300.0))

@@ -1,0 +1,37 @@
+// A port on the coast doesn't lie on it, unless its trunk's middle goes ashore.
+import ./helpers { block, clean_layout, fence, home, polygon, reports, sound_layout, to }
+import ./ink { crossings, sides, stretches }
+
+test "a trunk that leaves the coast a little off square doesn't lie on it" {
+  _ = clean_layout(home, [to(400.0, 100.0, 1)], [block(-200.0, -200.0, 0.0, 200.0)], 20.0)
+}
+
+test "a trunk that leaves a slanting shore doesn't lie on it" {
+  land = polygon([(-100.0, -300.0), (100.0, 300.0), (-400.0, 300.0), (-400.0, -300.0)])
+  destinations = [to(400.0, 300.0, 60), to(500.0, 100.0, 30), to(400.0, -50.0, 10)]
+  _ = clean_layout(home, destinations, [land], 20.0)
+}
+
+test "an origin may be a graze inland" {
+  _ = clean_layout(home, [to(400.0, 100.0, 1)], [block(-200.0, -200.0, 0.09, 200.0)], 20.0)
+}
+
+test "an origin that's farther inland is reported" {
+  land = block(-200.0, -200.0, each(0.11, 5.0), 200.0)
+  expect reports(sound_layout(home, [to(400.0, 100.0, 1)], [land], 20.0)) == [(0, :obstacle(0))]
+}
+
+test "of the walls round an origin, just the one that the trunk's middle goes through is reported" {
+  half = each(6.0, 0.5, 0.05)
+  walls = fence(block(-half, -half, half, half))
+  map = sound_layout(home, [to(400.0, 0.0, 1)], walls, 20.0)
+  [(0, :obstacle(wall))] = reports(map) else panic("not one wall")
+  expect not crossings(stretches(map.bands[0].centerline), sides(walls[wall].outline)).is_empty()
+}
+
+test "an inlet that's too narrow for the trunk is reported" {
+  south = [(-200.0, -200.0), (60.0, -200.0), (60.0, -5.0), (0.0, -5.0)]
+  north = [(0.0, 5.0), (60.0, 5.0), (60.0, 200.0), (-200.0, 200.0)]
+  map = sound_layout(home, [to(400.0, 0.0, 1)], [polygon(south[..] + north)], 20.0)
+  expect reports(map) == [(0, :obstacle(0))]
+}
