@@ -40,6 +40,40 @@ test "any tangle is reported truly" (seed: Int) { expect_honest_tangle(seed) }
 
 test "these tangles are reported truly" { expect_honest_tangle(each(0..200)) }
 
+// A wall, a rock or a shore, with a side that's anywhere from on the origin to a band's width off.
+fn beside_origin(edit rng: Rng, plan: Plan) -> Obstacle {
+  along = any_knot(edit rng).heading
+  offset = if rng.chance(0.5) {
+    plan.scale.min_width * F64(rng.between(-3, 3)) * 0.04
+  } else {
+    plan.scale.max_width * (0.001).pow(rng.float())
+  }
+
+  near = plan.origin + along.perpendicular() * offset
+  size = 2.0 * plan.scale.max_width * (0.01).pow(rng.float())
+  side = [near - along * (size * rng.float()), near + along * (size * rng.float())]
+  others = List.filled_by(rng.below(3), _ => near + any_knot(edit rng).heading * size)
+  Obstacle { outline: side[..] + others }
+}
+
+// Half of the trunks start to bend within their first stretch.
+fn expect_honest_start(seed: Int) {
+  var rng = random.new(seed), plan = tangle(edit rng)
+  edit trunk = plan.courses[plan.courses.size - 1]
+  if rng.chance(0.5) {
+    heading = plane.turned(trunk[0].heading, rng.float() - 0.5)
+    at = trunk[0].at + heading * (plan.scale.max_width * (0.1 + 0.9 * rng.float()))
+    trunk.insert(1, Knot { at, heading })
+  }
+
+  obstacles = List.filled_by(8, _ => beside_origin(edit rng, plan))
+  expect_honest_overlaps(map_of(plan, obstacles), obstacles)
+}
+
+test "whatever is beside the origin is reported truly" (seed: Int) { expect_honest_start(seed) }
+
+test "what's beside these origins is reported truly" { expect_honest_start(each(0..200)) }
+
 // Lines on a band that chance would never pick: straight across it, from corner to corner of each
 // step, and across its arrowhead, ever nearer to the base.
 fn lines_on(band: Band, min_width: F64) -> List<Segment> {

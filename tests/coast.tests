@@ -1,4 +1,5 @@
 // A port on the coast doesn't lie on it, unless its trunk's middle goes ashore.
+import random
 import ./helpers { block, clean_layout, fence, home, polygon, reports, sound_layout, to }
 import ./ink { crossings, sides, stretches }
 
@@ -34,4 +35,18 @@ test "an inlet that's too narrow for the trunk is reported" {
   north = [(0.0, 5.0), (60.0, 5.0), (60.0, 200.0), (-200.0, 200.0)]
   map = sound_layout(home, [to(400.0, 0.0, 1)], [polygon(south[..] + north)], 20.0)
   expect reports(map) == [(0, :obstacle(0))]
+}
+
+test "an origin on a ragged coast gives no overlaps, whichever way the coast is drawn" {
+  var rng = random.new(each(0..20))
+  shore = List.filled_by(31, i => {
+    (if i == 15 { 0.0 } else { 16.0 * rng.float() - 8.0 }, 25.0 * F64(i - 15))
+  })
+
+  corners = shore + [(-300.0, 375.0), (-300.0, -375.0)]
+  destinations = List.filled_by(3, i => {
+    to(400.0 + 300.0 * rng.float(), 150.0 * (F64(i) + 0.5 * rng.float()) - 200.0, rng.between(1, 9))
+  })
+
+  _ = clean_layout(home, destinations, [polygon(each(corners, corners.reversed()))], 20.0)
 }

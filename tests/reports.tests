@@ -1,4 +1,4 @@
-// Each overlap that's reported is real, and each that's real is reported.
+// Each overlap that's reported is real, and each that's real is reported, unless it's excused.
 import flowmap { Band, FlowMap, Obstacle, Obstruction, Overlap, Point, point }
 import ./ink { Ink, Segment, crossings, is_in, sides, stretches }
 
@@ -7,6 +7,9 @@ import ./ink { Ink, Segment, crossings, is_in, sides, stretches }
 const graze = 0.11
 const rail_depth = 0.12
 const rounding = 1e-4
+
+// This is safely within a graze.
+const light_graze = 0.09
 
 // `core` is the part of a band that nothing may lie on.
 data Target { core: Ink, rails: List<Segment>, ends: List<Segment>, slack: F64 }
@@ -35,6 +38,63 @@ fn lies_on_obstacle(band: Target, obstacle: Obstacle) -> Bool {
   shore = obstacle.outline + crossings(sides(obstacle.outline), band.rails)
   inland = band.suspects([]).filter(at => is_in(obstacle.outline, at))
   (shore + inland).any(at => band.layers(at) > 0)
+}
+
+// What's left of a band without the first `length` of it.
+fn shortened(band: Band, take length: F64) -> Band {
+  var centerline = copy band.centerline, outline = copy band.outline
+  while centerline.size > 1 and length > 0.0 {
+    (step, last) = ((centerline[1] - centerline[0]).length(), outline.size - 1)
+    if length < step {
+      centerline[0] = centerline[0].mix(centerline[1], length / step)
+      outline[0] = outline[0].mix(outline[1], length / step)
+      outline[last] = outline[last].mix(outline[last - 1], length / step)
+    } else {
+      _ = centerline.remove(0)
+      outline = outline[1..last]
+    }
+
+    length -= step
+  }
+
+  Band { ..band, centerline, outline }
+}
+
+// The part of a band that no obstacle may be under, whatever its middle does.
+fn past_hub(band: Band, map: FlowMap) -> Band {
+  shortened(band, if band.parent is none { map.scale.max_width / 2.0 } else { 0.0 })
+}
+
+// Whether a trunk's middle is ever more than `depth` inside an obstacle, or crosses its outline
+// other than to leave the ground that it starts on.
+fn goes_into(trunk: Band, obstacle: Obstacle, depth: F64, slack: F64) -> Bool {
+  (origin, middle, shore) =
+    (trunk.centerline[0], stretches(trunk.centerline), sides(obstacle.outline))
+  ahead = shore.filter(side => side.distance(origin) > slack)
+  starts_ashore = ahead.size == shore.size and is_in(obstacle.outline, origin)
+  crossings(middle, ahead).size > Int(starts_ashore) or middle.any(step => any i in 0..=50 {
+    at = step.from.mix(step.to, F64(i) / 50.0)
+    is_in(obstacle.outline, at) and shore.all(side => side.distance(at) > depth)
+  })
+}
+
+fn must_report(band: Band, rest: Target, obstacle: Obstacle, map: FlowMap) -> Bool {
+  (depth, slack) = (graze * map.scale.min_width, rounding * map.scale.min_width)
+  lies_on_obstacle(rest, obstacle)
+    or (band.parent is none and goes_into(band, obstacle, depth, slack))
+}
+
+// Whether a trunk is well clear of an obstacle, but for the sides of its first stretch.
+fn is_excused(trunk: Band, obstacle: Obstacle, map: FlowMap) -> Bool {
+  (depth, slack) = (light_graze * map.scale.min_width, rounding * map.scale.min_width)
+  (line, shore) = (trunk.centerline, sides(obstacle.outline))
+  rest = Ink.of(past_hub(trunk, map), 0.0)
+  corners = obstacle.outline.filter(corner => corner != line[0])
+  not goes_into(trunk, obstacle, depth, slack / 10.0)
+    and corners.all(corner => stretches(line).all(step => step.distance(corner) > slack))
+    and line[1..].all(at => shore.all(side => side.distance(at) > slack))
+    and not shore.any(side => rest.meets(side))
+    and not rest.tiles.any(tile => is_in(obstacle.outline, tile[0]))
 }
 
 fn lies_on_itself(band: Target) -> Bool {
@@ -109,13 +169,17 @@ pub fn expect_honest_overlaps(map: FlowMap, obstacles: [Obstacle]) {
   for overlap in map.overlaps {
     expect is_real(overlap, map, obstacles)
     expect report_count(map, overlap.band, overlap.other) == 1
+    if overlap.other is :obstacle(i) and map.bands[overlap.band].parent is none {
+      expect not is_excused(map.bands[overlap.band], obstacles[i], map)
+    }
   }
 
   targets = map.bands.map(band => Target.of(band, map))
   for i, band in map.bands {
     expect report_count(map, i, :itself) > 0 or not lies_on_itself(targets[i])
+    rest = Target.of(past_hub(band, map), map)
     for j, obstacle in obstacles {
-      expect report_count(map, i, :obstacle(j)) > 0 or not lies_on_obstacle(targets[i], obstacle)
+      expect report_count(map, i, :obstacle(j)) > 0 or not must_report(band, rest, obstacle, map)
     }
 
     for j, other in map.bands {
