@@ -1,15 +1,17 @@
 # Notes
 
 ## Open questions
+- Should an origin that's within a graze of a wall count as on it, whichever side it's on? For now a
+  trunk that crosses such a wall is reported, since its middle goes through it. Only rounding is
+  forgiven. An origin that's as far inside a polygon, and heads out, isn't reported.
+- May a trunk's arrowhead lie on the coast, if it's within the first `max_width / 2`? For now it's
+  reported, as it is on another trunk, since it can be wider than the origin's marker.
 - Should a smaller `max_turn_degrees` also draw forks nearer the origin? README.md used to say that
   it does, but smoothing undoes it: two destinations 20 degrees apart fork in the same place at 12
   degrees as at 80. For now the angle only decides which branches join.
 - Must maps with hundreds of obstacles be quick? Finding routes compares every two corners: with 20
   destinations, 100 small circles take 1.5 seconds, 400 take 30, and 1,600 take minutes. For now
   README.md warns of it. A quicker search would change some routes.
-- Should a port on the coast count as lying on it? A trunk's square end nearly always does, so such
-  a map is hardly ever free of overlaps, and always takes every try. The alternative is to excuse
-  the first `max_width / 2`, as between trunks.
 - Is it enough to report the overlaps that the search misses? With 15 ports on jagged coasts, 1 map
   in 6 has one at a `max_width` of 20 on a map 1,200 across, and 7 in 10 at a width of 2. In a maze,
   1 in 300 has one, and a band may run right through a wall. Fewer would take a finer, slower
@@ -28,8 +30,9 @@
 3. Widths can be compared: every band uses the same scale, and a band that was widened to be visible
    is marked.
 4. No band is wider than I allowed.
-5. If a band lies on an obstacle, on another band or on itself, I'm told. README.md names the
-   three harmless exceptions.
+5. If a band lies on an obstacle, on another band or on itself, I'm told, however many obstacles
+   there are. README.md names the three harmless exceptions. If the middle of a band goes into an
+   obstacle or through a wall, I'm told even right beside the origin.
 6. The picture is one piece: each band starts where its parent ends, heading the same way, and each
    arrow's point is exactly on its destination.
 7. With no obstacles, no arrow points back toward the origin: its heading, from the middle of its
@@ -57,8 +60,9 @@
 - No destinations give an empty map. An amount of 0 still gets an arrow, which is widened.
 - If every amount is 0, `scale.true_width` answers as if the total were 1.
 - Destinations in the same place get an arrow each.
-- An origin or a destination inside an obstacle is still served, and the overlap is reported. An
-  origin right on an obstacle's edge is usually reported too, since a trunk's end is square.
+- An origin or a destination inside an obstacle is still served, and the overlap is reported.
+- A trunk's first `max_width / 2` is measured along its middle. Only the trunk may lie on an
+  obstacle there, and not a branch that leaves it so soon.
 - A band lies on itself if it loops, if its arrowhead is on it, or if it bends so tightly that its
   inner edge runs backward.
 - Two thin branches whose middles start within half of `min_width` of each other may part on either

@@ -67,10 +67,15 @@ Input that can't be drawn fails with a `Problem`, whose message says what's wron
   A smaller `max_width` often clears them.
 - `map.scale.true_width(amount)` gives the width for a legend.
 
-Three kinds of overlap aren't reported. Trunks may lie on each other for their first
-`max_width / 2`, so cover the origin with a marker. A widened band has no room in its fork, and may
-lie on the other branch until they first part, though it's reported if it cuts across that branch's
-middle. And a graze that's within a tenth of `min_width` of the bands' edges is ignored.
+Three kinds of overlap aren't reported:
+- For their first `max_width / 2`, trunks may lie on each other, so cover the origin with a marker.
+  They may lie on an obstacle there too, so long as the trunk's middle stays out of it, so the
+  origin can be a port on the coast. A middle that starts on the edge, or within a graze of it,
+  hasn't gone in. One that goes into an obstacle or through a wall is reported, however near the
+  origin.
+- A widened band has no room in its fork, and may lie on the other branch until they first part,
+  though it's reported if it cuts across that branch's middle.
+- A graze that's within a tenth of `min_width` of the bands' edges is ignored.
 
 Fifty destinations take about 0.04 seconds, a thousand about 1, and ten thousand about 40. A map
 with overlaps is tried up to four ways, or seven if its bands are thin. One that's hopelessly
@@ -114,6 +119,8 @@ many values of `min_width`:
   the bands' edges, apart from the exceptions above. That includes a band that lies on itself, and a
   widened band that meets the other branch again. It's also checked on random tangles of loops and
   folds, and on walls that line up exactly with a band.
+- A trunk's first stretch is reported on an obstacle just if its middle goes in. That's checked with
+  walls, rocks and shores right beside the origin.
 
 Examples test which `Problem` a refusal gives, which branches `max_turn_degrees` lets join, and that
 laying a map out twice gives the same map. Nothing compares maps between machines.

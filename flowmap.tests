@@ -3,8 +3,8 @@ import math { tau }
 import random { Rng }
 import ./layout/course { Knot }
 import ./layout/tree { Tree }
-import ./tests/ink { Ink, Segment }
-import ./tests/reports { expect_honest_overlaps }
+import ./tests/ink { Ink, Segment, crossings, sides, stretches }
+import ./tests/reports { expect_honest_overlaps, past_hub }
 
 fn any_knot(edit rng: Rng) -> Knot {
   heading = plane.turned(point(1.0, 0.0), tau * rng.float())
@@ -105,9 +105,20 @@ fn expect_walls_found(seed: Int) {
   var rng = random.new(seed)
   plan = tangle(edit rng)
   (band, reach) = (rng.below(plan.courses.size), (0.01).pow(rng.float()) * 3.0)
-  walls = lines_on(map_of(plan, []).bands[band], plan.scale.min_width).map(line => Obstacle {
+  map = map_of(plan, [])
+  var walls = lines_on(map.bands[band], plan.scale.min_width).map(line => Obstacle {
     outline: [line.middle().mix(line.from, reach), line.middle().mix(line.to, reach)],
   })
+
+  // A trunk's first stretch may lie on a wall that its middle misses.
+  if map.bands[band].parent is none {
+    middle = stretches(map.bands[band].centerline)
+    rest = Ink.of(past_hub(map.bands[band], map), 0.0)
+    walls.retain(wall => {
+      rest.reaches(sides(wall.outline)[0].middle(), 1e-9 * plan.scale.min_width)
+        or not crossings(middle, sides(wall.outline)).is_empty()
+    })
+  }
 
   found = map_of(plan, walls).overlaps
   expect found.count(each => each.band == band and each.other is :obstacle(_)) == walls.size

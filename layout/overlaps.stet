@@ -1,6 +1,6 @@
 // Finds what overlaps in the finished picture, by cutting each band into triangles.
 import ./bounds { Bounds, Index }
-import ./course { Knot, Plan }
+import ./course { Knot, Plan, hub_radius }
 import ./plane { Point, crossing, distance, distance_to_segment }
 import ./scale { Scale }
 import ./shape { Arrowhead, Shape, beside }
@@ -9,6 +9,12 @@ import ./triangle { Triangle }
 
 // This share of `min_width` is more than rounding could move a point by.
 const rounding = 1e-5
+
+// An overlap that's no deeper than this is too thin to see.
+fn graze(scale: Scale) -> F64 { scale.min_width / 10.0 }
+
+// Things that are no farther apart than this are touching.
+fn slack(scale: Scale) -> F64 { 3.0 * rounding * scale.min_width }
 
 // What a band lies on. A band lies on itself if it loops, or bends too tightly for its width.
 pub type Obstruction = band(Int) | obstacle(Int) | itself
@@ -42,7 +48,12 @@ pub fn find(plan: Plan, terrain: Terrain, shapes: [Shape]) -> List<Overlap> {
       overlaps.push(Overlap { band, other: if other == band { :itself } else { :band(other) }, at })
     }
 
-    for obstacle, at in mesh.obstacles_under(terrain, plan.scale) {
+    var under = mesh.obstacles_under(terrain, plan.scale)
+    if plan.tree.branches[band].parent is none {
+      excuse_hub(edit under, shapes[band], terrain, plan.scale)
+    }
+
+    for obstacle, at in under {
       overlaps.push(Overlap { band, other: :obstacle(obstacle), at })
     }
   }
@@ -57,7 +68,7 @@ fn Mesh.of(drawn: Shape, scale: Scale) -> Mesh {
   claim terminates
   claim never panics except ["deep recursion"]
 
-  trim = scale.min_width / 10.0
+  trim = graze(scale)
   margin = scale.min_width * rounding
   half = drawn.width / 2.0 - trim
 
@@ -116,18 +127,34 @@ fn cut(from: Knot, to: Knot, half: F64) -> Cut {
 // A wall may run exactly between two triangles, or two bands, so touching a triangle is enough. But
 // a trunk may start flush against an obstacle, and any other start is also its parent's end.
 fn Mesh.obstacles_under(self, terrain: Terrain, scale: Scale) -> Map<Int, Point> {
-  slack = 3.0 * rounding * scale.min_width
   var found = Map<Int, Point>()
   for Piece { triangle, .. } in @pieces {
-    for edge in terrain.edges_in(Bounds.of(triangle.corners).grown(slack)) {
+    for edge in terrain.edges_in(Bounds.of(triangle.corners).grown(slack(scale))) {
       at = triangle.touch_segment(edge.from, edge.to) else continue
-      if distance_to_segment(at, @start.0, @start.1) > slack { found[edge.obstacle] = at }
+      if distance_to_segment(at, @start.0, @start.1) > slack(scale) { found[edge.obstacle] = at }
     }
 
     for obstacle in terrain.obstacles_at(triangle.center()) { found[obstacle] = triangle.center() }
   }
 
   found
+}
+
+// A trunk's end is square, so a corner of it is ashore if the origin is on a coast. This removes
+// the obstacles that are only under the stretch by which it leaves, and that its middle stays out
+// of.
+fn excuse_hub(edit under: Map<Int, Point>, trunk: Shape, terrain: Terrain, scale: Scale) {
+  proved require trunk.spine.size > 0
+  claim terminates
+  claim never panics except ["deep recursion"]
+
+  if under.is_empty() { return }
+
+  (middle, rest) = trunk.split(hub_radius(scale))
+  under_rest = Mesh.of(rest, scale).obstacles_under(terrain, scale)
+  under.retain((obstacle, _) => {
+    under_rest.has(obstacle) or terrain.is_entered(obstacle, middle, graze(scale), slack(scale))
+  })
 }
 
 // Returns a point where two bands overlap, if they do anywhere but where they have to.

@@ -52,6 +52,32 @@ pub fn Shape.outline(self) -> List<Point> {
   outline
 }
 
+// Cuts a band across, `length` along its spine or else at the end of that. Returns the middle of
+// the first part, and the shape of the rest.
+pub fn Shape.split(self, take length: F64) -> (List<Point>, Shape) {
+  proved require @spine.size > 0
+  claim terminates
+  claim never panics
+  claim result.0.size > 0 and result.1.spine.size > 0
+
+  var middle: List<Point> = [@spine[0].at]
+  for i in 1..@spine.size {
+    (from, to) = (@spine[i - 1], @spine[i])
+    step = distance(from.at, to.at)
+    if length < step {
+      // This heading is a little short, which keeps the cut's corners on the band's edges.
+      share = length / step
+      cut = Knot { at: from.at.mix(to.at, share), heading: from.heading.mix(to.heading, share) }
+      return (middle + [cut.at], Shape { ..self, spine: [cut][..] + @spine[i..] })
+    }
+
+    middle.push(to.at)
+    length -= step
+  }
+
+  (middle, Shape { ..self, spine: [@spine[@spine.size - 1]] })
+}
+
 // The point that's `offset` to the left of a knot.
 pub fn beside(knot: Knot, offset: F64) -> Point { knot.at + knot.heading.perpendicular() * offset }
 

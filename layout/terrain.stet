@@ -7,6 +7,9 @@ import ./plane {
 
 const circle_sides = 24
 
+// A line that starts just inside an obstacle is checked in this many parts, on its way out.
+const wading_parts = 32
+
 // A polygon for the bands to keep off. It needn't be convex, may go either way round, and may
 // repeat its first point at the end. Two points make a wall.
 pub data Obstacle { outline: List<Point> }
@@ -24,6 +27,8 @@ pub fn Obstacle.circle(center: Point, radius: F64) -> Obstacle {
 }
 
 pub data Edge { obstacle: Int, from: Point, to: Point }
+
+fn Edge.distance(self, at: Point) -> F64 { distance_to_segment(at, @from, @to) }
 
 // No edge has a length of 0, and each obstacle's edges are together and in order.
 pub type Terrain { pub readonly edges: List<Edge>, index: Index }
@@ -80,9 +85,7 @@ pub fn Terrain.obstacles_at(self, at: Point) -> List<Int> {
 // Returns the distance to the nearest edge, or `reach` if that's less.
 pub fn Terrain.room_at(self, at: Point, reach: F64) -> F64 {
   var room = reach
-  for edge in @edges_in(Bounds.of([at]).grown(reach)) {
-    room = min(room, distance_to_segment(at, edge.from, edge.to))
-  }
+  for edge in @edges_in(Bounds.of([at]).grown(reach)) { room = min(room, edge.distance(at)) }
 
   room
 }
@@ -93,6 +96,51 @@ pub fn Terrain.blocks(self, from: Point, to: Point) -> Bool {
   claim never panics
 
   @index.any_along(from, to, 0.0, i => crossing(from, to, @edges[i].from, @edges[i].to) is not none)
+}
+
+// Whether a line goes into an obstacle or through it. It may start on the outline, or start inside
+// and come out, if it's never over `graze` deep. Things that are within `slack` are touching.
+pub fn Terrain.is_entered(self, obstacle: Int, line: [Point], graze: F64, slack: F64) -> Bool {
+  proved require line.size > 0
+  claim terminates
+  claim never panics
+
+  shore = @edges_in(Bounds.of(line).grown(graze + slack)).filter(edge => edge.obstacle == obstacle)
+  var launch = line[0]
+  var is_wading = @is_in(obstacle, launch) and shore.all(edge => edge.distance(launch) > slack)
+  for i in 1..line.size {
+    var from = line[i - 1], to = line[i]
+    if is_wading {
+      exit = first_crossing(shore, from, to)
+      if not stays_near(shore, from, exit else to, graze + slack) { return true }
+      launch = exit else continue
+      (from, is_wading) = (launch, false)
+    }
+
+    if @is_in(obstacle, from.mix(to, 0.5)) { return true }
+    for edge in shore {
+      if from == launch and edge.distance(from) <= slack { continue }
+      if distance_between_segments(from, to, edge.from, edge.to) <= slack { return true }
+    }
+  }
+
+  false
+}
+
+fn Terrain.is_in(self, obstacle: Int, at: Point) -> Bool { @obstacles_at(at).has(obstacle) }
+
+fn first_crossing(edges: [Edge], from: Point, to: Point) -> Point? {
+  shares = edges.filter_map(edge => crossing(from, to, edge.from, edge.to))
+  from.mix(to, try shares.min_by(share => share))
+}
+
+// Whether all of a stretch is within `reach` of the edges. A part of it is if both its ends are
+// within reach of the same edge.
+fn stays_near(edges: [Edge], from: Point, to: Point, reach: F64) -> Bool {
+  every part in 0..wading_parts {
+    ends = [part, part + 1].map(end => from.mix(to, F64(end) / F64(wading_parts)))
+    edges.any(edge => ends.all(end => edge.distance(end) <= reach))
+  }
 }
 
 // How badly a straight stretch fits among the obstacles. `squeeze` adds up, for each obstacle, how

@@ -73,11 +73,9 @@ test "ports on the coasts of an island" {
   _ = clean_layout(home, ports, [block(300.0, -100.0, 500.0, 100.0)])
 }
 
-// A trunk's square end is centered on the origin, so a corner of it has to be ashore.
-test "an origin on the coast only overlaps it where the trunks start" {
+test "an origin on the coast, with a destination behind the land" {
   destinations = [to(-500.0, 0.0, 4), to(60.0, 300.0, 2)]
-  map = layout(home, destinations, [block(-300.0, -100.0, 0.0, 100.0)], 30.0)
-  expect map.overlaps.all(overlap => overlap.other == :obstacle(0) and overlap.at.length() < 15.0)
+  _ = clean_layout(home, destinations, [block(-300.0, -100.0, 0.0, 100.0)])
 }
 
 test "only the arrow to a destination inside an obstacle lies on it" {

@@ -61,7 +61,7 @@ fn shortened(band: Band, take length: F64) -> Band {
 }
 
 // The part of a band that no obstacle may be under, whatever its middle does.
-fn past_hub(band: Band, map: FlowMap) -> Band {
+pub fn past_hub(band: Band, map: FlowMap) -> Band {
   shortened(band, if band.parent is none { map.scale.max_width / 2.0 } else { 0.0 })
 }
 
