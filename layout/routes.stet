@@ -3,6 +3,7 @@
 // allowed, but costs more than any reasonable detour.
 import math { pi }
 import ./bounds { Bounds }
+import ./grid { Grid }
 import ./plane { Point, direction, distance, turn_between, turned }
 import ./terrain { Edge, Terrain }
 
@@ -141,14 +142,17 @@ pub fn corner_places(terrain: Terrain, clearance: F64) -> List<Point> {
   claim terminates
   claim never panics
 
-  var places = List<Point>()
+  var places = List<Point>(), grid = Grid.new(clearance / 2.0)
   for edges in terrain.edges.chunks_by(edge => edge.obstacle) {
     for i, edge in edges {
       after = edges[(i + 1) % edges.size].to
       offsets = corner_offsets(direction(edge.from, edge.to), direction(edge.to, after))
       corners = offsets.filter_map(offset => roomiest_place(terrain, edge.to, offset, clearance))
       for Place { at, room } in corners + strait_places(terrain, edge, clearance) {
-        if places.all(other => distance(at, other) > min(room, clearance) / 2.0) { places.push(at) }
+        if grid.has_within(at, min(room, clearance) / 2.0) { continue }
+
+        grid.add(at)
+        places.push(at)
       }
     }
   }
@@ -185,10 +189,17 @@ fn corner_offsets(before: Point, after: Point) -> List<Point> {
 // Returns none if that way leads into an obstacle, or has next to no room.
 fn roomiest_place(terrain: Terrain, corner: Point, offset: Point, clearance: F64) -> Place? {
   step = standoff * clearance / F64(place_steps)
+
+  // No step has more room than its distance from the corner, so only the edges in a circle round
+  // the last step matter. It's a little larger than that, to be sure of including the corner.
+  span = offset * (standoff * clearance)
+  nearby = terrain.edges_near(corner + span, 1.01 * span.length())
+
   var best = Place { at: corner, room: 0.0 }
   for i in 1..=place_steps {
     at = corner + offset * (step * F64(i))
-    room = terrain.room_at(at, 2.0 * standoff * clearance)
+    var room = F64.infinity()
+    for edge in nearby { room = min(room, edge.distance(at)) }
     if room <= best.room { break }
     best = Place { at, room }
   }

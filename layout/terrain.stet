@@ -28,7 +28,7 @@ pub fn Obstacle.circle(center: Point, radius: F64) -> Obstacle {
 
 pub data Edge { obstacle: Int, from: Point, to: Point }
 
-fn Edge.distance(self, at: Point) -> F64 { distance_to_segment(at, @from, @to) }
+pub fn Edge.distance(self, at: Point) -> F64 { distance_to_segment(at, @from, @to) }
 
 // No edge has a length of 0, and each obstacle's edges are together and in order.
 pub type Terrain { pub readonly edges: List<Edge>, index: Index }
@@ -57,6 +57,14 @@ pub fn Terrain.edges_in(self, bounds: Bounds) -> List<Edge> {
   @index.touching(bounds).map(i => @edges[i])
 }
 
+// Returns the edges that are within `reach` of a point.
+pub fn Terrain.edges_near(self, at: Point, reach: F64) -> List<Edge> {
+  claim terminates
+  claim never panics
+
+  @edges_in(Bounds.of([at]).grown(reach)).filter(edge => edge.distance(at) <= reach)
+}
+
 // Whether a box is out in the open. It may be false for one that's only near an edge.
 pub fn Terrain.is_clear_of(self, bounds: Bounds) -> Bool {
   @index.touching(bounds).is_empty() and @obstacles_at(bounds.low).is_empty()
@@ -80,14 +88,6 @@ pub fn Terrain.obstacles_at(self, at: Point) -> List<Int> {
   }
 
   found
-}
-
-// Returns the distance to the nearest edge, or `reach` if that's less.
-pub fn Terrain.room_at(self, at: Point, reach: F64) -> F64 {
-  var room = reach
-  for edge in @edges_in(Bounds.of([at]).grown(reach)) { room = min(room, edge.distance(at)) }
-
-  room
 }
 
 // Whether a straight stretch crosses an edge. It's much quicker than `fit`.
