@@ -30,23 +30,36 @@ pub data Edge { obstacle: Int, from: Point, to: Point }
 
 pub fn Edge.distance(self, at: Point) -> F64 { distance_to_segment(at, @from, @to) }
 
+// The box round an obstacle.
+data Extent { obstacle: Int, bounds: Bounds }
+
 // No edge has a length of 0, and each obstacle's edges are together and in order.
-pub type Terrain { pub readonly edges: List<Edge>, index: Index }
-  claim @index.count() == @edges.size
+pub type Terrain {
+  pub readonly edges: List<Edge>,
+  index: Index,
+  extents: List<Extent>,
+  extent_index: Index,
+}
+  claim @index.count() == @edges.size and @extent_index.count() == @extents.size
 
 pub fn Terrain.new(obstacles: [Obstacle]) -> Terrain {
   claim terminates
   claim never panics except ["deep recursion"]
 
-  var edges = List<Edge>()
+  var edges = List<Edge>(), extents = List<Extent>()
   for obstacle, Obstacle { outline } in obstacles {
+    if not outline.is_empty() {
+      extents.push(Extent { obstacle, bounds: Bounds.of(outline) })
+    }
+
     for i, from in outline {
       to = outline[(i + 1) % outline.size]
       if from != to { edges.push(Edge { obstacle, from, to }) }
     }
   }
 
-  Terrain { index: Index.new(edges.map(edge => Bounds.of([edge.from, edge.to]))), edges }
+  index = Index.new(edges.map(edge => Bounds.of([edge.from, edge.to])))
+  Terrain { edges, index, extent_index: Index.new(extents.map(extent => extent.bounds)), extents }
 }
 
 // Returns the edges that may pass through a box.
@@ -76,18 +89,20 @@ pub fn Terrain.obstacles_at(self, at: Point) -> List<Int> {
   claim never panics
 
   var found = List<Int>()
-  for edge in @edges_in(Bounds { low: at, high: point(F64.infinity(), at.y) }) {
-    rises = edge.to.y > at.y
-    if (edge.from.y > at.y) == rises { continue }
-    if ((edge.to - edge.from).cross(at - edge.from) > 0.0) != rises { continue }
-    if found.find(edge.obstacle) is some(i) {
-      _ = found.swap_remove(i)
-    } else {
-      found.push(edge.obstacle)
-    }
+  for i in @extent_index.touching(Bounds.of([at])) {
+    Extent { obstacle, bounds } = @extents[i]
+    edges = @edges_in(Bounds { low: at, high: point(bounds.high.x, at.y) })
+    crossings = edges.count(edge => edge.obstacle == obstacle and edge.crosses_ray(at))
+    if crossings % 2 == 1 { found.push(obstacle) }
   }
 
   found
+}
+
+// Whether it crosses the ray that leaves a point along the x axis.
+fn Edge.crosses_ray(self, at: Point) -> Bool {
+  rises = @to.y > at.y
+  (@from.y > at.y) != rises and ((@to - @from).cross(at - @from) > 0.0) == rises
 }
 
 // Whether a straight stretch crosses an edge. It's much quicker than `fit`.
