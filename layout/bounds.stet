@@ -36,7 +36,7 @@ data Node { bounds: Bounds, item: Int?, after: Int }
 
 spec fn are_linked(nodes: [Node], item_count: Int) -> Bool {
   every at, node in nodes {
-    at < node.after and if node.item is some(item) { 0 <= item < item_count }
+    at < node.after <= nodes.size and if node.item is some(item) { 0 <= item < item_count }
   }
 }
 
@@ -121,6 +121,13 @@ pub fn Index.touching(self, bounds: Bounds) -> List<Int> {
   found
 }
 
+pub fn Index.any_touching(self, bounds: Bounds) -> Bool {
+  claim terminates
+  claim never panics
+
+  @search(box => box.touches(bounds), _ => true)
+}
+
 // Returns the positions of the boxes that may be within `reach` of a segment.
 pub fn Index.along(self, from: Point, to: Point, reach: F64) -> List<Int> {
   claim terminates
@@ -141,6 +148,50 @@ pub fn Index.any_along(self, from: Point, to: Point, reach: F64, passes: fn(Int)
   around = Bounds.of([from, to]).grown(reach)
   normal = direction(from, to).perpendicular()
   @search(box => box.touches(around) and box.distance_to_line(from, normal) <= reach, passes)
+}
+
+// What to do after looking at a box: go on to the boxes inside it, leave those out, or stop.
+pub type Next = enter | skip | stop
+
+// A node that's yet to be visited, and the square of its distance.
+data Pending { range: F64, node: Int }
+
+fn is_nearer(a: Pending, b: Pending) -> Bool { a.range < b.range }
+
+// Visits the boxes in order of their distance from a point. `visit` gets each one with its
+// position, and before that the larger boxes that it's in, which have none.
+pub fn Index.visit_outward(self, from: Point, visit: fn(Bounds, Int?) -> Next) {
+  if @nodes.is_empty() { return }
+
+  var queue = Heap<Pending>()
+  queue.push(Pending { range: 0.0, node: 0 }, is_nearer)
+
+  // No node is queued twice.
+  for _ in @nodes {
+    invariant every each in queue.items() { 0 <= each.node < @nodes.size }
+
+    Pending { node, .. } = queue.pop(is_nearer) else return
+    match visit(@nodes[node].bounds, @nodes[node].item) {
+      :enter => {}
+      :skip => continue
+      :stop => return
+    }
+
+    var child = node + 1
+    while child < @nodes[node].after {
+      invariant child > 0 and every each in queue.items() { 0 <= each.node < @nodes.size }
+      decreases @nodes.size - child
+
+      Bounds { low, high } = @nodes[child].bounds
+      range = (from.max(low).min(high) - from).length_squared()
+      queue.push(Pending { range, node: child }, is_nearer)
+      child = @nodes[child].after
+    }
+  }
+}
+
+pub fn Bounds.corners(self) -> [Point; 4] {
+  [@low, point(@high.x, @low.y), @high, point(@low.x, @high.y)]
 }
 
 // It's negative if the line passes through the box.

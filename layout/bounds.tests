@@ -12,6 +12,7 @@ test "boxes touch if they share so much as a corner" {
 test "the index finds what trying every box does" (all: List<[u8; 4]>, wanted: [u8; 4]) {
   boxes = all.map(box)
   expected = List.filled_by(boxes.size, i => i).filter(i => boxes[i].touches(box(wanted)))
+  expect Index.new(boxes).any_touching(box(wanted)) == not expected.is_empty()
   expect Index.new(boxes).touching(box(wanted)).sorted() == expected
 }
 
@@ -33,4 +34,20 @@ test "the index follows boxes that move" (moves: List<([u8; 4], [u8; 4])>, wante
   for i, (_, after) in moves { index.update(i, box(after)) }
   expected = List.filled_by(moves.size, i => i).filter(i => box(moves[i].1).touches(box(wanted)))
   expect index.touching(box(wanted)).sorted() == expected
+}
+
+test "going outward visits every box, the nearest first" (all: List<[u8; 4]>, x: u8, y: u8) {
+  (boxes, from) = (all.map(box), point(F64(x), F64(y)))
+  var visited = List<Int>()
+  Index.new(boxes).visit_outward(from, (_, item) => {
+    if item is some(i) { visited.push(i) }
+    :enter
+  })
+
+  expect visited.sorted() == List.filled_by(boxes.size, i => i)
+  ranges = visited.map(i => {
+    (boxes[i].low - from).max(from - boxes[i].high).max(point(0.0, 0.0)).length()
+  })
+
+  expect every i in 1..ranges.size { ranges[i - 1] <= ranges[i] }
 }

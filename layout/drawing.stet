@@ -1,5 +1,6 @@
 // Runs the steps in order: sweep, relax, thicken, and look for overlaps.
 import ./bounds { Bounds }
+import ./chart { Chart }
 import ./course { Plan, clearance }
 import ./overlaps { Overlap }
 import ./plane { Point, direction, distance }
@@ -49,12 +50,12 @@ pub fn draw(job: Job) -> Drawing {
   claim never panics except ["deep recursion"]
   claim is_for(result, job)
 
-  places = corner_places(job.terrain, job.scale)
-  var best = attempt(job, job.scale, places, approaches[0])
+  chart = chart_for(job.terrain, job.scale)
+  var best = attempt(job, job.scale, chart, approaches[0])
   for approach in approaches[1..] {
     if best.overlaps.is_empty() { break }
 
-    drawing = attempt(job, job.scale, places, approach)
+    drawing = attempt(job, job.scale, chart, approach)
     if drawing.overlaps.size < best.overlaps.size { best = drawing }
   }
 
@@ -63,7 +64,7 @@ pub fn draw(job: Job) -> Drawing {
     if best.overlaps.is_empty() { break }
 
     wider = wider_scale(job.scale, share * distance(bounds.low, bounds.high)) else continue
-    drawing = attempt(job, wider, corner_places(job.terrain, wider), approaches[0])
+    drawing = attempt(job, wider, chart_for(job.terrain, wider), approaches[0])
     if drawing.overlaps.size < best.overlaps.size and not adds_hook(best.plan, drawing.plan) {
       best = drawing
     }
@@ -72,8 +73,8 @@ pub fn draw(job: Job) -> Drawing {
   best
 }
 
-fn corner_places(terrain: Terrain, scale: Scale) -> List<Point> {
-  routes.corner_places(terrain, clearance(scale, scale.max_width))
+fn chart_for(terrain: Terrain, scale: Scale) -> Chart {
+  Chart.new(terrain, routes.corner_places(terrain, clearance(scale, scale.max_width)))
 }
 
 // Returns none if the bands are that wide already.
@@ -102,14 +103,14 @@ fn points_outward(plan: Plan, tip: Int) -> Bool {
 }
 
 // The courses are planned for bands of `scale`, and drawn at the job's own.
-fn attempt(job: Job, scale: Scale, places: [Point], approach: Approach) -> Drawing {
+fn attempt(job: Job, scale: Scale, chart: Chart, approach: Approach) -> Drawing {
   proved require is_valid(job)
   claim terminates
   claim never panics except ["deep recursion"]
   claim is_for(result, job)
 
   strait = scale.max_width * approach.strait_share
-  ways = Routes.new(job.terrain, job.origin, job.targets, places, strait / 2.0)
+  ways = Routes.new(job.terrain, job.origin, job.targets, chart, strait / 2.0)
   var plan = Plan { origin: job.origin, scale, tree: Tree.new(job.amounts), courses: [] }
   sweep.grow(edit plan, job.targets, ways, job.max_turn * approach.turn_share, approach.roominess)
   relax.relax(edit plan, job.terrain, approach.first_pressure)

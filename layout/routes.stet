@@ -1,8 +1,10 @@
 // The best way back to the origin from anywhere, as a chain of waypoints that stand off the
 // obstacles' corners. There's always a way: squeezing past an obstacle, or even crossing one, is
-// allowed, but costs more than any reasonable detour.
+// allowed, but costs more than any reasonable detour. Among very many corners, a way may be a
+// little longer than the best.
 import math { pi }
 import ./bounds { Bounds }
+import ./chart { Chart, are_within }
 import ./grid { Grid }
 import ./plane { Point, direction, distance, turn_between, turned }
 import ./terrain { Edge, Terrain }
@@ -25,50 +27,95 @@ pub data Way { next: Int, length: F64, toll: F64 }
 
 pub data Waypoint { at: Point, way: Way }
 
-// Each waypoint comes after the one that it leads to.
-pub type Routes { terrain: Terrain, detour: F64, pub readonly waypoints: List<Waypoint> }
-  claim @waypoints.size > 0
+// A place that's waiting to become a waypoint, and the cost of a way back from it.
+data Offer { cost: F64, place: Int }
+
+fn is_cheaper(a: Offer, b: Offer) -> Bool { a.cost < b.cost }
+
+// Each waypoint comes after the one that it leads to. `waypoint_at` has the waypoint at each of the
+// chart's places.
+pub type Routes {
+  terrain: read Terrain,
+  chart: read Chart,
+  detour: F64,
+  waypoint_at: List<Int?>,
+  pub readonly waypoints: List<Waypoint>,
+}
+  claim @waypoints.size > 0 and @waypoint_at.size == @chart.places.size
   claim every i, waypoint in @waypoints { 0 <= waypoint.way.next < max(i, 1) }
+  claim every entry in @waypoint_at {
+    if entry is some(i) { 0 <= i < @waypoints.size }
+  }
 
 pub spec fn Routes.has(self, waypoint: Int) -> Bool { 0 <= waypoint < @waypoints.size }
 
-// `places` are where the waypoints go, and `clearance` is the room that a leg needs on each side.
+// `clearance` is the room that a leg needs on each side.
 pub fn Routes.new(
-  take terrain: Terrain,
+  terrain: Terrain,
   origin: Point,
   targets: [Point],
-  places: [Point],
+  chart: Chart,
   clearance: F64,
 ) -> Routes {
   claim terminates
   claim never panics
 
+  places = chart.places
   bounds = Bounds.of(places + targets + [origin])
   start = Waypoint { at: origin, way: Way { next: origin_waypoint, length: 0.0, toll: 0.0 } }
   detour = detour_per_toll * distance(bounds.low, bounds.high)
-  var routes = Routes { terrain, detour, waypoints: [start] }
+  var routes = Routes {
+    terrain,
+    chart,
+    detour,
+    waypoint_at: List.filled(places.size, none),
+    waypoints: [start],
+  }
 
-  // This is Dijkstra's algorithm, with a leg between every two waypoints that can see each other.
-  // One that's walled off is reached straight from the origin, or from another that was.
-  var waiting =
-    places.map(at => Waypoint { at, way: routes.way_by(origin_waypoint, at, clearance) })
-  while waiting.find_min_by(waypoint => routes.cost(waypoint.way)) is some(nearest) {
-    invariant every waypoint in waiting { routes.has(waypoint.way.next) }
-    decreases waiting.size
+  // This is Dijkstra's algorithm, with a leg between neighbors that can see each other. A place
+  // that's walled off is reached straight from the origin, or from another that was.
+  var ways = places.map(at => routes.way_by(origin_waypoint, at, clearance))
+  var offers = Heap.of(
+    List.filled_by(places.size, place => Offer { cost: routes.cost(ways[place]), place }),
+    is_cheaper,
+  )
 
-    routes.waypoints.push(waiting.swap_remove(nearest))
-    for edit waypoint in waiting {
-      routes.try_way(
-        edit waypoint.way,
-        routes.waypoints.size - 1,
-        waypoint.at,
-        clearance,
-        may_cross: false,
-      )
+  while offers.pop(is_cheaper) is some(Offer { place, .. }) {
+    invariant routes.fits(chart, ways, offers)
+    decreases (routes.waypoint_at.count(entry => entry is none), offers.size)
+
+    if routes.waypoint_at[place] is not none { continue }
+
+    // Legs between neighbors alone would zigzag, so this cuts the corners.
+    var way = ways[place]
+    if chart.is_crowded {
+      routes.try_near(edit way, places[place], chart.links[place], clearance, may_cross: false)
+    }
+
+    next = routes.waypoints.size
+    routes.waypoints.push(Waypoint { at: places[place], way })
+    routes.waypoint_at[place] = next
+    for other in chart.links[place] {
+      invariant routes.fits(chart, ways, offers)
+
+      if routes.waypoint_at[other] is not none { continue }
+
+      routes.try_way(edit ways[other], next, places[other], clearance, may_cross: false)
+      if ways[other].next == next {
+        offers.push(Offer { cost: routes.cost(ways[other]), place: other }, is_cheaper)
+      }
     }
   }
 
   routes
+}
+
+// There's a way for each of the chart's places, and each offer is for one of them.
+spec fn Routes.fits(self, chart: Chart, ways: [Way], offers: Heap<Offer>) -> Bool {
+  ways.size == chart.places.size
+    and @waypoint_at.size == ways.size
+    and (every way in ways { @has(way.next) })
+    and every offer in offers.items() { 0 <= offer.place < ways.size }
 }
 
 // Returns the best way back from a point, for a band that needs this much clearance.
@@ -79,6 +126,13 @@ pub fn Routes.way_from(self, at: Point, clearance: F64) -> Way {
 
   var best = @way_by(origin_waypoint, at, clearance)
   for may_cross in [false, true] {
+    // Among many waypoints, a good way by a near one rules out most of the rest. And a leg that has
+    // to cross the land is slow to judge, and does best to be short, so it isn't tried farther off.
+    if @chart.is_crowded {
+      @try_near(edit best, at, @chart.around(@terrain, at, may_cross), clearance, may_cross)
+      if may_cross { break }
+    }
+
     for next in 1..@waypoints.size { @try_way(edit best, next, at, clearance, may_cross) }
     if best.toll < crossing_toll { break }
   }
@@ -119,6 +173,38 @@ fn Routes.way_by(self, next: Int, at: Point, clearance: F64) -> Way {
   Way { next, length: waypoint.way.length + distance(at, waypoint.at), toll }
 }
 
+// What the way by a waypoint would cost, if its first leg had no toll.
+fn Routes.least_cost(self, next: Int, at: Point) -> F64 {
+  @cost(@waypoints[next].way) + distance(at, @waypoints[next].at)
+}
+
+// Tries a leg to the waypoint at each of some places, and to the one that it leads to.
+fn Routes.try_near(
+  self,
+  edit best: Way,
+  at: Point,
+  places: [Int],
+  clearance: F64,
+  may_cross: Bool,
+) {
+  proved require @has(best.next) and are_within(places, @waypoint_at.size)
+  claim terminates
+  claim never panics
+  claim @has(best.next)
+
+  var candidates = List<Int>()
+  for place in places {
+    invariant every next in candidates { @has(next) }
+
+    waypoint = @waypoint_at[place] else continue
+    candidates.push_unique(waypoint)
+    candidates.push_unique(@waypoints[waypoint].way.next)
+  }
+
+  candidates.sort_by(next => @least_cost(next, at))
+  for next in candidates { @try_way(edit best, next, at, clearance, may_cross) }
+}
+
 // Working out a toll is slow, so it's skipped for a leg that couldn't win even without one.
 fn Routes.try_way(self, edit best: Way, next: Int, at: Point, clearance: F64, may_cross: Bool) {
   proved require @has(next)
@@ -126,9 +212,8 @@ fn Routes.try_way(self, edit best: Way, next: Int, at: Point, clearance: F64, ma
   claim never panics
   claim best.next == next or best.next == old best.next
 
-  waypoint = @waypoints[next]
-  if @cost(waypoint.way) + distance(at, waypoint.at) >= @cost(best) { return }
-  if not may_cross and @terrain.blocks(at, waypoint.at) { return }
+  if @least_cost(next, at) >= @cost(best) { return }
+  if not may_cross and @terrain.blocker(at, @waypoints[next].at) is not none { return }
 
   way = @way_by(next, at, clearance)
   if @cost(way) < @cost(best) { best = way }

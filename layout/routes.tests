@@ -1,3 +1,4 @@
+import random
 import ./plane { point }
 import ./terrain { Obstacle }
 
@@ -8,10 +9,13 @@ fn block(left: F64, bottom: F64, right: F64, top: F64) -> Obstacle {
   Obstacle.rectangle(point(left, bottom), point(right, top))
 }
 
-// The way back from the goal, and the waypoints that it passes.
+// The way back from the goal, and the waypoints that it passes. Each test is run with a leg between
+// every two places, and with legs between neighbors.
 fn way_back(obstacles: [Obstacle]) -> (Way, List<Point>) {
   terrain = Terrain.new(obstacles)
-  routes = Routes.new(terrain, home, [goal], corner_places(terrain, 8.0), 8.0)
+  places = corner_places(terrain, 8.0)
+  linked = Chart.new(terrain, places, few: each(places.size, 0))
+  routes = Routes.new(terrain, home, [goal], linked, 8.0)
   way = routes.way_from(goal, 8.0)
   var passed = List<Point>(), next = way.next
   while next != origin_waypoint {
@@ -58,4 +62,39 @@ test "it takes a gap that's wide enough, and goes round one that isn't" {
 test "a goal inside an obstacle is reached from its nearer side" {
   (way, passed) = way_back([block(50.0, -20.0, 205.0, 20.0)])
   expect way.toll > 0.0 and passed[0].x > 205.0
+}
+
+// Rocks in clusters, and a few long walls.
+fn rocky_sea(edit rng: random.Rng) -> Terrain {
+  var obstacles = List<Obstacle>()
+  for _ in 0..6 {
+    center = point(100.0 + 900.0 * rng.float(), 600.0 * rng.float() - 300.0)
+    for _ in 0..10 {
+      rock = center + point(rng.float(), rng.float()) * 100.0
+      outline = List.filled_by(4, _ => rock + point(rng.float(), rng.float()) * 15.0)
+      obstacles.push(Obstacle { outline })
+    }
+
+    if rng.chance(0.5) {
+      obstacles.push(Obstacle { outline: [center, point(center.x + 50.0, -center.y)] })
+    }
+  }
+
+  Terrain.new(obstacles)
+}
+
+test "legs between neighbors give ways that are about as good as legs between every two places" {
+  var rng = random.new(each(0..10))
+  terrain = rocky_sea(edit rng)
+  goals = List.filled_by(20, _ => point(1200.0, 800.0 * rng.float() - 400.0))
+  places = corner_places(terrain, 6.0)
+  (complete, sparse) =
+    (Chart.new(terrain, places, few: places.size), Chart.new(terrain, places, few: 0))
+  slow = Routes.new(terrain, home, goals, complete, 4.0)
+  quick = Routes.new(terrain, home, goals, sparse, 4.0)
+  for at in goals {
+    (best, way) = (slow.way_from(at, 4.0), quick.way_from(at, 4.0))
+    expect best.toll == 0.0 and way.toll == 0.0
+    expect best.length - 1e-6 <= way.length <= 1.02 * best.length
+  }
 }

@@ -1,4 +1,5 @@
 import math { pi }
+import ./chart { Chart }
 import ./routes { corner_places }
 import ./scale { Scale }
 import ./terrain { Obstacle, Terrain }
@@ -13,7 +14,8 @@ fn swept(targets: [Point], max_turn: F64 = pi / 4.0, obstacles: [Obstacle] = [])
   var plan = Plan { origin: point(0.0, 0.0), scale, tree, courses: [] }
   terrain = Terrain.new(obstacles)
   room = clearance(scale, 2.0)
-  routes = Routes.new(terrain, plan.origin, targets, corner_places(terrain, room), room)
+  linked = Chart.new(terrain, corner_places(terrain, room))
+  routes = Routes.new(terrain, plan.origin, targets, linked, room)
   grow(edit plan, targets, routes, max_turn, roominess: 1.0)
   plan
 }

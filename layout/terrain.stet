@@ -30,6 +30,10 @@ pub data Edge { obstacle: Int, from: Point, to: Point }
 
 pub fn Edge.distance(self, at: Point) -> F64 { distance_to_segment(at, @from, @to) }
 
+pub fn Edge.blocks(self, from: Point, to: Point) -> Bool {
+  crossing(from, to, @from, @to) is not none
+}
+
 // The box round an obstacle.
 data Extent { obstacle: Int, bounds: Bounds }
 
@@ -80,7 +84,7 @@ pub fn Terrain.edges_near(self, at: Point, reach: F64) -> List<Edge> {
 
 // Whether a box is out in the open. It may be false for one that's only near an edge.
 pub fn Terrain.is_clear_of(self, bounds: Bounds) -> Bool {
-  @index.touching(bounds).is_empty() and @obstacles_at(bounds.low).is_empty()
+  not @index.any_touching(bounds) and @obstacles_at(bounds.low).is_empty()
 }
 
 // Returns the obstacles whose outlines a ray from the point crosses an odd number of times.
@@ -105,12 +109,18 @@ fn Edge.crosses_ray(self, at: Point) -> Bool {
   (@from.y > at.y) != rises and ((@to - @from).cross(at - @from) > 0.0) == rises
 }
 
-// Whether a straight stretch crosses an edge. It's much quicker than `fit`.
-pub fn Terrain.blocks(self, from: Point, to: Point) -> Bool {
+// Returns an edge that a straight stretch crosses, if there's any. It's much quicker than `fit`.
+pub fn Terrain.blocker(self, from: Point, to: Point) -> Edge? {
   claim terminates
   claim never panics
 
-  @index.any_along(from, to, 0.0, i => crossing(from, to, @edges[i].from, @edges[i].to) is not none)
+  var found: Edge? = none
+  _ = @index.any_along(from, to, 0.0, i => {
+    if @edges[i].blocks(from, to) { found = @edges[i] }
+    found is not none
+  })
+
+  found
 }
 
 // Whether a line goes into an obstacle or through it. It may start on the outline, or start inside

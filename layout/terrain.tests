@@ -35,6 +35,6 @@ test "a stretch may pass an obstacle, squeeze by it, cut through it or lie in it
 
 test "only a stretch that crosses an edge is blocked" {
   terrain = Terrain.new([Obstacle.rectangle(point(4.0, 0.0), point(8.0, 10.0))])
-  expect terrain.blocks(point(0.0, 5.0), point(6.0, 6.0))
-  expect not terrain.blocks(point(0.0, 5.0), point(5.0, 12.0))
+  expect terrain.blocker(point(0.0, 5.0), point(6.0, 6.0)) == terrain.edges[3]
+  expect terrain.blocker(point(0.0, 5.0), point(5.0, 12.0)) is none
 }
