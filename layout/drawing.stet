@@ -1,9 +1,10 @@
-// Runs the steps in order: sweep, relax, thicken, and look for overlaps.
+// Runs the steps in order: sweep, pin, relax, thicken, and look for overlaps.
 import ./bounds { Bounds }
 import ./chart { Chart }
 import ./course { Plan, clearance }
 import ./overlaps { Overlap }
 import ./plane { Point, direction, distance }
+import ./pins
 import ./relax
 import ./routes { Routes }
 import ./scale { Scale, max_length }
@@ -113,6 +114,7 @@ fn attempt(job: Job, scale: Scale, chart: Chart, approach: Approach) -> Drawing 
   ways = Routes.new(job.terrain, job.origin, job.targets, chart, strait / 2.0)
   var plan = Plan { origin: job.origin, scale, tree: Tree.new(job.amounts), courses: [] }
   sweep.grow(edit plan, job.targets, ways, job.max_turn * approach.turn_share, approach.roominess)
+  if chart.is_crowded { pins.pin(edit plan, job.terrain) }
   relax.relax(edit plan, job.terrain, approach.first_pressure)
   plan.scale = job.scale
   shapes = List.filled_by(plan.tree.branches.size, branch => Shape.of(plan, branch))
