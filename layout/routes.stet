@@ -6,7 +6,7 @@ import math { pi }
 import ./bounds { Bounds }
 import ./chart { Chart, are_within }
 import ./grid { Grid }
-import ./plane { Point, direction, distance, turn_between, turned }
+import ./plane { Point, crossing, direction, distance, turn_between, turned }
 import ./terrain { Edge, Terrain }
 
 // The origin is a waypoint too, and its own `next`.
@@ -36,7 +36,7 @@ fn is_cheaper(a: Offer, b: Offer) -> Bool { a.cost < b.cost }
 // chart's places.
 pub type Routes {
   terrain: read Terrain,
-  chart: read Chart,
+  pub readonly chart: read Chart,
   detour: F64,
   waypoint_at: List<Int?>,
   pub readonly waypoints: List<Waypoint>,
@@ -154,6 +154,24 @@ pub fn Routes.common_waypoint(self, take a: Int, take b: Int) -> Int {
   }
 
   a
+}
+
+// Whether the way back from a point crosses a leg.
+pub fn Routes.crosses(self, at: Point, way: Way, leg: (Point, Point)) -> Bool {
+  proved require @has(way.next)
+  claim terminates
+  claim never panics
+
+  var from = at, next = way.next
+  loop {
+    invariant @has(next)
+    decreases next
+
+    waypoint = @waypoints[next]
+    if crossing(from, waypoint.at, leg.0, leg.1) is not none { return true }
+    if next == origin_waypoint { return false }
+    (from, next) = (waypoint.at, waypoint.way.next)
+  }
 }
 
 // It's 0 for a leg that keeps its clearance.

@@ -260,7 +260,11 @@ fn Sweep.first_join(self, plan: Plan, front: Size, limit: F64) -> Join? {
     invariant every each in joins.items() { each.other != front and @active.has(each.other) }
     decreases joins.items().sum(tries_left)
 
-    if @is_clear(plan, @fronts[front], @fronts[join.other], join.fork()) { return join }
+    if not @cuts_off_another(front, join.other, join.fork())
+        and @is_clear(plan, @fronts[front], @fronts[join.other], join.fork()) {
+      return join
+    }
+
     if join.retreats < max_retreats {
       joins.push(
         Join { ..join, offset: join.offset * retreat, retreats: join.retreats + 1 },
@@ -294,6 +298,29 @@ fn Sweep.propose_join(self, front: Size, other: Size) -> Join? {
   }
 
   Join { other, source, offset }
+}
+
+// Whether a fork there would take either front across the way back of a third. Neighbors join first
+// in open water, but many islands often keep them apart, and relaxing can't undo a crossing.
+fn Sweep.cuts_off_another(self, a: Size, b: Size, fork: Point) -> Bool {
+  proved require @has_front(a) and @has_front(b) and every other in @active { @has_front(other) }
+  claim terminates
+  claim never panics
+
+  if not @routes.chart.is_crowded { return false }
+
+  for other in @active {
+    if other == a or other == b { continue }
+
+    // The fork may be at a waypoint that the third passes too, so each leg stops just short of it.
+    for end in [@fronts[a].at, @fronts[b].at] {
+      if @routes.crosses(@fronts[other].at, @fronts[other].way, (end, fork.mix(end, 1e-6))) {
+        return true
+      }
+    }
+  }
+
+  false
 }
 
 // Whether a fork there is on the way back for both, and no worse for obstacles than staying apart.

@@ -1,5 +1,6 @@
 import math { pi }
 import ./chart { Chart }
+import ./plane { crossing }
 import ./routes { corner_places }
 import ./scale { Scale }
 import ./terrain { Obstacle, Terrain }
@@ -8,13 +9,18 @@ import ./tree { Tree }
 type Coordinate = Int where -100 <= it <= 100
 type Degrees = Int where 1 <= it <= 89
 
-fn swept(targets: [Point], max_turn: F64 = pi / 4.0, obstacles: [Obstacle] = []) -> Plan {
+fn swept(
+  targets: [Point],
+  max_turn: F64 = pi / 4.0,
+  obstacles: [Obstacle] = [],
+  few_places: Int = 1000,
+) -> Plan {
   scale = Scale.new(targets.size, 0.1, 2.0)
   tree = Tree.new(targets.map(_ => 1))
   var plan = Plan { origin: point(0.0, 0.0), scale, tree, courses: [] }
   terrain = Terrain.new(obstacles)
   room = clearance(scale, 2.0)
-  linked = Chart.new(terrain, corner_places(terrain, room))
+  linked = Chart.new(terrain, corner_places(terrain, room), few_places)
   routes = Routes.new(terrain, plan.origin, targets, linked, room)
   grow(edit plan, targets, routes, max_turn, roominess: 1.0)
   plan
@@ -93,4 +99,28 @@ test "branches don't join inside an obstacle that lies between them" {
   obstacle = Obstacle.rectangle(point(40.0, -5.0), point(120.0, 5.0))
   plan = swept([point(100.0, 20.0), point(100.0, -20.0)], obstacles: [obstacle])
   expect plan.tree.branches.size == 3 and plan.end(2).at.x < 40.0
+}
+
+// The straight lines between a branch's knots, a little short of each end.
+fn legs(plan: Plan, branch: Int) -> List<(Point, Point)> {
+  var points = plan.courses[branch].map(knot => knot.at)
+  if plan.tree.branches[branch].parent is some(parent) { points.insert(0, plan.end(parent).at) }
+  List.filled_by(points.size - 1, i => {
+    (points[i].mix(points[i + 1], 0.01), points[i].mix(points[i + 1], 0.99))
+  })
+}
+
+test "among many rocks, two branches don't join across a third" {
+  shift = F64(each(0..12))
+  rocks = List.filled_by(100, i => {
+    corner = point(30.0 + 25.0 * F64(i / 10), 25.0 * F64(i % 10) - 120.0 + shift)
+    Obstacle.rectangle(corner, corner + point(8.0, 8.0))
+  })
+
+  targets = List.filled_by(20, i => point(300.0, 12.0 * F64(i) - 105.0))
+  plan = swept(targets, obstacles: rocks, few_places: 0)
+  all = List.filled_by(plan.courses.size, branch => legs(plan, branch)).flat_map(each => each)
+  for i, (a, b) in all {
+    expect all[..i].all(((c, d)) => crossing(a, b, c, d) is none)
+  }
 }

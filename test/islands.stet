@@ -115,6 +115,12 @@ fn main() -> u8 {
 
   var results: List<Bool> = [small.passes(2s), large.passes(10s), remote.passes(2s)]
 
+  // The order of the islands breaks ties between routes, and no case should depend on that luck.
+  for (sea, limit) in [(small, 2s), (large, 10s)] {
+    reversed = Sea { ..sea, name: "{sea.name} in reverse", islands: sea.islands.reversed() }
+    results.push(reversed.passes(limit))
+  }
+
   // The time allowed is in proportion to the islands, at the same rate as for 1,600 circles.
   for seed, island_count in [500, 500, 1400, 1400, 4000] {
     results.push(world(seed, island_count).passes(10s * island_count / 1600, max_detour: 1.6))
