@@ -74,6 +74,11 @@ test "whatever is beside the origin is reported truly" (seed: Int) { expect_hone
 
 test "what's beside these origins is reported truly" { expect_honest_start(each(0..200)) }
 
+// One is a hair from a side, one wades too deep for a moment, and one bends back over its own wall.
+test "what's beside these awkward origins is reported truly" {
+  expect_honest_start(each(-19, 100_013, 200_952))
+}
+
 // Lines on a band that chance would never pick: straight across it, from corner to corner of each
 // step, and across its arrowhead, ever nearer to the base.
 fn lines_on(band: Band, min_width: F64) -> List<Segment> {

@@ -72,16 +72,28 @@ fn goes_into(trunk: Band, obstacle: Obstacle, depth: F64, slack: F64) -> Bool {
     (trunk.centerline[0], stretches(trunk.centerline), sides(obstacle.outline))
   ahead = shore.filter(side => side.distance(origin) > slack)
   starts_ashore = ahead.size == shore.size and is_in(obstacle.outline, origin)
-  crossings(middle, ahead).size > Int(starts_ashore) or middle.any(step => any i in 0..=50 {
+
+  // A middle that starts on a side has to bend before it can cross that.
+  cuts = crossings(middle.first_items(1), ahead) + crossings(middle[1..], shore)
+
+  // The way out may be far shorter than a step, so it's sampled by itself.
+  samples =
+    middle + middle.flat_map(step => crossings([step], ahead).map(to => Segment { ..step, to }))
+  cuts.size > Int(starts_ashore) or samples.any(step => any i in 0..=50 {
     at = step.from.mix(step.to, F64(i) / 50.0)
     is_in(obstacle.outline, at) and shore.all(side => side.distance(at) > depth)
   })
 }
 
+// Whether the origin is so near a side, without being on it, that it may count as either.
+fn is_borderline(trunk: Band, obstacle: Obstacle, slack: F64) -> Bool {
+  sides(obstacle.outline).any(side => slack / 10.0 < side.distance(trunk.centerline[0]) <= slack)
+}
+
 fn must_report(band: Band, rest: Target, obstacle: Obstacle, map: FlowMap) -> Bool {
   (depth, slack) = (graze * map.scale.min_width, rounding * map.scale.min_width)
-  lies_on_obstacle(rest, obstacle)
-    or (band.parent is none and goes_into(band, obstacle, depth, slack))
+  is_judged = band.parent is none and not is_borderline(band, obstacle, slack)
+  lies_on_obstacle(rest, obstacle) or (is_judged and goes_into(band, obstacle, depth, slack))
 }
 
 // Whether a trunk is well clear of an obstacle, but for the sides of its first stretch.
@@ -90,7 +102,8 @@ fn is_excused(trunk: Band, obstacle: Obstacle, map: FlowMap) -> Bool {
   (line, shore) = (trunk.centerline, sides(obstacle.outline))
   rest = Ink.of(past_hub(trunk, map), 0.0)
   corners = obstacle.outline.filter(corner => corner != line[0])
-  not goes_into(trunk, obstacle, depth, slack / 10.0)
+  not is_borderline(trunk, obstacle, slack)
+    and not goes_into(trunk, obstacle, depth, slack)
     and corners.all(corner => stretches(line).all(step => step.distance(corner) > slack))
     and line[1..].all(at => shore.all(side => side.distance(at) > slack))
     and not shore.any(side => rest.meets(side))
