@@ -6,21 +6,6 @@
   forgiven. An origin that's as far inside a polygon, and heads out, isn't reported.
 - May a trunk's arrowhead lie on the coast, if it's within the first `max_width / 2`? For now it's
   reported, as it is on another trunk, since it can be wider than the origin's marker.
-- Should a smaller `max_turn_degrees` also draw forks nearer the origin? README.md used to say that
-  it does, but smoothing undoes it: two destinations 20 degrees apart fork in the same place at 12
-  degrees as at 80. For now the angle only decides which branches join.
-- Must maps with hundreds of obstacles be quick? Finding routes compares every two corners: with 20
-  destinations, 100 small circles take 1.5 seconds, 400 take 30, and 1,600 take minutes. For now
-  README.md warns of it. A quicker search would change some routes.
-- Is it enough to report the overlaps that the search misses? With 15 ports on jagged coasts, 1 map
-  in 6 has one at a `max_width` of 20 on a map 1,200 across, and 7 in 10 at a width of 2. In a maze,
-  1 in 300 has one, and a band may run right through a wall. Fewer would take a finer, slower
-  search.
-- Should the whole way to a destination be limited, as well as its arrowhead's heading? In open
-  water, under 1% of ordinary maps have a way that's 1.6 to 2 times the straight distance, and a few
-  have a thin branch that swings past its destination. A limit would mean more trunks.
-- Should `max_width` limit arrowheads too? For now it doesn't, and the only arrow of a map has a
-  head that's 1.75 times as wide.
 
 ## Rules that must always hold
 1. Nothing is lost or invented: what enters a fork equals the sum of what leaves it, and what leaves
@@ -50,6 +35,9 @@
 - With no obstacles, no fork is farther from the origin than a destination that it feeds.
 - An arrow that obstacles turn by less than 60 degrees still points outward. One that they turn more
   stays within 90 degrees of the last leg of its way round them.
+- Only an arrowhead's heading is limited, and not the length of its way. In open water, that's
+  rarely as much as twice the straight distance.
+- The search needn't find a map without overlaps, even if there is one. It's enough to report them.
 - `layout` refuses a negative amount, a total that overflows an Int, a destination exactly on the
   origin, and an obstacle without two different points.
 - It refuses a `max_turn_degrees` that isn't over 0 and under 90, and a `min_width` over
@@ -75,4 +63,6 @@
 - A map of thin bands that has overlaps may be planned for wider ones, up to 2% of its diagonal. Its
   straits and its room for forks are then those of the wider bands. That never turns an arrow back
   toward the origin.
+- If the obstacles have over about 1,000 corners that aren't close together, a quicker search is
+  used. So adding islands can change the routes, even if no flow comes near them.
 - The same input always gives the same map.

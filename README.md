@@ -81,9 +81,11 @@ Fifty destinations take about 0.04 seconds, a thousand about 1, and ten thousand
 with overlaps is tried up to four ways, or seven if its bands are thin. One that's hopelessly
 crowded is much slower: 200 destinations on one spot take half a minute or more.
 
-The time also grows with the square of the obstacles' corners, even those far from any band. A coast
-of 10,000 points takes 3 seconds, since close corners count once, but 400 small circles can take 30.
-So leave out obstacles that no flow comes near, and give a cluster of rocks one outline.
+You can load the land with every island, since the time for each try grows roughly in step with the
+obstacles' corners. With 20 destinations, a sea of 400 small circles takes about 0.15 seconds, and
+1,600 take 0.6. If no flow comes near them, 1,600 take 0.4. A world with 16 ports takes about 0.05
+seconds with 120 ragged islands, 0.3 with 500, and 1 with 1,400. A map that needs every try takes up
+to ten times as long, and 10,000 circles can take half a minute.
 
 ## What's proved
 For every call of `layout` that returns a map:
@@ -126,5 +128,6 @@ Examples test which `Problem` a refusal gives, which branches `max_turn_degrees`
 laying a map out twice gives the same map. Nothing compares maps between machines.
 
 Avoiding overlaps is a search that can miss, and is tested on straits, bays, coasts, scattered
-islands, big flows to near destinations and very thin bands. It misses most often with thin bands to
-ports on a jagged coast. Rarely, a band runs right across an obstacle that it could have gone round.
+islands, seas of thousands, big flows to near destinations and very thin bands. It misses most often
+with thin bands to ports on a jagged coast. Rarely, a band runs right across an obstacle that it
+could have gone round. test/islands.stet checks that seas of up to 4,000 islands take only seconds.
