@@ -83,6 +83,7 @@ fn nearest_around(places: Index, terrain: Terrain, at: Point, may_cross: Bool) -
       if corners.all(corner => left.cross(corner - at) >= 0.0) { return :skip }
       if blockers.any(edge => corners.all(corner => edge.blocks(at, corner))) { return :skip }
 
+      // A place's own box is just a point.
       place = item else return :enter
       if not may_cross and terrain.blocker(at, box.low) is some(edge) {
         blockers.push(edge)
