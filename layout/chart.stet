@@ -39,13 +39,9 @@ pub fn Chart.new(terrain: Terrain, take places: List<Point>, few: Int = few_plac
 
   var links = List.filled(places.size, List<Int>())
   for place, at in places {
-    invariant links.size == places.size
     invariant every neighbors in links { are_within(neighbors, places.size) }
 
     for other in nearest_around(index, terrain, at, may_cross: false) {
-      invariant links.size == places.size
-      invariant every neighbors in links { are_within(neighbors, places.size) }
-
       links[place].push_unique(other)
       links[other].push_unique(place)
     }

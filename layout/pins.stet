@@ -14,11 +14,7 @@ pub fn pin(edit plan: Plan, terrain: Terrain) {
   claim never panics except ["deep recursion"]
   claim keeps_ends(old plan, plan)
 
-  for branch in 0..plan.courses.size {
-    invariant keeps_ends(old plan, plan)
-
-    plan.courses[branch] = pinned_course(plan, branch, terrain)
-  }
+  for branch in 0..plan.courses.size { plan.courses[branch] = pinned_course(plan, branch, terrain) }
 }
 
 fn pinned_course(plan: Plan, branch: Int, terrain: Terrain) -> List<Knot> {

@@ -164,7 +164,6 @@ pub fn Routes.crosses(self, at: Point, way: Way, leg: (Point, Point)) -> Bool {
 
   var from = at, next = way.next
   loop {
-    invariant @has(next)
     decreases next
 
     waypoint = @waypoints[next]
