@@ -1,11 +1,10 @@
 # Notes
 
 ## Open questions
-- Should an origin that's within a graze of a wall count as on it, whichever side it's on? For now a
-  trunk that crosses such a wall is reported, since its middle goes through it. Only rounding is
-  forgiven. An origin that's as far inside a polygon, and heads out, isn't reported.
-- May a trunk's arrowhead lie on the coast, if it's within the first `max_width / 2`? For now it's
-  reported, as it is on another trunk, since it can be wider than the origin's marker.
+- May `Destination`, `Obstacle`, `Options` and `FlowMap` gain fields? A program that takes one apart
+  without `..` would stop compiling, and today's programs have to work unchanged. So for now labels
+  have a call of their own, `layout_with_labels`, which refers to destinations and obstacles by
+  number.
 
 ## Rules that must always hold
 1. Nothing is lost or invented: what enters a fork equals the sum of what leaves it, and what leaves
@@ -22,7 +21,12 @@
    arrow's point is exactly on its destination.
 7. With no obstacles, no arrow points back toward the origin: its heading, from the middle of its
    arrowhead's base to its point, is within 90 degrees of the straight line from the origin to its
-   destination. An obstacle that's nowhere near that line is no excuse.
+   destination. An obstacle that's nowhere near that line is no excuse. A pinned label counts as an
+   obstacle here.
+8. Every label that I ask for comes back once, at its size, and a pinned one at its place.
+9. A reader can tell whose label it is: each is beside its own destination, or has a leader that
+   ends exactly on it.
+10. I'm told of every clash, and every clash that I'm told of is real.
 
 ## Other rules
 - Amounts are whole numbers, so that their sums are exact. A caller with 2.5 tonnes passes 2,500
@@ -51,6 +55,10 @@
 - An origin or a destination inside an obstacle is still served, and the overlap is reported.
 - A trunk's first `max_width / 2` is measured along its middle. Only the trunk may lie on an
   obstacle there, and not a branch that leaves it so soon.
+- A trunk that crosses a wall is reported, even if the origin is within a graze of that wall. Only
+  rounding is forgiven. An origin that's as far inside a polygon, and heads out, isn't reported.
+- A trunk's arrowhead is reported on an obstacle or another trunk even within the first
+  `max_width / 2`, since it can be wider than the origin's marker.
 - A band lies on itself if it loops, if its arrowhead is on it, or if it bends so tightly that its
   inner edge runs backward.
 - Two thin branches whose middles start within half of `min_width` of each other may part on either
@@ -66,3 +74,25 @@
 - If the obstacles have over about 1,000 corners that aren't close together, a quicker search is
   used. So adding islands can change the routes, even if no flow comes near them.
 - The same input always gives the same map.
+
+## Other rules for labels
+- `layout_with_labels` refuses what `layout` does. It also refuses a width or a height that isn't
+  over 0, a page with no area, and a size, a pin or a page's corner that would be refused as a
+  coordinate. The message names the destination or the page.
+- It refuses a list of labels that isn't as long as the destinations, and a barring obstacle's
+  number that isn't in the list of obstacles. Giving a number twice is harmless.
+- A page's two corners may be given in any order.
+- A destination with no label still counts when another is judged to be beside its own. One that's
+  only as near to the box as the label's own doesn't call for a leader.
+- A label is just ahead if it's beside its destination, and the line of its arrowhead enters it
+  within one label height. It's a quarter of its height from the point, if there's room.
+- A graze is a tenth of `min_width` for every kind of clash. So labels that are no higher than that
+  may lie exactly on each other.
+- A trunk's first stretch is no excuse for lying on a label.
+- Two labels that lie on each other are reported under the lower number. A leader that goes through
+  a label is reported under the leader's own label, as a clash of its own.
+- Labels are placed one at a time, the pinned ones first, and none moves for a later one.
+- A leader that crosses fewer bands and leaders is preferred to a shorter one. Its own arrow counts.
+  It may cross any obstacle, and the origin's marker.
+- A label that has to clash spares the other labels and their leaders first, even if that takes it
+  off the page. Then it tries to stay on the page, and then to have few clashes.
