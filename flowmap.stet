@@ -9,11 +9,13 @@
 
 pub module
 
-part rules
+part labeling, rules
 
 import ./layout/course { Plan }
 import ./layout/drawing { Drawing, Job }
+import ./layout/label
 import ./layout/overlaps
+import ./layout/placing
 import ./layout/plane
 import ./layout/scale as scales { max_length, min_length }
 import ./layout/shape { Shape }
@@ -79,6 +81,9 @@ pub type Problem =
   | bad_min_width
   | too_thin
   | bad_max_turn
+  | wrong_label_count
+  | bad_label_size(Int)
+  | bad_label_place(Int)
 
 Problem is Shown {
   fn text(self) -> Text {
@@ -95,9 +100,15 @@ Problem is Shown {
       :too_thin =>
         "min_width must be at least 1e-50, and a billionth of max_width and each coordinate"
       :bad_max_turn => "max_turn_degrees must be over 0 and under 90"
+      :wrong_label_count => "labels must have one entry for each destination"
+      :bad_label_size(i) =>
+        "destination {i}'s label must have a width and a height over 0, and {within_range}"
+      :bad_label_place(i) => "destination {i}'s label must be pinned at coordinates {within_range}"
     }
   }
 }
+
+const within_range = "no farther from 0 than 1e50, or than a billion times min_width"
 
 // Lays out the flows. The total of the amounts is drawn `max_width` wide. It can't read a clock or
 // anything else, so the same input always gives the same map.

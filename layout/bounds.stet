@@ -1,5 +1,5 @@
 // Bounding boxes, and an index that finds the ones near a place without trying them all.
-import ./plane { Point, direction, point }
+import ./plane { Point, direction, distance, point }
 
 pub data Bounds { low: Point, high: Point }
 
@@ -25,6 +25,11 @@ pub fn Bounds.touches(self, other: Bounds) -> Bool {
     and @low.y <= other.high.y
     and other.low.y <= @high.y
 }
+
+// Returns the point of the box, or inside it, that's nearest to another.
+pub fn Bounds.nearest(self, to: Point) -> Point { to.max(@low).min(@high) }
+
+pub fn Bounds.distance(self, to: Point) -> F64 { distance(@nearest(to), to) }
 
 // A binary tree of boxes. Each node is followed by its descendants, which end at `after`, and a
 // leaf has an item.

@@ -1,5 +1,5 @@
 // Maps that are too cramped to draw well, so that they have overlaps of every kind.
-import flowmap { Destination, FlowMap, Obstacle, Options, Point, point }
+import flowmap { Destination, FlowMap, LabeledMap, Labeling, Obstacle, Options, Point, point }
 import random { Rng }
 import ./helpers
 
@@ -13,6 +13,10 @@ pub data Request {
 
 pub fn Request.layout(self) -> FlowMap {
   flowmap.layout(@origin, @destinations, @obstacles, @max_width, @options)
+}
+
+pub fn Request.with_labels(self, labeling: Labeling) -> LabeledMap {
+  flowmap.layout_with_labels(@origin, @destinations, @obstacles, labeling, @max_width, @options)
 }
 
 pub fn Request.sound_layout(self) -> FlowMap {

@@ -1,0 +1,57 @@
+import flowmap { Label, Labeling, Leader, point }
+import math { tau }
+import ./captions { from_home, gap, label_of, pinned, sound_labels, usual }
+import ./helpers { to }
+
+const east = [to(400.0, 0.0, 1)]
+
+test "a label goes just ahead of its arrow's point" {
+  label = label_of(sound_labels(from_home(east), Labeling { labels: [usual] }), 0)
+  expect 400.0 <= label.low.x <= 412.0 and label.low.y < 0.0 < label.high().y
+  expect label.leader is none
+}
+
+test "an arrow points into its label, whichever way it heads" {
+  angle = tau * F64(each(0..24)) / 24.0
+  heading = point(angle.cos(), angle.sin())
+  request = from_home([to(400.0 * heading.x, 400.0 * heading.y, 1)])
+  label = label_of(sound_labels(request, Labeling { labels: [usual] }), 0)
+  expect gap(label, heading * 400.0) > 2.0 and gap(label, heading * 404.0) == 0.0
+}
+
+test "a pinned label has a leader once it's over its height away" {
+  (x, has_leader) = each((412.0, false), (412.5, true), (1e9, true))
+  label = label_of(sound_labels(from_home(east), Labeling { labels: [pinned(x, -6.0)] }), 0)
+  leader = Leader { from: point(x, 0.0), to: point(400.0, 0.0) }
+  expect label.leader == if has_leader { leader } else { none }
+}
+
+test "a label has a leader if another destination is nearer, though that has no label" {
+  (y, has_leader) = each((21.0, true), (22.0, false), (23.0, false))
+  request = from_home([to(400.0, 0.0, 1), to(400.0, y, 1)])
+  result = sound_labels(request, Labeling { labels: [pinned(400.0, 5.0), none] })
+  expect (label_of(result, 0).leader is not none) == has_leader and result.labels[1] is none
+}
+
+test "a map needn't have any labels, or any destinations" {
+  expect sound_labels(from_home(east), Labeling { labels: [none] }).labels == [none]
+  expect sound_labels(from_home([]), Labeling { labels: [] }).labels == []
+}
+
+test "a label that can't be drawn is refused" {
+  request = from_home([to(400.0, 0.0, 60), to(400.0, 0.0, 40)])
+  size = each(0.0, -1.0, F64.nan(), 1e51, 1.1e9)
+  label = each(Label { ..usual, width: size }, Label { ..usual, height: size })
+  expect request.with_labels(Labeling { labels: [usual, label] }) fails :bad_label_size(1)
+}
+
+test "a pin that's out of range is refused" {
+  bad = each(F64.nan(), F64.infinity(), -1e51, -1.1e9)
+  label = each(pinned(bad, 0.0), pinned(0.0, bad))
+  expect from_home(east).with_labels(Labeling { labels: [label] }) fails :bad_label_place(0)
+}
+
+test "labels that don't match the destinations are refused" {
+  labels = List.filled<Label?>(each(0, 2), usual)
+  expect from_home(east).with_labels(Labeling { labels }) fails :wrong_label_count
+}
