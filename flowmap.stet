@@ -11,11 +11,13 @@ pub module
 
 part labeling, rules
 
+import ./layout/board
+import ./layout/bounds { Bounds }
 import ./layout/course { Plan }
 import ./layout/drawing { Drawing, Job }
 import ./layout/label
 import ./layout/overlaps
-import ./layout/placing
+import ./layout/placing { Placement }
 import ./layout/plane
 import ./layout/scale as scales { max_length, min_length }
 import ./layout/shape { Shape }
@@ -84,6 +86,9 @@ pub type Problem =
   | wrong_label_count
   | bad_label_size(Int)
   | bad_label_place(Int)
+  | no_such_obstacle(Int)
+  | bad_page
+  | empty_page
 
 Problem is Shown {
   fn text(self) -> Text {
@@ -104,6 +109,9 @@ Problem is Shown {
       :bad_label_size(i) =>
         "destination {i}'s label must have a width and a height over 0, and {within_range}"
       :bad_label_place(i) => "destination {i}'s label must be pinned at coordinates {within_range}"
+      :no_such_obstacle(i) => "there's no obstacle {i} to bar labels"
+      :bad_page => "the page's corners must have coordinates {within_range}"
+      :empty_page => "the page has no area"
     }
   }
 }

@@ -4,16 +4,25 @@ part of flowmap
 pub type Label = label.Label
 pub type PlacedLabel = label.PlacedLabel
 pub type Leader = label.Leader
+pub type Clash = board.Clash
+pub type Hindrance = board.Hindrance
+
+// An upright rectangle, by any two opposite corners.
+pub data Page { corner: Point, opposite: Point }
 
 pub data Labeling {
   // `labels[i]` is for destination i, and is none if that has no label.
   labels: List<Label?>,
+  // The obstacles that labels may not lie on, such as a legend, as indexes in `obstacles`.
+  barring_obstacles: List<Int> = [],
+  // It limits labels, and not bands.
+  page: Page? = none,
 }
 
 // `labels[i]` is for destination i, and is none if that has no label.
-pub data LabeledMap { map: FlowMap, labels: List<PlacedLabel?> }
+pub data LabeledMap { map: FlowMap, labels: List<PlacedLabel?>, clashes: List<Clash> }
 
-// Like `layout`, but also places the labels.
+// Like `layout`, but also places the labels, and reports what they clash with.
 pub fn layout_with_labels(
   origin: Point,
   destinations: [Destination],
@@ -24,13 +33,14 @@ pub fn layout_with_labels(
 ) -> LabeledMap fails Problem uses nothing {
   job = checked_job(origin, destinations, obstacles, max_width, options)
   check_labels(labeling.labels, destinations.size, job.scale.min_width)
+  barriers = checked_barriers(obstacles, labeling.barring_obstacles)
+  page = if labeling.page is some(given) { checked_page(given, job.scale.min_width) } else { none }
 
   drawn = drawing.draw(job)
   bands = bands_of(drawn.plan, drawn.shapes)
-  LabeledMap {
-    map: FlowMap { bands, overlaps: drawn.overlaps, scale: drawn.plan.scale },
-    labels: placing.place(job, drawn, labeling.labels),
-  }
+  map = FlowMap { bands, overlaps: drawn.overlaps, scale: drawn.plan.scale }
+  Placement { labels, clashes } = placing.place(job, drawn, labeling.labels, barriers, page)
+  LabeledMap { map, labels, clashes }
 }
 
 fn check_labels(labels: [Label?], destination_count: Int, min_width: F64) fails Problem {
@@ -42,6 +52,24 @@ fn check_labels(labels: [Label?], destination_count: Int, min_width: F64) fails 
     if not is_in_range(point(width, height), min_width) { fail :bad_label_size(i) }
     if pinned_at is some(low) and not is_in_range(low, min_width) { fail :bad_label_place(i) }
   }
+}
+
+// The other obstacles are left empty, so that these keep their numbers.
+fn checked_barriers(obstacles: [Obstacle], barring: [Int]) -> Terrain fails Problem {
+  var barriers = List.filled(obstacles.size, Obstacle { outline: [] })
+  for i in barring {
+    if not 0 <= i < obstacles.size { fail :no_such_obstacle(i) }
+    barriers[i] = obstacles[i]
+  }
+
+  Terrain.new(barriers)
+}
+
+fn checked_page(page: Page, min_width: F64) -> Bounds fails Problem {
+  Page { corner, opposite } = page
+  if not (is_in_range(corner, min_width) and is_in_range(opposite, min_width)) { fail :bad_page }
+  if corner.x == opposite.x or corner.y == opposite.y { fail :empty_page }
+  Bounds.of([corner, opposite])
 }
 
 // `check_point` can fail with `:too_thin`, which wouldn't say whose number is at fault.

@@ -26,6 +26,29 @@ pub fn Bounds.touches(self, other: Bounds) -> Bool {
     and other.low.y <= @high.y
 }
 
+pub fn Bounds.contains(self, other: Bounds) -> Bool {
+  @low.x <= other.low.x
+    and other.high.x <= @high.x
+    and @low.y <= other.low.y
+    and other.high.y <= @high.y
+}
+
+// Whether one would have to move by more than `depth` to be clear of the other.
+pub fn Bounds.overlaps(self, other: Bounds, depth: F64) -> Bool {
+  other.high.x - @low.x > depth
+    and @high.x - other.low.x > depth
+    and other.high.y - @low.y > depth
+    and @high.y - other.low.y > depth
+}
+
+// Like `overlaps`, but for a segment.
+pub fn Bounds.is_cut_by(self, from: Point, to: Point, depth: F64) -> Bool {
+  @overlaps(Bounds.of([from, to]), depth)
+    and @distance_to_line(from, direction(from, to).perpendicular()) < -depth
+}
+
+pub fn Bounds.center(self) -> Point { @low.mix(@high, 0.5) }
+
 // Returns the point of the box, or inside it, that's nearest to another.
 pub fn Bounds.nearest(self, to: Point) -> Point { to.max(@low).min(@high) }
 
@@ -131,6 +154,11 @@ pub fn Index.any_touching(self, bounds: Bounds) -> Bool {
   claim never panics
 
   @search(box => box.touches(bounds), _ => true)
+}
+
+// Whether any box that touches this one passes a test. It stops at the first that does.
+pub fn Index.any_in(self, bounds: Bounds, passes: fn(Int) -> Bool) -> Bool {
+  @search(box => box.touches(bounds), passes)
 }
 
 // Returns the positions of the boxes that may be within `reach` of a segment.

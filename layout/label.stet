@@ -16,9 +16,11 @@ pub fn PlacedLabel.high(self) -> Point { @low + point(@width, @height) }
 
 pub fn PlacedLabel.center(self) -> Point { @low + point(@width, @height) / 2.0 }
 
-pub fn box_at(label: Label, low: Point) -> Bounds {
+fn box_at(label: Label, low: Point) -> Bounds {
   Bounds { low, high: low + point(label.width, label.height) }
 }
+
+pub fn box_of(label: PlacedLabel) -> Bounds { Bounds { low: label.low, high: label.high() } }
 
 // Puts a label's low corner at a point. `targets` needs every destination that could be nearer to
 // the box than its own `target` is.

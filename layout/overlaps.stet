@@ -8,13 +8,13 @@ import ./terrain { Terrain }
 import ./triangle { Triangle }
 
 // This share of `min_width` is more than rounding could move a point by.
-const rounding = 1e-5
+pub const rounding = 1e-5
 
 // An overlap that's no deeper than this is too thin to see.
-fn graze(scale: Scale) -> F64 { scale.min_width / 10.0 }
+pub fn graze(scale: Scale) -> F64 { scale.min_width / 10.0 }
 
 // Things that are no farther apart than this are touching.
-fn slack(scale: Scale) -> F64 { 3.0 * rounding * scale.min_width }
+pub fn slack(scale: Scale) -> F64 { 3.0 * rounding * scale.min_width }
 
 // What a band lies on. A band lies on itself if it loops, or bends too tightly for its width.
 pub type Obstruction = band(Int) | obstacle(Int) | itself
@@ -106,10 +106,10 @@ fn head_parts(head: Arrowhead, end: Knot, half: F64, trim: F64) -> [[Point; 3]; 
 
 // Two triangles that cover one step of a band, and nothing else. If its inner edge runs backward,
 // its ends cross, and the triangles meet only at that `pivot`.
-data Cut { parts: [[Point; 3]; 2], pivot: Point? = none }
+pub data Cut { parts: [[Point; 3]; 2], pivot: Point? = none }
 
 // `half` is half of the band's width.
-fn cut(from: Knot, to: Knot, half: F64) -> Cut {
+pub fn cut(from: Knot, to: Knot, half: F64) -> Cut {
   (a, b, c, d) = (beside(from, -half), beside(to, -half), beside(to, half), beside(from, half))
   if crossing(a, d, b, c) is some(share) {
     pivot = a.mix(d, share)

@@ -103,6 +103,16 @@ pub fn Terrain.obstacles_at(self, at: Point) -> List<Int> {
   found
 }
 
+// Returns the obstacles that a box is over `depth` into, or that its center is in.
+pub fn Terrain.obstacles_under(self, box: Bounds, depth: F64) -> List<Int> {
+  var found = @obstacles_at(box.center())
+  for edge in @edges_in(box) {
+    if box.is_cut_by(edge.from, edge.to, depth) { found.push_unique(edge.obstacle) }
+  }
+
+  found
+}
+
 // Whether it crosses the ray that leaves a point along the x axis.
 fn Edge.crosses_ray(self, at: Point) -> Bool {
   rises = @to.y > at.y

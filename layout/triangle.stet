@@ -1,5 +1,6 @@
 // Where a triangle meets a line or another triangle. Only what's more than `margin` inside it
 // counts, so that two which share an edge don't overlap, however that's rounded.
+import ./bounds { Bounds }
 import ./plane { Point, direction, distance }
 
 // The corners go counterclockwise.
@@ -37,6 +38,15 @@ pub fn Triangle.touch_segment(self, from: Point, to: Point) -> Point? {
   }
 
   none
+}
+
+// Whether a box would have to move by more than the margin to be clear of it.
+pub fn Triangle.overlaps(self, box: Bounds) -> Bool {
+  box.overlaps(Bounds.of(@corners), @margin) and every i, corner in @corners {
+    side = @corners[(i + 1) % 3] - corner
+    least = @margin * side.length()
+    box.corners().any(at => side.cross(at - corner) > least)
+  }
 }
 
 // Returns a point that's in both.

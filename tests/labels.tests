@@ -1,7 +1,8 @@
 import flowmap { Label, Labeling, Leader, point }
 import math { tau }
-import ./captions { from_home, gap, label_of, pinned, sound_labels, usual }
-import ./helpers { to }
+import ./captions { from_home, label_of, page, pinned, sound_labels, usual }
+import ./clashes { gap }
+import ./helpers { block, to }
 
 const east = [to(400.0, 0.0, 1)]
 
@@ -54,4 +55,23 @@ test "a pin that's out of range is refused" {
 test "labels that don't match the destinations are refused" {
   labels = List.filled<Label?>(each(0, 2), usual)
   expect from_home(east).with_labels(Labeling { labels }) fails :wrong_label_count
+}
+
+test "a page that's out of range, or has no area, is refused" {
+  bad = each(F64.nan(), -1e51, 1.1e9)
+  labeling = Labeling {
+    labels: [none],
+    page: each(page(bad, 0.0, 1.0, 1.0), page(0.0, 0.0, 1.0, bad)),
+  }
+
+  expect from_home(east).with_labels(labeling) fails :bad_page
+
+  flat = each(page(5.0, 0.0, 5.0, 9.0), page(0.0, 5.0, 9.0, 5.0))
+  expect from_home(east).with_labels(Labeling { labels: [usual], page: flat }) fails :empty_page
+}
+
+test "an obstacle that isn't there can't bar labels" {
+  (request, number) = (from_home(east, [block(0.0, 50.0, 9.0, 59.0)]), each(-1, 1))
+  labeling = Labeling { labels: [usual], barring_obstacles: [0, number] }
+  expect request.with_labels(labeling) fails :no_such_obstacle(number)
 }

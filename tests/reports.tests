@@ -41,7 +41,7 @@ fn lies_on_obstacle(band: Target, obstacle: Obstacle) -> Bool {
 }
 
 // What's left of a band without the first `length` of it.
-fn shortened(band: Band, take length: F64) -> Band {
+pub fn shortened(band: Band, take length: F64) -> Band {
   var centerline = copy band.centerline, outline = copy band.outline
   while centerline.size > 1 and length > 0.0 {
     (step, last) = ((centerline[1] - centerline[0]).length(), outline.size - 1)
