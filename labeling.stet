@@ -22,7 +22,8 @@ pub data Labeling {
 // `labels[i]` is for destination i, and is none if that has no label.
 pub data LabeledMap { map: FlowMap, labels: List<PlacedLabel?>, clashes: List<Clash> }
 
-// Like `layout`, but also places the labels, and reports what they clash with.
+// Like `layout`, but also places the labels, and reports what they clash with. Bands steer
+// round a pinned label, and no other label changes them.
 pub fn layout_with_labels(
   origin: Point,
   destinations: [Destination],
@@ -31,16 +32,31 @@ pub fn layout_with_labels(
   max_width: F64,
   options: Options = Options {},
 ) -> LabeledMap fails Problem uses nothing {
-  job = checked_job(origin, destinations, obstacles, max_width, options)
+  var job = checked_job(origin, destinations, obstacles, max_width, options)
   check_labels(labeling.labels, destinations.size, job.scale.min_width)
   barriers = checked_barriers(obstacles, labeling.barring_obstacles)
   page = if labeling.page is some(given) { checked_page(given, job.scale.min_width) } else { none }
 
+  // Pinned labels are obstacles that come after the caller's, so that those keep their numbers.
+  pinned = labeling.labels.filter_map(entry => pinned_obstacle(try entry))
+  if not pinned.is_empty() { job.terrain = Terrain.new(obstacles + pinned) }
+
   drawn = drawing.draw(job)
-  bands = bands_of(drawn.plan, drawn.shapes)
-  map = FlowMap { bands, overlaps: drawn.overlaps, scale: drawn.plan.scale }
+  map = FlowMap {
+    bands: bands_of(drawn.plan, drawn.shapes),
+    overlaps: drawn.overlaps.filter(
+      each => not (each.other is :obstacle(i) and i >= obstacles.size)
+    ),
+    scale: drawn.plan.scale,
+  }
+
   Placement { labels, clashes } = placing.place(job, drawn, labeling.labels, barriers, page)
   LabeledMap { map, labels, clashes }
+}
+
+fn pinned_obstacle(asked: Label) -> Obstacle? {
+  low = try asked.pinned_at
+  Obstacle.rectangle(low, low + point(asked.width, asked.height))
 }
 
 fn check_labels(labels: [Label?], destination_count: Int, min_width: F64) fails Problem {

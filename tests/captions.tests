@@ -3,7 +3,7 @@ import flowmap {
   Destination, Label, LabeledMap, Labeling, Leader, Obstacle, Page, PlacedLabel, point,
 }
 import random
-import ./clashes { Scene, gap, nearest_point }
+import ./clashes { Scene, corners, gap, nearest_point }
 import ./crowds { Request }
 import ./helpers { home }
 
@@ -37,12 +37,29 @@ fn expect_faithful_labels(result: LabeledMap, destinations: [Destination], label
   }
 }
 
+// The picture is what `layout` draws with an obstacle for each pinned label, and no labels at all.
+fn expect_same_picture(result: LabeledMap, request: Request, labels: [Label?]) {
+  var steered = copy request
+  for i, entry in labels {
+    if entry?.pinned_at is not none {
+      steered.obstacles.push(Obstacle { outline: corners(label_of(result, i)) })
+    }
+  }
+
+  var expected = steered.layout()
+  for i in request.obstacles.size..steered.obstacles.size {
+    expected.overlaps.retain(overlap => overlap.other != :obstacle(i))
+  }
+
+  expect result.map == expected
+}
+
 // Lays out a map whose labels should keep the rules.
 pub fn sound_labels(request: Request, labeling: Labeling) -> LabeledMap {
   result = request.with_labels(labeling)
   expect_faithful_labels(result, request.destinations, labeling.labels)
   Scene { request, labeling, result }.expect_honest_clashes()
-  expect result.map == request.layout()
+  expect_same_picture(result, request, labeling.labels)
   result
 }
 

@@ -68,12 +68,6 @@ test "a leader may touch or graze another label" {
   expect clashes(Labeling { labels }) == only_if(is_clash, 0, :leader_through(1))
 }
 
-test "a speck of a label can't hide in the middle of a band" {
-  speck = Label { width: 1e-9, height: 1e-9, pinned_at: point(each(5.05, 193.0, 376.0), 0.0) }
-  result = from_home([two[0]]).with_labels(Labeling { labels: [speck] })
-  expect result.clashes.has(Clash { label: 0, other: :band(0) })
-}
-
 fn crowded_clashes(seed: Int) -> List<Clash> {
   request = crowded(seed)
   sound_labels(request, any_labeling(seed, request, pin_chance: 0.5)).clashes

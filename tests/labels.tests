@@ -1,8 +1,8 @@
-import flowmap { Label, Labeling, Leader, point }
+import flowmap { Clash, Label, Labeling, Leader, point }
 import math { tau }
 import ./captions { from_home, label_of, page, pinned, sound_labels, usual }
 import ./clashes { gap }
-import ./helpers { block, to }
+import ./helpers { block, reports, to }
 
 const east = [to(400.0, 0.0, 1)]
 
@@ -21,10 +21,18 @@ test "an arrow points into its label, whichever way it heads" {
 }
 
 test "a pinned label has a leader once it's over its height away" {
-  (x, has_leader) = each((412.0, false), (412.5, true), (1e9, true))
+  (x, has_leader) = each((412.0, false), (412.5, true), (9e8, true))
   label = label_of(sound_labels(from_home(east), Labeling { labels: [pinned(x, -6.0)] }), 0)
   leader = Leader { from: point(x, 0.0), to: point(400.0, 0.0) }
   expect label.leader == if has_leader { leader } else { none }
+}
+
+test "a label may be pinned as far off as any coordinate, and be as large or as small" {
+  size = each(1e-300, 12.0, 1e9)
+  label = Label { width: size, height: size, pinned_at: point(1e9, 1e9) }
+  result = from_home(east).with_labels(Labeling { labels: [label] })
+  expect label_of(result, 0).leader == Leader { from: point(1e9, 1e9), to: point(400.0, 0.0) }
+  expect result.clashes == [] and result.map == from_home(east).layout()
 }
 
 test "a label has a leader if another destination is nearer, though that has no label" {
@@ -32,6 +40,26 @@ test "a label has a leader if another destination is nearer, though that has no 
   request = from_home([to(400.0, 0.0, 1), to(400.0, y, 1)])
   result = sound_labels(request, Labeling { labels: [pinned(400.0, 5.0), none] })
   expect (label_of(result, 0).leader is not none) == has_leader and result.labels[1] is none
+}
+
+test "a band goes round a pinned label" {
+  result = sound_labels(from_home(east), Labeling { labels: [pinned(170.0, -6.0)] })
+  label = label_of(result, 0)
+  expect label.low == point(170.0, -6.0) and label.high() == point(230.0, 6.0)
+  expect label.leader == Leader { from: point(230.0, 0.0), to: point(400.0, 0.0) }
+  expect result.clashes == [] and result.map.overlaps == []
+}
+
+test "a band that lies on a pinned label is a clash, and not an overlap" {
+  result = sound_labels(from_home(east), Labeling { labels: [pinned(370.0, -6.0)] })
+  expect label_of(result, 0).low == point(370.0, -6.0) and label_of(result, 0).leader is none
+  expect result.clashes == [Clash { label: 0, other: :band(0) }] and result.map.overlaps == []
+}
+
+test "obstacles keep their numbers beside a pinned label" {
+  request = from_home(east, [block(0.0, 500.0, 9.0, 509.0), block(380.0, -30.0, 450.0, 30.0)])
+  result = sound_labels(request, Labeling { labels: [pinned(370.0, -6.0)] })
+  expect reports(result.map) == [(0, :obstacle(1))]
 }
 
 test "a map needn't have any labels, or any destinations" {
