@@ -1,9 +1,9 @@
 // What a label has to keep off: the finished picture, and the labels that are on it so far.
 import ./bounds { Bounds, Index }
 import ./drawing { Drawing }
-import ./label { PlacedLabel, box_of }
+import ./label { Leader, PlacedLabel, box_of }
 import ./overlaps { cut, graze, rounding, slack }
-import ./plane { Point }
+import ./plane { Point, crossing }
 import ./scale { Scale }
 import ./shape { Shape, beside }
 import ./terrain { Terrain }
@@ -141,4 +141,22 @@ fn Board.any_band_under(self, box: Bounds, passes: fn(Int) -> Bool) -> Bool {
     found.push(band)
     passes(band)
   })
+}
+
+// Calls `stops` once for each band and each other leader that a leader crosses, and returns true as
+// soon as that does.
+pub fn Board.any_crossing(self, leader: Leader, stops: fn() -> Bool) -> Bool {
+  Leader { from, to } = leader
+  var found = List<Int>()
+  @patch_index.any_along(from, to, 0.0, i => {
+    Patch { band, triangle } = @patches[i]
+    if found.has(band) or triangle.meet_segment(from, to) is none { return false }
+
+    found.push(band)
+    stops()
+  })
+    or @label_index.any_along(from, to, 0.0, i => {
+      other = @labels[i]?.leader else return false
+      other.to != to and crossing(from, to, other.from, other.to) is not none and stops()
+    })
 }

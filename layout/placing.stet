@@ -3,11 +3,9 @@ import ./board { Board, Clash }
 import ./bounds { Bounds }
 import ./drawing { Drawing, Job }
 import ./label { Label, PlacedLabel, put }
-import ./plane { Point, point }
+import ./plane { point }
+import ./spot { Wish }
 import ./terrain { Terrain }
-
-// A label would best be this many of its heights beyond its arrow's point.
-const ideal_gap = 0.25
 
 pub data Placement { labels: List<PlacedLabel?>, clashes: List<Clash> }
 
@@ -20,9 +18,9 @@ pub fn place(
   page: Bounds?,
 ) -> Placement {
   var board = Board.new(drawing, job.targets, barriers, page), clashes = List<Clash>()
-  for i, entry in labels {
-    label = entry else continue
-    low = label.pinned_at else ideal_place(label, job.targets[i], drawing.plan.end(i).heading)
+  for i in turns(job, labels) {
+    label = labels[i] else continue
+    low = label.pinned_at else spot.find(board, wish(job, drawing, i, label))
     placed = put(label, low, job.targets[i], job.targets)
     _ = board.any_clash(i, placed, clash => {
       clashes.push(clash)
@@ -35,10 +33,19 @@ pub fn place(
   Placement { labels: board.labels, clashes: clashes.sorted_by(clash => clash.label) }
 }
 
-// Returns the low corner of a box that an arrow points into: at the middle of a side if it's level
-// or upright, at a corner if it's diagonal, and in proportion between those.
-fn ideal_place(label: Label, target: Point, heading: Point) -> Point {
-  half_size = point(label.width, label.height) / 2.0
-  entry = target + heading * (ideal_gap * label.height)
-  entry + half_size * (heading / heading.max_abs_component()) - half_size
+// A label gives way to those before it: the pinned ones, and then those with larger amounts.
+fn turns(job: Job, labels: [Label?]) -> List<Int> {
+  numbers = List.filled_by(labels.size, i => i)
+  numbers.sorted_by(i => (labels[i]?.pinned_at is none, -job.amounts[i], i))
+}
+
+fn wish(job: Job, drawing: Drawing, number: Int, label: Label) -> Wish {
+  target = job.targets[number]
+
+  // The box is up to a height from its target, and a rival is under a height from the box. The
+  // third is to spare.
+  reach = point(label.width, label.height) + point(label.height, label.height) * 3.0
+  around = Bounds { low: target - reach, high: target + reach }
+  rivals = job.targets.filter(other => around.touches(Bounds.of([other])))
+  Wish { number, label, target, heading: drawing.plan.end(number).heading, rivals }
 }
