@@ -1,5 +1,7 @@
 // Prints an SVG map of where a port's grain goes.
-import flowmap { Band, Destination, FlowMap, Obstacle, Point, point }
+import flowmap {
+  Destination, FlowMap, Label, LabeledMap, Labeling, Obstacle, Page, PlacedLabel, Point, point,
+}
 import markup
 
 data Market { name: Str, x: F64, y: F64, kilotonnes: Int }
@@ -35,6 +37,29 @@ const islands = [
   Obstacle.circle(point(610.0, 440.0), 48.0),
 ]
 
+const legend = Obstacle.rectangle(point(14.0, 600.0), point(560.0, 628.0))
+const page = Page { corner: point(0.0, 0.0), opposite: point(1000.0, 640.0) }
+
+fn Market.caption(self) -> Text { "{@name} {@kilotonnes}" }
+
+// A real program would measure its text. This is enough for most 14-pixel sans-serif fonts.
+fn Market.label(self) -> Label {
+  Label { width: 8.0 * F64(@caption().size) + 4.0, height: 18.0 }
+}
+
+fn exports() -> LabeledMap {
+  destinations =
+    markets.map(market => Destination { at: point(market.x, market.y), amount: market.kilotonnes })
+
+  labeling = Labeling {
+    labels: markets.map(market => market.label()),
+    barring_obstacles: [islands.size],
+    page,
+  }
+
+  flowmap.layout_with_labels(port, destinations, islands[..] + [legend], labeling, max_width: 36.0)
+}
+
 fn polygon_path(corners: [Point]) -> Text {
   pairs = corners.map(corner => "{corner.x.to_fixed(2)},{corner.y.to_fixed(2)}")
   "M{pairs.join(" ")}Z"
@@ -46,16 +71,20 @@ fn bands_path(map: FlowMap, is_widened: Bool) -> Text {
   bands.map(band => polygon_path(band.outline)).join("")
 }
 
-// Puts a market's name just beyond the point of its arrow.
-fn label(market: Market, arrow: Band) -> Html {
-  tip = point(market.x, market.y)
-  heading = (tip - arrow.centerline[arrow.centerline.size - 1]).normalize_or_zero()
-  at = tip + heading * point(48.0, 18.0)
-  "<text x='{at.x.round()}' y='{at.y.round() + 5.0}' text-anchor='middle'>{market.name} {market.kilotonnes}</text>"
+fn label_text(market: Market, label: PlacedLabel) -> Html {
+  at = label.center()
+  "<text x='{at.x.round()}' y='{at.y.round() + 5.0}' text-anchor='middle'>{market.caption()}</text>"
 }
 
-fn picture(map: FlowMap) -> Html {
-  labels = List.filled_by(markets.size, i => label(markets[i], map.bands[i]))
+fn picture(labeled: LabeledMap) -> Html {
+  map = labeled.map
+  var labels = List<Html>(), leaders = ""
+  for i, entry in labeled.labels {
+    label = entry else continue
+    labels.push(label_text(markets[i], label))
+    if label.leader is some(leader) { leaders.add(polygon_path([leader.from, leader.to])) }
+  }
+
   """
     <svg xmlns="http://www.w3.org/2000/svg" viewBox="0 0 1000 640" font-family="sans-serif" font-size="14">
     <rect width="1000" height="640" fill="#eef5f9"/>
@@ -63,6 +92,7 @@ fn picture(map: FlowMap) -> Html {
     <path d="{bands_path(map, true)}" fill="#e9a178"/>
     <path d="{bands_path(map, false)}" fill="#c2491d"/>
     <circle cx="{port.x}" cy="{port.y}" r="{0.7 * map.scale.max_width}" fill="#59250f"/>
+    <path d="{leaders}" stroke="#333"/>
     {labels}
     <rect x="20" y="606" width="40" height="{map.scale.true_width(500)}" fill="#c2491d"/>
     <text x="68" y="618">500 kilotonnes. Pale arrows are drawn wider than their amounts.</text>
@@ -71,11 +101,9 @@ fn picture(map: FlowMap) -> Html {
 }
 
 fn main() {
-  destinations =
-    markets.map(market => Destination { at: point(market.x, market.y), amount: market.kilotonnes })
+  labeled = exports()
+  for overlap in labeled.map.overlaps { Log.line("band {overlap.band} lies on {overlap.other}") }
+  for clash in labeled.clashes { Log.line("label {clash.label} clashes: {clash.other}") }
 
-  map = flowmap.layout(port, destinations, islands, max_width: 36.0)
-  for overlap in map.overlaps { Log.line("band {overlap.band} lies on {overlap.other}") }
-
-  Console.print(picture(map).xml())
+  Console.print(picture(labeled).xml())
 }
