@@ -32,6 +32,24 @@ pub fn layout_with_labels(
   max_width: F64,
   options: Options = Options {},
 ) -> LabeledMap fails Problem uses nothing {
+  claim terminates
+  claim never panics except ["deep recursion"]
+  claim succeeds
+    == (is_drawable(origin, destinations, obstacles, max_width, options)
+      and is_labelable(
+        labeling,
+        destinations,
+        obstacles,
+        options.min_width else (max_width / 20.0),
+      ))
+  claim if succeeds {
+    keeps_flow_rules(result.map, origin, destinations, max_width, options)
+  }
+
+  claim if succeeds {
+    label.are_faithful(result.labels, labeling.labels, destinations.map(each => each.at))
+  }
+
   var job = checked_job(origin, destinations, obstacles, max_width, options)
   check_labels(labeling.labels, destinations.size, job.scale.min_width)
   barriers = checked_barriers(obstacles, labeling.barring_obstacles)
@@ -60,6 +78,11 @@ fn pinned_obstacle(asked: Label) -> Obstacle? {
 }
 
 fn check_labels(labels: [Label?], destination_count: Int, min_width: F64) fails Problem {
+  claim succeeds
+    == (labels.size == destination_count and every entry in labels {
+      if entry is some(asked) { is_placeable(asked, min_width) }
+    })
+
   if labels.size != destination_count { fail :wrong_label_count }
 
   for i, entry in labels {
@@ -72,6 +95,10 @@ fn check_labels(labels: [Label?], destination_count: Int, min_width: F64) fails 
 
 // The other obstacles are left empty, so that these keep their numbers.
 fn checked_barriers(obstacles: [Obstacle], barring: [Int]) -> Terrain fails Problem {
+  claim terminates
+  claim never panics except ["deep recursion"]
+  claim succeeds == every i in barring { 0 <= i < obstacles.size }
+
   var barriers = List.filled(obstacles.size, Obstacle { outline: [] })
   for i in barring {
     if not 0 <= i < obstacles.size { fail :no_such_obstacle(i) }
@@ -82,6 +109,8 @@ fn checked_barriers(obstacles: [Obstacle], barring: [Int]) -> Terrain fails Prob
 }
 
 fn checked_page(page: Page, min_width: F64) -> Bounds fails Problem {
+  claim succeeds == is_page(page, min_width)
+
   Page { corner, opposite } = page
   if not (is_in_range(corner, min_width) and is_in_range(opposite, min_width)) { fail :bad_page }
   if corner.x == opposite.x or corner.y == opposite.y { fail :empty_page }
@@ -90,6 +119,8 @@ fn checked_page(page: Page, min_width: F64) -> Bounds fails Problem {
 
 // `check_point` can fail with `:too_thin`, which wouldn't say whose number is at fault.
 fn is_in_range(at: Point, min_width: F64) -> Bool {
+  claim result == is_usable(at, min_width)
+
   check_point(at, min_width, :too_thin) catch _ { return false }
   true
 }

@@ -128,3 +128,47 @@ spec fn is_usable(at: Point, min_width: F64) -> Bool {
 }
 
 spec fn total_of(destinations: [Destination]) -> Int { destinations.sum(each => each.amount) }
+
+// All that `layout` claims of its map.
+pub spec fn keeps_flow_rules(
+  map: FlowMap,
+  origin: Point,
+  destinations: [Destination],
+  max_width: F64,
+  options: Options,
+) -> Bool {
+  conserves_amounts(map.bands, destinations)
+    and has_one_tip_each(map.bands, destinations)
+    and has_one_path_each(map.bands)
+    and joins_its_ends(map.bands, origin, destinations)
+    and shares_one_scale(map, destinations, max_width, options)
+    and every band in map.bands { 0.0 < band.width <= max_width }
+}
+
+pub spec fn is_labelable(
+  labeling: Labeling,
+  destinations: [Destination],
+  obstacles: [Obstacle],
+  min_width: F64,
+) -> Bool {
+  labeling.labels.size == destinations.size
+    and (every entry in labeling.labels {
+      if entry is some(asked) { is_placeable(asked, min_width) }
+    })
+    and (every i in labeling.barring_obstacles { 0 <= i < obstacles.size })
+    and if labeling.page is some(page) { is_page(page, min_width) }
+}
+
+spec fn is_placeable(asked: Label, min_width: F64) -> Bool {
+  asked.width > 0.0
+    and asked.height > 0.0
+    and is_usable(point(asked.width, asked.height), min_width)
+    and if asked.pinned_at is some(low) { is_usable(low, min_width) }
+}
+
+spec fn is_page(page: Page, min_width: F64) -> Bool {
+  is_usable(page.corner, min_width)
+    and is_usable(page.opposite, min_width)
+    and page.corner.x != page.opposite.x
+    and page.corner.y != page.opposite.y
+}

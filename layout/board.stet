@@ -40,6 +40,7 @@ pub type Board {
   pub readonly labels: List<PlacedLabel?>,
   label_index: Index,
 }
+  claim @patch_index.count() == @patches.size and @label_index.count() == @labels.size
 
 pub fn Board.new(
   drawing: Drawing,
@@ -47,6 +48,11 @@ pub fn Board.new(
   take barriers: Terrain,
   page: Bounds?,
 ) -> Board {
+  proved require every drawn in drawing.shapes { drawn.spine.size > 0 }
+  claim terminates
+  claim never panics except ["deep recursion"]
+  claim result.labels.size == targets.size and every entry in result.labels { entry is none }
+
   scale = drawing.plan.scale
   var patches = List<Patch>()
   for band, drawn in drawing.shapes {
@@ -67,6 +73,10 @@ pub fn Board.new(
 
 // Returns triangles that cover a band, apart from a graze along its start and its edges.
 fn ink(drawn: Shape, scale: Scale) -> List<Triangle> {
+  proved require drawn.spine.size > 0
+  claim terminates
+  claim never panics
+
   spine = drawn.split(graze(scale)).1.spine
   (half, margin) = (drawn.width / 2.0 - graze(scale), rounding * scale.min_width)
   var parts = List<[Point; 3]>()
@@ -86,6 +96,8 @@ fn ink(drawn: Shape, scale: Scale) -> List<Triangle> {
 }
 
 pub fn Board.add(edit self, number: Int, label: PlacedLabel) {
+  require 0 <= number < @labels.size
+
   @labels[number] = label
   @label_index.update(number, extent(label))
 }

@@ -1,8 +1,8 @@
 // Chooses a place for each label, on a drawing that's finished.
 import ./board { Board, Clash }
 import ./bounds { Bounds }
-import ./drawing { Drawing, Job }
-import ./label { Label, PlacedLabel, put }
+import ./drawing { Drawing, Job, is_for, is_valid }
+import ./label { Label, PlacedLabel, are_faithful, is_faithful, put }
 import ./plane { point }
 import ./spot { Wish }
 import ./terrain { Terrain }
@@ -17,8 +17,21 @@ pub fn place(
   take barriers: Terrain,
   page: Bounds?,
 ) -> Placement {
+  proved require is_valid(job) and is_for(drawing, job) and labels.size == job.targets.size
+  claim terminates
+  claim never panics except ["deep recursion"]
+  claim are_faithful(result.labels, labels, job.targets)
+
   var board = Board.new(drawing, job.targets, barriers, page), clashes = List<Clash>()
-  for i in turns(job, labels) {
+  order = turns(job, labels)
+  for turn, i in order {
+    invariant board.labels.size == labels.size
+    invariant every j, entry in labels {
+      if entry is none or order[..turn].has(j) {
+        is_faithful(board.labels[j], entry, job.targets[j], job.targets)
+      }
+    }
+
     label = labels[i] else continue
     low = label.pinned_at else spot.find(board, wish(job, drawing, i, label))
     placed = put(label, low, job.targets[i], job.targets)
@@ -35,11 +48,22 @@ pub fn place(
 
 // A label gives way to those before it: the pinned ones, and then those with larger amounts.
 fn turns(job: Job, labels: [Label?]) -> List<Int> {
+  proved require is_valid(job) and labels.size == job.targets.size
+  claim terminates
+  claim never panics
+  claim every i in result { 0 <= i < labels.size }
+  claim every i in 0..labels.size { result.has(i) }
+
   numbers = List.filled_by(labels.size, i => i)
   numbers.sorted_by(i => (labels[i]?.pinned_at is none, -job.amounts[i], i))
 }
 
 fn wish(job: Job, drawing: Drawing, number: Int, label: Label) -> Wish {
+  proved require is_valid(job) and is_for(drawing, job) and 0 <= number < job.targets.size
+  claim terminates
+  claim never panics
+  claim identical(result.label, label) and identical(result.target, job.targets[number])
+
   target = job.targets[number]
 
   // The box is up to a height from its target, and a rival is under a height from the box. The

@@ -1,6 +1,6 @@
 // Finds the best place for one label, by trying a grid of places round its destination.
 import ./board { Board, Hindrance }
-import ./label { Label, box_of, put }
+import ./label { Label, box_of, is_within_reach, put }
 import ./plane { Point, distance, point }
 
 // These are distances from a destination to its label, in label heights. The last of each list
@@ -16,22 +16,22 @@ const max_slides = 40
 
 type Tier = ahead | beside | on_leader
 
-// How bad a place is. Each field outweighs all of those after it.
+// How bad a place is. Each field outweighs all of those after it, and each fault adds 1 to its own.
 data Rank {
-  label_clashes: Int = 0,
+  label_clashes: F64 = 0.0,
   is_off_page: Bool = false,
-  other_clashes: Int = 0,
+  other_clashes: F64 = 0.0,
   tier: Tier,
-  crossings: Int = 0,
+  crossings: F64 = 0.0,
   leader_length: F64,
   from_ideal: F64,
 }
 
-fn Rank.key(self) -> ((Int, Bool, Int), Int, Int, F64, F64) {
+fn Rank.key(self) -> ((F64, Bool, F64), Int, F64, F64, F64) {
   (@burden(), Int(@tier), @crossings, @leader_length, @from_ideal)
 }
 
-fn Rank.burden(self) -> (Int, Bool, Int) { (@label_clashes, @is_off_page, @other_clashes) }
+fn Rank.burden(self) -> (F64, Bool, F64) { (@label_clashes, @is_off_page, @other_clashes) }
 
 fn Rank.beats(self, other: Rank?) -> Bool {
   if other is some(it) { @key() < it.key() } else { true }
@@ -39,9 +39,9 @@ fn Rank.beats(self, other: Rank?) -> Bool {
 
 fn Rank.add(edit self, hindrance: Hindrance) {
   match hindrance {
-    :label(_) | :leader_through(_) => @label_clashes += 1
+    :label(_) | :leader_through(_) => @label_clashes += 1.0
     :off_page => @is_off_page = true
-    :band(_) | :obstacle(_) | :origin => @other_clashes += 1
+    :band(_) | :obstacle(_) | :origin => @other_clashes += 1.0
   }
 }
 
@@ -54,6 +54,10 @@ data Spot { low: Point, rank: Rank? = none }
 
 // Returns the label's low corner.
 pub fn find(board: Board, wish: Wish) -> Point {
+  claim terminates
+  claim never panics
+  claim is_within_reach(wish.label, result, wish.target)
+
   (label, ideal) = (wish.label, ideal_place(wish))
 
   // A label that's too small for rounding to spare it may have nowhere else within reach.
@@ -91,6 +95,9 @@ fn ideal_place(wish: Wish) -> Point {
 
 // Where a label of this length might begin along one axis, from the nearest to the farthest.
 fn stops(target: F64, length: F64, height: F64, gaps: [F64]) -> List<F64> {
+  claim terminates
+  claim never panics
+
   slides = (4.0 * length / height).to_int_clamped(2, max_slides)
   var found = List.filled_by(slides + 1, i => target - length * (F64(i) / F64(slides)))
   for gap in gaps {
@@ -101,11 +108,15 @@ fn stops(target: F64, length: F64, height: F64, gaps: [F64]) -> List<F64> {
 }
 
 fn Spot.is_clear(self, tier: Tier) -> Bool {
-  @rank is some(rank) and rank.burden() == (0, false, 0) and rank.tier == tier
+  @rank is some(rank) and rank.burden() == (0.0, false, 0.0) and rank.tier == tier
 }
 
 // Moves to a place if it's better. Counting its faults is slow, so that stops once it has lost.
 fn Spot.try_place(edit self, board: Board, wish: Wish, low: Point) {
+  claim terminates
+  claim never panics
+  claim identical(@low, old @low) or is_within_reach(wish.label, @low, wish.target)
+
   placed = put(wish.label, low, wish.target, wish.rivals)
   box = box_of(placed)
   gap = box.distance(wish.target)
@@ -124,7 +135,7 @@ fn Spot.try_place(edit self, board: Board, wish: Wish, low: Point) {
       not rank.beats(@rank)
     })
     or (placed.leader is some(leader) and board.any_crossing(leader, () => {
-      rank.crossings += 1
+      rank.crossings += 1.0
       not rank.beats(@rank)
     }))
 

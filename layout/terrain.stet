@@ -105,6 +105,9 @@ pub fn Terrain.obstacles_at(self, at: Point) -> List<Int> {
 
 // Returns the obstacles that a box is over `depth` into, or that its center is in.
 pub fn Terrain.obstacles_under(self, box: Bounds, depth: F64) -> List<Int> {
+  claim terminates
+  claim never panics
+
   var found = @obstacles_at(box.center())
   for edge in @edges_in(box) {
     if box.is_cut_by(edge.from, edge.to, depth) { found.push_unique(edge.obstacle) }
