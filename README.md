@@ -2,7 +2,8 @@
 
 Merges flows from one origin to many destinations into a branching tree of smooth bands, each as
 wide as the amount it carries. It steers them around obstacles, ends each in an arrowhead, and
-reports any overlap that it couldn't remove. You get polygons, to draw however you like.
+reports any overlap that it couldn't remove. It can also place a label for each destination. You get
+polygons and boxes, to draw however you like.
 
 Add it to a Stet project with `stet add PATH/TO/THIS/FOLDER local/flowmap`.
 
@@ -87,8 +88,92 @@ obstacles' corners. With 20 destinations, a sea of 400 small circles takes about
 seconds with 120 ragged islands, 0.3 with 500, and 1 with 1,400. A map that needs every try takes up
 to ten times as long, and 10,000 circles can take half a minute.
 
+## Labels
+`layout_with_labels` takes a `Labeling` as well, and finds a box for each label. You draw the text.
+
+```stet
+import local/flowmap { Destination, Label, Labeling, Obstacle, Page, point }
+
+fn main() {
+  port = point(0.0, 0.0)
+  destinations = [
+    Destination { at: point(400.0, 80.0), amount: 60 },
+    Destination { at: point(400.0, -80.0), amount: 39 },
+    Destination { at: point(380.0, -140.0), amount: 1 },
+  ]
+
+  legend = Obstacle.rectangle(point(410.0, 60.0), point(500.0, 150.0))
+  labeling = Labeling {
+    labels: [
+      Label { width: 60.0, height: 12.0 },
+      Label { width: 45.0, height: 12.0, pinned_at: point(440.0, -86.0) },
+      none,
+    ],
+    barring_obstacles: [0],
+    page: Page { corner: point(-50.0, -160.0), opposite: point(500.0, 150.0) },
+  }
+
+  labeled = flowmap.layout_with_labels(port, destinations, [legend], labeling, max_width: 20.0)
+  // Draw labeled.map as before.
+  for i, entry in labeled.labels {
+    label = entry else continue
+    Console.print("label {i} is centered on {label.center().x.round()}, {label.center().y.round()}")
+    if label.leader is some(leader) {
+      Console.print("  with a leader from {leader.from.x}, {leader.from.y}")
+    }
+  }
+
+  for clash in labeled.clashes { Console.print("label {clash.label} clashes: {clash.other}") }
+}
+```
+```
+label 0 is centered on 379, 86
+label 1 is centered on 463, -80
+  with a leader from 440, -80
+```
+
+| Field of `Labeling` | What it is |
+|-|-|
+| `labels` | A `Label` or none for each destination, in the same order. Its size includes any padding. `pinned_at` fixes its corner with the least x and y, which is the top left in SVG. |
+| `barring_obstacles` | The indexes of the obstacles that labels must keep off. They may lie on the others. |
+| `page` | A rectangle for the labels to stay in. It doesn't limit the bands. |
+
+`labeled.labels[i]` is destination i's label, with its `low` corner, `width` and `height`. It's
+*beside* its destination if the box's nearest point is within one label height of it, and no other
+destination is nearer to the box. Any other label has a `leader`, a line from that nearest point to
+the destination, so draw those too.
+
+`labeled.clashes` lists each of these once, apart from `labeled.map.overlaps`. Touching, or a graze
+of a tenth of `min_width`, isn't a clash.
+
+| `clash.other` | What's wrong with `clash.label` |
+|-|-|
+| `:band(i)` | It lies on a band, which may be its own arrow. |
+| `:label(i)` | It lies on another label, whose number is higher. |
+| `:obstacle(i)` | It lies on an obstacle that bars labels. |
+| `:origin` | It's within 0.75 of `max_width` of the origin, where your marker goes. |
+| `:off_page` | Some of it is off the page. |
+| `:leader_through(i)` | Its leader goes through another label. |
+
+A label goes just ahead of its arrow's point if it has no clash there, or else beside its
+destination, or else within six label heights, on a leader that avoids bands and other leaders where
+it can. Failing that, it still comes back within six heights, and its clashes are reported. The
+label with the smaller amount gives way, or the later one on a tie.
+
+**This is a search that can miss.** It tries a grid of places, so it may overlook a gap that a label
+only just fits, and it never moves one label to make room for a later one. Pin any that you'd rather
+have elsewhere.
+
+The other labels give way to a pinned one, and bands steer round it as they would round an obstacle.
+A band that lies on it is a clash, and not an overlap. Nothing else in a `Labeling` changes the
+bands, so you can translate the names and keep your picture.
+
+A thousand labels add about 0.1 seconds if they have room, and 1 if they'd cover the map twice over.
+Labels that are each a fifth of the map across take 4 or more. A pinned label costs what an obstacle
+does, so pinning all thousand took 25.
+
 ## What's proved
-For every call of `layout` that returns a map:
+For every call of `layout` or `layout_with_labels` that returns a map:
 - The amount entering each fork equals the sum of the amounts leaving it, and the trunks add up to
   the destinations' total.
 - Every destination is the tip of exactly one band, which carries its amount, and exactly one chain
@@ -99,16 +184,22 @@ For every call of `layout` that returns a map:
 - Every trunk's centerline starts exactly on the origin. Every arrow has an arrowhead, whose point
   is exactly on its destination and is a corner of its outline.
 
-It's also proved that `layout` refuses just the input that NOTES.md lists, and that it always
-finishes and never panics, whatever it's given. The compiler checks that it can't read a clock,
-random numbers or anything else but its arguments.
+And for its labels:
+- Every label that you ask for comes back once, at its size, and no other does. A pinned one is at
+  its place, and any other is within six of its heights of its destination.
+- A label has no leader just if it's beside its destination. A leader runs from the box's nearest
+  point, and ends exactly on the destination.
+
+It's also proved that both calls refuse just the input that NOTES.md lists, and that they always
+finish and never panic, whatever they're given. The compiler checks that they can't read a clock,
+random numbers or anything else but their arguments.
 
 The proofs stop here:
 - They don't limit time or memory, and assume that neither runs out.
 - They don't cover running out of stack. Two functions recurse, and neither goes much over 50 calls
   deep.
 - They trust Stet's standard library, including a few claims about it that nothing proves.
-- They're about `layout`, and not `Obstacle.circle` or `Obstacle.rectangle`.
+- They're about those two calls, and not `Obstacle.circle` or `Obstacle.rectangle`.
 
 ## What's only tested
 The rest of the geometry is measured on the outlines of generated maps, many of them crowded, with
@@ -123,6 +214,12 @@ many values of `min_width`:
   folds, and on walls that line up exactly with a band.
 - A trunk's first stretch is reported on an obstacle just if its middle goes in. That's checked with
   walls, rocks and shores right beside the origin.
+- Each clash that's reported is real, and each that's more than a graze is reported once.
+- With labels, the bands and overlaps are just what `layout` gives with an obstacle for each pinned
+  label, less the overlaps with those.
+
+Which place a label gets is tested by examples, and test/labels.stet checks that a thousand labels
+add under 2 seconds.
 
 Examples test which `Problem` a refusal gives, which branches `max_turn_degrees` lets join, and that
 laying a map out twice gives the same map. Nothing compares maps between machines.

@@ -4,6 +4,8 @@
 //     map = flowmap.layout(port, destinations, obstacles, max_width: 30.0)
 //     for band in map.bands { fill_polygon(band.outline) }
 //
+// `layout_with_labels`, in labeling.stet, also places a label for each destination.
+//
 // Points and widths share one flat unit, such as pixels, so project a globe's coordinates first.
 // "Left" and "counterclockwise" are as seen with y pointing up.
 

@@ -1,4 +1,5 @@
-// The terms that `layout`'s claims use. They're only for proofs, and are never compiled.
+// The terms that the claims on `layout` and `layout_with_labels` use. They're only for proofs, and
+// are never compiled.
 part of flowmap
 
 // What enters a fork leaves it, and what leaves the origin is what the destinations get.
