@@ -7,9 +7,10 @@ import ./helpers { block, reports, to }
 const east = [to(400.0, 0.0, 1)]
 
 test "a label goes just ahead of its arrow's point" {
-  label = label_of(sound_labels(from_home(east), Labeling { labels: [usual] }), 0)
+  result = sound_labels(from_home(east), Labeling { labels: [usual] })
+  label = label_of(result, 0)
   expect 400.0 <= label.low.x <= 412.0 and label.low.y < 0.0 < label.high().y
-  expect label.leader is none
+  expect label.leader is none and result.clashes == []
 }
 
 test "an arrow points into its label, whichever way it heads" {
