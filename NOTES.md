@@ -1,10 +1,10 @@
 # Notes
 
 ## Open questions
-- May `Destination`, `Obstacle`, `Options` and `FlowMap` gain fields? A program that takes one apart
-  without `..` would stop compiling, and today's programs have to work unchanged. So for now labels
-  have a call of their own, `layout_with_labels`, which refers to destinations and obstacles by
-  number.
+- What should happen if a band would carry more than `full_amount`? Its true width would be over
+  `max_width`, which rule 4 forbids, and any other width would break rules 3 and 11. So for now that
+  map is refused. A total over `full_amount` is still drawn if its trunks each fit. Would you rather
+  have every such total refused, which is easier to foresee, or have the wide band drawn?
 
 ## Rules that must always hold
 1. Nothing is lost or invented: what enters a fork equals the sum of what leaves it, and what leaves
@@ -27,15 +27,23 @@
 9. A reader can tell whose label it is: each is beside its own destination, or has a leader that
    ends exactly on it.
 10. I'm told of every clash, and every clash that I'm told of is real.
+11. On any two maps with the same `full_amount`, `max_width` and `min_width`, the same amount is
+    drawn at the same width.
+12. One legend is true for all of those maps.
 
 ## Other rules
+- The options and results may gain fields, so long as a program that only builds them and reads
+  their fields works unchanged. Labels keep their own call.
 - Amounts are whole numbers, so that their sums are exact. A caller with 2.5 tonnes passes 2,500
   kilograms.
 - There may be several trunks. Destinations on opposite sides of the origin get one each.
 - A branch also gets its own trunk if it has no room to fork. A destination needs about twice its
   arrowhead's length, beyond the first `max_width / 2` from the origin, and up to twice that on a
   map that would otherwise have overlaps.
-- The widest width goes to the total of all the amounts, which several trunks share.
+- The widest width goes to `full_amount`, or without that to the total of all the amounts, which
+  several trunks share. Giving exactly the total is the same as leaving it out.
+- Whatever else is measured in `max_width`, such as the default `min_width`, the origin's marker and
+  the narrowest strait, is the same for any `full_amount`.
 - With no obstacles, no fork is farther from the origin than a destination that it feeds.
 - An arrow that obstacles turn by less than 60 degrees still points outward. One that they turn more
   stays within 90 degrees of the last leg of its way round them.
@@ -46,11 +54,15 @@
   origin, and an obstacle without two different points.
 - It refuses a `max_turn_degrees` that isn't over 0 and under 90, and a `min_width` over
   `max_width`.
+- It refuses a `full_amount` that isn't over 0, even with no destinations.
+- It refuses a map if a destination, or the branches that join on the first try, would give a band
+  more than `full_amount`. Branches aren't kept apart to make them fit. A later try, to clear
+  overlaps, is passed over if it has such a band.
 - It refuses numbers that floats can't work with: a coordinate or a width that's NaN or beyond 1e50,
   and a `min_width` under 1e-50, or under a billionth of `max_width` or of any coordinate. Right at
   a billionth of a length that a float can't hold, such as 1.1, rounding decides.
 - No destinations give an empty map. An amount of 0 still gets an arrow, which is widened.
-- If every amount is 0, `scale.true_width` answers as if the total were 1.
+- If every amount is 0 and no `full_amount` is given, the scale's `full_amount` is 1.
 - Destinations in the same place get an arrow each.
 - An origin or a destination inside an obstacle is still served, and the overlap is reported.
 - A trunk's first `max_width / 2` is measured along its middle. Only the trunk may lie on an
@@ -76,9 +88,9 @@
 - The same input always gives the same map.
 
 ## Other rules for labels
-- `layout_with_labels` refuses what `layout` does. It also refuses a width or a height that isn't
-  over 0, a page with no area, and a size, a pin or a page's corner that would be refused as a
-  coordinate. The message names the destination or the page.
+- `layout_with_labels` refuses what `layout` does, with an obstacle for each pinned label. It also
+  refuses a width or a height that isn't over 0, a page with no area, and a size, a pin or a page's
+  corner that would be refused as a coordinate. The message names the destination or the page.
 - It refuses a list of labels that isn't as long as the destinations, and a barring obstacle's
   number that isn't in the list of obstacles. Giving a number twice is harmless.
 - A page's two corners may be given in any order.
