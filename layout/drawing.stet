@@ -87,7 +87,7 @@ fn wider_scale(scale: Scale, max_width: F64) -> Scale? {
   // Without this step, `draw`'s proof has to work out the division for itself, which is slow.
   min_width = max(scale.min_width, max_width / 20.0)
   prove 0.0 < min_width <= max_width
-  Scale.new(scale.total, min_width, max_width)
+  Scale.new(scale.total, min_width, max_width, scale.full_amount)
 }
 
 // Whether an arrow that pointed outward now points back. An obstacle that only a wider band would
