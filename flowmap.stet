@@ -49,6 +49,9 @@ pub data Options {
   // Two branches join if neither has to turn more than this from the way that the flow is heading.
   // It's over 0 and under 90. A larger angle gives fewer trunks.
   max_turn_degrees: F64 = 45.0,
+  // The amount that `max_width` stands for, which is over 0. Give the same one to each map in a
+  // series. No band may carry more. The default is the total of the map's amounts.
+  full_amount: Int? = none,
 }
 
 // A stretch of the flow, from the origin or a fork to the next fork or a destination.
@@ -91,6 +94,8 @@ pub type Problem =
   | no_such_obstacle(Int)
   | bad_page
   | empty_page
+  | bad_full_amount
+  | full_amount_too_small
 
 Problem is Shown {
   fn text(self) -> Text {
@@ -114,14 +119,17 @@ Problem is Shown {
       :no_such_obstacle(i) => "there's no obstacle {i} to bar labels"
       :bad_page => "the page's corners must have coordinates {within_range}"
       :empty_page => "the page has no area"
+      :bad_full_amount => "full_amount must be over 0"
+      :full_amount_too_small =>
+        "a band would be wider than max_width, so raise full_amount: the amounts' total is enough"
     }
   }
 }
 
 const within_range = "no farther from 0 than 1e50, or than a billion times min_width"
 
-// Lays out the flows. The total of the amounts is drawn `max_width` wide. It can't read a clock or
-// anything else, so the same input always gives the same map.
+// Lays out the flows. `options.full_amount`, or else the total of the amounts, is drawn `max_width`
+// wide. It can't read a clock or anything else, so the same input always gives the same map.
 pub fn layout(
   origin: Point,
   destinations: [Destination],
@@ -132,7 +140,10 @@ pub fn layout(
   // The two functions that recurse go at most about 50 calls deep, which the prover doesn't count.
   claim terminates
   claim never panics except ["deep recursion"]
-  claim succeeds == is_drawable(origin, destinations, obstacles, max_width, options)
+  claim if succeeds or total_fits(destinations, options) {
+    succeeds == is_drawable(origin, destinations, obstacles, max_width, options)
+  }
+
   claim if succeeds { conserves_amounts(result.bands, destinations) }
   claim if succeeds { has_one_tip_each(result.bands, destinations) }
   claim if succeeds { has_one_path_each(result.bands) }
@@ -143,7 +154,7 @@ pub fn layout(
   }
 
   job = checked_job(origin, destinations, obstacles, max_width, options)
-  Drawing { plan, shapes, overlaps } = drawing.draw(job)
+  Drawing { plan, shapes, overlaps } = drawing.draw(job) else fail :full_amount_too_small
   FlowMap { bands: bands_of(plan, shapes), overlaps, scale: plan.scale }
 }
 
@@ -158,7 +169,7 @@ fn bands_of(plan: Plan, shapes: [Shape]) -> List<Band> {
   claim every i, band in result { has_ends_of(band, shapes[i]) }
   claim result.sum(from_origin) == plan.tree.amounts.sum()
   claim every band in result { is_to_scale(band, plan.scale) }
-  claim if plan.scale.total == plan.tree.amounts.sum() {
+  claim if (every branch in plan.tree.branches { branch.amount <= plan.scale.full_amount }) {
     every band in result { 0.0 < band.width <= plan.scale.max_width }
   }
 
@@ -190,6 +201,7 @@ fn checked_job(
   claim if succeeds {
     result.amounts == destinations.map(each => each.amount)
       and result.scale.total == total_of(destinations)
+      and result.scale.full_amount == full_amount_of(destinations, options)
       and result.amounts.sum() == total_of(destinations)
       and has_widths(result.scale, max_width, options)
       and drawing.is_valid(result)
@@ -202,6 +214,7 @@ fn checked_job(
   if not 0.0 < min_width <= max_width { fail :bad_min_width }
   if min_width < min_length or min_width < max_width / max_ratio { fail :too_thin }
   if not 0.0 < options.max_turn_degrees < 90.0 { fail :bad_max_turn }
+  if options.full_amount is some(amount) and amount <= 0 { fail :bad_full_amount }
 
   check_point(origin, min_width, :bad_origin)
   total = checked_total(origin, destinations, min_width)
@@ -211,7 +224,7 @@ fn checked_job(
     targets: destinations.map(each => each.at),
     amounts: destinations.map(each => each.amount),
     terrain: Terrain.new(obstacles),
-    scale: Scale.new(total, min_width, max_width),
+    scale: Scale.new(total, min_width, max_width, options.full_amount),
     max_turn: options.max_turn_degrees.to_radians(),
   }
 }

@@ -34,14 +34,17 @@ pub fn layout_with_labels(
 ) -> LabeledMap fails Problem uses nothing {
   claim terminates
   claim never panics except ["deep recursion"]
-  claim succeeds
-    == (is_drawable(origin, destinations, obstacles, max_width, options)
-      and is_labelable(
-        labeling,
-        destinations,
-        obstacles,
-        options.min_width else (max_width / 20.0),
-      ))
+  claim if succeeds or total_fits(destinations, options) {
+    succeeds
+      == (is_drawable(origin, destinations, obstacles, max_width, options)
+        and is_labelable(
+          labeling,
+          destinations,
+          obstacles,
+          options.min_width else (max_width / 20.0),
+        ))
+  }
+
   claim if succeeds {
     keeps_flow_rules(result.map, origin, destinations, max_width, options)
   }
@@ -59,7 +62,7 @@ pub fn layout_with_labels(
   pinned = labeling.labels.filter_map(entry => pinned_obstacle(try entry))
   if not pinned.is_empty() { job.terrain = Terrain.new(obstacles + pinned) }
 
-  drawn = drawing.draw(job)
+  drawn = drawing.draw(job) else fail :full_amount_too_small
   map = FlowMap {
     bands: bands_of(drawn.plan, drawn.shapes),
     overlaps: drawn.overlaps.filter(

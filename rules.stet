@@ -77,8 +77,18 @@ pub spec fn shares_one_scale(
   options: Options,
 ) -> Bool {
   map.scale.total == total_of(destinations)
+    and map.scale.full_amount == full_amount_of(destinations, options)
     and has_widths(map.scale, max_width, options)
     and every band in map.bands { is_to_scale(band, map.scale) }
+}
+
+spec fn full_amount_of(destinations: [Destination], options: Options) -> Int {
+  options.full_amount else max(total_of(destinations), 1)
+}
+
+// No band could be too wide, however the branches join. It's always so with no `full_amount`.
+pub spec fn total_fits(destinations: [Destination], options: Options) -> Bool {
+  if options.full_amount is some(amount) { total_of(destinations) <= amount }
 }
 
 spec fn has_widths(scale: Scale, max_width: F64, options: Options) -> Bool {
@@ -89,7 +99,7 @@ spec fn has_widths(scale: Scale, max_width: F64, options: Options) -> Bool {
 // A band has its share of the widest width, unless that's too thin, and then it's marked. A legend
 // gets the same share for the same amount.
 spec fn is_to_scale(band: Band, scale: Scale) -> Bool {
-  true_width = scale.max_width * (F64(band.amount) / F64(max(scale.total, 1)))
+  true_width = scale.max_width * (F64(band.amount) / F64(scale.full_amount))
   band.is_widened == (true_width < scale.min_width)
     and identical(band.width, if band.is_widened { scale.min_width } else { true_width })
     and identical(scale.true_width(band.amount), true_width)
@@ -106,6 +116,7 @@ pub spec fn is_drawable(
   1e-50 <= min_width <= max_width <= 1e50
     and max_width / 1e9 <= min_width
     and 0.0 < options.max_turn_degrees < 90.0
+    and (if options.full_amount is some(amount) { amount > 0 })
     and total_of(destinations) <= Int.max_value()
     and is_usable(origin, min_width)
     and (every each in destinations { is_reachable(each, origin, min_width) })

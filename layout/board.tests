@@ -15,7 +15,8 @@ fn lies_on_arrow(low: Point, side: F64) -> Bool {
   }
 
   label = PlacedLabel { low, width: side, height: side, leader: none }
-  Board.new(drawing.draw(job), job.targets, Terrain.new([]), none)
+  drawn = drawing.draw(job) else panic("its one band fits")
+  Board.new(drawn, job.targets, Terrain.new([]), none)
     .any_clash(0, label, clash => clash.other == :band(0))
 }
 

@@ -44,19 +44,21 @@ const approaches = [
 // band were each of these shares of its diagonal, and then drawn at its true widths.
 const planning_shares = [0.005, 0.01, 0.02]
 
-// Returns the first drawing that has no overlaps, or else the one with the fewest.
-pub fn draw(job: Job) -> Drawing {
+// Returns the first drawing that has no overlaps, or else the one with the fewest. It returns none
+// if the first approach would make a band wider than `max_width`.
+pub fn draw(job: Job) -> Drawing? {
   proved require is_valid(job)
   claim terminates
   claim never panics except ["deep recursion"]
-  claim is_for(result, job)
+  claim if job.amounts.sum() <= job.scale.full_amount { result is not none }
+  claim if result is some(drawing) { is_for(drawing, job) }
 
   chart = chart_for(job.terrain, job.scale)
-  var best = attempt(job, job.scale, chart, approaches[0])
+  var best = try attempt(job, job.scale, chart, approaches[0])
   for approach in approaches[1..] {
     if best.overlaps.is_empty() { break }
 
-    drawing = attempt(job, job.scale, chart, approach)
+    drawing = attempt(job, job.scale, chart, approach) else continue
     if drawing.overlaps.size < best.overlaps.size { best = drawing }
   }
 
@@ -65,7 +67,7 @@ pub fn draw(job: Job) -> Drawing {
     if best.overlaps.is_empty() { break }
 
     wider = wider_scale(job.scale, share * distance(bounds.low, bounds.high)) else continue
-    drawing = attempt(job, wider, chart_for(job.terrain, wider), approaches[0])
+    drawing = attempt(job, wider, chart_for(job.terrain, wider), approaches[0]) else continue
     if drawing.overlaps.size < best.overlaps.size and not adds_hook(best.plan, drawing.plan) {
       best = drawing
     }
@@ -107,17 +109,23 @@ fn points_outward(plan: Plan, tip: Int) -> Bool {
   plan.end(tip).heading.dot(direction(plan.origin, plan.end(tip).at)) > 0.0
 }
 
-// The courses are planned for bands of `scale`, and drawn at the job's own.
-fn attempt(job: Job, scale: Scale, chart: Chart, approach: Approach) -> Drawing {
+// The courses are planned for bands of `scale`, and drawn at the job's own. It returns none if a
+// band would carry more than the full amount, and so be wider than `max_width`.
+fn attempt(job: Job, scale: Scale, chart: Chart, approach: Approach) -> Drawing? {
   proved require is_valid(job)
   claim terminates
   claim never panics except ["deep recursion"]
-  claim is_for(result, job)
+  claim if job.amounts.sum() <= job.scale.full_amount { result is not none }
+  claim if result is some(drawing) { is_for(drawing, job) }
 
   strait = scale.max_width * approach.strait_share
   ways = Routes.new(job.terrain, job.origin, job.targets, chart, strait / 2.0)
   var plan = Plan { origin: job.origin, scale, tree: Tree.new(job.amounts), courses: [] }
   sweep.grow(edit plan, job.targets, ways, job.max_turn * approach.turn_share, approach.roominess)
+
+  // The amounts are settled now, and relaxing bands that are far too wide would be slow.
+  if plan.tree.branches.any(branch => branch.amount > job.scale.full_amount) { return none }
+
   if chart.is_crowded { pins.pin(edit plan, job.terrain) }
   relax.relax(edit plan, job.terrain, approach.first_pressure)
   plan.scale = job.scale
@@ -134,6 +142,7 @@ pub spec fn is_valid(job: Job) -> Bool {
 pub spec fn is_for(drawing: Drawing, job: Job) -> Bool {
   drawing.plan.tree.amounts == job.amounts
     and identical(drawing.plan.scale, job.scale)
+    and (every branch in drawing.plan.tree.branches { branch.amount <= job.scale.full_amount })
     and drawing.shapes.size == drawing.plan.tree.branches.size
     and drawing.plan.connects(job.origin, job.targets)
     and every branch, drawn in drawing.shapes { drawn.follows(drawing.plan, branch) }

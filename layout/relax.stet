@@ -252,7 +252,8 @@ spec fn Relaxer.fits(self, plan: Plan) -> Bool {
     and @index.count() == count
 }
 
-// The same branches feed each other, the trunks start where they did, and the arrows end there.
+// The same branches feed each other the same amounts, the trunks start where they did, and the
+// arrows end there.
 pub spec fn keeps_ends(before: Plan, after: Plan) -> Bool {
   before.is_complete()
     and after.is_complete()
@@ -262,6 +263,7 @@ pub spec fn keeps_ends(before: Plan, after: Plan) -> Bool {
     and every i, branch in before.tree.branches {
       (was, now) = (before.courses[i], after.courses[i])
       after.tree.branches[i].parent == branch.parent
+        and after.tree.branches[i].amount == branch.amount
         and (branch.parent is not none or identical(now[0].at, was[0].at))
         and (i >= before.tree.amounts.size or identical(now[now.size - 1].at, was[was.size - 1].at))
     }

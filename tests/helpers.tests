@@ -77,8 +77,11 @@ pub fn expect_true_widths(
   expect map.scale.min_width == min_width and map.scale.max_width == max_width
 
   total = destinations.sum(each => each.amount)
+  expect map.scale.total == total
+
+  full = options.full_amount else total
   for band in map.bands {
-    true_width = if total == 0 { 0.0 } else { F64(band.amount) / F64(total) * max_width }
+    true_width = if full == 0 { 0.0 } else { F64(band.amount) / F64(full) * max_width }
     expect band.width == max(true_width, min_width) and band.width <= max_width
     expect band.is_widened == (band.width > true_width)
     for i, middle in band.centerline {

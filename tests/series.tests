@@ -1,0 +1,92 @@
+// Maps that are drawn to one scale, by giving each the same `full_amount`.
+import flowmap { Clash, Destination, FlowMap, Labeling, Options, Problem }
+import ./captions { from_home, pinned, sound_labels }
+import ./crowds { Request }
+import ./helpers { to, trunk_count }
+
+fn year(destinations: [Destination], full_amount: Int = 100) -> Request {
+  Request { ..from_home(destinations), options: Options { full_amount } }
+}
+
+fn clean_year(destinations: [Destination], full_amount: Int = 100) -> FlowMap {
+  map = year(destinations, full_amount).sound_layout()
+  expect map.overlaps == []
+  map
+}
+
+fn pair(first: Int, second: Int) -> List<Destination> {
+  [to(400.0, 80.0, first), to(400.0, -80.0, second)]
+}
+
+fn expect_widths(map: FlowMap, expected: [F64]) {
+  expect map.bands.size == expected.size
+  for i, width in expected { expect map.bands[i].width.is_near(width, 1e-12) }
+}
+
+fn marks(map: FlowMap) -> List<Bool> { map.bands.map(band => band.is_widened) }
+
+test "bands and the legend follow the full amount, and the scale keeps the map's total" {
+  map = clean_year(pair(30, 20))
+  expect_widths(map, [6.0, 4.0, 10.0])
+  expect marks(map) == [false, false, false]
+  expect map.scale.true_width(50) == 10.0 and map.scale.true_width(100) == 20.0
+  expect map.scale.total == 50 and map.scale.full_amount == 100
+}
+
+test "a full amount that's the total changes nothing" {
+  map = clean_year(pair(30, 70))
+  expect_widths(map, [6.0, 14.0, 20.0])
+  expect map == from_home(pair(30, 70)).layout()
+}
+
+test "a band that the full amount makes too thin is widened and marked" {
+  map = clean_year(pair(6, 4))
+  expect_widths(map, [1.2, 1.0, 2.0])
+  expect marks(map) == [false, true, false]
+}
+
+test "several trunks each follow the full amount" {
+  map = clean_year([to(400.0, 0.0, 30), to(-400.0, 0.0, 10)], full_amount: 80)
+  expect_widths(map, [7.5, 2.5])
+  expect trunk_count(map) == 2
+}
+
+test "the legend follows the full amount on a map with no flow" {
+  idle = clean_year([to(400.0, 0.0, 0)])
+  expect_widths(idle, [1.0])
+  expect marks(idle) == [true] and idle.scale.true_width(50) == 10.0
+
+  empty = clean_year([])
+  expect empty.bands == [] and empty.scale.true_width(50) == 10.0
+}
+
+test "a full amount that isn't over 0 is refused by name" {
+  request = year([], each(0, -1, Int.min_value()))
+  expect request.layout() fails :bad_full_amount
+  expect request.with_labels(Labeling { labels: [] }) fails :bad_full_amount
+  expect "{Problem.bad_full_amount}".contains("full_amount")
+}
+
+test "the origin's marker keeps its room from labels, however thin the bands" {
+  result = sound_labels(year([to(400.0, 0.0, 50)]), Labeling { labels: [pinned(-72.0, -6.0)] })
+  expect_widths(result.map, [10.0])
+  expect result.clashes == [Clash { label: 0, other: :origin }] and result.map.overlaps == []
+}
+
+test "an arrow or a trunk that would be wider than the widest is refused by name" {
+  request = year(each(pair(101, 0), pair(60, 41), pair(Int.max_value(), 0)))
+  expect request.layout() fails :full_amount_too_small
+  expect request.with_labels(Labeling { labels: [none, none] }) fails :full_amount_too_small
+  expect "{Problem.full_amount_too_small}".contains("full_amount")
+}
+
+test "a total that's over the full amount is drawn if each trunk fits" {
+  expect_widths(clean_year([to(400.0, 0.0, 100), to(-400.0, 0.0, 60)]), [20.0, 12.0])
+}
+
+test "the full amount may be anything from 1 to the largest Int" {
+  most = Int.max_value()
+  expect_widths(clean_year(pair(1, 0), full_amount: 1), [20.0, 1.0, 20.0])
+  expect_widths(clean_year(pair(1, 0), full_amount: most), [1.0, 1.0, 1.0])
+  expect_widths(clean_year(pair(most - 1, 1), full_amount: most), [20.0, 1.0, 20.0])
+}
