@@ -122,9 +122,7 @@ fn attempt(job: Job, scale: Scale, chart: Chart, approach: Approach) -> Drawing?
   ways = Routes.new(job.terrain, job.origin, job.targets, chart, strait / 2.0)
   var plan = Plan { origin: job.origin, scale, tree: Tree.new(job.amounts), courses: [] }
   sweep.grow(edit plan, job.targets, ways, job.max_turn * approach.turn_share, approach.roominess)
-
-  // The amounts are settled now, and relaxing bands that are far too wide would be slow.
-  if plan.tree.branches.any(branch => branch.amount > job.scale.full_amount) { return none }
+  if not plan.tree.branches.all(branch => job.scale.holds(branch.amount)) { return none }
 
   if chart.is_crowded { pins.pin(edit plan, job.terrain) }
   relax.relax(edit plan, job.terrain, approach.first_pressure)

@@ -27,6 +27,9 @@ pub fn Scale.true_width(self, amount: Int) -> F64 {
   @max_width * share
 }
 
+// Whether a band with this amount is no wider than `max_width`.
+internal fn Scale.holds(self, amount: Int) -> Bool { amount <= @full_amount }
+
 pub fn Scale.needs_widening(self, amount: Int) -> Bool { @true_width(amount) < @min_width }
 
 // The width that a band with this amount is drawn at.

@@ -128,6 +128,14 @@ fn Sweep.start_branch(edit self, edit plan: Plan, end: Point) {
   claim keeps_ends(old plan, plan) and identical(plan.end(old plan.courses.size).at, end)
 
   branch = plan.courses.size
+  @leads = proof_only(@leads + [no_lead])
+
+  // A band that's too wide is never drawn, and steering it round the obstacles could take minutes.
+  if not plan.scale.holds(plan.tree.branches[branch].amount) {
+    plan.courses.push([Knot { at: end, heading: direction(plan.origin, end) }])
+    return make_trunk(edit plan, branch)
+  }
+
   width = plan.width(branch)
   var way = @routes.way_from(end, clearance(plan.scale, width))
 
@@ -139,7 +147,6 @@ fn Sweep.start_branch(edit self, edit plan: Plan, end: Point) {
   }
 
   plan.courses.push([Knot { at: end, heading: direction(@next_place(way), end) }])
-  @leads = proof_only(@leads + [no_lead])
   room = match plan.tree.branches[branch].end {
     :tip(_) => 2.0 * arrowhead_length(plan.scale, width)
     :fork(_, _) => clearance(plan.scale, width)

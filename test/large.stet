@@ -1,5 +1,6 @@
 // Lays out a thousand destinations among rocks and a detailed coastline, as a built program.
-import flowmap { Destination, Obstacle, point }
+// It also times how long they take to be refused, with a `full_amount` that's far too small.
+import flowmap { Destination, Obstacle, Options, point }
 import math { tau }
 import random
 
@@ -11,6 +12,22 @@ fn island(corner_count: Size) -> Obstacle {
       point(600.0 + radius * angle.cos(), radius * angle.sin())
     }),
   }
+}
+
+// This takes under a second. Steering bands that wide round the coast would take minutes.
+fn is_refused_quickly(
+  destinations: [Destination],
+  obstacles: [Obstacle],
+  full_amount: Int,
+) -> Bool {
+  (options, start) = (Options { full_amount }, Clock.monotonic())
+  _ = flowmap.layout(point(0.0, 0.0), destinations, obstacles, 24.0, options) catch e {
+    time = Clock.monotonic() - start
+    Console.print("a full amount of {full_amount} is refused in {time}")
+    return e == :full_amount_too_small and time < 20s
+  }
+
+  false
 }
 
 fn main() -> u8 {
@@ -26,6 +43,9 @@ fn main() -> u8 {
       }
     }
   }
+
+  // The first is too small for nearly every destination, and the second for most forks.
+  if not [1, 1000].all(full => is_refused_quickly(destinations, obstacles, full)) { return 1 }
 
   map = flowmap.layout(point(0.0, 0.0), destinations, obstacles, max_width: 24.0) catch e {
     Log.line("refused: {e}")
