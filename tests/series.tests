@@ -1,7 +1,8 @@
 // Maps that are drawn to one scale, by giving each the same `full_amount`.
 import flowmap { Clash, Destination, FlowMap, Labeling, Options, Problem }
-import ./captions { from_home, pinned, sound_labels }
-import ./crowds { Request }
+import random
+import ./captions { any_labeling, from_home, pinned, sound_labels }
+import ./crowds { Request, crowded }
 import ./helpers { to, trunk_count }
 
 fn year(destinations: [Destination], full_amount: Int = 100) -> Request {
@@ -89,4 +90,79 @@ test "the full amount may be anything from 1 to the largest Int" {
   expect_widths(clean_year(pair(1, 0), full_amount: 1), [20.0, 1.0, 20.0])
   expect_widths(clean_year(pair(1, 0), full_amount: most), [1.0, 1.0, 1.0])
   expect_widths(clean_year(pair(most - 1, 1), full_amount: most), [20.0, 1.0, 20.0])
+}
+
+test "the same amounts are refused or drawn by whether their branches join" {
+  var request = year(pair(60, 60))
+  expect request.layout() fails :full_amount_too_small
+
+  request.options.max_turn_degrees = 10.0
+  expect_widths(request.sound_layout(), [12.0, 12.0])
+}
+
+fn total_of(request: Request) -> Int { request.destinations.sum(each => each.amount) }
+
+fn with_full_amount(take request: Request, full_amount: Int) -> Request {
+  request.options.full_amount = full_amount
+  request
+}
+
+test "giving a crowded map its own total changes nothing" {
+  request = crowded(each(0..40))
+  expect with_full_amount(request, max(total_of(request), 1)).layout() == request.layout()
+}
+
+// The full amount is anything from the total to a thousand times that.
+fn crowded_year(seed: Int) -> Request {
+  var rng = random.new(seed)
+  request = crowded(seed)
+  times = (10).pow(rng.below(4))
+  with_full_amount(request, rng.between(total_of(request) + 1, total_of(request) * times + 1))
+}
+
+test "any crowded map keeps the rules, with a larger full amount" (seed: Int) {
+  _ = crowded_year(seed).sound_layout()
+}
+
+test "labels keep their rules, with a larger full amount" {
+  seed = each(0..30)
+  request = crowded_year(seed)
+  _ = sound_labels(request, any_labeling(seed, request, pin_chance: 0.3))
+}
+
+// Returns whether a crowded map is drawn, with just enough for its largest destination.
+fn is_drawn_when_tight(seed: Int) -> Bool {
+  request = crowded(seed)
+  largest = request.destinations.map(each => each.amount).max() else panic("it has destinations")
+  tight = with_full_amount(request, max(largest, 1))
+  _ = tight.layout() catch e {
+    expect e == :full_amount_too_small and total_of(request) > largest
+    return false
+  }
+
+  _ = tight.sound_layout()
+  true
+}
+
+test "any crowded map keeps the rules or is refused, with a smaller full amount" (seed: Int) {
+  _ = is_drawn_when_tight(seed)
+}
+
+// Each has overlaps on its first try, and a later one joins more than the full amount.
+test "a later try that has too wide a band is passed over" {
+  expect is_drawn_when_tight(each(5, 6, 27))
+}
+
+test "two crowded maps draw the same amount alike, and share a legend" {
+  seed = each(0..30)
+  (first, other) = (with_full_amount(crowded(seed), 60_000), crowded(seed + 1))
+  var second = Request { ..other, max_width: first.max_width, options: first.options }
+  second.destinations[0].amount = first.destinations[0].amount
+
+  (a, b) = (first.layout(), second.layout())
+  expect a.bands[0].width == b.bands[0].width and a.bands[0].is_widened == b.bands[0].is_widened
+  for band in a.bands + b.bands {
+    expect a.scale.true_width(band.amount) == b.scale.true_width(band.amount)
+    expect band.is_widened or band.width == a.scale.true_width(band.amount)
+  }
 }
