@@ -55,9 +55,9 @@
 - It refuses a `max_turn_degrees` that isn't over 0 and under 90, and a `min_width` over
   `max_width`.
 - It refuses a `full_amount` that isn't over 0, even with no destinations.
-- It refuses a map if a destination, or the branches that join on the first try, would give a band
-  more than `full_amount`. Branches aren't kept apart to make them fit. A later try, to clear
-  overlaps, is passed over if it has such a band.
+- A try that gives a band more than `full_amount` is passed over, so the map may get a smaller angle
+  or more room for forks, as one with overlaps does. It's refused if all four of those tries have
+  such a band. Nothing else keeps branches apart to make them fit.
 - It refuses numbers that floats can't work with: a coordinate or a width that's NaN or beyond 1e50,
   and a `min_width` under 1e-50, or under a billionth of `max_width` or of any coordinate. Right at
   a billionth of a length that a float can't hold, such as 1.1, rounding decides.

@@ -45,7 +45,7 @@ const approaches = [
 const planning_shares = [0.005, 0.01, 0.02]
 
 // Returns the first drawing that has no overlaps, or else the one with the fewest. It returns none
-// if the first approach would make a band wider than `max_width`.
+// if every approach would make a band wider than `max_width`.
 pub fn draw(job: Job) -> Drawing? {
   proved require is_valid(job)
   claim terminates
@@ -54,14 +54,16 @@ pub fn draw(job: Job) -> Drawing? {
   claim if result is some(drawing) { is_for(drawing, job) }
 
   chart = chart_for(job.terrain, job.scale)
-  var best = try attempt(job, job.scale, chart, approaches[0])
+  var found = attempt(job, job.scale, chart, approaches[0])
   for approach in approaches[1..] {
-    if best.overlaps.is_empty() { break }
+    fewest = found?.overlaps.size else Int.max_value()
+    if fewest == 0 { break }
 
     drawing = attempt(job, job.scale, chart, approach) else continue
-    if drawing.overlaps.size < best.overlaps.size { best = drawing }
+    if drawing.overlaps.size < fewest { found = drawing }
   }
 
+  var best = try found
   bounds = Bounds.of(job.targets + [job.origin])
   for share in planning_shares {
     if best.overlaps.is_empty() { break }

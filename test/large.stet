@@ -14,7 +14,7 @@ fn island(corner_count: Size) -> Obstacle {
   }
 }
 
-// This takes under a second. Steering bands that wide round the coast would take minutes.
+// This takes a second or two. Steering bands that wide round the coast would take minutes.
 fn is_refused_quickly(
   destinations: [Destination],
   obstacles: [Obstacle],

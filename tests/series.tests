@@ -100,6 +100,13 @@ test "the same amounts are refused or drawn by whether their branches join" {
   expect_widths(request.sound_layout(), [12.0, 12.0])
 }
 
+// They're 40 degrees either side, so they join on the first try, and not with a smaller angle.
+test "a map isn't refused if a later try fits" {
+  destinations = [to(400.0, 336.0, 60), to(400.0, -336.0, 60)]
+  expect trunk_count(clean_year(destinations, full_amount: 120)) == 1
+  expect_widths(clean_year(destinations), [12.0, 12.0])
+}
+
 fn total_of(request: Request) -> Int { request.destinations.sum(each => each.amount) }
 
 fn with_full_amount(take request: Request, full_amount: Int) -> Request {
