@@ -11,7 +11,7 @@
 
 pub module
 
-part labeling, rules
+part labeling, rules, series
 
 import ./layout/board
 import ./layout/bounds { Bounds }
