@@ -48,9 +48,10 @@ Points and widths share one flat unit, such as pixels, so project longitudes and
 | `origin` | Where the flow starts. |
 | `destinations` | A point and an amount for each. Amounts are whole numbers, 0 or more. |
 | `obstacles` | `Obstacle { outline }` for any polygon, or `Obstacle.circle` or `Obstacle.rectangle`. A circle has 24 sides, and its corners stick out by 1% of its radius. |
-| `max_width` | The width of the total of all the amounts. An arrowhead is 1.6 times as wide as its band, plus 3 `min_width`, so it may be wider than this. |
+| `max_width` | The width of the total of all the amounts, or of `options.full_amount` if you give one. An arrowhead is 1.6 times as wide as its band, plus 3 `min_width`, so it may be wider than this. |
 | `options.min_width` | A thinner band is widened to this, and marked. The default is `max_width / 20`. |
 | `options.max_turn_degrees` | Two branches join if neither has to turn more than this. The default is 45. A smaller angle gives more trunks, and a map with overlaps may be tried with less. Smoothing then decides where each fork is drawn. |
+| `options.full_amount` | The amount that `max_width` stands for, as a whole number over 0. The default is the map's total. |
 
 An arrow doesn't turn back toward the origin, unless an obstacle makes it. With no obstacles, each
 arrowhead points within 90 degrees of the straight line from the origin to its destination, even if
@@ -66,7 +67,8 @@ Input that can't be drawn fails with a `Problem`, whose message says what's wron
   avoid hairlines at the forks.
 - `map.overlaps` says which band lies on which other band or obstacle, or on itself, and where.
   A smaller `max_width` often clears them.
-- `map.scale.true_width(amount)` gives the width for a legend.
+- `map.scale.true_width(amount)` gives the width for a legend. `map.scale.total` is the map's own
+  total, and `map.scale.full_amount` is the amount that's `max_width` wide.
 
 Three kinds of overlap aren't reported:
 - For their first `max_width / 2`, trunks may lie on each other, so cover the origin with a marker.
@@ -87,6 +89,43 @@ obstacles' corners. With 20 destinations, a sea of 400 small circles takes about
 1,600 take 0.6. If no flow comes near them, 1,600 take 0.4. A world with 16 ports takes about 0.05
 seconds with 120 ragged islands, 0.3 with 500, and 1 with 1,400. A map that needs every try takes up
 to ten times as long, and 10,000 circles can take half a minute.
+
+## A series of maps
+Each map is scaled to its own total, unless you give it a `full_amount`. To compare maps, give them
+all the same one, with the same `max_width` and `min_width`. It works with labels too.
+
+```stet
+import local/flowmap { Destination, Options, point }
+
+fn main() {
+  port = point(0.0, 0.0)
+  options = Options { full_amount: 100 }
+  for (year, north, south) in [(2025, 30, 70), (2026, 20, 30)] {
+    destinations = [
+      Destination { at: point(400.0, 80.0), amount: north },
+      Destination { at: point(400.0, -80.0), amount: south },
+    ]
+
+    map = flowmap.layout(port, destinations, [], 20.0, options)
+    width = map.bands[0].width.to_fixed(1)
+    Console.print("{year}: {north} of {map.scale.total} is {width} wide")
+    Console.print("  the legend gives {map.scale.true_width(50)} for 50")
+  }
+}
+```
+```
+2025: 30 of 100 is 6.0 wide
+  the legend gives 10 for 50
+2026: 20 of 50 is 4.0 wide
+  the legend gives 10 for 50
+```
+
+Whatever else is measured in `max_width`, such as the default `min_width` and the origin's marker,
+stays the same from year to year.
+
+**Use the largest total in the series,** or a round number above it. No band may be wider than
+`max_width`, so a map that needs a band of more than `full_amount` fails with
+`:full_amount_too_small`. A larger total is only drawn if it's split among trunks that each fit.
 
 ## Labels
 `layout_with_labels` takes a `Labeling` as well, and finds a box for each label. You draw the text.
@@ -178,9 +217,12 @@ For every call of `layout` or `layout_with_labels` that returns a map:
   the destinations' total.
 - Every destination is the tip of exactly one band, which carries its amount, and exactly one chain
   of bands leads there from the origin.
-- Every band's `width` is its share of `max_width`, unless that's under `min_width`. Then it's
-  `min_width`, and just those bands are marked. No `width` is over `max_width`. A legend's
-  `scale.true_width` gives the same share for a band's amount.
+- Every band's `width` is `max_width` times its share of `full_amount`, or else of the total, unless
+  that's under `min_width`. Then it's `min_width`, and just those bands are marked. No `width` is
+  over `max_width`. A legend's `scale.true_width` gives the same share for a band's amount, and
+  `scale.total` is the map's own total.
+- On any two maps with the same `full_amount`, `max_width` and `min_width`, bands with the same
+  amount have the same `width`, and the legends agree on every amount.
 - Every trunk's centerline starts exactly on the origin. Every arrow has an arrowhead, whose point
   is exactly on its destination and is a corner of its outline.
 
@@ -190,9 +232,12 @@ And for its labels:
 - A label has no leader just if it's beside its destination. A leader runs from the box's nearest
   point, and ends exactly on the destination.
 
-It's also proved that both calls refuse just the input that NOTES.md lists, and that they always
-finish and never panic, whatever they're given. The compiler checks that they can't read a clock,
-random numbers or anything else but their arguments.
+It's also proved that both calls refuse the input that NOTES.md lists, and no other, so long as the
+total isn't over `full_amount`. If it is, bad input is still refused, and each try is checked for a
+band that's too wide. That a map whose trunks fit is then drawn is only tested.
+
+Both calls are proved to finish and never panic, whatever they're given. The compiler checks that
+they can't read a clock, random numbers or anything else but their arguments.
 
 The proofs stop here:
 - They don't limit time or memory, and assume that neither runs out.
@@ -217,6 +262,7 @@ many values of `min_width`:
 - Each clash that's reported is real, and each that's more than a graze is reported once.
 - With labels, the bands and overlaps are just what `layout` gives with an obstacle for each pinned
   label, less the overlaps with those.
+- A `full_amount` that's just the total gives the same map as none.
 
 Which place a label gets is tested by examples, and test/labels.stet checks that a thousand labels
 add under 2 seconds.
