@@ -50,7 +50,7 @@ Points and widths share one flat unit, such as pixels, so project longitudes and
 | `obstacles` | `Obstacle { outline }` for any polygon, or `Obstacle.circle` or `Obstacle.rectangle`. A circle has 24 sides, and its corners stick out by 1% of its radius. |
 | `max_width` | The width of the total of all the amounts, or of `options.full_amount` if you give one. An arrowhead is 1.6 times as wide as its band, plus 3 `min_width`, so it may be wider than this. |
 | `options.min_width` | A thinner band is widened to this, and marked. The default is `max_width / 20`. |
-| `options.max_turn_degrees` | Two branches join if neither has to turn more than this. The default is 45. A smaller angle gives more trunks, and a map with overlaps may be tried with less. Smoothing then decides where each fork is drawn. |
+| `options.max_turn_degrees` | Two branches join if neither has to turn more than this. The default is 45. A smaller angle gives more trunks, and a map with overlaps or too wide a band may be tried with less. Smoothing then decides where each fork is drawn. |
 | `options.full_amount` | The amount that `max_width` stands for, as a whole number over 0. The default is the map's total. |
 
 An arrow doesn't turn back toward the origin, unless an obstacle makes it. With no obstacles, each
