@@ -217,11 +217,14 @@ For every call of `layout` or `layout_with_labels` that returns a map:
   the destinations' total.
 - Every destination is the tip of exactly one band, which carries its amount, and exactly one chain
   of bands leads there from the origin.
-- Every band's `width` is `max_width` times its share of `full_amount`, or else of the total, unless
-  that's under `min_width`. Then it's `min_width`, and just those bands are marked. No `width` is
-  over `max_width`. A legend's `scale.true_width` gives the same share for a band's amount, and
-  `scale.total` is the map's own total.
-- On any two maps with the same `full_amount`, `max_width` and `min_width`, bands with the same
+- A band's true width is `max_width` times its amount, divided by `full_amount`, or by the total if
+  you give none. That's its `width`, unless it's under `min_width`. Then it's widened to `min_width`
+  and marked, and no other band is marked.
+- No `width` is over `max_width`. If the total is over `full_amount`, that's checked on every call,
+  and a map that needs a wider band is refused.
+- For a legend, `scale.true_width` gives each band's true width, and `scale.total` is the map's own
+  total.
+- If you give two maps the same `full_amount`, `max_width` and `min_width`, bands with the same
   amount have the same `width`, and the legends agree on every amount.
 - Every trunk's centerline starts exactly on the origin. Every arrow has an arrowhead, whose point
   is exactly on its destination and is a corner of its outline.
@@ -229,21 +232,23 @@ For every call of `layout` or `layout_with_labels` that returns a map:
 And for its labels:
 - Every label that you ask for comes back once, at its size, and no other does. A pinned one is at
   its place, and any other is within six of its heights of its destination.
-- A label has no leader just if it's beside its destination. A leader runs from the box's nearest
-  point, and ends exactly on the destination.
+- A label that's beside its destination has no leader, and every other label has one. It runs from
+  the box's nearest point, and ends exactly on the destination.
 
-It's also proved that both calls refuse the input that NOTES.md lists, and no other, so long as the
-total isn't over `full_amount`. If it is, bad input is still refused, and each try is checked for a
-band that's too wide. That a map whose trunks fit is then drawn is only tested.
+Both calls are proved to refuse the bad input that NOTES.md lists, and to draw any other map whose
+total isn't over `full_amount`. It's only tested that a larger total is drawn when its trunks fit.
 
 Both calls are proved to finish and never panic, whatever they're given. The compiler checks that
 they can't read a clock, random numbers or anything else but their arguments.
 
 The proofs stop here:
+- They cover a band's amount, `width` and links, and the end points above, but not the rest of its
+  shape. It's only tested that an outline is as wide as its `width` and meets its parent's, and that
+  the lists of overlaps and clashes are right.
 - They don't limit time or memory, and assume that neither runs out.
 - They don't cover running out of stack. Two functions recurse, and neither goes much over 50 calls
   deep.
-- They trust Stet's standard library, including a few claims about it that nothing proves.
+- They trust Stet's standard library, some of which isn't proved.
 - They're about those two calls, and not `Obstacle.circle` or `Obstacle.rectangle`.
 
 ## What's only tested
