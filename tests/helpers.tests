@@ -26,6 +26,26 @@ pub fn reports(map: FlowMap) -> List<(Int, Obstruction)> {
 
 pub fn trunk_count(map: FlowMap) -> Int { map.bands.count(band => band.parent is none) }
 
+// The way to a destination runs along the middles of its bands, and on to its arrow's point.
+pub fn way(map: FlowMap, tip: Int) -> List<Point> {
+  head = map.bands[tip].arrowhead else panic("only a tip has an arrowhead")
+  var points: List<Point> = [head.point], next: Int? = tip
+  while next is some(band) {
+    points = map.bands[band].centerline + points
+    next = map.bands[band].parent
+  }
+
+  points
+}
+
+// The length of that way, as a multiple of the straight distance.
+pub fn detour(map: FlowMap, tip: Int) -> F64 {
+  points = way(map, tip)
+  var length = 0.0
+  for i in 1..points.size { length += (points[i] - points[i - 1]).length() }
+  length / (points[points.size - 1] - points[0]).length()
+}
+
 // Whether an arrowhead's heading, from the middle of its base to its point, is within 90 degrees of
 // the straight line from the origin.
 pub fn points_outward(arrow: Band, origin: Point) -> Bool {

@@ -3,22 +3,7 @@ import flowmap { Destination, FlowMap, Obstacle, Options, layout, point }
 import math { tau }
 import random
 import ./helpers {
-  block, clean_layout, expect_no_hooks, home, points_outward, sound_layout, to, trunk_count,
-}
-
-// The length of the way to a destination, along the middles of its bands and on to its point.
-fn way_length(map: FlowMap, tip: Int, destination: Destination) -> F64 {
-  var length = 0.0, at = destination.at, next: Int? = tip
-  while next is some(band) {
-    for earlier in reverse map.bands[band].centerline {
-      length += (at - earlier).length()
-      at = earlier
-    }
-
-    next = map.bands[band].parent
-  }
-
-  length
+  block, clean_layout, detour, expect_no_hooks, home, points_outward, sound_layout, to, trunk_count,
 }
 
 // Lays out a map whose arrows should all point outward, and take no long way round.
@@ -26,7 +11,7 @@ fn outward_layout(destinations: [Destination], obstacles: [Obstacle] = []) -> Fl
   map = clean_layout(home, destinations, obstacles)
   for i, destination in destinations {
     expect points_outward(map.bands[i], home)
-    expect way_length(map, i, destination) <= 1.5 * destination.at.length()
+    expect detour(map, i) <= 1.5
   }
 
   map
