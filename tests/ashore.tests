@@ -1,5 +1,7 @@
 // An arrow to a destination on land keeps to the sea until it's near, and takes no long way round.
-import flowmap { Clash, Destination, FlowMap, Label, Labeling, Obstacle, Obstruction }
+import flowmap { Clash, Destination, FlowMap, Label, Labeling, Obstacle, Obstruction, Point, point }
+import math { tau }
+import random { Rng }
 import ./captions { from_home, pinned, sound_labels }
 import ./helpers { block, detour, home, reports, sound_layout, to, way }
 import ./ink { is_in, stretches }
@@ -69,4 +71,61 @@ test "an arrow to a distant island doesn't swing" {
   map = sound_layout(home, [to(-17000.0, 0.0, 10)], [island], 10.0)
   expect reports(map) == [(0, :obstacle(0))]
   expect map.bands[0].outline.all(at => at.y.abs() <= 100.0)
+}
+
+// From 3 to 8 destinations, over 100 apart.
+fn roomy(edit rng: Rng) -> List<Destination> {
+  count = rng.between(3, 8)
+  var destinations = List<Destination>()
+  while destinations.size < count {
+    next = to(150.0 + 750.0 * rng.float(), 600.0 * rng.float() - 300.0, rng.between(1, 100))
+    if destinations.all(other => (other.at - next.at).length() > 100.0) { destinations.push(next) }
+  }
+
+  destinations
+}
+
+// An island with a few corners, which reaches from half of `radius` to all of it.
+fn any_island(edit rng: Rng, center: Point, radius: F64) -> Obstacle {
+  (count, phase) = (rng.between(4, 9), rng.float())
+  outline = List.filled_by(count, i => {
+    angle = tau * (F64(i) + phase) / F64(count)
+    center + point(angle.cos(), angle.sin()) * (radius * (0.5 + 0.5 * rng.float()))
+  })
+
+  Obstacle { outline }
+}
+
+test "on a roomy map, each arrow lies on just its own island, and takes no long way round" {
+  var rng = random.new(each(0..16))
+  destinations = roomy(edit rng)
+  islands = destinations.map(each => any_island(edit rng, each.at, 35.0))
+  expect_own_islands(destinations, islands, each(20.0, 2.0), max_detour: 1.5)
+}
+
+test "on a roomy map, each arrow lies on just its own label, and takes no long way round" {
+  var rng = random.new(each(0..12))
+  expect_own_labels(roomy(edit rng), max_detour: 1.5)
+}
+
+test "the way to an island is all but straight, however far off that is" {
+  var rng = random.new(each(0..12))
+  (range, angle) = (each(400.0, 5000.0, 100_000.0), tau * rng.float())
+  destination = to(range * angle.cos(), range * angle.sin(), 1)
+  expect_own_islands([destination], [any_island(edit rng, destination.at, 60.0)], 10.0, 1.02)
+}
+
+test "an arrow to anywhere on a continent crosses little more of it than it has to" {
+  var rng = random.new(each(0..24))
+  (x, y) = (110.0 + 780.0 * rng.float(), 580.0 * rng.float() - 290.0)
+  (land, rock) = (block(100.0, -300.0, 900.0, 300.0), block(x, 2000.0, x + 10.0, 2010.0))
+  map = sound_layout(home, [to(x, y, 1)], [land, rock], 10.0)
+  depth = min(400.0 - (x - 500.0).abs(), 300.0 - y.abs())
+  expect reports(map) == [(0, :obstacle(0))] and length_ashore(map, 0, land) <= 2.0 * depth + 30.0
+  expect way(map, 0).all(at => at.y.abs() < 500.0)
+}
+
+test "an origin that's just off the shore, on it or inland sends its arrow straight in" {
+  land = block(each(30.0, 5.0, 0.0, -5.0, -200.0), -300.0, 900.0, 300.0)
+  expect_own_islands([to(150.0, each(0.0, 40.0), 1)], [land], 20.0, max_detour: 1.02)
 }
