@@ -1,10 +1,7 @@
 # Notes
 
 ## Open questions
-- What should happen if a band would carry more than `full_amount`? Its true width would be over
-  `max_width`, which rule 4 forbids, and any other width would break rules 3 and 11. So for now that
-  map is refused. A total over `full_amount` is still drawn if its trunks each fit. Would you rather
-  have every such total refused, which is easier to foresee, or have the wide band drawn?
+None.
 
 ## Rules that must always hold
 1. Nothing is lost or invented: what enters a fork equals the sum of what leaves it, and what leaves
@@ -65,6 +62,14 @@
 - If every amount is 0 and no `full_amount` is given, the scale's `full_amount` is 1.
 - Destinations in the same place get an arrow each.
 - An origin or a destination inside an obstacle is still served, and the overlap is reported.
+- An arrow to a destination on land, or under a pinned label, keeps to the sea until it's near. That
+  is within about 1.5 times the shortest way in from open water, plus its arrowhead's length and its
+  width. A destination that's within a graze of the shore counts as being at sea.
+- Such arrows fork at sea, unless that leaves other overlaps. Then those that go to the same land
+  may come ashore together and fork there, and each band that's on the land is reported.
+- If the origin is on the same land, the arrow goes overland, unless the sea saves a third of that.
+- A band that's on its destination's land, and only near it, doesn't count as an overlap when tries
+  are compared, and is no reason for another.
 - A trunk's first `max_width / 2` is measured along its middle. Only the trunk may lie on an
   obstacle there, and not a branch that leaves it so soon.
 - A trunk that crosses a wall is reported, even if the origin is within a graze of that wall. Only

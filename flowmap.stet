@@ -154,7 +154,7 @@ pub fn layout(
   }
 
   job = checked_job(origin, destinations, obstacles, max_width, options)
-  Drawing { plan, shapes, overlaps } = drawing.draw(job) else fail :full_amount_too_small
+  Drawing { plan, shapes, overlaps, .. } = drawing.draw(job) else fail :full_amount_too_small
   FlowMap { bands: bands_of(plan, shapes), overlaps, scale: plan.scale }
 }
 

@@ -111,6 +111,9 @@ fn add_subtree(edit nodes: List<Node>, edit leaves: [Int], boxes: [Bounds], edit
   nodes[at].after = nodes.size
 }
 
+// The box round all of them.
+pub fn Index.bounds(self) -> Bounds? { @nodes.first()?.bounds }
+
 // Replaces a box. Searches slow down if boxes move far from where they began.
 pub fn Index.update(edit self, item: Int, bounds: Bounds) {
   require 0 <= item < @leaves.size

@@ -2,6 +2,8 @@
 import ./bounds { Bounds }
 import ./chart { Chart }
 import ./course { Plan, clearance }
+import ./ground { Ground }
+import ./landing
 import ./overlaps { Overlap }
 import ./plane { Point, direction, distance }
 import ./pins
@@ -23,28 +25,41 @@ pub data Job {
   max_turn: F64,
 }
 
-pub data Drawing { plan: Plan, shapes: List<Shape>, overlaps: List<Overlap> }
+// `faults` are the overlaps that another try might avoid.
+pub data Drawing { plan: Plan, shapes: List<Shape>, overlaps: List<Overlap>, faults: List<Overlap> }
 
-// A drawing that has overlaps is tried again another way. Relaxing can get stuck in a tangle that
+// A drawing that has faults is tried again another way. Relaxing can get stuck in a tangle that
 // it would avoid with a different pressure, with joins that turn less than they may, or with forks
 // that leave more room. And routes are chosen before the flow along them is known, so some
 // approaches take straits that only a share of the widest band would fit through, and others go
-// round.
-data Approach { turn_share: F64, first_pressure: F64, strait_share: F64, roominess: F64 }
+// round. Only the first gives each arrow its own landing, so that no fork is on land.
+data Approach {
+  turn_share: F64,
+  first_pressure: F64,
+  strait_share: F64,
+  roominess: F64,
+  shares_landings: Bool = true,
+}
 
 const approaches = [
-  Approach { turn_share: 1.0, first_pressure: 0.03, strait_share: 0.3, roominess: 1.0 },
+  Approach {
+    turn_share: 1.0,
+    first_pressure: 0.03,
+    strait_share: 0.3,
+    roominess: 1.0,
+    shares_landings: false,
+  },
   Approach { turn_share: 1.0, first_pressure: 1.0, strait_share: 1.1, roominess: 1.0 },
   Approach { turn_share: 0.85, first_pressure: 0.1, strait_share: 0.6, roominess: 1.5 },
   Approach { turn_share: 0.7, first_pressure: 0.03, strait_share: 1.1, roominess: 2.0 },
 ]
 
 // The room that the search leaves is in proportion to the bands' widths, but its errors are in
-// proportion to the map. So a map of thin bands that still has overlaps is planned as if its widest
+// proportion to the map. So a map of thin bands that still has faults is planned as if its widest
 // band were each of these shares of its diagonal, and then drawn at its true widths.
 const planning_shares = [0.005, 0.01, 0.02]
 
-// Returns the first drawing that has no overlaps, or else the one with the fewest. It returns none
+// Returns the first drawing that has no faults, or else the one with the fewest. It returns none
 // if every approach would make a band wider than `max_width`.
 pub fn draw(job: Job) -> Drawing? {
   proved require is_valid(job)
@@ -56,21 +71,21 @@ pub fn draw(job: Job) -> Drawing? {
   chart = chart_for(job.terrain, job.scale)
   var found = attempt(job, job.scale, chart, approaches[0])
   for approach in approaches[1..] {
-    fewest = found?.overlaps.size else Int.max_value()
+    fewest = found?.faults.size else Int.max_value()
     if fewest == 0 { break }
 
     drawing = attempt(job, job.scale, chart, approach) else continue
-    if drawing.overlaps.size < fewest { found = drawing }
+    if drawing.faults.size < fewest { found = drawing }
   }
 
   var best = try found
   bounds = Bounds.of(job.targets + [job.origin])
   for share in planning_shares {
-    if best.overlaps.is_empty() { break }
+    if best.faults.is_empty() { break }
 
     wider = wider_scale(job.scale, share * distance(bounds.low, bounds.high)) else continue
     drawing = attempt(job, wider, chart_for(job.terrain, wider), approaches[0]) else continue
-    if drawing.overlaps.size < best.overlaps.size and not adds_hook(best.plan, drawing.plan) {
+    if drawing.faults.size < best.faults.size and not adds_hook(best.plan, drawing.plan) {
       best = drawing
     }
   }
@@ -121,16 +136,42 @@ fn attempt(job: Job, scale: Scale, chart: Chart, approach: Approach) -> Drawing?
   claim if result is some(drawing) { is_for(drawing, job) }
 
   strait = scale.max_width * approach.strait_share
-  ways = Routes.new(job.terrain, job.origin, job.targets, chart, strait / 2.0)
+  var ways = Routes.new(job.terrain, job.origin, job.targets, chart, strait / 2.0)
   var plan = Plan { origin: job.origin, scale, tree: Tree.new(job.amounts), courses: [] }
+  var grounds =
+    landing.add_landings(edit ways, plan, job.targets, job.terrain, approach.shares_landings)
   sweep.grow(edit plan, job.targets, ways, job.max_turn * approach.turn_share, approach.roominess)
   if not plan.tree.branches.all(branch => job.scale.holds(branch.amount)) { return none }
 
+  landing.add_forks(edit grounds, plan, job.terrain)
   if chart.is_crowded { pins.pin(edit plan, job.terrain) }
-  relax.relax(edit plan, job.terrain, approach.first_pressure)
+  relax.relax(edit plan, job.terrain, approach.first_pressure, grounds)
   plan.scale = job.scale
   shapes = List.filled_by(plan.tree.branches.size, branch => Shape.of(plan, branch))
-  Drawing { overlaps: overlaps.find(plan, job.terrain, shapes), plan, shapes }
+  found = overlaps.find(plan, job.terrain, shapes)
+  faults = found.filter(each => is_fault(each, shapes, grounds, job.terrain))
+  Drawing { plan, shapes, overlaps: found, faults }
+}
+
+// No try could keep a band off its own ground, so that's only a fault if it's ashore elsewhere too.
+fn is_fault(
+  overlap: Overlap,
+  shapes: [Shape],
+  grounds: Map<Int, Ground>,
+  terrain: Terrain,
+) -> Bool {
+  claim terminates
+  claim never panics
+
+  own = grounds.get(overlap.band) else return true
+  if not (overlap.other is :obstacle(i) and own.obstacles.has(i)) { return true }
+
+  Shape { width, spine, .. } = shapes[overlap.band]
+  any i in 1..spine.size {
+    own.parts(spine[i - 1].at, spine[i].at).any(
+      each => not each.is_inside and terrain.fit(each.from, each.to, width / 2.0).squeeze > 0.0
+    )
+  }
 }
 
 pub spec fn is_valid(job: Job) -> Bool {

@@ -3,6 +3,7 @@
 // stays as it is, apart from which side of a fork each branch takes.
 import ./bounds { Bounds, Index }
 import ./course { Plan, gap }
+import ./ground { Ground }
 import ./lineage { Lineage }
 import ./outward { Limits }
 import ./plane { Point, distance, turned }
@@ -20,6 +21,7 @@ type Change = turn(Int, F64) | shift(Int, Point) | drop(Int) | flip
 
 type Relaxer {
   terrain: read Terrain,
+  grounds: read Map<Int, Ground>,
   ease: F64,
   lineage: Lineage,
   limits: Limits,
@@ -30,8 +32,13 @@ type Relaxer {
 
 // Clashes between bands count for the share `first_pressure` at first, and twice as much in each
 // round until they count in full. That lets the tree smooth itself out before its bands start to
-// hem each other in.
-pub fn relax(edit plan: Plan, terrain: Terrain, first_pressure: F64) {
+// hem each other in. `grounds` has the land that each branch may lie on, if there's any.
+pub fn relax(
+  edit plan: Plan,
+  terrain: Terrain,
+  first_pressure: F64,
+  grounds: Map<Int, Ground> = Map(),
+) {
   proved require plan.is_complete()
   claim terminates
   claim never panics except ["deep recursion"]
@@ -44,6 +51,7 @@ pub fn relax(edit plan: Plan, terrain: Terrain, first_pressure: F64) {
   index = Index.new(sketches.map(sketch => sketch.bounds))
   var relaxer = Relaxer {
     terrain,
+    grounds,
     ease,
     lineage: Lineage.of(plan.tree),
     limits: Limits.of(plan),
@@ -217,7 +225,7 @@ fn Relaxer.score(self, plan: Plan, family: [Int], sketches: [Sketch], limit: F64
   for i, sketch in sketches {
     if score >= limit { return score }
 
-    score += sketch.obstruction(@terrain, plan.scale)
+    score += sketch.obstruction(@terrain, @grounds.get(family[i]), plan.scale)
     for j in 0..i {
       score += @pressure
         * sketch.clash(sketches[j], @kinship(plan, family[i], family[j]), plan.scale)

@@ -13,7 +13,7 @@ import ./terrain { Edge, Terrain }
 pub const origin_waypoint = 0
 
 // Waypoints stand this many clearances off, which leaves slack for the legs between them.
-const standoff = 1.25
+pub const standoff = 1.25
 const place_steps = 16
 
 // Scraping an obstacle has a toll of 1, and this is the toll for crossing one of its edges.
@@ -25,7 +25,8 @@ const detour_per_toll = 10.0
 // A way back, whose first leg leads to the waypoint `next`. `toll` is for all of its legs.
 pub data Way { next: Int, length: F64, toll: F64 }
 
-pub data Waypoint { at: Point, way: Way }
+// A landing is only for the arrows that go ashore there, and no other way leads to it.
+pub data Waypoint { at: Point, way: Way, is_landing: Bool = false }
 
 // A place that's waiting to become a waypoint, and the cost of a way back from it.
 data Offer { cost: F64, place: Int }
@@ -33,19 +34,21 @@ data Offer { cost: F64, place: Int }
 fn is_cheaper(a: Offer, b: Offer) -> Bool { a.cost < b.cost }
 
 // Each waypoint comes after the one that it leads to. `waypoint_at` has the waypoint at each of the
-// chart's places.
+// chart's places, and `landings` has the one that each destination on land is reached from.
 pub type Routes {
   terrain: read Terrain,
   pub readonly chart: read Chart,
-  detour: F64,
+  pub readonly detour: F64,
   waypoint_at: List<Int?>,
   pub readonly waypoints: List<Waypoint>,
+  pub readonly landings: Map<Int, Int> = Map(),
 }
   claim @waypoints.size > 0 and @waypoint_at.size == @chart.places.size
   claim every i, waypoint in @waypoints { 0 <= waypoint.way.next < max(i, 1) }
   claim every entry in @waypoint_at {
     if entry is some(i) { 0 <= i < @waypoints.size }
   }
+  claim every _, waypoint in @landings { 0 <= waypoint < @waypoints.size }
 
 pub spec fn Routes.has(self, waypoint: Int) -> Bool { 0 <= waypoint < @waypoints.size }
 
@@ -140,6 +143,21 @@ pub fn Routes.way_from(self, at: Point, clearance: F64) -> Way {
   best
 }
 
+// Returns the new waypoint.
+pub fn Routes.add_landing(edit self, at: Point, way: Way) -> Int {
+  proved require @has(way.next)
+  claim result == old @waypoints.size and @waypoints.size == result + 1
+
+  @waypoints.push(Waypoint { at, way, is_landing: true })
+  @waypoints.size - 1
+}
+
+pub fn Routes.land(edit self, tip: Int, waypoint: Int) {
+  proved require @has(waypoint)
+
+  @landings[tip] = waypoint
+}
+
 // Returns the first waypoint that the ways back from both a and b pass.
 pub fn Routes.common_waypoint(self, take a: Int, take b: Int) -> Int {
   require 0 <= a < @waypoints.size, 0 <= b < @waypoints.size
@@ -174,17 +192,17 @@ pub fn Routes.crosses(self, at: Point, way: Way, leg: (Point, Point)) -> Bool {
 }
 
 // It's 0 for a leg that keeps its clearance.
-pub fn Routes.toll(self, from: Point, to: Point, clearance: F64) -> F64 {
+pub fn Routes.toll(self, from: Point, to: Point, clearance: F64, ignored: [Int] = []) -> F64 {
   claim terminates
   claim never panics
 
-  fit = @terrain.fit(from, to, clearance)
+  fit = @terrain.fit(from, to, clearance, ignored)
   (fit.squeeze + fit.buried) / clearance + crossing_toll * F64(fit.crossings)
 }
 
-fn Routes.cost(self, way: Way) -> F64 { way.length + @detour * way.toll }
+pub fn Routes.cost(self, way: Way) -> F64 { way.length + @detour * way.toll }
 
-fn Routes.way_by(self, next: Int, at: Point, clearance: F64) -> Way {
+pub fn Routes.way_by(self, next: Int, at: Point, clearance: F64) -> Way {
   waypoint = @waypoints[next]
   toll = waypoint.way.toll + @toll(at, waypoint.at, clearance)
   Way { next, length: waypoint.way.length + distance(at, waypoint.at), toll }
@@ -229,7 +247,7 @@ fn Routes.try_way(self, edit best: Way, next: Int, at: Point, clearance: F64, ma
   claim never panics
   claim best.next == next or best.next == old best.next
 
-  if @least_cost(next, at) >= @cost(best) { return }
+  if @waypoints[next].is_landing or @least_cost(next, at) >= @cost(best) { return }
   if not may_cross and @terrain.blocker(at, @waypoints[next].at) is not none { return }
 
   way = @way_by(next, at, clearance)

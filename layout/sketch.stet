@@ -3,6 +3,7 @@
 import ./bounds { Bounds }
 import ./course { Plan, gap, hub_radius }
 import ./curve { Curve }
+import ./ground { Ground, Part }
 import ./plane { Point, direction, distance, distance_between_segments, distance_to_segment }
 import ./scale { Scale }
 import ./shape { Arrowhead }
@@ -182,8 +183,8 @@ pub fn Sketch.clash(self, other: Sketch, kinship: Kinship, scale: Scale) -> F64 
   score
 }
 
-// Scores how the obstacles get in a band's way.
-pub fn Sketch.obstruction(self, terrain: Terrain, scale: Scale) -> F64 {
+// Scores how the obstacles get in a band's way, apart from its own ground.
+pub fn Sketch.obstruction(self, terrain: Terrain, ground: Ground?, scale: Scale) -> F64 {
   claim terminates
   claim never panics
 
@@ -191,13 +192,29 @@ pub fn Sketch.obstruction(self, terrain: Terrain, scale: Scale) -> F64 {
   if terrain.is_clear_of(@bounds.grown(wanted)) { return 0.0 }
 
   var score = 0.0
-  for Stroke { from, to, radius, length } in @strokes {
-    reach = radius + wanted
-    fit = terrain.fit(from, to, reach)
-    score += crowding(length + wanted, wanted - fit.squeeze, wanted)
-    trespass = 2.0 * fit.buried + F64(fit.crossings) * scale.max_width
-    score += overlap_weight * trespass * reach / wanted
+  for each in @strokes {
+    own = ground else {
+      score += each.obstruction(terrain, [], scale)
+      continue
+    }
+
+    for Part { from, to, is_inside } in own.parts(each.from, each.to) {
+      ignored: [Int] = if is_inside { own.obstacles } else { [] }
+      score += stroke(from, to, each.radius).obstruction(terrain, ignored, scale)
+    }
   }
 
   score
+}
+
+fn Stroke.obstruction(self, terrain: Terrain, ignored: [Int], scale: Scale) -> F64 {
+  claim terminates
+  claim never panics
+
+  wanted = 2.0 * gap(scale)
+  reach = @radius + wanted
+  fit = terrain.fit(@from, @to, reach, ignored)
+  trespass = 2.0 * fit.buried + F64(fit.crossings) * scale.max_width
+  crowding(@length + wanted, wanted - fit.squeeze, wanted)
+    + overlap_weight * trespass * reach / wanted
 }

@@ -56,7 +56,7 @@ pub fn grow(edit plan: Plan, targets: [Point], routes: Routes, max_turn: F64, ro
       and identical(plan.tree, old plan.tree)
     invariant identical(plan.origin, old plan.origin) and plan.ends_at(targets[..i])
 
-    sweep.start_branch(edit plan, target)
+    sweep.start_branch(edit plan, target, routes.landings.get(i))
   }
 
   sweep.run(edit plan)
@@ -116,10 +116,11 @@ fn is_earlier(a: Event, b: Event) -> Bool {
 }
 
 // Gives the next branch its end. Its front starts a little way in, to leave room for its arrowhead
-// or to keep its fork apart from the next.
-fn Sweep.start_branch(edit self, edit plan: Plan, end: Point) {
+// or to keep its fork apart from the next. A branch that ends on land may be given its landing.
+fn Sweep.start_branch(edit self, edit plan: Plan, end: Point, landing: Int?) {
   proved require @is_sound(plan) and plan.courses.size < plan.tree.branches.size
   proved require plan.tree.branches[plan.courses.size].parent is none
+  proved require if landing is some(next) { @routes.has(next) }
   claim terminates
   claim never panics
   claim @is_sound(plan) and identical(plan.tree, old plan.tree)
@@ -137,7 +138,10 @@ fn Sweep.start_branch(edit self, edit plan: Plan, end: Point) {
   }
 
   width = plan.width(branch)
-  var way = @routes.way_from(end, clearance(plan.scale, width))
+  var way = match landing {
+    some(next) => @routes.way_by(next, end, clearance(plan.scale, width))
+    none => @routes.way_from(end, clearance(plan.scale, width))
+  }
 
   // A bend this close to the end would only be a kink.
   while way.next != origin_waypoint and distance(end, @next_place(way)) < gap(plan.scale) {
@@ -153,6 +157,11 @@ fn Sweep.start_branch(edit self, edit plan: Plan, end: Point) {
   }
 
   @add_front(edit plan, branch, way, room * @roominess)
+}
+
+// It's none once the front is at sea.
+fn Sweep.landing_of(self, front: Front) -> Int? {
+  if @routes.waypoints[front.way.next].is_landing { front.way.next } else { none }
 }
 
 fn Sweep.next_place(self, way: Way) -> Point { @routes.waypoints[way.next].at }
@@ -287,7 +296,7 @@ fn is_farther(a: Join, b: Join) -> Bool { a.remaining() > b.remaining() }
 
 // The flow to both comes from the waypoint that they share, which stands in for the origin. If
 // they're both heading straight for it, they join there at any angle, since they can't both have
-// it.
+// it. A front that's on land only joins another that's heading for the same landing.
 fn Sweep.propose_join(self, front: Size, other: Size) -> Join? {
   proved require @has_front(front) and @has_front(other)
   claim terminates
@@ -297,6 +306,8 @@ fn Sweep.propose_join(self, front: Size, other: Size) -> Join? {
   if other == front { return none }
 
   (a, b) = (@fronts[front], @fronts[other])
+  if @landing_of(a) != @landing_of(b) { return none }
+
   common = @routes.common_waypoint(a.way.next, b.way.next)
   source = @routes.waypoints[common]
   offset = meeting_point(a.at - source.at, b.at - source.at, @max_turn) else {
@@ -308,13 +319,13 @@ fn Sweep.propose_join(self, front: Size, other: Size) -> Join? {
 }
 
 // Whether a fork there would take either front across the way back of a third. Neighbors join first
-// in open water, but many islands often keep them apart, and relaxing can't undo a crossing.
+// in open water, but obstacles often keep them apart, and relaxing can't undo a crossing.
 fn Sweep.cuts_off_another(self, a: Size, b: Size, fork: Point) -> Bool {
   proved require @has_front(a) and @has_front(b) and every other in @active { @has_front(other) }
   claim terminates
   claim never panics
 
-  if not @routes.chart.is_crowded { return false }
+  if @routes.chart.places.is_empty() { return false }
 
   for other in @active {
     if other == a or other == b { continue }
@@ -338,6 +349,9 @@ fn Sweep.is_clear(self, plan: Plan, a: Front, b: Front, fork: Point) -> Bool {
 
   claim terminates
   claim never panics
+
+  // Both are on their own land, and so is the rest of their way to the landing.
+  if @landing_of(a) is not none { return true }
 
   for front in [a, b] {
     room = clearance(plan.scale, plan.width(front.branch))
@@ -372,7 +386,7 @@ fn Sweep.join(edit self, edit plan: Plan, front: Size, other: Size, at: Point) {
 
   // The fork is the only branch that has no course yet.
   prove plan.courses.size == plan.tree.branches.size - 1 and @is_sound(plan)
-  @start_branch(edit plan, at)
+  @start_branch(edit plan, at, @landing_of(@fronts[front]))
 }
 
 fn Sweep.bend(edit self, edit plan: Plan, front: Size) {

@@ -136,6 +136,19 @@ pub fn Terrain.blocker(self, from: Point, to: Point) -> Edge? {
   found
 }
 
+// Returns how far along a ray each edge that it crosses is, with the nearest first.
+pub fn Terrain.shores_along(self, from: Point, heading: Point) -> List<F64> {
+  claim terminates
+  claim never panics
+
+  bounds = @index.bounds() else return []
+  length = 2.0 * (distance(from, bounds.low) + distance(from, bounds.high))
+  to = from + heading * length
+  shares =
+    @index.along(from, to, 0.0).filter_map(i => crossing(from, to, @edges[i].from, @edges[i].to))
+  shares.map(share => share * length).sorted_by(range => range)
+}
+
 // Whether a line goes into an obstacle or through it. It may start on the outline, or start inside
 // and come out, if it's never over `graze` deep. Things that are within `slack` are touching.
 pub fn Terrain.is_entered(self, obstacle: Int, line: [Point], graze: F64, slack: F64) -> Bool {
@@ -185,11 +198,13 @@ fn stays_near(edges: [Edge], from: Point, to: Point, reach: F64) -> Bool {
 // much of the clearance is missing where it's nearest. `buried` is the length that's inside them.
 pub data Fit { squeeze: F64, crossings: Int, buried: F64 }
 
-pub fn Terrain.fit(self, from: Point, to: Point, clearance: F64) -> Fit {
+// The `ignored` obstacles count as open water.
+pub fn Terrain.fit(self, from: Point, to: Point, clearance: F64, ignored: [Int] = []) -> Fit {
   claim terminates
   claim never panics
 
   var nearby = @index.along(from, to, clearance)
+  if not ignored.is_empty() { nearby.retain(i => not ignored.has(@edges[i].obstacle)) }
   nearby.sort()
 
   var squeeze = 0.0, cuts = List<F64>()
@@ -204,16 +219,23 @@ pub fn Terrain.fit(self, from: Point, to: Point, clearance: F64) -> Fit {
     squeeze += clearance - room
   }
 
-  Fit { squeeze, crossings: cuts.size, buried: @buried_length(from, to, cuts) }
+  Fit { squeeze, crossings: cuts.size, buried: @buried_length(from, to, cuts, ignored) }
 }
 
 // `cuts` says how far along the segment each edge crosses it.
-fn Terrain.buried_length(self, from: Point, to: Point, take cuts: List<F64>) -> F64 {
+fn Terrain.buried_length(
+  self,
+  from: Point,
+  to: Point,
+  take cuts: List<F64>,
+  ignored: [Int],
+) -> F64 {
   cuts.sort()
   cuts.push(1.0)
   var start = 0.0, share = 0.0
   for end in cuts {
-    if not @obstacles_at(from.mix(to, (start + end) / 2.0)).is_empty() { share += end - start }
+    under = @obstacles_at(from.mix(to, (start + end) / 2.0))
+    if under.any(obstacle => not ignored.has(obstacle)) { share += end - start }
     start = end
   }
 

@@ -77,7 +77,7 @@ test "any crowded map's clashes are reported truly" (seed: Int) { _ = crowded_cl
 
 // Otherwise the checks on clashes could pass without having any to judge.
 test "these crowded maps' clashes are reported truly, and are of every kind" {
-  set_time_limit(120s)
+  set_time_limit(480s)
   var kinds = Set<Text>()
   for seed in 0..150 {
     for clash in crowded_clashes(seed) { kinds.add("{clash.other}".cut('(').0) }

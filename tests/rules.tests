@@ -38,12 +38,17 @@ test "any layout keeps the rules" (
 
 test "any crowded layout keeps the rules" (seed: Int) { _ = crowded(seed).sound_layout() }
 
-test "these crowded layouts keep the rules" { _ = crowded(each(0..150)).sound_layout() }
+// It's rare for two branches of a fork to overlap if neither is widened, but they do in the last
+// few.
+const seeds = List.filled_by(150, seed => seed) + [541, 752, 960]
+
+test "these crowded layouts keep the rules" { _ = crowded(each(seeds)).sound_layout() }
 
 // Otherwise the checks on overlaps could pass without having any to judge.
 test "those layouts have overlaps of every kind" {
+  set_time_limit(120s)
   var kinds = Set<Text>()
-  for seed in 0..150 {
+  for seed in seeds {
     map = crowded(seed).layout()
     for Overlap { band, other, .. } in map.overlaps {
       mine = map.bands[band]

@@ -1,0 +1,19 @@
+import ./plane { point }
+
+const disc = Ground { obstacles: [0], center: point(0.0, 3.0), radius: 5.0 }
+
+fn parts_between(from: F64, to: F64) -> List<(F64, F64, Bool)> {
+  parts = disc.parts(point(from, 0.0), point(to, 0.0))
+  parts.map(each => (each.from.x, each.to.x, each.is_inside)).sorted_by(each => each.0)
+}
+
+test "a stretch is cut where it enters the circle, and where it leaves" {
+  expect parts_between(-9.0, 9.0) == [(-9.0, -4.0, false), (-4.0, 4.0, true), (4.0, 9.0, false)]
+  expect parts_between(-9.0, 1.0) == [(-9.0, -4.0, false), (-4.0, 1.0, true)]
+}
+
+test "a stretch that's all on one side isn't cut" {
+  expect parts_between(-9.0, -5.0) == [(-9.0, -5.0, false)]
+  expect parts_between(-1.0, 2.0) == [(-1.0, 2.0, true)]
+  expect parts_between(1.0, 1.0) == [(1.0, 1.0, true)]
+}

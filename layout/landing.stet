@@ -1,0 +1,191 @@
+// An arrow to a destination on land has to lie on that land, and a toll for that would buy any
+// detour that saved a step of it. So the land near the destination is free, and the arrow is
+// steered by sea to a landing, from which it goes straight in.
+import math { tau }
+import ./course { Plan, arrowhead_length, clearance, hub_radius }
+import ./ground { Ground }
+import ./overlaps { graze }
+import ./plane { Point, direction, distance, turned }
+import ./routes { Routes, origin_waypoint, standoff }
+import ./scale { Scale }
+import ./terrain { Terrain }
+
+const bearing_count = 32
+
+// An arrow may cross this many times as much land as it has to, and its arrowhead's length more.
+const leeway = 1.5
+
+// A line that leaves a shore at a slant takes longer to get clear of it, by up to this many times.
+const max_slant = 3
+
+// A destination on land. `room` is its arrow's clearance, and `exits` are where it might land from.
+data Site { tip: Int, ground: Ground, room: F64, exits: List<Point> }
+
+// `at` is in open water, and the line to it leaves the land after a length of `ashore`.
+data Exit { at: Point, ashore: F64 }
+
+data Landing { waypoint: Int, obstacles: List<Int> }
+
+// Gives each destination on land a landing, and returns the ground that its arrow may lie on.
+// Arrows that share a landing join on land, which leaves room for many more of them.
+pub fn add_landings(
+  edit routes: Routes,
+  plan: Plan,
+  targets: [Point],
+  terrain: Terrain,
+  may_share: Bool,
+) -> Map<Int, Ground> {
+  proved require targets.size == plan.tree.amounts.size
+  claim terminates
+  claim never panics
+
+  var sites = List<Site>()
+  for tip, target in targets {
+    if Site.of(plan, tip, target, terrain) is some(site) { sites.push(site) }
+  }
+
+  // The farthest inland go first, since the others can land on their way.
+  var grounds = Map<Int, Ground>(), landings = List<Landing>()
+  for site in sites.sorted_by(each => -each.ground.radius) {
+    invariant every each in landings { routes.has(each.waypoint) }
+
+    if may_share and site.nearest(landings, routes) is some(waypoint) {
+      routes.land(site.tip, waypoint)
+      grounds[site.tip] = site.ground
+      continue
+    }
+
+    at = site.best_exit(routes, plan.origin) else continue
+    if site.is_overland(at, plan.origin, routes, terrain) {
+      routes.land(site.tip, origin_waypoint)
+      continue
+    }
+
+    grounds[site.tip] = site.ground
+    way = routes.way_from(at, site.room)
+    spare = distance(site.ground.center, plan.origin) - distance(site.ground.center, at)
+    if way.next == origin_waypoint and spare < hub_radius(plan.scale) {
+      // There's no room for a landing between the origin and the shore.
+      routes.land(site.tip, origin_waypoint)
+    } else {
+      waypoint = routes.add_landing(at, way)
+      routes.land(site.tip, waypoint)
+      landings.push(Landing { waypoint, obstacles: site.ground.obstacles })
+    }
+  }
+
+  grounds
+}
+
+// A band that forks on land may lie on the larger of its branches' grounds.
+pub fn add_forks(edit grounds: Map<Int, Ground>, plan: Plan, terrain: Terrain) {
+  proved require plan.is_complete()
+  claim terminates
+  claim never panics
+
+  for i, branch in plan.tree.branches {
+    :fork(left, right) = branch.end else continue
+    (a, b) = (grounds.get(left) else continue, grounds.get(right) else continue)
+    if terrain.obstacles_at(plan.end(i).at).is_empty() { continue }
+
+    larger = if a.radius > b.radius { a } else { b }
+    grounds[i] = larger
+  }
+}
+
+// Returns none for a destination that's at sea or within a graze of it, or too wide to be drawn.
+fn Site.of(plan: Plan, tip: Int, target: Point, terrain: Terrain) -> Site? {
+  proved require 0 <= tip < plan.tree.branches.size
+  claim terminates
+  claim never panics
+
+  if not plan.scale.holds(plan.tree.branches[tip].amount) { return none }
+
+  obstacles = terrain.obstacles_at(target)
+  shore = terrain.edges_near(target, graze(plan.scale))
+  if obstacles.all(obstacle => shore.any(edge => edge.obstacle == obstacle)) { return none }
+
+  width = plan.width(tip)
+  var exits = List<Exit>()
+  for i in 0..bearing_count {
+    heading = turned(direction(target, plan.origin), tau * F64(i) / F64(bearing_count))
+    if first_exit(target, heading, width, plan.scale, terrain) is some(exit) { exits.push(exit) }
+  }
+
+  shortest = try exits.min_by(exit => exit.ashore)
+  near = leeway * shortest.ashore + arrowhead_length(plan.scale, width)
+  room = clearance(plan.scale, width)
+  Site {
+    tip,
+    ground: Ground { obstacles, center: target, radius: near + 2.0 * room },
+    room,
+    exits: exits.filter(exit => exit.ashore <= near).map(exit => exit.at),
+  }
+}
+
+// Returns the first place along a ray that has room for a band, and is well behind its arrowhead.
+fn first_exit(from: Point, heading: Point, width: F64, scale: Scale, terrain: Terrain) -> Exit? {
+  claim terminates
+  claim never panics
+
+  (room, least) = (clearance(scale, width), 1.5 * arrowhead_length(scale, width))
+  for ashore in terrain.shores_along(from, heading) {
+    for slant in 1..=max_slant {
+      at = from + heading * max(ashore + standoff * room * F64(slant), least)
+      if terrain.edges_near(at, room).is_empty() and terrain.obstacles_at(at).is_empty() {
+        return Exit { at, ashore }
+      }
+    }
+  }
+
+  none
+}
+
+// Finding a way is slow, so it's skipped for an exit that couldn't win even in open water.
+fn Site.best_exit(self, routes: Routes, origin: Point) -> Point? {
+  claim terminates
+  claim never panics
+
+  var best: Point? = none, least = F64.infinity()
+  for at in @exits {
+    toll = routes.toll(@ground.center, at, @room, ignored: @ground.obstacles)
+    leg = distance(@ground.center, at) + routes.detour * toll
+    if leg + distance(at, origin) >= least { continue }
+
+    cost = leg + routes.cost(routes.way_from(at, @room))
+    if cost < least { (best, least) = (at, cost) }
+  }
+
+  best
+}
+
+// Whether the origin is on the same land, and going by sea would avoid too little of it.
+fn Site.is_overland(self, exit: Point, origin: Point, routes: Routes, terrain: Terrain) -> Bool {
+  claim terminates
+  claim never panics
+
+  if not terrain.obstacles_at(origin).any(each => @ground.obstacles.has(each)) { return false }
+
+  by_sea = routes.toll(@ground.center, exit, @room) + routes.way_from(exit, @room).toll
+  routes.toll(@ground.center, origin, @room) <= leeway * by_sea
+}
+
+// Returns the waypoint of the nearest landing on the same land, if it's near enough.
+fn Site.nearest(self, landings: [Landing], routes: Routes) -> Int? {
+  proved require every each in landings { routes.has(each.waypoint) }
+  claim terminates
+  claim never panics
+  claim if result is some(waypoint) { routes.has(waypoint) }
+
+  var best: Int? = none, least = @ground.radius
+  for Landing { waypoint, obstacles } in landings {
+    invariant if best is some(it) { routes.has(it) }
+
+    range = distance(@ground.center, routes.waypoints[waypoint].at)
+    if range < least and obstacles.any(each => @ground.obstacles.has(each)) {
+      (best, least) = (waypoint, range)
+    }
+  }
+
+  best
+}
