@@ -1,0 +1,46 @@
+// Times maps that have one distant destination, as a built program.
+import flowmap { Destination, Obstacle, point }
+
+// What's at the distant destination.
+type Place = sea | island
+
+data Run { time: Duration, overlap_count: Int }
+
+fn grid(columns: Size, rows: Size) -> List<Destination> {
+  List.filled_by(columns * rows, i => Destination {
+    at: point(100.0 + 30.0 * F64(i / rows), 30.0 * F64(i % rows) - 15.0 * F64(rows)),
+    amount: 10,
+  })
+}
+
+fn run(near: [Destination], x: F64, place: Place) -> Run {
+  land = Obstacle.rectangle(point(x - 50.0, -50.0), point(x + 50.0, 50.0))
+  obstacles: List<Obstacle> = match place {
+    :sea => []
+    :island => [land]
+  }
+
+  destinations = near + [Destination { at: point(x, 0.0), amount: 10 }]
+  start = Clock.monotonic()
+  map = flowmap.layout(point(0.0, 0.0), destinations, obstacles, 10.0) catch e { panic("{e}") }
+  Run { time: Clock.monotonic() - start, overlap_count: map.overlaps.size }
+}
+
+// Whether it takes at most three times as long as with the destination nearby, and only that arrow
+// has an overlap. The extra second allows for a busy machine.
+fn passes(near: [Destination], x: F64, place: Place) -> Bool {
+  (nearby, far) = (run(near, -1000.0, place), run(near, x, place))
+  Console.print("{near.size} and one at {x}, {place}: {far.time} against {nearby.time}")
+  Console.print("  {far.overlap_count} overlaps")
+  far.time <= nearby.time * 3 + 1s and far.overlap_count == Int(place != :sea)
+}
+
+fn main() -> u8 {
+  results = [
+    passes(grid(20, 20), -17_000.0, :sea),
+    passes(grid(20, 20), -100_000.0, :sea),
+    passes(grid(40, 25), -17_000.0, :island),
+  ]
+
+  if results.all(passed => passed) { 0 } else { 1 }
+}
