@@ -1,8 +1,8 @@
 // Times maps that have one distant destination, as a built program.
 import flowmap { Destination, Obstacle, point }
 
-// What's at the distant destination.
-type Place = sea | island
+// What's at the distant destination. Every try crosses a wall that's right round it.
+type Place = sea | island | walled
 
 data Run { time: Duration, overlap_count: Int }
 
@@ -18,6 +18,8 @@ fn run(near: [Destination], x: F64, place: Place) -> Run {
   obstacles: List<Obstacle> = match place {
     :sea => []
     :island => [land]
+    :walled =>
+      List.filled_by(4, i => Obstacle { outline: [land.outline[i], land.outline[(i + 1) % 4]] })
   }
 
   destinations = near + [Destination { at: point(x, 0.0), amount: 10 }]
@@ -40,6 +42,7 @@ fn main() -> u8 {
     passes(grid(20, 20), -17_000.0, :sea),
     passes(grid(20, 20), -100_000.0, :sea),
     passes(grid(40, 25), -17_000.0, :island),
+    passes(grid(15, 15), -100_000.0, :walled),
   ]
 
   if results.all(passed => passed) { 0 } else { 1 }

@@ -3,7 +3,7 @@ import flowmap { Clash, Destination, FlowMap, Label, Labeling, Obstacle, Obstruc
 import math { tau }
 import random { Rng }
 import ./captions { from_home, pinned, sound_labels }
-import ./helpers { block, detour, home, reports, sound_layout, to, way }
+import ./helpers { block, detour, home, reports, roomy, sound_layout, to, way }
 import ./ink { is_in, stretches }
 
 fn island_under(destination: Destination) -> Obstacle {
@@ -71,18 +71,6 @@ test "an arrow to a distant island doesn't swing" {
   map = sound_layout(home, [to(-17000.0, 0.0, 10)], [island], 10.0)
   expect reports(map) == [(0, :obstacle(0))]
   expect map.bands[0].outline.all(at => at.y.abs() <= 100.0)
-}
-
-// From 3 to 8 destinations, over 100 apart.
-fn roomy(edit rng: Rng) -> List<Destination> {
-  count = rng.between(3, 8)
-  var destinations = List<Destination>()
-  while destinations.size < count {
-    next = to(150.0 + 750.0 * rng.float(), 600.0 * rng.float() - 300.0, rng.between(1, 100))
-    if destinations.all(other => (other.at - next.at).length() > 100.0) { destinations.push(next) }
-  }
-
-  destinations
 }
 
 // An island with a few corners, which reaches from half of `radius` to all of it.

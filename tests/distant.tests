@@ -1,10 +1,26 @@
 // A distant destination makes no difference to flows that are nowhere near it. test/distant.stet
 // times such maps.
-import flowmap { layout }
-import ./helpers { home, to }
+import flowmap { Options, layout }
+import random
+import ./helpers { home, roomy, to }
 
 test "a grid has no overlaps, with one destination far off the other way" {
   set_time_limit(120s)
   grid = List.filled_by(100, i => to(100.0 + 30.0 * F64(i / 10), 30.0 * F64(i % 10) - 150.0, 10))
   expect layout(home, grid + [to(-100_000.0, 0.0, 10)], [], 10.0).overlaps == []
+}
+
+test "the near arrows are just the same, however many others are far off, and however far" {
+  var rng = random.new(each(0..8))
+  near = roomy(edit rng)
+  options = Options { full_amount: 2000 }
+  alone = layout(home, near, [], 40.0, options)
+
+  // They're on the other side of the origin, and may be ever farther apart.
+  (count, growth) = each((1, 1.0), (12, 1.05), (6, 2.0))
+  range = each(5000.0, 1e6)
+  far = List.filled_by(count, i => to(-range * growth.powi(i), range * 0.02 * F64(i), 10))
+  map = layout(home, near + far, [], 40.0, options)
+  expect map.overlaps == []
+  for i in 0..near.size { expect map.bands[i].outline == alone.bands[i].outline }
 }

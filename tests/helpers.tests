@@ -1,5 +1,6 @@
 // The package's rules, written out plainly from what a caller can see.
 import flowmap { Band, Destination, FlowMap, Obstacle, Obstruction, Options, Point, layout, point }
+import random { Rng }
 import ./ink { distance_to_segment, sides }
 import ./reports { expect_honest_overlaps }
 
@@ -18,6 +19,18 @@ pub fn polygon(corners: [(F64, F64)]) -> Obstacle {
 // A wall along each side of a shape, so that there's no way round and no inside.
 pub fn fence(shape: Obstacle) -> List<Obstacle> {
   sides(shape.outline).map(side => Obstacle { outline: [side.from, side.to] })
+}
+
+// From 3 to 8 destinations, over 100 apart.
+pub fn roomy(edit rng: Rng) -> List<Destination> {
+  count = rng.between(3, 8)
+  var destinations = List<Destination>()
+  while destinations.size < count {
+    next = to(150.0 + 750.0 * rng.float(), 600.0 * rng.float() - 300.0, rng.between(1, 100))
+    if destinations.all(other => (other.at - next.at).length() > 100.0) { destinations.push(next) }
+  }
+
+  destinations
 }
 
 pub fn reports(map: FlowMap) -> List<(Int, Obstruction)> {
