@@ -43,6 +43,24 @@ test "a widened branch that parts from the other and then crosses it is reported
   expect overlap.other == :band(1) and overlap.at.x > 100.0
 }
 
+test "a widened branch that parts from the other and is back on it in one step is reported" {
+  var tree = Tree.new([999, 1])
+  _ = tree.join(0, 1)
+  plan = Plan { origin: point(0.0, 0.0), scale: Scale.new(1000, 1.0, 10.0), tree, courses: [] }
+  (y, has_parted) = each((-9.0, true), (-5.0, false))
+  shapes = [
+    Shape { width: 10.0, spine: [knot(50.0, 0.0), knot(300.0, 0.0)], arrowhead: none },
+    Shape {
+      width: 1.0,
+      spine: [knot(50.0, -4.5), knot(100.0, y), knot(150.0, -4.5), knot(200.0, -9.0)],
+      arrowhead: none,
+    },
+    Shape { width: 10.0, spine: [knot(0.0, 0.0), knot(50.0, 0.0)], arrowhead: none },
+  ]
+
+  expect find(plan, Terrain.new([]), shapes).size == Int(has_parted)
+}
+
 test "a widened branch whose arrowhead never gets clear is reported" {
   overlaps = overlaps_of_fork([999, 1], [knot(300.0, 0.0)], [knot(100.0, -4.5)])
   expect overlaps.map(overlap => overlap.other) == [:band(1)]
