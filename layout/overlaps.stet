@@ -43,7 +43,7 @@ pub fn find(plan: Plan, terrain: Terrain, shapes: [Shape]) -> List<Overlap> {
   for band, mesh in meshes {
     for other in index.touching(mesh.bounds).sorted() {
       if other < band { continue }
-      found = contact(plan, meshes, band, other) else crossover(plan, shapes, band, other)
+      found = contact(plan, shapes, meshes, band, other) else crossover(plan, shapes, band, other)
       at = found else continue
       overlaps.push(Overlap { band, other: if other == band { :itself } else { :band(other) }, at })
     }
@@ -158,8 +158,8 @@ fn excuse_hub(edit under: Map<Int, Point>, trunk: Shape, terrain: Terrain, scale
 }
 
 // Returns a point where two bands overlap, if they do anywhere but where they have to.
-fn contact(plan: Plan, meshes: [Mesh], a: Int, b: Int) -> Point? {
-  proved require meshes.size == plan.tree.branches.size
+fn contact(plan: Plan, shapes: [Shape], meshes: [Mesh], a: Int, b: Int) -> Point? {
+  proved require meshes.size == shapes.size == plan.tree.branches.size
     and 0 <= a < meshes.size
     and 0 <= b < meshes.size
   claim terminates
@@ -167,8 +167,8 @@ fn contact(plan: Plan, meshes: [Mesh], a: Int, b: Int) -> Point? {
 
   if a == b and meshes[a].fold is some(at) { return at }
 
-  shared_by_a = shared_steps(plan, meshes, a, b)
-  shared_by_b = shared_steps(plan, meshes, b, a)
+  shared_by_a = shared_steps(plan, shapes[a], meshes[b], a, b)
+  shared_by_b = shared_steps(plan, shapes[b], meshes[a], b, a)
   for i, piece in meshes[a].pieces {
     for j in meshes[b].index.touching(Bounds.of(piece.triangle.corners)) {
       other = meshes[b].pieces[j]
@@ -185,25 +185,24 @@ fn Piece.is_within(self, steps: Int) -> Bool { @step is some(step) and step < st
 
 // How many of a's first steps are meant to lie on b. Trunks all start on the origin. And a fork has
 // no room for a widened band, which lies on the other branch until they first part.
-fn shared_steps(plan: Plan, meshes: [Mesh], a: Int, b: Int) -> Int {
+fn shared_steps(plan: Plan, mine: Shape, theirs: Mesh, a: Int, b: Int) -> Int {
   (first, second) = (plan.tree.branches[a], plan.tree.branches[b])
   if a == b or first.parent != second.parent { return 0 }
   if first.parent is none { return 1 }
   if not plan.scale.needs_widening(min(first.amount, second.amount)) { return 0 }
 
-  var steps = 0
-  for piece in meshes[a].pieces {
-    step = piece.step else break
-    if step > steps { break }
-    if meshes[b].is_under(piece.triangle) { steps = step + 1 }
+  // They've parted at the first knot where a line across one misses the other.
+  half = mine.width / 2.0
+  for step, knot in mine.spine {
+    if step > 0 and not theirs.is_under(beside(knot, -half), beside(knot, half)) { return step }
   }
 
-  steps
+  mine.spine.size
 }
 
-fn Mesh.is_under(self, triangle: Triangle) -> Bool {
-  nearby = @index.touching(Bounds.of(triangle.corners))
-  nearby.any(i => @pieces[i].triangle.meet(triangle) is not none)
+fn Mesh.is_under(self, from: Point, to: Point) -> Bool {
+  nearby = @index.touching(Bounds.of([from, to]))
+  nearby.any(i => @pieces[i].triangle.touch_segment(from, to) is not none)
 }
 
 // A widened band may lie on the other branch, but not cut across it. Returns a point where the
