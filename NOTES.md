@@ -85,9 +85,13 @@ None.
   angles differ. Branches that round the same corner of an obstacle join there at any angle. A map
   that would otherwise have overlaps may use as little as 0.7 of the angle.
 - Even a thin band goes round a strait that's narrower than about 0.3 of `max_width`, if it can.
-- A map of thin bands that has overlaps may be planned for wider ones, up to 2% of its diagonal. Its
-  straits and its room for forks are then those of the wider bands. That never turns an arrow back
-  toward the origin.
+- An arrow's bends are in proportion to its vicinity, which has the origin and the destinations that
+  are up to three times as far from that as its own. A fork goes by the smallest that it feeds.
+- Of two tries, the one with fewer overlaps wins, unless the smallest vicinity in which one has any
+  is over five times as large as the other's. Then that one wins, and the near flows stay clear.
+- A map of thin bands that has overlaps may be planned for wider ones, up to 2% of the diagonal of
+  an overlap's vicinity, unless those would crowd over two destinations. Its straits and its room for
+  forks are then those of the wider bands. That never turns an arrow back toward the origin.
 - If the obstacles have over about 1,000 corners that aren't close together, a quicker search is
   used. So adding islands can change the routes, even if no flow comes near them.
 - The same input always gives the same map.

@@ -1,11 +1,10 @@
 // Runs the steps in order: sweep, pin, relax, thicken, and look for overlaps.
-import ./bounds { Bounds }
 import ./chart { Chart }
 import ./course { Plan, clearance }
 import ./ground { Ground }
 import ./landing
 import ./overlaps { Overlap }
-import ./plane { Point, direction, distance }
+import ./plane { Point, direction }
 import ./pins
 import ./relax
 import ./routes { Routes }
@@ -14,6 +13,7 @@ import ./shape { Shape }
 import ./sweep
 import ./terrain { Terrain }
 import ./tree { Tree }
+import ./vicinity { vicinities }
 
 // `max_turn` is in radians.
 pub data Job {
@@ -25,8 +25,11 @@ pub data Job {
   max_turn: F64,
 }
 
-// `faults` are the overlaps that another try might avoid.
-pub data Drawing { plan: Plan, shapes: List<Shape>, overlaps: List<Overlap>, faults: List<Overlap> }
+// An overlap that another try might avoid. `extent` is the diagonal of its vicinity.
+pub data Fault { overlap: Overlap, extent: F64 }
+
+// The fault with the least extent comes first.
+pub data Drawing { plan: Plan, shapes: List<Shape>, overlaps: List<Overlap>, faults: List<Fault> }
 
 // A drawing that has faults is tried again another way. Relaxing can get stuck in a tangle that
 // it would avoid with a different pressure, with joins that turn less than they may, or with forks
@@ -56,8 +59,15 @@ const approaches = [
 
 // The room that the search leaves is in proportion to the bands' widths, but its errors are in
 // proportion to the map. So a map of thin bands that still has faults is planned as if its widest
-// band were each of these shares of its diagonal, and then drawn at its true widths.
+// band were each of these shares of a fault's vicinity, and then drawn at its true widths.
 const planning_shares = [0.005, 0.01, 0.02]
+
+// A width is passed over if it's too wide for more destinations than this. They'd have no room
+// for their forks, and a crowd of them would take minutes.
+const max_cramped = 2
+
+// A fault is nowhere near another if its extent is this many times as large.
+const remoteness = 5.0
 
 // Returns the first drawing that has no faults, or else the one with the fewest. It returns none
 // if every approach would make a band wider than `max_width`.
@@ -71,26 +81,54 @@ pub fn draw(job: Job) -> Drawing? {
   chart = chart_for(job.terrain, job.scale)
   var found = attempt(job, job.scale, chart, approaches[0])
   for approach in approaches[1..] {
-    fewest = found?.faults.size else Int.max_value()
-    if fewest == 0 { break }
+    if found is some(best) and best.faults.is_empty() { break }
 
     drawing = attempt(job, job.scale, chart, approach) else continue
-    if drawing.faults.size < fewest { found = drawing }
+    if found is some(best) and not drawing.beats(best) { continue }
+    found = drawing
   }
 
   var best = try found
-  bounds = Bounds.of(job.targets + [job.origin])
-  for share in planning_shares {
+  for width in planning_widths(best) {
     if best.faults.is_empty() { break }
 
-    wider = wider_scale(job.scale, share * distance(bounds.low, bounds.high)) else continue
+    wider = wider_scale(job.scale, width) else continue
     drawing = attempt(job, wider, chart_for(job.terrain, wider), approaches[0]) else continue
-    if drawing.faults.size < best.faults.size and not adds_hook(best.plan, drawing.plan) {
-      best = drawing
-    }
+    if drawing.beats(best) and not adds_hook(best.plan, drawing.plan) { best = drawing }
   }
 
   best
+}
+
+// Fewer faults are better, but the near flows never get one for the sake of distant ones.
+fn Drawing.beats(self, other: Drawing) -> Bool {
+  theirs = other.faults.first() else return false
+  mine = @faults.first() else return true
+  if mine.extent > remoteness * theirs.extent { return true }
+  theirs.extent <= remoteness * mine.extent and @faults.size < other.faults.size
+}
+
+// Returns the widths that suit the nearest fault, and then any larger ones that suit the farthest.
+fn planning_widths(drawing: Drawing) -> List<F64> {
+  proved require drawing.plan.is_complete()
+  claim terminates
+  claim never panics
+
+  (nearest, farthest) =
+    (drawing.faults.first() else return [], drawing.faults.last() else return [])
+  tips = vicinities(drawing.plan)[..drawing.plan.tree.amounts.size]
+  var widths = List<F64>()
+  for extent in [nearest.extent, farthest.extent] {
+    for share in planning_shares {
+      width = share * extent
+      is_new = widths.all(earlier => width > 1.5 * earlier)
+      if is_new and tips.count(tip => tip.spacing < 2.0 * width) <= max_cramped {
+        widths.push(width)
+      }
+    }
+  }
+
+  widths
 }
 
 fn chart_for(terrain: Terrain, scale: Scale) -> Chart {
@@ -149,8 +187,24 @@ fn attempt(job: Job, scale: Scale, chart: Chart, approach: Approach) -> Drawing?
   plan.scale = job.scale
   shapes = List.filled_by(plan.tree.branches.size, branch => Shape.of(plan, branch))
   found = overlaps.find(plan, job.terrain, shapes)
-  faults = found.filter(each => is_fault(each, shapes, grounds, job.terrain))
+  faults = faults_of(found.filter(each => is_fault(each, shapes, grounds, job.terrain)), plan)
   Drawing { plan, shapes, overlaps: found, faults }
+}
+
+fn faults_of(avoidable: [Overlap], plan: Plan) -> List<Fault> {
+  proved require plan.is_complete()
+  claim terminates
+  claim never panics
+
+  if avoidable.is_empty() { return [] }
+
+  around = vicinities(plan)
+  faults = avoidable.map(overlap => {
+    other = if overlap.other is :band(i) { i } else { overlap.band }
+    Fault { overlap, extent: min(around[overlap.band].diagonal, around[other].diagonal) }
+  })
+
+  faults.sorted_by(fault => fault.extent)
 }
 
 // No try could keep a band off its own ground, so that's only a fault if it's ashore elsewhere too.

@@ -1,7 +1,7 @@
 // Improves on the sweep's proposal by trial and error. It nudges one knot at a time, by less in
 // each round, and keeps a change only if it makes no hook and the picture scores better. The tree
 // stays as it is, apart from which side of a fork each branch takes.
-import ./bounds { Bounds, Index }
+import ./bounds { Index }
 import ./course { Plan, gap }
 import ./ground { Ground }
 import ./lineage { Lineage }
@@ -10,11 +10,15 @@ import ./plane { Point, distance, turned }
 import ./shape
 import ./sketch { Kinship, Sketch }
 import ./terrain { Terrain }
+import ./vicinity { vicinities }
 
 // A knot's first nudges are this share of the way to its neighbors, or this many radians.
 const first_nudge = 0.5
 const nudge_decay = 0.88
 const rounds = 30
+
+// A comfortable bend's radius is this share of the typical distance between destinations.
+const ease_share = 0.15
 
 // Each number is a knot's position in its branch's course.
 type Change = turn(Int, F64) | shift(Int, Point) | drop(Int) | flip
@@ -22,7 +26,7 @@ type Change = turn(Int, F64) | shift(Int, Point) | drop(Int) | flip
 type Relaxer {
   terrain: read Terrain,
   grounds: read Map<Int, Ground>,
-  ease: F64,
+  eases: List<F64>,
   lineage: Lineage,
   limits: Limits,
   sketches: List<Sketch>,
@@ -46,13 +50,13 @@ pub fn relax(
 
   if plan.courses.is_empty() { return }
 
-  ease = ease_of(plan)
-  sketches = List.filled_by(plan.courses.size, branch => Sketch.of(plan, branch, ease))
+  eases = vicinities(plan).map(each => ease_share * each.spacing)
+  sketches = List.filled_by(plan.courses.size, branch => Sketch.of(plan, branch, eases[branch]))
   index = Index.new(sketches.map(sketch => sketch.bounds))
   var relaxer = Relaxer {
     terrain,
     grounds,
-    ease,
+    eases,
     lineage: Lineage.of(plan.tree),
     limits: Limits.of(plan),
     sketches,
@@ -68,13 +72,6 @@ pub fn relax(
 
     nudge *= nudge_decay
   }
-}
-
-// Bends are in proportion to the typical distance between destinations.
-fn ease_of(plan: Plan) -> F64 {
-  count = plan.tree.amounts.size
-  bounds = Bounds.of(List.filled_by(count, tip => plan.end(tip).at) + [plan.origin])
-  0.15 * distance(bounds.low, bounds.high) / F64(count).sqrt()
 }
 
 fn Relaxer.improve(edit self, edit plan: Plan, branch: Int, nudge: F64) {
@@ -178,7 +175,7 @@ fn Relaxer.try_each(edit self, edit plan: Plan, family: [Int], changes: [Change]
 
     course = copy plan.courses[branch]
     apply(edit plan, branch, change)
-    sketches = family.map(each => Sketch.of(plan, each, @ease))
+    sketches = family.map(each => Sketch.of(plan, each, @eases[each]))
     score = @score(plan, family, sketches, best)
     if score < best and @limits.allow(plan, branch) {
       best = score
@@ -256,6 +253,7 @@ spec fn Relaxer.fits(self, plan: Plan) -> Bool {
   plan.is_complete()
     and @limits.fit(plan)
     and @lineage.count() == count
+    and @eases.size == count
     and @sketches.size == count
     and @index.count() == count
 }

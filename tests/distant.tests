@@ -5,12 +5,11 @@ import random
 import ./helpers { home, roomy, to }
 
 test "a grid has no overlaps, with one destination far off the other way" {
-  set_time_limit(120s)
   grid = List.filled_by(100, i => to(100.0 + 30.0 * F64(i / 10), 30.0 * F64(i % 10) - 150.0, 10))
   expect layout(home, grid + [to(-100_000.0, 0.0, 10)], [], 10.0).overlaps == []
 }
 
-test "the near arrows are just the same, however many others are far off, and however far" {
+test "distant destinations bring the near arrows no overlap, and a lone one doesn't move them" {
   var rng = random.new(each(0..8))
   near = roomy(edit rng)
   options = Options { full_amount: 2000 }
@@ -21,6 +20,9 @@ test "the near arrows are just the same, however many others are far off, and ho
   range = each(5000.0, 1e6)
   far = List.filled_by(count, i => to(-range * growth.powi(i), range * 0.02 * F64(i), 10))
   map = layout(home, near + far, [], 40.0, options)
-  expect map.overlaps == []
+  expect map.overlaps.all(overlap => overlap.at.x < -range / 2.0)
+
+  // Several may get in each other's way, and then the whole map is tried another way.
+  if count > 1 { return }
   for i in 0..near.size { expect map.bands[i].outline == alone.bands[i].outline }
 }
