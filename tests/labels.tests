@@ -51,6 +51,13 @@ test "a band goes round a pinned label" {
   expect result.clashes == [] and result.map.overlaps == []
 }
 
+test "pinning labels where they already are moves no band" {
+  request = from_home([to(308.0, 104.0, 100), to(706.0, 290.0, 57), to(358.0, 173.0, 18)])
+  labels: List<Label?> = [pinned(311.0, 99.0), pinned(709.0, 288.0), pinned(331.0, 180.0)]
+  result = sound_labels(request, Labeling { labels })
+  expect result.map == request.layout() and result.map.overlaps == [] and result.clashes == []
+}
+
 test "a band that lies on a pinned label is a clash, and not an overlap" {
   result = sound_labels(from_home(east), Labeling { labels: [pinned(370.0, -6.0)] })
   expect label_of(result, 0).low == point(370.0, -6.0) and label_of(result, 0).leader is none
