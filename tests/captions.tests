@@ -1,9 +1,9 @@
 // The rules for labels, written out plainly from what a caller can see.
 import flowmap {
-  Destination, Label, LabeledMap, Labeling, Leader, Obstacle, Page, PlacedLabel, point,
+  Destination, FlowMap, Label, LabeledMap, Labeling, Leader, Obstacle, Page, PlacedLabel, point,
 }
 import random
-import ./clashes { Scene, corners, gap, nearest_point }
+import ./clashes { Scene, corners, deep, gap, lies_on_band, light, nearest_point }
 import ./crowds { Request }
 import ./helpers { home }
 
@@ -37,21 +37,31 @@ fn expect_faithful_labels(result: LabeledMap, destinations: [Destination], label
   }
 }
 
-// The picture is what `layout` draws with an obstacle for each pinned label, and no labels at all.
-fn expect_same_picture(result: LabeledMap, request: Request, labels: [Label?]) {
+// What `layout` draws with an obstacle for each of the pins, less the overlaps with those.
+fn steered_round(pins: [PlacedLabel], request: Request) -> FlowMap {
   var steered = copy request
+  for pin in pins { steered.obstacles.push(Obstacle { outline: corners(pin) }) }
+
+  var map = steered.layout()
+  map.overlaps.retain(each => not (each.other is :obstacle(i) and i >= request.obstacles.size))
+  map
+}
+
+// The picture is the one with no labels, unless a band of that is on a pinned label. One that's
+// only about a graze deep may count as either.
+fn expect_same_picture(result: LabeledMap, request: Request, labels: [Label?]) {
+  var pins = List<PlacedLabel>()
   for i, entry in labels {
-    if entry?.pinned_at is not none {
-      steered.obstacles.push(Obstacle { outline: corners(label_of(result, i)) })
-    }
+    if entry?.pinned_at is not none { pins.push(label_of(result, i)) }
   }
 
-  var expected = steered.layout()
-  for i in request.obstacles.size..steered.obstacles.size {
-    expected.overlaps.retain(overlap => overlap.other != :obstacle(i))
-  }
+  plain = request.layout()
+  if result.map == plain and not has_band_on(pins, plain, deep) { return }
+  expect has_band_on(pins, plain, light) and result.map == steered_round(pins, request)
+}
 
-  expect result.map == expected
+fn has_band_on(pins: [PlacedLabel], map: FlowMap, share: F64) -> Bool {
+  pins.any(pin => map.bands.any(band => lies_on_band(pin, band, share * map.scale.min_width)))
 }
 
 // Lays out a map whose labels should keep the rules.

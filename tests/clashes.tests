@@ -9,8 +9,8 @@ import ./ink { Ink, Segment, crossings, is_in, sides }
 import ./reports { shortened }
 
 // These are shares of `min_width`, on either side of a graze.
-const light = 0.09
-const deep = 0.11
+pub const light = 0.09
+pub const deep = 0.11
 
 pub fn nearest_point(label: PlacedLabel, to: Point) -> Point {
   point(to.x.clamp(label.low.x, label.high().x), to.y.clamp(label.low.y, label.high().y))
@@ -45,7 +45,7 @@ fn is_cut(label: PlacedLabel, line: Segment, depth: F64) -> Bool {
 }
 
 // Either the label reaches that far into the band, or the arrowhead reaches that far into it.
-fn lies_on_band(label: PlacedLabel, band: Band, depth: F64) -> Bool {
+pub fn lies_on_band(label: PlacedLabel, band: Band, depth: F64) -> Bool {
   box = corners(label)
   if not polygons_meet(box, bounding_box(band.outline)) { return false }
   if Ink.of(shortened(band, depth), depth).tiles.any(tile => polygons_meet(box, tile)) {

@@ -1,8 +1,9 @@
 import flowmap { Clash, Label, Labeling, Leader, point }
 import math { tau }
+import random
 import ./captions { from_home, label_of, page, pinned, sound_labels, usual }
 import ./clashes { gap }
-import ./helpers { block, reports, to }
+import ./helpers { block, reports, roomy, to }
 
 const east = [to(400.0, 0.0, 1)]
 
@@ -56,6 +57,25 @@ test "pinning labels where they already are moves no band" {
   labels: List<Label?> = [pinned(311.0, 99.0), pinned(709.0, 288.0), pinned(331.0, 180.0)]
   result = sound_labels(request, Labeling { labels })
   expect result.map == request.layout() and result.map.overlaps == [] and result.clashes == []
+}
+
+test "on any roomy map, pinning some or all of the labels where they are changes nothing" {
+  var rng = random.new(each(0..12))
+  request = from_home(roomy(edit rng), [block(40.0, 20.0, 70.0, 90.0)])
+  free = request.with_labels(Labeling { labels: List.filled(request.destinations.size, usual) })
+  pin_chance = each(0.5, 1.0)
+  labels: List<Label?> = List.filled_by(free.labels.size, i => {
+    if rng.chance(pin_chance) { Label { ..usual, pinned_at: label_of(free, i).low } } else { none }
+  })
+
+  result = sound_labels(request, Labeling { labels })
+  expect result.map == free.map and result.clashes == []
+}
+
+test "a band only gives way to a pinned label that it's more than a graze into" {
+  (depth, gives_way) = each((-1.0, false), (0.0, false), (0.08, false), (0.12, true))
+  result = sound_labels(from_home(east), Labeling { labels: [pinned(170.0, 10.0 - depth)] })
+  expect (result.map != from_home(east).layout()) == gives_way and result.clashes == []
 }
 
 test "a band that lies on a pinned label is a clash, and not an overlap" {
