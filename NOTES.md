@@ -27,6 +27,8 @@ None.
 11. On any two maps with the same `full_amount`, `max_width` and `min_width`, the same amount is
     drawn at the same width.
 12. One legend is true for all of those maps.
+13. Pinning labels that no band lies on changes no band: if the map without pins has no band on any
+    pinned label, beyond a graze, I get exactly its bands and overlaps.
 
 ## Other rules
 - The options and results may gain fields, so long as a program that only builds them and reads
@@ -97,9 +99,11 @@ None.
 - The same input always gives the same map.
 
 ## Other rules for labels
-- `layout_with_labels` refuses what `layout` does, with an obstacle for each pinned label. It also
-  refuses a width or a height that isn't over 0, a page with no area, and a size, a pin or a page's
-  corner that would be refused as a coordinate. The message names the destination or the page.
+- `layout_with_labels` refuses the input that `layout` does. It also refuses a width or a height
+  that isn't over 0, a page with no area, and a size, a pin or a page's corner that would be refused
+  as a coordinate. The message names the destination or the page.
+- If the map without pins has a band on any pinned label, or has too wide a band, every pinned label
+  becomes an obstacle. That map is then the one that's drawn, or refused for too wide a band.
 - It refuses a list of labels that isn't as long as the destinations, and a barring obstacle's
   number that isn't in the list of obstacles. Giving a number twice is harmless.
 - A page's two corners may be given in any order.

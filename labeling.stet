@@ -22,8 +22,8 @@ pub data Labeling {
 // `labels[i]` is for destination i, and is none if that has no label.
 pub data LabeledMap { map: FlowMap, labels: List<PlacedLabel?>, clashes: List<Clash> }
 
-// Like `layout`, but also places the labels, and reports what they clash with. Bands steer
-// round a pinned label, and no other label changes them.
+// Like `layout`, but also places the labels, and reports what they clash with. If a band
+// would lie on a pinned label, the bands steer round all of those. No other label changes them.
 pub fn layout_with_labels(
   origin: Point,
   destinations: [Destination],
@@ -53,16 +53,12 @@ pub fn layout_with_labels(
     label.are_faithful(result.labels, labeling.labels, destinations.map(each => each.at))
   }
 
-  var job = checked_job(origin, destinations, obstacles, max_width, options)
+  job = checked_job(origin, destinations, obstacles, max_width, options)
   check_labels(labeling.labels, destinations.size, job.scale.min_width)
   barriers = checked_barriers(obstacles, labeling.barring_obstacles)
   page = if labeling.page is some(given) { checked_page(given, job.scale.min_width) } else { none }
 
-  // Pinned labels are obstacles that come after the caller's, so that those keep their numbers.
-  pinned = labeling.labels.filter_map(entry => pinned_obstacle(try entry))
-  if not pinned.is_empty() { job.terrain = Terrain.new(obstacles + pinned) }
-
-  drawn = drawing.draw(job) else fail :full_amount_too_small
+  drawn = draw_with_pins(job, obstacles, labeling.labels) else fail :full_amount_too_small
   map = FlowMap {
     bands: bands_of(drawn.plan, drawn.shapes),
     overlaps: drawn.overlaps.filter(
@@ -75,10 +71,26 @@ pub fn layout_with_labels(
   LabeledMap { map, labels, clashes }
 }
 
-fn pinned_obstacle(asked: Label) -> Obstacle? {
-  low = try asked.pinned_at
-  Obstacle.rectangle(low, low + point(asked.width, asked.height))
+// An obstacle pushes away even the bands that aren't on it, so pinned labels only become obstacles
+// if they have to. They come after the caller's, so that those keep their numbers.
+fn draw_with_pins(job: Job, obstacles: [Obstacle], labels: [Label?]) -> Drawing? {
+  proved require drawing.is_valid(job)
+  claim terminates
+  claim never panics except ["deep recursion"]
+  claim if job.amounts.sum() <= job.scale.full_amount { result is not none }
+  claim if result is some(drawn) { drawing.is_for(drawn, job) }
+
+  pins = labels.filter_map(entry => pinned_box(try entry))
+  plain = drawing.draw(job)
+  if pins.is_empty() or (plain is some(drawn) and not board.has_band_on(drawn, pins)) {
+    return plain
+  }
+
+  pinned = pins.map(box => Obstacle.rectangle(box.low, box.high))
+  drawing.draw(Job { ..job, terrain: Terrain.new(obstacles + pinned) })
 }
+
+fn pinned_box(asked: Label) -> Bounds? { label.box_at(asked, try asked.pinned_at) }
 
 fn check_labels(labels: [Label?], destination_count: Int, min_width: F64) fails Problem {
   claim succeeds

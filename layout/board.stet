@@ -71,6 +71,16 @@ pub fn Board.new(
   }
 }
 
+// Whether a label in any of these boxes would clash with a band.
+pub fn has_band_on(drawing: Drawing, boxes: [Bounds]) -> Bool {
+  proved require every drawn in drawing.shapes { drawn.spine.size > 0 }
+  claim terminates
+  claim never panics except ["deep recursion"]
+
+  board = Board.new(drawing, [], Terrain.new([]), none)
+  boxes.any(box => board.any_band_under(box, _ => true))
+}
+
 // Returns triangles that cover a band, apart from a graze along its start and its edges.
 fn ink(drawn: Shape, scale: Scale) -> List<Triangle> {
   proved require drawn.spine.size > 0

@@ -16,7 +16,7 @@ pub fn PlacedLabel.high(self) -> Point { @low + point(@width, @height) }
 
 pub fn PlacedLabel.center(self) -> Point { @low + point(@width, @height) / 2.0 }
 
-fn box_at(label: Label, low: Point) -> Bounds {
+pub fn box_at(label: Label, low: Point) -> Bounds {
   Bounds { low, high: low + point(label.width, label.height) }
 }
 
