@@ -1,5 +1,6 @@
 // A band whose only other way is over land takes a strait that's twice its own width.
-import flowmap { Obstacle, Options }
+import flowmap { Obstacle, Options, point }
+import random { Rng }
 import ./helpers { home, polygon, reports, sound_layout, to }
 
 // A wall round the origin, with a mouth on its east side from y = `low` to y = `high`.
@@ -23,4 +24,59 @@ test "a thin band takes the harbor's mouth, while a wide one stays inside" {
 test "a band that's too wide for the harbor's mouth is reported on the wall" {
   map = sound_layout(home, [to(400.0, 0.0, 100)], [harbor(50.0, 55.0)], 20.0)
   expect reports(map) == [(0, :obstacle(0))]
+}
+
+// An enclosure round the origin. Its one way out is a channel of this width, with up to three legs.
+// Its shores are one obstacle or two.
+fn channel(edit rng: Rng, width: F64) -> List<Obstacle> {
+  // Each leg has the same slope, up or down, so the shores are the same way apart all along.
+  slope = rng.float()
+  var middle: List<(F64, F64)> = [(200.0, 300.0 * rng.float() - 150.0)]
+  for _ in 0..rng.between(1, 3) {
+    ((x, y), run) = (middle[middle.size - 1], 15.0 + 35.0 * rng.float())
+    middle.push((x + run, y + run * slope * if rng.chance(0.5) { 1.0 } else { -1.0 }))
+  }
+
+  (east, rise) = (middle[middle.size - 1].0, width / 2.0 * (1.0 + slope * slope).sqrt())
+  halves = [1.0, -1.0].map(side => {
+    outside = [(east, 420.0), (-220.0, 420.0), (-220.0, 0.0)]
+    inside = [(-200.0, 0.0), (-200.0, 400.0), (200.0, 400.0)]
+    middle.map(((x, y)) => (x, y + side * rise))
+      + (outside[..] + inside).map(((x, y)) => (x, y * side))
+  })
+
+  if rng.chance(0.5) { return halves.map(half => polygon(half)) }
+  (north, south) = (halves[0], halves[1])
+  cut = middle.size + 2
+  [polygon(north[..cut] + south[..cut].reversed() + south[cut + 2..].reversed() + north[cut + 2..])]
+}
+
+test "a band takes any channel that's twice its width, whatever the widest width is" {
+  var rng = random.new(each(0..8))
+  (width, times) = each((2.0, 1), (2.0, 10), (0.2, 100), (4.0, 25))
+  shores = channel(edit rng, 2.0 * width)
+  outside = to(450.0 + 200.0 * rng.float(), 400.0 * rng.float() - 200.0, 1)
+
+  // It goes out of the enclosure, or into it.
+  (origin, destination) = if rng.chance(0.5) {
+    (home, outside)
+  } else {
+    (outside.at, to(0.0, 0.0, 1))
+  }
+
+  options = Options {
+    min_width: width * if rng.chance(0.5) { 1.0 } else { 0.25 },
+    full_amount: times,
+  }
+
+  expect sound_layout(origin, [destination], shores, width * F64(times), options).overlaps == []
+}
+
+test "two bands of different widths each take their own strait" {
+  lagoons = [(600.0, 400.0, 0.8), (600.0, -400.0, 4.0)].map(((x, y, mouth)) => Obstacle {
+    outline: harbor(50.0, 50.0 + mouth).outline.map(at => point(x - at.x, y + at.y)),
+  })
+
+  destinations = [to(600.0, 400.0, 2), to(600.0, -400.0, 10), to(-300.0, 0.0, 88)]
+  expect sound_layout(home, destinations, lagoons, 20.0, Options { min_width: 0.2 }).overlaps == []
 }
