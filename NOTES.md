@@ -42,7 +42,7 @@ None.
 - The widest width goes to `full_amount`, or without that to the total of all the amounts, which
   several trunks share. Giving exactly the total is the same as leaving it out.
 - Whatever else is measured in `max_width`, such as the default `min_width`, the origin's marker and
-  the narrowest strait, is the same for any `full_amount`.
+  the strait that a band prefers, is the same for any `full_amount`.
 - With no obstacles, no fork is farther from the origin than a destination that it feeds.
 - An arrow that obstacles turn by less than 60 degrees still points outward. One that they turn more
   stays within 90 degrees of the last leg of its way round them.
@@ -87,6 +87,8 @@ None.
   angles differ. Branches that round the same corner of an obstacle join there at any angle. A map
   that would otherwise have overlaps may use as little as 0.7 of the angle.
 - Even a thin band goes round a strait that's narrower than about 0.3 of `max_width`, if it can.
+  If that leaves it on land, it takes a strait that's twice its own width, and turns tightly there.
+  Branches that share a trunk need a strait that's twice the trunk's width.
 - An arrow's bends are in proportion to its vicinity, which has the origin and the destinations that
   are up to three times as far from that as its own. A fork goes by the smallest that it feeds.
 - Of two tries, the one with fewer overlaps wins, unless the smallest vicinity in which one has any

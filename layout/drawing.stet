@@ -10,6 +10,7 @@ import ./relax
 import ./routes { Routes }
 import ./scale { Scale, max_length }
 import ./shape { Shape }
+import ./strait
 import ./sweep
 import ./terrain { Terrain }
 import ./tree { Tree }
@@ -66,6 +67,11 @@ const planning_shares = [0.005, 0.01, 0.02]
 // for their forks, and a crowd of them would take minutes.
 const max_cramped = 2
 
+// These shares of a band's width are its clearance in a tight strait. The first puts its waypoints
+// near the middle of one that's twice its width, and the second leaves slack for the legs.
+const tight_place_share = 0.75
+const tight_leg_share = 0.7
+
 // A fault is nowhere near another if its extent is this many times as large.
 const remoteness = 5.0
 
@@ -97,7 +103,48 @@ pub fn draw(job: Job) -> Drawing? {
     if drawing.beats(best) and not adds_hook(best.plan, drawing.plan) { best = drawing }
   }
 
+  through_straits(job, chart.places, best)
+}
+
+// The other tries only look for straits that a wide band could use. These add waypoints for the
+// thinnest band that's on land, and go on for as long as each gets its band off.
+fn through_straits(job: Job, take places: List<Point>, take best: Drawing) -> Drawing {
+  proved require is_valid(job) and is_for(best, job)
+  claim terminates
+  claim never panics except ["deep recursion"]
+  claim is_for(result, job)
+
+  var widths = List<F64>(), stranded = thinnest_ashore(best, job)
+  if stranded is none { return best }
+
+  for approach in approaches {
+    invariant is_for(best, job)
+
+    if stranded is some(width) {
+      if widths.any(earlier => width <= earlier) { break }
+
+      widths.push(width)
+      places.append(routes.corner_places(job.terrain, tight_place_share * width))
+    }
+
+    drawing =
+      attempt(job, job.scale, Chart.new(job.terrain, copy places), approach, widths) else continue
+    stranded = thinnest_ashore(drawing, job)
+    if drawing.beats(best) { best = drawing }
+    if thinnest_ashore(best, job) is none { break }
+  }
+
   best
+}
+
+// Returns that band's width. No strait leads off the land that the origin is on.
+fn thinnest_ashore(drawing: Drawing, job: Job) -> F64? {
+  claim terminates
+  claim never panics
+
+  home = job.terrain.obstacles_at(job.origin)
+  ashore = drawing.faults.filter(fault => fault.overlap.other is :obstacle(i) and not home.has(i))
+  ashore.map(fault => drawing.shapes[fault.overlap.band].width).min_by(width => width)
 }
 
 // Fewer faults are better, but the near flows never get one for the sake of distant ones.
@@ -165,16 +212,24 @@ fn points_outward(plan: Plan, tip: Int) -> Bool {
 }
 
 // The courses are planned for bands of `scale`, and drawn at the job's own. It returns none if a
-// band would carry more than the full amount, and so be wider than `max_width`.
-fn attempt(job: Job, scale: Scale, chart: Chart, approach: Approach) -> Drawing? {
+// band would carry more than the full amount, and so be wider than `max_width`. Bands of
+// `tight_widths` are to take any strait that they fit.
+fn attempt(
+  job: Job,
+  scale: Scale,
+  chart: Chart,
+  approach: Approach,
+  tight_widths: [F64] = [],
+) -> Drawing? {
   proved require is_valid(job)
   claim terminates
   claim never panics except ["deep recursion"]
   claim if job.amounts.sum() <= job.scale.full_amount { result is not none }
   claim if result is some(drawing) { is_for(drawing, job) }
 
-  strait = scale.max_width * approach.strait_share
-  var ways = Routes.new(job.terrain, job.origin, job.targets, chart, strait / 2.0)
+  room = scale.max_width * approach.strait_share / 2.0
+  tight_rooms = tight_widths.map(width => tight_leg_share * width)
+  var ways = Routes.new(job.terrain, job.origin, job.targets, chart, room, tight_rooms)
   var plan = Plan { origin: job.origin, scale, tree: Tree.new(job.amounts), courses: [] }
   var grounds =
     landing.add_landings(edit ways, plan, job.targets, job.terrain, approach.shares_landings)
@@ -182,8 +237,14 @@ fn attempt(job: Job, scale: Scale, chart: Chart, approach: Approach) -> Drawing?
   if not plan.tree.branches.all(branch => job.scale.holds(branch.amount)) { return none }
 
   landing.add_forks(edit grounds, plan, job.terrain)
-  if chart.is_crowded { pins.pin(edit plan, job.terrain) }
-  relax.relax(edit plan, job.terrain, approach.first_pressure, grounds)
+  is_strict = not tight_widths.is_empty()
+  if is_strict {
+    strait.tighten(edit plan, job.terrain, grounds)
+  } else if chart.is_crowded {
+    pins.pin(edit plan, job.terrain)
+  }
+
+  relax.relax(edit plan, job.terrain, approach.first_pressure, grounds, is_strict)
   plan.scale = job.scale
   shapes = List.filled_by(plan.tree.branches.size, branch => Shape.of(plan, branch))
   found = overlaps.find(plan, job.terrain, shapes)
@@ -220,12 +281,7 @@ fn is_fault(
   own = grounds.get(overlap.band) else return true
   if not (overlap.other is :obstacle(i) and own.obstacles.has(i)) { return true }
 
-  Shape { width, spine, .. } = shapes[overlap.band]
-  any i in 1..spine.size {
-    own.parts(spine[i - 1].at, spine[i].at).any(
-      each => not each.is_inside and terrain.fit(each.from, each.to, width / 2.0).squeeze > 0.0
-    )
-  }
+  strait.scrape(shapes[overlap.band], terrain, own) > 0.0
 }
 
 pub spec fn is_valid(job: Job) -> Bool {

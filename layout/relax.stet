@@ -7,8 +7,9 @@ import ./ground { Ground }
 import ./lineage { Lineage }
 import ./outward { Limits }
 import ./plane { Point, distance, turned }
-import ./shape
+import ./shape { Shape }
 import ./sketch { Kinship, Sketch }
+import ./strait
 import ./terrain { Terrain }
 import ./vicinity { vicinities }
 
@@ -20,12 +21,16 @@ const rounds = 30
 // A comfortable bend's radius is this share of the typical distance between destinations.
 const ease_share = 0.15
 
+// When it's strict, a scrape that's one width deep costs this many times a comfortable radius.
+const scrape_weight = 1e4
+
 // Each number is a knot's position in its branch's course.
 type Change = turn(Int, F64) | shift(Int, Point) | drop(Int) | flip
 
 type Relaxer {
   terrain: read Terrain,
   grounds: read Map<Int, Ground>,
+  is_strict: Bool,
   eases: List<F64>,
   lineage: Lineage,
   limits: Limits,
@@ -36,12 +41,14 @@ type Relaxer {
 
 // Clashes between bands count for the share `first_pressure` at first, and twice as much in each
 // round until they count in full. That lets the tree smooth itself out before its bands start to
-// hem each other in. `grounds` has the land that each branch may lie on, if there's any.
+// hem each other in. `grounds` has the land that each branch may lie on, if there's any. If
+// `is_strict`, keeping off the rest of the land comes before all else, which is slow to judge.
 pub fn relax(
   edit plan: Plan,
   terrain: Terrain,
   first_pressure: F64,
   grounds: Map<Int, Ground> = Map(),
+  is_strict: Bool = false,
 ) {
   proved require plan.is_complete()
   claim terminates
@@ -56,6 +63,7 @@ pub fn relax(
   var relaxer = Relaxer {
     terrain,
     grounds,
+    is_strict,
     eases,
     lineage: Lineage.of(plan.tree),
     limits: Limits.of(plan),
@@ -234,6 +242,15 @@ fn Relaxer.score(self, plan: Plan, family: [Int], sketches: [Sketch], limit: F64
       score += @pressure
         * sketch.clash(@sketches[other], @kinship(plan, family[i], other), plan.scale)
     }
+  }
+
+  if not @is_strict { return score }
+
+  for each in family {
+    if score >= limit { return score }
+
+    scrape = strait.scrape(Shape.of(plan, each), @terrain, @grounds.get(each))
+    score += scrape_weight * @eases[each] * scrape
   }
 
   score

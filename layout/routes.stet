@@ -7,7 +7,7 @@ import ./bounds { Bounds }
 import ./chart { Chart, are_within }
 import ./grid { Grid }
 import ./plane { Point, crossing, direction, distance, turn_between, turned }
-import ./terrain { Edge, Terrain }
+import ./terrain { Edge, Fit, Terrain }
 
 // The origin is a waypoint too, and its own `next`.
 pub const origin_waypoint = 0
@@ -18,6 +18,9 @@ const place_steps = 16
 
 // Scraping an obstacle has a toll of 1, and this is the toll for crossing one of its edges.
 const crossing_toll = 3.0
+
+// Every leg in a winding strait has a toll, and this keeps all of those cheaper than going ashore.
+const tight_weight = 100.0
 
 // A toll of 1 is as bad as a detour of this many times the map's diagonal.
 const detour_per_toll = 10.0
@@ -39,6 +42,7 @@ pub type Routes {
   terrain: read Terrain,
   pub readonly chart: read Chart,
   pub readonly detour: F64,
+  tight_clearances: List<F64>,
   waypoint_at: List<Int?>,
   pub readonly waypoints: List<Waypoint>,
   pub readonly landings: Map<Int, Int> = Map(),
@@ -52,13 +56,15 @@ pub type Routes {
 
 pub spec fn Routes.has(self, waypoint: Int) -> Bool { 0 <= waypoint < @waypoints.size }
 
-// `clearance` is the room that a leg needs on each side.
+// `clearance` is the room that a leg needs on each side. If that can't be had, it keeps each of the
+// `tight_clearances` if there's any way to, since some band is on land with less.
 pub fn Routes.new(
   terrain: Terrain,
   origin: Point,
   targets: [Point],
   chart: Chart,
   clearance: F64,
+  tight_clearances: [F64] = [],
 ) -> Routes {
   claim terminates
   claim never panics
@@ -71,6 +77,7 @@ pub fn Routes.new(
     terrain,
     chart,
     detour,
+    tight_clearances,
     waypoint_at: List.filled(places.size, none),
     waypoints: [start],
   }
@@ -196,7 +203,15 @@ pub fn Routes.toll(self, from: Point, to: Point, clearance: F64, ignored: [Int] 
   claim terminates
   claim never panics
 
-  fit = @terrain.fit(from, to, clearance, ignored)
+  var toll = toll_for(@terrain.fit(from, to, clearance, ignored), clearance)
+  for tight in @tight_clearances {
+    toll += tight_weight * toll_for(@terrain.fit(from, to, tight, ignored), tight)
+  }
+
+  toll
+}
+
+fn toll_for(fit: Fit, clearance: F64) -> F64 {
   (fit.squeeze + fit.buried) / clearance + crossing_toll * F64(fit.crossings)
 }
 
