@@ -1,4 +1,5 @@
 // A port on the coast doesn't lie on it, unless its trunk's middle goes ashore.
+import flowmap { Destination, FlowMap, Options }
 import random
 import ./helpers { block, clean_layout, fence, home, polygon, reports, sound_layout, to }
 import ./ink { crossings, sides, stretches }
@@ -49,4 +50,26 @@ test "an origin on a ragged coast gives no overlaps, whichever way the coast is 
   })
 
   _ = clean_layout(home, destinations, [polygon(each(corners, corners.reversed()))], 20.0)
+}
+
+// The first destination is a big port on a cape, and the second is just beyond it.
+fn past_the_cape(destinations: [Destination]) -> FlowMap {
+  land = [
+    polygon([(300.0, 232.0), (344.0, 156.0), (252.0, -32.0)]),
+    polygon([
+      (652.0, 264.0),
+      (660.0, 228.0),
+      (608.0, 188.0),
+      (608.0, 156.0),
+      (584.0, 116.0),
+      (316.0, 252.0),
+    ]),
+  ]
+
+  sound_layout(home, destinations, land, 24.0, Options { full_amount: 1533 })
+}
+
+test "a small flow passes a big port on the seaward side" {
+  map = past_the_cape([to(664.0, 232.0, 620), to(688.0, 244.0, 70), to(184.0, 320.0, 210)])
+  expect map.overlaps == []
 }
