@@ -73,3 +73,10 @@ test "a small flow passes a big port on the seaward side" {
   map = past_the_cape([to(664.0, 232.0, 620), to(688.0, 244.0, 70), to(184.0, 320.0, 210)])
   expect map.overlaps == []
 }
+
+test "it does so wherever the two are, and whatever they get" {
+  var rng = random.new(each(0..40))
+  port = to(664.0 + 4.0 * rng.float(), 226.0 + 12.0 * rng.float(), rng.between(400, 800))
+  beyond = to(676.0 + 24.0 * rng.float(), 230.0 + 28.0 * rng.float(), rng.between(30, 120))
+  expect past_the_cape([port, beyond, to(184.0, 320.0, 210)]).overlaps == []
+}
