@@ -3,13 +3,15 @@ import ./chart { Chart }
 import ./course { Plan, clearance }
 import ./ground { Ground }
 import ./landing
+import ./outward { Limits }
 import ./overlaps { Overlap }
 import ./plane { Point, direction }
 import ./pins
-import ./relax
+import ./relax { Terms }
 import ./routes { Routes }
 import ./scale { Scale, max_length }
 import ./shape { Shape }
+import ./sides
 import ./strait
 import ./sweep
 import ./terrain { Terrain }
@@ -71,6 +73,9 @@ const max_cramped = 2
 // near the middle of one that's twice its width, and the second leaves slack for the legs.
 const tight_place_share = 0.75
 const tight_leg_share = 0.7
+
+// With more faults than this, it's quicker to start again than to mend them one at a time.
+const max_untangled = 3
 
 // A fault is nowhere near another if its extent is this many times as large.
 const remoteness = 5.0
@@ -244,7 +249,56 @@ fn attempt(
     pins.pin(edit plan, job.terrain)
   }
 
-  relax.relax(edit plan, job.terrain, approach.first_pressure, grounds, is_strict)
+  terms = Terms { limits: Limits.of(plan), grounds, is_strict }
+  relax.relax(edit plan, job.terrain, terms, approach.first_pressure)
+  untangled(job, plan, terms)
+}
+
+// Finishes a plan, after trying the other side of each fork that has a branch at fault.
+fn untangled(job: Job, take plan: Plan, terms: Terms) -> Drawing {
+  proved require serves(plan, job) and terms.limits.fit(plan)
+  claim terminates
+  claim never panics except ["deep recursion"]
+  claim is_for(result, job)
+
+  var best = finished(job, plan, terms.grounds)
+  if best.faults.size > max_untangled { return best }
+
+  for fork in forks_at_fault(best) {
+    invariant serves(plan, job) and terms.limits.fit(plan) and is_for(best, job)
+
+    var swapped = copy plan
+    sides.swap(edit swapped, fork, terms.limits)
+    relax.relax(edit swapped, job.terrain, terms, first_pressure: 1.0, focus: fork)
+    drawing = finished(job, swapped, terms.grounds)
+    if drawing.beats(best) { (best, plan) = (drawing, swapped) }
+    if best.faults.is_empty() { break }
+  }
+
+  best
+}
+
+fn forks_at_fault(drawing: Drawing) -> List<Int> {
+  claim terminates
+  claim never panics
+
+  var forks = List<Int>()
+  for Fault { overlap, .. } in drawing.faults {
+    other = if overlap.other is :band(i) { i } else { overlap.band }
+    for band in [overlap.band, other] {
+      if drawing.plan.tree.branches[band].parent is some(fork) { forks.push_unique(fork) }
+    }
+  }
+
+  forks
+}
+
+fn finished(job: Job, take plan: Plan, grounds: Map<Int, Ground>) -> Drawing {
+  proved require serves(plan, job)
+  claim terminates
+  claim never panics except ["deep recursion"]
+  claim is_for(result, job)
+
   plan.scale = job.scale
   shapes = List.filled_by(plan.tree.branches.size, branch => Shape.of(plan, branch))
   found = overlaps.find(plan, job.terrain, shapes)
@@ -291,10 +345,14 @@ pub spec fn is_valid(job: Job) -> Bool {
 }
 
 pub spec fn is_for(drawing: Drawing, job: Job) -> Bool {
-  drawing.plan.tree.amounts == job.amounts
+  serves(drawing.plan, job)
     and identical(drawing.plan.scale, job.scale)
-    and (every branch in drawing.plan.tree.branches { branch.amount <= job.scale.full_amount })
     and drawing.shapes.size == drawing.plan.tree.branches.size
-    and drawing.plan.connects(job.origin, job.targets)
     and every branch, drawn in drawing.shapes { drawn.follows(drawing.plan, branch) }
+}
+
+pub spec fn serves(plan: Plan, job: Job) -> Bool {
+  plan.tree.amounts == job.amounts
+    and (every branch in plan.tree.branches { branch.amount <= job.scale.full_amount })
+    and plan.connects(job.origin, job.targets)
 }

@@ -27,13 +27,16 @@ const scrape_weight = 1e4
 // Each number is a knot's position in its branch's course.
 type Change = turn(Int, F64) | shift(Int, Point) | drop(Int) | flip
 
+// `grounds` has the land that each branch may lie on, if there's any. If `is_strict`, keeping off
+// the rest of the land comes before all else, which is slow to judge.
+pub data Terms { limits: Limits, grounds: Map<Int, Ground> = Map(), is_strict: Bool = false }
+
 type Relaxer {
   terrain: read Terrain,
-  grounds: read Map<Int, Ground>,
-  is_strict: Bool,
+  terms: read Terms,
+  focus: Int?,
   eases: List<F64>,
   lineage: Lineage,
-  limits: Limits,
   sketches: List<Sketch>,
   index: Index,
   pressure: F64 = 1.0,
@@ -41,16 +44,16 @@ type Relaxer {
 
 // Clashes between bands count for the share `first_pressure` at first, and twice as much in each
 // round until they count in full. That lets the tree smooth itself out before its bands start to
-// hem each other in. `grounds` has the land that each branch may lie on, if there's any. If
-// `is_strict`, keeping off the rest of the land comes before all else, which is slow to judge.
+// hem each other in. If a fork is the `focus`, only it and its branches change, and they keep their
+// sides.
 pub fn relax(
   edit plan: Plan,
   terrain: Terrain,
+  terms: Terms,
   first_pressure: F64,
-  grounds: Map<Int, Ground> = Map(),
-  is_strict: Bool = false,
+  focus: Int? = none,
 ) {
-  proved require plan.is_complete()
+  proved require plan.is_complete() and terms.limits.fit(plan)
   claim terminates
   claim never panics except ["deep recursion"]
   claim keeps_ends(old plan, plan)
@@ -62,11 +65,10 @@ pub fn relax(
   index = Index.new(sketches.map(sketch => sketch.bounds))
   var relaxer = Relaxer {
     terrain,
-    grounds,
-    is_strict,
+    terms,
+    focus,
     eases,
     lineage: Lineage.of(plan.tree),
-    limits: Limits.of(plan),
     sketches,
     index,
   }
@@ -76,7 +78,11 @@ pub fn relax(
     invariant relaxer.fits(plan) and keeps_ends(old plan, plan)
 
     relaxer.pressure = min(1.0, first_pressure * (2.0).powi(round))
-    for branch in reverse 0..plan.courses.size { relaxer.improve(edit plan, branch, nudge) }
+    for branch in reverse 0..plan.courses.size {
+      if focus is none or focus == branch or focus == plan.tree.branches[branch].parent {
+        relaxer.improve(edit plan, branch, nudge)
+      }
+    }
 
     nudge *= nudge_decay
   }
@@ -181,11 +187,13 @@ fn Relaxer.try_each(edit self, edit plan: Plan, family: [Int], changes: [Change]
       plan.courses[branch].size == (old plan).courses[branch].size
     }
 
+    if change is :flip and @focus == branch { continue }
+
     course = copy plan.courses[branch]
     apply(edit plan, branch, change)
     sketches = family.map(each => Sketch.of(plan, each, @eases[each]))
     score = @score(plan, family, sketches, best)
-    if score < best and @limits.allow(plan, branch) {
+    if score < best and @terms.limits.allow(plan, branch) {
       best = score
       for i, sketch in take sketches {
         invariant @fits(plan)
@@ -230,7 +238,7 @@ fn Relaxer.score(self, plan: Plan, family: [Int], sketches: [Sketch], limit: F64
   for i, sketch in sketches {
     if score >= limit { return score }
 
-    score += sketch.obstruction(@terrain, @grounds.get(family[i]), plan.scale)
+    score += sketch.obstruction(@terrain, @terms.grounds.get(family[i]), plan.scale)
     for j in 0..i {
       score += @pressure
         * sketch.clash(sketches[j], @kinship(plan, family[i], family[j]), plan.scale)
@@ -244,12 +252,12 @@ fn Relaxer.score(self, plan: Plan, family: [Int], sketches: [Sketch], limit: F64
     }
   }
 
-  if not @is_strict { return score }
+  if not @terms.is_strict { return score }
 
   for each in family {
     if score >= limit { return score }
 
-    scrape = strait.scrape(Shape.of(plan, each), @terrain, @grounds.get(each))
+    scrape = strait.scrape(Shape.of(plan, each), @terrain, @terms.grounds.get(each))
     score += scrape_weight * @eases[each] * scrape
   }
 
@@ -268,7 +276,7 @@ fn Relaxer.kinship(self, plan: Plan, a: Int, b: Int) -> Kinship {
 spec fn Relaxer.fits(self, plan: Plan) -> Bool {
   count = plan.courses.size
   plan.is_complete()
-    and @limits.fit(plan)
+    and @terms.limits.fit(plan)
     and @lineage.count() == count
     and @eases.size == count
     and @sketches.size == count

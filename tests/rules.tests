@@ -38,9 +38,8 @@ test "any layout keeps the rules" (
 
 test "any crowded layout keeps the rules" (seed: Int) { _ = crowded(seed).sound_layout() }
 
-// It's rare for two branches of a fork to overlap if neither is widened, but they do in the last
-// few.
-const seeds = List.filled_by(150, seed => seed) + [541, 752, 960]
+// It's rare for the two branches of a fork to overlap, but they do in some of the last few.
+const seeds = List.filled_by(150, seed => seed) + [211, 494, 541, 752, 946, 960]
 
 test "these crowded layouts keep the rules" { _ = crowded(each(seeds)).sound_layout() }
 
