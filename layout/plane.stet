@@ -24,11 +24,15 @@ pub fn turned(vector: Point, radians: F64) -> Point {
 pub fn turn_between(from: Point, to: Point) -> F64 { from.cross(to).atan2(from.dot(to)) }
 
 pub fn distance_to_segment(at: Point, from: Point, to: Point) -> F64 {
+  squared_distance(at, from, to).sqrt()
+}
+
+fn squared_distance(at: Point, from: Point, to: Point) -> F64 {
   (along, offset) = (to - from, at - from)
   reach = offset.dot(along)
-  if reach <= 0.0 { return offset.length() }
-  if reach >= along.length_squared() { return distance(at, to) }
-  along.cross(offset).abs() / along.length()
+  if reach <= 0.0 { return offset.length_squared() }
+  if reach >= along.length_squared() { return (to - at).length_squared() }
+  along.cross(offset).powi(2) / along.length_squared()
 }
 
 // If the segments ab and cd cross, returns how far along ab that is, from 0 to 1. A point that's
@@ -43,7 +47,7 @@ pub fn crossing(a: Point, b: Point, c: Point, d: Point) -> F64? {
 pub fn distance_between_segments(a: Point, b: Point, c: Point, d: Point) -> F64 {
   if crossing(a, b, c, d) is not none { return 0.0 }
   min(
-    min(distance_to_segment(a, c, d), distance_to_segment(b, c, d)),
-    min(distance_to_segment(c, a, b), distance_to_segment(d, a, b)),
-  )
+    min(squared_distance(a, c, d), squared_distance(b, c, d)),
+    min(squared_distance(c, a, b), squared_distance(d, a, b)),
+  ).sqrt()
 }

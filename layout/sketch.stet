@@ -4,7 +4,9 @@ import ./bounds { Bounds }
 import ./course { Plan, gap, hub_radius }
 import ./curve { Curve }
 import ./ground { Ground, Part }
-import ./plane { Point, direction, distance, distance_between_segments, distance_to_segment }
+import ./plane {
+  Point, crossing, direction, distance, distance_between_segments, distance_to_segment,
+}
 import ./scale { Scale }
 import ./shape { Arrowhead }
 import ./terrain { Terrain }
@@ -25,7 +27,7 @@ const crossing_weight = 40.0
 pub type Kinship = siblings(F64) | in_line | unrelated
 
 // Everything within `radius` of a segment.
-data Stroke { from: Point, to: Point, radius: F64, length: F64 }
+data Stroke { from: Point, to: Point, radius: F64, length: F64, bounds: Bounds }
 
 // The strokes after the first `body_size` are the arrowhead. `hub` is the stretch by which a trunk
 // leaves the origin. `strain` scores the band's own length and bends.
@@ -38,11 +40,8 @@ pub type Sketch {
 }
 
 fn stroke(from: Point, to: Point, radius: F64) -> Stroke {
-  Stroke { from, to, radius, length: distance(from, to) }
-}
-
-fn Stroke.bounds(self) -> Bounds {
-  Bounds { low: @from.min(@to), high: @from.max(@to) }.grown(@radius)
+  bounds = Bounds { low: from.min(to), high: from.max(to) }.grown(radius)
+  Stroke { from, to, radius, length: distance(from, to), bounds }
 }
 
 // `ease` is the radius of a comfortable bend in a thin band.
@@ -85,8 +84,8 @@ pub fn Sketch.of(plan: Plan, branch: Int, ease: F64) -> Sketch {
     strokes.extend(arrowhead_strokes(head, plan.scale))
   }
 
-  var bounds = strokes[0].bounds()
-  for each in strokes { bounds = bounds.merged(each.bounds()) }
+  var bounds = strokes[0].bounds
+  for each in strokes { bounds = bounds.merged(each.bounds) }
   Sketch { strokes, body_size, hub, bounds, strain }
 }
 
@@ -94,7 +93,7 @@ pub fn Sketch.of(plan: Plan, branch: Int, ease: F64) -> Sketch {
 fn arrowhead_strokes(head: Arrowhead, scale: Scale) -> [Stroke; 2] {
   center = head.left.mix(head.right, 0.5).mix(head.point, 0.2)
   radius = distance(head.left, head.right) / 2.0 + scale.min_width
-  [Stroke { from: center, to: center, radius, length: radius }, stroke(center, head.point, 0.0)]
+  [Stroke { ..stroke(center, center, radius), length: radius }, stroke(center, head.point, 0.0)]
 }
 
 // A wide band counts for more, so trunks run straight and twigs do the turning. But it counts for
@@ -152,15 +151,18 @@ pub fn Sketch.clash(self, other: Sketch, kinship: Kinship, scale: Scale) -> F64 
     score += hub_clash(mine, theirs, wanted) + hub_clash(theirs, mine, wanted)
   }
 
+  // Most neighbors only come near with a few of their strokes.
+  near = @bounds.grown(wanted)
+  first = other.strokes.find_where(each => near.touches(each.bounds)) else return score
+  last = other.strokes.find_last_where(each => near.touches(each.bounds)) else return score
   for i, mine in @strokes {
-    around = mine.bounds().grown(wanted)
+    around = mine.bounds.grown(wanted)
     if not around.touches(other.bounds) { continue }
 
-    for j, theirs in other.strokes {
-      if not around.touches(theirs.bounds()) { continue }
+    for j in first..=last {
+      theirs = other.strokes[j]
+      if not around.touches(theirs.bounds) { continue }
 
-      apart = distance_between_segments(mine.from, mine.to, theirs.from, theirs.to)
-      var space = apart - mine.radius - theirs.radius
       are_bodies = i < @body_size and j < other.body_size
       is_at_fork = match kinship {
         :siblings(_) => i == 0 and j == 0
@@ -168,12 +170,21 @@ pub fn Sketch.clash(self, other: Sketch, kinship: Kinship, scale: Scale) -> F64 
         :unrelated => false
       }
 
+      // Their rounded strokes reach into each other, though their real ends only touch.
+      if kinship is :in_line and are_bodies {
+        if not is_at_fork and crossing(mine.from, mine.to, theirs.from, theirs.to) is not none {
+          score += crossing_weight * scale.max_width
+        }
+
+        continue
+      }
+
+      apart = distance_between_segments(mine.from, mine.to, theirs.from, theirs.to)
       if apart == 0.0 and not is_at_fork { score += crossing_weight * scale.max_width }
-      match kinship {
-        :siblings(allowance) if are_bodies and space < 0.0 => space = min(space + allowance, 0.0)
-        // Their rounded strokes reach into each other, though their real ends only touch.
-        :in_line if are_bodies => continue
-        else => {}
+
+      var space = apart - mine.radius - theirs.radius
+      if kinship is :siblings(allowance) and are_bodies and space < 0.0 {
+        space = min(space + allowance, 0.0)
       }
 
       score += crowding(min(mine.length, theirs.length) + wanted, space, wanted)

@@ -95,9 +95,13 @@ pub fn Terrain.obstacles_at(self, at: Point) -> List<Int> {
   var found = List<Int>()
   for i in @extent_index.touching(Bounds.of([at])) {
     Extent { obstacle, bounds } = @extents[i]
-    edges = @edges_in(Bounds { low: at, high: point(bounds.high.x, at.y) })
-    crossings = edges.count(edge => edge.obstacle == obstacle and edge.crosses_ray(at))
-    if crossings % 2 == 1 { found.push(obstacle) }
+    var is_inside = false
+    _ = @index.any_in(Bounds { low: at, high: point(bounds.high.x, at.y) }, j => {
+      if @edges[j].obstacle == obstacle and @edges[j].crosses_ray(at) { is_inside = not is_inside }
+      false
+    })
+
+    if is_inside { found.push(obstacle) }
   }
 
   found
@@ -204,6 +208,10 @@ pub fn Terrain.fit(self, from: Point, to: Point, clearance: F64, ignored: [Int] 
   claim never panics
 
   var nearby = @index.along(from, to, clearance)
+  if nearby.is_empty() and not @extent_index.any_touching(Bounds.of([from])) {
+    return Fit { squeeze: 0.0, crossings: 0, buried: 0.0 }
+  }
+
   if not ignored.is_empty() { nearby.retain(i => not ignored.has(@edges[i].obstacle)) }
   nearby.sort()
 
