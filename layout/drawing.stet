@@ -112,7 +112,7 @@ pub fn draw(job: Job) -> Drawing? {
 }
 
 // The other tries only look for straits that a wide band could use. These add waypoints for the
-// thinnest band that's on land, and go on for as long as each gets its band off.
+// thinnest band that's on land, and then for any wider one that still is.
 fn through_straits(job: Job, take places: List<Point>, take best: Drawing) -> Drawing {
   proved require is_valid(job) and is_for(best, job)
   claim terminates
@@ -126,30 +126,33 @@ fn through_straits(job: Job, take places: List<Point>, take best: Drawing) -> Dr
     invariant is_for(best, job)
 
     if stranded is some(width) {
-      if widths.any(earlier => width <= earlier) { break }
-
       widths.push(width)
       places.append(routes.corner_places(job.terrain, tight_place_share * width))
     }
 
     drawing =
       attempt(job, job.scale, Chart.new(job.terrain, copy places), approach, widths) else continue
-    stranded = thinnest_ashore(drawing, job)
+    stranded = thinnest_ashore(drawing, job, over: widths.last() else 0.0)
+    is_stuck = stranded is none and thinnest_ashore(drawing, job) is not none
     if drawing.beats(best) { best = drawing }
-    if thinnest_ashore(best, job) is none { break }
+    if is_stuck or thinnest_ashore(best, job) is none { break }
   }
 
   best
 }
 
-// Returns that band's width. No strait leads off the land that the origin is on.
-fn thinnest_ashore(drawing: Drawing, job: Job) -> F64? {
+// Returns that band's width, of those that are `over` some width. No strait leads off the land that
+// the origin is on.
+fn thinnest_ashore(drawing: Drawing, job: Job, over: F64 = 0.0) -> F64? {
   claim terminates
   claim never panics
 
   home = job.terrain.obstacles_at(job.origin)
   ashore = drawing.faults.filter(fault => fault.overlap.other is :obstacle(i) and not home.has(i))
-  ashore.map(fault => drawing.shapes[fault.overlap.band].width).min_by(width => width)
+  ashore
+    .map(fault => drawing.shapes[fault.overlap.band].width)
+    .filter(width => width > over)
+    .min_by(width => width)
 }
 
 // Fewer faults are better, but the near flows never get one for the sake of distant ones.

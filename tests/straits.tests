@@ -1,7 +1,7 @@
 // A band whose only other way is over land takes a strait that's twice its own width.
 import flowmap { Obstacle, Options, point }
 import random { Rng }
-import ./helpers { home, polygon, reports, sound_layout, to }
+import ./helpers { block, fence, home, polygon, reports, sound_layout, to }
 
 // A wall round the origin, with a mouth on its east side from y = `low` to y = `high`.
 fn harbor(low: F64, high: F64) -> Obstacle {
@@ -79,4 +79,12 @@ test "two bands of different widths each take their own strait" {
 
   destinations = [to(600.0, 400.0, 2), to(600.0, -400.0, 10), to(-300.0, 0.0, 88)]
   expect sound_layout(home, destinations, lagoons, 20.0, Options { min_width: 0.2 }).overlaps == []
+}
+
+test "a band takes its strait, though a thinner one is walled in" {
+  low = 20.0 * F64(each(0..10)) - 100.0
+  obstacles = [harbor(low, low + 4.0)] + fence(block(-80.0, -20.0, -40.0, 20.0))
+  options = Options { min_width: 0.1, full_amount: 10_000 }
+  map = sound_layout(home, [to(400.0, 130.0, 1000), to(-60.0, 0.0, 1)], obstacles, 20.0, options)
+  expect map.overlaps.map(overlap => overlap.band) == [1]
 }
