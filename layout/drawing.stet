@@ -1,6 +1,8 @@
-// Runs the steps in order: sweep, pin, relax, thicken, and look for overlaps.
+// Runs the steps in order: land, sweep, pin, relax, thicken, and look for overlaps. A drawing that
+// has faults is tried again in other ways.
 import ./chart { Chart }
 import ./course { Plan, clearance }
+import ./faults { Fault }
 import ./ground { Ground }
 import ./landing
 import ./outward { Limits }
@@ -28,13 +30,9 @@ pub data Job {
   max_turn: F64,
 }
 
-// An overlap that another try might avoid. `extent` is the diagonal of its vicinity.
-pub data Fault { overlap: Overlap, extent: F64 }
-
-// The fault with the least extent comes first.
 pub data Drawing { plan: Plan, shapes: List<Shape>, overlaps: List<Overlap>, faults: List<Fault> }
 
-// A drawing that has faults is tried again another way. Relaxing can get stuck in a tangle that
+// Relaxing can get stuck in a tangle that
 // it would avoid with a different pressure, with joins that turn less than they may, or with forks
 // that leave more room. And routes are chosen before the flow along them is known, so some
 // approaches take straits that only a share of the widest band would fit through, and others go
@@ -76,9 +74,6 @@ const tight_leg_share = 0.7
 
 // With more faults than this, it's quicker to start again than to mend them one at a time.
 const max_untangled = 3
-
-// A fault is nowhere near another if its extent is this many times as large.
-const remoteness = 5.0
 
 // Returns the first drawing that has no faults, or else the one with the fewest. It returns none
 // if every approach would make a band wider than `max_width`.
@@ -144,6 +139,7 @@ fn through_straits(job: Job, take places: List<Point>, take best: Drawing) -> Dr
 // Returns that band's width, of those that are `over` some width. No strait leads off the land that
 // the origin is on.
 fn thinnest_ashore(drawing: Drawing, job: Job, over: F64 = 0.0) -> F64? {
+  proved require is_for(drawing, job)
   claim terminates
   claim never panics
 
@@ -155,13 +151,7 @@ fn thinnest_ashore(drawing: Drawing, job: Job, over: F64 = 0.0) -> F64? {
     .min_by(width => width)
 }
 
-// Fewer faults are better, but the near flows never get one for the sake of distant ones.
-fn Drawing.beats(self, other: Drawing) -> Bool {
-  theirs = other.faults.first() else return false
-  mine = @faults.first() else return true
-  if mine.extent > remoteness * theirs.extent { return true }
-  theirs.extent <= remoteness * mine.extent and @faults.size < other.faults.size
-}
+fn Drawing.beats(self, other: Drawing) -> Bool { faults.are_better(@faults, other.faults) }
 
 // Returns the widths that suit the nearest fault, and then any larger ones that suit the farthest.
 fn planning_widths(drawing: Drawing) -> List<F64> {
@@ -267,7 +257,7 @@ fn untangled(job: Job, take plan: Plan, terms: Terms) -> Drawing {
   var best = finished(job, plan, terms.grounds)
   if best.faults.size > max_untangled { return best }
 
-  for fork in forks_at_fault(best) {
+  for fork in faults.forks_of(best.faults, best.plan) {
     invariant serves(plan, job) and terms.limits.fit(plan) and is_for(best, job)
 
     var swapped = copy plan
@@ -281,21 +271,6 @@ fn untangled(job: Job, take plan: Plan, terms: Terms) -> Drawing {
   best
 }
 
-fn forks_at_fault(drawing: Drawing) -> List<Int> {
-  claim terminates
-  claim never panics
-
-  var forks = List<Int>()
-  for Fault { overlap, .. } in drawing.faults {
-    other = if overlap.other is :band(i) { i } else { overlap.band }
-    for band in [overlap.band, other] {
-      if drawing.plan.tree.branches[band].parent is some(fork) { forks.push_unique(fork) }
-    }
-  }
-
-  forks
-}
-
 fn finished(job: Job, take plan: Plan, grounds: Map<Int, Ground>) -> Drawing {
   proved require serves(plan, job)
   claim terminates
@@ -305,40 +280,12 @@ fn finished(job: Job, take plan: Plan, grounds: Map<Int, Ground>) -> Drawing {
   plan.scale = job.scale
   shapes = List.filled_by(plan.tree.branches.size, branch => Shape.of(plan, branch))
   found = overlaps.find(plan, job.terrain, shapes)
-  faults = faults_of(found.filter(each => is_fault(each, shapes, grounds, job.terrain)), plan)
-  Drawing { plan, shapes, overlaps: found, faults }
-}
-
-fn faults_of(avoidable: [Overlap], plan: Plan) -> List<Fault> {
-  proved require plan.is_complete()
-  claim terminates
-  claim never panics
-
-  if avoidable.is_empty() { return [] }
-
-  around = vicinities(plan)
-  faults = avoidable.map(overlap => {
-    other = if overlap.other is :band(i) { i } else { overlap.band }
-    Fault { overlap, extent: min(around[overlap.band].diagonal, around[other].diagonal) }
-  })
-
-  faults.sorted_by(fault => fault.extent)
-}
-
-// No try could keep a band off its own ground, so that's only a fault if it's ashore elsewhere too.
-fn is_fault(
-  overlap: Overlap,
-  shapes: [Shape],
-  grounds: Map<Int, Ground>,
-  terrain: Terrain,
-) -> Bool {
-  claim terminates
-  claim never panics
-
-  own = grounds.get(overlap.band) else return true
-  if not (overlap.other is :obstacle(i) and own.obstacles.has(i)) { return true }
-
-  strait.scrape(shapes[overlap.band], terrain, own) > 0.0
+  Drawing {
+    faults: faults.among(found, plan, shapes, grounds, job.terrain),
+    plan,
+    shapes,
+    overlaps: found,
+  }
 }
 
 pub spec fn is_valid(job: Job) -> Bool {
@@ -351,6 +298,7 @@ pub spec fn is_for(drawing: Drawing, job: Job) -> Bool {
   serves(drawing.plan, job)
     and identical(drawing.plan.scale, job.scale)
     and drawing.shapes.size == drawing.plan.tree.branches.size
+    and (every fault in drawing.faults { fault.overlap.is_among(drawing.shapes.size) })
     and every branch, drawn in drawing.shapes { drawn.follows(drawing.plan, branch) }
 }
 

@@ -23,6 +23,11 @@ pub type Obstruction = band(Int) | obstacle(Int) | itself
 // `band`.
 pub data Overlap { band: Int, other: Obstruction, at: Point }
 
+// Its bands are among the first `count`.
+pub spec fn Overlap.is_among(self, count: Int) -> Bool {
+  0 <= @band < count and if @other is :band(i) { 0 <= i < count }
+}
+
 // `step` counts along the band's spine, and is none for its arrowhead.
 data Piece { triangle: Triangle, step: Int? }
 
@@ -36,6 +41,7 @@ pub fn find(plan: Plan, terrain: Terrain, shapes: [Shape]) -> List<Overlap> {
   proved require every drawn in shapes { drawn.spine.size > 0 }
   claim terminates
   claim never panics except ["deep recursion"]
+  claim every overlap in result { overlap.is_among(shapes.size) }
 
   meshes = shapes.map(drawn => Mesh.of(drawn, plan.scale))
   index = Index.new(meshes.map(mesh => mesh.bounds))
