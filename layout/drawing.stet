@@ -122,7 +122,13 @@ fn through_straits(job: Job, take places: List<Point>, take best: Drawing) -> Dr
 
     if stranded is some(width) {
       widths.push(width)
-      places.append(routes.corner_places(job.terrain, tight_place_share * width))
+      places.append(
+        routes.corner_places(
+          job.terrain,
+          tight_place_share * width,
+          strait: 3.0 * job.scale.max_width,
+        )
+      )
     }
 
     drawing =

@@ -45,13 +45,13 @@ pub fn add_landings(
   }
 
   // The farthest inland go first, since the others can land on their way.
-  var grounds = Map<Int, Ground>(), landings = List<Landing>()
+  var grounds = Map<Int, Ground>(), landings = List<Landing>(), by_sea = List<Site>()
   for site in sites.sorted_by(each => -each.ground.radius) {
     invariant every each in landings { routes.has(each.waypoint) }
 
-    if may_share and site.nearest(landings, routes) is some(waypoint) {
-      routes.land(site.tip, waypoint)
+    if may_share and site.nearest(landings, routes) is not none {
       grounds[site.tip] = site.ground
+      by_sea.push(site)
       continue
     }
 
@@ -71,7 +71,17 @@ pub fn add_landings(
       waypoint = routes.add_landing(at, way)
       routes.land(site.tip, waypoint)
       landings.push(Landing { waypoint, obstacles: site.ground.obstacles })
+      by_sea.push(site)
     }
+  }
+
+  if not may_share { return grounds }
+
+  // If each takes its nearest landing, the arrows from two landings don't interleave.
+  for site in by_sea {
+    invariant every each in landings { routes.has(each.waypoint) }
+
+    if site.nearest(landings, routes) is some(waypoint) { routes.land(site.tip, waypoint) }
   }
 
   grounds

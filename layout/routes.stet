@@ -272,8 +272,9 @@ fn Routes.try_way(self, edit best: Way, next: Int, at: Point, clearance: F64, ma
 // Returns places for waypoints, with this much room wherever there is that much.
 //
 // A detailed coastline has many more corners than a band could follow, so a waypoint that's close
-// to an earlier one is left out.
-pub fn corner_places(terrain: Terrain, clearance: F64) -> List<Point> {
+// to an earlier one is left out. If a `strait` is given, so is one that doesn't face a shore within
+// that distance of its corner.
+pub fn corner_places(terrain: Terrain, clearance: F64, strait: F64? = none) -> List<Point> {
   claim terminates
   claim never panics
 
@@ -281,7 +282,11 @@ pub fn corner_places(terrain: Terrain, clearance: F64) -> List<Point> {
   for edges in terrain.edges.chunks_by(edge => edge.obstacle) {
     for i, edge in edges {
       after = edges[(i + 1) % edges.size].to
-      offsets = corner_offsets(direction(edge.from, edge.to), direction(edge.to, after))
+      var offsets = corner_offsets(direction(edge.from, edge.to), direction(edge.to, after))
+      if strait is some(reach) {
+        offsets.retain(offset => faces_shore(terrain, edge.to, offset, reach))
+      }
+
       corners = offsets.filter_map(offset => roomiest_place(terrain, edge.to, offset, clearance))
       for Place { at, room } in corners + strait_places(terrain, edge, clearance) {
         if grid.has_within(at, min(room, clearance) / 2.0) { continue }
@@ -293,6 +298,15 @@ pub fn corner_places(terrain: Terrain, clearance: F64) -> List<Point> {
   }
 
   places
+}
+
+fn faces_shore(terrain: Terrain, corner: Point, outward: Point, reach: F64) -> Bool {
+  claim terminates
+  claim never panics
+
+  terrain.edges_near(corner, reach).any(edge => {
+    [edge.from, edge.to].any(end => (end - corner).dot(outward) > 0.0)
+  })
 }
 
 data Place { at: Point, room: F64 }

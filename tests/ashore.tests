@@ -1,5 +1,7 @@
 // An arrow to a destination on land keeps to the sea until it's near, and takes no long way round.
-import flowmap { Clash, Destination, FlowMap, Label, Labeling, Obstacle, Obstruction, Point, point }
+import flowmap {
+  Clash, Destination, FlowMap, Label, Labeling, Obstacle, Obstruction, Point, layout, point,
+}
 import math { tau }
 import random { Rng }
 import ./captions { from_home, pinned, sound_labels }
@@ -111,6 +113,13 @@ test "an arrow to anywhere on a continent crosses little more of it than it has 
   depth = min(400.0 - (x - 500.0).abs(), 300.0 - y.abs())
   expect reports(map) == [(0, :obstacle(0))] and length_ashore(map, 0, land) <= 2.0 * depth + 30.0
   expect way(map, 0).all(at => at.y.abs() < 500.0)
+}
+
+test "a continent that's full of destinations has no band on another" {
+  set_time_limit(120s)
+  grid = List.filled_by(100, i => to(100.0 + 30.0 * F64(i / 10), 30.0 * F64(i % 10) - 150.0, 10))
+  map = layout(home, grid, [block(60.0, -190.0, 410.0, 160.0)], 10.0)
+  expect map.overlaps.all(overlap => overlap.other == :obstacle(0))
 }
 
 test "an origin that's just off the shore, on it or inland sends its arrow straight in" {
