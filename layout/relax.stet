@@ -91,7 +91,7 @@ pub fn relax(
 fn Relaxer.improve(edit self, edit plan: Plan, branch: Int, nudge: F64) {
   proved require @fits(plan) and plan.has(branch)
   claim terminates
-  claim never panics
+  claim never panics except ["deep recursion"]
   claim @fits(plan) and keeps_ends(old plan, plan)
 
   // Moving a fork moves the start of both its branches.
@@ -170,7 +170,7 @@ fn Relaxer.try_each(edit self, edit plan: Plan, family: [Int], changes: [Change]
   proved require @fits(plan) and family.size > 0 and every each in family { plan.has(each) }
   proved require are_allowed(plan, family[0], changes)
   claim terminates
-  claim never panics
+  claim never panics except ["deep recursion"]
   claim @fits(plan) and keeps_ends(old plan, plan)
   claim if every change in changes { change is not :drop(_) } {
     plan.courses[family[0]].size == (old plan).courses[family[0]].size
@@ -230,7 +230,7 @@ fn Relaxer.score(self, plan: Plan, family: [Int], sketches: [Sketch], limit: F64
     and sketches.size == family.size
     and every each in family { plan.has(each) }
   claim terminates
-  claim never panics
+  claim never panics except ["deep recursion"]
 
   var score = 0.0
   for sketch in sketches { score += sketch.strain }

@@ -173,6 +173,7 @@ pub fn Routes.common_waypoint(self, take a: Int, take b: Int) -> Int {
   claim @has(result)
 
   while a != b {
+    invariant @has(a) and @has(b)
     decreases a + b
 
     if a > b { a = @waypoints[a].way.next } else { b = @waypoints[b].way.next }
