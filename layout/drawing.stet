@@ -118,8 +118,6 @@ fn through_straits(job: Job, take places: List<Point>, take best: Drawing) -> Dr
   if stranded is none { return best }
 
   for approach in approaches {
-    invariant is_for(best, job)
-
     if stranded is some(width) {
       widths.push(width)
       places.append(

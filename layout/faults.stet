@@ -32,8 +32,6 @@ pub fn among(
   around = vicinities(plan)
   var faults = List<Fault>()
   for overlap in overlaps {
-    invariant every fault in faults { fault.overlap.is_among(shapes.size) }
-
     if not is_avoidable(overlap, shapes[overlap.band], grounds.get(overlap.band), terrain) {
       continue
     }

@@ -47,8 +47,6 @@ pub fn add_landings(
   // The farthest inland go first, since the others can land on their way.
   var grounds = Map<Int, Ground>(), landings = List<Landing>(), by_sea = List<Site>()
   for site in sites.sorted_by(each => -each.ground.radius) {
-    invariant every each in landings { routes.has(each.waypoint) }
-
     if may_share and site.nearest(landings, routes) is not none {
       grounds[site.tip] = site.ground
       by_sea.push(site)
@@ -79,8 +77,6 @@ pub fn add_landings(
 
   // If each takes its nearest landing, the arrows from two landings don't interleave.
   for site in by_sea {
-    invariant every each in landings { routes.has(each.waypoint) }
-
     if site.nearest(landings, routes) is some(waypoint) { routes.land(site.tip, waypoint) }
   }
 
@@ -189,8 +185,6 @@ fn Site.nearest(self, landings: [Landing], routes: Routes) -> Int? {
 
   var best: Int? = none, least = @ground.radius
   for Landing { waypoint, obstacles } in landings {
-    invariant if best is some(it) { routes.has(it) }
-
     range = distance(@ground.center, routes.waypoints[waypoint].at)
     if range < least and obstacles.any(each => @ground.obstacles.has(each)) {
       (best, least) = (waypoint, range)

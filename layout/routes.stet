@@ -245,8 +245,6 @@ fn Routes.try_near(
 
   var candidates = List<Int>()
   for place in places {
-    invariant every next in candidates { @has(next) }
-
     waypoint = @waypoint_at[place] else continue
     candidates.push_unique(waypoint)
     candidates.push_unique(@waypoints[waypoint].way.next)

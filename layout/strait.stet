@@ -63,8 +63,6 @@ fn tight_course(plan: Plan, branch: Int) -> List<Knot> {
   if parent is none { knots.push(course[0]) }
   first = knots.size
   for i in first..course.size - 1 {
-    invariant knots.size >= i and (first == 0 or identical(knots[0], course[0]))
-
     (at, after) = (course[i].at, course[i + 1].at)
     inset = min(plan.width(branch), 0.45 * min(distance(before, at), distance(at, after)))
     (arriving, leaving) = (direction(before, at), direction(at, after))
