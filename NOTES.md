@@ -69,6 +69,8 @@ None.
   width. A destination that's within a graze of the shore counts as being at sea.
 - Such arrows fork at sea, unless that leaves other overlaps. Then those that go to the same land
   may come ashore together and fork there, and each band that's on the land is reported.
+- If other obstacles lie between its destination and the open water, it crosses them as freely as its
+  own, and is reported on each.
 - If the origin is on the same land, the arrow goes overland, unless the sea saves a third of that.
 - A band that's on its destination's land, and only near it, doesn't count as an overlap when tries
   are compared, and is no reason for another.

@@ -2,13 +2,14 @@
 // detour that saved a step of it. So the land near the destination is free, and the arrow is
 // steered by sea to a landing, from which it goes straight in.
 import math { tau }
+import ./bounds { Bounds }
 import ./course { Plan, arrowhead_length, clearance, hub_radius }
 import ./ground { Ground }
 import ./overlaps { graze }
 import ./plane { Point, direction, distance, turned }
-import ./routes { Routes, origin_waypoint, standoff }
+import ./routes { Routes, origin_waypoint, standoff, toll_for }
 import ./scale { Scale }
-import ./terrain { Terrain }
+import ./terrain { Fit, Terrain }
 
 const bearing_count = 32
 
@@ -53,13 +54,13 @@ pub fn add_landings(
       continue
     }
 
-    at = site.best_exit(routes, plan.origin) else continue
+    at = site.best_exit(routes, plan.origin, terrain) else continue
     if site.is_overland(at, plan.origin, routes, terrain) {
       routes.land(site.tip, origin_waypoint)
       continue
     }
 
-    grounds[site.tip] = site.ground
+    grounds[site.tip] = site.ground_from(at, terrain)
     way = routes.way_from(at, site.room)
     spare = distance(site.ground.center, plan.origin) - distance(site.ground.center, at)
     if way.next == origin_waypoint and spare < hub_radius(plan.scale) {
@@ -148,14 +149,15 @@ fn first_exit(from: Point, heading: Point, width: F64, scale: Scale, terrain: Te
 }
 
 // Finding a way is slow, so it's skipped for an exit that couldn't win even in open water.
-fn Site.best_exit(self, routes: Routes, origin: Point) -> Point? {
+fn Site.best_exit(self, routes: Routes, origin: Point, terrain: Terrain) -> Point? {
   claim terminates
   claim never panics
 
   var best: Point? = none, least = F64.infinity()
   for at in @exits {
-    toll = routes.toll(@ground.center, at, @room, ignored: @ground.obstacles)
-    leg = distance(@ground.center, at) + routes.detour * toll
+    // Other land is worth going round, but if it has to be crossed, a step less of it isn't.
+    fit = terrain.fit(@ground.center, at, @room, ignored: @ground.obstacles)
+    leg = distance(@ground.center, at) + routes.detour * toll_for(Fit { ..fit, buried: 0.0 }, @room)
     if leg + distance(at, origin) >= least { continue }
 
     cost = leg + routes.cost(routes.way_from(at, @room))
@@ -163,6 +165,19 @@ fn Site.best_exit(self, routes: Routes, origin: Point) -> Point? {
   }
 
   best
+}
+
+// An arrow to a landlocked country has to lie on its neighbors too.
+fn Site.ground_from(self, exit: Point, terrain: Terrain) -> Ground {
+  claim terminates
+  claim never panics
+
+  var obstacles = copy @ground.obstacles
+  for edge in terrain.edges_in(Bounds.of([@ground.center, exit])) {
+    if edge.blocks(@ground.center, exit) { obstacles.push_unique(edge.obstacle) }
+  }
+
+  Ground { ..@ground, obstacles }
 }
 
 // Whether the origin is on the same land, and going by sea would avoid too little of it.

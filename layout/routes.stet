@@ -200,19 +200,19 @@ pub fn Routes.crosses(self, at: Point, way: Way, leg: (Point, Point)) -> Bool {
 }
 
 // It's 0 for a leg that keeps its clearance.
-pub fn Routes.toll(self, from: Point, to: Point, clearance: F64, ignored: [Int] = []) -> F64 {
+pub fn Routes.toll(self, from: Point, to: Point, clearance: F64) -> F64 {
   claim terminates
   claim never panics
 
-  var toll = toll_for(@terrain.fit(from, to, clearance, ignored), clearance)
+  var toll = toll_for(@terrain.fit(from, to, clearance), clearance)
   for tight in @tight_clearances {
-    toll += tight_weight * toll_for(@terrain.fit(from, to, tight, ignored), tight)
+    toll += tight_weight * toll_for(@terrain.fit(from, to, tight), tight)
   }
 
   toll
 }
 
-fn toll_for(fit: Fit, clearance: F64) -> F64 {
+pub fn toll_for(fit: Fit, clearance: F64) -> F64 {
   (fit.squeeze + fit.buried) / clearance + crossing_toll * F64(fit.crossings)
 }
 

@@ -122,6 +122,17 @@ test "a continent that's full of destinations has no band on another" {
   expect map.overlaps.all(overlap => overlap.other == :obstacle(0))
 }
 
+test "an arrow to a landlocked country comes straight in, and is reported on its neighbor too" {
+  countries = List.filled_by(9, i => {
+    (x, y) = (200.0 + 100.0 * F64(i / 3), 100.0 * F64(i % 3) - 150.0)
+    block(x, y, x + 100.0, y + 100.0)
+  })
+
+  map = sound_layout(home, [to(each(320.0, 350.0, 370.0), each(0.0, 20.0), 1)], countries, 10.0)
+  expect map.overlaps.size == 2 and detour(map, 0) <= 1.02
+  expect [1, 4].all(country => reports(map).has((0, :obstacle(country))))
+}
+
 test "an origin that's just off the shore, on it or inland sends its arrow straight in" {
   land = block(each(30.0, 5.0, 0.0, -5.0, -200.0), -300.0, 900.0, 300.0)
   expect_own_islands([to(150.0, each(0.0, 40.0), 1)], [land], 20.0, max_detour: 1.02)
