@@ -1,7 +1,9 @@
 # Notes
 
 ## Open questions
-None.
+- If a band would lie on one pinned label, should the other pins leave the bands alone too? For now
+  they all become obstacles, as they always did, so pinning one more can move the bands of such a
+  map. Rule 13 only covers a map that has no band on any pin.
 
 ## Rules that must always hold
 1. Nothing is lost or invented: what enters a fork equals the sum of what leaves it, and what leaves
@@ -67,9 +69,10 @@ None.
 - An arrow to a destination on land, or under a pinned label, keeps to the sea until it's near. That
   is within about 1.5 times the shortest way in from open water, plus its arrowhead's length and its
   width. A destination that's within a graze of the shore counts as being at sea.
-- Such arrows fork at sea, unless that leaves other overlaps. Then those that go to the same land
-  may come ashore together and fork there, and each band that's on the land is reported.
-- If other obstacles lie between its destination and the open water, it crosses them as freely as its
+- Such arrows fork at sea, unless that leaves other overlaps, or one has over 30 destinations that
+  near to it. Then those that go to the same land may come ashore together and fork there, and each
+  band that's on the land is reported.
+- If other obstacles lie between its destination and open water, it crosses them as freely as its
   own, and is reported on each.
 - If the origin is on the same land, the arrow goes overland, unless the sea saves a third of that.
 - A band that's on its destination's land, and only near it, doesn't count as an overlap when tries

@@ -36,7 +36,7 @@ pub data Drawing { plan: Plan, shapes: List<Shape>, overlaps: List<Overlap>, fau
 // it would avoid with a different pressure, with joins that turn less than they may, or with forks
 // that leave more room. And routes are chosen before the flow along them is known, so some
 // approaches take straits that only a share of the widest band would fit through, and others go
-// round. Only the first gives each arrow its own landing, so that no fork is on land.
+// round. Only the first tries a landing for each arrow, so that no fork is on land.
 data Approach {
   turn_share: F64,
   first_pressure: F64,

@@ -19,6 +19,9 @@ const leeway = 1.5
 // A line that leaves a shore at a slant takes longer to get clear of it, by up to this many times.
 const max_slant = 3
 
+// With more destinations than this on one's ground, they have no room to come in side by side.
+const max_abreast = 30
+
 // A destination on land. `room` is its arrow's clearance, and `exits` are where it might land from.
 data Site { tip: Int, ground: Ground, room: F64, exits: List<Point> }
 
@@ -45,10 +48,12 @@ pub fn add_landings(
     if Site.of(plan, tip, target, terrain) is some(site) { sites.push(site) }
   }
 
+  shares = may_share or sites.any(site => sites.count(other => site.surrounds(other)) > max_abreast)
+
   // The farthest inland go first, since the others can land on their way.
   var grounds = Map<Int, Ground>(), landings = List<Landing>(), by_sea = List<Site>()
   for site in sites.sorted_by(each => -each.ground.radius) {
-    if may_share and site.nearest(landings, routes) is not none {
+    if shares and site.nearest(landings, routes) is not none {
       grounds[site.tip] = site.ground
       by_sea.push(site)
       continue
@@ -74,7 +79,7 @@ pub fn add_landings(
     }
   }
 
-  if not may_share { return grounds }
+  if not shares { return grounds }
 
   // If each takes its nearest landing, the arrows from two landings don't interleave.
   for site in by_sea {
@@ -130,6 +135,10 @@ fn Site.of(plan: Plan, tip: Int, target: Point, terrain: Terrain) -> Site? {
   }
 }
 
+fn Site.surrounds(self, other: Site) -> Bool {
+  distance(@ground.center, other.ground.center) < @ground.radius
+}
+
 // Returns the first place along a ray that has room for a band, and is well behind its arrowhead.
 fn first_exit(from: Point, heading: Point, width: F64, scale: Scale, terrain: Terrain) -> Exit? {
   claim terminates
@@ -148,20 +157,26 @@ fn first_exit(from: Point, heading: Point, width: F64, scale: Scale, terrain: Te
   none
 }
 
-// Finding a way is slow, so it's skipped for an exit that couldn't win even in open water.
+// Finding a way is slow. So the likeliest exits go first, and one is skipped if it couldn't win
+// even in open water, or is close to one that had a clear way.
 fn Site.best_exit(self, routes: Routes, origin: Point, terrain: Terrain) -> Point? {
   claim terminates
   claim never panics
 
-  var best: Point? = none, least = F64.infinity()
-  for at in @exits {
-    // Other land is worth going round, but if it has to be crossed, a step less of it isn't.
+  // Other land is worth going round, but if it has to be crossed, a step less of it isn't.
+  legs = @exits.map(at => {
     fit = terrain.fit(@ground.center, at, @room, ignored: @ground.obstacles)
-    leg = distance(@ground.center, at) + routes.detour * toll_for(Fit { ..fit, buried: 0.0 }, @room)
-    if leg + distance(at, origin) >= least { continue }
+    (at, distance(@ground.center, at) + routes.detour * toll_for(Fit { ..fit, buried: 0.0 }, @room))
+  })
 
-    cost = leg + routes.cost(routes.way_from(at, @room))
-    if cost < least { (best, least) = (at, cost) }
+  var best: Point? = none, least = F64.infinity(), clear = List<Point>()
+  for (at, leg) in legs.sorted_by(((at, leg)) => leg + distance(at, origin)) {
+    if leg + distance(at, origin) >= least { break }
+    if clear.any(other => distance(at, other) < @ground.radius / 2.0) { continue }
+
+    way = routes.way_from(at, @room)
+    if way.toll == 0.0 { clear.push(at) }
+    if leg + routes.cost(way) < least { (best, least) = (at, leg + routes.cost(way)) }
   }
 
   best
