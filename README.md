@@ -58,6 +58,10 @@ arrowhead points within 90 degrees of the straight line from the origin to its d
 that leaves an overlap. On its way, a thin branch may swing a little beyond its destination. A
 destination that's too near the origin for a fork gets its own trunk.
 
+A destination may be on land. Its arrow keeps to the sea until it's near, and is reported on that
+land. A band whose only other way is over land takes a strait that's at least twice its own width,
+whatever `max_width` is. It may prefer a wider way round, if there is one.
+
 Input that can't be drawn fails with a `Problem`, whose message says what's wrong.
 
 ## What comes out
@@ -80,9 +84,12 @@ Three kinds of overlap aren't reported:
   though it's reported if it cuts across that branch's middle.
 - A graze that's within a tenth of `min_width` of the bands' edges is ignored.
 
-Fifty destinations take about 0.04 seconds, a thousand about 1, and ten thousand about 40. A map
-with overlaps is tried up to four ways, or seven if its bands are thin. One that's hopelessly
-crowded is much slower: 200 destinations on one spot take half a minute or more.
+Fifty destinations take about 0.04 seconds, a thousand about 1, and ten thousand about 40. A distant
+destination adds next to nothing. A map with overlaps is tried up to four ways, up to six more if
+its bands are thin, and up to four more if one is on land. An arrow on its own destination's land
+calls for no more tries, but a thousand of those can take 20 to 40 seconds if they also get in each
+other's way. A map that's hopelessly crowded is much slower: 200 destinations on one spot take a
+minute or so.
 
 You can load the land with every island, since the time for each try grows roughly in step with the
 obstacles' corners. With 20 destinations, a sea of 400 small circles takes about 0.15 seconds, and
@@ -203,13 +210,17 @@ label with the smaller amount gives way, or the later one on a tie.
 only just fits, and it never moves one label to make room for a later one. Pin any that you'd rather
 have elsewhere.
 
-The other labels give way to a pinned one, and bands steer round it as they would round an obstacle.
-A band that lies on it is a clash, and not an overlap. Nothing else in a `Labeling` changes the
-bands, so you can translate the names and keep your picture.
+The other labels give way to a pinned one. If the map without pins has no band on any pinned label,
+beyond a graze, you get exactly that map, so you can pin labels where they are to keep them still.
+Otherwise bands steer round all the pins as they would round obstacles, and an arrow goes straight
+in to a label that covers its destination. A band that lies on a pin is a clash, and not an overlap.
+Nothing else in a `Labeling` changes the bands, so you can translate the names and keep your
+picture.
 
 A thousand labels add about 0.1 seconds if they have room, and 1 if they'd cover the map twice over.
-Labels that are each a fifth of the map across take 4 or more. A pinned label costs what an obstacle
-does, so pinning all thousand took 25.
+Labels that are each a fifth of the map across take 4 or more. Pins cost next to nothing if no band
+is on them. Otherwise the map is drawn again with an obstacle for each, so pinning all thousand over
+their destinations took 15.
 
 ## What's proved
 For every call of `layout` or `layout_with_labels` that returns a map:
@@ -265,8 +276,9 @@ many values of `min_width`:
 - A trunk's first stretch is reported on an obstacle just if its middle goes in. That's checked with
   walls, rocks and shores right beside the origin.
 - Each clash that's reported is real, and each that's more than a graze is reported once.
-- With labels, the bands and overlaps are just what `layout` gives with an obstacle for each pinned
-  label, less the overlaps with those.
+- With labels, the bands and overlaps are just what `layout` gives, unless one of those bands is on
+  a pinned label. Then they're what it gives with an obstacle for each pin, less the overlaps with
+  those.
 - A `full_amount` that's just the total gives the same map as none.
 
 Which place a label gets is tested by examples, and test/labels.stet checks that a thousand labels
@@ -276,6 +288,16 @@ Examples test which `Problem` a refusal gives, which branches `max_turn_degrees`
 laying a map out twice gives the same map. Nothing compares maps between machines.
 
 Avoiding overlaps is a search that can miss, and is tested on straits, bays, coasts, scattered
-islands, seas of thousands, big flows to near destinations and very thin bands. It misses most often
-with thin bands to ports on a jagged coast. Rarely, a band runs right across an obstacle that it
-could have gone round. test/islands.stet checks that seas of up to 4,000 islands take only seconds.
+islands, seas of thousands, destinations on land, distant destinations, big flows to near ones and
+very thin bands. It misses most often in these places:
+- Ports that are exactly on a jagged coast, on about one map in forty.
+- A tight strait that several branches need, where two may go through apart and cross. Rarely, a
+  band is left on land beside a strait that it fits, mostly if `max_width` is dozens of times as
+  wide.
+- Hundreds of destinations that are all on land, or an origin that's far inland. Such an origin's
+  trunks may also swing wide, to get to the sea by the shortest way.
+- Very thin bands between distant destinations, since the near flows aren't crowded for their sake.
+
+Rarely, a band runs right across an obstacle that it could have gone round. test/survey.stet counts
+the tangles in a thousand maps of islands and ports. test/islands.stet checks that seas of up to
+4,000 islands take only seconds, and test/distant.stet that a distant destination adds little time.
