@@ -1,6 +1,6 @@
-import flowmap { Clash, Hindrance, Label, Labeling, Obstacle, point }
+import flowmap { Clash, Hindrance, Label, Labeling, Obstacle, Options, point }
 import ./captions { any_labeling, from_home, page, pinned, sound_labels, usual }
-import ./crowds { crowded }
+import ./crowds { Request, crowded }
 import ./helpers { block, polygon, to }
 
 const two = [to(400.0, 0.0, 1), to(400.0, 300.0, 1)]
@@ -23,6 +23,17 @@ test "a label may touch or graze its arrow's point" {
   }
 
   expect sound_labels(from_home([two[0]]), labeling).clashes == only_if(is_clash, 0, :band(0))
+}
+
+// The arrowhead is 460 wide and only 20 long, so none of it is a graze from all of its sides.
+test "a label that lies right across a squashed arrowhead isn't missed" {
+  request = Request {
+    ..from_home([to(40.0, 0.0, 1)]),
+    max_width: 100.0,
+    options: Options { min_width: 100.0 },
+  }
+
+  _ = sound_labels(request, Labeling { labels: [pinned(-5.0, each(100.0, 150.0))] })
 }
 
 test "a label may touch or graze another" {
