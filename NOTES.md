@@ -98,11 +98,11 @@
   are up to three times as far from that as its own. A fork goes by the smallest that it feeds.
 - Of two tries, the one with fewer overlaps wins, unless the smallest vicinity in which one has any
   is over five times as large as the other's. Then that one wins, and the near flows stay clear.
-- If a try has up to three overlaps, each branch that's in one is also tried on the other side of its
-  fork.
+- If a try has up to three overlaps, each branch that's in one is also tried on the other side of
+  its fork.
 - A map of thin bands that has overlaps may be planned for wider ones, up to 2% of the diagonal of
-  an overlap's vicinity, unless those would crowd over two destinations. Its straits and its room for
-  forks are then those of the wider bands. That never turns an arrow back toward the origin.
+  an overlap's vicinity, unless those would crowd over two destinations. Its straits and its room
+  for forks are then those of the wider bands. That never turns an arrow back toward the origin.
 - If the obstacles have over about 1,000 corners that aren't close together, a quicker search is
   used. So adding islands can change the routes, even if no flow comes near them.
 - The same input always gives the same map.

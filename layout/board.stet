@@ -97,8 +97,10 @@ fn ink(drawn: Shape, scale: Scale) -> List<Triangle> {
     // An arrowhead's margin is a graze on all three sides, and this joins it to the band again.
     (end, center) = (spine[spine.size - 1], (head.left + head.point + head.right) / 3.0)
     parts.push([beside(end, half), center, beside(end, -half)])
-    if Triangle.of(head.left, head.point, head.right, graze(scale)) is some(triangle) {
-      triangles.push(triangle)
+
+    // A squashed one may be thinner than a graze, but a label can still lie right across it.
+    if Triangle.of(head.left, head.point, head.right, margin) is some(triangle) {
+      triangles.push(triangle.with_margin(graze(scale)))
     }
   }
 

@@ -13,6 +13,8 @@ pub fn Triangle.of(a: Point, b: Point, c: Point, margin: F64) -> Triangle? {
   Triangle { corners: if twice_area > 0.0 { [a, b, c] } else { [a, c, b] }, margin }
 }
 
+pub fn Triangle.with_margin(self, margin: F64) -> Triangle { Triangle { ..self, margin } }
+
 pub fn Triangle.center(self) -> Point { (@corners[0] + @corners[1] + @corners[2]) / 3.0 }
 
 // Returns the middle of the part of a line segment that's inside.
