@@ -1,16 +1,10 @@
 // An arrow to a destination on land keeps to the sea until it's near, and takes no long way round.
-import flowmap {
-  Clash, Destination, FlowMap, Label, Labeling, Obstacle, Obstruction, Point, layout, point,
-}
+import flowmap { Clash, Destination, Label, Labeling, Obstacle, Obstruction, layout }
 import math { tau }
-import random { Rng }
+import random
 import ./captions { from_home, pinned, sound_labels }
-import ./helpers { block, detour, home, reports, roomy, sound_layout, to, way }
-import ./ink { is_in, stretches }
-
-fn island_under(destination: Destination) -> Obstacle {
-  at = destination.at
-  block(at.x - 25.0, at.y - 25.0, at.x + 25.0, at.y + 25.0)
+import ./helpers {
+  any_island, block, detour, home, island, length_ashore, reports, roomy, sound_layout, to, way,
 }
 
 // Lays out a map on which each arrow should lie on its own island, and on nothing else.
@@ -34,27 +28,24 @@ fn expect_own_labels(destinations: [Destination], max_detour: F64) {
   for i in 0..destinations.size { expect detour(result.map, i) <= max_detour }
 }
 
-// How much of the way to a destination is on an obstacle.
-fn length_ashore(map: FlowMap, tip: Int, land: Obstacle) -> F64 {
-  var length = 0.0
-  for step in stretches(way(map, tip)) {
-    ashore = List
-      .filled_by(100, i => step.from.mix(step.to, (F64(i) + 0.5) / 100.0))
-      .count(at => is_in(land.outline, at))
-    length += (step.to - step.from).length() * F64(ashore) / 100.0
-  }
-
-  length
-}
-
 test "arrows to two islands keep to their own sides" {
   destinations = [to(400.0, 150.0, 50), to(400.0, -150.0, 50)]
-  expect_own_islands(destinations, destinations.map(island_under), 20.0, max_detour: 1.25)
+  expect_own_islands(
+    destinations,
+    destinations.map(each => island(each.at)),
+    20.0,
+    max_detour: 1.25,
+  )
 }
 
 test "arrows to three islands don't cross" {
   destinations = [to(200.0, -200.0, 10), to(400.0, -100.0, 30), to(400.0, 200.0, 20)]
-  expect_own_islands(destinations, destinations.map(island_under), 20.0, max_detour: 1.25)
+  expect_own_islands(
+    destinations,
+    destinations.map(each => island(each.at)),
+    20.0,
+    max_detour: 1.25,
+  )
 }
 
 test "labels that are pinned over their destinations send no band the long way round" {
@@ -73,17 +64,6 @@ test "an arrow to a distant island doesn't swing" {
   map = sound_layout(home, [to(-17000.0, 0.0, 10)], [island], 10.0)
   expect reports(map) == [(0, :obstacle(0))]
   expect map.bands[0].outline.all(at => at.y.abs() <= 100.0)
-}
-
-// An island with a few corners, which reaches from half of `radius` to all of it.
-fn any_island(edit rng: Rng, center: Point, radius: F64) -> Obstacle {
-  (count, phase) = (rng.between(4, 9), rng.float())
-  outline = List.filled_by(count, i => {
-    angle = tau * (F64(i) + phase) / F64(count)
-    center + point(angle.cos(), angle.sin()) * (radius * (0.5 + 0.5 * rng.float()))
-  })
-
-  Obstacle { outline }
 }
 
 test "on a roomy map, each arrow lies on just its own island, and takes no long way round" {

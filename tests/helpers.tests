@@ -1,7 +1,8 @@
 // The package's rules, written out plainly from what a caller can see.
 import flowmap { Band, Destination, FlowMap, Obstacle, Obstruction, Options, Point, layout, point }
+import math { tau }
 import random { Rng }
-import ./ink { distance_to_segment, sides }
+import ./ink { distance_to_segment, is_in, sides, stretches }
 import ./reports { expect_honest_overlaps }
 
 pub const home = point(0.0, 0.0)
@@ -14,6 +15,21 @@ pub fn block(left: F64, bottom: F64, right: F64, top: F64) -> Obstacle {
 
 pub fn polygon(corners: [(F64, F64)]) -> Obstacle {
   Obstacle { outline: corners.map(((x, y)) => point(x, y)) }
+}
+
+pub fn island(center: Point) -> Obstacle {
+  block(center.x - 25.0, center.y - 25.0, center.x + 25.0, center.y + 25.0)
+}
+
+// An island with a few corners, which reaches from half of `radius` to all of it.
+pub fn any_island(edit rng: Rng, center: Point, radius: F64) -> Obstacle {
+  (count, phase) = (rng.between(4, 9), rng.float())
+  outline = List.filled_by(count, i => {
+    angle = tau * (F64(i) + phase) / F64(count)
+    center + point(angle.cos(), angle.sin()) * (radius * (0.5 + 0.5 * rng.float()))
+  })
+
+  Obstacle { outline }
 }
 
 // A wall along each side of a shape, so that there's no way round and no inside.
@@ -57,6 +73,19 @@ pub fn detour(map: FlowMap, tip: Int) -> F64 {
   var length = 0.0
   for i in 1..points.size { length += (points[i] - points[i - 1]).length() }
   length / (points[points.size - 1] - points[0]).length()
+}
+
+// How much of the way to a destination is on an obstacle.
+pub fn length_ashore(map: FlowMap, tip: Int, land: Obstacle) -> F64 {
+  var length = 0.0
+  for step in stretches(way(map, tip)) {
+    ashore = List
+      .filled_by(100, i => step.from.mix(step.to, (F64(i) + 0.5) / 100.0))
+      .count(at => is_in(land.outline, at))
+    length += (step.to - step.from).length() * F64(ashore) / 100.0
+  }
+
+  length
 }
 
 // Whether an arrowhead's heading, from the middle of its base to its point, is within 90 degrees of
