@@ -1,6 +1,6 @@
 // Avoiding overlaps is a search that can miss, so this counts how often it does, as a built
 // program.
-import flowmap { Destination, FlowMap, Obstacle, point }
+import flowmap { Destination, FlowMap, Obstacle, Point, point }
 import math { tau }
 import random { Rng }
 
@@ -8,12 +8,14 @@ import random { Rng }
 fn is_rarely_tangled(name: Str, count: Size, limit: Int, draw: fn(edit Rng) -> FlowMap) -> Bool {
   var rng = random.new(1), tangled = 0
   for _ in 0..count {
-    if draw(edit rng).overlaps.any(each => each.other is not :obstacle(_)) { tangled += 1 }
+    if is_tangled(draw(edit rng)) { tangled += 1 }
   }
 
   Console.print("{name}: {tangled} of {count} are tangled, and {limit} may be")
   tangled <= limit
 }
+
+fn is_tangled(map: FlowMap) -> Bool { map.overlaps.any(each => each.other is not :obstacle(_)) }
 
 fn draw(destinations: [Destination], obstacles: [Obstacle], max_width: F64) -> FlowMap {
   flowmap.layout(point(0.0, 0.0), destinations, obstacles, max_width) catch e { panic("{e}") }
@@ -30,12 +32,11 @@ fn islanders(edit rng: Rng) -> FlowMap {
     }
   }
 
-  half = point(25.0, 25.0)
-  draw(
-    destinations,
-    destinations.map(each => Obstacle.rectangle(each.at - half, each.at + half)),
-    20.0,
-  )
+  draw(destinations, destinations.map(each => island(each.at)), 20.0)
+}
+
+fn island(center: Point) -> Obstacle {
+  Obstacle.rectangle(center - point(25.0, 25.0), center + point(25.0, 25.0))
 }
 
 // From 4 to 14 ports, just off the capes and bays of three ragged islands.
@@ -61,6 +62,55 @@ fn ports(edit rng: Rng, max_width: F64, corner_count: Size) -> FlowMap {
   draw(destinations, islands, max_width)
 }
 
+// From 3 to 15 destinations among up to 4 islands, from an origin that's `depth` inland.
+fn exports(edit rng: Rng, depth: F64) -> FlowMap {
+  (island_count, count) = (rng.between(1, 4), rng.between(3, 15))
+  var centers = List<Point>(), destinations = List<Destination>()
+  while centers.size < island_count {
+    at = point(200.0 + 700.0 * rng.float(), 600.0 * rng.float() - 300.0)
+    if centers.all(other => (other - at).length() > 150.0) { centers.push(at) }
+  }
+
+  while destinations.size < count {
+    at = point(100.0 + 800.0 * rng.float(), 600.0 * rng.float() - 300.0)
+    is_at_sea = centers.all(center => (center - at).length() > 70.0)
+    if is_at_sea and destinations.all(other => (other.at - at).length() > 70.0) {
+      destinations.push(Destination { at, amount: rng.between(1, 100) })
+    }
+  }
+
+  mainland = Obstacle.rectangle(point(-400.0, -400.0), point(depth, 400.0))
+  draw(destinations, [mainland] + centers.map(island), 20.0)
+}
+
+// Whether the way to any destination is over 1.6 times the straight distance.
+fn has_long_way(map: FlowMap) -> Bool {
+  for tip, arrow in map.bands {
+    head = arrow.arrowhead else continue
+    var length = 0.0, at = head.point, next: Int? = tip
+    while next is some(band) {
+      for earlier in reverse map.bands[band].centerline {
+        length += (at - earlier).length()
+        at = earlier
+      }
+
+      next = map.bands[band].parent
+    }
+
+    if length > 1.6 * head.point.length() { return true }
+  }
+
+  false
+}
+
+fn is_mostly_direct(depth: F64) -> Bool {
+  var rng = random.new(1)
+  maps = List.filled_by(400, _ => exports(edit rng, depth))
+  (tangled, long) = (maps.count(is_tangled), maps.count(has_long_way))
+  Console.print("{depth} inland: {tangled} of 400 are tangled, and {long} have a long way")
+  tangled <= 20 and long <= 40
+}
+
 fn main() -> u8 {
   results = [
     is_rarely_tangled("an island each", 400, 40, islanders),
@@ -71,6 +121,9 @@ fn main() -> u8 {
       2,
       (edit rng) => ports(edit rng, 2.0, 40),
     ),
+    is_mostly_direct(1.0),
+    is_mostly_direct(20.0),
+    is_mostly_direct(60.0),
   ]
   if results.all(passed => passed) { 0 } else { 1 }
 }

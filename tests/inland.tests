@@ -1,7 +1,10 @@
 // The flow from an origin on land gets to the sea near the origin, and takes no long way round.
 import flowmap { Destination, FlowMap, Obstacle, point }
+import math { tau }
+import random
 import ./helpers {
-  block, detour, home, island, length_ashore, polygon, reports, sound_layout, to, trunk_count,
+  any_island, block, detour, home, island, length_ashore, polygon, reports, roomy, sound_layout, to,
+  trunk_count,
 }
 
 // The origin is `depth` from its east coast.
@@ -16,6 +19,12 @@ fn expect_trunks_ashore(map: FlowMap, others: [(Int, Int)] = []) {
 
   for (arrow, obstacle) in others { expect reports(map).has((arrow, :obstacle(obstacle))) }
   expect map.overlaps.size == trunk_count(map) + others.size
+}
+
+fn way_length(map: FlowMap, tip: Int) -> F64 {
+  head = map.bands[tip].arrowhead else panic("only a tip has an arrowhead")
+  trunk = map.bands.first_where(band => band.parent is none) else panic("a map has a trunk")
+  detour(map, tip) * (head.point - trunk.centerline[0]).length()
 }
 
 fn expect_direct(destinations: [Destination], obstacles: [Obstacle], max_detour: F64) {
@@ -56,9 +65,7 @@ test "flows to the north don't set off south" {
   destinations = [to(1000.0, 200.0, 620), to(680.0, 420.0, 210), to(428.0, 396.0, 110)]
   map = sound_layout(origin, destinations, land, 24.0)
   expect_trunks_ashore(map)
-  for i, longest in [610.0, 455.0, 565.0] {
-    expect detour(map, i) * (destinations[i].at - origin).length() <= longest
-  }
+  for i, longest in [610.0, 455.0, 565.0] { expect way_length(map, i) <= longest }
 }
 
 test "a trunk gets to the sea near its origin, and heads for its destination" {
@@ -80,4 +87,56 @@ test "an arrow to the origin's own land goes overland" {
   map = sound_layout(home, [to(-300.0, 0.0, 50), to(400.0, 0.0, 50)], [mainland(1.0)], 20.0)
   expect reports(map) == [(0, :obstacle(0)), (1, :obstacle(0))] and trunk_count(map) == 2
   expect map.bands.all(band => band.centerline.all(at => at.y.abs() < 0.1))
+}
+
+// The coast is x = 0, and runs far enough that it's the nearest from any depth.
+test "however far inland the origin is, its flows are about as direct as from the shore" {
+  var rng = random.new(each(0..8))
+  (depth, has_islands) = (each(0.2, 8.0, 150.0, 2000.0), rng.chance(0.5))
+  destinations = roomy(edit rng)
+  var land: List<Obstacle> = [block(-9000.0, -5000.0, 0.0, 5000.0)], own = List<(Int, Int)>()
+  for i, destination in destinations {
+    if not has_islands { break }
+
+    own.push((i, land.size))
+    land.push(any_island(edit rng, destination.at, 35.0))
+  }
+
+  from_shore = sound_layout(home, destinations, land, 20.0)
+  map = sound_layout(point(-depth, 0.0), destinations, land, 20.0)
+  expect_trunks_ashore(map, others: own)
+  for i in 0..destinations.size {
+    expect way_length(map, i) <= depth + 1.25 * way_length(from_shore, i)
+  }
+}
+
+test "a flow from anywhere on a continent crosses little more of it than it has to" {
+  var rng = random.new(each(0..24))
+  origin = point(790.0 * rng.float() - 395.0, 590.0 * rng.float() - 295.0)
+  (land, angle) = (block(-400.0, -300.0, 400.0, 300.0), tau * rng.float())
+  destination = to(700.0 * angle.cos(), 700.0 * angle.sin(), 1)
+  map = sound_layout(
+    origin,
+    [destination],
+    [land, island(point(origin.x, 2000.0))],
+    each(20.0, 2.0),
+  )
+  depth = min(400.0 - origin.x.abs(), 300.0 - origin.y.abs())
+  expect reports(map) == [(0, :obstacle(0))] and length_ashore(map, 0, land) <= 2.0 * depth + 30.0
+
+  // It may have to go round the continent, but not wide of it.
+  expect map.bands[0].centerline.all(at => at.length() < 720.0)
+}
+
+test "a flow from a landlocked country goes straight out, and is reported on its neighbor too" {
+  var countries = List.filled_by(9, i => {
+    (x, y) = (100.0 * F64(i / 3) - 150.0, 100.0 * F64(i % 3) - 150.0)
+    block(x, y, x + 100.0, y + 100.0)
+  })
+
+  countries.push(island(point(900.0, 0.0)))
+  origin = point(each(0.0, 20.0, 45.0), each(0.0, -20.0))
+  map = sound_layout(origin, [to(500.0, 100.0, 1)], countries, 10.0)
+  expect map.overlaps.size == 2 and detour(map, 0) <= 1.02
+  expect [4, 7].all(country => reports(map).has((0, :obstacle(country))))
 }
