@@ -1,9 +1,7 @@
 # Notes
 
 ## Open questions
-- If a band would lie on one pinned label, should the other pins leave the bands alone too? For now
-  they all become obstacles, as they always did, so pinning one more can move the bands of such a
-  map. Rule 13 only covers a map that has no band on any pin.
+None.
 
 ## Rules that must always hold
 1. Nothing is lost or invented: what enters a fork equals the sum of what leaves it, and what leaves
@@ -74,9 +72,17 @@
   band that's on the land is reported.
 - If other obstacles lie between its destination and open water, it crosses them as freely as its
   own, and is reported on each.
-- If the origin is on the same land, the arrow goes overland, unless the sea saves a third of that.
-- A band that's on its destination's land, and only near it, doesn't count as an overlap when tries
-  are compared, and is no reason for another.
+- If the origin is on the same land, the arrow goes overland, unless the sea saves about a third of
+  that. It's decided once for an origin that's inland, so no later try sends it by sea.
+- The flow from an origin on land gets to the sea within about 1.5 times the shortest way to open
+  water, plus `max_width / 2` and its width. Water is open if the whole flow would fit, as in a
+  strait that's twice its width. From there it's steered as if it had started on that shore.
+- Such a flow forks at sea, so branches that couldn't join there get a trunk each, and each trunk is
+  reported on the land. Arrows that go overland may fork on it.
+- If every near way out crosses other obstacles, the flow takes one that crosses the fewest, and is
+  reported on each.
+- A band that's on its destination's land, or a trunk that's on the origin's, and only near that
+  place, doesn't count as an overlap when tries are compared, and is no reason for another.
 - A trunk's first `max_width / 2` is measured along its middle. Only the trunk may lie on an
   obstacle there, and not a branch that leaves it so soon.
 - A trunk that crosses a wall is reported, even if the origin is within a graze of that wall. Only

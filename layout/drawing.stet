@@ -3,7 +3,8 @@
 import ./chart { Chart }
 import ./course { Plan, clearance }
 import ./faults { Fault }
-import ./ground { Ground }
+import ./ground { Ground, Grounds }
+import ./homeland { Homeland }
 import ./landing
 import ./outward { Limits }
 import ./overlaps { Overlap }
@@ -84,12 +85,13 @@ pub fn draw(job: Job) -> Drawing? {
   claim if job.amounts.sum() <= job.scale.full_amount { result is not none }
   claim if result is some(drawing) { is_for(drawing, job) }
 
-  chart = chart_for(job.terrain, job.scale)
-  var found = attempt(job, job.scale, chart, approaches[0])
+  home = home_of(job)
+  chart = chart_for(job.terrain, job.scale, home)
+  var found = attempt(job, home, job.scale, chart, approaches[0])
   for approach in approaches[1..] {
     if found is some(best) and best.faults.is_empty() { break }
 
-    drawing = attempt(job, job.scale, chart, approach) else continue
+    drawing = attempt(job, home, job.scale, chart, approach) else continue
     if found is some(best) and not drawing.beats(best) { continue }
     found = drawing
   }
@@ -99,22 +101,28 @@ pub fn draw(job: Job) -> Drawing? {
     if best.faults.is_empty() { break }
 
     wider = wider_scale(job.scale, width) else continue
-    drawing = attempt(job, wider, chart_for(job.terrain, wider), approaches[0]) else continue
+    drawing =
+      attempt(job, home, wider, chart_for(job.terrain, wider, home), approaches[0]) else continue
     if drawing.beats(best) and not adds_hook(best.plan, drawing.plan) { best = drawing }
   }
 
-  through_straits(job, chart.places, best)
+  through_straits(job, home, chart.places, best)
 }
 
 // The other tries only look for straits that a wide band could use. These add waypoints for the
 // thinnest band that's on land, and then for any wider one that still is.
-fn through_straits(job: Job, take places: List<Point>, take best: Drawing) -> Drawing {
+fn through_straits(
+  job: Job,
+  home: Homeland?,
+  take places: List<Point>,
+  take best: Drawing,
+) -> Drawing {
   proved require is_valid(job) and is_for(best, job)
   claim terminates
   claim never panics except ["deep recursion"]
   claim is_for(result, job)
 
-  var widths = List<F64>(), stranded = thinnest_ashore(best, job)
+  var widths = List<F64>(), stranded = thinnest_ashore(best, job, home)
   if stranded is none { return best }
 
   for approach in approaches {
@@ -129,30 +137,41 @@ fn through_straits(job: Job, take places: List<Point>, take best: Drawing) -> Dr
       )
     }
 
-    drawing =
-      attempt(job, job.scale, Chart.new(job.terrain, copy places), approach, widths) else continue
-    stranded = thinnest_ashore(drawing, job, over: widths.last() else 0.0)
-    is_stuck = stranded is none and thinnest_ashore(drawing, job) is not none
+    drawing = attempt(job, home, job.scale, Chart.new(job.terrain, copy places), approach, widths)
+      else continue
+    stranded = thinnest_ashore(drawing, job, home, over: widths.last() else 0.0)
+    is_stuck = stranded is none and thinnest_ashore(drawing, job, home) is not none
     if drawing.beats(best) { best = drawing }
-    if is_stuck or thinnest_ashore(best, job) is none { break }
+    if is_stuck or thinnest_ashore(best, job, home) is none { break }
   }
 
   best
 }
 
-// Returns that band's width, of those that are `over` some width. No strait leads off the land that
-// the origin is on.
-fn thinnest_ashore(drawing: Drawing, job: Job, over: F64 = 0.0) -> F64? {
+// Returns that band's width, of those that are `over` some width.
+fn thinnest_ashore(drawing: Drawing, job: Job, home: Homeland?, over: F64 = 0.0) -> F64? {
   proved require is_for(drawing, job)
   claim terminates
   claim never panics
 
-  home = job.terrain.obstacles_at(job.origin)
-  ashore = drawing.faults.filter(fault => fault.overlap.other is :obstacle(i) and not home.has(i))
-  ashore
-    .map(fault => drawing.shapes[fault.overlap.band].width)
-    .filter(width => width > over)
-    .min_by(width => width)
+  var widths = List<F64>()
+  for Fault { overlap, .. } in drawing.faults {
+    :obstacle(obstacle) = overlap.other else continue
+    if is_overland(drawing.plan.end(overlap.band).at, obstacle, job, home) { continue }
+    widths.push(drawing.shapes[overlap.band].width)
+  }
+
+  widths.filter(width => width > over).min_by(width => width)
+}
+
+// Whether a band that has this `end` is on an obstacle because the origin is, so that no strait
+// would help it. With no way out to sea, that's every band on the origin's land.
+fn is_overland(end: Point, obstacle: Int, job: Job, home: Homeland?) -> Bool {
+  claim terminates
+  claim never panics
+
+  job.terrain.obstacles_at(job.origin).has(obstacle)
+    and if home is some(land) { land.has(end, job.terrain) } else { true }
 }
 
 fn Drawing.beats(self, other: Drawing) -> Bool { faults.are_better(@faults, other.faults) }
@@ -180,8 +199,34 @@ fn planning_widths(drawing: Drawing) -> List<F64> {
   widths
 }
 
-fn chart_for(terrain: Terrain, scale: Scale) -> Chart {
-  Chart.new(terrain, routes.corner_places(terrain, clearance(scale, scale.max_width)))
+fn chart_for(terrain: Terrain, scale: Scale, home: Homeland?) -> Chart {
+  var places = routes.corner_places(terrain, clearance(scale, scale.max_width))
+  if home is some(it) { places.extend(it.exits) }
+  Chart.new(terrain, places)
+}
+
+// Whether an arrow is better off overland is judged with a toll for every step of land.
+fn home_of(job: Job) -> Homeland? {
+  proved require is_valid(job)
+  claim terminates
+  claim never panics except ["deep recursion"]
+
+  var home = try Homeland.of(job.origin, job.scale, job.terrain)
+  if not job.targets.any(target => landing.shares_land(job.origin, target, job.terrain)) {
+    return home
+  }
+
+  chart = chart_for(job.terrain, job.scale, none)
+  ways = Routes.new(job.terrain, job.origin, job.targets, chart, approaches[0].room(job.scale))
+  home.overland = landing.overland_tips(ways, job.blank_plan(job.scale), job.targets, job.terrain)
+  home
+}
+
+// The clearance that its routes ask for.
+fn Approach.room(self, scale: Scale) -> F64 { scale.max_width * @strait_share / 2.0 }
+
+fn Job.blank_plan(self, scale: Scale) -> Plan {
+  Plan { origin: @origin, scale, tree: Tree.new(@amounts), courses: [] }
 }
 
 // Returns none if the bands are that wide already.
@@ -218,6 +263,7 @@ fn points_outward(plan: Plan, tip: Int) -> Bool {
 // `tight_widths` are to take any strait that they fit.
 fn attempt(
   job: Job,
+  home: Homeland?,
   scale: Scale,
   chart: Chart,
   approach: Approach,
@@ -229,16 +275,17 @@ fn attempt(
   claim if job.amounts.sum() <= job.scale.full_amount { result is not none }
   claim if result is some(drawing) { is_for(drawing, job) }
 
-  room = scale.max_width * approach.strait_share / 2.0
+  room = approach.room(scale)
   tight_rooms = tight_widths.map(width => tight_leg_share * width)
-  var ways = Routes.new(job.terrain, job.origin, job.targets, chart, room, tight_rooms)
-  var plan = Plan { origin: job.origin, scale, tree: Tree.new(job.amounts), courses: [] }
-  var grounds =
+  var ways = Routes.new(job.terrain, job.origin, job.targets, chart, room, tight_rooms, home)
+  var plan = job.blank_plan(scale)
+  var ends =
     landing.add_landings(edit ways, plan, job.targets, job.terrain, approach.shares_landings)
   sweep.grow(edit plan, job.targets, ways, job.max_turn * approach.turn_share, approach.roominess)
   if not plan.tree.branches.all(branch => job.scale.holds(branch.amount)) { return none }
 
-  landing.add_forks(edit grounds, plan, job.terrain)
+  landing.add_forks(edit ends, plan, job.terrain)
+  grounds = all_grounds(plan, ends, home)
   is_strict = not tight_widths.is_empty()
   if is_strict {
     strait.tighten(edit plan, job.terrain, grounds)
@@ -249,6 +296,20 @@ fn attempt(
   terms = Terms { limits: Limits.of(plan), grounds, is_strict }
   relax.relax(edit plan, job.terrain, terms, approach.first_pressure)
   untangled(job, plan, terms)
+}
+
+// Only the trunks may lie on the origin's ground, so that the forks stay at sea.
+fn all_grounds(plan: Plan, ends: Map<Int, Ground>, home: Homeland?) -> Map<Int, Grounds> {
+  claim terminates
+  claim never panics
+
+  var grounds = Map<Int, Grounds>()
+  for i, branch in plan.tree.branches {
+    start = if branch.parent is none { home?.ground } else { none }
+    if start is not none or ends.has(i) { grounds[i] = Grounds { start, end: ends.get(i) } }
+  }
+
+  grounds
 }
 
 // Finishes a plan, after trying the other side of each fork that has a branch at fault.
@@ -275,7 +336,7 @@ fn untangled(job: Job, take plan: Plan, terms: Terms) -> Drawing {
   best
 }
 
-fn finished(job: Job, take plan: Plan, grounds: Map<Int, Ground>) -> Drawing {
+fn finished(job: Job, take plan: Plan, grounds: Map<Int, Grounds>) -> Drawing {
   proved require serves(plan, job)
   claim terminates
   claim never panics except ["deep recursion"]

@@ -1,6 +1,6 @@
 // The overlaps that are worth another try, and which of two tries did better.
 import ./course { Plan }
-import ./ground { Ground }
+import ./ground { Grounds }
 import ./overlaps { Overlap }
 import ./shape { Shape }
 import ./strait
@@ -18,7 +18,7 @@ pub fn among(
   overlaps: [Overlap],
   plan: Plan,
   shapes: [Shape],
-  grounds: Map<Int, Ground>,
+  grounds: Map<Int, Grounds>,
   terrain: Terrain,
 ) -> List<Fault> {
   proved require plan.is_complete() and shapes.size == plan.tree.branches.size
@@ -44,12 +44,12 @@ pub fn among(
 }
 
 // No try could keep a band off its own ground, so that's only a fault if it's ashore elsewhere too.
-fn is_avoidable(overlap: Overlap, drawn: Shape, ground: Ground?, terrain: Terrain) -> Bool {
+fn is_avoidable(overlap: Overlap, drawn: Shape, grounds: Grounds?, terrain: Terrain) -> Bool {
   claim terminates
   claim never panics
 
-  own = ground else return true
-  is_own = overlap.other is :obstacle(i) and own.obstacles.has(i)
+  own = grounds else return true
+  is_own = overlap.other is :obstacle(i) and own.has(i)
   not is_own or strait.scrape(drawn, terrain, own) > 0.0
 }
 

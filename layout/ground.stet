@@ -1,8 +1,14 @@
-// The land that a band may lie on, because its destination is there.
+// The land that a band may lie on, because its destination or the origin is there.
 import ./plane { Point, direction, distance, distance_to_segment }
 
-// It's the part of these obstacles that's in a circle round the destination.
+// A band may cross this many times as much land as it has to, and a little more.
+pub const leeway = 1.5
+
+// It's the part of these obstacles that's in a circle round that place.
 pub data Ground { obstacles: List<Int>, center: Point, radius: F64 }
+
+// A band may have ground at either end, or both.
+pub data Grounds { start: Ground? = none, end: Ground? = none }
 
 // A part of a straight stretch.
 pub data Part { from: Point, to: Point, is_inside: Bool }
@@ -28,4 +34,38 @@ pub fn Ground.parts(self, from: Point, to: Point) -> List<Part> {
   }
 
   outer + [inner]
+}
+
+// A part of a straight stretch, and the obstacles that it may lie on.
+pub data Passage { from: Point, to: Point, ignored: List<Int>, is_near_end: Bool }
+
+pub fn Grounds.passages(self, from: Point, to: Point) -> List<Passage> {
+  claim terminates
+  claim never panics
+
+  var passages = List<Passage>()
+  for outer in parts_on(@end, from, to) {
+    for inner in parts_on(@start, outer.from, outer.to) {
+      var ignored = List<Int>()
+      if outer.is_inside and @end is some(ground) { ignored.extend(ground.obstacles) }
+      if inner.is_inside and @start is some(ground) { ignored.extend(ground.obstacles) }
+      passages.push(Passage {
+        from: inner.from,
+        to: inner.to,
+        ignored,
+        is_near_end: outer.is_inside,
+      })
+    }
+  }
+
+  passages
+}
+
+fn parts_on(ground: Ground?, from: Point, to: Point) -> List<Part> {
+  if ground is some(own) { own.parts(from, to) } else { [Part { from, to, is_inside: false }] }
+}
+
+pub fn Grounds.has(self, obstacle: Int) -> Bool {
+  (@start is some(ground) and ground.obstacles.has(obstacle))
+    or (@end is some(other) and other.obstacles.has(obstacle))
 }

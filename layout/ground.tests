@@ -17,3 +17,10 @@ test "a stretch that's all on one side isn't cut" {
   expect parts_between(-1.0, 2.0) == [(-1.0, 2.0, true)]
   expect parts_between(1.0, 1.0) == [(1.0, 1.0, true)]
 }
+
+test "a stretch may lie on the land of each circle that it's in" {
+  grounds = Grounds { start: disc, end: Ground { ..disc, obstacles: [1], center: point(6.0, 3.0) } }
+  passages = grounds.passages(point(-9.0, 0.0), point(9.0, 0.0)).sorted_by(each => each.from.x)
+  expect passages.map(each => (each.to.x, each.ignored.sorted()))
+    == [(-4.0, []), (2.0, [0]), (4.0, [0, 1]), (9.0, [1])]
+}

@@ -2,9 +2,8 @@
 // detour that saved a step of it. So the land near the destination is free, and the arrow is
 // steered by sea to a landing, from which it goes straight in.
 import math { tau }
-import ./bounds { Bounds }
 import ./course { Plan, arrowhead_length, clearance, hub_radius }
-import ./ground { Ground }
+import ./ground { Ground, leeway }
 import ./overlaps { graze }
 import ./plane { Point, direction, distance, turned }
 import ./routes { Routes, origin_waypoint, standoff, toll_for }
@@ -12,9 +11,6 @@ import ./scale { Scale }
 import ./terrain { Fit, Terrain }
 
 const bearing_count = 32
-
-// An arrow may cross this many times as much land as it has to, and its arrowhead's length more.
-const leeway = 1.5
 
 // A line that leaves a shore at a slant takes longer to get clear of it, by up to this many times.
 const max_slant = 3
@@ -45,7 +41,11 @@ pub fn add_landings(
 
   var sites = List<Site>()
   for tip, target in targets {
-    if Site.of(plan, tip, target, terrain) is some(site) { sites.push(site) }
+    if routes.home is some(home) and home.overland.has(tip) {
+      routes.land(tip, origin_waypoint)
+    } else if Site.of(plan, tip, target, terrain) is some(site) {
+      sites.push(site)
+    }
   }
 
   shares = may_share or sites.any(site => sites.count(other => site.surrounds(other)) > max_abreast)
@@ -60,12 +60,14 @@ pub fn add_landings(
     }
 
     at = site.best_exit(routes, plan.origin, terrain) else continue
-    if site.is_overland(at, plan.origin, routes, terrain) {
+    if routes.home is none and site.is_overland(at, plan.origin, routes, terrain) {
       routes.land(site.tip, origin_waypoint)
       continue
     }
 
-    grounds[site.tip] = site.ground_from(at, terrain)
+    // An arrow to a landlocked country has to lie on its neighbors too.
+    obstacles = terrain.land_between(site.ground.center, at, on: site.ground.obstacles)
+    grounds[site.tip] = Ground { ..site.ground, obstacles }
     way = routes.way_from(at, site.room)
     spare = distance(site.ground.center, plan.origin) - distance(site.ground.center, at)
     if way.next == origin_waypoint and spare < hub_radius(plan.scale) {
@@ -87,6 +89,32 @@ pub fn add_landings(
   }
 
   grounds
+}
+
+// Returns the destinations whose arrows go overland. `routes` has a toll for all of the land.
+pub fn overland_tips(routes: Routes, plan: Plan, targets: [Point], terrain: Terrain) -> Set<Int> {
+  proved require targets.size == plan.tree.amounts.size
+  claim terminates
+  claim never panics
+
+  var tips = Set<Int>()
+  for tip, target in targets {
+    if not shares_land(plan.origin, target, terrain) { continue }
+
+    site = Site.of(plan, tip, target, terrain) else continue
+    at = site.best_exit(routes, plan.origin, terrain) else continue
+    if site.is_overland(at, plan.origin, routes, terrain) { tips.add(tip) }
+  }
+
+  tips
+}
+
+pub fn shares_land(origin: Point, target: Point, terrain: Terrain) -> Bool {
+  claim terminates
+  claim never panics
+
+  under = terrain.obstacles_at(origin)
+  terrain.obstacles_at(target).any(each => under.has(each))
 }
 
 // A band that forks on land may lie on the larger of its branches' grounds.
@@ -114,8 +142,7 @@ fn Site.of(plan: Plan, tip: Int, target: Point, terrain: Terrain) -> Site? {
   if not plan.scale.holds(plan.tree.branches[tip].amount) { return none }
 
   obstacles = terrain.obstacles_at(target)
-  shore = terrain.edges_near(target, graze(plan.scale))
-  if obstacles.all(obstacle => shore.any(edge => edge.obstacle == obstacle)) { return none }
+  if terrain.is_on_edges_of(obstacles, target, graze(plan.scale)) { return none }
 
   width = plan.width(tip)
   var exits = List<Exit>()
@@ -182,25 +209,12 @@ fn Site.best_exit(self, routes: Routes, origin: Point, terrain: Terrain) -> Poin
   best
 }
 
-// An arrow to a landlocked country has to lie on its neighbors too.
-fn Site.ground_from(self, exit: Point, terrain: Terrain) -> Ground {
-  claim terminates
-  claim never panics
-
-  var obstacles = copy @ground.obstacles
-  for edge in terrain.edges_in(Bounds.of([@ground.center, exit])) {
-    if edge.blocks(@ground.center, exit) { obstacles.push_unique(edge.obstacle) }
-  }
-
-  Ground { ..@ground, obstacles }
-}
-
 // Whether the origin is on the same land, and going by sea would avoid too little of it.
 fn Site.is_overland(self, exit: Point, origin: Point, routes: Routes, terrain: Terrain) -> Bool {
   claim terminates
   claim never panics
 
-  if not terrain.obstacles_at(origin).any(each => @ground.obstacles.has(each)) { return false }
+  if not shares_land(origin, @ground.center, terrain) { return false }
 
   by_sea = routes.toll(@ground.center, exit, @room) + routes.way_from(exit, @room).toll
   routes.toll(@ground.center, origin, @room) <= leeway * by_sea

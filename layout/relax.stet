@@ -3,7 +3,7 @@
 // stays as it is, apart from which side of a fork each branch takes.
 import ./bounds { Index }
 import ./course { Plan, gap }
-import ./ground { Ground }
+import ./ground { Grounds }
 import ./lineage { Lineage }
 import ./outward { Limits }
 import ./plane { Point, distance, turned }
@@ -29,7 +29,7 @@ type Change = turn(Int, F64) | shift(Int, Point) | drop(Int) | flip
 
 // `grounds` has the land that each branch may lie on, if there's any. If `is_strict`, keeping off
 // the rest of the land comes before all else, which is slow to judge.
-pub data Terms { limits: Limits, grounds: Map<Int, Ground> = Map(), is_strict: Bool = false }
+pub data Terms { limits: Limits, grounds: Map<Int, Grounds> = Map(), is_strict: Bool = false }
 
 type Relaxer {
   terrain: read Terrain,

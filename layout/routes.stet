@@ -6,6 +6,7 @@ import math { pi }
 import ./bounds { Bounds }
 import ./chart { Chart, are_within }
 import ./grid { Grid }
+import ./homeland { Homeland }
 import ./plane { Point, crossing, direction, distance, turn_between, turned }
 import ./terrain { Edge, Fit, Terrain }
 
@@ -42,6 +43,7 @@ pub type Routes {
   terrain: read Terrain,
   pub readonly chart: read Chart,
   pub readonly detour: F64,
+  pub readonly home: Homeland?,
   tight_clearances: List<F64>,
   waypoint_at: List<Int?>,
   pub readonly waypoints: List<Waypoint>,
@@ -65,6 +67,7 @@ pub fn Routes.new(
   chart: Chart,
   clearance: F64,
   tight_clearances: [F64] = [],
+  home: Homeland? = none,
 ) -> Routes {
   claim terminates
   claim never panics
@@ -77,6 +80,7 @@ pub fn Routes.new(
     terrain,
     chart,
     detour,
+    home,
     tight_clearances,
     waypoint_at: List.filled(places.size, none),
     waypoints: [start],
@@ -135,6 +139,10 @@ pub fn Routes.way_from(self, at: Point, clearance: F64) -> Way {
   claim @has(result.next)
 
   var best = @way_by(origin_waypoint, at, clearance)
+
+  // Only arrows that go overland fork on the origin's land.
+  if @home is some(home) and home.has(at, @terrain) { return best }
+
   for may_cross in [false, true] {
     // Among many waypoints, a good way by a near one rules out most of the rest. And a leg that has
     // to cross the land is slow to judge, and does best to be short, so it isn't tried farther off.
@@ -199,14 +207,21 @@ pub fn Routes.crosses(self, at: Point, way: Way, leg: (Point, Point)) -> Bool {
   }
 }
 
-// It's 0 for a leg that keeps its clearance.
+// It's 0 for a leg that keeps its clearance. One that ends at an origin on land pays as if that
+// were on the shore, so long as it comes ashore near there.
 pub fn Routes.toll(self, from: Point, to: Point, clearance: F64) -> F64 {
   claim terminates
   claim never panics
 
-  var toll = toll_for(@terrain.fit(from, to, clearance), clearance)
+  end = if @home is some(home) and to == home.ground.center {
+    home.launch(from, @terrain)
+  } else {
+    to
+  }
+
+  var toll = toll_for(@terrain.fit(from, end, clearance), clearance)
   for tight in @tight_clearances {
-    toll += tight_weight * toll_for(@terrain.fit(from, to, tight), tight)
+    toll += tight_weight * toll_for(@terrain.fit(from, end, tight), tight)
   }
 
   toll
@@ -308,7 +323,7 @@ fn faces_shore(terrain: Terrain, corner: Point, outward: Point, reach: F64) -> B
   })
 }
 
-data Place { at: Point, room: F64 }
+pub data Place { at: Point, room: F64 }
 
 // If a long edge is one shore of a strait, its corners' places may be out of line with the water.
 // So these are in the middle of the strait, level with each end.
@@ -335,7 +350,7 @@ fn corner_offsets(before: Point, after: Point) -> List<Point> {
 
 // Steps away from a corner, until it's far enough or would be getting nearer to something else.
 // Returns none if that way leads into an obstacle, or has next to no room.
-fn roomiest_place(terrain: Terrain, corner: Point, offset: Point, clearance: F64) -> Place? {
+pub fn roomiest_place(terrain: Terrain, corner: Point, offset: Point, clearance: F64) -> Place? {
   step = standoff * clearance / F64(place_steps)
 
   // No step has more room than its distance from the corner, so only the edges in a circle round

@@ -3,7 +3,7 @@
 import ./bounds { Bounds }
 import ./course { Plan, gap, hub_radius }
 import ./curve { Curve }
-import ./ground { Ground, Part }
+import ./ground { Grounds, Passage }
 import ./plane {
   Point, crossing, direction, distance, distance_between_segments, distance_to_segment,
 }
@@ -195,7 +195,7 @@ pub fn Sketch.clash(self, other: Sketch, kinship: Kinship, scale: Scale) -> F64 
 }
 
 // Scores how the obstacles get in a band's way, apart from its own ground.
-pub fn Sketch.obstruction(self, terrain: Terrain, ground: Ground?, scale: Scale) -> F64 {
+pub fn Sketch.obstruction(self, terrain: Terrain, grounds: Grounds?, scale: Scale) -> F64 {
   claim terminates
   claim never panics
 
@@ -204,13 +204,12 @@ pub fn Sketch.obstruction(self, terrain: Terrain, ground: Ground?, scale: Scale)
 
   var score = 0.0
   for each in @strokes {
-    own = ground else {
+    own = grounds else {
       score += each.obstruction(terrain, [], scale)
       continue
     }
 
-    for Part { from, to, is_inside } in own.parts(each.from, each.to) {
-      ignored: [Int] = if is_inside { own.obstacles } else { [] }
+    for Passage { from, to, ignored, .. } in own.passages(each.from, each.to) {
       score += stroke(from, to, each.radius).obstruction(terrain, ignored, scale)
     }
   }

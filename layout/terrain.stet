@@ -82,6 +82,23 @@ pub fn Terrain.edges_near(self, at: Point, reach: F64) -> List<Edge> {
   @edges_in(Bounds.of([at]).grown(reach)).filter(edge => edge.distance(at) <= reach)
 }
 
+// Returns the edges that a straight stretch may cross.
+pub fn Terrain.edges_along(self, from: Point, to: Point) -> List<Edge> {
+  claim terminates
+  claim never panics
+
+  @index.along(from, to, 0.0).map(i => @edges[i])
+}
+
+// Whether a point is within `reach` of the outline of each of some obstacles.
+pub fn Terrain.is_on_edges_of(self, obstacles: [Int], at: Point, reach: F64) -> Bool {
+  claim terminates
+  claim never panics
+
+  near = @edges_near(at, reach)
+  obstacles.all(obstacle => near.any(edge => edge.obstacle == obstacle))
+}
+
 // Whether a box is out in the open. It may be false for one that's only near an edge.
 pub fn Terrain.is_clear_of(self, bounds: Bounds) -> Bool {
   not @index.any_touching(bounds) and @obstacles_at(bounds.low).is_empty()
@@ -138,6 +155,18 @@ pub fn Terrain.blocker(self, from: Point, to: Point) -> Edge? {
   })
 
   found
+}
+
+// Adds the obstacles that a straight stretch crosses to those that it starts `on`.
+pub fn Terrain.land_between(self, from: Point, to: Point, take on: List<Int>) -> List<Int> {
+  claim terminates
+  claim never panics
+
+  for edge in @edges_along(from, to) {
+    if edge.blocks(from, to) { on.push_unique(edge.obstacle) }
+  }
+
+  on
 }
 
 // Returns how far along a ray each edge that it crosses is, with the nearest first.

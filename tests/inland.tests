@@ -4,7 +4,7 @@ import math { tau }
 import random
 import ./helpers {
   any_island, block, detour, home, island, length_ashore, polygon, reports, roomy, sound_layout, to,
-  trunk_count,
+  trunk_count, way,
 }
 
 // The origin is `depth` from its east coast.
@@ -139,4 +139,37 @@ test "a flow from a landlocked country goes straight out, and is reported on its
   map = sound_layout(origin, [to(500.0, 100.0, 1)], countries, 10.0)
   expect map.overlaps.size == 2 and detour(map, 0) <= 1.02
   expect [4, 7].all(country => reports(map).has((0, :obstacle(country))))
+}
+
+test "a flow leaves by a gulf that points at its origin, or a river that it fits" {
+  (head, half, max_width) = each((point(100.0, 75.0), 35.0, 10.0), (point(0.0, 4.0), 3.0, 2.0))
+  inlet = [
+    (900.0, head.y - half),
+    (head.x, head.y - 3.0),
+    (head.x, head.y + 3.0),
+    (900.0, head.y + half),
+  ]
+  land = polygon(
+    [(-2000.0, -2000.0), (900.0, -2000.0)][..] + inlet + [(900.0, 2000.0), (-2000.0, 2000.0)]
+  )
+  map = sound_layout(home, [to(1300.0, 400.0, 1), to(1200.0, -300.0, 1)], [land], max_width)
+  expect_trunks_ashore(map)
+  for i in 0..2 {
+    expect length_ashore(map, i, land) <= 3.0 * head.length() + 30.0
+  }
+}
+
+test "arrows that go overland share a trunk, and keep to the land" {
+  land = mainland(each(1.0, 60.0))
+  destinations = [to(-200.0, 120.0, 30), to(-260.0, 20.0, 30), to(300.0, 250.0, 40)]
+  map = sound_layout(home, destinations, [land], 20.0)
+  expect map.bands[0].parent == map.bands[1].parent and trunk_count(map) == 2
+  expect map.overlaps.all(overlap => overlap.other == :obstacle(0))
+  for i in 0..2 { expect way(map, i).all(at => at.x <= 0.0) }
+}
+
+test "an origin that's within a graze of the shore takes no long way round, and isn't reported" {
+  land = [mainland(0.05), island(point(800.0, 300.0))]
+  map = sound_layout(home, [to(100.0, 300.0, 20), to(900.0, 250.0, 50)], land, 20.0)
+  expect map.overlaps == [] and detour(map, 0) <= 1.25 and detour(map, 1) <= 1.25
 }

@@ -21,6 +21,19 @@ test "a thin band takes the harbor's mouth, while a wide one stays inside" {
   expect sound_layout(home, destinations, [harbor(50.0, 55.0)], 20.0).overlaps == []
 }
 
+test "a band from a port just inland takes the harbor's mouth" {
+  quay = block(-600.0, -320.0, -150.0, 320.0)
+  options = Options { full_amount: 1000 }
+  map = sound_layout(
+    point(-151.0, 0.0),
+    [to(400.0, 0.0, 100)],
+    [harbor(50.0, 55.0), quay],
+    20.0,
+    options,
+  )
+  expect reports(map) == [(0, :obstacle(1))]
+}
+
 test "a band that's too wide for the harbor's mouth is reported on the wall" {
   map = sound_layout(home, [to(400.0, 0.0, 100)], [harbor(50.0, 55.0)], 20.0)
   expect reports(map) == [(0, :obstacle(0))]
