@@ -173,3 +173,25 @@ test "an origin that's within a graze of the shore takes no long way round, and 
   map = sound_layout(home, [to(100.0, 300.0, 20), to(900.0, 250.0, 50)], land, 20.0)
   expect map.overlaps == [] and detour(map, 0) <= 1.25 and detour(map, 1) <= 1.25
 }
+
+test "a lake that's nearer than the sea sends no arrow the long way round" {
+  coast = [(-900.0, -900.0), (200.0, -900.0), (200.0, 900.0), (-900.0, 900.0), (-900.0, -900.0)]
+  (west, east) = each((-100.0, -20.0), (-100.0, -1.0), (30.0, 110.0))
+  lake = [(west, -60.0), (west, 60.0), (east, 60.0), (east, -60.0), (west, -60.0)]
+  expect_direct(
+    [to(400.0, 350.0, 10), to(900.0, 200.0, 30), to(350.0, -300.0, 30)],
+    [polygon(coast[..] + lake), island(point(700.0, 400.0))],
+    max_detour: 1.25,
+  )
+}
+
+test "an origin that's on a border isn't taken to be on the shore" {
+  land = [block(-400.0, -400.0, 60.0, 0.0), block(-400.0, 0.0, 60.0, 400.0)]
+  destinations = [to(100.0, 250.0, 10), to(750.0, 200.0, 30)]
+  origin = point(0.0, each(0.0, 0.05, -0.05))
+  map = sound_layout(origin, destinations, land[..] + [island(point(400.0, 300.0))], 20.0)
+  expect detour(map, 0) <= 1.25 and detour(map, 1) <= 1.25
+  expect map.overlaps.all(
+    each => map.bands[each.band].parent is none and each.other is :obstacle(0 | 1)
+  )
+}
