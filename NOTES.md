@@ -77,7 +77,11 @@ None.
 - The flow from an origin on land gets to the sea within about 1.5 times the shortest way to open
   water, plus `max_width / 2` and its width. Water is open if the whole flow would fit, as in a
   strait that's twice its width. From there it's steered as if it had started on that shore.
-- Such a flow forks at sea, so branches that couldn't join there get a trunk each, and each trunk is
+- If that water is a lake in the origin's own land, or a harbor that the flow can't leave, the map
+  is also drawn from the sea beyond, and the better one is kept. Water that other obstacles enclose
+  counts as the sea.
+- An origin where two obstacles meet, with no water between them, is inland on both.
+- The flow from land forks at sea, so branches that couldn't join there get a trunk each, and each trunk is
   reported on the land. Arrows that go overland may fork on it.
 - If every near way out crosses other obstacles, the flow takes one that crosses the fewest, and is
   reported on each.

@@ -86,6 +86,37 @@ pub fn draw(job: Job) -> Drawing? {
   claim if result is some(drawing) { is_for(drawing, job) }
 
   home = home_of(job)
+  best = try search(job, home)
+  outer = past_lakes(job, home, best) else return best
+  drawing = search(job, outer) else return best
+  if drawing.beats(best) { drawing } else { best }
+}
+
+// The water that's nearest to an origin on land may be a lake. If a flow had to cross the land
+// again to leave it, this returns the way to the sea beyond.
+fn past_lakes(job: Job, home: Homeland?, drawing: Drawing) -> Homeland? {
+  proved require is_for(drawing, job)
+  claim terminates
+  claim never panics
+
+  near = try home
+  is_cut_off = any band, drawn in drawing.shapes {
+    near.is_crossed_by(drawn, job.terrain) and not near.has(drawing.plan.end(band).at, job.terrain)
+  }
+
+  if not is_cut_off { return none }
+
+  outer = try Homeland.of(job.origin, job.scale, job.terrain, is_past_lakes: true)
+  if outer.reach > near.reach { Homeland { ..outer, overland: near.overland } } else { none }
+}
+
+fn search(job: Job, home: Homeland?) -> Drawing? {
+  proved require is_valid(job)
+  claim terminates
+  claim never panics except ["deep recursion"]
+  claim if job.amounts.sum() <= job.scale.full_amount { result is not none }
+  claim if result is some(drawing) { is_for(drawing, job) }
+
   chart = chart_for(job.terrain, job.scale, home)
   var found = attempt(job, home, job.scale, chart, approaches[0])
   for approach in approaches[1..] {

@@ -6,6 +6,7 @@ import ./overlaps { graze, slack }
 import ./plane { Point, crossing, direction, distance }
 import ./routes { roomiest_place }
 import ./scale { Scale }
+import ./shape { Shape }
 import ./terrain { Edge, Terrain }
 
 // The coast is tried at steps of this share of its distance from the origin. This many of them
@@ -31,22 +32,30 @@ pub data Homeland {
 // `at` is in open water, off the point `shore`, and `land` is the obstacles on the way there.
 data Exit { at: Point, shore: Point, land: List<Int> }
 
-// Returns none for an origin that's at sea or on the shore.
-pub fn Homeland.of(origin: Point, scale: Scale, terrain: Terrain) -> Homeland? {
+// Returns none for an origin that's at sea or on the shore. If `is_past_lakes`, water only counts
+// as open if there's no more of the origin's land beyond it.
+pub fn Homeland.of(
+  origin: Point,
+  scale: Scale,
+  terrain: Terrain,
+  is_past_lakes: Bool = false,
+) -> Homeland? {
   claim terminates
   claim never panics
 
-  obstacles = terrain.obstacles_at(origin)
-  if terrain.is_on_edges_of(obstacles, origin, slack(scale)) { return none }
+  border = border_at(origin, graze(scale), terrain)
+  var obstacles = terrain.obstacles_at(origin)
+  for obstacle in border { obstacles.push_unique(obstacle) }
+  if border.is_empty() and terrain.is_on_edges_of(obstacles, origin, slack(scale)) { return none }
 
   // Within a graze of the sea, a trunk can leave with no overlap, so it gets no room to lie on
   // land.
   ground = Ground { obstacles, center: origin, radius: 0.0 }
   var home = Homeland { scale, ground, reach: scale.min_width }
-  if terrain.is_on_edges_of(obstacles, origin, graze(scale)) { return home }
+  if border.is_empty() and terrain.is_on_edges_of(obstacles, origin, graze(scale)) { return home }
 
   width = scale.drawn_width(min(scale.total, scale.full_amount))
-  exits = home.find_exits(width, terrain)
+  exits = home.find_exits(width, terrain, is_past_lakes)
 
   // Other land is worth going round, if that's possible so near.
   fewest = try exits.map(exit => exit.land.size).min()
@@ -59,8 +68,23 @@ pub fn Homeland.of(origin: Point, scale: Scale, terrain: Terrain) -> Homeland? {
   home
 }
 
+// Returns the obstacles that meet within `reach` of a point, if they leave no water there.
+fn border_at(at: Point, reach: F64, terrain: Terrain) -> List<Int> {
+  claim terminates
+  claim never panics
+
+  var obstacles = List<Int>()
+  for edge in terrain.edges_near(at, reach) {
+    across = direction(edge.from, edge.to).perpendicular() * (2.0 * reach)
+    if [at + across, at - across].any(side => terrain.obstacles_at(side).is_empty()) { return [] }
+    obstacles.push_unique(edge.obstacle)
+  }
+
+  if obstacles.size > 1 { obstacles } else { [] }
+}
+
 // Sets the reach by the nearest open water, and returns the exits that are within it.
-fn Homeland.find_exits(edit self, width: F64, terrain: Terrain) -> List<Exit> {
+fn Homeland.find_exits(edit self, width: F64, terrain: Terrain, is_past_lakes: Bool) -> List<Exit> {
   claim terminates
   claim never panics
 
@@ -79,6 +103,7 @@ fn Homeland.find_exits(edit self, width: F64, terrain: Terrain) -> List<Exit> {
       for offset in [normal, -normal] {
         place = roomiest_place(terrain, shore, offset, room) else continue
         if place.room < min(room, open_share * width) { continue }
+        if is_past_lakes and terrain.has_beyond(@ground.obstacles, origin, place.at) { continue }
 
         land = terrain.land_between(origin, place.at, on: @ground.obstacles)
         exits.push(Exit { at: place.at, shore, land })
@@ -136,4 +161,17 @@ pub fn Homeland.has(self, at: Point, terrain: Terrain) -> Bool {
 
   under = terrain.obstacles_at(at).filter(each => @ground.obstacles.has(each))
   not terrain.is_on_edges_of(under, at, graze(@scale))
+}
+
+// Whether a band's middle crosses a shore of this land, other than near the origin.
+pub fn Homeland.is_crossed_by(self, drawn: Shape, terrain: Terrain) -> Bool {
+  claim terminates
+  claim never panics
+
+  any i in 1..drawn.spine.size {
+    @ground.parts(drawn.spine[i - 1].at, drawn.spine[i].at).any(each => {
+      not each.is_inside
+        and terrain.land_between(each.from, each.to).any(land => @ground.obstacles.has(land))
+    })
+  }
 }

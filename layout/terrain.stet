@@ -2,7 +2,8 @@
 import math { pi, tau }
 import ./bounds { Bounds, Index }
 import ./plane {
-  Point, crossing, distance, distance_between_segments, distance_to_segment, point, turned,
+  Point, crossing, direction, distance, distance_between_segments, distance_to_segment, point,
+  turned,
 }
 
 const circle_sides = 24
@@ -158,7 +159,7 @@ pub fn Terrain.blocker(self, from: Point, to: Point) -> Edge? {
 }
 
 // Adds the obstacles that a straight stretch crosses to those that it starts `on`.
-pub fn Terrain.land_between(self, from: Point, to: Point, take on: List<Int>) -> List<Int> {
+pub fn Terrain.land_between(self, from: Point, to: Point, take on: List<Int> = []) -> List<Int> {
   claim terminates
   claim never panics
 
@@ -174,12 +175,26 @@ pub fn Terrain.shores_along(self, from: Point, heading: Point) -> List<F64> {
   claim terminates
   claim never panics
 
-  bounds = @index.bounds() else return []
-  length = 2.0 * (distance(from, bounds.low) + distance(from, bounds.high))
+  length = @span(from)
   to = from + heading * length
   shares =
     @index.along(from, to, 0.0).filter_map(i => crossing(from, to, @edges[i].from, @edges[i].to))
   shares.map(share => share * length).sorted_by(range => range)
+}
+
+// Whether the ray from one point through another goes on to cross any of some obstacles.
+pub fn Terrain.has_beyond(self, obstacles: [Int], from: Point, through: Point) -> Bool {
+  claim terminates
+  claim never panics
+
+  end = through + direction(from, through) * @span(through)
+  @land_between(through, end).any(obstacle => obstacles.has(obstacle))
+}
+
+// A ray that's this long goes past every edge.
+fn Terrain.span(self, from: Point) -> F64 {
+  bounds = @index.bounds() else return 0.0
+  2.0 * (distance(from, bounds.low) + distance(from, bounds.high))
 }
 
 // Whether a line goes into an obstacle or through it. It may start on the outline, or start inside
