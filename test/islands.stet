@@ -81,8 +81,8 @@ fn Sea.detour(self, map: FlowMap, tip: Int) -> F64 {
   length / (@destinations[tip].at - @origin).length()
 }
 
-// Whether it's laid out in time, with no overlaps and no long way round.
-fn Sea.passes(self, limit: Duration, max_detour: F64 = 1.3) -> Bool {
+// Whether it's laid out in time, with few enough overlaps and no long way round.
+fn Sea.passes(self, limit: Duration, max_detour: F64 = 1.3, max_overlaps: Int = 0) -> Bool {
   start = Clock.monotonic()
   map = flowmap.layout(@origin, @destinations, @islands, @max_width)
   time = Clock.monotonic() - start
@@ -90,7 +90,7 @@ fn Sea.passes(self, limit: Duration, max_detour: F64 = 1.3) -> Bool {
   var detour = 1.0
   for tip in 0..@destinations.size { detour = max(detour, @detour(map, tip)) }
   Console.print("{@name}: {time}, {map.overlaps.size} overlaps, detour {detour.to_fixed(2)}")
-  time < limit and map.overlaps.is_empty() and detour <= max_detour
+  time < limit and map.overlaps.size <= max_overlaps and detour <= max_detour
 }
 
 fn main() -> u8 {
@@ -128,6 +128,17 @@ fn main() -> u8 {
 
   // This one takes several tries, and about 11 seconds on a quiet machine.
   results.push(world(4, 4000).passes(60s, max_detour: 1.6))
+
+  // Three destinations are among circles that are too close for any strait to help the widest.
+  packed = Sea {
+    name: "1,600 circles close together",
+    destinations: List.filled_by(20, k => to(800.0, 40.0 * F64(k) - 380.0, k + 1))
+      + [to(505.0, 0.0, 200), to(405.0, 100.0, 5), to(405.0, -100.0, 40)],
+    islands: grid(40, point(300.0, -195.0), 10.0, 2.0),
+    max_width: 24.0,
+  }
+
+  results.push(packed.passes(13s, max_detour: 2.5, max_overlaps: 31))
 
   if results.all(passed => passed) { 0 } else { 1 }
 }
