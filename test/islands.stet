@@ -66,6 +66,17 @@ fn world(seed: Int, island_count: Size) -> Sea {
   Sea { name: "world {seed} of {island_count} islands", origin, destinations, islands }
 }
 
+// The same world with wider bands, and ports that are on the islands' own coasts. Some of those are
+// too hemmed in to reach, so it needs every try.
+fn crowded_world(seed: Int) -> Sea {
+  var sea = world(seed, 1400), rng = random.new(seed)
+  for edit port in sea.destinations {
+    port.at = sea.islands[rng.between(continents.size, sea.islands.size - 1)].outline[0]
+  }
+
+  Sea { ..sea, name: "crowded {sea.name}", max_width: 24.0 }
+}
+
 // The length of the way to a destination, as a multiple of its straight distance.
 fn Sea.detour(self, map: FlowMap, tip: Int) -> F64 {
   var length = 0.0, at = @destinations[tip].at, next: Int? = tip
@@ -139,6 +150,10 @@ fn main() -> u8 {
   }
 
   results.push(packed.passes(13s, max_detour: 2.5, max_overlaps: 31))
+
+  for (seed, max_overlaps) in [(0, 8), (1, 8), (2, 9)] {
+    results.push(crowded_world(seed).passes(11s, max_detour: 2.0, max_overlaps))
+  }
 
   if results.all(passed => passed) { 0 } else { 1 }
 }
