@@ -219,11 +219,12 @@ pub fn Routes.toll(self, from: Point, to: Point, clearance: F64) -> F64 {
     to
   }
 
-  var toll = toll_for(@terrain.fit(from, end, clearance), clearance)
-  for tight in @tight_clearances {
-    toll += tight_weight * toll_for(@terrain.fit(from, end, tight), tight)
-  }
+  var reach = clearance
+  for tight in @tight_clearances { reach = max(reach, tight) }
 
+  survey = @terrain.survey(from, end, reach)
+  var toll = toll_for(survey.fit(clearance), clearance)
+  for tight in @tight_clearances { toll += tight_weight * toll_for(survey.fit(tight), tight) }
   toll
 }
 

@@ -251,27 +251,44 @@ pub fn Terrain.fit(self, from: Point, to: Point, clearance: F64, ignored: [Int] 
   claim terminates
   claim never panics
 
-  var nearby = @index.along(from, to, clearance)
+  @survey(from, to, clearance, ignored).fit(clearance)
+}
+
+// What's near a straight stretch. `rooms` has its distance from each obstacle that's within reach.
+pub data Survey { rooms: List<F64>, crossings: Int, buried: F64 }
+
+// The clearance is at most the survey's reach.
+pub fn Survey.fit(self, clearance: F64) -> Fit {
+  var squeeze = 0.0
+  for room in @rooms { squeeze += clearance - min(room, clearance) }
+  Fit { squeeze, crossings: @crossings, buried: @buried }
+}
+
+pub fn Terrain.survey(self, from: Point, to: Point, reach: F64, ignored: [Int] = []) -> Survey {
+  claim terminates
+  claim never panics
+
+  var nearby = @index.along(from, to, reach)
   if nearby.is_empty() and not @extent_index.any_touching(Bounds.of([from])) {
-    return Fit { squeeze: 0.0, crossings: 0, buried: 0.0 }
+    return Survey { rooms: [], crossings: 0, buried: 0.0 }
   }
 
   if not ignored.is_empty() { nearby.retain(i => not ignored.has(@edges[i].obstacle)) }
   nearby.sort()
 
-  var squeeze = 0.0, cuts = List<F64>()
+  var rooms = List<F64>(), cuts = List<F64>()
   for group in nearby.chunks_by(i => @edges[i].obstacle) {
-    var room = clearance
+    var room = reach
     for i in group {
       edge = @edges[i]
       room = min(room, distance_between_segments(from, to, edge.from, edge.to))
       if crossing(from, to, edge.from, edge.to) is some(share) { cuts.push(share) }
     }
 
-    squeeze += clearance - room
+    if room < reach { rooms.push(room) }
   }
 
-  Fit { squeeze, crossings: cuts.size, buried: @buried_length(from, to, cuts, ignored) }
+  Survey { rooms, crossings: cuts.size, buried: @buried_length(from, to, cuts, ignored) }
 }
 
 // `cuts` says how far along the segment each edge crosses it.

@@ -38,3 +38,14 @@ test "only a stretch that crosses an edge is blocked" {
   expect terrain.blocker(point(0.0, 5.0), point(6.0, 6.0)) == terrain.edges[3]
   expect terrain.blocker(point(0.0, 5.0), point(5.0, 12.0)) is none
 }
+
+test "one survey gives the fit for any clearance within its reach" (ends: [i8; 4], clearance: u8) {
+  terrain = Terrain.new([
+    Obstacle.rectangle(point(-40.0, 0.0), point(8.0, 30.0)),
+    Obstacle.circle(point(20.0, -30.0), 25.0),
+  ])
+
+  (from, to) = (point(F64(ends[0]), F64(ends[1])), point(F64(ends[2]), F64(ends[3])))
+  room = 1.0 + F64(clearance) / 8.0
+  expect terrain.survey(from, to, 40.0).fit(room) == terrain.fit(from, to, room)
+}
