@@ -67,31 +67,88 @@ fn nearest_around(places: Index, terrain: Terrain, at: Point, may_cross: Bool) -
   claim never panics
   claim are_within(result, places.count())
 
-  var found = List<Int>()
-  for sector in 0..sector_count {
-    (right, left) = (bearing(sector), bearing(sector + 1))
-    var blockers = List<Edge>()
-    places.visit_outward(at, (box, item) => {
-      invariant are_within(found, places.count())
+  var sectors =
+    List.filled_by(sector_count, i => Sector { right: bearing(i), left: bearing(i + 1) })
+  places.visit_outward(at, (box, item) => {
+    invariant every sector in sectors {
+      if sector.nearest is some(place) { 0 <= place < places.count() }
+    }
 
-      corners = box.corners()
-      if corners.all(corner => right.cross(corner - at) < 0.0) { return :skip }
-      if corners.all(corner => left.cross(corner - at) >= 0.0) { return :skip }
-      if blockers.any(edge => corners.all(corner => edge.blocks(at, corner))) { return :skip }
+    range = box.distance(at)
+    if sectors.all(sector => range > sector.depth) { return :stop }
 
-      // A place's own box is just a point.
-      place = item else return :enter
+    // A place's own box is just a point.
+    place = item else {
+      return if sectors.any(sector => sector.may_see(at, box, range)) { :enter } else { :skip }
+    }
+
+    for edit sector in sectors {
+      if not sector.may_see(at, box, range) { continue }
+
       if not may_cross and terrain.blocker(at, box.low) is some(edge) {
-        blockers.push(edge)
-        return if blockers.size < max_hidden { :skip } else { :stop }
+        sector.hide_behind(edge, at)
+      } else {
+        (sector.nearest, sector.depth) = (place, closed)
       }
+    }
 
-      found.push(place)
-      :stop
-    })
+    :skip
+  })
+
+  sectors.filter_map(sector => sector.nearest)
+}
+
+// The search in one direction. It looks no farther than `depth`.
+data Sector {
+  right: Point,
+  left: Point,
+  depth: F64 = F64.infinity(),
+  blockers: List<Edge> = [],
+  nearest: Int? = none,
+}
+
+// The depth of a sector whose search is over.
+const closed = -1.0
+
+// `range` is how far off the box is.
+fn Sector.may_see(self, from: Point, box: Bounds, range: F64) -> Bool {
+  if range > @depth { return false }
+
+  corners = box.corners()
+  if corners.all(corner => @right.cross(corner - from) < 0.0) { return false }
+  if corners.all(corner => @left.cross(corner - from) >= 0.0) { return false }
+  not @blockers.any(edge => corners.all(corner => edge.blocks(from, corner)))
+}
+
+// A box on the line between two shadows is in neither, so the search would follow that line across
+// the whole map. Once the blockers span the sector, it only goes as far as they do.
+fn Sector.hide_behind(edit self, edge: Edge, from: Point) {
+  claim terminates
+  claim never panics
+  claim @nearest == old @nearest
+
+  @blockers.push(edge)
+  @depth = if @blockers.size < max_hidden { min(@depth, @shaded_depth(from)) } else { closed }
+}
+
+// Goes from shadow to shadow, leftward. It's infinite if there's a gap between them.
+fn Sector.shaded_depth(self, from: Point) -> F64 {
+  claim terminates
+  claim never panics
+
+  var reached = @right, depth = 0.0
+  for _ in @blockers {
+    for edge in @blockers {
+      (a, b) = (edge.from - from, edge.to - from)
+      (right, left) = if a.cross(b) > 0.0 { (a, b) } else { (b, a) }
+      if right.cross(reached) < 0.0 or reached.cross(left) <= 0.0 { continue }
+
+      (reached, depth) = (left, max(depth, max(a.length(), b.length())))
+      if @left.cross(left) > 0.0 { return depth }
+    }
   }
 
-  found
+  F64.infinity()
 }
 
 // The direction in which a sector begins.

@@ -23,6 +23,9 @@ const crossing_toll = 3.0
 // Every leg in a winding strait has a toll, and this keeps all of those cheaper than going ashore.
 const tight_weight = 100.0
 
+// Tolls that differ by less than this only differ by rounding.
+pub const toll_slack = 1e-6
+
 // A toll of 1 is as bad as a detour of this many times the map's diagonal.
 const detour_per_toll = 10.0
 
@@ -32,8 +35,14 @@ pub data Way { next: Int, length: F64, toll: F64 }
 // A landing is only for the arrows that go ashore there, and no other way leads to it.
 pub data Waypoint { at: Point, way: Way, is_landing: Bool = false }
 
-// A place that's waiting to become a waypoint, and the cost of a way back from it.
-data Offer { cost: F64, place: Int }
+// Among many places, most legs straight from the origin cross much land, and are slow to judge. So
+// one is only judged up to a toll, which is raised by this factor each time the search gets there.
+const deepening = 4.0
+const max_deepenings = 8
+
+// A place that's waiting to become a waypoint, and the cost of a way back from it. If it has
+// `doubts` left, that's only the least that a leg straight from the origin could cost.
+data Offer { cost: F64, place: Int, doubts: Size = 0 }
 
 fn is_cheaper(a: Offer, b: Offer) -> Bool { a.cost < b.cost }
 
@@ -88,17 +97,27 @@ pub fn Routes.new(
 
   // This is Dijkstra's algorithm, with a leg between neighbors that can see each other. A place
   // that's walled off is reached straight from the origin, or from another that was.
-  var ways = places.map(at => routes.way_by(origin_waypoint, at, clearance))
-  var offers = Heap.of(
-    List.filled_by(places.size, place => Offer { cost: routes.cost(ways[place]), place }),
-    is_cheaper,
-  )
+  var ways = List.filled(places.size, Way { ..start.way, toll: F64.infinity() })
+  var first_offers = List<Offer>()
+  for place in 0..places.size {
+    doubts = if chart.is_crowded { max_deepenings } else { 0 }
+    first_offers.push(routes.direct_offer(edit ways[place], place, clearance, doubts))
+  }
 
-  while offers.pop(is_cheaper) is some(Offer { place, .. }) {
+  var offers = Heap.of(first_offers, is_cheaper)
+  while offers.pop(is_cheaper) is some(Offer { place, doubts, .. }) {
     invariant routes.fits(chart, ways, offers)
-    decreases (routes.waypoint_at.count(entry => entry is none), offers.size)
+    decreases (
+      routes.waypoint_at.count(entry => entry is none),
+      offers.items().sum(offer => offer.doubts + 1),
+    )
 
     if routes.waypoint_at[place] is not none { continue }
+
+    if doubts > 0 {
+      offers.push(routes.direct_offer(edit ways[place], place, clearance, doubts - 1), is_cheaper)
+      continue
+    }
 
     // Legs between neighbors alone would zigzag, so this cuts the corners.
     var way = ways[place]
@@ -122,6 +141,25 @@ pub fn Routes.new(
   }
 
   routes
+}
+
+// Tries the leg straight from the origin to a place, as far as the toll for this many `doubts`.
+fn Routes.direct_offer(self, edit best: Way, place: Int, clearance: F64, doubts: Size) -> Offer {
+  proved require 0 <= place < @chart.places.size and doubts <= max_deepenings
+  claim terminates
+  claim never panics
+  claim result.place == place and result.doubts <= doubts
+  claim best.next == origin_waypoint or best.next == old best.next
+
+  first = @weighed(clearance, _ => Fit { squeeze: 0.0, crossings: 2, buried: 0.0 })
+  limit = if doubts > 0 { first * deepening.powi(max_deepenings - doubts) } else { F64.infinity() }
+  way = @way_under(limit, origin_waypoint, @chart.places[place], clearance)
+  if not way.toll.is_finite() {
+    return Offer { cost: @cost(Way { ..way, toll: limit }), place, doubts }
+  }
+
+  if not @cost(best) < @cost(way) { best = way }
+  Offer { cost: @cost(way), place }
 }
 
 // There's a way for each of the chart's places, and each offer is for one of them.
@@ -213,18 +251,35 @@ pub fn Routes.toll(self, from: Point, to: Point, clearance: F64) -> F64 {
   claim terminates
   claim never panics
 
+  @toll_under(F64.infinity(), from, to, clearance)
+}
+
+// It may be infinite for a leg whose toll is over the limit, which is quicker to find out.
+fn Routes.toll_under(self, limit: F64, from: Point, to: Point, clearance: F64) -> F64 {
+  claim terminates
+  claim never panics
+
   end = if @home is some(home) and to == home.ground.center {
     home.launch(from, @terrain)
   } else {
     to
   }
 
-  var reach = clearance
+  var reach = clearance, so_far = 0.0
   for tight in @tight_clearances { reach = max(reach, tight) }
 
-  survey = @terrain.survey(from, end, reach)
-  var toll = toll_for(survey.fit(clearance), clearance)
-  for tight in @tight_clearances { toll += tight_weight * toll_for(survey.fit(tight), tight) }
+  survey = @terrain.survey(from, end, reach, [], found => {
+    so_far += @weighed(clearance, room => found.fit(room))
+    so_far > limit
+  })
+
+  if so_far > limit { F64.infinity() } else { @weighed(clearance, room => survey.fit(room)) }
+}
+
+// Adds up the tolls for a leg's fit at each clearance.
+fn Routes.weighed(self, clearance: F64, fit_at: fn(F64) -> Fit) -> F64 {
+  var toll = toll_for(fit_at(clearance), clearance)
+  for tight in @tight_clearances { toll += tight_weight * toll_for(fit_at(tight), tight) }
   toll
 }
 
@@ -235,8 +290,12 @@ pub fn toll_for(fit: Fit, clearance: F64) -> F64 {
 pub fn Routes.cost(self, way: Way) -> F64 { way.length + @detour * way.toll }
 
 pub fn Routes.way_by(self, next: Int, at: Point, clearance: F64) -> Way {
+  @way_under(F64.infinity(), next, at, clearance)
+}
+
+fn Routes.way_under(self, limit: F64, next: Int, at: Point, clearance: F64) -> Way {
   waypoint = @waypoints[next]
-  toll = waypoint.way.toll + @toll(at, waypoint.at, clearance)
+  toll = waypoint.way.toll + @toll_under(limit, at, waypoint.at, clearance)
   Way { next, length: waypoint.way.length + distance(at, waypoint.at), toll }
 }
 
@@ -270,7 +329,8 @@ fn Routes.try_near(
   for next in candidates { @try_way(edit best, next, at, clearance, may_cross) }
 }
 
-// Working out a toll is slow, so it's skipped for a leg that couldn't win even without one.
+// Working out a toll is slow, so it's skipped for a leg that couldn't win even without one, and
+// given up once it's too much.
 fn Routes.try_way(self, edit best: Way, next: Int, at: Point, clearance: F64, may_cross: Bool) {
   proved require @has(next)
   claim terminates
@@ -278,9 +338,11 @@ fn Routes.try_way(self, edit best: Way, next: Int, at: Point, clearance: F64, ma
   claim best.next == next or best.next == old best.next
 
   if @waypoints[next].is_landing or @least_cost(next, at) >= @cost(best) { return }
+
   if not may_cross and @terrain.blocker(at, @waypoints[next].at) is not none { return }
 
-  way = @way_by(next, at, clearance)
+  limit = (@cost(best) - @least_cost(next, at)) / @detour + toll_slack
+  way = @way_under(limit, next, at, clearance)
   if @cost(way) < @cost(best) { best = way }
 }
 
@@ -319,7 +381,7 @@ fn faces_shore(terrain: Terrain, corner: Point, outward: Point, reach: F64) -> B
   claim terminates
   claim never panics
 
-  terrain.edges_near(corner, reach).any(edge => {
+  terrain.any_edge_near(corner, reach, edge => {
     [edge.from, edge.to].any(end => (end - corner).dot(outward) > 0.0)
   })
 }

@@ -105,3 +105,20 @@ test "legs between neighbors give ways that are about as good as legs between ev
     expect best.length - 1e-6 <= way.length <= 1.02 * best.length
   }
 }
+
+test "no waypoint has a worse way than the leg straight from the origin, however much that crosses" {
+  var rng = random.new(each(0..6))
+  terrain = rocky_sea(edit rng)
+  sparse = Chart.new(terrain, corner_places(terrain, 6.0), few: 0)
+
+  // The origin is walled in many times over.
+  rings = List.filled_by(each(0, 3, 40), i => Obstacle.circle(home, 20.0 + F64(i)))
+  walled =
+    Terrain.new(rings + terrain.edges.map(edge => Obstacle { outline: [edge.from, edge.to] }))
+  routes = Routes.new(walled, home, [], sparse, 4.0, each([], [1.0, 9.0]))
+  expect routes.waypoints.size == sparse.places.size + 1
+  for Waypoint { at, way, .. } in routes.waypoints[1..] {
+    expect routes.cost(way) <= routes.cost(routes.way_by(origin_waypoint, at, 4.0))
+    expect way == routes.way_by(way.next, at, 4.0)
+  }
+}

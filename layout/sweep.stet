@@ -5,10 +5,7 @@ part sweep_rules
 
 import ./course { Knot, Plan, arrowhead_length, clearance, gap, hub_radius }
 import ./plane { Point, direction, distance, point, turn_between, turned }
-import ./routes { Routes, Way, Waypoint, origin_waypoint }
-
-// Tolls that differ by less than this only differ by rounding.
-const toll_slack = 1e-6
+import ./routes { Routes, Way, Waypoint, origin_waypoint, toll_slack }
 
 // A fork that an obstacle rules out is tried again at this share of its distance from its source.
 const retreat = 0.7

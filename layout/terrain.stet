@@ -83,6 +83,14 @@ pub fn Terrain.edges_near(self, at: Point, reach: F64) -> List<Edge> {
   @edges_in(Bounds.of([at]).grown(reach)).filter(edge => edge.distance(at) <= reach)
 }
 
+// Whether any edge within `reach` of a point passes a test. It stops at the first that does.
+pub fn Terrain.any_edge_near(self, at: Point, reach: F64, passes: fn(Edge) -> Bool) -> Bool {
+  @index.any_in(
+    Bounds.of([at]).grown(reach),
+    i => passes(@edges[i]) and @edges[i].distance(at) <= reach,
+  )
+}
+
 // Returns the edges that a straight stretch may cross.
 pub fn Terrain.edges_along(self, from: Point, to: Point) -> List<Edge> {
   claim terminates
@@ -251,44 +259,66 @@ pub fn Terrain.fit(self, from: Point, to: Point, clearance: F64, ignored: [Int] 
   claim terminates
   claim never panics
 
-  @survey(from, to, clearance, ignored).fit(clearance)
+  @survey(from, to, clearance, ignored, _ => false).fit(clearance)
 }
 
-// What's near a straight stretch. `rooms` has its distance from each obstacle that's within reach.
-pub data Survey { rooms: List<F64>, crossings: Int, buried: F64 }
+// What's near a straight stretch. `gaps` has each obstacle that's within reach, in order.
+pub data Survey { gaps: List<Gap>, crossings: Int, buried: F64 }
+
+pub data Gap { obstacle: Int, room: F64 }
+
+// What one more edge changes. `was` is the room that its obstacle left before, and `room` is now.
+pub data Finding { was: F64, room: F64, crosses: Bool }
+
+// Returns what it adds to the fit, apart from the length that's buried.
+pub fn Finding.fit(self, clearance: F64) -> Fit {
+  squeeze = min(@was, clearance) - min(@room, clearance)
+  Fit { squeeze, crossings: Int(@crosses), buried: 0.0 }
+}
 
 // The clearance is at most the survey's reach.
 pub fn Survey.fit(self, clearance: F64) -> Fit {
   var squeeze = 0.0
-  for room in @rooms { squeeze += clearance - min(room, clearance) }
+  for gap in @gaps { squeeze += clearance - min(gap.room, clearance) }
   Fit { squeeze, crossings: @crossings, buried: @buried }
 }
 
-pub fn Terrain.survey(self, from: Point, to: Point, reach: F64, ignored: [Int] = []) -> Survey {
-  claim terminates
-  claim never panics
+// If `is_enough` accepts a finding, the survey stops there, and leaves out the rest.
+pub fn Terrain.survey(
+  self,
+  from: Point,
+  to: Point,
+  reach: F64,
+  ignored: [Int],
+  is_enough: fn(Finding) -> Bool,
+) -> Survey {
+  var gaps = List<Gap>(), cuts = List<F64>()
+  is_stopped = @index.any_along(from, to, reach, i => {
+    edge = @edges[i]
+    if ignored.has(edge.obstacle) { return false }
 
-  var nearby = @index.along(from, to, reach)
-  if nearby.is_empty() and not @extent_index.any_touching(Bounds.of([from])) {
-    return Survey { rooms: [], crossings: 0, buried: 0.0 }
-  }
+    room = distance_between_segments(from, to, edge.from, edge.to)
+    if room >= reach { return false }
 
-  if not ignored.is_empty() { nearby.retain(i => not ignored.has(@edges[i].obstacle)) }
-  nearby.sort()
-
-  var rooms = List<F64>(), cuts = List<F64>()
-  for group in nearby.chunks_by(i => @edges[i].obstacle) {
-    var room = reach
-    for i in group {
-      edge = @edges[i]
-      room = min(room, distance_between_segments(from, to, edge.from, edge.to))
-      if crossing(from, to, edge.from, edge.to) is some(share) { cuts.push(share) }
+    cut = if room == 0.0 { crossing(from, to, edge.from, edge.to) } else { none }
+    if cut is some(share) { cuts.push(share) }
+    at = gaps.partition_point(gap => gap.obstacle < edge.obstacle)
+    if gaps.get(at)?.obstacle != edge.obstacle {
+      gaps.insert(at, Gap { obstacle: edge.obstacle, room: reach })
     }
 
-    if room < reach { rooms.push(room) }
-  }
+    was = gaps[at].room
+    gaps[at].room = min(was, room)
+    is_enough(Finding { was, room: min(was, room), crosses: cut is not none })
+  })
 
-  Survey { rooms, crossings: cuts.size, buried: @buried_length(from, to, cuts, ignored) }
+  is_at_sea = cuts.is_empty() and not @extent_index.any_touching(Bounds.of([from]))
+  crossings = cuts.size
+  Survey {
+    gaps,
+    crossings,
+    buried: if is_stopped or is_at_sea { 0.0 } else { @buried_length(from, to, cuts, ignored) },
+  }
 }
 
 // `cuts` says how far along the segment each edge crosses it.

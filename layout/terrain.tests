@@ -39,7 +39,10 @@ test "only a stretch that crosses an edge is blocked" {
   expect terrain.blocker(point(0.0, 5.0), point(5.0, 12.0)) is none
 }
 
-test "one survey gives the fit for any clearance within its reach" (ends: [i8; 4], clearance: u8) {
+test "a survey and its findings give the fit for any clearance within reach" (
+  ends: [i8; 4],
+  clearance: u8,
+) {
   terrain = Terrain.new([
     Obstacle.rectangle(point(-40.0, 0.0), point(8.0, 30.0)),
     Obstacle.circle(point(20.0, -30.0), 25.0),
@@ -47,5 +50,15 @@ test "one survey gives the fit for any clearance within its reach" (ends: [i8; 4
 
   (from, to) = (point(F64(ends[0]), F64(ends[1])), point(F64(ends[2]), F64(ends[3])))
   room = 1.0 + F64(clearance) / 8.0
-  expect terrain.survey(from, to, 40.0).fit(room) == terrain.fit(from, to, room)
+  var squeeze = 0.0, crossings = 0
+  survey = terrain.survey(from, to, 40.0, [], found => {
+    squeeze += found.fit(room).squeeze
+    crossings += found.fit(room).crossings
+    false
+  })
+
+  fit = terrain.fit(from, to, room)
+  expect survey.fit(room) == fit
+    and crossings == fit.crossings
+    and squeeze.is_near(fit.squeeze, 1e-9)
 }
