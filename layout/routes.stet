@@ -35,6 +35,10 @@ pub data Way { next: Int, length: F64, toll: F64 }
 // A landing is only for the arrows that go ashore there, and no other way leads to it.
 pub data Waypoint { at: Point, way: Way, is_landing: Bool = false }
 
+// Where a way back begins, for a band that needs this much clearance. If there's less room than
+// that at the point itself, every leg from it has at least `least_toll`.
+data Start { at: Point, clearance: F64, least_toll: F64 }
+
 // Among many places, most legs straight from the origin cross much land, and are slow to judge. So
 // one is only judged up to a toll, which is raised by this factor each time the search gets there.
 const deepening = 4.0
@@ -98,6 +102,7 @@ pub fn Routes.new(
   // This is Dijkstra's algorithm, with a leg between neighbors that can see each other. A place
   // that's walled off is reached straight from the origin, or from another that was.
   var ways = List.filled(places.size, Way { ..start.way, toll: F64.infinity() })
+  starts = places.map(at => routes.start_at(at, clearance))
   var first_offers = List<Offer>()
   for place in 0..places.size {
     doubts = if chart.is_crowded { max_deepenings } else { 0 }
@@ -122,7 +127,7 @@ pub fn Routes.new(
     // Legs between neighbors alone would zigzag, so this cuts the corners.
     var way = ways[place]
     if chart.is_crowded {
-      routes.try_near(edit way, places[place], chart.links[place], clearance, may_cross: false)
+      routes.try_near(edit way, starts[place], chart.links[place], may_cross: false)
     }
 
     next = routes.waypoints.size
@@ -133,7 +138,7 @@ pub fn Routes.new(
 
       if routes.waypoint_at[other] is not none { continue }
 
-      routes.try_way(edit ways[other], next, places[other], clearance, may_cross: false)
+      routes.try_way(edit ways[other], next, starts[other], may_cross: false)
       if ways[other].next == next {
         offers.push(Offer { cost: routes.cost(ways[other]), place: other }, is_cheaper)
       }
@@ -181,15 +186,16 @@ pub fn Routes.way_from(self, at: Point, clearance: F64) -> Way {
   // Only arrows that go overland fork on the origin's land.
   if @home is some(home) and home.has(at, @terrain) { return best }
 
+  start = @start_at(at, clearance)
   for may_cross in [false, true] {
     // Among many waypoints, a good way by a near one rules out most of the rest. And a leg that has
     // to cross the land is slow to judge, and does best to be short, so it isn't tried farther off.
     if @chart.is_crowded {
-      @try_near(edit best, at, @chart.around(@terrain, at, may_cross), clearance, may_cross)
+      @try_near(edit best, start, @chart.around(@terrain, at, may_cross), may_cross)
       if may_cross { break }
     }
 
-    for next in 1..@waypoints.size { @try_way(edit best, next, at, clearance, may_cross) }
+    for next in 1..@waypoints.size { @try_way(edit best, next, start, may_cross) }
     if best.toll < crossing_toll { break }
   }
 
@@ -299,20 +305,28 @@ fn Routes.way_under(self, limit: F64, next: Int, at: Point, clearance: F64) -> W
   Way { next, length: waypoint.way.length + distance(at, waypoint.at), toll }
 }
 
+fn Routes.start_at(self, at: Point, clearance: F64) -> Start {
+  claim terminates
+  claim never panics
+
+  Start {
+    at,
+    clearance,
+    least_toll: if @chart.is_crowded {
+      max(@toll(at, at, clearance) - toll_slack, 0.0)
+    } else {
+      0.0
+    },
+  }
+}
+
 // What the way by a waypoint would cost, if its first leg had no toll.
 fn Routes.least_cost(self, next: Int, at: Point) -> F64 {
   @cost(@waypoints[next].way) + distance(at, @waypoints[next].at)
 }
 
 // Tries a leg to the waypoint at each of some places, and to the one that it leads to.
-fn Routes.try_near(
-  self,
-  edit best: Way,
-  at: Point,
-  places: [Int],
-  clearance: F64,
-  may_cross: Bool,
-) {
+fn Routes.try_near(self, edit best: Way, start: Start, places: [Int], may_cross: Bool) {
   proved require @has(best.next) and are_within(places, @waypoint_at.size)
   claim terminates
   claim never panics
@@ -325,19 +339,22 @@ fn Routes.try_near(
     candidates.push_unique(@waypoints[waypoint].way.next)
   }
 
-  candidates.sort_by(next => @least_cost(next, at))
-  for next in candidates { @try_way(edit best, next, at, clearance, may_cross) }
+  candidates.sort_by(next => @least_cost(next, start.at))
+  for next in candidates { @try_way(edit best, next, start, may_cross) }
 }
 
 // Working out a toll is slow, so it's skipped for a leg that couldn't win even without one, and
 // given up once it's too much.
-fn Routes.try_way(self, edit best: Way, next: Int, at: Point, clearance: F64, may_cross: Bool) {
+fn Routes.try_way(self, edit best: Way, next: Int, start: Start, may_cross: Bool) {
   proved require @has(next)
   claim terminates
   claim never panics
   claim best.next == next or best.next == old best.next
 
-  if @waypoints[next].is_landing or @least_cost(next, at) >= @cost(best) { return }
+  Start { at, clearance, least_toll } = start
+  if @waypoints[next].is_landing or @least_cost(next, at) + @detour * least_toll >= @cost(best) {
+    return
+  }
 
   if not may_cross and @terrain.blocker(at, @waypoints[next].at) is not none { return }
 

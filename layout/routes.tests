@@ -122,3 +122,14 @@ test "no waypoint has a worse way than the leg straight from the origin, however
     expect way == routes.way_by(way.next, at, 4.0)
   }
 }
+
+test "no leg from a tight spot has less toll than the spot itself" {
+  var rng = random.new(each(0..6))
+  terrain = rocky_sea(edit rng)
+  sparse = Chart.new(terrain, corner_places(terrain, 2.0), few: 0)
+  routes = Routes.new(terrain, home, [], sparse, 4.0, [9.0])
+  for at in sparse.places {
+    to = sparse.places[rng.below(sparse.places.size)]
+    expect 0.0 < routes.start_at(at, 4.0).least_toll <= routes.toll(at, to, 4.0)
+  }
+}
