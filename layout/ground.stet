@@ -13,11 +13,13 @@ pub data Grounds { start: Ground? = none, end: Ground? = none }
 // A part of a straight stretch.
 pub data Part { from: Point, to: Point, is_inside: Bool }
 
+fn Ground.meets(self, from: Point, to: Point) -> Bool {
+  distance_to_segment(@center, from, to) < @radius
+}
+
 // Cuts a stretch where it enters the circle, and where it leaves.
 pub fn Ground.parts(self, from: Point, to: Point) -> List<Part> {
-  if distance_to_segment(@center, from, to) >= @radius {
-    return [Part { from, to, is_inside: false }]
-  }
+  if not @meets(from, to) { return [Part { from, to, is_inside: false }] }
 
   heading = direction(from, to)
   (ahead, aside) = (heading.dot(@center - from), heading.cross(@center - from))
@@ -63,6 +65,12 @@ pub fn Grounds.passages(self, from: Point, to: Point) -> List<Passage> {
 
 fn parts_on(ground: Ground?, from: Point, to: Point) -> List<Part> {
   if ground is some(own) { own.parts(from, to) } else { [Part { from, to, is_inside: false }] }
+}
+
+// Whether any of a straight stretch is in either circle.
+pub fn Grounds.meet(self, from: Point, to: Point) -> Bool {
+  (@start is some(ground) and ground.meets(from, to))
+    or (@end is some(other) and other.meets(from, to))
 }
 
 pub fn Grounds.has(self, obstacle: Int) -> Bool {

@@ -204,13 +204,12 @@ pub fn Sketch.obstruction(self, terrain: Terrain, grounds: Grounds?, scale: Scal
 
   var score = 0.0
   for each in @strokes {
-    own = grounds else {
+    if grounds is some(own) and own.meet(each.from, each.to) {
+      for Passage { from, to, ignored, .. } in own.passages(each.from, each.to) {
+        score += stroke(from, to, each.radius).obstruction(terrain, ignored, scale)
+      }
+    } else {
       score += each.obstruction(terrain, [], scale)
-      continue
-    }
-
-    for Passage { from, to, ignored, .. } in own.passages(each.from, each.to) {
-      score += stroke(from, to, each.radius).obstruction(terrain, ignored, scale)
     }
   }
 
