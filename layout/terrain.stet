@@ -292,24 +292,36 @@ pub fn Terrain.survey(
   ignored: [Int],
   is_enough: fn(Finding) -> Bool,
 ) -> Survey {
-  var gaps = List<Gap>(), cuts = List<F64>()
+  var gaps = List<Gap>(), cuts = List<F64>(), at = 0
+  heading = direction(from, to)
   is_stopped = @index.any_along(from, to, reach, i => {
     edge = @edges[i]
     if ignored.has(edge.obstacle) { return false }
 
+    // An obstacle's edges mostly come one after another.
+    if gaps.get(at)?.obstacle != edge.obstacle {
+      at = gaps.partition_point(gap => gap.obstacle < edge.obstacle)
+    }
+
+    is_known = gaps.get(at)?.obstacle == edge.obstacle
+    was = if is_known { gaps[at].room } else { reach }
+
+    // Most are plainly farther to one side than the nearest so far. The rest allows for rounding.
+    sides = (heading.cross(edge.from - from), heading.cross(edge.to - from))
+    if max(min(sides.0, sides.1), -max(sides.0, sides.1)) > was + reach / 1000.0 { return false }
+
     room = distance_between_segments(from, to, edge.from, edge.to)
-    if room >= reach { return false }
+    if room > 0.0 and room >= was { return false }
 
     cut = if room == 0.0 { crossing(from, to, edge.from, edge.to) } else { none }
     if cut is some(share) { cuts.push(share) }
-    at = gaps.partition_point(gap => gap.obstacle < edge.obstacle)
-    if gaps.get(at)?.obstacle != edge.obstacle {
-      gaps.insert(at, Gap { obstacle: edge.obstacle, room: reach })
+    if is_known {
+      gaps[at].room = room
+    } else {
+      gaps.insert(at, Gap { obstacle: edge.obstacle, room })
     }
 
-    was = gaps[at].room
-    gaps[at].room = min(was, room)
-    is_enough(Finding { was, room: min(was, room), crosses: cut is not none })
+    is_enough(Finding { was, room, crosses: cut is not none })
   })
 
   is_at_sea = cuts.is_empty() and not @extent_index.any_touching(Bounds.of([from]))
