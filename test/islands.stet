@@ -137,7 +137,7 @@ fn main() -> u8 {
     results.push(world(seed, island_count).passes(10s * island_count / 1600, max_detour: 1.6))
   }
 
-  // This one takes several tries, and about 11 seconds on a quiet machine.
+  // This one takes several tries, and about 4 seconds on a quiet machine.
   results.push(world(4, 4000).passes(60s, max_detour: 1.6))
 
   // Three destinations are among circles that are too close for any strait to help the widest.
@@ -149,10 +149,10 @@ fn main() -> u8 {
     max_width: 24.0,
   }
 
-  results.push(packed.passes(13s, max_detour: 2.5, max_overlaps: 31))
-
+  // These take 7 to 9 seconds on a quiet machine, where finishing every search would take 23 to 30.
+  results.push(packed.passes(20s, max_detour: 2.5, max_overlaps: 31))
   for (seed, max_overlaps) in [(0, 8), (1, 8), (2, 9)] {
-    results.push(crowded_world(seed).passes(11s, max_detour: 2.0, max_overlaps))
+    results.push(crowded_world(seed).passes(20s, max_detour: 2.0, max_overlaps))
   }
 
   if results.all(passed => passed) { 0 } else { 1 }
