@@ -257,6 +257,8 @@ fn home_of(job: Job) -> Homeland? {
 fn Approach.room(self, scale: Scale) -> F64 { scale.max_width * @strait_share / 2.0 }
 
 fn Job.blank_plan(self, scale: Scale) -> Plan {
+  proved require is_valid(self)
+
   Plan { origin: @origin, scale, tree: Tree.new(@amounts), courses: [] }
 }
 

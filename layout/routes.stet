@@ -44,9 +44,11 @@ data Start { at: Point, clearance: F64, least_toll: F64 }
 const deepening = 4.0
 const max_deepenings = 8
 
+type Doubts = Int where 0 <= it <= max_deepenings
+
 // A place that's waiting to become a waypoint, and the cost of a way back from it. If it has
 // `doubts` left, that's only the least that a leg straight from the origin could cost.
-data Offer { cost: F64, place: Int, doubts: Size = 0 }
+data Offer { cost: F64, place: Int, doubts: Doubts = 0 }
 
 fn is_cheaper(a: Offer, b: Offer) -> Bool { a.cost < b.cost }
 
@@ -149,8 +151,8 @@ pub fn Routes.new(
 }
 
 // Tries the leg straight from the origin to a place, as far as the toll for this many `doubts`.
-fn Routes.direct_offer(self, edit best: Way, place: Int, clearance: F64, doubts: Size) -> Offer {
-  proved require 0 <= place < @chart.places.size and doubts <= max_deepenings
+fn Routes.direct_offer(self, edit best: Way, place: Int, clearance: F64, doubts: Doubts) -> Offer {
+  proved require 0 <= place < @chart.places.size
   claim terminates
   claim never panics
   claim result.place == place and result.doubts <= doubts
