@@ -21,6 +21,13 @@ test "a thin band takes the harbor's mouth, while a wide one stays inside" {
   expect sound_layout(home, destinations, [harbor(50.0, 55.0)], 20.0).overlaps == []
 }
 
+test "a band from a port on any of the harbor's own walls takes its mouth" {
+  origin = each(point(-200.0, 0.0), point(0.0, 300.0), point(0.0, -300.0), point(200.0, -200.0))
+  (low, options) = (each(-120.0, 0.0, 170.0), Options { full_amount: 1000 })
+  map = sound_layout(origin, [to(400.0, 0.0, 100)], [harbor(low, low + 4.0)], 20.0, options)
+  expect map.overlaps == []
+}
+
 test "a band from a port just inland takes the harbor's mouth" {
   quay = block(-600.0, -320.0, -150.0, 320.0)
   options = Options { full_amount: 1000 }
