@@ -153,7 +153,7 @@ fn through_straits(
   claim never panics except ["deep recursion"]
   claim is_for(result, job)
 
-  var widths = List<F64>(), stranded = thinnest_ashore(best, job, home)
+  var widths = List<F64>(), stranded = thinnest_ashore(best, job)
   if stranded is none { return best }
 
   for approach in approaches {
@@ -170,39 +170,32 @@ fn through_straits(
 
     drawing = attempt(job, home, job.scale, Chart.new(job.terrain, copy places), approach, widths)
       else continue
-    stranded = thinnest_ashore(drawing, job, home, over: widths.last() else 0.0)
-    is_stuck = stranded is none and thinnest_ashore(drawing, job, home) is not none
+    stranded = thinnest_ashore(drawing, job, over: widths.last() else 0.0)
+    is_stuck = stranded is none and thinnest_ashore(drawing, job) is not none
     if drawing.beats(best) { best = drawing }
-    if is_stuck or thinnest_ashore(best, job, home) is none { break }
+    if is_stuck or thinnest_ashore(best, job) is none { break }
   }
 
   best
 }
 
-// Returns that band's width, of those that are `over` some width.
-fn thinnest_ashore(drawing: Drawing, job: Job, home: Homeland?, over: F64 = 0.0) -> F64? {
+// Returns that band's width, of those that are `over` some width. No strait would help one that
+// ends on the origin's land.
+fn thinnest_ashore(drawing: Drawing, job: Job, over: F64 = 0.0) -> F64? {
   proved require is_for(drawing, job)
   claim terminates
   claim never panics
 
+  under = job.terrain.obstacles_at(job.origin)
   var widths = List<F64>()
   for Fault { overlap, .. } in drawing.faults {
     :obstacle(obstacle) = overlap.other else continue
-    if is_overland(drawing.plan.end(overlap.band).at, obstacle, job, home) { continue }
+    end = drawing.plan.end(overlap.band).at
+    if under.has(obstacle) and job.terrain.obstacles_at(end).has(obstacle) { continue }
     widths.push(drawing.shapes[overlap.band].width)
   }
 
   widths.filter(width => width > over).min_by(width => width)
-}
-
-// Whether a band that has this `end` is on an obstacle because the origin is, so that no strait
-// would help it. With no way out to sea, that's every band on the origin's land.
-fn is_overland(end: Point, obstacle: Int, job: Job, home: Homeland?) -> Bool {
-  claim terminates
-  claim never panics
-
-  job.terrain.obstacles_at(job.origin).has(obstacle)
-    and if home is some(land) { land.has(end, job.terrain) } else { true }
 }
 
 fn Drawing.beats(self, other: Drawing) -> Bool { faults.are_better(@faults, other.faults) }
