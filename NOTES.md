@@ -73,7 +73,7 @@ None.
 - If other obstacles lie between its destination and open water, it crosses them as freely as its
   own, and is reported on each.
 - If the origin is on the same land, the arrow goes overland, unless the sea saves about a third of
-  that. It's decided once for an origin that's inland, so no later try sends it by sea.
+  that. For an origin that's inland, every try goes by the first one's choice.
 - The flow from an origin on land gets to the sea within about 1.5 times the shortest way to open
   water, plus `max_width / 2` and its width. Water is open if the whole flow would fit, as in a
   strait that's twice its width. From there it's steered as if it had started on that shore.

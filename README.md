@@ -59,7 +59,11 @@ that leaves an overlap. On its way, a thin branch may swing a little beyond its 
 destination that's too near the origin for a fork gets its own trunk.
 
 A destination may be on land. Its arrow keeps to the sea until it's near, and is reported on that
-land. A band whose only other way is over land takes a strait that's at least twice its own width,
+land. The origin may be on land too, however far. Its flow gets to the sea by a way that's not much
+longer than the shortest, and goes on as it would from that shore. Each trunk is reported on the
+origin's land. An arrow to the same land goes overland, unless the sea saves about a third of that.
+
+A band whose only other way is over land takes a strait that's at least twice its own width,
 whatever `max_width` is. It may prefer a wider way round, if there is one.
 
 Input that can't be drawn fails with a `Problem`, whose message says what's wrong.
@@ -86,16 +90,21 @@ Three kinds of overlap aren't reported:
 
 Fifty destinations take about 0.04 seconds, a thousand about 1, and ten thousand about 40. A distant
 destination adds next to nothing. A map with overlaps is tried up to four ways, up to six more if
-its bands are thin, and up to four more if one is on land. An arrow on its own destination's land
-calls for no more tries, but a thousand of those can take 20 to 40 seconds if they also get in each
-other's way. A map that's hopelessly crowded is much slower: 200 destinations on one spot take a
-minute or so.
+its bands are thin, and up to four more if one is on land. Those are repeated for an origin that has
+to look past a lake for the sea. A trunk on its way to the sea calls for no more tries. Nor does an
+arrow on its own destination's land, but a thousand of those can take 20 to 40 seconds if they also
+get in each other's way. A map that's hopelessly crowded is much slower: 200 destinations on one
+spot take a minute or so.
 
 You can load the land with every island, since the time for each try grows roughly in step with the
-obstacles' corners. With 20 destinations, a sea of 400 small circles takes about 0.15 seconds, and
-1,600 take 0.6. If no flow comes near them, 1,600 take 0.4. A world with 16 ports takes about 0.05
-seconds with 120 ragged islands, 0.3 with 500, and 1 with 1,400. A map that needs every try takes up
-to ten times as long, and 10,000 circles can take half a minute.
+obstacles' corners. With 20 destinations, a sea of 400 small circles takes about 0.1 seconds, and
+1,600 take 0.4. If no flow comes near them, 1,600 take 0.2. A world with 16 ports takes about 0.05
+seconds with 120 ragged islands, 0.2 with 500, and 0.5 with 1,400.
+
+A sea that's so crowded that a band is left on land needs every try, and takes up to 25 times as
+long. That world of 1,400 takes 4 to 10 seconds if its ports are hemmed in. With a `max_width`
+of 24, 1,600 circles with gaps of 6 take about 9 seconds if a few destinations are among them. Ten
+thousand circles take about 10 if there's room, and a minute if they're as crowded as that.
 
 ## A series of maps
 Each map is scaled to its own total, unless you give it a `full_amount`. To compare maps, give them
@@ -288,16 +297,18 @@ Examples test which `Problem` a refusal gives, which branches `max_turn_degrees`
 laying a map out twice gives the same map. Nothing compares maps between machines.
 
 Avoiding overlaps is a search that can miss, and is tested on straits, bays, coasts, scattered
-islands, seas of thousands, destinations on land, distant destinations, big flows to near ones and
-very thin bands. It misses most often in these places:
+islands, seas of thousands, destinations and origins on land, distant destinations, big flows to
+near ones and very thin bands. It misses most often in these places:
 - Ports that are exactly on a jagged coast, on about one map in forty.
 - A tight strait that several branches need, where two may go through apart and cross. Rarely, a
   band is left on land beside a strait that it fits, mostly if `max_width` is dozens of times as
   wide.
-- Hundreds of destinations that are all on land, or an origin that's far inland. Such an origin's
-  trunks may also swing wide, to get to the sea by the shortest way.
+- Hundreds of destinations that are all on land.
+- An origin in a lake, or on land beside one that's enclosed by other obstacles than its own. Its
+  arrows may swing wide, to leave the lake over the least land.
 - Very thin bands between distant destinations, since the near flows aren't crowded for their sake.
 
 Rarely, a band runs right across an obstacle that it could have gone round. test/survey.stet counts
-the tangles in a thousand maps of islands and ports. test/islands.stet checks that seas of up to
-4,000 islands take only seconds, and test/distant.stet that a distant destination adds little time.
+the tangles in a thousand maps of islands and ports, and the tangles and long ways in 1,200 whose
+origin is inland. test/islands.stet checks that seas of up to 4,000 islands take only seconds, as do
+crowded ones of up to 1,600, and test/distant.stet that a distant destination adds little time.

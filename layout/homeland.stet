@@ -48,8 +48,7 @@ pub fn Homeland.of(
   for obstacle in border { obstacles.push_unique(obstacle) }
   if border.is_empty() and terrain.is_on_edges_of(obstacles, origin, slack(scale)) { return none }
 
-  // Within a graze of the sea, a trunk can leave with no overlap, so it gets no room to lie on
-  // land.
+  // Within a graze of the sea, a trunk can leave with no overlap, so its ground is empty.
   ground = Ground { obstacles, center: origin, radius: 0.0 }
   var home = Homeland { scale, ground, reach: scale.min_width }
   if border.is_empty() and terrain.is_on_edges_of(obstacles, origin, graze(scale)) { return home }
