@@ -261,8 +261,9 @@ fn wider_scale(scale: Scale, max_width: F64) -> Scale? {
 
   if not scale.max_width < max_width <= max_length { return none }
 
-  // Without this step, `draw`'s proof has to work out the division for itself, which is slow.
   min_width = max(scale.min_width, max_width / 20.0)
+
+  // Without this step, `search`'s proof has to work out the division for itself, which is slow.
   prove 0.0 < min_width <= max_width
   Scale.new(scale.total, min_width, max_width, scale.full_amount)
 }

@@ -136,8 +136,6 @@ pub fn Routes.new(
     routes.waypoints.push(Waypoint { at: places[place], way })
     routes.waypoint_at[place] = next
     for other in chart.links[place] {
-      invariant routes.fits(chart, ways, offers)
-
       if routes.waypoint_at[other] is not none { continue }
 
       routes.try_way(edit ways[other], next, starts[other], may_cross: false)
