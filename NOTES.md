@@ -81,8 +81,8 @@ None.
   is also drawn from the sea beyond, and the better one is kept. Water that other obstacles enclose
   counts as the sea.
 - An origin where two obstacles meet, with no water between them, is inland on both.
-- The flow from land forks at sea, so branches that couldn't join there get a trunk each, and each trunk is
-  reported on the land. Arrows that go overland may fork on it.
+- The flow from land forks at sea, so branches that couldn't join there get a trunk each, and each
+  trunk is reported on the land. Arrows that go overland may fork on it.
 - If every near way out crosses other obstacles, the flow takes one that crosses the fewest, and is
   reported on each.
 - A band that's on its destination's land, or a trunk that's on the origin's, and only near that

@@ -310,5 +310,6 @@ near ones and very thin bands. It misses most often in these places:
 
 Rarely, a band runs right across an obstacle that it could have gone round. test/survey.stet counts
 the tangles in a thousand maps of islands and ports, and the tangles and long ways in 1,200 whose
-origin is inland. test/islands.stet checks that seas of up to 4,000 islands take only seconds, as do
-crowded ones of up to 1,600, and test/distant.stet that a distant destination adds little time.
+origin is inland. test/islands.stet checks that seas of up to 4,000 islands take only seconds,
+test/crowded.stet times those that need every try, and test/distant.stet checks that a distant
+destination adds little time.
