@@ -195,3 +195,25 @@ test "an origin that's on a border isn't taken to be on the shore" {
     each => map.bands[each.band].parent is none and each.other is :obstacle(0 | 1)
   )
 }
+
+test "an arrow along the origin's own coast goes by sea, and one that's far inland goes overland" {
+  land = block(-900.0, -900.0, 1.0, 900.0)
+  by_sea = sound_layout(home, [to(-20.0, 350.0, 100)], [land], 20.0)
+  expect length_ashore(by_sea, 0, land) <= 60.0 and detour(by_sea, 0) <= 1.1
+
+  overland = sound_layout(home, [to(-300.0, 100.0, 100)], [land], 20.0)
+  expect detour(overland, 0) <= 1.0001
+  for map in [by_sea, overland] { expect reports(map) == [(0, :obstacle(0))] }
+}
+
+test "a flow from land goes round a small neighbor" {
+  land = [mainland(100.0), block(100.0, -30.0, 160.0, 30.0)]
+  expect_direct([to(600.0, 0.0, 100)], land, max_detour: 1.1)
+}
+
+test "a flow from land goes straight across a neighbor that has all of the near coast" {
+  land = [mainland(100.0), block(100.0, -400.0, 130.0, 400.0)]
+  map = sound_layout(home, [to(600.0, 0.0, 100)], land, 20.0)
+  expect_trunks_ashore(map, others: [(0, 1)])
+  expect detour(map, 0) <= 1.0001
+}

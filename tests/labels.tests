@@ -3,7 +3,7 @@ import math { tau }
 import random
 import ./captions { from_home, label_of, page, pinned, sound_labels, usual }
 import ./clashes { gap }
-import ./helpers { block, reports, roomy, to }
+import ./helpers { block, fence, reports, roomy, to }
 
 const east = [to(400.0, 0.0, 1)]
 
@@ -76,6 +76,36 @@ test "a band only gives way to a pinned label that it's more than a graze into" 
   (depth, gives_way) = each((-1.0, false), (0.0, false), (0.08, false), (0.12, true))
   result = sound_labels(from_home(east), Labeling { labels: [pinned(170.0, 10.0 - depth)] })
   expect (result.map != from_home(east).layout()) == gives_way and result.clashes == []
+}
+
+test "once a band lies on one pinned label, bands give way to them all" {
+  request = from_home([to(400.0, 0.0, 50), to(-400.0, 0.0, 50)])
+  just_clear = pinned(-230.0, 5.5)
+  one = sound_labels(request, Labeling { labels: [none, just_clear] })
+  expect one.map.bands.all(band => band.centerline.all(at => at.y.abs() < 1e-9))
+
+  both = sound_labels(request, Labeling { labels: [pinned(170.0, -6.0), just_clear] })
+  expect both.map.bands.all(band => band.centerline.any(at => at.y < -1.0))
+  for result in [one, both] { expect result.map.overlaps == [] and result.clashes == [] }
+}
+
+test "a band may leave the page with no report, and walls round the page keep it in" {
+  (destinations, legend) = ([to(400.0, 0.0, 100)], block(150.0, -150.0, 250.0, 40.0))
+  labeling = Labeling { labels: [usual], page: page(-50.0, -200.0, 500.0, 40.0) }
+  open = sound_labels(from_home(destinations, [legend]), labeling)
+  expect open.map.bands[0].outline.any(at => at.y > 60.0)
+
+  walls = fence(block(-50.0, -200.0, 500.0, 40.0))
+  walled = sound_labels(from_home(destinations, [legend] + walls), labeling)
+  expect walled.map.bands[0].outline.all(at => -50.0 <= at.x <= 500.0 and -200.0 <= at.y <= 40.0)
+  for result in [open, walled] { expect result.map.overlaps == [] and result.clashes == [] }
+}
+
+test "the origin's marker may hide a whole arrow, with no report" {
+  request = from_home([to(10.0, 0.0, 40), to(-400.0, 0.0, 60)])
+  result = sound_labels(request, Labeling { labels: [usual, usual] })
+  expect result.map.bands[0].outline.all(at => at.length() <= 15.0)
+  expect result.map.overlaps == [] and result.clashes == []
 }
 
 test "a band that lies on a pinned label is a clash, and not an overlap" {

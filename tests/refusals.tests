@@ -1,5 +1,7 @@
-import flowmap { Obstacle, Options, layout, point }
-import ./helpers { home, to }
+import flowmap { Labeling, Obstacle, Options, layout, point }
+import ./captions { from_home, usual }
+import ./crowds { Request }
+import ./helpers { home, polygon, to }
 
 const one = [to(100.0, 0.0, 1)]
 
@@ -62,4 +64,30 @@ test "an obstacle that's out of range, or has no size, is refused" {
   expect layout(home, one, [fine, Obstacle.circle(home, F64.nan())], 10.0) fails :bad_obstacle(1)
   expect layout(home, one, [Obstacle.circle(home, 0.0)], 10.0) fails :empty_obstacle(0)
   expect layout(home, one, [Obstacle { outline: [] }], 10.0) fails :empty_obstacle(0)
+}
+
+fn refusal(request: Request, labeling: Labeling) -> Text {
+  _ = request.with_labels(labeling) catch e { return "{e}" }
+  panic("it's refused")
+}
+
+test "a call with several things wrong is refused for the first" {
+  var request =
+    from_home([to(400.0, 0.0, -1), to(0.0, 0.0, 5)], [polygon([(5.0, 5.0), (5.0, 5.0)])])
+  request.options.max_turn_degrees = 90.0
+  labeling = Labeling { labels: [usual] }
+  expect refusal(request, labeling) == "max_turn_degrees must be over 0 and under 90"
+
+  request.options = Options {}
+  expect refusal(request, labeling) == "destination 0 has a negative amount"
+
+  request.destinations[0].amount = 1
+  expect refusal(request, labeling) == "destination 1 is at the origin, so no arrow can lead to it"
+
+  request.destinations[1].at = point(0.0, 400.0)
+  expect refusal(request, labeling) == "obstacle 0 needs at least two different points"
+
+  request.obstacles[0].outline[1] = point(50.0, 50.0)
+  expect refusal(request, labeling) == "labels must have one entry for each destination"
+  expect request.with_labels(Labeling { labels: [usual, usual] }) succeeds
 }

@@ -1,6 +1,6 @@
 // Maps whose overlaps are easy to miss.
-import ./helpers { block, fence, home, reports, sound_layout, to }
-import ./ink { crossings, stretches }
+import ./helpers { block, fence, home, polygon, reports, sound_layout, to }
+import ./ink { crossings, is_in, stretches }
 
 test "an arrow that crosses a wall at the base of its head is reported" {
   walls = fence(block(each(376.0, 376.02), -300.0, 700.0, 300.0))
@@ -22,4 +22,20 @@ test "a widened branch doesn't cut across the other without a report" {
   map = sound_layout(home, [to(390.0, 120.0, 99), to(380.0, 0.0, 1)], obstacles, 20.0)
   (wide, thin) = (stretches(map.bands[0].centerline), stretches(map.bands[1].centerline))
   expect crossings(wide, thin).is_empty() or reports(map).has((0, :band(1)))
+}
+
+test "a star whose outline crosses itself has water in its middle, and land in its points" {
+  star = polygon([(0.0, 500.0), (294.0, -405.0), (-476.0, 155.0), (476.0, 155.0), (-294.0, -405.0)])
+  expect sound_layout(home, [to(100.0, 0.0, 100)], [star], 20.0).overlaps == []
+  expect reports(sound_layout(home, [to(0.0, 300.0, 100)], [star], 20.0)) == [(0, :obstacle(0))]
+}
+
+test "an arrowhead is reported even within a trunk's first stretch" {
+  shores = [block(-20.0, 12.0, 20.0, 40.0), block(-20.0, -40.0, 20.0, -12.0)]
+  map = sound_layout(home, [to(8.0, 0.0, 100)], shores, 20.0)
+  for at in map.bands[0].centerline {
+    expect at.length() < 10.0 and not shores.any(shore => is_in(shore.outline, at))
+  }
+
+  expect map.overlaps.size == 2 and [0, 1].all(shore => reports(map).has((0, :obstacle(shore))))
 }
