@@ -16,7 +16,8 @@ part labeling, rules, series
 import ./layout/board
 import ./layout/bounds { Bounds }
 import ./layout/course { Plan }
-import ./layout/drawing { Drawing, Job }
+import ./layout/drawing { Drawing }
+import ./layout/job { Job, is_valid }
 import ./layout/label
 import ./layout/overlaps
 import ./layout/placing { Placement }
@@ -25,6 +26,7 @@ import ./layout/scale as scales { max_length, min_length }
 import ./layout/shape { Shape }
 import ./layout/terrain { Terrain }
 import ./layout/tree
+import ./layout/tries
 
 // No coordinate may be more than this many times a band's width. Rounding would distort a thinner
 // one, and could invent or hide its overlaps. Unlike 1e-9, this is exact in a float.
@@ -154,7 +156,7 @@ pub fn layout(
   }
 
   job = checked_job(origin, destinations, obstacles, max_width, options)
-  Drawing { plan, shapes, overlaps, .. } = drawing.draw(job) else fail :full_amount_too_small
+  Drawing { plan, shapes, overlaps, .. } = tries.draw(job) else fail :full_amount_too_small
   FlowMap { bands: bands_of(plan, shapes), overlaps, scale: plan.scale }
 }
 
@@ -204,7 +206,7 @@ fn checked_job(
       and result.scale.full_amount == full_amount_of(destinations, options)
       and result.amounts.sum() == total_of(destinations)
       and has_widths(result.scale, max_width, options)
-      and drawing.is_valid(result)
+      and is_valid(result)
       and identical(result.origin, origin)
       and identical(result.targets, destinations.map(each => each.at))
   }

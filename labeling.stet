@@ -74,20 +74,20 @@ pub fn layout_with_labels(
 // An obstacle pushes away even the bands that aren't on it, so pinned labels only become obstacles
 // if they have to. They come after the caller's, so that those keep their numbers.
 fn draw_with_pins(job: Job, obstacles: [Obstacle], labels: [Label?]) -> Drawing? {
-  proved require drawing.is_valid(job)
+  proved require is_valid(job)
   claim terminates
   claim never panics except ["deep recursion"]
   claim if job.amounts.sum() <= job.scale.full_amount { result is not none }
   claim if result is some(drawn) { drawing.is_for(drawn, job) }
 
   pins = labels.filter_map(entry => pinned_box(try entry))
-  plain = drawing.draw(job)
+  plain = tries.draw(job)
   if pins.is_empty() or (plain is some(drawn) and not board.has_band_on(drawn, pins)) {
     return plain
   }
 
   pinned = pins.map(box => Obstacle.rectangle(box.low, box.high))
-  drawing.draw(Job { ..job, terrain: Terrain.new(obstacles + pinned) })
+  tries.draw(Job { ..job, terrain: Terrain.new(obstacles + pinned) })
 }
 
 fn pinned_box(asked: Label) -> Bounds? { label.box_at(asked, try asked.pinned_at) }

@@ -1,6 +1,7 @@
 // A band would steer round a pinned label, so these put labels on a picture that's already drawn.
-import ./drawing { Job }
+import ./job { Job }
 import ./plane { point }
+import ./tries
 
 // Whether a square label lies on an arrow from (0, 0) to (400, 0) that's 20 wide. Its head is 24
 // long and 35 wide.
@@ -15,7 +16,7 @@ fn lies_on_arrow(low: Point, side: F64) -> Bool {
   }
 
   label = PlacedLabel { low, width: side, height: side, leader: none }
-  drawn = drawing.draw(job) else panic("its one band fits")
+  drawn = tries.draw(job) else panic("its one band fits")
   Board.new(drawn, job.targets, Terrain.new([]), none)
     .any_clash(0, label, clash => clash.other == :band(0))
 }

@@ -67,6 +67,16 @@ pub fn Homeland.of(
   home
 }
 
+// The water that's nearest to the origin may be a lake. This returns the way to the sea beyond, if
+// that's any farther.
+pub fn Homeland.past_lakes(self, terrain: Terrain) -> Homeland? {
+  claim terminates
+  claim never panics
+
+  outer = try Homeland.of(@ground.center, @scale, terrain, is_past_lakes: true)
+  if outer.reach > @reach { Homeland { ..outer, overland: @overland } } else { none }
+}
+
 // Returns the obstacles that meet within `reach` of a point, if they leave no water there.
 fn border_at(at: Point, reach: F64, terrain: Terrain) -> List<Int> {
   claim terminates

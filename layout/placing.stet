@@ -1,7 +1,8 @@
 // Chooses a place for each label, on a drawing that's finished.
 import ./board { Board, Clash }
 import ./bounds { Bounds }
-import ./drawing { Drawing, Job, is_for, is_valid }
+import ./drawing { Drawing, is_for }
+import ./job { Job, is_valid }
 import ./label { Label, PlacedLabel, are_faithful, is_faithful, put }
 import ./plane { point }
 import ./spot { Wish }
