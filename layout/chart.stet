@@ -1,4 +1,4 @@
-// The places where waypoints go, and which of them are worth trying a leg between.
+// Which of the places for waypoints are worth trying a leg between. places.stet chooses the places.
 import math { tau }
 import ./bounds { Bounds, Index }
 import ./plane { Point, point, turned }

@@ -3,8 +3,8 @@
 import ./course { clearance, hub_radius }
 import ./ground { Ground, leeway }
 import ./overlaps { graze, slack }
+import ./places { roomiest_place }
 import ./plane { Point, crossing, direction, distance }
-import ./routes { roomiest_place }
 import ./scale { Scale }
 import ./shape { Shape }
 import ./terrain { Edge, Terrain }

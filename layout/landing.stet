@@ -5,8 +5,9 @@ import math { tau }
 import ./course { Plan, arrowhead_length, clearance, hub_radius }
 import ./ground { Ground, leeway }
 import ./overlaps { graze }
+import ./places { standoff }
 import ./plane { Point, direction, distance, turned }
-import ./routes { Routes, origin_waypoint, standoff, toll_for }
+import ./routes { Routes, origin_waypoint, toll_for }
 import ./scale { Scale }
 import ./terrain { Fit, Terrain }
 

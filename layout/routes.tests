@@ -1,4 +1,5 @@
 import random
+import ./places { corner_places }
 import ./plane { point }
 import ./terrain { Obstacle }
 
@@ -62,13 +63,6 @@ test "it takes a gap that's wide enough, and goes round one that isn't" {
 test "a goal inside an obstacle is reached from its nearer side" {
   (way, passed) = way_back([block(50.0, -20.0, 205.0, 20.0)])
   expect way.toll > 0.0 and passed[0].x > 205.0
-}
-
-test "for a strait, only the corners that face another shore get places" {
-  terrain = Terrain.new([block(90.0, 2.0, 110.0, 99.0), block(90.0, -99.0, 110.0, -2.0)])
-  expect corner_places(terrain, 1.0).size == 8
-  places = corner_places(terrain, 1.0, strait: 10.0)
-  expect places.size == 4 and places.all(at => at.y.abs() < 2.0)
 }
 
 // Rocks in clusters, and a few long walls.

@@ -4,7 +4,7 @@ import ./chart { Chart }
 import ./course { clearance }
 import ./homeland { Homeland }
 import ./job { Job }
-import ./routes { corner_places }
+import ./places { corner_places }
 import ./scale { Scale, max_length }
 import ./terrain { Terrain }
 

@@ -1,7 +1,7 @@
 import math { pi }
 import ./chart { Chart }
+import ./places { corner_places }
 import ./plane { crossing }
-import ./routes { corner_places }
 import ./scale { Scale }
 import ./terrain { Obstacle, Terrain }
 import ./tree { Tree }
