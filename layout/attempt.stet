@@ -1,8 +1,6 @@
 // A single try, which runs the steps in order: route, land, sweep, relax and draw.
 import ./course { Plan }
 import ./drawing { Drawing, is_for }
-import ./ground { Ground, Grounds }
-import ./homeland { Homeland }
 import ./job { is_valid, serves }
 import ./landing
 import ./outward { Limits }
@@ -43,20 +41,18 @@ pub fn run(setting: Setting, approach: Approach) -> Attempt? {
   claim never panics except ["deep recursion"]
   claim if setting.job.amounts.sum() <= setting.job.scale.full_amount { result is not none }
   claim if result is some(made) {
-    is_for(made.drawing, setting.job) and made.terms.limits.fit(made.drawing.plan)
+    is_for(made.drawing, setting.job) and made.terms.fit(made.drawing.plan)
   }
 
   Setting { job, homeland, scale, chart, steering } = setting
   (room, tight_rooms) = (approach.room(scale), steering.clearances())
   var ways = Routes.new(job.terrain, job.origin, job.targets, chart, room, tight_rooms, homeland)
   var plan = job.blank_plan(scale)
-  var ends =
-    landing.add_landings(edit ways, plan, job.targets, job.terrain, approach.shares_landings)
+  ends = landing.add_landings(edit ways, plan, job.targets, job.terrain, approach.shares_landings)
   sweep.grow(edit plan, job.targets, ways, job.max_turn * approach.turn_share, approach.roominess)
   if not plan.tree.branches.all(branch => job.scale.holds(branch.amount)) { return none }
 
-  landing.add_forks(edit ends, plan, job.terrain)
-  grounds = all_grounds(plan, ends, homeland)
+  grounds = landing.all_grounds(plan, ends, homeland?.ground, job.terrain)
   match steering {
     :tight(_) => strait.tighten(edit plan, job.terrain, grounds)
     :loose => if chart.is_crowded { pins.pin(edit plan, job.terrain) }
@@ -67,27 +63,13 @@ pub fn run(setting: Setting, approach: Approach) -> Attempt? {
   Attempt { drawing: Drawing.of(job, plan, terms.grounds), terms }
 }
 
-// Only the trunks may lie on the origin's ground, so that the forks stay at sea.
-fn all_grounds(plan: Plan, ends: Map<Int, Ground>, homeland: Homeland?) -> Map<Int, Grounds> {
-  claim terminates
-  claim never panics
-
-  var grounds = Map<Int, Grounds>()
-  for i, branch in plan.tree.branches {
-    start = if branch.parent is none { homeland?.ground } else { none }
-    if start is not none or ends.has(i) { grounds[i] = Grounds { start, end: ends.get(i) } }
-  }
-
-  grounds
-}
-
 // Draws a try again, with the branches of one fork on each other's sides.
 pub fn with_sides_swapped(setting: Setting, terms: Terms, drawing: Drawing, fork: Int) -> Drawing {
-  proved require is_for(drawing, setting.job) and terms.limits.fit(drawing.plan)
+  proved require is_for(drawing, setting.job) and terms.fit(drawing.plan)
   proved require drawing.plan.has(fork)
   claim terminates
   claim never panics except ["deep recursion"]
-  claim is_for(result, setting.job) and terms.limits.fit(result.plan)
+  claim is_for(result, setting.job) and terms.fit(result.plan)
 
   var plan = Plan { ..drawing.plan, scale: setting.scale }
   sides.swap(edit plan, fork, terms.limits)

@@ -1,7 +1,7 @@
 // The picture that a try ends with, and what's wrong with it.
 import ./course { Plan }
 import ./faults { Fault }
-import ./ground { Grounds }
+import ./ground { Ground }
 import ./homeland { Homeland }
 import ./job { Job, serves }
 import ./overlaps { Overlap }
@@ -19,8 +19,8 @@ pub spec fn is_for(drawing: Drawing, job: Job) -> Bool {
 }
 
 // Gives the courses the job's own widths, whatever they were planned for, and looks for overlaps.
-pub fn Drawing.of(job: Job, take plan: Plan, grounds: Map<Int, Grounds>) -> Drawing {
-  proved require serves(plan, job)
+pub fn Drawing.of(job: Job, take plan: Plan, grounds: [List<Ground>]) -> Drawing {
+  proved require serves(plan, job) and grounds.size == plan.tree.branches.size
   claim terminates
   claim never panics except ["deep recursion"]
   claim is_for(result, job)

@@ -1,6 +1,6 @@
 // The overlaps that are worth another try, and which of two tries did better.
 import ./course { Plan }
-import ./ground { Grounds }
+import ./ground { Ground }
 import ./overlaps { Overlap }
 import ./shape { Shape }
 import ./strait
@@ -18,10 +18,10 @@ pub fn among(
   overlaps: [Overlap],
   plan: Plan,
   shapes: [Shape],
-  grounds: Map<Int, Grounds>,
+  grounds: [List<Ground>],
   terrain: Terrain,
 ) -> List<Fault> {
-  proved require plan.is_complete() and shapes.size == plan.tree.branches.size
+  proved require plan.is_complete() and shapes.size == grounds.size == plan.tree.branches.size
   proved require every overlap in overlaps { overlap.is_among(shapes.size) }
   claim terminates
   claim never panics
@@ -32,9 +32,7 @@ pub fn among(
   around = vicinities(plan)
   var faults = List<Fault>()
   for overlap in overlaps {
-    if not is_avoidable(overlap, shapes[overlap.band], grounds.get(overlap.band), terrain) {
-      continue
-    }
+    if not is_avoidable(overlap, shapes[overlap.band], grounds[overlap.band], terrain) { continue }
 
     (a, b) = bands_in(overlap)
     faults.push(Fault { overlap, extent: min(around[a].diagonal, around[b].diagonal) })
@@ -44,13 +42,12 @@ pub fn among(
 }
 
 // No try could keep a band off its own ground, so that's only a fault if it's ashore elsewhere too.
-fn is_avoidable(overlap: Overlap, drawn: Shape, grounds: Grounds?, terrain: Terrain) -> Bool {
+fn is_avoidable(overlap: Overlap, drawn: Shape, grounds: [Ground], terrain: Terrain) -> Bool {
   claim terminates
   claim never panics
 
-  own = grounds else return true
-  is_own = overlap.other is :obstacle(i) and own.has(i)
-  not is_own or strait.scrape(drawn, terrain, own) > 0.0
+  is_own = overlap.other is :obstacle(i) and grounds.any(ground => ground.obstacles.has(i))
+  not is_own or strait.scrape(drawn, terrain, grounds) > 0.0
 }
 
 // They're the same, unless one band lies on another.

@@ -1,10 +1,10 @@
 import ./plane { point }
 
-const disc = Ground { obstacles: [0], center: point(0.0, 3.0), radius: 5.0 }
+const disc = Ground { owner: :origin, obstacles: [0], center: point(0.0, 3.0), radius: 5.0 }
 
 fn parts_between(from: F64, to: F64) -> List<(F64, F64, Bool)> {
-  parts = disc.parts(point(from, 0.0), point(to, 0.0))
-  parts.map(each => (each.from.x, each.to.x, each.is_inside)).sorted_by(each => each.0)
+  parts = passages([disc], point(from, 0.0), point(to, 0.0))
+  parts.map(each => (each.from.x, each.to.x, each.ignored == [0])).sorted_by(each => each.0)
 }
 
 test "a stretch is cut where it enters the circle, and where it leaves" {
@@ -19,8 +19,14 @@ test "a stretch that's all on one side isn't cut" {
 }
 
 test "a stretch may lie on the land of each circle that it's in" {
-  grounds = Grounds { start: disc, end: Ground { ..disc, obstacles: [1], center: point(6.0, 3.0) } }
-  passages = grounds.passages(point(-9.0, 0.0), point(9.0, 0.0)).sorted_by(each => each.from.x)
-  expect passages.map(each => (each.to.x, each.ignored.sorted()))
+  end = Ground { ..disc, owner: :destination, obstacles: [1], center: point(6.0, 3.0) }
+  parts = passages([end, disc], point(-9.0, 0.0), point(9.0, 0.0)).sorted_by(each => each.from.x)
+  expect parts.map(each => (each.to.x, each.ignored.sorted()))
     == [(-4.0, []), (2.0, [0]), (4.0, [0, 1]), (9.0, [1])]
+  expect parts.map(each => each.is_near_destination) == [false, false, true, true]
+}
+
+test "a stretch of a band that has no ground is left whole" {
+  (from, to) = (point(-9.0, 0.0), point(9.0, 0.0))
+  expect passages([], from, to) == [Passage { from, to }]
 }

@@ -1,7 +1,7 @@
 // The flow from an origin on land has to lie on that land, and a toll for that would buy any detour
 // that saved a step of it. So a leg that gets to the sea near the origin counts as starting there.
 import ./course { clearance, hub_radius }
-import ./ground { Ground, leeway }
+import ./ground { Ground, leeway, passages }
 import ./overlaps { graze, slack }
 import ./places { roomiest_place }
 import ./plane { Point, crossing, direction, distance }
@@ -49,7 +49,7 @@ pub fn Homeland.of(
   if border.is_empty() and terrain.is_on_edges_of(obstacles, origin, slack(scale)) { return none }
 
   // Within a graze of the sea, a trunk can leave with no overlap, so its ground is empty.
-  ground = Ground { obstacles, center: origin, radius: 0.0 }
+  ground = Ground { owner: :origin, obstacles, center: origin, radius: 0.0 }
   var home = Homeland { scale, ground, reach: scale.min_width }
   if border.is_empty() and terrain.is_on_edges_of(obstacles, origin, graze(scale)) { return home }
 
@@ -178,8 +178,8 @@ pub fn Homeland.is_crossed_by(self, drawn: Shape, terrain: Terrain) -> Bool {
   claim never panics
 
   any i in 1..drawn.spine.size {
-    @ground.parts(drawn.spine[i - 1].at, drawn.spine[i].at).any(each => {
-      not each.is_inside
+    passages([@ground], drawn.spine[i - 1].at, drawn.spine[i].at).any(each => {
+      each.ignored.is_empty()
         and terrain.land_between(each.from, each.to).any(land => @ground.obstacles.has(land))
     })
   }

@@ -118,20 +118,35 @@ pub fn shares_land(origin: Point, target: Point, terrain: Terrain) -> Bool {
   terrain.obstacles_at(target).any(each => under.has(each))
 }
 
-// A band that forks on land may lie on the larger of its branches' grounds.
-pub fn add_forks(edit grounds: Map<Int, Ground>, plan: Plan, terrain: Terrain) {
+// Returns the grounds of each branch, given those of the arrows and the origin's.
+pub fn all_grounds(
+  plan: Plan,
+  take ends: Map<Int, Ground>,
+  start: Ground?,
+  terrain: Terrain,
+) -> List<List<Ground>> {
   proved require plan.is_complete()
   claim terminates
   claim never panics
+  claim result.size == plan.tree.branches.size
 
+  // A band that forks on land may lie on the larger of its branches' grounds.
   for i, branch in plan.tree.branches {
     :fork(left, right) = branch.end else continue
-    (a, b) = (grounds.get(left) else continue, grounds.get(right) else continue)
+    (a, b) = (ends.get(left) else continue, ends.get(right) else continue)
     if terrain.obstacles_at(plan.end(i).at).is_empty() { continue }
 
     larger = if a.radius > b.radius { a } else { b }
-    grounds[i] = larger
+    ends[i] = larger
   }
+
+  // Only the trunks may lie on the origin's ground, so that the forks stay at sea.
+  List.filled_by(plan.tree.branches.size, i => {
+    var grounds = List<Ground>()
+    if ends.get(i) is some(ground) { grounds.push(ground) }
+    if plan.tree.branches[i].parent is none and start is some(ground) { grounds.push(ground) }
+    grounds
+  })
 }
 
 // Returns none for a destination that's at sea or within a graze of it, or too wide to be drawn.
@@ -157,7 +172,7 @@ fn Site.of(plan: Plan, tip: Int, target: Point, terrain: Terrain) -> Site? {
   room = clearance(plan.scale, width)
   Site {
     tip,
-    ground: Ground { obstacles, center: target, radius: near + 2.0 * room },
+    ground: Ground { owner: :destination, obstacles, center: target, radius: near + 2.0 * room },
     room,
     exits: exits.filter(exit => exit.ashore <= near).map(exit => exit.at),
   }

@@ -3,7 +3,7 @@
 // stays as it is, apart from which side of a fork each branch takes.
 import ./bounds { Index }
 import ./course { Plan, gap }
-import ./ground { Grounds }
+import ./ground { Ground }
 import ./lineage { Lineage }
 import ./outward { Limits }
 import ./plane { Point, distance, turned }
@@ -27,9 +27,13 @@ const scrape_weight = 1e4
 // Each number is a knot's position in its branch's course.
 type Change = turn(Int, F64) | shift(Int, Point) | drop(Int) | flip
 
-// `grounds` has the land that each branch may lie on, if there's any. If `is_strict`, keeping off
-// the rest of the land comes before all else, which is slow to judge.
-pub data Terms { limits: Limits, grounds: Map<Int, Grounds> = Map(), is_strict: Bool = false }
+// `grounds` has the land that each branch may lie on. If `is_strict`, keeping off the rest of the
+// land comes before all else, which is slow to judge.
+pub data Terms { limits: Limits, grounds: List<List<Ground>>, is_strict: Bool = false }
+
+pub spec fn Terms.fit(self, plan: Plan) -> Bool {
+  @limits.fit(plan) and @grounds.size == plan.tree.branches.size
+}
 
 type Relaxer {
   terrain: read Terrain,
@@ -53,7 +57,7 @@ pub fn relax(
   first_pressure: F64,
   focus: Int? = none,
 ) {
-  proved require plan.is_complete() and terms.limits.fit(plan)
+  proved require plan.is_complete() and terms.fit(plan)
   claim terminates
   claim never panics except ["deep recursion"]
   claim keeps_ends(old plan, plan)
@@ -238,7 +242,7 @@ fn Relaxer.score(self, plan: Plan, family: [Int], sketches: [Sketch], limit: F64
   for i, sketch in sketches {
     if score >= limit { return score }
 
-    score += sketch.obstruction(@terrain, @terms.grounds.get(family[i]), plan.scale)
+    score += sketch.obstruction(@terrain, @terms.grounds[family[i]], plan.scale)
     for j in 0..i {
       score += @pressure
         * sketch.clash(sketches[j], @kinship(plan, family[i], family[j]), plan.scale)
@@ -257,7 +261,7 @@ fn Relaxer.score(self, plan: Plan, family: [Int], sketches: [Sketch], limit: F64
   for each in family {
     if score >= limit { return score }
 
-    scrape = strait.scrape(Shape.of(plan, each), @terrain, @terms.grounds.get(each))
+    scrape = strait.scrape(Shape.of(plan, each), @terrain, @terms.grounds[each])
     score += scrape_weight * @eases[each] * scrape
   }
 
@@ -276,7 +280,7 @@ fn Relaxer.kinship(self, plan: Plan, a: Int, b: Int) -> Kinship {
 spec fn Relaxer.fits(self, plan: Plan) -> Bool {
   count = plan.courses.size
   plan.is_complete()
-    and @terms.limits.fit(plan)
+    and @terms.fit(plan)
     and @lineage.count() == count
     and @eases.size == count
     and @sketches.size == count

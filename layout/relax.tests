@@ -13,7 +13,8 @@ fn plan_of(take tree: Tree, take courses: List<List<Knot>>) -> Plan {
 }
 
 fn relax_on(edit plan: Plan, terrain: Terrain, focus: Int? = none) {
-  relax(edit plan, terrain, Terms { limits: Limits.of(plan) }, 0.03, focus)
+  terms = Terms { limits: Limits.of(plan), grounds: plan.courses.map(_ => List<Ground>()) }
+  relax(edit plan, terrain, terms, 0.03, focus)
 }
 
 fn overlap_count(plan: Plan, terrain: Terrain) -> Int {

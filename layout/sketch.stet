@@ -3,7 +3,7 @@
 import ./bounds { Bounds }
 import ./course { Plan, gap, hub_radius }
 import ./curve { Curve }
-import ./ground { Grounds, Passage }
+import ./ground { Ground, Passage, passages }
 import ./plane {
   Point, crossing, direction, distance, distance_between_segments, distance_to_segment,
 }
@@ -195,7 +195,7 @@ pub fn Sketch.clash(self, other: Sketch, kinship: Kinship, scale: Scale) -> F64 
 }
 
 // Scores how the obstacles get in a band's way, apart from its own ground.
-pub fn Sketch.obstruction(self, terrain: Terrain, grounds: Grounds?, scale: Scale) -> F64 {
+pub fn Sketch.obstruction(self, terrain: Terrain, grounds: [Ground], scale: Scale) -> F64 {
   claim terminates
   claim never panics
 
@@ -204,8 +204,9 @@ pub fn Sketch.obstruction(self, terrain: Terrain, grounds: Grounds?, scale: Scal
 
   var score = 0.0
   for each in @strokes {
-    if grounds is some(own) and own.meet(each.from, each.to) {
-      for Passage { from, to, ignored, .. } in own.passages(each.from, each.to) {
+    // Only a stroke that's on some ground is cut up, since that's slow, and loses a disc's length.
+    if grounds.any(ground => ground.meets(each.from, each.to)) {
+      for Passage { from, to, ignored, .. } in passages(grounds, each.from, each.to) {
         score += stroke(from, to, each.radius).obstruction(terrain, ignored, scale)
       }
     } else {

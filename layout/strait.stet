@@ -1,7 +1,7 @@
 // A band in a strait that it only just fits has no room to swing wide of its legs, and a sketch is
 // too rough to say whether it touches the shore.
 import ./course { Knot, Plan }
-import ./ground { Grounds, Passage }
+import ./ground { Ground, passages }
 import ./plane { direction, distance }
 import ./relax { keeps_ends }
 import ./shape { Shape }
@@ -9,21 +9,14 @@ import ./terrain { Terrain }
 
 // How far a band goes into the obstacles, other than its own ground. It's added up over the steps
 // of its spine, as a multiple of its width, and is 0 if the band is clear.
-pub fn scrape(drawn: Shape, terrain: Terrain, grounds: Grounds?) -> F64 {
+pub fn scrape(drawn: Shape, terrain: Terrain, grounds: [Ground]) -> F64 {
   claim terminates
   claim never panics
 
   var depth = 0.0
   for i in 1..drawn.spine.size {
-    (from, to) = (drawn.spine[i - 1].at, drawn.spine[i].at)
-    passages = if grounds is some(own) {
-      own.passages(from, to)
-    } else {
-      [Passage { from, to, ignored: [], is_near_end: false }]
-    }
-
-    for each in passages {
-      if each.is_near_end { continue }
+    for each in passages(grounds, drawn.spine[i - 1].at, drawn.spine[i].at) {
+      if each.is_near_destination { continue }
 
       fit = terrain.fit(each.from, each.to, drawn.width / 2.0, each.ignored)
       depth += (fit.squeeze + fit.buried) / drawn.width + F64(fit.crossings)
@@ -35,14 +28,14 @@ pub fn scrape(drawn: Shape, terrain: Terrain, grounds: Grounds?) -> F64 {
 
 // Makes each band that scrapes follow its legs, and turn tightly between them. Relaxing then
 // smooths as much of it as there's room for.
-pub fn tighten(edit plan: Plan, terrain: Terrain, grounds: Map<Int, Grounds>) {
-  proved require plan.is_complete()
+pub fn tighten(edit plan: Plan, terrain: Terrain, grounds: [List<Ground>]) {
+  proved require plan.is_complete() and grounds.size == plan.tree.branches.size
   claim terminates
   claim never panics except ["deep recursion"]
   claim keeps_ends(old plan, plan)
 
   for branch in 0..plan.courses.size {
-    if scrape(Shape.of(plan, branch), terrain, grounds.get(branch)) > 0.0 {
+    if scrape(Shape.of(plan, branch), terrain, grounds[branch]) > 0.0 {
       plan.courses[branch] = tight_course(plan, branch)
     }
   }
