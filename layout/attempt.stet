@@ -48,11 +48,11 @@ pub fn run(setting: Setting, approach: Approach) -> Attempt? {
   (room, tight_rooms) = (approach.room(scale), steering.clearances())
   var ways = Routes.new(job.terrain, job.origin, job.targets, chart, room, tight_rooms, homeland)
   var plan = job.blank_plan(scale)
-  ends = landing.add_landings(edit ways, plan, job.targets, job.terrain, approach.shares_landings)
+  ends = landing.add_landings(edit ways, job, scale, approach.shares_landings)
   sweep.grow(edit plan, job.targets, ways, job.max_turn * approach.turn_share, approach.roominess)
   if not plan.tree.branches.all(branch => job.scale.holds(branch.amount)) { return none }
 
-  grounds = landing.all_grounds(plan, ends, homeland?.ground, job.terrain)
+  grounds = landing.all_grounds(plan, ends, homeland?.site.ground, job.terrain)
   match steering {
     :tight(_) => strait.tighten(edit plan, job.terrain, grounds)
     :loose => if chart.is_crowded { pins.pin(edit plan, job.terrain) }

@@ -2,9 +2,6 @@
 // list of grounds, which is empty if both of its ends are at sea.
 import ./plane { Point, direction, distance, distance_to_segment }
 
-// A band may cross this many times as much land as it has to, and a little more.
-pub const leeway = 1.5
-
 pub type Owner = origin | destination
 
 // It's the part of these obstacles that's in a circle round its owner.

@@ -259,11 +259,7 @@ fn Routes.toll_under(self, limit: F64, from: Point, to: Point, clearance: F64) -
   claim terminates
   claim never panics
 
-  end = if @home is some(home) and to == home.ground.center {
-    home.launch(from, @terrain)
-  } else {
-    to
-  }
+  end = if @home is some(home) and to == home.origin { home.launch(from, @terrain) } else { to }
 
   var reach = clearance, so_far = 0.0
   for tight in @tight_clearances { reach = max(reach, tight) }

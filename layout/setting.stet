@@ -74,7 +74,7 @@ pub fn Steering.clearances(self) -> List<F64> { @widths().map(width => tight_leg
 
 fn chart_for(terrain: Terrain, scale: Scale, homeland: Homeland?) -> Chart {
   var places = corner_places(terrain, clearance(scale, scale.max_width))
-  if homeland is some(it) { places.extend(it.exits) }
+  if homeland is some(it) { places.extend(it.site.exits) }
   Chart.new(terrain, places)
 }
 

@@ -206,7 +206,6 @@ fn homeland_of(job: Job) -> Homeland? {
 
   chart = Setting.new(job, none).chart
   ways = Routes.new(job.terrain, job.origin, job.targets, chart, approaches[0].room(job.scale))
-  homeland.overland =
-    landing.overland_tips(ways, job.blank_plan(job.scale), job.targets, job.terrain)
+  homeland.overland = landing.overland_tips(ways, job)
   homeland
 }
