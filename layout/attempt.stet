@@ -44,11 +44,11 @@ pub fn run(setting: Setting, approach: Approach) -> Attempt? {
     is_for(made.drawing, setting.job) and made.terms.fit(made.drawing.plan)
   }
 
-  Setting { job, homeland, scale, chart, steering } = setting
+  Setting { job, homeland, scale, chart, steering, .. } = setting
   (room, tight_rooms) = (approach.room(scale), steering.clearances())
   var ways = Routes.new(job.terrain, job.origin, job.targets, chart, room, tight_rooms, homeland)
   var plan = job.blank_plan(scale)
-  ends = landing.add_landings(edit ways, job, scale, approach.shares_landings)
+  ends = landing.add_landings(edit ways, setting, approach.shares_landings)
   sweep.grow(edit plan, job.targets, ways, job.max_turn * approach.turn_share, approach.roominess)
   if not plan.tree.branches.all(branch => job.scale.holds(branch.amount)) { return none }
 

@@ -8,8 +8,7 @@ import ./shape { Shape }
 import ./site { Site }
 import ./terrain { Terrain }
 
-// `overland` has the destinations whose arrows don't go by sea.
-pub data Homeland { origin: Point, site: Site, scale: Scale, overland: Set<Int> = Set() }
+pub data Homeland { origin: Point, site: Site, scale: Scale }
 
 // Returns none for an origin that's at sea or on the shore. If `is_past_lakes`, water only counts
 // as open if there's no more of the origin's land beyond it.
@@ -56,7 +55,7 @@ pub fn Homeland.past_lakes(self, terrain: Terrain) -> Homeland? {
   claim never panics
 
   outer = try Homeland.of(@origin, @scale, terrain, is_past_lakes: true)
-  if outer.site.reach > @site.reach { Homeland { ..outer, overland: @overland } } else { none }
+  if outer.site.reach > @site.reach { outer } else { none }
 }
 
 // Returns the obstacles that meet within `reach` of a point, if they leave no water there.

@@ -3,12 +3,11 @@
 // steered by sea to a landing, from which it goes straight in.
 import ./course { Plan, hub_radius }
 import ./ground { Ground }
-import ./job { Job, is_valid }
+import ./job { is_valid }
 import ./landfall { Landfall }
-import ./plane { Point, distance }
+import ./plane { distance }
 import ./routes { Routes, origin_waypoint }
-import ./scale { Scale }
-import ./site { leeway }
+import ./setting { Setting }
 import ./terrain { Terrain }
 
 // With more destinations than this on one's ground, they have no room to come in side by side.
@@ -18,19 +17,15 @@ data Landing { waypoint: Int, obstacles: List<Int> }
 
 // Gives each destination on land a landing, and returns the ground that its arrow may lie on.
 // Arrows that share a landing join on land, which leaves room for many more of them.
-pub fn add_landings(
-  edit routes: Routes,
-  job: Job,
-  scale: Scale,
-  may_share: Bool,
-) -> Map<Int, Ground> {
-  proved require is_valid(job)
+pub fn add_landings(edit routes: Routes, setting: Setting, may_share: Bool) -> Map<Int, Ground> {
+  proved require is_valid(setting.job)
   claim terminates
   claim never panics
 
+  Setting { job, overland, scale, .. } = setting
   var arrows = List<Landfall>()
   for tip in 0..job.targets.size {
-    if routes.home is some(home) and home.overland.has(tip) {
+    if overland.has(tip) {
       routes.land(tip, origin_waypoint)
     } else if Landfall.of(job, tip, scale) is some(arrow) {
       arrows.push(arrow)
@@ -49,8 +44,8 @@ pub fn add_landings(
       continue
     }
 
-    at = arrow.best_exit(job, routes) else continue
-    if routes.home is none and is_overland(arrow, at, job, routes) {
+    choice = overland.choose(arrow, job, routes) else continue
+    :by_sea(at) = choice else {
       routes.land(tip, origin_waypoint)
       continue
     }
@@ -102,44 +97,6 @@ fn nearest(landings: [Landing], ground: Ground, routes: Routes) -> Int? {
   }
 
   best
-}
-
-// Returns the destinations whose arrows go overland. `routes` has a toll for all of the land.
-pub fn overland_tips(routes: Routes, job: Job) -> Set<Int> {
-  proved require is_valid(job)
-  claim terminates
-  claim never panics
-
-  var tips = Set<Int>()
-  for tip, target in job.targets {
-    if not shares_land(job.origin, target, job.terrain) { continue }
-
-    arrow = Landfall.of(job, tip, job.scale) else continue
-    at = arrow.best_exit(job, routes) else continue
-    if is_overland(arrow, at, job, routes) { tips.add(tip) }
-  }
-
-  tips
-}
-
-// Whether the origin is on the same land, and going by sea would avoid too little of it.
-fn is_overland(arrow: Landfall, exit: Point, job: Job, routes: Routes) -> Bool {
-  claim terminates
-  claim never panics
-
-  target = arrow.site.ground.center
-  if not shares_land(job.origin, target, job.terrain) { return false }
-
-  by_sea = routes.toll(target, exit, arrow.room) + routes.way_from(exit, arrow.room).toll
-  routes.toll(target, job.origin, arrow.room) <= leeway * by_sea
-}
-
-pub fn shares_land(origin: Point, target: Point, terrain: Terrain) -> Bool {
-  claim terminates
-  claim never panics
-
-  under = terrain.obstacles_at(origin)
-  terrain.obstacles_at(target).any(each => under.has(each))
 }
 
 // Returns the grounds of each branch, given those of the arrows and the origin's.

@@ -52,7 +52,7 @@ pub type Routes {
   terrain: read Terrain,
   pub readonly chart: read Chart,
   pub readonly detour: F64,
-  pub readonly home: Homeland?,
+  homeland: Homeland?,
   tight_clearances: List<F64>,
   waypoint_at: List<Int?>,
   pub readonly waypoints: List<Waypoint>,
@@ -76,7 +76,7 @@ pub fn Routes.new(
   chart: Chart,
   clearance: F64,
   tight_clearances: [F64] = [],
-  home: Homeland? = none,
+  homeland: Homeland? = none,
 ) -> Routes {
   claim terminates
   claim never panics
@@ -89,7 +89,7 @@ pub fn Routes.new(
     terrain,
     chart,
     detour,
-    home,
+    homeland,
     tight_clearances,
     waypoint_at: List.filled(places.size, none),
     waypoints: [start],
@@ -178,7 +178,7 @@ pub fn Routes.way_from(self, at: Point, clearance: F64) -> Way {
   var best = @way_by(origin_waypoint, at, clearance)
 
   // Only arrows that go overland fork on the origin's land.
-  if @home is some(home) and home.has(at, @terrain) { return best }
+  if @homeland is some(homeland) and homeland.has(at, @terrain) { return best }
 
   start = @start_at(at, clearance)
   for may_cross in [false, true] {
@@ -259,7 +259,11 @@ fn Routes.toll_under(self, limit: F64, from: Point, to: Point, clearance: F64) -
   claim terminates
   claim never panics
 
-  end = if @home is some(home) and to == home.origin { home.launch(from, @terrain) } else { to }
+  end = if @homeland is some(homeland) and to == homeland.origin {
+    homeland.launch(from, @terrain)
+  } else {
+    to
+  }
 
   var reach = clearance, so_far = 0.0
   for tight in @tight_clearances { reach = max(reach, tight) }

@@ -1,12 +1,11 @@
 // All that a try is given: the job, and what has been worked out from it for several tries to
 // share.
 import ./chart { Chart }
-import ./course { clearance }
 import ./homeland { Homeland }
 import ./job { Job }
+import ./overland { Overland }
 import ./places { corner_places }
 import ./scale { Scale, max_length }
-import ./terrain { Terrain }
 
 // These shares of a band's width are its clearance in a tight strait. The first puts its waypoints
 // near the middle of one that's twice its width, and the second leaves slack for the legs.
@@ -22,18 +21,24 @@ pub type Steering = loose | tight(List<F64>)
 pub data Setting {
   job: read Job,
   homeland: Homeland?,
+  overland: Overland,
   scale: Scale,
   chart: Chart,
   steering: Steering = :loose,
 }
 
-pub fn Setting.new(job: Job, take homeland: Homeland?) -> Setting {
+pub fn Setting.new(
+  job: Job,
+  take homeland: Homeland?,
+  take overland: Overland,
+  scale: Scale,
+) -> Setting {
   claim terminates
   claim never panics except ["deep recursion"]
   claim identical(result.job, job)
 
-  chart = chart_for(job.terrain, job.scale, homeland)
-  Setting { job, homeland, scale: job.scale, chart }
+  chart = Chart.for_scale(job.terrain, scale, extra: homeland?.site.exits else [])
+  Setting { job, homeland, overland, scale, chart }
 }
 
 // Plans for a widest band of this width. It returns none if the bands are that wide already.
@@ -42,13 +47,7 @@ pub fn Setting.widened(self, max_width: F64) -> Setting? {
   claim never panics except ["deep recursion"]
   claim if result is some(wider) { identical(wider.job, @job) }
 
-  scale = try wider_scale(@scale, max_width)
-  Setting {
-    job: @job,
-    homeland: @homeland,
-    scale,
-    chart: chart_for(@job.terrain, scale, @homeland),
-  }
+  Setting.new(@job, @homeland, @overland, try wider_scale(@scale, max_width))
 }
 
 // Steers tightly for one more width of band, which gets its own waypoints in the straits.
@@ -71,12 +70,6 @@ fn Steering.widths(self) -> List<F64> {
 
 // The clearances that the routes should keep if there's any way to.
 pub fn Steering.clearances(self) -> List<F64> { @widths().map(width => tight_leg_share * width) }
-
-fn chart_for(terrain: Terrain, scale: Scale, homeland: Homeland?) -> Chart {
-  var places = corner_places(terrain, clearance(scale, scale.max_width))
-  if homeland is some(it) { places.extend(it.site.exits) }
-  Chart.new(terrain, places)
-}
 
 fn wider_scale(scale: Scale, max_width: F64) -> Scale? {
   claim never panics

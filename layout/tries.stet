@@ -12,8 +12,7 @@ import ./drawing { Drawing, better, is_for }
 import ./faults
 import ./homeland { Homeland }
 import ./job { Job, is_valid }
-import ./landing
-import ./routes { Routes }
+import ./overland { Overland }
 import ./setting { Setting }
 import ./vicinity { vicinities }
 
@@ -53,14 +52,15 @@ pub fn draw(job: Job) -> Drawing? {
   claim if job.amounts.sum() <= job.scale.full_amount { result is not none }
   claim if result is some(drawing) { is_for(drawing, job) }
 
-  homeland = homeland_of(job)
-  best = try best_in(Setting.new(job, homeland))
+  homeland = Homeland.of(job.origin, job.scale, job.terrain)
+  overland = Overland.of(job, homeland, approaches[0].room(job.scale))
+  best = try best_in(Setting.new(job, homeland, overland, job.scale))
 
   near = homeland else return best
   if not best.is_cut_off(job, near) { return best }
 
   outer = near.past_lakes(job.terrain) else return best
-  from_sea = best_in(Setting.new(job, outer)) else return best
+  from_sea = best_in(Setting.new(job, outer, overland, job.scale)) else return best
   better(best, from_sea)
 }
 
@@ -191,21 +191,4 @@ fn planning_widths(drawing: Drawing) -> List<F64> {
   }
 
   widths
-}
-
-// Whether an arrow is better off overland is judged with a toll for every step of land.
-fn homeland_of(job: Job) -> Homeland? {
-  proved require is_valid(job)
-  claim terminates
-  claim never panics except ["deep recursion"]
-
-  var homeland = try Homeland.of(job.origin, job.scale, job.terrain)
-  if not job.targets.any(target => landing.shares_land(job.origin, target, job.terrain)) {
-    return homeland
-  }
-
-  chart = Setting.new(job, none).chart
-  ways = Routes.new(job.terrain, job.origin, job.targets, chart, approaches[0].room(job.scale))
-  homeland.overland = landing.overland_tips(ways, job)
-  homeland
 }

@@ -217,3 +217,11 @@ test "a flow from land goes straight across a neighbor that has all of the near 
   expect_trunks_ashore(map, others: [(0, 1)])
   expect detour(map, 0) <= 1.0001
 }
+
+// An origin that's exactly on a west coast counts as inside it, but needs no way to the sea.
+test "an arrow from the shore goes overland too, unless it can keep to the sea" {
+  land = block(0.0, -900.0, 900.0, 900.0)
+  by_sea = sound_layout(home, [to(20.0, 350.0, 100)], [land], 20.0)
+  expect length_ashore(by_sea, 0, land) <= 60.0
+  expect detour(sound_layout(home, [to(300.0, 100.0, 100)], [land], 20.0), 0) <= 1.0001
+}
