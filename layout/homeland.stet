@@ -106,8 +106,9 @@ pub fn Homeland.is_crossed_by(self, drawn: Shape, terrain: Terrain) -> Bool {
   claim terminates
   claim never panics
 
+  grounds = [@site.ground]
   any i in 1..drawn.spine.size {
-    passages([@site.ground], drawn.spine[i - 1].at, drawn.spine[i].at).any(each => {
+    passages(grounds, drawn.spine[i - 1].at, drawn.spine[i].at).any(each => {
       each.ignored.is_empty()
         and terrain.land_between(each.from, each.to).any(land => @includes(land))
     })

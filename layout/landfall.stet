@@ -3,10 +3,11 @@ import ./course { clearance }
 import ./job { Job, is_valid }
 import ./overlaps { graze }
 import ./plane { Point, direction, distance }
-import ./routes { Routes, toll_for }
+import ./routes { Routes }
 import ./scale { Scale }
 import ./site { Site }
 import ./terrain { Fit }
+import ./tolls { toll_for }
 
 // `room` is the arrow's clearance.
 pub data Landfall { tip: Int, site: Site, room: F64 }

@@ -50,8 +50,8 @@ pub fn Overland.choose(self, arrow: Landfall, job: Job, routes: Routes) -> Choic
   (target, exit) = (arrow.site.ground.center, try arrow.best_exit(job, routes))
   if self is :settled(_) or not shares_land(job, target) { return :by_sea(exit) }
 
-  by_sea = routes.toll(target, exit, arrow.room) + routes.way_from(exit, arrow.room).toll
-  by_land = routes.toll(target, job.origin, arrow.room)
+  by_sea = routes.tolls.on_leg(target, exit, arrow.room) + routes.way_from(exit, arrow.room).toll
+  by_land = routes.tolls.on_leg(target, job.origin, arrow.room)
   if by_land <= leeway * by_sea { :overland } else { :by_sea(exit) }
 }
 

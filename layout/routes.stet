@@ -6,19 +6,11 @@ import ./bounds { Bounds }
 import ./chart { Chart, are_within }
 import ./homeland { Homeland }
 import ./plane { Point, crossing, distance }
-import ./terrain { Fit, Terrain }
+import ./terrain { Terrain }
+import ./tolls { Tolls, crossing_toll, toll_slack }
 
 // The origin is a waypoint too, and its own `next`.
 pub const origin_waypoint = 0
-
-// Scraping an obstacle has a toll of 1, and this is the toll for crossing one of its edges.
-const crossing_toll = 3.0
-
-// Every leg in a winding strait has a toll, and this keeps all of those cheaper than going ashore.
-const tight_weight = 100.0
-
-// Tolls that differ by less than this only differ by rounding.
-pub const toll_slack = 1e-6
 
 // A toll of 1 is as bad as a detour of this many times the map's diagonal.
 const detour_per_toll = 10.0
@@ -52,8 +44,8 @@ pub type Routes {
   terrain: read Terrain,
   pub readonly chart: read Chart,
   pub readonly detour: F64,
+  pub readonly tolls: Tolls,
   homeland: Homeland?,
-  tight_clearances: List<F64>,
   waypoint_at: List<Int?>,
   pub readonly waypoints: List<Waypoint>,
   pub readonly landings: Map<Int, Int> = Map(),
@@ -89,8 +81,8 @@ pub fn Routes.new(
     terrain,
     chart,
     detour,
+    tolls: Tolls { terrain, tight_clearances },
     homeland,
-    tight_clearances,
     waypoint_at: List.filled(places.size, none),
     waypoints: [start],
   }
@@ -150,7 +142,7 @@ fn Routes.direct_offer(self, edit best: Way, place: Int, clearance: F64, doubts:
   claim result.place == place and result.doubts <= doubts
   claim best.next == origin_waypoint or best.next == old best.next
 
-  first = @weighed(clearance, _ => Fit { squeeze: 0.0, crossings: 2, buried: 0.0 })
+  first = @tolls.over_one_island(clearance)
   limit = if doubts > 0 { first * deepening.powi(max_deepenings - doubts) } else { F64.infinity() }
   way = @way_under(limit, origin_waypoint, @chart.places[place], clearance)
   if not way.toll.is_finite() {
@@ -245,46 +237,23 @@ pub fn Routes.crosses(self, at: Point, way: Way, leg: (Point, Point)) -> Bool {
   }
 }
 
-// It's 0 for a leg that keeps its clearance. One that ends at an origin on land pays as if that
-// were on the shore, so long as it comes ashore near there.
-pub fn Routes.toll(self, from: Point, to: Point, clearance: F64) -> F64 {
+// The toll for the leg from a point to a waypoint.
+pub fn Routes.toll_to(self, next: Int, at: Point, clearance: F64) -> F64 {
+  proved require @has(next)
   claim terminates
   claim never panics
 
-  @toll_under(F64.infinity(), from, to, clearance)
+  @tolls.on_leg(at, @leg_end(next, at), clearance)
 }
 
-// It may be infinite for a leg whose toll is over the limit, which is quicker to find out.
-fn Routes.toll_under(self, limit: F64, from: Point, to: Point, clearance: F64) -> F64 {
-  claim terminates
-  claim never panics
-
-  end = if @homeland is some(homeland) and to == homeland.origin {
+// A leg to an origin on land pays as if that were on the shore, so long as it comes ashore near
+// there.
+fn Routes.leg_end(self, next: Int, from: Point) -> Point {
+  if next == origin_waypoint and @homeland is some(homeland) {
     homeland.launch(from, @terrain)
   } else {
-    to
+    @waypoints[next].at
   }
-
-  var reach = clearance, so_far = 0.0
-  for tight in @tight_clearances { reach = max(reach, tight) }
-
-  survey = @terrain.survey(from, end, reach, [], found => {
-    so_far += @weighed(clearance, room => found.fit(room))
-    so_far > limit
-  })
-
-  if so_far > limit { F64.infinity() } else { @weighed(clearance, room => survey.fit(room)) }
-}
-
-// Adds up the tolls for a leg's fit at each clearance.
-fn Routes.weighed(self, clearance: F64, fit_at: fn(F64) -> Fit) -> F64 {
-  var toll = toll_for(fit_at(clearance), clearance)
-  for tight in @tight_clearances { toll += tight_weight * toll_for(fit_at(tight), tight) }
-  toll
-}
-
-pub fn toll_for(fit: Fit, clearance: F64) -> F64 {
-  (fit.squeeze + fit.buried) / clearance + crossing_toll * F64(fit.crossings)
 }
 
 pub fn Routes.cost(self, way: Way) -> F64 { way.length + @detour * way.toll }
@@ -295,7 +264,7 @@ pub fn Routes.way_by(self, next: Int, at: Point, clearance: F64) -> Way {
 
 fn Routes.way_under(self, limit: F64, next: Int, at: Point, clearance: F64) -> Way {
   waypoint = @waypoints[next]
-  toll = waypoint.way.toll + @toll_under(limit, at, waypoint.at, clearance)
+  toll = waypoint.way.toll + @tolls.up_to(limit, at, @leg_end(next, at), clearance)
   Way { next, length: waypoint.way.length + distance(at, waypoint.at), toll }
 }
 
@@ -307,7 +276,7 @@ fn Routes.start_at(self, at: Point, clearance: F64) -> Start {
     at,
     clearance,
     least_toll: if @chart.is_crowded {
-      max(@toll(at, at, clearance) - toll_slack, 0.0)
+      max(@tolls.on_leg(at, at, clearance) - toll_slack, 0.0)
     } else {
       0.0
     },

@@ -124,6 +124,6 @@ test "no leg from a tight spot has less toll than the spot itself" {
   routes = Routes.new(terrain, home, [], sparse, 4.0, [9.0])
   for at in sparse.places {
     to = sparse.places[rng.below(sparse.places.size)]
-    expect 0.0 < routes.start_at(at, 4.0).least_toll <= routes.toll(at, to, 4.0)
+    expect 0.0 < routes.start_at(at, 4.0).least_toll <= routes.tolls.on_leg(at, to, 4.0)
   }
 }

@@ -5,7 +5,8 @@ part sweep_rules
 
 import ./course { Knot, Plan, arrowhead_length, clearance, gap, hub_radius }
 import ./plane { Point, direction, distance, point, turn_between, turned }
-import ./routes { Routes, Way, Waypoint, origin_waypoint, toll_slack }
+import ./routes { Routes, Way, Waypoint, origin_waypoint }
+import ./tolls { toll_slack }
 
 // A fork that an obstacle rules out is tried again at this share of its distance from its source.
 const retreat = 0.7
@@ -352,8 +353,16 @@ fn Sweep.is_clear(self, plan: Plan, a: Front, b: Front, fork: Point) -> Bool {
 
   for front in [a, b] {
     room = clearance(plan.scale, plan.width(front.branch))
-    alone = @routes.toll(front.at, @next_place(front.way), room)
-    if @routes.toll(front.at, fork, room) > alone + toll_slack { return false }
+    alone = @routes.toll_to(front.way.next, front.at, room)
+
+    // Rounding can put a fork right on the origin, and then its legs pay as any to there do.
+    joined = if fork == plan.origin {
+      @routes.toll_to(origin_waypoint, front.at, room)
+    } else {
+      @routes.tolls.on_leg(front.at, fork, room)
+    }
+
+    if joined > alone + toll_slack { return false }
   }
 
   way = @routes.way_from(

@@ -225,3 +225,12 @@ test "an arrow from the shore goes overland too, unless it can keep to the sea" 
   expect length_ashore(by_sea, 0, land) <= 60.0
   expect detour(sound_layout(home, [to(300.0, 100.0, 100)], [land], 20.0), 0) <= 1.0001
 }
+
+// They're a right angle apart, so they only just join, and their fork rounds onto the origin.
+test "a fork that's right on an origin on land is reached as the origin is" {
+  destinations = [to(1217.0, 1249.0, 5), to(1249.0, 783.0, 5)]
+  land = block(600.0, 600.0, 1001.0, 1400.0)
+  map = sound_layout(point(1000.0, 1000.0), destinations, [land], 20.0)
+  expect trunk_count(map) == 1
+  expect_trunks_ashore(map)
+}
