@@ -2,6 +2,10 @@
 // obstacles' corners. There's always a way: squeezing past an obstacle, or even crossing one, is
 // allowed, but costs more than any reasonable detour. Among very many corners, a way may be a
 // little longer than the best.
+//
+// The search is here, and the two other parts have what makes it quick.
+part routes_frontier, routes_shortcuts
+
 import ./bounds { Bounds }
 import ./chart { Chart, are_within }
 import ./homeland { Homeland }
@@ -20,23 +24,6 @@ pub data Way { next: Int, length: F64, toll: F64 }
 
 // A landing is only for the arrows that go ashore there, and no other way leads to it.
 pub data Waypoint { at: Point, way: Way, is_landing: Bool = false }
-
-// Where a way back begins, for a band that needs this much clearance. If there's less room than
-// that at the point itself, every leg from it has at least `least_toll`.
-data Start { at: Point, clearance: F64, least_toll: F64 }
-
-// Among many places, most legs straight from the origin cross much land, and are slow to judge. So
-// one is only judged up to a toll, which is raised by this factor each time the search gets there.
-const deepening = 4.0
-const max_deepenings = 8
-
-type Doubts = Int where 0 <= it <= max_deepenings
-
-// A place that's waiting to become a waypoint, and the cost of a way back from it. If it has
-// `doubts` left, that's only the least that a leg straight from the origin could cost.
-data Offer { cost: F64, place: Int, doubts: Doubts = 0 }
-
-fn is_cheaper(a: Offer, b: Offer) -> Bool { a.cost < b.cost }
 
 // Each waypoint comes after the one that it leads to. `waypoint_at` has the waypoint at each of the
 // chart's places, and `landings` has the one that each destination on land is reached from.
@@ -89,76 +76,20 @@ pub fn Routes.new(
 
   // This is Dijkstra's algorithm, with a leg between neighbors that can see each other. A place
   // that's walled off is reached straight from the origin, or from another that was.
-  var ways = List.filled(places.size, Way { ..start.way, toll: F64.infinity() })
-  starts = places.map(at => routes.start_at(at, clearance))
-  var first_offers = List<Offer>()
-  for place in 0..places.size {
-    doubts = if chart.is_crowded { max_deepenings } else { 0 }
-    first_offers.push(routes.direct_offer(edit ways[place], place, clearance, doubts))
-  }
+  var frontier = Frontier.new(routes, clearance)
+  while frontier.pop(routes) is some(place) {
+    invariant frontier.fits(routes) and routes.waypoint_at.size == places.size
+    decreases routes.waypoint_at.count(entry => entry is none)
 
-  var offers = Heap.of(first_offers, is_cheaper)
-  while offers.pop(is_cheaper) is some(Offer { place, doubts, .. }) {
-    invariant routes.fits(chart, ways, offers)
-    decreases (
-      routes.waypoint_at.count(entry => entry is none),
-      offers.items().sum(offer => offer.doubts + 1),
-    )
-
-    if routes.waypoint_at[place] is not none { continue }
-
-    if doubts > 0 {
-      offers.push(routes.direct_offer(edit ways[place], place, clearance, doubts - 1), is_cheaper)
-      continue
-    }
-
-    // Legs between neighbors alone would zigzag, so this cuts the corners.
-    var way = ways[place]
-    if chart.is_crowded {
-      routes.try_near(edit way, starts[place], chart.links[place], may_cross: false)
-    }
-
-    next = routes.waypoints.size
+    (next, way) = (routes.waypoints.size, frontier.way_from(routes, place))
     routes.waypoints.push(Waypoint { at: places[place], way })
     routes.waypoint_at[place] = next
     for other in chart.links[place] {
-      if routes.waypoint_at[other] is not none { continue }
-
-      routes.try_way(edit ways[other], next, starts[other], may_cross: false)
-      if ways[other].next == next {
-        offers.push(Offer { cost: routes.cost(ways[other]), place: other }, is_cheaper)
-      }
+      if routes.waypoint_at[other] is none { frontier.try_leg(routes, other, next) }
     }
   }
 
   routes
-}
-
-// Tries the leg straight from the origin to a place, as far as the toll for this many `doubts`.
-fn Routes.direct_offer(self, edit best: Way, place: Int, clearance: F64, doubts: Doubts) -> Offer {
-  proved require 0 <= place < @chart.places.size
-  claim terminates
-  claim never panics
-  claim result.place == place and result.doubts <= doubts
-  claim best.next == origin_waypoint or best.next == old best.next
-
-  first = @tolls.over_one_island(clearance)
-  limit = if doubts > 0 { first * deepening.powi(max_deepenings - doubts) } else { F64.infinity() }
-  way = @way_under(limit, origin_waypoint, @chart.places[place], clearance)
-  if not way.toll.is_finite() {
-    return Offer { cost: @cost(Way { ..way, toll: limit }), place, doubts }
-  }
-
-  if not @cost(best) < @cost(way) { best = way }
-  Offer { cost: @cost(way), place }
-}
-
-// There's a way for each of the chart's places, and each offer is for one of them.
-spec fn Routes.fits(self, chart: Chart, ways: [Way], offers: Heap<Offer>) -> Bool {
-  ways.size == chart.places.size
-    and @waypoint_at.size == ways.size
-    and (every way in ways { @has(way.next) })
-    and every offer in offers.items() { 0 <= offer.place < ways.size }
 }
 
 // Returns the best way back from a point, for a band that needs this much clearance.
@@ -259,69 +190,12 @@ fn Routes.leg_end(self, next: Int, from: Point) -> Point {
 pub fn Routes.cost(self, way: Way) -> F64 { way.length + @detour * way.toll }
 
 pub fn Routes.way_by(self, next: Int, at: Point, clearance: F64) -> Way {
-  @way_under(F64.infinity(), next, at, clearance)
+  @way_up_to(F64.infinity(), next, at, clearance)
 }
 
-fn Routes.way_under(self, limit: F64, next: Int, at: Point, clearance: F64) -> Way {
+// Its toll may be infinite if that of its first leg is over the limit.
+fn Routes.way_up_to(self, limit: F64, next: Int, at: Point, clearance: F64) -> Way {
   waypoint = @waypoints[next]
   toll = waypoint.way.toll + @tolls.up_to(limit, at, @leg_end(next, at), clearance)
   Way { next, length: waypoint.way.length + distance(at, waypoint.at), toll }
-}
-
-fn Routes.start_at(self, at: Point, clearance: F64) -> Start {
-  claim terminates
-  claim never panics
-
-  Start {
-    at,
-    clearance,
-    least_toll: if @chart.is_crowded {
-      max(@tolls.on_leg(at, at, clearance) - toll_slack, 0.0)
-    } else {
-      0.0
-    },
-  }
-}
-
-// What the way by a waypoint would cost, if its first leg had no toll.
-fn Routes.least_cost(self, next: Int, at: Point) -> F64 {
-  @cost(@waypoints[next].way) + distance(at, @waypoints[next].at)
-}
-
-// Tries a leg to the waypoint at each of some places, and to the one that it leads to.
-fn Routes.try_near(self, edit best: Way, start: Start, places: [Int], may_cross: Bool) {
-  proved require @has(best.next) and are_within(places, @waypoint_at.size)
-  claim terminates
-  claim never panics
-  claim @has(best.next)
-
-  var candidates = List<Int>()
-  for place in places {
-    waypoint = @waypoint_at[place] else continue
-    candidates.push_unique(waypoint)
-    candidates.push_unique(@waypoints[waypoint].way.next)
-  }
-
-  candidates.sort_by(next => @least_cost(next, start.at))
-  for next in candidates { @try_way(edit best, next, start, may_cross) }
-}
-
-// Working out a toll is slow, so it's skipped for a leg that couldn't win even without one, and
-// given up once it's too much.
-fn Routes.try_way(self, edit best: Way, next: Int, start: Start, may_cross: Bool) {
-  proved require @has(next)
-  claim terminates
-  claim never panics
-  claim best.next == next or best.next == old best.next
-
-  Start { at, clearance, least_toll } = start
-  if @waypoints[next].is_landing or @least_cost(next, at) + @detour * least_toll >= @cost(best) {
-    return
-  }
-
-  if not may_cross and @terrain.blocker(at, @waypoints[next].at) is not none { return }
-
-  limit = (@cost(best) - @least_cost(next, at)) / @detour + toll_slack
-  way = @way_under(limit, next, at, clearance)
-  if @cost(way) < @cost(best) { best = way }
 }
