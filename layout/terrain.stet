@@ -1,4 +1,6 @@
 // The obstacles, and what can be asked about them.
+part terrain_survey
+
 import math { pi, tau }
 import ./bounds { Bounds, Index }
 import ./plane {
@@ -248,107 +250,4 @@ fn stays_near(edges: [Edge], from: Point, to: Point, reach: F64) -> Bool {
     ends = [part, part + 1].map(end => from.mix(to, F64(end) / F64(wading_parts)))
     edges.any(edge => ends.all(end => edge.distance(end) <= reach))
   }
-}
-
-// How badly a straight stretch fits among the obstacles. `squeeze` adds up, for each obstacle, how
-// much of the clearance is missing where it's nearest. `buried` is the length that's inside them.
-pub data Fit { squeeze: F64, crossings: Int, buried: F64 }
-
-// The `ignored` obstacles count as open water.
-pub fn Terrain.fit(self, from: Point, to: Point, clearance: F64, ignored: [Int] = []) -> Fit {
-  claim terminates
-  claim never panics
-
-  @survey(from, to, clearance, ignored, _ => false).fit(clearance)
-}
-
-// What's near a straight stretch. `gaps` has each obstacle that's within reach, in order.
-pub data Survey { gaps: List<Gap>, crossings: Int, buried: F64 }
-
-pub data Gap { obstacle: Int, room: F64 }
-
-// What one more edge changes. `was` is the room that its obstacle left before, and `room` is now.
-pub data Finding { was: F64, room: F64, crosses: Bool }
-
-// Returns what it adds to the fit, apart from the length that's buried.
-pub fn Finding.fit(self, clearance: F64) -> Fit {
-  squeeze = min(@was, clearance) - min(@room, clearance)
-  Fit { squeeze, crossings: Int(@crosses), buried: 0.0 }
-}
-
-// The clearance is at most the survey's reach.
-pub fn Survey.fit(self, clearance: F64) -> Fit {
-  var squeeze = 0.0
-  for gap in @gaps { squeeze += clearance - min(gap.room, clearance) }
-  Fit { squeeze, crossings: @crossings, buried: @buried }
-}
-
-// If `is_enough` accepts a finding, the survey stops there, and leaves out the rest.
-pub fn Terrain.survey(
-  self,
-  from: Point,
-  to: Point,
-  reach: F64,
-  ignored: [Int],
-  is_enough: fn(Finding) -> Bool,
-) -> Survey {
-  var gaps = List<Gap>(), cuts = List<F64>(), at = 0
-  heading = direction(from, to)
-  is_stopped = @index.any_along(from, to, reach, i => {
-    edge = @edges[i]
-    if ignored.has(edge.obstacle) { return false }
-
-    // An obstacle's edges mostly come one after another.
-    if gaps.get(at)?.obstacle != edge.obstacle {
-      at = gaps.partition_point(gap => gap.obstacle < edge.obstacle)
-    }
-
-    is_known = gaps.get(at)?.obstacle == edge.obstacle
-    was = if is_known { gaps[at].room } else { reach }
-
-    // Most are plainly farther to one side than the nearest so far. The rest allows for rounding.
-    sides = (heading.cross(edge.from - from), heading.cross(edge.to - from))
-    if max(min(sides.0, sides.1), -max(sides.0, sides.1)) > was + reach / 1000.0 { return false }
-
-    room = distance_between_segments(from, to, edge.from, edge.to)
-    if room > 0.0 and room >= was { return false }
-
-    cut = if room == 0.0 { crossing(from, to, edge.from, edge.to) } else { none }
-    if cut is some(share) { cuts.push(share) }
-    if is_known {
-      gaps[at].room = room
-    } else {
-      gaps.insert(at, Gap { obstacle: edge.obstacle, room })
-    }
-
-    is_enough(Finding { was, room, crosses: cut is not none })
-  })
-
-  is_at_sea = cuts.is_empty() and not @extent_index.any_touching(Bounds.of([from]))
-  crossings = cuts.size
-  Survey {
-    gaps,
-    crossings,
-    buried: if is_stopped or is_at_sea { 0.0 } else { @buried_length(from, to, cuts, ignored) },
-  }
-}
-
-// `cuts` says how far along the segment each edge crosses it.
-fn Terrain.buried_length(
-  self,
-  from: Point,
-  to: Point,
-  take cuts: List<F64>,
-  ignored: [Int],
-) -> F64 {
-  cuts.sort()
-  cuts.push(1.0)
-  var start = 0.0, share = 0.0
-  for end in cuts {
-    under = @obstacles_at(from.mix(to, (start + end) / 2.0))
-    if under.any(obstacle => not ignored.has(obstacle)) { share += end - start }
-    start = end
-  }
-
-  share * distance(from, to)
 }
