@@ -119,22 +119,41 @@ fn extent(label: PlacedLabel) -> Bounds {
   box_of(label).merged(Bounds.of([leader.to]))
 }
 
-// Whether any clash that adding a label would cause passes a test. Each is tried once, and it stops
-// at the first that passes.
-pub fn Board.any_clash(self, number: Int, label: PlacedLabel, passes: fn(Clash) -> Bool) -> Bool {
+// Returns the clashes that adding a label would cause.
+pub fn Board.clashes(self, number: Int, label: PlacedLabel) -> List<Clash> {
+  claim terminates
+  claim never panics
+
+  var found = List<Clash>()
+  @each_clash(number, label, clash => {
+    found.push(clash)
+    :go_on
+  })
+
+  found
+}
+
+pub type Reply = go_on | stop
+
+// Visits each of those once, until it's told to stop.
+pub fn Board.each_clash(self, number: Int, label: PlacedLabel, visit: fn(Clash) -> Reply) {
   (box, depth) = (box_of(label), graze(@scale))
   if @page is some(page) and not page.grown(depth).contains(box) {
-    if passes(Clash { label: number, other: :off_page }) { return true }
+    if visit(Clash { label: number, other: :off_page }) == :stop { return }
   }
 
   if box.distance(@origin) < marker_radius * @scale.max_width - depth {
-    if passes(Clash { label: number, other: :origin }) { return true }
+    if visit(Clash { label: number, other: :origin }) == :stop { return }
   }
 
-  @any_with_labels(number, label, passes)
-    or @any_band_under(box, band => passes(Clash { label: number, other: :band(band) }))
-    or @barriers.obstacles_under(box, depth)
-      .any(obstacle => { passes(Clash { label: number, other: :obstacle(obstacle) }) })
+  if @any_with_labels(number, label, clash => visit(clash) == :stop) { return }
+  if @any_band_under(box, band => visit(Clash { label: number, other: :band(band) }) == :stop) {
+    return
+  }
+
+  for obstacle in @barriers.obstacles_under(box, depth) {
+    if visit(Clash { label: number, other: :obstacle(obstacle) }) == :stop { return }
+  }
 }
 
 fn Board.any_with_labels(self, number: Int, label: PlacedLabel, passes: fn(Clash) -> Bool) -> Bool {

@@ -17,8 +17,8 @@ fn lies_on_arrow(low: Point, side: F64) -> Bool {
 
   label = PlacedLabel { low, width: side, height: side, leader: none }
   drawn = tries.draw(job) else panic("its one band fits")
-  Board.new(drawn, job.targets, Terrain.new([]), none)
-    .any_clash(0, label, clash => clash.other == :band(0))
+  board = Board.new(drawn, job.targets, Terrain.new([]), none)
+  board.clashes(0, label).any(clash => clash.other == :band(0))
 }
 
 test "a speck of a label can't hide in the middle of a band" {

@@ -141,27 +141,24 @@ pub fn Index.touching(self, bounds: Bounds) -> List<Int> {
   claim every item in result { 0 <= item < @count() }
 
   var found = List<Int>()
-  _ = @search(
-    box => box.touches(bounds),
-    item => {
-      found.push(item)
-      false
-    },
-  )
-
+  @each_in(bounds, item => found.push(item))
   found
+}
+
+pub fn Index.each_in(self, bounds: Bounds, visit: fn(Int)) {
+  @each(box => box.touches(bounds), visit)
 }
 
 pub fn Index.any_touching(self, bounds: Bounds) -> Bool {
   claim terminates
   claim never panics
 
-  @search(box => box.touches(bounds), _ => true)
+  @any_in(bounds, _ => true)
 }
 
 // Whether any box that touches this one passes a test. It stops at the first that does.
 pub fn Index.any_in(self, bounds: Bounds, passes: fn(Int) -> Bool) -> Bool {
-  @search(box => box.touches(bounds), passes)
+  @first(box => box.touches(bounds), passes) is not none
 }
 
 // Returns the positions of the boxes that may be within `reach` of a segment.
@@ -171,19 +168,37 @@ pub fn Index.along(self, from: Point, to: Point, reach: F64) -> List<Int> {
   claim every item in result { 0 <= item < @count() }
 
   var found = List<Int>()
-  _ = @any_along(from, to, reach, item => {
-    found.push(item)
-    false
-  })
-
+  corridor = Corridor.of(from, to, reach)
+  @each(box => corridor.may_touch(box), item => found.push(item))
   found
 }
 
-// Whether any of those passes a test. It stops at the first that does.
+// Returns the first of those that passes a test.
+pub fn Index.first_along(
+  self,
+  from: Point,
+  to: Point,
+  reach: F64,
+  passes: fn(Int) -> Bool,
+) -> Int? {
+  corridor = Corridor.of(from, to, reach)
+  @first(box => corridor.may_touch(box), passes)
+}
+
 pub fn Index.any_along(self, from: Point, to: Point, reach: F64, passes: fn(Int) -> Bool) -> Bool {
+  @first_along(from, to, reach, passes) is not none
+}
+
+// What's within `reach` of a segment.
+data Corridor { around: Bounds, from: Point, normal: Point, reach: F64 }
+
+fn Corridor.of(from: Point, to: Point, reach: F64) -> Corridor {
   around = Bounds.of([from, to]).grown(reach)
-  normal = direction(from, to).perpendicular()
-  @search(box => box.touches(around) and box.distance_to_line(from, normal) <= reach, passes)
+  Corridor { around, from, normal: direction(from, to).perpendicular(), reach }
+}
+
+fn Corridor.may_touch(self, box: Bounds) -> Bool {
+  box.touches(@around) and box.distance_to_line(@from, @normal) <= @reach
 }
 
 // What to do after looking at a box: go on to the boxes inside it, leave those out, or stop.
@@ -237,7 +252,7 @@ fn Bounds.distance_to_line(self, on_line: Point, normal: Point) -> F64 {
 }
 
 // If `is_near` accepts a box, it has to accept every box that contains that one.
-fn Index.search(self, is_near: fn(Bounds) -> Bool, passes: fn(Int) -> Bool) -> Bool {
+fn Index.first(self, is_near: fn(Bounds) -> Bool, passes: fn(Int) -> Bool) -> Int? {
   var at = 0
   while at < @nodes.size {
     invariant at >= 0
@@ -245,12 +260,29 @@ fn Index.search(self, is_near: fn(Bounds) -> Bool, passes: fn(Int) -> Bool) -> B
 
     node = @nodes[at]
     if is_near(node.bounds) {
-      if node.item is some(item) and passes(item) { return true }
+      if node.item is some(item) and passes(item) { return item }
       at += 1
     } else {
       at = node.after
     }
   }
 
-  false
+  none
+}
+
+// Like `first`, but it visits them all.
+fn Index.each(self, is_near: fn(Bounds) -> Bool, visit: fn(Int)) {
+  var at = 0
+  while at < @nodes.size {
+    invariant at >= 0
+    decreases @nodes.size - at
+
+    node = @nodes[at]
+    if is_near(node.bounds) {
+      if node.item is some(item) { visit(item) }
+      at += 1
+    } else {
+      at = node.after
+    }
+  }
 }

@@ -36,11 +36,7 @@ pub fn place(
     label = labels[i] else continue
     low = label.pinned_at else spot.find(board, wish(job, drawing, i, label))
     placed = put(label, low, job.targets[i], job.targets)
-    _ = board.any_clash(i, placed, clash => {
-      clashes.push(clash)
-      false
-    })
-
+    clashes.append(board.clashes(i, placed))
     board.add(i, placed)
   }
 

@@ -129,15 +129,21 @@ fn Spot.try_place(edit self, board: Board, wish: Wish, low: Point) {
     from_ideal: distance(low, ideal_place(wish)),
   }
 
-  has_lost = not rank.beats(@rank)
-    or board.any_clash(wish.number, placed, clash => {
-      rank.add(clash.other)
-      not rank.beats(@rank)
-    })
-    or (placed.leader is some(leader) and board.any_crossing(leader, () => {
+  if not rank.beats(@rank) { return }
+
+  var has_lost = false
+  board.each_clash(wish.number, placed, clash => {
+    rank.add(clash.other)
+    has_lost = not rank.beats(@rank)
+    if has_lost { :stop } else { :go_on }
+  })
+
+  if not has_lost and placed.leader is some(leader) {
+    has_lost = board.any_crossing(leader, () => {
       rank.crossings += 1.0
       not rank.beats(@rank)
-    }))
+    })
+  }
 
   if not has_lost { self = Spot { low, rank } }
 }

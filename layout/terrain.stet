@@ -124,9 +124,8 @@ pub fn Terrain.obstacles_at(self, at: Point) -> List<Int> {
   for i in @extent_index.touching(Bounds.of([at])) {
     Extent { obstacle, bounds } = @extents[i]
     var is_inside = false
-    _ = @index.any_in(Bounds { low: at, high: point(bounds.high.x, at.y) }, j => {
+    @index.each_in(Bounds { low: at, high: point(bounds.high.x, at.y) }, j => {
       if @edges[j].obstacle == obstacle and @edges[j].crosses_ray(at) { is_inside = not is_inside }
-      false
     })
 
     if is_inside { found.push(obstacle) }
@@ -159,13 +158,7 @@ pub fn Terrain.blocker(self, from: Point, to: Point) -> Edge? {
   claim terminates
   claim never panics
 
-  var found: Edge? = none
-  _ = @index.any_along(from, to, 0.0, i => {
-    if @edges[i].blocks(from, to) { found = @edges[i] }
-    found is not none
-  })
-
-  found
+  @edges[try @index.first_along(from, to, 0.0, i => @edges[i].blocks(from, to))]
 }
 
 // Adds the obstacles that a straight stretch crosses to those that it starts `on`.
