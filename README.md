@@ -290,7 +290,7 @@ many values of `min_width`:
   those.
 - A `full_amount` that's just the total gives the same map as none.
 
-Which place a label gets is tested by examples, and test/labels.stet checks that a thousand labels
+Which place a label gets is tested by examples, and test/time_labels.stet checks that a thousand labels
 add under 2 seconds.
 
 Examples test which `Problem` a refusal gives, which branches `max_turn_degrees` lets join, and that
@@ -308,8 +308,8 @@ near ones and very thin bands. It misses most often in these places:
   arrows may swing wide, to leave the lake over the least land.
 - Very thin bands between distant destinations, since the near flows aren't crowded for their sake.
 
-Rarely, a band runs right across an obstacle that it could have gone round. test/survey.stet counts
+Rarely, a band runs right across an obstacle that it could have gone round. test/count_misses.stet counts
 the tangles in a thousand maps of islands and ports, and the tangles and long ways in 1,200 whose
-origin is inland. test/islands.stet checks that seas of up to 4,000 islands take only seconds,
-test/crowded.stet times those that need every try, and test/distant.stet checks that a distant
+origin is inland. test/time_islands.stet checks that seas of up to 4,000 islands take only seconds,
+test/time_packed_seas.stet times those that need every try, and test/time_distant.stet checks that a distant
 destination adds little time.

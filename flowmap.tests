@@ -3,8 +3,8 @@ import math { tau }
 import random { Rng }
 import ./layout/course { Knot }
 import ./layout/tree { Tree }
-import ./tests/ink { Ink, Segment, crossings, sides, stretches }
-import ./tests/reports { expect_honest_overlaps, past_hub }
+import ./tests/support/ink { Ink, Segment, crossings, sides, stretches }
+import ./tests/support/overlap_rules { expect_honest_overlaps, past_hub }
 
 fn any_knot(edit rng: Rng) -> Knot {
   heading = plane.turned(point(1.0, 0.0), tau * rng.float())

@@ -2,8 +2,8 @@
 import flowmap { Clash, Destination, Label, Labeling, Obstacle, Obstruction, layout }
 import math { tau }
 import random
-import ./captions { from_home, pinned, sound_labels }
-import ./helpers {
+import ./support/label_rules { from_home, pinned, sound_labels }
+import ./support/flow_rules {
   any_island, block, detour, home, island, length_ashore, reports, roomy, sound_layout, to, way,
 }
 

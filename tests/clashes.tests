@@ -1,122 +1,98 @@
-// Each clash that's reported is real, and each that's real is reported, just once. None of the
-// package's geometry is used.
-import flowmap {
-  Band, Clash, Hindrance, LabeledMap, Labeling, Leader, Obstacle, PlacedLabel, Point, point,
-}
-import math { tau }
-import ./crowds { Request }
-import ./ink { Ink, Segment, crossings, is_in, sides }
-import ./reports { shortened }
+import flowmap { Clash, Hindrance, Label, Labeling, Obstacle, Options, point }
+import ./support/label_rules { any_labeling, from_home, page, pinned, sound_labels, usual }
+import ./support/random_maps { Request, crowded }
+import ./support/flow_rules { block, polygon, to }
 
-// These are shares of `min_width`, on either side of a graze.
-pub const light = 0.09
-pub const deep = 0.11
+const two = [to(400.0, 0.0, 1), to(400.0, 300.0, 1)]
 
-pub fn nearest_point(label: PlacedLabel, to: Point) -> Point {
-  point(to.x.clamp(label.low.x, label.high().x), to.y.clamp(label.low.y, label.high().y))
+// Each is how far a label goes into something, and whether that's more than a graze.
+const depths = [(0.0, false), (0.08, false), (0.12, true), (5.0, true)]
+
+fn clashes(labeling: Labeling, obstacles: [Obstacle] = []) -> List<Clash> {
+  sound_labels(from_home(two, obstacles), labeling).clashes
 }
 
-pub fn gap(label: PlacedLabel, to: Point) -> F64 { (nearest_point(label, to) - to).length() }
-
-pub fn corners(label: PlacedLabel) -> List<Point> {
-  Obstacle.rectangle(label.low, label.high()).outline
+fn only_if(is_clash: Bool, label: Int, other: Hindrance) -> List<Clash> {
+  if is_clash { [Clash { label, other }] } else { [] }
 }
 
-fn meets(box: [Point], line: Segment) -> Bool {
-  is_in(box, line.from) or not crossings(sides(box), [line]).is_empty()
-}
-
-fn polygons_meet(box: [Point], other: [Point]) -> Bool {
-  if box.all(at => other.all(corner => corner.x < at.x)) { return false }
-  if box.all(at => other.all(corner => corner.x > at.x)) { return false }
-  is_in(other, box[0]) or sides(other).any(side => meets(box, side))
-}
-
-// Whether a test holds of a label's corners, whichever way it's nudged by `depth`.
-fn despite_nudges(label: PlacedLabel, depth: F64, holds: fn([Point]) -> Bool) -> Bool {
-  holds(corners(label)) and every step in 0..32 {
-    angle = tau * F64(step) / 32.0
-    holds(corners(label).map(at => at + point(angle.cos(), angle.sin()) * depth))
-  }
-}
-
-fn is_cut(label: PlacedLabel, line: Segment, depth: F64) -> Bool {
-  despite_nudges(label, depth, box => meets(box, line))
-}
-
-// Either the label reaches that far into the band, or the arrowhead reaches that far into it.
-pub fn lies_on_band(label: PlacedLabel, band: Band, depth: F64) -> Bool {
-  box = corners(label)
-  if not polygons_meet(box, bounding_box(band.outline)) { return false }
-  if Ink.of(shortened(band, depth), depth).tiles.any(tile => polygons_meet(box, tile)) {
-    return true
+test "a label may touch or graze its arrow's point" {
+  (depth, is_clash) = each(depths)
+  labeling = Labeling {
+    labels: [Label { width: 60.0, height: 0.5, pinned_at: point(400.0 - depth, -0.25) }],
   }
 
-  head = band.arrowhead else return false
-  despite_nudges(label, depth, nudged => polygons_meet(nudged, [head.left, head.point, head.right]))
+  expect sound_labels(from_home([two[0]]), labeling).clashes == only_if(is_clash, 0, :band(0))
 }
 
-fn bounding_box(points: [Point]) -> List<Point> {
-  var low = points[0], high = points[0]
-  for at in points { (low, high) = (low.min(at), high.max(at)) }
-  Obstacle.rectangle(low, high).outline
-}
-
-// A map, and all that was asked for.
-pub data Scene { request: Request, labeling: Labeling, result: LabeledMap }
-
-// Whether a label, which needn't be on the map, has that wrong with it by more than `share` of
-// `min_width`.
-pub fn Scene.hinders(self, label: PlacedLabel, other: Hindrance, share: F64) -> Bool {
-  depth = share * @result.map.scale.min_width
-  match other {
-    :band(i) => lies_on_band(label, @result.map.bands[i], depth)
-    :label(i) => @result.labels[i] is some(under)
-      and despite_nudges(label, depth, box => polygons_meet(box, corners(under)))
-    :obstacle(i) => {
-      outline = @request.obstacles[i].outline
-      @labeling.barring_obstacles.has(i)
-        and (is_in(outline, label.center())
-          or sides(outline).any(side => is_cut(label, side, depth)))
-    }
-    :origin => gap(label, @request.origin) < 0.75 * @request.max_width - depth
-    :off_page => @labeling.page is some(page) and corners(label).any(at => {
-      (low, high) = (page.corner.min(page.opposite), page.corner.max(page.opposite))
-      (at - at.max(low).min(high)).max_abs_component() > depth
-    })
-    :leader_through(i) => label.leader is some(Leader { from, to })
-      and @result.labels[i] is some(crossed)
-      and is_cut(crossed, Segment { from, to }, depth)
-  }
-}
-
-// All that could be wrong with a label, apart from other labels.
-pub fn Scene.fixtures(self) -> List<Hindrance> {
-  var all: List<Hindrance> = [:off_page, :origin]
-  for i in 0..@request.obstacles.size { all.push(:obstacle(i)) }
-  for i in 0..@result.map.bands.size { all.push(:band(i)) }
-  all
-}
-
-pub fn Scene.expect_honest_clashes(self) {
-  for clash in @result.clashes {
-    label = @result.labels[clash.label] else panic("only a label can clash")
-    expect @hinders(label, clash.other, light)
-    expect @result.clashes.count(each => each == clash) == 1
-    expect clash.other != :leader_through(clash.label)
-    if clash.other is :label(i) { expect clash.label < i }
+// The arrowhead is 460 wide and only 20 long, so none of it is a graze from all of its sides.
+test "a label that lies right across a squashed arrowhead isn't missed" {
+  request = Request {
+    ..from_home([to(40.0, 0.0, 1)]),
+    max_width: 100.0,
+    options: Options { min_width: 100.0 },
   }
 
-  for i, entry in @result.labels {
-    label = entry else continue
-    var suspects = @fixtures()
-    for j in 0..@result.labels.size {
-      if j > i { suspects.push(:label(j)) }
-      if j != i { suspects.push(:leader_through(j)) }
-    }
+  _ = sound_labels(request, Labeling { labels: [pinned(-5.0, each(100.0, 150.0))] })
+}
 
-    for other in suspects {
-      expect @result.clashes.has(Clash { label: i, other }) or not @hinders(label, other, deep)
-    }
+test "a label may touch or graze another" {
+  (depth, is_clash) = each(depths)
+  labels: List<Label?> = [pinned(500.0, 138.0 + depth), pinned(500.0, 150.0)]
+  expect clashes(Labeling { labels }) == only_if(is_clash, 0, :label(1))
+}
+
+test "a label may touch or graze an obstacle that bars labels, and lie on any other" {
+  (depth, is_clash) = each(depths)
+  shore = 560.0 - depth
+  barrier = each(block(shore, -50.0, 700.0, 50.0), polygon([(shore, -50.0), (shore, 50.0)]))
+  labeling = Labeling { labels: [pinned(500.0, -6.0), none], barring_obstacles: [1, 1] }
+  expect clashes(labeling, [block(480.0, -20.0, 580.0, 20.0), barrier])
+    == only_if(is_clash, 0, :obstacle(1))
+}
+
+test "a label that's wholly on an obstacle, or wholly covers it, clashes with it" {
+  barrier = each(block(480.0, -20.0, 580.0, 20.0), block(510.0, -1.0, 512.0, 1.0))
+  labeling = Labeling { labels: [pinned(500.0, -6.0), none], barring_obstacles: [0] }
+  expect clashes(labeling, [barrier]) == only_if(true, 0, :obstacle(0))
+}
+
+test "a label may touch or graze the origin's marker" {
+  (depth, is_clash) = each(depths)
+  labels: List<Label?> = [pinned(depth - 75.0, -6.0), none]
+  expect clashes(Labeling { labels }) == only_if(is_clash, 0, :origin)
+}
+
+test "a label may touch or graze the edge of the page" {
+  (depth, is_clash) = each(depths)
+  labeling = Labeling {
+    labels: [pinned(500.0, 0.0), none],
+    page: page(560.0 - depth, 99.0, 0.0, 0.0),
   }
+
+  expect clashes(labeling) == only_if(is_clash, 0, :off_page)
+}
+
+test "a leader may touch or graze another label" {
+  (depth, is_clash) = each(depths)
+  labels: List<Label?> = [pinned(600.0, -6.0), pinned(500.0, -depth)]
+  expect clashes(Labeling { labels }) == only_if(is_clash, 0, :leader_through(1))
+}
+
+fn crowded_clashes(seed: Int) -> List<Clash> {
+  request = crowded(seed)
+  sound_labels(request, any_labeling(seed, request, pin_chance: 0.5)).clashes
+}
+
+test "any crowded map's clashes are reported truly" (seed: Int) { _ = crowded_clashes(seed) }
+
+// Otherwise the checks on clashes could pass without having any to judge.
+test "these crowded maps' clashes are reported truly, and are of every kind" {
+  set_time_limit(480s)
+  var kinds = Set<Text>()
+  for seed in 0..150 {
+    for clash in crowded_clashes(seed) { kinds.add("{clash.other}".cut('(').0) }
+  }
+
+  expect kinds.size == 6
 }

@@ -1,8 +1,8 @@
-// A distant destination makes no difference to flows that are nowhere near it. test/distant.stet
-// times such maps.
+// A distant destination makes no difference to flows that are nowhere near it.
+// test/time_distant.stet times such maps.
 import flowmap { Options, layout }
 import random
-import ./helpers { home, roomy, to }
+import ./support/flow_rules { home, roomy, to }
 
 test "a grid has no overlaps, with one destination far off the other way" {
   grid = List.filled_by(100, i => to(100.0 + 30.0 * F64(i / 10), 30.0 * F64(i % 10) - 150.0, 10))

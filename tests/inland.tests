@@ -2,7 +2,7 @@
 import flowmap { Destination, FlowMap, Obstacle, point }
 import math { tau }
 import random
-import ./helpers {
+import ./support/flow_rules {
   any_island, block, detour, home, island, length_ashore, polygon, reports, roomy, sound_layout, to,
   trunk_count, way,
 }

@@ -1,9 +1,9 @@
 import flowmap { Clash, Label, Labeling, Leader, point }
 import math { tau }
 import random
-import ./captions { from_home, label_of, page, pinned, sound_labels, usual }
-import ./clashes { gap }
-import ./helpers { block, fence, reports, roomy, to }
+import ./support/label_rules { from_home, label_of, page, pinned, sound_labels, usual }
+import ./support/clash_rules { gap }
+import ./support/flow_rules { block, fence, reports, roomy, to }
 
 const east = [to(400.0, 0.0, 1)]
 

@@ -2,7 +2,7 @@
 import flowmap { Destination, FlowMap, Obstacle, Options, layout, point }
 import math { tau }
 import random
-import ./helpers {
+import ./support/flow_rules {
   block, clean_layout, detour, expect_no_hooks, home, points_outward, sound_layout, to, trunk_count,
 }
 

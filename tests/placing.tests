@@ -1,9 +1,11 @@
 import flowmap { Clash, Label, LabeledMap, Labeling, Leader, point }
-import ./captions { any_labeling, from_home, label_of, page, pinned, sound_labels, usual }
-import ./clashes { gap }
-import ./crowds { crowded }
-import ./helpers { block, to }
-import ./ink { Segment, crossings }
+import ./support/label_rules {
+  any_labeling, from_home, label_of, page, pinned, sound_labels, usual,
+}
+import ./support/clash_rules { gap }
+import ./support/random_maps { crowded }
+import ./support/flow_rules { block, to }
+import ./support/ink { Segment, crossings }
 
 const east = [to(400.0, 0.0, 1)]
 

@@ -2,7 +2,7 @@
 import flowmap { Destination, FlowMap, Obstacle, Point, layout, point }
 import math { tau }
 import random
-import ./helpers { block, clean_layout, home, to, trunk_count }
+import ./support/flow_rules { block, clean_layout, home, to, trunk_count }
 
 const fan = [to(700.0, 150.0, 5), to(800.0, 0.0, 20), to(650.0, -120.0, 9), to(560.0, 30.0, 1)]
 

@@ -1,7 +1,7 @@
 import flowmap { Labeling, Obstacle, Options, layout, point }
-import ./captions { from_home, usual }
-import ./crowds { Request }
-import ./helpers { home, polygon, to }
+import ./support/label_rules { from_home, usual }
+import ./support/random_maps { Request }
+import ./support/flow_rules { home, polygon, to }
 
 const one = [to(100.0, 0.0, 1)]
 

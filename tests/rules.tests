@@ -1,7 +1,7 @@
 import flowmap { Obstacle, Options, Overlap, layout, point }
 import random
-import ./crowds { crowded }
-import ./helpers { home, polygon, sound_layout, to }
+import ./support/random_maps { crowded }
+import ./support/flow_rules { home, polygon, sound_layout, to }
 
 // Few values, so that destinations often coincide or lie in a line.
 type Cell = Int where -4 <= it <= 4

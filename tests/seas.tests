@@ -1,7 +1,8 @@
-// Maps with so many corners that only neighbors' legs are tried. test/islands.stet times such maps.
+// Maps with so many corners that only neighbors' legs are tried. test/time_islands.stet times such
+// maps.
 import flowmap { Obstacle }
-import ./crowds { crowded }
-import ./helpers { block, clean_layout, home, sound_layout, to }
+import ./support/random_maps { crowded }
+import ./support/flow_rules { block, clean_layout, home, sound_layout, to }
 
 const fan = [to(700.0, 150.0, 5), to(800.0, 0.0, 20), to(650.0, -120.0, 9), to(560.0, 30.0, 1)]
 

@@ -3,7 +3,7 @@ import flowmap { Band, Destination, FlowMap, Obstacle, Obstruction, Options, Poi
 import math { tau }
 import random { Rng }
 import ./ink { distance_to_segment, is_in, sides, stretches }
-import ./reports { expect_honest_overlaps }
+import ./overlap_rules { expect_honest_overlaps }
 
 pub const home = point(0.0, 0.0)
 

@@ -1,7 +1,7 @@
 // Maps that are too cramped to draw well, so that they have overlaps of every kind.
 import flowmap { Destination, FlowMap, LabeledMap, Labeling, Obstacle, Options, Point, point }
 import random { Rng }
-import ./helpers
+import ./flow_rules
 
 pub data Request {
   origin: Point,
@@ -20,7 +20,7 @@ pub fn Request.with_labels(self, labeling: Labeling) -> LabeledMap {
 }
 
 pub fn Request.sound_layout(self) -> FlowMap {
-  helpers.sound_layout(@origin, @destinations, @obstacles, @max_width, @options)
+  flow_rules.sound_layout(@origin, @destinations, @obstacles, @max_width, @options)
 }
 
 // Half of the places are on a grid, so that they often coincide or lie in a line.

@@ -1,6 +1,6 @@
 // Times seas of many islands, as a built program.
 import flowmap { Obstacle, point }
-import ./seas { Sea, grid, to, world }
+import /tests/support/worlds { Sea, grid, to, world }
 
 fn main() -> u8 {
   small = Sea {

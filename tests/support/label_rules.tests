@@ -3,9 +3,9 @@ import flowmap {
   Destination, FlowMap, Label, LabeledMap, Labeling, Leader, Obstacle, Page, PlacedLabel, point,
 }
 import random
-import ./clashes { Scene, corners, deep, gap, lies_on_band, light, nearest_point }
-import ./crowds { Request }
-import ./helpers { home }
+import ./clash_rules { Scene, corners, deep, gap, lies_on_band, light, nearest_point }
+import ./random_maps { Request }
+import ./flow_rules { home }
 
 pub const usual = Label { width: 60.0, height: 12.0 }
 
