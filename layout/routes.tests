@@ -1,14 +1,11 @@
 import random
+import /tests/support/maps { block }
 import ./places { corner_places }
 import ./plane { point }
 import ./terrain { Obstacle }
 
 const home = point(0.0, 0.0)
 const goal = point(200.0, 0.0)
-
-fn block(left: F64, bottom: F64, right: F64, top: F64) -> Obstacle {
-  Obstacle.rectangle(point(left, bottom), point(right, top))
-}
 
 // The way back from the goal, and the waypoints that it passes. Each test is run with a leg between
 // every two places, and with legs between neighbors.

@@ -3,6 +3,8 @@
 import flowmap { Destination, FlowMap, Obstacle, Point, point }
 import math { tau }
 import random { Rng }
+import /tests/support/maps { island }
+import /tests/support/ways { detour }
 
 // Draws maps of one kind, and says whether few enough have a band on a band or on itself.
 fn is_rarely_tangled(name: Str, count: Size, limit: Int, draw: fn(edit Rng) -> FlowMap) -> Bool {
@@ -35,10 +37,6 @@ fn islanders(edit rng: Rng) -> FlowMap {
   draw(destinations, destinations.map(each => island(each.at)), 20.0)
 }
 
-fn island(center: Point) -> Obstacle {
-  Obstacle.rectangle(center - point(25.0, 25.0), center + point(25.0, 25.0))
-}
-
 // From 4 to 14 ports, just off the capes and bays of three ragged islands.
 fn ports(edit rng: Rng, max_width: F64, corner_count: Size) -> FlowMap {
   centers = [point(300.0, 180.0), point(450.0, -200.0), point(750.0, 100.0)]
@@ -51,9 +49,9 @@ fn ports(edit rng: Rng, max_width: F64, corner_count: Size) -> FlowMap {
 
   var destinations = List<Destination>()
   for _ in 0..rng.between(4, 14) {
-    island = rng.below(centers.size)
-    corner = islands[island].outline[rng.below(corner_count)]
-    at = corner + (corner - centers[island]).normalize_or_zero() * (2.0 + 6.0 * rng.float())
+    which = rng.below(centers.size)
+    corner = islands[which].outline[rng.below(corner_count)]
+    at = corner + (corner - centers[which]).normalize_or_zero() * (2.0 + 6.0 * rng.float())
     if destinations.all(other => (other.at - at).length() > 22.0) {
       destinations.push(Destination { at, amount: rng.between(1, 10).pow(2) })
     }
@@ -85,22 +83,7 @@ fn exports(edit rng: Rng, depth: F64) -> FlowMap {
 
 // Whether the way to any destination is over 1.6 times the straight distance.
 fn has_long_way(map: FlowMap) -> Bool {
-  for tip, arrow in map.bands {
-    head = arrow.arrowhead else continue
-    var length = 0.0, at = head.point, next: Int? = tip
-    while next is some(band) {
-      for earlier in reverse map.bands[band].centerline {
-        length += (at - earlier).length()
-        at = earlier
-      }
-
-      next = map.bands[band].parent
-    }
-
-    if length > 1.6 * head.point.length() { return true }
-  }
-
-  false
+  any tip, band in map.bands { band.arrowhead is not none and detour(map, tip) > 1.6 }
 }
 
 fn is_mostly_direct(depth: F64) -> Bool {

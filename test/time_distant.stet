@@ -1,28 +1,21 @@
 // Times maps that have one distant destination, as a built program.
 import flowmap { Destination, Obstacle, point }
+import /tests/support/maps { block, fence, lattice, to }
 
 // What's at the distant destination. Every try crosses a wall that's right round it.
 type Place = sea | island | walled
 
 data Run { time: Duration, overlap_count: Int }
 
-fn grid(columns: Size, rows: Size) -> List<Destination> {
-  List.filled_by(columns * rows, i => Destination {
-    at: point(100.0 + 30.0 * F64(i / rows), 30.0 * F64(i % rows) - 15.0 * F64(rows)),
-    amount: 10,
-  })
-}
-
 fn run(near: [Destination], x: F64, place: Place) -> Run {
-  land = Obstacle.rectangle(point(x - 50.0, -50.0), point(x + 50.0, 50.0))
+  land = block(x - 50.0, -50.0, x + 50.0, 50.0)
   obstacles: List<Obstacle> = match place {
     :sea => []
     :island => [land]
-    :walled =>
-      List.filled_by(4, i => Obstacle { outline: [land.outline[i], land.outline[(i + 1) % 4]] })
+    :walled => fence(land)
   }
 
-  destinations = near + [Destination { at: point(x, 0.0), amount: 10 }]
+  destinations = near + [to(x, 0.0, 10)]
   start = Clock.monotonic()
   map = flowmap.layout(point(0.0, 0.0), destinations, obstacles, 10.0) catch e { panic("{e}") }
   Run { time: Clock.monotonic() - start, overlap_count: map.overlaps.size }
@@ -39,10 +32,10 @@ fn passes(near: [Destination], x: F64, place: Place) -> Bool {
 
 fn main() -> u8 {
   results = [
-    passes(grid(20, 20), -17_000.0, :sea),
-    passes(grid(20, 20), -100_000.0, :sea),
-    passes(grid(40, 25), -17_000.0, :island),
-    passes(grid(15, 15), -100_000.0, :walled),
+    passes(lattice(20, 20), -17_000.0, :sea),
+    passes(lattice(20, 20), -100_000.0, :sea),
+    passes(lattice(40, 25), -17_000.0, :island),
+    passes(lattice(15, 15), -100_000.0, :walled),
   ]
 
   if results.all(passed => passed) { 0 } else { 1 }

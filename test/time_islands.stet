@@ -1,6 +1,7 @@
 // Times seas of many islands, as a built program.
 import flowmap { Obstacle, point }
-import /tests/support/worlds { Sea, grid, to, world }
+import /tests/support/maps { to }
+import /tests/support/worlds { Sea, grid, world }
 
 fn main() -> u8 {
   small = Sea {

@@ -4,7 +4,7 @@ import flowmap { Destination, Obstacle, Options, point }
 import math { tau }
 import random
 
-fn island(corner_count: Size) -> Obstacle {
+fn detailed_island(corner_count: Size) -> Obstacle {
   Obstacle {
     outline: List.filled_by(corner_count, i => {
       angle = tau * F64(i) / F64(corner_count)
@@ -32,7 +32,7 @@ fn is_refused_quickly(
 
 fn main() -> u8 {
   var rng = random.new(1), destinations = List<Destination>()
-  var obstacles: List<Obstacle> = [island(5000)]
+  var obstacles: List<Obstacle> = [detailed_island(5000)]
   for column in 0..40 {
     for row in 0..25 {
       cell = point(1100.0 + 100.0 * F64(column), 100.0 * F64(row) - 1250.0)

@@ -1,7 +1,8 @@
 // Times seas that are so crowded that they need every try, as a built program.
 import flowmap { point }
 import random
-import /tests/support/worlds { Sea, continents, grid, to, world }
+import /tests/support/maps { to }
+import /tests/support/worlds { Sea, continents, grid, world }
 
 // As `stet test` builds this, each takes 10 to 14 seconds on a quiet machine. Finishing every
 // search would take three times as long.

@@ -2,10 +2,12 @@
 import flowmap { Clash, Destination, Label, Labeling, Obstacle, Obstruction, layout }
 import math { tau }
 import random
-import ./support/label_rules { from_home, pinned, sound_labels }
-import ./support/flow_rules {
-  any_island, block, detour, home, island, length_ashore, reports, roomy, sound_layout, to, way,
-}
+import ./support/flow_rules { sound_layout }
+import ./support/label_rules { from_home, sound_labels }
+import ./support/maps { block, home, island, lattice, pinned, to }
+import ./support/measures { length_ashore, reports }
+import ./support/random_maps { any_island, roomy }
+import ./support/ways { detour, way }
 
 // Lays out a map on which each arrow should lie on its own island, and on nothing else.
 fn expect_own_islands(
@@ -60,8 +62,8 @@ test "an arrow keeps to the sea until it's near its destination" {
 }
 
 test "an arrow to a distant island doesn't swing" {
-  island = block(-17050.0, -50.0, -16950.0, 50.0)
-  map = sound_layout(home, [to(-17000.0, 0.0, 10)], [island], 10.0)
+  land = block(-17050.0, -50.0, -16950.0, 50.0)
+  map = sound_layout(home, [to(-17000.0, 0.0, 10)], [land], 10.0)
   expect reports(map) == [(0, :obstacle(0))]
   expect map.bands[0].outline.all(at => at.y.abs() <= 100.0)
 }
@@ -97,8 +99,7 @@ test "an arrow to anywhere on a continent crosses little more of it than it has 
 
 test "a continent that's full of destinations has no band on another" {
   set_time_limit(120s)
-  grid = List.filled_by(100, i => to(100.0 + 30.0 * F64(i / 10), 30.0 * F64(i % 10) - 150.0, 10))
-  map = layout(home, grid, [block(60.0, -190.0, 410.0, 160.0)], 10.0)
+  map = layout(home, lattice(10, 10), [block(60.0, -190.0, 410.0, 160.0)], 10.0)
   expect map.overlaps.all(overlap => overlap.other == :obstacle(0))
 }
 

@@ -1,7 +1,8 @@
 import flowmap { Clash, Hindrance, Label, Labeling, Obstacle, Options, point }
-import ./support/label_rules { any_labeling, from_home, page, pinned, sound_labels, usual }
-import ./support/random_maps { Request, crowded }
-import ./support/flow_rules { block, polygon, to }
+import ./support/label_rules { from_home, sound_labels }
+import ./support/maps { block, page, pinned, polygon, to }
+import ./support/random_maps { any_labeling, crowded }
+import ./support/request { Request }
 
 const two = [to(400.0, 0.0, 1), to(400.0, 300.0, 1)]
 

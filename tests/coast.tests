@@ -1,8 +1,10 @@
 // A port on the coast doesn't lie on it, unless its trunk's middle goes ashore.
 import flowmap { Destination, FlowMap, Options }
 import random
-import ./support/flow_rules { block, clean_layout, fence, home, polygon, reports, sound_layout, to }
+import ./support/flow_rules { clean_layout, sound_layout }
 import ./support/ink { crossings, sides, stretches }
+import ./support/maps { block, fence, home, polygon, to }
+import ./support/measures { reports }
 
 test "a trunk that leaves the coast a little off square doesn't lie on it" {
   _ = clean_layout(home, [to(400.0, 100.0, 1)], [block(-200.0, -200.0, 0.0, 200.0)], 20.0)

@@ -2,11 +2,11 @@
 // test/time_distant.stet times such maps.
 import flowmap { Options, layout }
 import random
-import ./support/flow_rules { home, roomy, to }
+import ./support/maps { home, lattice, to }
+import ./support/random_maps { roomy }
 
 test "a grid has no overlaps, with one destination far off the other way" {
-  grid = List.filled_by(100, i => to(100.0 + 30.0 * F64(i / 10), 30.0 * F64(i % 10) - 150.0, 10))
-  expect layout(home, grid + [to(-100_000.0, 0.0, 10)], [], 10.0).overlaps == []
+  expect layout(home, lattice(10, 10) + [to(-100_000.0, 0.0, 10)], [], 10.0).overlaps == []
 }
 
 test "distant destinations bring the near arrows no overlap, and a lone one doesn't move them" {

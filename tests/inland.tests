@@ -2,10 +2,11 @@
 import flowmap { Destination, FlowMap, Obstacle, point }
 import math { tau }
 import random
-import ./support/flow_rules {
-  any_island, block, detour, home, island, length_ashore, polygon, reports, roomy, sound_layout, to,
-  trunk_count, way,
-}
+import ./support/flow_rules { sound_layout }
+import ./support/maps { block, home, island, polygon, to }
+import ./support/measures { length_ashore, reports, trunk_count }
+import ./support/random_maps { any_island, roomy }
+import ./support/ways { detour, way, way_length }
 
 // The origin is `depth` from its east coast.
 fn mainland(depth: F64) -> Obstacle { block(-400.0, -400.0, depth, 400.0) }
@@ -19,12 +20,6 @@ fn expect_trunks_ashore(map: FlowMap, others: [(Int, Int)] = []) {
 
   for (arrow, obstacle) in others { expect reports(map).has((arrow, :obstacle(obstacle))) }
   expect map.overlaps.size == trunk_count(map) + others.size
-}
-
-fn way_length(map: FlowMap, tip: Int) -> F64 {
-  head = map.bands[tip].arrowhead else panic("only a tip has an arrowhead")
-  trunk = map.bands.first_where(band => band.parent is none) else panic("a map has a trunk")
-  detour(map, tip) * (head.point - trunk.centerline[0]).length()
 }
 
 fn expect_direct(destinations: [Destination], obstacles: [Obstacle], max_detour: F64) {

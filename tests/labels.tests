@@ -1,14 +1,14 @@
 import flowmap { Clash, Label, Labeling, Leader, point }
 import math { tau }
 import random
-import ./support/label_rules { from_home, label_of, page, pinned, sound_labels, usual }
 import ./support/clash_rules { gap }
-import ./support/flow_rules { block, fence, reports, roomy, to }
-
-const east = [to(400.0, 0.0, 1)]
+import ./support/label_rules { from_home, label_of, sound_labels }
+import ./support/maps { block, due_east, fence, page, pinned, to, usual }
+import ./support/measures { reports }
+import ./support/random_maps { roomy }
 
 test "a label goes just ahead of its arrow's point" {
-  result = sound_labels(from_home(east), Labeling { labels: [usual] })
+  result = sound_labels(from_home(due_east), Labeling { labels: [usual] })
   label = label_of(result, 0)
   expect 400.0 <= label.low.x <= 412.0 and label.low.y < 0.0 < label.high().y
   expect label.leader is none and result.clashes == []
@@ -24,7 +24,7 @@ test "an arrow points into its label, whichever way it heads" {
 
 test "a pinned label has a leader once it's over its height away" {
   (x, has_leader) = each((412.0, false), (412.5, true), (9e8, true))
-  label = label_of(sound_labels(from_home(east), Labeling { labels: [pinned(x, -6.0)] }), 0)
+  label = label_of(sound_labels(from_home(due_east), Labeling { labels: [pinned(x, -6.0)] }), 0)
   leader = Leader { from: point(x, 0.0), to: point(400.0, 0.0) }
   expect label.leader == if has_leader { leader } else { none }
 }
@@ -32,9 +32,9 @@ test "a pinned label has a leader once it's over its height away" {
 test "a label may be pinned as far off as any coordinate, and be as large or as small" {
   size = each(1e-300, 12.0, 1e9)
   label = Label { width: size, height: size, pinned_at: point(1e9, 1e9) }
-  result = from_home(east).with_labels(Labeling { labels: [label] })
+  result = from_home(due_east).with_labels(Labeling { labels: [label] })
   expect label_of(result, 0).leader == Leader { from: point(1e9, 1e9), to: point(400.0, 0.0) }
-  expect result.clashes == [] and result.map == from_home(east).layout()
+  expect result.clashes == [] and result.map == from_home(due_east).layout()
 }
 
 test "a label has a leader if another destination is nearer, though that has no label" {
@@ -45,7 +45,7 @@ test "a label has a leader if another destination is nearer, though that has no 
 }
 
 test "a band goes round a pinned label" {
-  result = sound_labels(from_home(east), Labeling { labels: [pinned(170.0, -6.0)] })
+  result = sound_labels(from_home(due_east), Labeling { labels: [pinned(170.0, -6.0)] })
   label = label_of(result, 0)
   expect label.low == point(170.0, -6.0) and label.high() == point(230.0, 6.0)
   expect label.leader == Leader { from: point(230.0, 0.0), to: point(400.0, 0.0) }
@@ -74,8 +74,8 @@ test "on any roomy map, pinning some or all of the labels where they are changes
 
 test "a band only gives way to a pinned label that it's more than a graze into" {
   (depth, gives_way) = each((-1.0, false), (0.0, false), (0.08, false), (0.12, true))
-  result = sound_labels(from_home(east), Labeling { labels: [pinned(170.0, 10.0 - depth)] })
-  expect (result.map != from_home(east).layout()) == gives_way and result.clashes == []
+  result = sound_labels(from_home(due_east), Labeling { labels: [pinned(170.0, 10.0 - depth)] })
+  expect (result.map != from_home(due_east).layout()) == gives_way and result.clashes == []
 }
 
 test "once a band lies on one pinned label, bands give way to them all" {
@@ -109,19 +109,19 @@ test "the origin's marker may hide a whole arrow, with no report" {
 }
 
 test "a band that lies on a pinned label is a clash, and not an overlap" {
-  result = sound_labels(from_home(east), Labeling { labels: [pinned(370.0, -6.0)] })
+  result = sound_labels(from_home(due_east), Labeling { labels: [pinned(370.0, -6.0)] })
   expect label_of(result, 0).low == point(370.0, -6.0) and label_of(result, 0).leader is none
   expect result.clashes == [Clash { label: 0, other: :band(0) }] and result.map.overlaps == []
 }
 
 test "obstacles keep their numbers beside a pinned label" {
-  request = from_home(east, [block(0.0, 500.0, 9.0, 509.0), block(380.0, -30.0, 450.0, 30.0)])
+  request = from_home(due_east, [block(0.0, 500.0, 9.0, 509.0), block(380.0, -30.0, 450.0, 30.0)])
   result = sound_labels(request, Labeling { labels: [pinned(370.0, -6.0)] })
   expect reports(result.map) == [(0, :obstacle(1))]
 }
 
 test "a map needn't have any labels, or any destinations" {
-  expect sound_labels(from_home(east), Labeling { labels: [none] }).labels == [none]
+  expect sound_labels(from_home(due_east), Labeling { labels: [none] }).labels == [none]
   expect sound_labels(from_home([]), Labeling { labels: [] }).labels == []
 }
 
@@ -135,12 +135,12 @@ test "a label that can't be drawn is refused" {
 test "a pin that's out of range is refused" {
   bad = each(F64.nan(), F64.infinity(), -1e51, -1.1e9)
   label = each(pinned(bad, 0.0), pinned(0.0, bad))
-  expect from_home(east).with_labels(Labeling { labels: [label] }) fails :bad_label_place(0)
+  expect from_home(due_east).with_labels(Labeling { labels: [label] }) fails :bad_label_place(0)
 }
 
 test "labels that don't match the destinations are refused" {
   labels = List.filled<Label?>(each(0, 2), usual)
-  expect from_home(east).with_labels(Labeling { labels }) fails :wrong_label_count
+  expect from_home(due_east).with_labels(Labeling { labels }) fails :wrong_label_count
 }
 
 test "a page that's out of range, or has no area, is refused" {
@@ -150,14 +150,14 @@ test "a page that's out of range, or has no area, is refused" {
     page: each(page(bad, 0.0, 1.0, 1.0), page(0.0, 0.0, 1.0, bad)),
   }
 
-  expect from_home(east).with_labels(labeling) fails :bad_page
+  expect from_home(due_east).with_labels(labeling) fails :bad_page
 
   flat = each(page(5.0, 0.0, 5.0, 9.0), page(0.0, 5.0, 9.0, 5.0))
-  expect from_home(east).with_labels(Labeling { labels: [usual], page: flat }) fails :empty_page
+  expect from_home(due_east).with_labels(Labeling { labels: [usual], page: flat }) fails :empty_page
 }
 
 test "an obstacle that isn't there can't bar labels" {
-  (request, number) = (from_home(east, [block(0.0, 50.0, 9.0, 59.0)]), each(-1, 1))
+  (request, number) = (from_home(due_east, [block(0.0, 50.0, 9.0, 59.0)]), each(-1, 1))
   labeling = Labeling { labels: [usual], barring_obstacles: [0, number] }
   expect request.with_labels(labeling) fails :no_such_obstacle(number)
 }

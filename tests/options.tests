@@ -1,7 +1,9 @@
 // What the turning angle does to a whole map, and that nothing but the arguments decides a map.
 import flowmap { Destination, FlowMap, Options, layout }
+import ./support/flow_rules { sound_layout }
+import ./support/maps { home, to }
+import ./support/measures { trunk_count }
 import ./support/random_maps { crowded }
-import ./support/flow_rules { home, sound_layout, to, trunk_count }
 
 fn at_bearing(degrees: F64) -> Destination {
   to(800.0 * degrees.to_radians().cos(), 800.0 * degrees.to_radians().sin(), 10)

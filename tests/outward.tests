@@ -2,9 +2,10 @@
 import flowmap { Destination, FlowMap, Obstacle, Options, layout, point }
 import math { tau }
 import random
-import ./support/flow_rules {
-  block, clean_layout, detour, expect_no_hooks, home, points_outward, sound_layout, to, trunk_count,
-}
+import ./support/flow_rules { clean_layout, expect_no_hooks, sound_layout }
+import ./support/maps { block, home, to }
+import ./support/measures { points_outward, trunk_count }
+import ./support/ways { detour }
 
 // Lays out a map whose arrows should all point outward, and take no long way round.
 fn outward_layout(destinations: [Destination], obstacles: [Obstacle] = []) -> FlowMap {
@@ -32,8 +33,8 @@ test "half of the flow to a very near destination goes outward" {
 }
 
 test "a big flow goes outward in front of a fan" {
-  fan = [to(300.0, 100.0, 10), to(400.0, 0.0, 10), to(300.0, -100.0, 10)]
-  expect arrow_widths(outward_layout([to(60.0, 0.0, 70)] + fan)) == [21.0, 3.0, 3.0, 3.0]
+  behind = [to(300.0, 100.0, 10), to(400.0, 0.0, 10), to(300.0, -100.0, 10)]
+  expect arrow_widths(outward_layout([to(60.0, 0.0, 70)] + behind)) == [21.0, 3.0, 3.0, 3.0]
 }
 
 test "a big flow goes outward with another trunk behind it" {

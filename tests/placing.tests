@@ -1,13 +1,9 @@
 import flowmap { Clash, Label, LabeledMap, Labeling, Leader, point }
-import ./support/label_rules {
-  any_labeling, from_home, label_of, page, pinned, sound_labels, usual,
-}
 import ./support/clash_rules { gap }
-import ./support/random_maps { crowded }
-import ./support/flow_rules { block, to }
 import ./support/ink { Segment, crossings }
-
-const east = [to(400.0, 0.0, 1)]
+import ./support/label_rules { from_home, label_of, sound_labels }
+import ./support/maps { block, due_east, page, pinned, to, usual }
+import ./support/random_maps { any_labeling, crowded }
 
 fn leader_of(result: LabeledMap, i: Int) -> Segment {
   Leader { from, to } = label_of(result, i).leader else panic("it has a leader")
@@ -17,22 +13,22 @@ fn leader_of(result: LabeledMap, i: Int) -> Segment {
 fn length(line: Segment) -> F64 { (line.to - line.from).length() }
 
 test "a label with no room ahead goes elsewhere beside its destination" {
-  request = from_home(east, [block(404.0, -5.0, 500.0, 5.0)])
+  request = from_home(due_east, [block(404.0, -5.0, 500.0, 5.0)])
   result = sound_labels(request, Labeling { labels: [usual], barring_obstacles: [0] })
   expect label_of(result, 0).leader is none and result.clashes == []
 }
 
 test "a label with no room beside its destination stays on the page, on a leader" {
   labeling = Labeling { labels: [usual], page: page(-50.0, -100.0, 410.0, 100.0) }
-  result = sound_labels(from_home(east), labeling)
+  result = sound_labels(from_home(due_east), labeling)
   expect label_of(result, 0).high().x <= 410.0 and result.clashes == []
   expect leader_of(result, 0).to == point(400.0, 0.0) and length(leader_of(result, 0)) <= 20.0
 }
 
 test "a label lies on an obstacle, unless that bars labels" {
-  request = from_home(east, [block(402.0, -200.0, 800.0, 200.0)])
+  request = from_home(due_east, [block(402.0, -200.0, 800.0, 200.0)])
   ashore = sound_labels(request, Labeling { labels: [usual] })
-  expect ashore.labels == sound_labels(from_home(east), Labeling { labels: [usual] }).labels
+  expect ashore.labels == sound_labels(from_home(due_east), Labeling { labels: [usual] }).labels
   expect ashore.clashes == []
 
   barred = sound_labels(request, Labeling { labels: [usual], barring_obstacles: [0] })
@@ -51,7 +47,7 @@ test "the label with the smaller amount gives way, or the later one on a tie" {
 
 test "a label finds a page that it only just fits" {
   labeling = Labeling { labels: [usual], page: page(423.3, 17.7, 483.3, 29.7) }
-  expect sound_labels(from_home(east), labeling).clashes == []
+  expect sound_labels(from_home(due_east), labeling).clashes == []
 }
 
 test "a label gives way to a pinned one and its leader, whatever their amounts" {
@@ -78,7 +74,7 @@ test "destinations in one place get a label each" {
 test "a leader goes farther to avoid a band, but crosses it if it has to" {
   (top, must_cross) = each((100.0, false), (26.0, true))
   labeling = Labeling { labels: [usual], page: page(250.0, 0.0, 370.0, top) }
-  result = sound_labels(from_home(east), labeling)
+  result = sound_labels(from_home(due_east), labeling)
   expect (leader_of(result, 0).from.y < 30.0 * 17.5 / 24.0) == must_cross
   expect result.clashes == []
 }
@@ -95,8 +91,8 @@ test "a leader goes farther to avoid another leader" {
 
 test "a label with nowhere to go still comes back, and is reported" {
   labeling = Labeling { labels: [usual], page: page(-50.0, -50.0, 50.0, 50.0) }
-  result = sound_labels(from_home(east), labeling)
-  expect result.labels == sound_labels(from_home(east), Labeling { labels: [usual] }).labels
+  result = sound_labels(from_home(due_east), labeling)
+  expect result.labels == sound_labels(from_home(due_east), Labeling { labels: [usual] }).labels
   expect result.clashes == [Clash { label: 0, other: :off_page }]
 }
 

@@ -2,9 +2,9 @@
 import flowmap { Destination, FlowMap, Obstacle, Point, layout, point }
 import math { tau }
 import random
-import ./support/flow_rules { block, clean_layout, home, to, trunk_count }
-
-const fan = [to(700.0, 150.0, 5), to(800.0, 0.0, 20), to(650.0, -120.0, 9), to(560.0, 30.0, 1)]
+import ./support/flow_rules { clean_layout }
+import ./support/maps { block, fan, home, to }
+import ./support/measures { trunk_count }
 
 test "destinations on one side share a trunk" {
   expect trunk_count(clean_layout(home, fan, [])) == 1
@@ -91,7 +91,7 @@ fn scattered(seed: Int, count: Size, island_count: Size) -> (List<Destination>, 
 
   while destinations.size < count {
     next = to(80.0 + 900.0 * rng.float(), 600.0 * rng.float() - 300.0, rng.between(1, 12).pow(3))
-    is_at_sea = islands.all(island => (island - next.at).length() > 80.0)
+    is_at_sea = islands.all(center => (center - next.at).length() > 80.0)
     if is_at_sea and destinations.all(other => (other.at - next.at).length() > 40.0) {
       destinations.push(next)
     }

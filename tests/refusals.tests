@@ -1,7 +1,7 @@
 import flowmap { Labeling, Obstacle, Options, layout, point }
-import ./support/label_rules { from_home, usual }
-import ./support/random_maps { Request }
-import ./support/flow_rules { home, polygon, to }
+import ./support/label_rules { from_home }
+import ./support/maps { home, polygon, to, usual }
+import ./support/request { Request }
 
 const one = [to(100.0, 0.0, 1)]
 

@@ -1,7 +1,8 @@
 import flowmap { Obstacle, Options, Overlap, layout, point }
 import random
+import ./support/flow_rules { sound_layout }
+import ./support/maps { home, polygon, to }
 import ./support/random_maps { crowded }
-import ./support/flow_rules { home, polygon, sound_layout, to }
 
 // Few values, so that destinations often coincide or lie in a line.
 type Cell = Int where -4 <= it <= 4

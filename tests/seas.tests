@@ -1,10 +1,9 @@
 // Maps with so many corners that only neighbors' legs are tried. test/time_islands.stet times such
 // maps.
 import flowmap { Obstacle }
+import ./support/flow_rules { clean_layout, sound_layout }
+import ./support/maps { block, fan, home, to }
 import ./support/random_maps { crowded }
-import ./support/flow_rules { block, clean_layout, home, sound_layout, to }
-
-const fan = [to(700.0, 150.0, 5), to(800.0, 0.0, 20), to(650.0, -120.0, 9), to(560.0, 30.0, 1)]
 
 // These give 1,200 places for waypoints, if they're several bands' widths apart.
 fn rocks(left: F64, bottom: F64, spacing: F64) -> List<Obstacle> {

@@ -1,9 +1,11 @@
 // Maps that are drawn to one scale, by giving each the same `full_amount`.
 import flowmap { Clash, Destination, FlowMap, Labeling, Options, Problem }
 import random
-import ./support/label_rules { any_labeling, from_home, pinned, sound_labels }
-import ./support/random_maps { Request, crowded }
-import ./support/flow_rules { to, trunk_count }
+import ./support/label_rules { from_home, sound_labels }
+import ./support/maps { pinned, to }
+import ./support/measures { trunk_count }
+import ./support/random_maps { any_labeling, crowded }
+import ./support/request { Request }
 
 fn year(destinations: [Destination], full_amount: Int = 100) -> Request {
   Request { ..from_home(destinations), options: Options { full_amount } }

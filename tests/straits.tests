@@ -1,7 +1,9 @@
 // A band whose only other way is over land takes a strait that's twice its own width.
 import flowmap { Obstacle, Options, point }
 import random { Rng }
-import ./support/flow_rules { block, fence, home, polygon, reports, sound_layout, to }
+import ./support/flow_rules { sound_layout }
+import ./support/maps { block, fence, home, polygon, to }
+import ./support/measures { reports }
 
 // A wall round the origin, with a mouth on its east side from y = `low` to y = `high`.
 fn harbor(low: F64, high: F64) -> Obstacle {

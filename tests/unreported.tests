@@ -1,6 +1,8 @@
 // Maps whose overlaps are easy to miss.
-import ./support/flow_rules { block, fence, home, polygon, reports, sound_layout, to }
+import ./support/flow_rules { sound_layout }
 import ./support/ink { crossings, is_in, stretches }
+import ./support/maps { block, fence, home, polygon, to }
+import ./support/measures { reports }
 
 test "an arrow that crosses a wall at the base of its head is reported" {
   walls = fence(block(each(376.0, 376.02), -300.0, 700.0, 300.0))

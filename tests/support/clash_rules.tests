@@ -4,9 +4,9 @@ import flowmap {
   Band, Clash, Hindrance, LabeledMap, Labeling, Leader, Obstacle, PlacedLabel, Point, point,
 }
 import math { tau }
-import ./random_maps { Request }
 import ./ink { Ink, Segment, crossings, is_in, sides }
 import ./overlap_rules { shortened }
+import ./request { Request }
 
 // These are shares of `min_width`, on either side of a graze.
 pub const light = 0.09

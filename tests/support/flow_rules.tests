@@ -1,100 +1,8 @@
 // The package's rules, written out plainly from what a caller can see.
-import flowmap { Band, Destination, FlowMap, Obstacle, Obstruction, Options, Point, layout, point }
-import math { tau }
-import random { Rng }
-import ./ink { distance_to_segment, is_in, sides, stretches }
+import flowmap { Band, Destination, FlowMap, Obstacle, Options, Point, layout }
+import ./ink { distance_to_segment }
+import ./measures { points_outward }
 import ./overlap_rules { expect_honest_overlaps }
-
-pub const home = point(0.0, 0.0)
-
-pub fn to(x: F64, y: F64, amount: Int) -> Destination { Destination { at: point(x, y), amount } }
-
-pub fn block(left: F64, bottom: F64, right: F64, top: F64) -> Obstacle {
-  Obstacle.rectangle(point(left, bottom), point(right, top))
-}
-
-pub fn polygon(corners: [(F64, F64)]) -> Obstacle {
-  Obstacle { outline: corners.map(((x, y)) => point(x, y)) }
-}
-
-pub fn island(center: Point) -> Obstacle {
-  block(center.x - 25.0, center.y - 25.0, center.x + 25.0, center.y + 25.0)
-}
-
-// An island with a few corners, which reaches from half of `radius` to all of it.
-pub fn any_island(edit rng: Rng, center: Point, radius: F64) -> Obstacle {
-  (count, phase) = (rng.between(4, 9), rng.float())
-  outline = List.filled_by(count, i => {
-    angle = tau * (F64(i) + phase) / F64(count)
-    center + point(angle.cos(), angle.sin()) * (radius * (0.5 + 0.5 * rng.float()))
-  })
-
-  Obstacle { outline }
-}
-
-// A wall along each side of a shape, so that there's no way round and no inside.
-pub fn fence(shape: Obstacle) -> List<Obstacle> {
-  sides(shape.outline).map(side => Obstacle { outline: [side.from, side.to] })
-}
-
-// From 3 to 8 destinations, over 100 apart.
-pub fn roomy(edit rng: Rng) -> List<Destination> {
-  count = rng.between(3, 8)
-  var destinations = List<Destination>()
-  while destinations.size < count {
-    next = to(150.0 + 750.0 * rng.float(), 600.0 * rng.float() - 300.0, rng.between(1, 100))
-    if destinations.all(other => (other.at - next.at).length() > 100.0) { destinations.push(next) }
-  }
-
-  destinations
-}
-
-pub fn reports(map: FlowMap) -> List<(Int, Obstruction)> {
-  map.overlaps.map(overlap => (overlap.band, overlap.other))
-}
-
-pub fn trunk_count(map: FlowMap) -> Int { map.bands.count(band => band.parent is none) }
-
-// The way to a destination runs along the middles of its bands, and on to its arrow's point.
-pub fn way(map: FlowMap, tip: Int) -> List<Point> {
-  head = map.bands[tip].arrowhead else panic("only a tip has an arrowhead")
-  var points: List<Point> = [head.point], next: Int? = tip
-  while next is some(band) {
-    points = map.bands[band].centerline + points
-    next = map.bands[band].parent
-  }
-
-  points
-}
-
-// The length of that way, as a multiple of the straight distance.
-pub fn detour(map: FlowMap, tip: Int) -> F64 {
-  points = way(map, tip)
-  var length = 0.0
-  for i in 1..points.size { length += (points[i] - points[i - 1]).length() }
-  length / (points[points.size - 1] - points[0]).length()
-}
-
-// How much of the way to a destination is on an obstacle.
-pub fn length_ashore(map: FlowMap, tip: Int, land: Obstacle) -> F64 {
-  var length = 0.0
-  for step in stretches(way(map, tip)) {
-    ashore = List
-      .filled_by(100, i => step.from.mix(step.to, (F64(i) + 0.5) / 100.0))
-      .count(at => is_in(land.outline, at))
-    length += (step.to - step.from).length() * F64(ashore) / 100.0
-  }
-
-  length
-}
-
-// Whether an arrowhead's heading, from the middle of its base to its point, is within 90 degrees of
-// the straight line from the origin.
-pub fn points_outward(arrow: Band, origin: Point) -> Bool {
-  head = arrow.arrowhead else panic("only a tip has an arrowhead")
-  straight = head.point - origin
-  (head.point - head.left.mix(head.right, 0.5)).dot(straight / straight.max_abs_component()) > 0.0
-}
 
 fn is_near(a: Point, b: Point, map: FlowMap) -> Bool {
   (a - b).length() <= 1e-4 * map.scale.min_width

@@ -1,19 +1,8 @@
 // The rules for labels, written out plainly from what a caller can see.
-import flowmap {
-  Destination, FlowMap, Label, LabeledMap, Labeling, Leader, Obstacle, Page, PlacedLabel, point,
-}
-import random
+import flowmap { Destination, FlowMap, Label, LabeledMap, Labeling, Leader, Obstacle, PlacedLabel }
 import ./clash_rules { Scene, corners, deep, gap, lies_on_band, light, nearest_point }
-import ./random_maps { Request }
-import ./flow_rules { home }
-
-pub const usual = Label { width: 60.0, height: 12.0 }
-
-pub fn pinned(x: F64, y: F64) -> Label { Label { ..usual, pinned_at: point(x, y) } }
-
-pub fn page(left: F64, bottom: F64, right: F64, top: F64) -> Page {
-  Page { corner: point(left, bottom), opposite: point(right, top) }
-}
+import ./maps { home }
+import ./request { Request }
 
 pub fn label_of(result: LabeledMap, i: Int) -> PlacedLabel {
   result.labels[i] else panic("it has a label")
@@ -75,25 +64,4 @@ pub fn sound_labels(request: Request, labeling: Labeling) -> LabeledMap {
 
 pub fn from_home(destinations: [Destination], obstacles: [Obstacle] = []) -> Request {
   Request { origin: home, destinations, obstacles, max_width: 20.0, options: flowmap.Options {} }
-}
-
-// Labels of many sizes for a cramped map. `pin_chance` of them are pinned, near their destinations
-// or anywhere.
-pub fn any_labeling(seed: Int, request: Request, pin_chance: F64) -> Labeling {
-  var rng = random.new(seed), labels = List<Label?>()
-  for destination in request.destinations {
-    size = point(150.0 * (0.05).pow(rng.float()), 40.0 * (0.05).pow(rng.float()))
-    offset = point(rng.float() - 0.5, rng.float() - 0.5) * (400.0 * (0.05).pow(rng.float()))
-    pinned_at = if rng.chance(pin_chance) { destination.at + offset - size / 2.0 } else { none }
-    labels.push(
-      if rng.chance(0.9) { Label { width: size.x, height: size.y, pinned_at } } else { none }
-    )
-  }
-
-  edges = List.filled_by(4, _ => 100.0 + 200.0 * rng.float())
-  Labeling {
-    labels,
-    barring_obstacles: List.filled_by(request.obstacles.size, i => i).filter(_ => rng.chance(0.6)),
-    page: if rng.chance(0.5) { page(-edges[0], edges[1], edges[2], -edges[3]) } else { none },
-  }
 }

@@ -1,26 +1,31 @@
-// Maps that are too cramped to draw well, so that they have overlaps of every kind.
-import flowmap { Destination, FlowMap, LabeledMap, Labeling, Obstacle, Options, Point, point }
+// Maps and labels that are drawn at random.
+import flowmap { Destination, Label, Labeling, Obstacle, Options, Point, point }
+import math { tau }
 import random { Rng }
-import ./flow_rules
+import ./maps { page, to }
+import ./request { Request }
 
-pub data Request {
-  origin: Point,
-  destinations: List<Destination>,
-  obstacles: List<Obstacle>,
-  max_width: F64,
-  options: Options,
+// An island with a few corners, which reaches from half of `radius` to all of it.
+pub fn any_island(edit rng: Rng, center: Point, radius: F64) -> Obstacle {
+  (count, phase) = (rng.between(4, 9), rng.float())
+  outline = List.filled_by(count, i => {
+    angle = tau * (F64(i) + phase) / F64(count)
+    center + point(angle.cos(), angle.sin()) * (radius * (0.5 + 0.5 * rng.float()))
+  })
+
+  Obstacle { outline }
 }
 
-pub fn Request.layout(self) -> FlowMap {
-  flowmap.layout(@origin, @destinations, @obstacles, @max_width, @options)
-}
+// From 3 to 8 destinations, over 100 apart.
+pub fn roomy(edit rng: Rng) -> List<Destination> {
+  count = rng.between(3, 8)
+  var destinations = List<Destination>()
+  while destinations.size < count {
+    next = to(150.0 + 750.0 * rng.float(), 600.0 * rng.float() - 300.0, rng.between(1, 100))
+    if destinations.all(other => (other.at - next.at).length() > 100.0) { destinations.push(next) }
+  }
 
-pub fn Request.with_labels(self, labeling: Labeling) -> LabeledMap {
-  flowmap.layout_with_labels(@origin, @destinations, @obstacles, labeling, @max_width, @options)
-}
-
-pub fn Request.sound_layout(self) -> FlowMap {
-  flow_rules.sound_layout(@origin, @destinations, @obstacles, @max_width, @options)
+  destinations
 }
 
 // Half of the places are on a grid, so that they often coincide or lie in a line.
@@ -29,7 +34,8 @@ fn place(edit rng: Rng, reach: F64) -> Point {
   (if rng.chance(0.5) { at.map(each => each.round()) } else { at }) * (reach / 4.0)
 }
 
-// The widths and the amounts each range over several powers of ten.
+// It's too cramped to draw well, so that it has overlaps of every kind. The widths and the amounts
+// each range over several powers of ten.
 pub fn crowded(seed: Int) -> Request {
   var rng = random.new(seed)
   destinations = List.filled_by(rng.between(1, 8), _ => Destination {
@@ -51,5 +57,26 @@ pub fn crowded(seed: Int) -> Request {
       min_width: max_width * (0.001).pow(rng.float()),
       max_turn_degrees: F64(rng.between(1, 89)),
     },
+  }
+}
+
+// Labels of many sizes for a cramped map. `pin_chance` of them are pinned, near their destinations
+// or anywhere.
+pub fn any_labeling(seed: Int, request: Request, pin_chance: F64) -> Labeling {
+  var rng = random.new(seed), labels = List<Label?>()
+  for destination in request.destinations {
+    size = point(150.0 * (0.05).pow(rng.float()), 40.0 * (0.05).pow(rng.float()))
+    offset = point(rng.float() - 0.5, rng.float() - 0.5) * (400.0 * (0.05).pow(rng.float()))
+    pinned_at = if rng.chance(pin_chance) { destination.at + offset - size / 2.0 } else { none }
+    labels.push(
+      if rng.chance(0.9) { Label { width: size.x, height: size.y, pinned_at } } else { none }
+    )
+  }
+
+  edges = List.filled_by(4, _ => 100.0 + 200.0 * rng.float())
+  Labeling {
+    labels,
+    barring_obstacles: List.filled_by(request.obstacles.size, i => i).filter(_ => rng.chance(0.6)),
+    page: if rng.chance(0.5) { page(-edges[0], edges[1], edges[2], -edges[3]) } else { none },
   }
 }

@@ -1,7 +1,8 @@
 // Seas of many islands, for the scripts that time them.
-import flowmap { Destination, FlowMap, Obstacle, Point, point }
+import flowmap { Destination, Obstacle, Point, point }
 import math { tau }
 import random { Rng }
+import ./ways { detour }
 
 pub data Sea {
   name: Text,
@@ -10,8 +11,6 @@ pub data Sea {
   islands: List<Obstacle>,
   max_width: F64 = 10.0,
 }
-
-pub fn to(x: F64, y: F64, amount: Int) -> Destination { Destination { at: point(x, y), amount } }
 
 pub fn grid(side: Size, corner: Point, spacing: F64, radius: F64) -> List<Obstacle> {
   List.filled_by(side * side, i => {
@@ -66,29 +65,14 @@ pub fn world(seed: Int, island_count: Size) -> Sea {
   Sea { name: "world {seed} of {island_count} islands", origin, destinations, islands }
 }
 
-// The length of the way to a destination, as a multiple of its straight distance.
-fn Sea.detour(self, map: FlowMap, tip: Int) -> F64 {
-  var length = 0.0, at = @destinations[tip].at, next: Int? = tip
-  while next is some(band) {
-    for earlier in reverse map.bands[band].centerline {
-      length += (at - earlier).length()
-      at = earlier
-    }
-
-    next = map.bands[band].parent
-  }
-
-  length / (@destinations[tip].at - @origin).length()
-}
-
 // Whether it's laid out in time, with few enough overlaps and no long way round.
 pub fn Sea.passes(self, limit: Duration, max_detour: F64 = 1.3, max_overlaps: Int = 0) -> Bool {
   start = Clock.monotonic()
   map = flowmap.layout(@origin, @destinations, @islands, @max_width)
   time = Clock.monotonic() - start
 
-  var detour = 1.0
-  for tip in 0..@destinations.size { detour = max(detour, @detour(map, tip)) }
-  Console.print("{@name}: {time}, {map.overlaps.size} overlaps, detour {detour.to_fixed(2)}")
-  time < limit and map.overlaps.size <= max_overlaps and detour <= max_detour
+  var longest = 1.0
+  for tip in 0..@destinations.size { longest = max(longest, detour(map, tip)) }
+  Console.print("{@name}: {time}, {map.overlaps.size} overlaps, detour {longest.to_fixed(2)}")
+  time < limit and map.overlaps.size <= max_overlaps and longest <= max_detour
 }
