@@ -3,10 +3,11 @@ import flowmap { Clash, Destination, Label, Labeling, Obstacle, Obstruction, lay
 import math { tau }
 import random
 import ./support/flow_rules { sound_layout }
-import ./support/label_rules { from_home, sound_labels }
+import ./support/label_rules { sound_labels }
 import ./support/maps { block, home, island, lattice, pinned, to }
 import ./support/measures { length_ashore, reports }
 import ./support/random_maps { any_island, roomy }
+import ./support/request { Request }
 import ./support/ways { detour, way }
 
 // Lays out a map on which each arrow should lie on its own island, and on nothing else.
@@ -16,7 +17,7 @@ fn expect_own_islands(
   max_width: F64,
   max_detour: F64,
 ) {
-  map = sound_layout(home, destinations, islands, max_width)
+  map = sound_layout(Request { destinations, obstacles: islands, max_width })
   expect reports(map) == List.filled_by(destinations.size, i => (i, Obstruction.obstacle(i)))
   for i in 0..destinations.size { expect detour(map, i) <= max_detour }
 }
@@ -24,7 +25,7 @@ fn expect_own_islands(
 // The same, with a label pinned over each destination in place of an island.
 fn expect_own_labels(destinations: [Destination], max_detour: F64) {
   labels: List<Label?> = destinations.map(each => pinned(each.at.x - 30.0, each.at.y - 6.0))
-  result = sound_labels(from_home(destinations), Labeling { labels })
+  result = sound_labels(Request { destinations }, Labeling { labels })
   expect result.map.overlaps == []
   expect result.clashes == List.filled_by(labels.size, i => Clash { label: i, other: :band(i) })
   for i in 0..destinations.size { expect detour(result.map, i) <= max_detour }
@@ -57,13 +58,18 @@ test "labels that are pinned over their destinations send no band the long way r
 
 test "an arrow keeps to the sea until it's near its destination" {
   land = block(100.0, -300.0, 700.0, 40.0)
-  map = sound_layout(home, [to(600.0, 0.0, 100)], [land], 20.0)
+  map = sound_layout(Request { destinations: [to(600.0, 0.0, 100)], obstacles: [land] })
   expect reports(map) == [(0, :obstacle(0))] and length_ashore(map, 0, land) <= 120.0
 }
 
 test "an arrow to a distant island doesn't swing" {
   land = block(-17050.0, -50.0, -16950.0, 50.0)
-  map = sound_layout(home, [to(-17000.0, 0.0, 10)], [land], 10.0)
+  map = sound_layout(Request {
+    destinations: [to(-17000.0, 0.0, 10)],
+    obstacles: [land],
+    max_width: 10.0,
+  })
+
   expect reports(map) == [(0, :obstacle(0))]
   expect map.bands[0].outline.all(at => at.y.abs() <= 100.0)
 }
@@ -91,7 +97,12 @@ test "an arrow to anywhere on a continent crosses little more of it than it has 
   var rng = random.new(each(0..24))
   (x, y) = (110.0 + 780.0 * rng.float(), 580.0 * rng.float() - 290.0)
   (land, rock) = (block(100.0, -300.0, 900.0, 300.0), block(x, 2000.0, x + 10.0, 2010.0))
-  map = sound_layout(home, [to(x, y, 1)], [land, rock], 10.0)
+  map = sound_layout(Request {
+    destinations: [to(x, y, 1)],
+    obstacles: [land, rock],
+    max_width: 10.0,
+  })
+
   depth = min(400.0 - (x - 500.0).abs(), 300.0 - y.abs())
   expect reports(map) == [(0, :obstacle(0))] and length_ashore(map, 0, land) <= 2.0 * depth + 30.0
   expect way(map, 0).all(at => at.y.abs() < 500.0)
@@ -109,7 +120,12 @@ test "an arrow to a landlocked country comes straight in, and is reported on its
     block(x, y, x + 100.0, y + 100.0)
   })
 
-  map = sound_layout(home, [to(each(320.0, 350.0, 370.0), each(0.0, 20.0), 1)], countries, 10.0)
+  map = sound_layout(Request {
+    destinations: [to(each(320.0, 350.0, 370.0), each(0.0, 20.0), 1)],
+    obstacles: countries,
+    max_width: 10.0,
+  })
+
   expect map.overlaps.size == 2 and detour(map, 0) <= 1.02
   expect [1, 4].all(country => reports(map).has((0, :obstacle(country))))
 }

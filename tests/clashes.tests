@@ -1,8 +1,8 @@
 import flowmap { Clash, Hindrance, Label, Labeling, Obstacle, Options, point }
-import ./support/label_rules { from_home, sound_labels }
+import ./support/label_rules { sound_labels }
 import ./support/maps { block, page, pinned, polygon, to }
 import ./support/random_maps { any_labeling, crowded }
-import ./support/request { Request }
+import ./support/request { Request, due_east }
 
 const two = [to(400.0, 0.0, 1), to(400.0, 300.0, 1)]
 
@@ -10,7 +10,7 @@ const two = [to(400.0, 0.0, 1), to(400.0, 300.0, 1)]
 const depths = [(0.0, false), (0.08, false), (0.12, true), (5.0, true)]
 
 fn clashes(labeling: Labeling, obstacles: [Obstacle] = []) -> List<Clash> {
-  sound_labels(from_home(two, obstacles), labeling).clashes
+  sound_labels(Request { destinations: two, obstacles }, labeling).clashes
 }
 
 fn only_if(is_clash: Bool, label: Int, other: Hindrance) -> List<Clash> {
@@ -23,13 +23,13 @@ test "a label may touch or graze its arrow's point" {
     labels: [Label { width: 60.0, height: 0.5, pinned_at: point(400.0 - depth, -0.25) }],
   }
 
-  expect sound_labels(from_home([two[0]]), labeling).clashes == only_if(is_clash, 0, :band(0))
+  expect sound_labels(due_east, labeling).clashes == only_if(is_clash, 0, :band(0))
 }
 
 // The arrowhead is 460 wide and only 20 long, so none of it is a graze from all of its sides.
 test "a label that lies right across a squashed arrowhead isn't missed" {
   request = Request {
-    ..from_home([to(40.0, 0.0, 1)]),
+    destinations: [to(40.0, 0.0, 1)],
     max_width: 100.0,
     options: Options { min_width: 100.0 },
   }

@@ -3,32 +3,40 @@ import flowmap { Destination, FlowMap, Options }
 import random
 import ./support/flow_rules { clean_layout, sound_layout }
 import ./support/ink { crossings, sides, stretches }
-import ./support/maps { block, fence, home, polygon, to }
+import ./support/maps { block, fence, polygon, to }
 import ./support/measures { reports }
+import ./support/request { Request, due_east }
 
 test "a trunk that leaves the coast a little off square doesn't lie on it" {
-  _ = clean_layout(home, [to(400.0, 100.0, 1)], [block(-200.0, -200.0, 0.0, 200.0)], 20.0)
+  _ = clean_layout(Request {
+    destinations: [to(400.0, 100.0, 1)],
+    obstacles: [block(-200.0, -200.0, 0.0, 200.0)],
+  })
 }
 
 test "a trunk that leaves a slanting shore doesn't lie on it" {
   land = polygon([(-100.0, -300.0), (100.0, 300.0), (-400.0, 300.0), (-400.0, -300.0)])
   destinations = [to(400.0, 300.0, 60), to(500.0, 100.0, 30), to(400.0, -50.0, 10)]
-  _ = clean_layout(home, destinations, [land], 20.0)
+  _ = clean_layout(Request { destinations, obstacles: [land] })
 }
 
 test "an origin may be a graze inland" {
-  _ = clean_layout(home, [to(400.0, 100.0, 1)], [block(-200.0, -200.0, 0.09, 200.0)], 20.0)
+  _ = clean_layout(Request {
+    destinations: [to(400.0, 100.0, 1)],
+    obstacles: [block(-200.0, -200.0, 0.09, 200.0)],
+  })
 }
 
 test "an origin that's farther inland is reported" {
   land = block(-200.0, -200.0, each(0.11, 5.0), 200.0)
-  expect reports(sound_layout(home, [to(400.0, 100.0, 1)], [land], 20.0)) == [(0, :obstacle(0))]
+  expect reports(sound_layout(Request { destinations: [to(400.0, 100.0, 1)], obstacles: [land] }))
+    == [(0, :obstacle(0))]
 }
 
 test "of the walls round an origin, just the one that the trunk's middle goes through is reported" {
   half = each(6.0, 0.5, 0.05)
   walls = fence(block(-half, -half, half, half))
-  map = sound_layout(home, [to(400.0, 0.0, 1)], walls, 20.0)
+  map = sound_layout(Request { ..due_east, obstacles: walls })
   [(0, :obstacle(wall))] = reports(map) else panic("not one wall")
   expect not crossings(stretches(map.bands[0].centerline), sides(walls[wall].outline)).is_empty()
 }
@@ -36,7 +44,8 @@ test "of the walls round an origin, just the one that the trunk's middle goes th
 test "an inlet that's too narrow for the trunk is reported" {
   south = [(-200.0, -200.0), (60.0, -200.0), (60.0, -5.0), (0.0, -5.0)]
   north = [(0.0, 5.0), (60.0, 5.0), (60.0, 200.0), (-200.0, 200.0)]
-  map = sound_layout(home, [to(400.0, 0.0, 1)], [polygon(south[..] + north)], 20.0)
+  map = sound_layout(Request { ..due_east, obstacles: [polygon(south[..] + north)] })
+
   expect reports(map) == [(0, :obstacle(0))]
 }
 
@@ -51,7 +60,10 @@ test "an origin on a ragged coast gives no overlaps, whichever way the coast is 
     to(400.0 + 300.0 * rng.float(), 150.0 * (F64(i) + 0.5 * rng.float()) - 200.0, rng.between(1, 9))
   })
 
-  _ = clean_layout(home, destinations, [polygon(each(corners, corners.reversed()))], 20.0)
+  _ = clean_layout(Request {
+    destinations,
+    obstacles: [polygon(each(corners, corners.reversed()))],
+  })
 }
 
 // The first destination is a big port on a cape, and the second is just beyond it.
@@ -68,7 +80,12 @@ fn past_the_cape(destinations: [Destination]) -> FlowMap {
     ]),
   ]
 
-  sound_layout(home, destinations, land, 24.0, Options { full_amount: 1533 })
+  sound_layout(Request {
+    destinations,
+    obstacles: land,
+    max_width: 24.0,
+    options: Options { full_amount: 1533 },
+  })
 }
 
 test "a small flow passes a big port on the seaward side" {

@@ -3,9 +3,10 @@ import flowmap { Destination, FlowMap, Obstacle, point }
 import math { tau }
 import random
 import ./support/flow_rules { sound_layout }
-import ./support/maps { block, home, island, polygon, to }
+import ./support/maps { block, island, polygon, to }
 import ./support/measures { length_ashore, reports, trunk_count }
 import ./support/random_maps { any_island, roomy }
+import ./support/request { Request }
 import ./support/ways { detour, way, way_length }
 
 // The origin is `depth` from its east coast.
@@ -23,7 +24,7 @@ fn expect_trunks_ashore(map: FlowMap, others: [(Int, Int)] = []) {
 }
 
 fn expect_direct(destinations: [Destination], obstacles: [Obstacle], max_detour: F64) {
-  map = sound_layout(home, destinations, obstacles, 20.0)
+  map = sound_layout(Request { destinations, obstacles })
   expect_trunks_ashore(map)
   for i in 0..destinations.size { expect detour(map, i) <= max_detour }
 }
@@ -58,14 +59,14 @@ test "flows to the north don't set off south" {
   land = [polygon(west[..] + south + [(396.0, 220.0)]), polygon(east[..] + [(652.0, 296.0)])]
   origin = point(532.0, 148.0)
   destinations = [to(1000.0, 200.0, 620), to(680.0, 420.0, 210), to(428.0, 396.0, 110)]
-  map = sound_layout(origin, destinations, land, 24.0)
+  map = sound_layout(Request { origin, destinations, obstacles: land, max_width: 24.0 })
   expect_trunks_ashore(map)
   for i, longest in [610.0, 455.0, 565.0] { expect way_length(map, i) <= longest }
 }
 
 test "a trunk gets to the sea near its origin, and heads for its destination" {
   land = block(-100.0, -300.0, 500.0, 40.0)
-  map = sound_layout(home, [to(600.0, 0.0, 100)], [land], 20.0)
+  map = sound_layout(Request { destinations: [to(600.0, 0.0, 100)], obstacles: [land] })
   expect reports(map) == [(0, :obstacle(0))]
   expect length_ashore(map, 0, land) <= 120.0 and detour(map, 0) <= 1.3
 }
@@ -73,13 +74,17 @@ test "a trunk gets to the sea near its origin, and heads for its destination" {
 test "flows from land to islands take no long way round" {
   destinations = [to(200.0, -200.0, 10), to(400.0, -100.0, 30), to(400.0, 200.0, 20)]
   land = [mainland(60.0)] + destinations.map(each => island(each.at))
-  map = sound_layout(home, destinations, land, 20.0)
+  map = sound_layout(Request { destinations, obstacles: land })
   expect_trunks_ashore(map, others: [(0, 1), (1, 2), (2, 3)])
   for i in 0..destinations.size { expect detour(map, i) <= 1.4 }
 }
 
 test "an arrow to the origin's own land goes overland" {
-  map = sound_layout(home, [to(-300.0, 0.0, 50), to(400.0, 0.0, 50)], [mainland(1.0)], 20.0)
+  map = sound_layout(Request {
+    destinations: [to(-300.0, 0.0, 50), to(400.0, 0.0, 50)],
+    obstacles: [mainland(1.0)],
+  })
+
   expect reports(map) == [(0, :obstacle(0)), (1, :obstacle(0))] and trunk_count(map) == 2
   expect map.bands.all(band => band.centerline.all(at => at.y.abs() < 0.1))
 }
@@ -97,8 +102,8 @@ test "however far inland the origin is, its flows are about as direct as from th
     land.push(any_island(edit rng, destination.at, 35.0))
   }
 
-  from_shore = sound_layout(home, destinations, land, 20.0)
-  map = sound_layout(point(-depth, 0.0), destinations, land, 20.0)
+  from_shore = sound_layout(Request { destinations, obstacles: land })
+  map = sound_layout(Request { origin: point(-depth, 0.0), destinations, obstacles: land })
   expect_trunks_ashore(map, others: own)
   for i in 0..destinations.size {
     expect way_length(map, i) <= depth + 1.25 * way_length(from_shore, i)
@@ -110,12 +115,13 @@ test "a flow from anywhere on a continent crosses little more of it than it has 
   origin = point(790.0 * rng.float() - 395.0, 590.0 * rng.float() - 295.0)
   (land, angle) = (block(-400.0, -300.0, 400.0, 300.0), tau * rng.float())
   destination = to(700.0 * angle.cos(), 700.0 * angle.sin(), 1)
-  map = sound_layout(
+  map = sound_layout(Request {
     origin,
-    [destination],
-    [land, island(point(origin.x, 2000.0))],
-    each(20.0, 2.0),
-  )
+    destinations: [destination],
+    obstacles: [land, island(point(origin.x, 2000.0))],
+    max_width: each(20.0, 2.0),
+  })
+
   depth = min(400.0 - origin.x.abs(), 300.0 - origin.y.abs())
   expect reports(map) == [(0, :obstacle(0))] and length_ashore(map, 0, land) <= 2.0 * depth + 30.0
 
@@ -131,7 +137,13 @@ test "a flow from a landlocked country goes straight out, and is reported on its
 
   countries.push(island(point(900.0, 0.0)))
   origin = point(each(0.0, 20.0, 45.0), each(0.0, -20.0))
-  map = sound_layout(origin, [to(500.0, 100.0, 1)], countries, 10.0)
+  map = sound_layout(Request {
+    origin,
+    destinations: [to(500.0, 100.0, 1)],
+    obstacles: countries,
+    max_width: 10.0,
+  })
+
   expect map.overlaps.size == 2 and detour(map, 0) <= 1.02
   expect [4, 7].all(country => reports(map).has((0, :obstacle(country))))
 }
@@ -147,7 +159,12 @@ test "a flow leaves by a gulf that points at its origin, or a river that it fits
   land = polygon(
     [(-2000.0, -2000.0), (900.0, -2000.0)][..] + inlet + [(900.0, 2000.0), (-2000.0, 2000.0)]
   )
-  map = sound_layout(home, [to(1300.0, 400.0, 1), to(1200.0, -300.0, 1)], [land], max_width)
+  map = sound_layout(Request {
+    destinations: [to(1300.0, 400.0, 1), to(1200.0, -300.0, 1)],
+    obstacles: [land],
+    max_width,
+  })
+
   expect_trunks_ashore(map)
   for i in 0..2 {
     expect length_ashore(map, i, land) <= 3.0 * head.length() + 30.0
@@ -157,7 +174,7 @@ test "a flow leaves by a gulf that points at its origin, or a river that it fits
 test "arrows that go overland share a trunk, and keep to the land" {
   land = mainland(each(1.0, 60.0))
   destinations = [to(-200.0, 120.0, 30), to(-260.0, 20.0, 30), to(300.0, 250.0, 40)]
-  map = sound_layout(home, destinations, [land], 20.0)
+  map = sound_layout(Request { destinations, obstacles: [land] })
   expect map.bands[0].parent == map.bands[1].parent and trunk_count(map) == 2
   expect map.overlaps.all(overlap => overlap.other == :obstacle(0))
   for i in 0..2 { expect way(map, i).all(at => at.x <= 0.0) }
@@ -165,7 +182,11 @@ test "arrows that go overland share a trunk, and keep to the land" {
 
 test "an origin that's within a graze of the shore takes no long way round, and isn't reported" {
   land = [mainland(0.05), island(point(800.0, 300.0))]
-  map = sound_layout(home, [to(100.0, 300.0, 20), to(900.0, 250.0, 50)], land, 20.0)
+  map = sound_layout(Request {
+    destinations: [to(100.0, 300.0, 20), to(900.0, 250.0, 50)],
+    obstacles: land,
+  })
+
   expect map.overlaps == [] and detour(map, 0) <= 1.25 and detour(map, 1) <= 1.25
 }
 
@@ -184,7 +205,12 @@ test "an origin that's on a border isn't taken to be on the shore" {
   land = [block(-400.0, -400.0, 60.0, 0.0), block(-400.0, 0.0, 60.0, 400.0)]
   destinations = [to(100.0, 250.0, 10), to(750.0, 200.0, 30)]
   origin = point(0.0, each(0.0, 0.05, -0.05))
-  map = sound_layout(origin, destinations, land[..] + [island(point(400.0, 300.0))], 20.0)
+  map = sound_layout(Request {
+    origin,
+    destinations,
+    obstacles: land[..] + [island(point(400.0, 300.0))],
+  })
+
   expect detour(map, 0) <= 1.25 and detour(map, 1) <= 1.25
   expect map.overlaps.all(
     each => map.bands[each.band].parent is none and each.other is :obstacle(0 | 1)
@@ -193,10 +219,10 @@ test "an origin that's on a border isn't taken to be on the shore" {
 
 test "an arrow along the origin's own coast goes by sea, and one that's far inland goes overland" {
   land = block(-900.0, -900.0, 1.0, 900.0)
-  by_sea = sound_layout(home, [to(-20.0, 350.0, 100)], [land], 20.0)
+  by_sea = sound_layout(Request { destinations: [to(-20.0, 350.0, 100)], obstacles: [land] })
   expect length_ashore(by_sea, 0, land) <= 60.0 and detour(by_sea, 0) <= 1.1
 
-  overland = sound_layout(home, [to(-300.0, 100.0, 100)], [land], 20.0)
+  overland = sound_layout(Request { destinations: [to(-300.0, 100.0, 100)], obstacles: [land] })
   expect detour(overland, 0) <= 1.0001
   for map in [by_sea, overland] { expect reports(map) == [(0, :obstacle(0))] }
 }
@@ -208,7 +234,7 @@ test "a flow from land goes round a small neighbor" {
 
 test "a flow from land goes straight across a neighbor that has all of the near coast" {
   land = [mainland(100.0), block(100.0, -400.0, 130.0, 400.0)]
-  map = sound_layout(home, [to(600.0, 0.0, 100)], land, 20.0)
+  map = sound_layout(Request { destinations: [to(600.0, 0.0, 100)], obstacles: land })
   expect_trunks_ashore(map, others: [(0, 1)])
   expect detour(map, 0) <= 1.0001
 }
@@ -216,16 +242,18 @@ test "a flow from land goes straight across a neighbor that has all of the near 
 // An origin that's exactly on a west coast counts as inside it, but needs no way to the sea.
 test "an arrow from the shore goes overland too, unless it can keep to the sea" {
   land = block(0.0, -900.0, 900.0, 900.0)
-  by_sea = sound_layout(home, [to(20.0, 350.0, 100)], [land], 20.0)
+  by_sea = sound_layout(Request { destinations: [to(20.0, 350.0, 100)], obstacles: [land] })
   expect length_ashore(by_sea, 0, land) <= 60.0
-  expect detour(sound_layout(home, [to(300.0, 100.0, 100)], [land], 20.0), 0) <= 1.0001
+
+  overland = sound_layout(Request { destinations: [to(300.0, 100.0, 100)], obstacles: [land] })
+  expect detour(overland, 0) <= 1.0001
 }
 
 // They're a right angle apart, so they only just join, and their fork rounds onto the origin.
 test "a fork that's right on an origin on land is reached as the origin is" {
   destinations = [to(1217.0, 1249.0, 5), to(1249.0, 783.0, 5)]
   land = block(600.0, 600.0, 1001.0, 1400.0)
-  map = sound_layout(point(1000.0, 1000.0), destinations, [land], 20.0)
+  map = sound_layout(Request { origin: point(1000.0, 1000.0), destinations, obstacles: [land] })
   expect trunk_count(map) == 1
   expect_trunks_ashore(map)
 }

@@ -2,13 +2,14 @@ import flowmap { Clash, Label, Labeling, Leader, point }
 import math { tau }
 import random
 import ./support/clash_rules { gap }
-import ./support/label_rules { from_home, label_of, sound_labels }
-import ./support/maps { block, due_east, fence, page, pinned, to, usual }
+import ./support/label_rules { label_of, sound_labels }
+import ./support/maps { block, fence, page, pinned, to, usual }
 import ./support/measures { reports }
 import ./support/random_maps { roomy }
+import ./support/request { Request, due_east }
 
 test "a label goes just ahead of its arrow's point" {
-  result = sound_labels(from_home(due_east), Labeling { labels: [usual] })
+  result = sound_labels(due_east, Labeling { labels: [usual] })
   label = label_of(result, 0)
   expect 400.0 <= label.low.x <= 412.0 and label.low.y < 0.0 < label.high().y
   expect label.leader is none and result.clashes == []
@@ -17,14 +18,14 @@ test "a label goes just ahead of its arrow's point" {
 test "an arrow points into its label, whichever way it heads" {
   angle = tau * F64(each(0..24)) / 24.0
   heading = point(angle.cos(), angle.sin())
-  request = from_home([to(400.0 * heading.x, 400.0 * heading.y, 1)])
+  request = Request { destinations: [to(400.0 * heading.x, 400.0 * heading.y, 1)] }
   label = label_of(sound_labels(request, Labeling { labels: [usual] }), 0)
   expect gap(label, heading * 400.0) > 2.0 and gap(label, heading * 404.0) == 0.0
 }
 
 test "a pinned label has a leader once it's over its height away" {
   (x, has_leader) = each((412.0, false), (412.5, true), (9e8, true))
-  label = label_of(sound_labels(from_home(due_east), Labeling { labels: [pinned(x, -6.0)] }), 0)
+  label = label_of(sound_labels(due_east, Labeling { labels: [pinned(x, -6.0)] }), 0)
   leader = Leader { from: point(x, 0.0), to: point(400.0, 0.0) }
   expect label.leader == if has_leader { leader } else { none }
 }
@@ -32,20 +33,20 @@ test "a pinned label has a leader once it's over its height away" {
 test "a label may be pinned as far off as any coordinate, and be as large or as small" {
   size = each(1e-300, 12.0, 1e9)
   label = Label { width: size, height: size, pinned_at: point(1e9, 1e9) }
-  result = from_home(due_east).with_labels(Labeling { labels: [label] })
+  result = due_east.with_labels(Labeling { labels: [label] })
   expect label_of(result, 0).leader == Leader { from: point(1e9, 1e9), to: point(400.0, 0.0) }
-  expect result.clashes == [] and result.map == from_home(due_east).layout()
+  expect result.clashes == [] and result.map == due_east.layout()
 }
 
 test "a label has a leader if another destination is nearer, though that has no label" {
   (y, has_leader) = each((21.0, true), (22.0, false), (23.0, false))
-  request = from_home([to(400.0, 0.0, 1), to(400.0, y, 1)])
+  request = Request { destinations: [to(400.0, 0.0, 1), to(400.0, y, 1)] }
   result = sound_labels(request, Labeling { labels: [pinned(400.0, 5.0), none] })
   expect (label_of(result, 0).leader is not none) == has_leader and result.labels[1] is none
 }
 
 test "a band goes round a pinned label" {
-  result = sound_labels(from_home(due_east), Labeling { labels: [pinned(170.0, -6.0)] })
+  result = sound_labels(due_east, Labeling { labels: [pinned(170.0, -6.0)] })
   label = label_of(result, 0)
   expect label.low == point(170.0, -6.0) and label.high() == point(230.0, 6.0)
   expect label.leader == Leader { from: point(230.0, 0.0), to: point(400.0, 0.0) }
@@ -53,7 +54,10 @@ test "a band goes round a pinned label" {
 }
 
 test "pinning labels where they already are moves no band" {
-  request = from_home([to(308.0, 104.0, 100), to(706.0, 290.0, 57), to(358.0, 173.0, 18)])
+  request = Request {
+    destinations: [to(308.0, 104.0, 100), to(706.0, 290.0, 57), to(358.0, 173.0, 18)],
+  }
+
   labels: List<Label?> = [pinned(311.0, 99.0), pinned(709.0, 288.0), pinned(331.0, 180.0)]
   result = sound_labels(request, Labeling { labels })
   expect result.map == request.layout() and result.map.overlaps == [] and result.clashes == []
@@ -61,7 +65,7 @@ test "pinning labels where they already are moves no band" {
 
 test "on any roomy map, pinning some or all of the labels where they are changes nothing" {
   var rng = random.new(each(0..12))
-  request = from_home(roomy(edit rng), [block(40.0, 20.0, 70.0, 90.0)])
+  request = Request { destinations: roomy(edit rng), obstacles: [block(40.0, 20.0, 70.0, 90.0)] }
   free = request.with_labels(Labeling { labels: List.filled(request.destinations.size, usual) })
   pin_chance = each(0.5, 1.0)
   labels: List<Label?> = List.filled_by(free.labels.size, i => {
@@ -74,12 +78,12 @@ test "on any roomy map, pinning some or all of the labels where they are changes
 
 test "a band only gives way to a pinned label that it's more than a graze into" {
   (depth, gives_way) = each((-1.0, false), (0.0, false), (0.08, false), (0.12, true))
-  result = sound_labels(from_home(due_east), Labeling { labels: [pinned(170.0, 10.0 - depth)] })
-  expect (result.map != from_home(due_east).layout()) == gives_way and result.clashes == []
+  result = sound_labels(due_east, Labeling { labels: [pinned(170.0, 10.0 - depth)] })
+  expect (result.map != due_east.layout()) == gives_way and result.clashes == []
 }
 
 test "once a band lies on one pinned label, bands give way to them all" {
-  request = from_home([to(400.0, 0.0, 50), to(-400.0, 0.0, 50)])
+  request = Request { destinations: [to(400.0, 0.0, 50), to(-400.0, 0.0, 50)] }
   just_clear = pinned(-230.0, 5.5)
   one = sound_labels(request, Labeling { labels: [none, just_clear] })
   expect one.map.bands.all(band => band.centerline.all(at => at.y.abs() < 1e-9))
@@ -92,41 +96,45 @@ test "once a band lies on one pinned label, bands give way to them all" {
 test "a band may leave the page with no report, and walls round the page keep it in" {
   (destinations, legend) = ([to(400.0, 0.0, 100)], block(150.0, -150.0, 250.0, 40.0))
   labeling = Labeling { labels: [usual], page: page(-50.0, -200.0, 500.0, 40.0) }
-  open = sound_labels(from_home(destinations, [legend]), labeling)
+  open = sound_labels(Request { destinations, obstacles: [legend] }, labeling)
   expect open.map.bands[0].outline.any(at => at.y > 60.0)
 
   walls = fence(block(-50.0, -200.0, 500.0, 40.0))
-  walled = sound_labels(from_home(destinations, [legend] + walls), labeling)
+  walled = sound_labels(Request { destinations, obstacles: [legend] + walls }, labeling)
   expect walled.map.bands[0].outline.all(at => -50.0 <= at.x <= 500.0 and -200.0 <= at.y <= 40.0)
   for result in [open, walled] { expect result.map.overlaps == [] and result.clashes == [] }
 }
 
 test "the origin's marker may hide a whole arrow, with no report" {
-  request = from_home([to(10.0, 0.0, 40), to(-400.0, 0.0, 60)])
+  request = Request { destinations: [to(10.0, 0.0, 40), to(-400.0, 0.0, 60)] }
   result = sound_labels(request, Labeling { labels: [usual, usual] })
   expect result.map.bands[0].outline.all(at => at.length() <= 15.0)
   expect result.map.overlaps == [] and result.clashes == []
 }
 
 test "a band that lies on a pinned label is a clash, and not an overlap" {
-  result = sound_labels(from_home(due_east), Labeling { labels: [pinned(370.0, -6.0)] })
+  result = sound_labels(due_east, Labeling { labels: [pinned(370.0, -6.0)] })
   expect label_of(result, 0).low == point(370.0, -6.0) and label_of(result, 0).leader is none
   expect result.clashes == [Clash { label: 0, other: :band(0) }] and result.map.overlaps == []
 }
 
 test "obstacles keep their numbers beside a pinned label" {
-  request = from_home(due_east, [block(0.0, 500.0, 9.0, 509.0), block(380.0, -30.0, 450.0, 30.0)])
+  request = Request {
+    ..due_east,
+    obstacles: [block(0.0, 500.0, 9.0, 509.0), block(380.0, -30.0, 450.0, 30.0)],
+  }
+
   result = sound_labels(request, Labeling { labels: [pinned(370.0, -6.0)] })
   expect reports(result.map) == [(0, :obstacle(1))]
 }
 
 test "a map needn't have any labels, or any destinations" {
-  expect sound_labels(from_home(due_east), Labeling { labels: [none] }).labels == [none]
-  expect sound_labels(from_home([]), Labeling { labels: [] }).labels == []
+  expect sound_labels(due_east, Labeling { labels: [none] }).labels == [none]
+  expect sound_labels(Request { destinations: [] }, Labeling { labels: [] }).labels == []
 }
 
 test "a label that can't be drawn is refused" {
-  request = from_home([to(400.0, 0.0, 60), to(400.0, 0.0, 40)])
+  request = Request { destinations: [to(400.0, 0.0, 60), to(400.0, 0.0, 40)] }
   size = each(0.0, -1.0, F64.nan(), 1e51, 1.1e9)
   label = each(Label { ..usual, width: size }, Label { ..usual, height: size })
   expect request.with_labels(Labeling { labels: [usual, label] }) fails :bad_label_size(1)
@@ -135,12 +143,12 @@ test "a label that can't be drawn is refused" {
 test "a pin that's out of range is refused" {
   bad = each(F64.nan(), F64.infinity(), -1e51, -1.1e9)
   label = each(pinned(bad, 0.0), pinned(0.0, bad))
-  expect from_home(due_east).with_labels(Labeling { labels: [label] }) fails :bad_label_place(0)
+  expect due_east.with_labels(Labeling { labels: [label] }) fails :bad_label_place(0)
 }
 
 test "labels that don't match the destinations are refused" {
   labels = List.filled<Label?>(each(0, 2), usual)
-  expect from_home(due_east).with_labels(Labeling { labels }) fails :wrong_label_count
+  expect due_east.with_labels(Labeling { labels }) fails :wrong_label_count
 }
 
 test "a page that's out of range, or has no area, is refused" {
@@ -150,14 +158,15 @@ test "a page that's out of range, or has no area, is refused" {
     page: each(page(bad, 0.0, 1.0, 1.0), page(0.0, 0.0, 1.0, bad)),
   }
 
-  expect from_home(due_east).with_labels(labeling) fails :bad_page
+  expect due_east.with_labels(labeling) fails :bad_page
 
   flat = each(page(5.0, 0.0, 5.0, 9.0), page(0.0, 5.0, 9.0, 5.0))
-  expect from_home(due_east).with_labels(Labeling { labels: [usual], page: flat }) fails :empty_page
+  expect due_east.with_labels(Labeling { labels: [usual], page: flat }) fails :empty_page
 }
 
 test "an obstacle that isn't there can't bar labels" {
-  (request, number) = (from_home(due_east, [block(0.0, 50.0, 9.0, 59.0)]), each(-1, 1))
+  (request, number) =
+    (Request { ..due_east, obstacles: [block(0.0, 50.0, 9.0, 59.0)] }, each(-1, 1))
   labeling = Labeling { labels: [usual], barring_obstacles: [0, number] }
   expect request.with_labels(labeling) fails :no_such_obstacle(number)
 }

@@ -4,13 +4,19 @@ import ./support/flow_rules { sound_layout }
 import ./support/maps { home, to }
 import ./support/measures { trunk_count }
 import ./support/random_maps { crowded }
+import ./support/request { Request }
 
 fn at_bearing(degrees: F64) -> Destination {
   to(800.0 * degrees.to_radians().cos(), 800.0 * degrees.to_radians().sin(), 10)
 }
 
 fn turning(destinations: [Destination], max_turn_degrees: F64) -> FlowMap {
-  map = sound_layout(home, destinations, [], 10.0, Options { max_turn_degrees })
+  map = sound_layout(Request {
+    destinations,
+    max_width: 10.0,
+    options: Options { max_turn_degrees },
+  })
+
   expect map.overlaps == []
   map
 }

@@ -5,11 +5,12 @@ import random
 import ./support/flow_rules { clean_layout, expect_no_hooks, sound_layout }
 import ./support/maps { block, home, to }
 import ./support/measures { points_outward, trunk_count }
+import ./support/request { Request }
 import ./support/ways { detour }
 
 // Lays out a map whose arrows should all point outward, and take no long way round.
 fn outward_layout(destinations: [Destination], obstacles: [Obstacle] = []) -> FlowMap {
-  map = clean_layout(home, destinations, obstacles)
+  map = clean_layout(Request { destinations, obstacles, max_width: 30.0 })
   for i, destination in destinations {
     expect points_outward(map.bands[i], home)
     expect detour(map, i) <= 1.5
@@ -57,7 +58,12 @@ test "an arrow points back into a bay that opens away from the origin" {
     block(200.0, -60.0, 340.0, -40.0),
   ]
 
-  arrow = clean_layout(home, [to(260.0, 0.0, 5)], bay).bands[0]
+  arrow = clean_layout(Request {
+    destinations: [to(260.0, 0.0, 5)],
+    obstacles: bay,
+    max_width: 30.0,
+  }).bands[0]
+
   expect arrow.centerline.any(at => at.x > 340.0) and not points_outward(arrow, home)
 }
 
@@ -77,17 +83,23 @@ fn partners(seed: Int, count: Size, share: F64, spacing: F64) -> List<Destinatio
 }
 
 test "maps that send more to nearer destinations have no hooks or overlaps" {
-  _ = clean_layout(home, partners(each(0..10), each(3, 20), each(0.25, 1.0), 40.0), [])
+  _ = clean_layout(Request {
+    destinations: partners(each(0..10), each(3, 20), each(0.25, 1.0), 40.0),
+    max_width: 30.0,
+  })
 }
 
 test "a neighbor that gets any share of the flow has no hook or overlap" {
   near = to(each(45.0, 60.0, 70.0, 80.0, 110.0), 0.0, each(20, 100, 400, 2000))
-  _ = clean_layout(home, [near, to(400.0, each(0.0, 50.0, -200.0), 100)], [])
+  _ = clean_layout(Request {
+    destinations: [near, to(400.0, each(0.0, 50.0, -200.0), 100)],
+    max_width: 30.0,
+  })
 }
 
 test "crowding doesn't excuse a hook" {
   destinations = partners(each(0..12), 12, 0.1, 0.0)
-  _ = sound_layout(home, destinations, [], 50.0)
+  _ = sound_layout(Request { destinations, max_width: 50.0 })
 }
 
 type Offset = Int where -200 <= it <= 200
@@ -107,7 +119,7 @@ test "a destination that only rounding keeps from the origin has no hook" {
   (origin, angle) = (point(start, start), tau * F64(each(0..12)) / 12.0)
   near = to(start + step * angle.cos(), start + step * angle.sin(), 5)
   destinations = [near, to(start + 100.0, start + 10.0, 5)]
-  _ = sound_layout(origin, destinations, [], 20.0)
+  _ = sound_layout(Request { origin, destinations })
 }
 
 // The way bends at the corner of the obstacle, and leaves little room for a fork after that.
@@ -124,6 +136,11 @@ test "a channel that only a wider band would have to go round doesn't excuse a h
     block(-100.0, 100.0, -1.0, 295.0),
   ]
 
-  map = sound_layout(home, [to(1000.0, 50.0, 1), to(0.0, 300.0, 1)], obstacles, 0.1)
+  map = sound_layout(Request {
+    destinations: [to(1000.0, 50.0, 1), to(0.0, 300.0, 1)],
+    obstacles,
+    max_width: 0.1,
+  })
+
   expect points_outward(map.bands[1], home)
 }

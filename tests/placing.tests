@@ -1,9 +1,10 @@
 import flowmap { Clash, Label, LabeledMap, Labeling, Leader, point }
 import ./support/clash_rules { gap }
 import ./support/ink { Segment, crossings }
-import ./support/label_rules { from_home, label_of, sound_labels }
-import ./support/maps { block, due_east, page, pinned, to, usual }
+import ./support/label_rules { label_of, sound_labels }
+import ./support/maps { block, page, pinned, to, usual }
 import ./support/random_maps { any_labeling, crowded }
+import ./support/request { Request, due_east }
 
 fn leader_of(result: LabeledMap, i: Int) -> Segment {
   Leader { from, to } = label_of(result, i).leader else panic("it has a leader")
@@ -13,22 +14,22 @@ fn leader_of(result: LabeledMap, i: Int) -> Segment {
 fn length(line: Segment) -> F64 { (line.to - line.from).length() }
 
 test "a label with no room ahead goes elsewhere beside its destination" {
-  request = from_home(due_east, [block(404.0, -5.0, 500.0, 5.0)])
+  request = Request { ..due_east, obstacles: [block(404.0, -5.0, 500.0, 5.0)] }
   result = sound_labels(request, Labeling { labels: [usual], barring_obstacles: [0] })
   expect label_of(result, 0).leader is none and result.clashes == []
 }
 
 test "a label with no room beside its destination stays on the page, on a leader" {
   labeling = Labeling { labels: [usual], page: page(-50.0, -100.0, 410.0, 100.0) }
-  result = sound_labels(from_home(due_east), labeling)
+  result = sound_labels(due_east, labeling)
   expect label_of(result, 0).high().x <= 410.0 and result.clashes == []
   expect leader_of(result, 0).to == point(400.0, 0.0) and length(leader_of(result, 0)) <= 20.0
 }
 
 test "a label lies on an obstacle, unless that bars labels" {
-  request = from_home(due_east, [block(402.0, -200.0, 800.0, 200.0)])
+  request = Request { ..due_east, obstacles: [block(402.0, -200.0, 800.0, 200.0)] }
   ashore = sound_labels(request, Labeling { labels: [usual] })
-  expect ashore.labels == sound_labels(from_home(due_east), Labeling { labels: [usual] }).labels
+  expect ashore.labels == sound_labels(due_east, Labeling { labels: [usual] }).labels
   expect ashore.clashes == []
 
   barred = sound_labels(request, Labeling { labels: [usual], barring_obstacles: [0] })
@@ -38,7 +39,7 @@ test "a label lies on an obstacle, unless that bars labels" {
 
 test "the label with the smaller amount gives way, or the later one on a tie" {
   (first, second, winner) = each((10, 90, 1), (90, 10, 0), (50, 50, 0))
-  request = from_home([to(400.0, 20.0, first), to(400.0, -20.0, second)])
+  request = Request { destinations: [to(400.0, 20.0, first), to(400.0, -20.0, second)] }
   labeling = Labeling { labels: [usual, usual], page: page(410.0, -8.0, 474.0, 8.0) }
   result = sound_labels(request, labeling)
   expect label_of(result, winner).leader is not none
@@ -47,17 +48,17 @@ test "the label with the smaller amount gives way, or the later one on a tie" {
 
 test "a label finds a page that it only just fits" {
   labeling = Labeling { labels: [usual], page: page(423.3, 17.7, 483.3, 29.7) }
-  expect sound_labels(from_home(due_east), labeling).clashes == []
+  expect sound_labels(due_east, labeling).clashes == []
 }
 
 test "a label gives way to a pinned one and its leader, whatever their amounts" {
-  request = from_home([to(400.0, 0.0, 99), to(each(420.0, 440.0), 200.0, 1)])
+  request = Request { destinations: [to(400.0, 0.0, 99), to(each(420.0, 440.0), 200.0, 1)] }
   pin = each(pinned(415.0, -6.0), pinned(415.0, -200.0))
   expect sound_labels(request, Labeling { labels: [usual, pin] }).clashes == []
 }
 
 test "destinations in one place get a label each" {
-  request = from_home([to(400.0, 0.0, 60), to(400.0, 0.0, 40), to(300.0, 200.0, 0)])
+  request = Request { destinations: [to(400.0, 0.0, 60), to(400.0, 0.0, 40), to(300.0, 200.0, 0)] }
   result = sound_labels(request, Labeling { labels: [usual, usual, none] })
   expect result.labels[2] is none and result.clashes == []
 
@@ -74,14 +75,14 @@ test "destinations in one place get a label each" {
 test "a leader goes farther to avoid a band, but crosses it if it has to" {
   (top, must_cross) = each((100.0, false), (26.0, true))
   labeling = Labeling { labels: [usual], page: page(250.0, 0.0, 370.0, top) }
-  result = sound_labels(from_home(due_east), labeling)
+  result = sound_labels(due_east, labeling)
   expect (leader_of(result, 0).from.y < 30.0 * 17.5 / 24.0) == must_cross
   expect result.clashes == []
 }
 
 // The pinned label's leader runs up x = 420 to y = 20, between the first arrow and the page.
 test "a leader goes farther to avoid another leader" {
-  request = from_home([to(400.0, 10.0, 1), to(420.0, -200.0, 1)])
+  request = Request { destinations: [to(400.0, 10.0, 1), to(420.0, -200.0, 1)] }
   pin = Label { width: 2.0, height: 2.0, pinned_at: point(419.0, 20.0) }
   labeling = Labeling { labels: [usual, pin], page: page(440.0, -99.0, 999.0, 999.0) }
   result = sound_labels(request, labeling)
@@ -91,14 +92,14 @@ test "a leader goes farther to avoid another leader" {
 
 test "a label with nowhere to go still comes back, and is reported" {
   labeling = Labeling { labels: [usual], page: page(-50.0, -50.0, 50.0, 50.0) }
-  result = sound_labels(from_home(due_east), labeling)
-  expect result.labels == sound_labels(from_home(due_east), Labeling { labels: [usual] }).labels
+  result = sound_labels(due_east, labeling)
+  expect result.labels == sound_labels(due_east, Labeling { labels: [usual] }).labels
   expect result.clashes == [Clash { label: 0, other: :off_page }]
 }
 
 test "a label of any size comes back within six of its heights" {
   label = Label { width: each(1e-300, 1e-9, 60.0, 1e9), height: each(1e-300, 1e-9, 12.0, 1e9) }
-  result = from_home([to(400.1, 33.3, 1)]).with_labels(Labeling { labels: [label] })
+  result = Request { destinations: [to(400.1, 33.3, 1)] }.with_labels(Labeling { labels: [label] })
   expect gap(label_of(result, 0), point(400.1, 33.3)) <= 6.0 * label.height
 }
 
@@ -108,7 +109,7 @@ test "fifty labels on a spiral have no clashes, and few leaders" {
     to(500.0 + 40.0 * radius * angle.cos(), 30.0 * radius * angle.sin(), k + 1)
   })
 
-  result = sound_labels(from_home(destinations), Labeling { labels: List.filled(50, usual) })
+  result = sound_labels(Request { destinations }, Labeling { labels: List.filled(50, usual) })
   expect result.clashes == []
   expect result.labels.count(label => label?.leader is not none) <= 5
 }

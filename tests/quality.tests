@@ -5,33 +5,38 @@ import random
 import ./support/flow_rules { clean_layout }
 import ./support/maps { block, fan, home, to }
 import ./support/measures { trunk_count }
+import ./support/request { Request }
 
-test "destinations on one side share a trunk" {
-  expect trunk_count(clean_layout(home, fan, [])) == 1
+fn fair_layout(
+  destinations: [Destination],
+  obstacles: [Obstacle] = [],
+  max_width: F64 = 30.0,
+) -> FlowMap {
+  clean_layout(Request { destinations, obstacles, max_width })
 }
 
+test "destinations on one side share a trunk" { expect trunk_count(fair_layout(fan)) == 1 }
+
 test "destinations on opposite sides don't" {
-  expect trunk_count(clean_layout(home, [to(300.0, 0.0, 3), to(-300.0, 0.0, 1)], [])) == 2
+  expect trunk_count(fair_layout([to(300.0, 0.0, 3), to(-300.0, 0.0, 1)])) == 2
 }
 
 test "destinations in a line" {
-  _ = clean_layout(home, List.filled_by(8, i => to(100.0 * F64(i + 1), 0.0, 10)), [])
+  _ = fair_layout(List.filled_by(8, i => to(100.0 * F64(i + 1), 0.0, 10)))
 }
 
 test "destinations in a ring" {
   ring = List.filled_by(24, i => tau * F64(i) / 24.0)
-  _ = clean_layout(home, ring.map(angle => to(400.0 * angle.cos(), 400.0 * angle.sin(), 10)), [])
+  _ = fair_layout(ring.map(angle => to(400.0 * angle.cos(), 400.0 * angle.sin(), 10)))
 }
 
-test "two destinations in one place" {
-  _ = clean_layout(home, [to(400.0, 0.0, 5), to(400.0, 0.0, 5)], [])
-}
+test "two destinations in one place" { _ = fair_layout([to(400.0, 0.0, 5), to(400.0, 0.0, 5)]) }
 
 test "an obstacle dead ahead" {
   wall = Obstacle { outline: [point(300.0, -200.0), point(300.0, 200.0)] }
   obstacle =
     each(Obstacle.circle(point(300.0, 0.0), 120.0), block(250.0, -200.0, 350.0, 200.0), wall)
-  _ = clean_layout(home, fan, [obstacle])
+  _ = fair_layout(fan, [obstacle])
 }
 
 // Going round would take a band more than 900 from the origin's line.
@@ -44,19 +49,16 @@ fn goes_round(map: FlowMap) -> Bool {
 }
 
 test "a trunk takes a strait that's just wide enough, and goes round one that isn't" {
-  expect not goes_round(clean_layout(home, fan, strait(36.0)))
-  expect goes_round(clean_layout(home, fan, strait(24.0)))
+  expect not goes_round(fair_layout(fan, strait(36.0)))
+  expect goes_round(fair_layout(fan, strait(24.0)))
 }
 
 test "a thin band takes a strait that the widest couldn't" {
-  expect not goes_round(clean_layout(home, fan + [to(-300.0, 0.0, 150)], strait(15.0)))
+  expect not goes_round(fair_layout(fan + [to(-300.0, 0.0, 150)], strait(15.0)))
 }
 
 test "a channel that doubles back" {
-  _ = clean_layout(home, fan, [
-    block(150.0, -900.0, 170.0, 200.0),
-    block(300.0, -200.0, 320.0, 900.0),
-  ])
+  _ = fair_layout(fan, [block(150.0, -900.0, 170.0, 200.0), block(300.0, -200.0, 320.0, 900.0)])
 }
 
 test "an origin in a bay that opens away from the destinations" {
@@ -65,17 +67,17 @@ test "an origin in a bay that opens away from the destinations" {
     block(-100.0, 70.0, 100.0, 90.0),
     block(-100.0, -90.0, 100.0, -70.0),
   ]
-  _ = clean_layout(home, fan, bay)
+  _ = fair_layout(fan, bay)
 }
 
 test "ports on the coasts of an island" {
   ports = [to(300.0, 0.0, 4), to(400.0, 100.0, 2), to(500.0, 0.0, 3), to(450.0, -100.0, 1)]
-  _ = clean_layout(home, ports, [block(300.0, -100.0, 500.0, 100.0)])
+  _ = fair_layout(ports, [block(300.0, -100.0, 500.0, 100.0)])
 }
 
 test "an origin on the coast, with a destination behind the land" {
   destinations = [to(-500.0, 0.0, 4), to(60.0, 300.0, 2)]
-  _ = clean_layout(home, destinations, [block(-300.0, -100.0, 0.0, 100.0)])
+  _ = fair_layout(destinations, [block(-300.0, -100.0, 0.0, 100.0)])
 }
 
 test "only the arrow to a destination inside an obstacle lies on it" {
@@ -102,18 +104,18 @@ fn scattered(seed: Int, count: Size, island_count: Size) -> (List<Destination>, 
 
 test "scattered destinations among islands" {
   (destinations, islands) = scattered(each(0..20), 15, 4)
-  _ = clean_layout(home, destinations, islands)
+  _ = fair_layout(destinations, islands)
 }
 
 test "thinner bands don't bring overlaps, however thin they are" {
   (destinations, islands) = scattered(each(0..10), each(1, 4, 12), each(0, 6))
-  _ = clean_layout(home, destinations, islands, each(3.0, 0.3, 0.001))
+  _ = fair_layout(destinations, islands, each(3.0, 0.3, 0.001))
 }
 
 test "a thin band keeps off the corner that it rounds" {
-  _ = clean_layout(home, [to(1000.0, 50.0, 1)], [block(650.0, -150.0, 750.0, 50.0)], 3.0)
+  _ = fair_layout([to(1000.0, 50.0, 1)], [block(650.0, -150.0, 750.0, 50.0)], 3.0)
 }
 
 test "thin branches keep off each other in open water" {
-  _ = clean_layout(home, [to(1000.0, 50.0, 20), to(300.0, -100.0, 90)], [], 0.5)
+  _ = fair_layout([to(1000.0, 50.0, 20), to(300.0, -100.0, 90)], [], 0.5)
 }

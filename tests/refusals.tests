@@ -1,5 +1,4 @@
 import flowmap { Labeling, Obstacle, Options, layout, point }
-import ./support/label_rules { from_home }
 import ./support/maps { home, polygon, to, usual }
 import ./support/request { Request }
 
@@ -72,8 +71,11 @@ fn refusal(request: Request, labeling: Labeling) -> Text {
 }
 
 test "a call with several things wrong is refused for the first" {
-  var request =
-    from_home([to(400.0, 0.0, -1), to(0.0, 0.0, 5)], [polygon([(5.0, 5.0), (5.0, 5.0)])])
+  var request = Request {
+    destinations: [to(400.0, 0.0, -1), to(0.0, 0.0, 5)],
+    obstacles: [polygon([(5.0, 5.0), (5.0, 5.0)])],
+  }
+
   request.options.max_turn_degrees = 90.0
   labeling = Labeling { labels: [usual] }
   expect refusal(request, labeling) == "max_turn_degrees must be over 0 and under 90"

@@ -3,6 +3,7 @@ import random
 import ./support/flow_rules { sound_layout }
 import ./support/maps { home, polygon, to }
 import ./support/random_maps { crowded }
+import ./support/request { Request }
 
 // Few values, so that destinations often coincide or lie in a line.
 type Cell = Int where -4 <= it <= 4
@@ -34,15 +35,21 @@ test "any layout keeps the rules" (
     )
   }
 
-  _ = sound_layout(point(0.0, 25.0), destinations, obstacles, F64(width), options)
+  _ = sound_layout(Request {
+    origin: point(0.0, 25.0),
+    destinations,
+    obstacles,
+    max_width: F64(width),
+    options,
+  })
 }
 
-test "any crowded layout keeps the rules" (seed: Int) { _ = crowded(seed).sound_layout() }
+test "any crowded layout keeps the rules" (seed: Int) { _ = sound_layout(crowded(seed)) }
 
 // It's rare for the two branches of a fork to overlap, but they do in some of the last few.
 const seeds = List.filled_by(150, seed => seed) + [211, 494, 541, 752, 946, 960]
 
-test "these crowded layouts keep the rules" { _ = crowded(each(seeds)).sound_layout() }
+test "these crowded layouts keep the rules" { _ = sound_layout(crowded(each(seeds))) }
 
 // Otherwise the checks on overlaps could pass without having any to judge.
 test "those layouts have overlaps of every kind" {
@@ -68,7 +75,7 @@ test "those layouts have overlaps of every kind" {
 test "the least width may be anything from a billionth of the widest to all of it" {
   min_width = each(2000.0 * 1e-9, 0.01, 0.5, 7.0, 400.0, 1999.0, 2000.0)
   destinations = List.filled_by(6, i => to(900.0, 300.0 * F64(i) - 800.0, (100).pow(i)))
-  map = sound_layout(home, destinations, [], 2000.0, Options { min_width })
+  map = sound_layout(Request { destinations, max_width: 2000.0, options: Options { min_width } })
   expect map.bands[0].is_widened and map.bands[0].width == min_width
 }
 
@@ -85,17 +92,21 @@ test "no destinations give no bands" { expect layout(home, [], [], 20.0).bands.i
 test "the largest and smallest maps keep the rules" {
   unit = each(1e-49, 1e47)
   destinations = [to(900.0 * unit, 0.0, Int.max_value() - 1), to(800.0 * unit, 300.0 * unit, 1)]
-  _ = sound_layout(home, destinations, [], 20.0 * unit)
+  _ = sound_layout(Request { destinations, max_width: 20.0 * unit })
 }
 
 test "a destination right beside the origin keeps the rules" {
   destinations = [to(each(1e-300, 1e-9, 1.0), 0.0, 5), to(100.0, 10.0, 5)]
-  _ = sound_layout(home, destinations, [], 20.0)
+  _ = sound_layout(Request { destinations })
 }
 
 test "bands that are far wider than the map keep the rules" {
   destinations = [to(70.0, 0.0, 1), to(-50.0, 50.0, 1), to(0.0, -90.0, 1)]
-  _ = sound_layout(home, destinations, [], 5000.0, Options { min_width: 5000.0 })
+  _ = sound_layout(Request {
+    destinations,
+    max_width: 5000.0,
+    options: Options { min_width: 5000.0 },
+  })
 }
 
 test "a map that's as far out as its widths allow keeps the rules" {
@@ -105,11 +116,23 @@ test "a map that's as far out as its widths allow keeps the rules" {
   places = List.filled_by(10, _ => point(edge + 400.0 * rng.float(), edge + 400.0 * rng.float()))
   destinations = places[4..].map(at => to(at.x, at.y, rng.below(10).pow(rng.below(8))))
   obstacles = [Obstacle { outline: places[1..4] }]
-  _ = sound_layout(places[0], destinations, obstacles, max_width, Options { min_width })
+  _ = sound_layout(Request {
+    origin: places[0],
+    destinations,
+    obstacles,
+    max_width,
+    options: Options { min_width },
+  })
 }
 
 test "a band isn't pinched where it doubles back from an obstacle's corner" {
   (origin, destinations) = (point(0.0, 25.0), [to(50.0, -150.0, 0), to(50.0, 100.0, 0)])
   obstacles = [polygon([(-50.0, -25.0), (0.0, 25.0), (25.0, 0.0)])]
-  _ = sound_layout(origin, destinations, obstacles, 1.0, Options { max_turn_degrees: 1.0 })
+  _ = sound_layout(Request {
+    origin,
+    destinations,
+    obstacles,
+    max_width: 1.0,
+    options: Options { max_turn_degrees: 1.0 },
+  })
 }

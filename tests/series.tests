@@ -1,18 +1,19 @@
 // Maps that are drawn to one scale, by giving each the same `full_amount`.
 import flowmap { Clash, Destination, FlowMap, Labeling, Options, Problem }
 import random
-import ./support/label_rules { from_home, sound_labels }
+import ./support/flow_rules { sound_layout }
+import ./support/label_rules { sound_labels }
 import ./support/maps { pinned, to }
 import ./support/measures { trunk_count }
 import ./support/random_maps { any_labeling, crowded }
 import ./support/request { Request }
 
 fn year(destinations: [Destination], full_amount: Int = 100) -> Request {
-  Request { ..from_home(destinations), options: Options { full_amount } }
+  Request { destinations, options: Options { full_amount } }
 }
 
 fn clean_year(destinations: [Destination], full_amount: Int = 100) -> FlowMap {
-  map = year(destinations, full_amount).sound_layout()
+  map = sound_layout(year(destinations, full_amount))
   expect map.overlaps == []
   map
 }
@@ -39,7 +40,7 @@ test "bands and the legend follow the full amount, and the scale keeps the map's
 test "a full amount that's the total changes nothing" {
   map = clean_year(pair(30, 70))
   expect_widths(map, [6.0, 14.0, 20.0])
-  expect map == from_home(pair(30, 70)).layout()
+  expect map == Request { destinations: pair(30, 70) }.layout()
 }
 
 test "a band that the full amount makes too thin is widened and marked" {
@@ -99,7 +100,7 @@ test "the same amounts are refused or drawn by whether their branches join" {
   expect request.layout() fails :full_amount_too_small
 
   request.options.max_turn_degrees = 10.0
-  expect_widths(request.sound_layout(), [12.0, 12.0])
+  expect_widths(sound_layout(request), [12.0, 12.0])
 }
 
 // They're 40 degrees either side, so they join on the first try, and not with a smaller angle.
@@ -130,7 +131,7 @@ fn crowded_year(seed: Int) -> Request {
 }
 
 test "any crowded map keeps the rules, with a larger full amount" (seed: Int) {
-  _ = crowded_year(seed).sound_layout()
+  _ = sound_layout(crowded_year(seed))
 }
 
 test "labels keep their rules, with a larger full amount" {
@@ -149,7 +150,7 @@ fn is_drawn_when_tight(seed: Int) -> Bool {
     return false
   }
 
-  _ = tight.sound_layout()
+  _ = sound_layout(tight)
   true
 }
 

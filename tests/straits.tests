@@ -4,6 +4,7 @@ import random { Rng }
 import ./support/flow_rules { sound_layout }
 import ./support/maps { block, fence, home, polygon, to }
 import ./support/measures { reports }
+import ./support/request { Request }
 
 // A wall round the origin, with a mouth on its east side from y = `low` to y = `high`.
 fn harbor(low: F64, high: F64) -> Obstacle {
@@ -14,37 +15,52 @@ fn harbor(low: F64, high: F64) -> Obstacle {
 
 test "a lean year's band takes the harbor's mouth" {
   options = Options { full_amount: 1000 }
-  map = sound_layout(home, [to(400.0, 0.0, 100)], [harbor(50.0, 55.0)], 20.0, options)
+  map = sound_layout(Request {
+    destinations: [to(400.0, 0.0, 100)],
+    obstacles: [harbor(50.0, 55.0)],
+    options,
+  })
+
   expect map.bands[0].width == 2.0 and map.overlaps == []
 }
 
 test "a thin band takes the harbor's mouth, while a wide one stays inside" {
   destinations = [to(400.0, 0.0, 10), to(-100.0, 0.0, 90)]
-  expect sound_layout(home, destinations, [harbor(50.0, 55.0)], 20.0).overlaps == []
+  expect sound_layout(Request { destinations, obstacles: [harbor(50.0, 55.0)] }).overlaps == []
 }
 
 test "a band from a port on any of the harbor's own walls takes its mouth" {
   origin = each(point(-200.0, 0.0), point(0.0, 300.0), point(0.0, -300.0), point(200.0, -200.0))
   (low, options) = (each(-120.0, 0.0, 170.0), Options { full_amount: 1000 })
-  map = sound_layout(origin, [to(400.0, 0.0, 100)], [harbor(low, low + 4.0)], 20.0, options)
+  map = sound_layout(Request {
+    origin,
+    destinations: [to(400.0, 0.0, 100)],
+    obstacles: [harbor(low, low + 4.0)],
+    options,
+  })
+
   expect map.overlaps == []
 }
 
 test "a band from a port just inland takes the harbor's mouth" {
   quay = block(-600.0, -320.0, -150.0, 320.0)
   options = Options { full_amount: 1000 }
-  map = sound_layout(
-    point(-151.0, 0.0),
-    [to(400.0, 0.0, 100)],
-    [harbor(50.0, 55.0), quay],
-    20.0,
+  map = sound_layout(Request {
+    origin: point(-151.0, 0.0),
+    destinations: [to(400.0, 0.0, 100)],
+    obstacles: [harbor(50.0, 55.0), quay],
     options,
-  )
+  })
+
   expect reports(map) == [(0, :obstacle(1))]
 }
 
 test "a band that's too wide for the harbor's mouth is reported on the wall" {
-  map = sound_layout(home, [to(400.0, 0.0, 100)], [harbor(50.0, 55.0)], 20.0)
+  map = sound_layout(Request {
+    destinations: [to(400.0, 0.0, 100)],
+    obstacles: [harbor(50.0, 55.0)],
+  })
+
   expect reports(map) == [(0, :obstacle(0))]
 }
 
@@ -91,7 +107,13 @@ test "a band takes any channel that's twice its width, whatever the widest width
     full_amount: times,
   }
 
-  expect sound_layout(origin, [destination], shores, width * F64(times), options).overlaps == []
+  expect sound_layout(Request {
+    origin,
+    destinations: [destination],
+    obstacles: shores,
+    max_width: width * F64(times),
+    options,
+  }).overlaps == []
 }
 
 test "two bands of different widths each take their own strait" {
@@ -100,13 +122,22 @@ test "two bands of different widths each take their own strait" {
   })
 
   destinations = [to(600.0, 400.0, 2), to(600.0, -400.0, 10), to(-300.0, 0.0, 88)]
-  expect sound_layout(home, destinations, lagoons, 20.0, Options { min_width: 0.2 }).overlaps == []
+  expect sound_layout(Request {
+    destinations,
+    obstacles: lagoons,
+    options: Options { min_width: 0.2 },
+  }).overlaps == []
 }
 
 test "a band takes its strait, though a thinner one is walled in" {
   low = 20.0 * F64(each(0..10)) - 100.0
   obstacles = [harbor(low, low + 4.0)] + fence(block(-80.0, -20.0, -40.0, 20.0))
   options = Options { min_width: 0.1, full_amount: 10_000 }
-  map = sound_layout(home, [to(400.0, 130.0, 1000), to(-60.0, 0.0, 1)], obstacles, 20.0, options)
+  map = sound_layout(Request {
+    destinations: [to(400.0, 130.0, 1000), to(-60.0, 0.0, 1)],
+    obstacles,
+    options,
+  })
+
   expect map.overlaps.map(overlap => overlap.band) == [1]
 }

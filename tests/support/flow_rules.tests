@@ -1,15 +1,16 @@
 // The package's rules, written out plainly from what a caller can see.
-import flowmap { Band, Destination, FlowMap, Obstacle, Options, Point, layout }
+import flowmap { Band, Destination, FlowMap, Obstacle, Point }
 import ./ink { distance_to_segment }
 import ./measures { points_outward }
 import ./overlap_rules { expect_honest_overlaps }
+import ./request { Request }
 
 fn is_near(a: Point, b: Point, map: FlowMap) -> Bool {
   (a - b).length() <= 1e-4 * map.scale.min_width
 }
 
 // Walks down from the origin, and expects to reach every band and every destination just once.
-pub fn expect_sound_tree(map: FlowMap, destinations: [Destination]) {
+fn expect_sound_tree(map: FlowMap, destinations: [Destination]) {
   var waiting = List<Int>(), reached = List<Int>(), band_count = 0
   for i, band in map.bands {
     if band.parent is none { waiting.push(i) }
@@ -37,12 +38,8 @@ pub fn expect_sound_tree(map: FlowMap, destinations: [Destination]) {
 }
 
 // Measures each outline, so that what's drawn is checked as well as what's reported.
-pub fn expect_true_widths(
-  map: FlowMap,
-  destinations: [Destination],
-  max_width: F64,
-  options: Options,
-) {
+fn expect_true_widths(map: FlowMap, request: Request) {
+  Request { destinations, max_width, options, .. } = request
   min_width = options.min_width else (max_width / 20.0)
   expect map.scale.min_width == min_width and map.scale.max_width == max_width
 
@@ -94,7 +91,7 @@ fn expect_fitted_arrowhead(arrow: Band, map: FlowMap) {
   expect is_near(end + base * (arrow.width / 2.0 / base.length()), arrow.outline[count + 3], map)
 }
 
-pub fn expect_one_piece(map: FlowMap, origin: Point, destinations: [Destination]) {
+fn expect_one_piece(map: FlowMap, origin: Point, destinations: [Destination]) {
   for band in map.bands {
     expect band.outline.all(corner => corner.is_finite())
     if band.parent is none { expect band.centerline[0] == origin }
@@ -145,42 +142,24 @@ pub fn expect_no_hooks(map: FlowMap, origin: Point, obstacles: [Obstacle]) {
   }
 }
 
-fn expect_rules(
-  map: FlowMap,
-  origin: Point,
-  destinations: [Destination],
-  obstacles: [Obstacle],
-  max_width: F64,
-  options: Options = Options {},
-) {
-  expect_sound_tree(map, destinations)
-  expect_true_widths(map, destinations, max_width, options)
-  expect_one_piece(map, origin, destinations)
-  expect_no_hooks(map, origin, obstacles)
-  expect_honest_overlaps(map, obstacles)
+fn expect_rules(map: FlowMap, request: Request) {
+  expect_sound_tree(map, request.destinations)
+  expect_true_widths(map, request)
+  expect_one_piece(map, request.origin, request.destinations)
+  expect_no_hooks(map, request.origin, request.obstacles)
+  expect_honest_overlaps(map, request.obstacles)
 }
 
 // Lays out a map that should keep the rules.
-pub fn sound_layout(
-  origin: Point,
-  destinations: [Destination],
-  obstacles: [Obstacle],
-  max_width: F64,
-  options: Options = Options {},
-) -> FlowMap {
-  map = layout(origin, destinations, obstacles, max_width, options)
-  expect_rules(map, origin, destinations, obstacles, max_width, options)
+pub fn sound_layout(request: Request) -> FlowMap {
+  map = request.layout()
+  expect_rules(map, request)
   map
 }
 
 // Lays out a map that should keep the rules and have no overlaps.
-pub fn clean_layout(
-  origin: Point,
-  destinations: [Destination],
-  obstacles: [Obstacle],
-  max_width: F64 = 30.0,
-) -> FlowMap {
-  map = sound_layout(origin, destinations, obstacles, max_width)
+pub fn clean_layout(request: Request) -> FlowMap {
+  map = sound_layout(request)
   expect map.overlaps == []
   map
 }

@@ -1,7 +1,6 @@
 // The rules for labels, written out plainly from what a caller can see.
 import flowmap { Destination, FlowMap, Label, LabeledMap, Labeling, Leader, Obstacle, PlacedLabel }
 import ./clash_rules { Scene, corners, deep, gap, lies_on_band, light, nearest_point }
-import ./maps { home }
 import ./request { Request }
 
 pub fn label_of(result: LabeledMap, i: Int) -> PlacedLabel {
@@ -60,8 +59,4 @@ pub fn sound_labels(request: Request, labeling: Labeling) -> LabeledMap {
   Scene { request, labeling, result }.expect_honest_clashes()
   expect_same_picture(result, request, labeling.labels)
   result
-}
-
-pub fn from_home(destinations: [Destination], obstacles: [Obstacle] = []) -> Request {
-  Request { origin: home, destinations, obstacles, max_width: 20.0, options: flowmap.Options {} }
 }

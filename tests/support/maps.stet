@@ -32,8 +32,6 @@ pub fn lattice(columns: Size, rows: Size) -> List<Destination> {
   })
 }
 
-pub const due_east = [to(400.0, 0.0, 1)]
-
 pub const fan = [to(700.0, 150.0, 5), to(800.0, 0.0, 20), to(650.0, -120.0, 9), to(560.0, 30.0, 1)]
 
 pub const usual = Label { width: 60.0, height: 12.0 }
