@@ -1,52 +1,33 @@
-import ./course { Knot }
-import ./plane { distance, point, turned }
+import /tests/support/plans { forked, knot, overlaps_of, plan_of }
+import ./plane { point }
 import ./terrain { Obstacle }
 import ./tree { Tree }
 
-fn knot(x: F64, y: F64, degrees: F64 = 0.0) -> Knot {
-  Knot { at: point(x, y), heading: turned(point(1.0, 0.0), degrees.to_radians()) }
-}
-
-// Bands are from 1 to 10 wide.
-fn overlaps_of(
-  take tree: Tree,
-  take courses: List<List<Knot>>,
-  obstacles: [Obstacle] = [],
-) -> List<Overlap> {
-  scale = Scale.new(tree.amounts.sum(), 1.0, 10.0)
-  plan = Plan { origin: point(0.0, 0.0), scale, tree, courses }
-  find(plan, Terrain.new(obstacles), List.filled_by(plan.courses.size, i => Shape.of(plan, i)))
-}
-
-// A trunk runs east, and forks at x = 50.
-fn overlaps_of_fork(amounts: [Int], left: [Knot], right: [Knot]) -> List<Overlap> {
-  var tree = Tree.new(amounts)
-  _ = tree.join(0, 1)
-  overlaps_of(tree, [left, right, [knot(0.0, 0.0), knot(50.0, 0.0)]])
+// Each course is a trunk's, and they share a width of 10.
+fn overlaps_of_trunks(take courses: List<List<Knot>>, obstacles: [Obstacle] = []) -> List<Overlap> {
+  overlaps_of(plan_of(Tree.new(courses.map(_ => 1)), courses), Terrain.new(obstacles))
 }
 
 test "a clean fork has no overlaps, even if its branches are widened" {
   amounts = each([1, 1], [999, 1], [0, 0])
-  expect overlaps_of_fork(amounts, [knot(150.0, 40.0)], [knot(150.0, -40.0)]).is_empty()
+  expect overlaps_of(forked(amounts, [knot(150.0, 40.0)], [knot(150.0, -40.0)])).is_empty()
 }
 
 test "branches that leave a fork on the wrong sides cross, even if one is widened" {
   amounts = each([1, 1], [999, 1], [1, 999])
   [overlap] =
-    overlaps_of_fork(amounts, [knot(150.0, -40.0)], [knot(150.0, 40.0)]) else panic("not one")
+    overlaps_of(forked(amounts, [knot(150.0, -40.0)], [knot(150.0, 40.0)])) else panic("not one")
   expect overlap.band == 0 and overlap.other == :band(1) and 50.0 < overlap.at.x < 100.0
 }
 
 test "a widened branch that parts from the other and then crosses it is reported" {
   right = [knot(100.0, -30.0), knot(200.0, 60.0, 45.0)]
-  [overlap] = overlaps_of_fork([999, 1], [knot(300.0, 0.0)], right) else panic("not one")
+  [overlap] = overlaps_of(forked([999, 1], [knot(300.0, 0.0)], right)) else panic("not one")
   expect overlap.other == :band(1) and overlap.at.x > 100.0
 }
 
 test "a widened branch that parts from the other and is back on it in one step is reported" {
-  var tree = Tree.new([999, 1])
-  _ = tree.join(0, 1)
-  plan = Plan { origin: point(0.0, 0.0), scale: Scale.new(1000, 1.0, 10.0), tree, courses: [] }
+  plan = forked([999, 1], [], [])
   (y, has_parted) = each((-9.0, true), (-5.0, false))
   shapes = [
     Shape { width: 10.0, spine: [knot(50.0, 0.0), knot(300.0, 0.0)], arrowhead: none },
@@ -62,7 +43,7 @@ test "a widened branch that parts from the other and is back on it in one step i
 }
 
 test "a widened branch whose arrowhead never gets clear is reported" {
-  overlaps = overlaps_of_fork([999, 1], [knot(300.0, 0.0)], [knot(100.0, -4.5)])
+  overlaps = overlaps_of(forked([999, 1], [knot(300.0, 0.0)], [knot(100.0, -4.5)]))
   expect overlaps.map(overlap => overlap.other) == [:band(1)]
 }
 
@@ -70,13 +51,13 @@ test "trunks may share the origin, but no more" {
   east = [knot(0.0, 0.0), knot(100.0, 0.0)]
   north = [knot(0.0, 0.0, 90.0), knot(0.0, 100.0, 90.0)]
   close = [knot(0.0, 0.0, 20.0), knot(100.0, 40.0, 20.0)]
-  expect overlaps_of(Tree.new([1, 1]), [east, north]).is_empty()
-  expect overlaps_of(Tree.new([1, 1]), [east, close]).size == 1
+  expect overlaps_of_trunks([east, north]).is_empty()
+  expect overlaps_of_trunks([east, close]).size == 1
 }
 
 test "a bend that's too tight for its band lies on itself" {
   course = [knot(0.0, 0.0), knot(50.0, 0.0), knot(52.0, 2.0, 90.0), knot(52.0, 90.0, 90.0)]
-  [overlap] = overlaps_of(Tree.new([1]), [course]) else panic("not one")
+  [overlap] = overlaps_of_trunks([course]) else panic("not one")
   expect overlap.other == :itself and distance(overlap.at, point(50.0, 2.0)) < 6.0
 }
 
@@ -90,28 +71,27 @@ test "a band lies on an obstacle that it clips, covers or is inside, but not one
     Obstacle.circle(point(87.0, 7.0), 0.5),
   ]
 
-  overlaps = overlaps_of(Tree.new([1]), [[knot(0.0, 0.0), knot(100.0, 0.0)]], obstacles)
+  overlaps = overlaps_of_trunks([[knot(0.0, 0.0), knot(100.0, 0.0)]], obstacles)
   expect overlaps.size == 4
   expect [0, 2, 4, 5].all(i => overlaps.any(overlap => overlap.other == :obstacle(i)))
 }
 
 test "a squashed arrowhead doesn't reach what's behind it" {
   wall = Obstacle { outline: [point(-0.01, -50.0), point(-0.01, 50.0)] }
-  expect overlaps_of(Tree.new([1]), [[knot(0.0, 0.0), knot(0.02, 0.0)]], [wall]).is_empty()
+  expect overlaps_of_trunks([[knot(0.0, 0.0), knot(0.02, 0.0)]], [wall]).is_empty()
 }
 
 test "a band that folds at its fork doesn't reach the branch on the outside of the bend" {
-  var tree = Tree.new([1, 1])
-  _ = tree.join(0, 1)
-  trunk = [knot(0.0, 0.0), knot(50.0, 0.0), knot(52.0, -1.0, -50.0)]
-  overlaps = overlaps_of(tree, [[knot(170.0, -80.0, -30.0)], [knot(80.0, -120.0, -80.0)], trunk])
+  var plan = forked([1, 1], [knot(170.0, -80.0, -30.0)], [knot(80.0, -120.0, -80.0)])
+  plan.courses[2].push(knot(52.0, -1.0, -50.0))
+  overlaps = overlaps_of(plan)
   expect overlaps.map(overlap => (overlap.band, overlap.other)) == [(1, :band(2)), (2, :itself)]
 }
 
 // It heads east, turns left three times, and ends heading south at x = 60.
 fn looped(last_y: F64) -> List<Overlap> {
   turns = [knot(100.0, 0.0), knot(140.0, 40.0, 90.0), knot(100.0, 80.0, 180.0)]
-  overlaps_of(Tree.new([1]), [
+  overlaps_of_trunks([
     [knot(0.0, 0.0)] + turns + [knot(60.0, 40.0, 270.0), knot(60.0, last_y, 270.0)],
   ])
 }
@@ -129,12 +109,11 @@ test "an arrowhead lies on its own band once it's past the edge" {
 
 test "a band that doubles straight back lies on itself" {
   course = [knot(0.0, 0.0), knot(100.0, 0.0), knot(50.0, 0.0, 180.0)]
-  expect overlaps_of(Tree.new([1]), [course]).map(overlap => overlap.other) == [:itself]
+  expect overlaps_of_trunks([course]).map(overlap => overlap.other) == [:itself]
 }
 
 test "a band that folds in a single step lies on itself" {
-  scale = Scale.new(1, 1.0, 10.0)
-  plan = Plan { origin: point(0.0, 0.0), scale, tree: Tree.new([1]), courses: [] }
+  plan = plan_of(Tree.new([1]), [])
   drawn = Shape { width: 10.0, spine: [knot(0.0, 0.0), knot(0.1, 0.0, 2.5)], arrowhead: none }
   expect find(plan, Terrain.new([]), [drawn]).map(overlap => overlap.other) == [:itself]
 }
