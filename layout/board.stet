@@ -2,9 +2,9 @@
 import ./bounds { Bounds, Index }
 import ./drawing { Drawing }
 import ./label { Leader, PlacedLabel, box_of }
-import ./overlaps { cut, graze, rounding, slack }
+import ./overlaps { cut }
 import ./plane { Point, crossing }
-import ./scale { Scale }
+import ./scale { Scale, rounding }
 import ./shape { Shape, beside }
 import ./terrain { Terrain }
 import ./triangle { Triangle }
@@ -87,8 +87,8 @@ fn ink(drawn: Shape, scale: Scale) -> List<Triangle> {
   claim terminates
   claim never panics
 
-  spine = drawn.split(graze(scale)).1.spine
-  (half, margin) = (drawn.width / 2.0 - graze(scale), rounding * scale.min_width)
+  spine = drawn.split(scale.graze()).1.spine
+  (half, margin) = (drawn.width / 2.0 - scale.graze(), rounding * scale.min_width)
   var parts = List<[Point; 3]>()
   for step in 1..spine.size { parts.extend(cut(spine[step - 1], spine[step], half).parts) }
 
@@ -100,7 +100,7 @@ fn ink(drawn: Shape, scale: Scale) -> List<Triangle> {
 
     // A squashed one may be thinner than a graze, but a label can still lie right across it.
     if Triangle.of(head.left, head.point, head.right, margin) is some(triangle) {
-      triangles.push(triangle.with_margin(graze(scale)))
+      triangles.push(triangle.with_margin(scale.graze()))
     }
   }
 
@@ -137,7 +137,7 @@ pub type Reply = go_on | stop
 
 // Visits each of those once, until it's told to stop.
 pub fn Board.each_clash(self, number: Int, label: PlacedLabel, visit: fn(Clash) -> Reply) {
-  (box, depth) = (box_of(label), graze(@scale))
+  (box, depth) = (box_of(label), @scale.graze())
   if @page is some(page) and not page.grown(depth).contains(box) {
     if visit(Clash { label: number, other: :off_page }) == :stop { return }
   }
@@ -157,7 +157,7 @@ pub fn Board.each_clash(self, number: Int, label: PlacedLabel, visit: fn(Clash) 
 }
 
 fn Board.any_with_labels(self, number: Int, label: PlacedLabel, passes: fn(Clash) -> Bool) -> Bool {
-  depth = graze(@scale)
+  depth = @scale.graze()
   @label_index.any_in(extent(label), i => {
     other = @labels[i] else return false
     (box_of(label).overlaps(box_of(other), depth)
@@ -175,7 +175,7 @@ fn leads_through(label: PlacedLabel, other: PlacedLabel, depth: F64) -> Bool {
 
 fn Board.any_band_under(self, box: Bounds, passes: fn(Int) -> Bool) -> Bool {
   // A label that's next to a point could otherwise hide between two triangles.
-  probe = box.merged(Bounds.of([box.center()]).grown(slack(@scale)))
+  probe = box.merged(Bounds.of([box.center()]).grown(@scale.slack()))
   var found = List<Int>()
   @patch_index.any_in(probe, i => {
     Patch { band, triangle } = @patches[i]

@@ -1,7 +1,6 @@
 // Which of the places for waypoints are worth trying a leg between. places.stet chooses the places.
 import math { tau }
 import ./bounds { Bounds, Index }
-import ./course { clearance }
 import ./places { corner_places }
 import ./plane { Point, point, turned }
 import ./scale { Scale }
@@ -55,7 +54,7 @@ pub fn Chart.new(terrain: Terrain, take places: List<Point>, few: Int = few_plac
 
 // Has places at the obstacles' corners, with room for the widest band, and then the `extra` ones.
 pub fn Chart.for_scale(terrain: Terrain, scale: Scale, extra: [Point] = []) -> Chart {
-  Chart.new(terrain, corner_places(terrain, clearance(scale, scale.max_width)) + extra)
+  Chart.new(terrain, corner_places(terrain, scale.clearance(scale.max_width)) + extra)
 }
 
 // Returns the nearest place in each direction from a point. Unless `may_cross`, it has to be in

@@ -35,21 +35,6 @@ pub spec fn Plan.ends_at(self, targets: [Point]) -> Bool {
 
 pub spec fn Plan.has(self, branch: Int) -> Bool { @is_complete() and 0 <= branch < @courses.size }
 
-// The space that a band tries to leave between itself and anything else.
-pub fn gap(scale: Scale) -> F64 { scale.min_width + scale.max_width / 20.0 }
-
-// The room that a band needs on each side of its middle.
-pub fn clearance(scale: Scale, band_width: F64) -> F64 { band_width / 2.0 + gap(scale) }
-
-// How far the trunks run straight from the origin, where they lie on each other.
-pub fn hub_radius(scale: Scale) -> F64 { scale.max_width / 2.0 }
-
-pub fn arrowhead_width(scale: Scale, band_width: F64) -> F64 {
-  1.6 * band_width + 3.0 * scale.min_width
-}
-
-pub fn arrowhead_length(scale: Scale, band_width: F64) -> F64 { band_width + 4.0 * scale.min_width }
-
 pub fn Plan.width(self, branch: Int) -> F64 { @scale.drawn_width(@tree.branches[branch].amount) }
 
 pub fn Plan.end(self, branch: Int) -> Knot { @courses[branch][@courses[branch].size - 1] }

@@ -1,7 +1,6 @@
 // The flow from an origin on land has to lie on that land, and a toll for that would buy any detour
 // that saved a step of it. So a leg that gets to the sea near the origin counts as starting there.
 import ./ground { Ground, passages }
-import ./overlaps { graze, slack }
 import ./plane { Point, crossing, direction, distance }
 import ./scale { Scale }
 import ./shape { Shape }
@@ -21,13 +20,13 @@ pub fn Homeland.of(
   claim terminates
   claim never panics
 
-  border = border_at(origin, graze(scale), terrain)
+  border = border_at(origin, scale.graze(), terrain)
   var obstacles = terrain.obstacles_at(origin)
   for obstacle in border { obstacles.push_unique(obstacle) }
-  if border.is_empty() and terrain.is_on_edges_of(obstacles, origin, slack(scale)) { return none }
+  if border.is_empty() and terrain.is_on_edges_of(obstacles, origin, scale.slack()) { return none }
 
   // Within a graze of the sea, a trunk can leave with no overlap, so its ground is empty.
-  if border.is_empty() and terrain.is_on_edges_of(obstacles, origin, graze(scale)) {
+  if border.is_empty() and terrain.is_on_edges_of(obstacles, origin, scale.graze()) {
     ground = Ground { owner: :origin, obstacles, center: origin, radius: 0.0 }
     return Homeland { origin, site: Site { ground, reach: scale.min_width, exits: [] }, scale }
   }
@@ -84,7 +83,7 @@ pub fn Homeland.launch(self, to: Point, terrain: Terrain) -> Point {
   var ashore = 0.0
   for edge in terrain.edges_along(@origin, end) {
     share = crossing(@origin, end, edge.from, edge.to) else continue
-    if @includes(edge.obstacle) { ashore = max(ashore, share * length + slack(@scale)) }
+    if @includes(edge.obstacle) { ashore = max(ashore, share * length + @scale.slack()) }
   }
 
   @origin + heading * ashore
@@ -98,7 +97,7 @@ pub fn Homeland.has(self, at: Point, terrain: Terrain) -> Bool {
   claim never panics
 
   under = terrain.obstacles_at(at).filter(each => @includes(each))
-  not terrain.is_on_edges_of(under, at, graze(@scale))
+  not terrain.is_on_edges_of(under, at, @scale.graze())
 }
 
 // Whether a band's middle crosses a shore of this land, other than near the origin.

@@ -1,7 +1,5 @@
 // An arrow to a destination on land, and which of that site's exits it does best to come in by.
-import ./course { clearance }
 import ./job { Job, is_valid }
-import ./overlaps { graze }
 import ./plane { Point, direction, distance }
 import ./routes { Routes }
 import ./scale { Scale }
@@ -22,11 +20,11 @@ pub fn Landfall.of(job: Job, tip: Int, scale: Scale) -> Landfall? {
   if not scale.holds(amount) { return none }
 
   obstacles = job.terrain.obstacles_at(target)
-  if job.terrain.is_on_edges_of(obstacles, target, graze(scale)) { return none }
+  if job.terrain.is_on_edges_of(obstacles, target, scale.graze()) { return none }
 
   (toward, width) = (direction(target, job.origin), scale.drawn_width(amount))
   site = try Site.of_destination(target, obstacles, toward, width, scale, job.terrain)
-  Landfall { tip, site, room: clearance(scale, width) }
+  Landfall { tip, site, room: scale.clearance(width) }
 }
 
 // Finding a way is slow. So the likeliest exits go first, and one is skipped if it couldn't win

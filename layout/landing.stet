@@ -1,7 +1,7 @@
 // An arrow to a destination on land has to lie on that land, and a toll for that would buy any
 // detour that saved a step of it. So the land near the destination is free, and the arrow is
 // steered by sea to a landing, from which it goes straight in.
-import ./course { Plan, hub_radius }
+import ./course { Plan }
 import ./ground { Ground }
 import ./job { is_valid }
 import ./landfall { Landfall }
@@ -55,7 +55,7 @@ pub fn add_landings(edit routes: Routes, setting: Setting, may_share: Bool) -> M
     grounds[tip] = Ground { ..ground, obstacles }
     way = routes.way_from(at, arrow.room)
     spare = distance(ground.center, job.origin) - distance(ground.center, at)
-    if way.next == origin_waypoint and spare < hub_radius(scale) {
+    if way.next == origin_waypoint and spare < scale.hub_radius() {
       // There's no room for a landing between the origin and the shore.
       routes.land(tip, origin_waypoint)
     } else {

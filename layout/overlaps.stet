@@ -1,20 +1,11 @@
 // Finds what overlaps in the finished picture, by cutting each band into triangles.
 import ./bounds { Bounds, Index }
-import ./course { Knot, Plan, hub_radius }
+import ./course { Knot, Plan }
 import ./plane { Point, crossing, distance, distance_to_segment }
-import ./scale { Scale }
+import ./scale { Scale, rounding }
 import ./shape { Arrowhead, Shape, beside }
 import ./terrain { Terrain }
 import ./triangle { Triangle }
-
-// This share of `min_width` is more than rounding could move a point by.
-pub const rounding = 1e-5
-
-// An overlap that's no deeper than this is too thin to see.
-pub fn graze(scale: Scale) -> F64 { scale.min_width / 10.0 }
-
-// Things that are no farther apart than this are touching.
-pub fn slack(scale: Scale) -> F64 { 3.0 * rounding * scale.min_width }
 
 // What a band lies on. A band lies on itself if it loops, or bends too tightly for its width.
 pub type Obstruction = band(Int) | obstacle(Int) | itself
@@ -74,7 +65,7 @@ fn Mesh.of(drawn: Shape, scale: Scale) -> Mesh {
   claim terminates
   claim never panics except ["deep recursion"]
 
-  trim = graze(scale)
+  trim = scale.graze()
   margin = scale.min_width * rounding
   half = drawn.width / 2.0 - trim
 
@@ -135,9 +126,9 @@ pub fn cut(from: Knot, to: Knot, half: F64) -> Cut {
 fn Mesh.obstacles_under(self, terrain: Terrain, scale: Scale) -> Map<Int, Point> {
   var found = Map<Int, Point>()
   for Piece { triangle, .. } in @pieces {
-    for edge in terrain.edges_in(Bounds.of(triangle.corners).grown(slack(scale))) {
+    for edge in terrain.edges_in(Bounds.of(triangle.corners).grown(scale.slack())) {
       at = triangle.touch_segment(edge.from, edge.to) else continue
-      if distance_to_segment(at, @start.0, @start.1) > slack(scale) { found[edge.obstacle] = at }
+      if distance_to_segment(at, @start.0, @start.1) > scale.slack() { found[edge.obstacle] = at }
     }
 
     for obstacle in terrain.obstacles_at(triangle.center()) { found[obstacle] = triangle.center() }
@@ -156,10 +147,10 @@ fn excuse_hub(edit under: Map<Int, Point>, trunk: Shape, terrain: Terrain, scale
 
   if under.is_empty() { return }
 
-  (middle, rest) = trunk.split(hub_radius(scale))
+  (middle, rest) = trunk.split(scale.hub_radius())
   under_rest = Mesh.of(rest, scale).obstacles_under(terrain, scale)
   under.retain((obstacle, _) => {
-    under_rest.has(obstacle) or terrain.is_entered(obstacle, middle, graze(scale), slack(scale))
+    under_rest.has(obstacle) or terrain.is_entered(obstacle, middle, scale.graze(), scale.slack())
   })
 }
 

@@ -1,7 +1,7 @@
 // A smooth curve swings wide of a long, straight leg. In a sea of islands it then runs over some,
 // and relaxing can't ease it off one without pushing it onto another. So such a leg gets a knot
 // near each end, which pins the curve to it. Relaxing drops those that it can do without.
-import ./course { Knot, Plan, arrowhead_length }
+import ./course { Knot, Plan }
 import ./curve
 import ./plane { Point, direction, distance }
 import ./relax { keeps_ends }
@@ -47,7 +47,7 @@ fn pins_between(from: Knot, to: Knot, width: F64, scale: Scale, terrain: Terrain
   claim never panics except ["deep recursion"]
 
   // This leaves room for any band to turn onto the leg, and for its arrowhead.
-  inset = 3.0 * scale.max_width + arrowhead_length(scale, scale.max_width)
+  inset = 3.0 * scale.max_width + scale.arrowhead_length(scale.max_width)
   if distance(from.at, to.at) < 3.0 * inset or scrapes(from.at, to.at, width, terrain) { return [] }
 
   steps = curve.flatten([from, to], scale.min_width)

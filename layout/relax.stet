@@ -2,7 +2,7 @@
 // each round, and keeps a change only if it makes no hook and the picture scores better. The tree
 // stays as it is, apart from which side of a fork each branch takes.
 import ./bounds { Index }
-import ./course { Plan, gap }
+import ./course { Plan }
 import ./ground { Ground }
 import ./lineage { Lineage }
 import ./outward { Limits }
@@ -248,7 +248,7 @@ fn Relaxer.score(self, plan: Plan, family: [Int], sketches: [Sketch], limit: F64
         * sketch.clash(sketches[j], @kinship(plan, family[i], family[j]), plan.scale)
     }
 
-    for other in @index.touching(sketch.bounds.grown(gap(plan.scale))) {
+    for other in @index.touching(sketch.bounds.grown(plan.scale.gap())) {
       if score >= limit { return score }
       if family.has(other) { continue }
       score += @pressure

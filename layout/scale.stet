@@ -38,3 +38,27 @@ pub fn Scale.drawn_width(self, amount: Int) -> F64 {
 
   if @needs_widening(amount) { @min_width } else { @true_width(amount) }
 }
+
+// The space that a band tries to leave between itself and anything else.
+internal fn Scale.gap(self) -> F64 { @min_width + @max_width / 20.0 }
+
+// The room that a band needs on each side of its middle.
+internal fn Scale.clearance(self, band_width: F64) -> F64 { band_width / 2.0 + @gap() }
+
+// How far the trunks run straight from the origin, where they lie on each other.
+internal fn Scale.hub_radius(self) -> F64 { @max_width / 2.0 }
+
+internal fn Scale.arrowhead_width(self, band_width: F64) -> F64 {
+  1.6 * band_width + 3.0 * @min_width
+}
+
+internal fn Scale.arrowhead_length(self, band_width: F64) -> F64 { band_width + 4.0 * @min_width }
+
+// This share of `min_width` is more than rounding could move a point by.
+pub const rounding = 1e-5
+
+// An overlap that's no deeper than this is too thin to see.
+internal fn Scale.graze(self) -> F64 { @min_width / 10.0 }
+
+// Things that are no farther apart than this are touching.
+internal fn Scale.slack(self) -> F64 { 3.0 * rounding * @min_width }

@@ -1,5 +1,5 @@
 // Gives a branch's course its thickness.
-import ./course { Knot, Plan, arrowhead_length, arrowhead_width, hub_radius }
+import ./course { Knot, Plan }
 import ./curve
 import ./plane { Point, distance }
 
@@ -100,7 +100,7 @@ pub fn spine_knots(plan: Plan, branch: Int) -> List<Knot> {
     knots.insert(0, start_in_fork(plan, branch, parent))
   } else {
     heading = knots[0].heading
-    length = min(hub_radius(plan.scale), distance(plan.origin, knots[1].at) / 2.0)
+    length = min(plan.scale.hub_radius(), distance(plan.origin, knots[1].at) / 2.0)
     knots.insert(1, Knot { at: plan.origin + heading * length, heading })
   }
 
@@ -122,14 +122,14 @@ pub fn arrowhead(plan: Plan, branch: Int) -> Arrowhead? {
   tip = plan.end(branch)
   length = max(head_length(plan, branch), least_arrowhead * plan.scale.min_width)
   base = behind(tip, length)
-  half = arrowhead_width(plan.scale, plan.width(branch)) / 2.0
+  half = plan.scale.arrowhead_width(plan.width(branch)) / 2.0
   Arrowhead { left: beside(base, half), point: tip.at, right: beside(base, -half) }
 }
 
 // An arrowhead near the origin is shortened, so that some band is left to show the amount.
 fn head_length(plan: Plan, branch: Int) -> F64 {
   range = distance(plan.origin, plan.end(branch).at)
-  min(arrowhead_length(plan.scale, plan.width(branch)), range / 2.0)
+  min(plan.scale.arrowhead_length(plan.width(branch)), range / 2.0)
 }
 
 fn behind(knot: Knot, length: F64) -> Knot { Knot { ..knot, at: knot.at - knot.heading * length } }

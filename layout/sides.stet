@@ -1,6 +1,6 @@
 // A branch that leaves its fork on the wrong side can't be nudged to the other, since it would have
 // to go through its sibling's end. This takes it there in one move.
-import ./course { Knot, Plan, arrowhead_length, arrowhead_width, clearance }
+import ./course { Knot, Plan }
 import ./outward { Limits }
 import ./plane { direction, distance }
 import ./relax { keeps_ends }
@@ -39,14 +39,14 @@ fn alongside(plan: Plan, long: Int, short: Int, side: F64) -> List<Knot> {
 
   Shape { width, spine, .. } = Shape.of(plan, short)
   (start, end) = (spine[0].at, plan.end(long))
-  offset = arrowhead_width(plan.scale, width) / 2.0 + clearance(plan.scale, plan.width(long))
+  offset = plan.scale.arrowhead_width(width) / 2.0 + plan.scale.clearance(plan.width(long))
   passing = [spine[spine.size / 2], spine[spine.size - 1]].map(knot => Knot {
     ..knot,
     at: beside(knot, side * offset),
   })
 
   // A knot that's too near the end would only make a hook.
-  room = 2.0 * arrowhead_length(plan.scale, plan.width(long))
+  room = 2.0 * plan.scale.arrowhead_length(plan.width(long))
   knots = passing[..].filter(knot => distance(start, knot.at) + room < distance(start, end.at))
   passed = distance(start, plan.end(short).at) + offset
   course = plan.courses[long]

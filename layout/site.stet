@@ -5,7 +5,6 @@
 // thousands of destinations, and each try looks at them afresh, so each only looks along a few
 // rays. Its arrow goes straight in along one, and needs room there for its arrowhead.
 import math { tau }
-import ./course { arrowhead_length, clearance, hub_radius }
 import ./ground { Ground, Owner }
 import ./places { roomiest_place, standoff }
 import ./plane { Point, direction, distance, turned }
@@ -39,8 +38,8 @@ data Exit { at: Point, range: F64 }
 // The land that a band may cross beyond its leeway.
 fn margin(owner: Owner, width: F64, scale: Scale) -> F64 {
   match owner {
-    :origin => hub_radius(scale)
-    :destination => arrowhead_length(scale, width)
+    :origin => scale.hub_radius()
+    :destination => scale.arrowhead_length(width)
   }
 }
 
@@ -59,7 +58,7 @@ fn Site.of(
   nearest = try exits.min_by(exit => exit.range)
   reach = leeway * nearest.range + margin(owner, width, scale)
   Site {
-    ground: Ground { owner, obstacles, center, radius: reach + 2.0 * clearance(scale, width) },
+    ground: Ground { owner, obstacles, center, radius: reach + 2.0 * scale.clearance(width) },
     reach,
     exits: exits.filter(exit => exit.range <= reach).map(exit => exit.at),
   }
@@ -78,7 +77,7 @@ pub fn Site.of_origin(
   claim never panics
 
   width = scale.drawn_width(min(scale.total, scale.full_amount))
-  room = clearance(scale, width)
+  room = scale.clearance(width)
   var exits = List<Exit>(), shores = List<Point>(), reach = F64.infinity()
   for edge in terrain.edges.sorted_by(each => each.distance(origin)) {
     if edge.distance(origin) > reach { break }
@@ -152,7 +151,7 @@ fn first_exit(from: Point, heading: Point, width: F64, scale: Scale, terrain: Te
   claim terminates
   claim never panics
 
-  (room, least) = (clearance(scale, width), 1.5 * arrowhead_length(scale, width))
+  (room, least) = (scale.clearance(width), 1.5 * scale.arrowhead_length(width))
   for range in terrain.shores_along(from, heading) {
     for slant in 1..=max_slant {
       at = from + heading * max(range + standoff * room * F64(slant), least)

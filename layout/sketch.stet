@@ -1,7 +1,7 @@
 // A rough, cheap stand-in for a band's shape, with scores for how bad it looks. Each score is a
 // length: how much longer the widest band could fairly be made to be rid of the fault.
 import ./bounds { Bounds }
-import ./course { Plan, gap, hub_radius }
+import ./course { Plan }
 import ./curve { Curve }
 import ./ground { Ground, Passage, passages }
 import ./plane {
@@ -60,7 +60,7 @@ pub fn Sketch.of(plan: Plan, branch: Int, ease: F64) -> Sketch {
     origin = knots.remove(0).at
     hub = stroke(origin, knots[0].at, radius)
     if plan.tree.branches[branch].end is :fork(_, _) {
-      strain += 4.0 * overlap_weight * (hub_radius(plan.scale) - distance(origin, knots[0].at))
+      strain += 4.0 * overlap_weight * (plan.scale.hub_radius() - distance(origin, knots[0].at))
     }
   }
 
@@ -145,7 +145,7 @@ pub fn Sketch.clash(self, other: Sketch, kinship: Kinship, scale: Scale) -> F64 
   claim terminates
   claim never panics
 
-  wanted = gap(scale)
+  wanted = scale.gap()
   var score = 0.0
   if @hub is some(mine) and other.hub is some(theirs) {
     score += hub_clash(mine, theirs, wanted) + hub_clash(theirs, mine, wanted)
@@ -199,7 +199,7 @@ pub fn Sketch.obstruction(self, terrain: Terrain, grounds: [Ground], scale: Scal
   claim terminates
   claim never panics
 
-  wanted = 2.0 * gap(scale)
+  wanted = 2.0 * scale.gap()
   if terrain.is_clear_of(@bounds.grown(wanted)) { return 0.0 }
 
   var score = 0.0
@@ -221,7 +221,7 @@ fn Stroke.obstruction(self, terrain: Terrain, ignored: [Int], scale: Scale) -> F
   claim terminates
   claim never panics
 
-  wanted = 2.0 * gap(scale)
+  wanted = 2.0 * scale.gap()
   reach = @radius + wanted
   fit = terrain.fit(@from, @to, reach, ignored)
   trespass = 2.0 * fit.buried + F64(fit.crossings) * scale.max_width

@@ -3,7 +3,7 @@
 // bends at each waypoint, until it meets another at a gentle enough angle.
 part sweep_rules
 
-import ./course { Knot, Plan, arrowhead_length, clearance, gap, hub_radius }
+import ./course { Knot, Plan }
 import ./plane { Point, direction, distance, point, turn_between, turned }
 import ./routes { Routes, Way, Waypoint, origin_waypoint }
 import ./tolls { toll_slack }
@@ -137,12 +137,12 @@ fn Sweep.start_branch(edit self, edit plan: Plan, end: Point, landing: Int?) {
 
   width = plan.width(branch)
   var way = match landing {
-    some(next) => @routes.way_by(next, end, clearance(plan.scale, width))
-    none => @routes.way_from(end, clearance(plan.scale, width))
+    some(next) => @routes.way_by(next, end, plan.scale.clearance(width))
+    none => @routes.way_from(end, plan.scale.clearance(width))
   }
 
   // A bend this close to the end would only be a kink.
-  while way.next != origin_waypoint and distance(end, @next_place(way)) < gap(plan.scale) {
+  while way.next != origin_waypoint and distance(end, @next_place(way)) < plan.scale.gap() {
     decreases way.next
 
     way = @routes.waypoints[way.next].way
@@ -150,8 +150,8 @@ fn Sweep.start_branch(edit self, edit plan: Plan, end: Point, landing: Int?) {
 
   plan.courses.push([Knot { at: end, heading: direction(@next_place(way), end) }])
   room = match plan.tree.branches[branch].end {
-    :tip(_) => 2.0 * arrowhead_length(plan.scale, width)
-    :fork(_, _) => clearance(plan.scale, width)
+    :tip(_) => 2.0 * plan.scale.arrowhead_length(width)
+    :fork(_, _) => plan.scale.clearance(width)
   }
 
   @add_front(edit plan, branch, way, room * @roominess)
@@ -186,7 +186,7 @@ fn Sweep.add_front(edit self, edit plan: Plan, branch: Size, whole_way: Way, tak
     way = @add_bend(edit plan, branch, way)
   }
 
-  if way.next == origin_waypoint and distance(from, plan.origin) - room < hub_radius(plan.scale) {
+  if way.next == origin_waypoint and distance(from, plan.origin) - room < plan.scale.hub_radius() {
     return make_trunk(edit plan, branch)
   }
 
@@ -352,7 +352,7 @@ fn Sweep.is_clear(self, plan: Plan, a: Front, b: Front, fork: Point) -> Bool {
   if @landing_of(a) is not none { return true }
 
   for front in [a, b] {
-    room = clearance(plan.scale, plan.width(front.branch))
+    room = plan.scale.clearance(plan.width(front.branch))
     alone = @routes.toll_to(front.way.next, front.at, room)
 
     // Rounding can put a fork right on the origin, and then its legs pay as any to there do.
@@ -367,10 +367,10 @@ fn Sweep.is_clear(self, plan: Plan, a: Front, b: Front, fork: Point) -> Bool {
 
   way = @routes.way_from(
     fork,
-    clearance(plan.scale, max(plan.width(a.branch), plan.width(b.branch))),
+    plan.scale.clearance(max(plan.width(a.branch), plan.width(b.branch))),
   )
   way.toll <= a.way.toll + b.way.toll + toll_slack
-    and way.length <= min(a.way.length, b.way.length) + gap(plan.scale)
+    and way.length <= min(a.way.length, b.way.length) + plan.scale.gap()
 }
 
 fn Sweep.join(edit self, edit plan: Plan, front: Size, other: Size, at: Point) {
@@ -408,7 +408,7 @@ fn Sweep.bend(edit self, edit plan: Plan, front: Size) {
   branch = @fronts[front].branch
   way = @add_bend(edit plan, branch, @fronts[front].way)
   @retire(front)
-  @add_front(edit plan, branch, way, gap(plan.scale))
+  @add_front(edit plan, branch, way, plan.scale.gap())
 }
 
 fn Sweep.retire(edit self, front: Size) {

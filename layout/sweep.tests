@@ -19,7 +19,7 @@ fn swept(
   tree = Tree.new(targets.map(_ => 1))
   var plan = Plan { origin: point(0.0, 0.0), scale, tree, courses: [] }
   terrain = Terrain.new(obstacles)
-  room = clearance(scale, 2.0)
+  room = scale.clearance(2.0)
   linked = Chart.new(terrain, corner_places(terrain, room), few_places)
   routes = Routes.new(terrain, plan.origin, targets, linked, room)
   grow(edit plan, targets, routes, max_turn, roominess: 1.0)
@@ -79,7 +79,7 @@ test "a destination that has no room for a fork gets its own trunk" {
 
 test "a fork is never inside an arrowhead" {
   plan = swept([point(each(4.0, 5.0, 50.0), 0.0), point(100.0, 0.0)])
-  expect plan.end(2).at.x < plan.end(0).at.x - arrowhead_length(plan.scale, plan.width(0))
+  expect plan.end(2).at.x < plan.end(0).at.x - plan.scale.arrowhead_length(plan.width(0))
 }
 
 test "branches join behind an obstacle, and go round it as one" {
