@@ -1,10 +1,10 @@
 // A single try, which runs the steps in order: route, land, sweep, relax and draw.
+import ./anchors
 import ./course { Plan }
 import ./drawing { Drawing, is_for }
 import ./job { is_valid, serves }
 import ./landing
 import ./outward { Limits }
-import ./pins
 import ./relax { Terms }
 import ./routes { Routes }
 import ./scale { Scale }
@@ -55,7 +55,7 @@ pub fn run(setting: Setting, approach: Approach) -> Attempt? {
   grounds = landing.all_grounds(plan, ends, homeland?.site.ground, job.terrain)
   match steering {
     :tight(_) => strait.tighten(edit plan, job.terrain, grounds)
-    :loose => if chart.is_crowded { pins.pin(edit plan, job.terrain) }
+    :loose => if chart.has_many_places { anchors.add(edit plan, job.terrain) }
   }
 
   terms = Terms { limits: Limits.of(plan), grounds, is_strict: steering is :tight(_) }

@@ -15,11 +15,11 @@ const sector_count = 8
 // land. Without a limit, each place on a coast would look at all that are behind it.
 const max_hidden = 6
 
-// `links` has each place's neighbors. Unless the chart is crowded, those are all of the places.
+// `links` has each place's neighbors. Unless there are many places, those are all of them.
 pub type Chart {
   pub readonly places: List<Point>,
   pub readonly links: List<List<Int>>,
-  pub readonly is_crowded: Bool,
+  pub readonly has_many_places: Bool,
   index: Index,
 }
   claim @index.count() == @places.size and @links.size == @places.size
@@ -36,7 +36,7 @@ pub fn Chart.new(terrain: Terrain, take places: List<Point>, few: Int = few_plac
   index = Index.new(places.map(at => Bounds.of([at])))
   if places.size <= few {
     links = List.filled(places.size, List.filled_by(places.size, place => place))
-    return Chart { places, links, is_crowded: false, index }
+    return Chart { places, links, has_many_places: false, index }
   }
 
   var links = List.filled(places.size, List<Int>())
@@ -49,7 +49,7 @@ pub fn Chart.new(terrain: Terrain, take places: List<Point>, few: Int = few_plac
     }
   }
 
-  Chart { places, links, is_crowded: true, index }
+  Chart { places, links, has_many_places: true, index }
 }
 
 // Has places at the obstacles' corners, with room for the widest band, and then the `extra` ones.

@@ -24,7 +24,7 @@ test "the ends of a channel are linked, whatever is behind its shores" {
 
 test "a few places are all linked" {
   chart = Chart.new(Terrain.new([]), row(point(0.0, 0.0), point(1.0, 0.0), 3))
-  expect not chart.is_crowded and chart.links.all(neighbors => neighbors == [0, 1, 2])
+  expect not chart.has_many_places and chart.links.all(neighbors => neighbors == [0, 1, 2])
 }
 
 // Tries every place in turn, one sector at a time.

@@ -35,6 +35,23 @@ pub spec fn Plan.ends_at(self, targets: [Point]) -> Bool {
 
 pub spec fn Plan.has(self, branch: Int) -> Bool { @is_complete() and 0 <= branch < @courses.size }
 
+// The same branches feed each other the same amounts, the trunks start where they did, and the
+// arrows end there.
+pub spec fn keeps_ends(before: Plan, after: Plan) -> Bool {
+  before.is_complete()
+    and after.is_complete()
+    and identical(after.origin, before.origin)
+    and after.courses.size == before.courses.size
+    and after.tree.amounts == before.tree.amounts
+    and every i, branch in before.tree.branches {
+      (was, now) = (before.courses[i], after.courses[i])
+      after.tree.branches[i].parent == branch.parent
+        and after.tree.branches[i].amount == branch.amount
+        and (branch.parent is not none or identical(now[0].at, was[0].at))
+        and (i >= before.tree.amounts.size or identical(now[now.size - 1].at, was[was.size - 1].at))
+    }
+}
+
 pub fn Plan.width(self, branch: Int) -> F64 { @scale.drawn_width(@tree.branches[branch].amount) }
 
 pub fn Plan.end(self, branch: Int) -> Knot { @courses[branch][@courses[branch].size - 1] }

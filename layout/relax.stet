@@ -2,7 +2,7 @@
 // each round, and keeps a change only if it makes no hook and the picture scores better. The tree
 // stays as it is, apart from which side of a fork each branch takes.
 import ./bounds { Index }
-import ./course { Plan }
+import ./course { Plan, keeps_ends }
 import ./ground { Ground }
 import ./lineage { Lineage }
 import ./outward { Limits }
@@ -285,23 +285,6 @@ spec fn Relaxer.fits(self, plan: Plan) -> Bool {
     and @eases.size == count
     and @sketches.size == count
     and @index.count() == count
-}
-
-// The same branches feed each other the same amounts, the trunks start where they did, and the
-// arrows end there.
-pub spec fn keeps_ends(before: Plan, after: Plan) -> Bool {
-  before.is_complete()
-    and after.is_complete()
-    and identical(after.origin, before.origin)
-    and after.courses.size == before.courses.size
-    and after.tree.amounts == before.tree.amounts
-    and every i, branch in before.tree.branches {
-      (was, now) = (before.courses[i], after.courses[i])
-      after.tree.branches[i].parent == branch.parent
-        and after.tree.branches[i].amount == branch.amount
-        and (branch.parent is not none or identical(now[0].at, was[0].at))
-        and (i >= before.tree.amounts.size or identical(now[now.size - 1].at, was[was.size - 1].at))
-    }
 }
 
 // A change is to a knot that's there, and doesn't move or drop the origin or a destination.

@@ -107,7 +107,7 @@ pub fn Routes.way_from(self, at: Point, clearance: F64) -> Way {
   for may_cross in [false, true] {
     // Among many waypoints, a good way by a near one rules out most of the rest. And a leg that has
     // to cross the land is slow to judge, and does best to be short, so it isn't tried farther off.
-    if @chart.is_crowded {
+    if @chart.has_many_places {
       @try_near(edit best, start, @chart.around(@terrain, at, may_cross), may_cross)
       if may_cross { break }
     }

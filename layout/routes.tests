@@ -1,10 +1,9 @@
 import random
-import /tests/support/maps { block }
+import /tests/support/maps { block, usual_origin }
 import ./places { corner_places }
 import ./plane { point }
 import ./terrain { Obstacle }
 
-const home = point(0.0, 0.0)
 const goal = point(200.0, 0.0)
 
 // The way back from the goal, and the waypoints that it passes. Each test is run with a leg between
@@ -13,7 +12,7 @@ fn way_back(obstacles: [Obstacle]) -> (Way, List<Point>) {
   terrain = Terrain.new(obstacles)
   places = corner_places(terrain, 8.0)
   linked = Chart.new(terrain, places, few: each(places.size, 0))
-  routes = Routes.new(terrain, home, [goal], linked, 8.0)
+  routes = Routes.new(terrain, usual_origin, [goal], linked, 8.0)
   way = routes.way_from(goal, 8.0)
   var passed = List<Point>(), next = way.next
   while next != origin_waypoint {
@@ -88,8 +87,8 @@ test "legs between neighbors give ways that are about as good as legs between ev
   places = corner_places(terrain, 6.0)
   (complete, sparse) =
     (Chart.new(terrain, places, few: places.size), Chart.new(terrain, places, few: 0))
-  slow = Routes.new(terrain, home, goals, complete, 4.0)
-  quick = Routes.new(terrain, home, goals, sparse, 4.0)
+  slow = Routes.new(terrain, usual_origin, goals, complete, 4.0)
+  quick = Routes.new(terrain, usual_origin, goals, sparse, 4.0)
   for at in goals {
     (best, way) = (slow.way_from(at, 4.0), quick.way_from(at, 4.0))
     expect best.toll == 0.0 and way.toll == 0.0
@@ -103,10 +102,10 @@ test "no waypoint has a worse way than the leg straight from the origin, however
   sparse = Chart.new(terrain, corner_places(terrain, 6.0), few: 0)
 
   // The origin is walled in many times over.
-  rings = List.filled_by(each(0, 3, 40), i => Obstacle.circle(home, 20.0 + F64(i)))
+  rings = List.filled_by(each(0, 3, 40), i => Obstacle.circle(usual_origin, 20.0 + F64(i)))
   walled =
     Terrain.new(rings + terrain.edges.map(edge => Obstacle { outline: [edge.from, edge.to] }))
-  routes = Routes.new(walled, home, [], sparse, 4.0, each([], [1.0, 9.0]))
+  routes = Routes.new(walled, usual_origin, [], sparse, 4.0, each([], [1.0, 9.0]))
   expect routes.waypoints.size == sparse.places.size + 1
   for Waypoint { at, way, .. } in routes.waypoints[1..] {
     expect routes.cost(way) <= routes.cost(routes.way_by(origin_waypoint, at, 4.0))
@@ -118,7 +117,7 @@ test "no leg from a tight spot has less toll than the spot itself" {
   var rng = random.new(each(0..6))
   terrain = rocky_sea(edit rng)
   sparse = Chart.new(terrain, corner_places(terrain, 2.0), few: 0)
-  routes = Routes.new(terrain, home, [], sparse, 4.0, [9.0])
+  routes = Routes.new(terrain, usual_origin, [], sparse, 4.0, [9.0])
   for at in sparse.places {
     to = sparse.places[rng.below(sparse.places.size)]
     expect 0.0 < routes.start_at(at, 4.0).least_toll <= routes.tolls.on_leg(at, to, 4.0)

@@ -36,7 +36,7 @@ fn Frontier.new(routes: Routes, clearance: F64) -> Frontier {
   starts = routes.chart.places.map(at => routes.start_at(at, clearance))
   no_way = Way { next: origin_waypoint, length: 0.0, toll: F64.infinity() }
   var ways = List.filled(starts.size, no_way), offers = List<Offer>()
-  raises = if routes.chart.is_crowded { max_raises } else { 0 }
+  raises = if routes.chart.has_many_places { max_raises } else { 0 }
   for place, start in starts {
     offers.push(routes.direct_offer(edit ways[place], place, start, raises))
   }
@@ -77,7 +77,7 @@ fn Frontier.way_from(self, routes: Routes, place: Int) -> Way {
 
   // Legs between near neighbors alone would zigzag, so this cuts the corners.
   var way = @ways[place]
-  if routes.chart.is_crowded {
+  if routes.chart.has_many_places {
     routes.try_near(edit way, @starts[place], routes.chart.links[place], may_cross: false)
   }
 

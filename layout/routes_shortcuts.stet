@@ -13,7 +13,7 @@ fn Routes.start_at(self, at: Point, clearance: F64) -> Start {
   Start {
     at,
     clearance,
-    least_toll: if @chart.is_crowded {
+    least_toll: if @chart.has_many_places {
       max(@tolls.on_leg(at, at, clearance) - toll_slack, 0.0)
     } else {
       0.0

@@ -1,9 +1,8 @@
 // A branch that leaves its fork on the wrong side can't be nudged to the other, since it would have
 // to go through its sibling's end. This takes it there in one move.
-import ./course { Knot, Plan }
+import ./course { Knot, Plan, keeps_ends }
 import ./outward { Limits }
 import ./plane { direction, distance }
-import ./relax { keeps_ends }
 import ./shape { Shape, beside }
 
 // Exchanges a fork's branches, and lays the longer one alongside the shorter. The result is rough,

@@ -1,9 +1,8 @@
 // A band in a strait that it only just fits has no room to swing wide of its legs, and a sketch is
 // too rough to say whether it touches the shore.
-import ./course { Knot, Plan }
+import ./course { Knot, Plan, keeps_ends }
 import ./ground { Ground, passages }
 import ./plane { direction, distance }
-import ./relax { keeps_ends }
 import ./shape { Shape }
 import ./terrain { Terrain }
 

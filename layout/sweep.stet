@@ -76,11 +76,11 @@ fn Sweep.run(edit self, edit plan: Plan) {
   claim terminates
   claim never panics
   claim @is_sound(plan) and plan.courses.size == plan.tree.branches.size and @events.is_empty()
-  claim keeps_ends(old plan, plan)
+  claim grows_inward(old plan, plan)
 
   while @next_event() is some(Event { front, action, .. }) {
     invariant @is_sound(plan) and plan.courses.size == plan.tree.branches.size
-    invariant keeps_ends(old plan, plan)
+    invariant grows_inward(old plan, plan)
     decreases (open_count(@leads), bends_left(@leads), coming_count(@leads), @stale_count())
 
     if action is not :appear and not @active.has(front) { continue }
@@ -124,7 +124,7 @@ fn Sweep.start_branch(edit self, edit plan: Plan, end: Point, landing: Int?) {
   claim @is_sound(plan) and identical(plan.tree, old plan.tree)
   claim plan.courses.size == old plan.courses.size + 1
   claim open_count(@leads) <= open_count(old @leads) + 1
-  claim keeps_ends(old plan, plan) and identical(plan.end(old plan.courses.size).at, end)
+  claim grows_inward(old plan, plan) and identical(plan.end(old plan.courses.size).at, end)
 
   branch = plan.courses.size
   @leads = proof_only(@leads + [no_lead])
@@ -175,7 +175,7 @@ fn Sweep.add_front(edit self, edit plan: Plan, branch: Size, whole_way: Way, tak
   claim @is_sound(plan) and identical(plan.tree, old plan.tree)
   claim @leads == (old @leads).with_item_at(branch, @leads[branch])
   claim @leads[branch].next <= whole_way.next
-  claim keeps_ends(old plan, plan)
+  claim grows_inward(old plan, plan)
 
   var from = plan.courses[branch][0].at, way = whole_way
   while way.next != origin_waypoint and distance(from, @next_place(way)) <= room {
@@ -380,7 +380,7 @@ fn Sweep.join(edit self, edit plan: Plan, front: Size, other: Size, at: Point) {
   claim never panics
   claim @is_sound(plan) and plan.courses.size == plan.tree.branches.size
   claim open_count(@leads) < open_count(old @leads)
-  claim keeps_ends(old plan, plan)
+  claim grows_inward(old plan, plan)
 
   (a, b) = (@fronts[front].branch, @fronts[other].branch)
 
@@ -403,7 +403,7 @@ fn Sweep.bend(edit self, edit plan: Plan, front: Size) {
   claim never panics
   claim @is_sound(plan) and identical(plan.tree, old plan.tree) and @leads.size == old @leads.size
   claim open_count(@leads) <= open_count(old @leads) and bends_left(@leads) < bends_left(old @leads)
-  claim keeps_ends(old plan, plan)
+  claim grows_inward(old plan, plan)
 
   branch = @fronts[front].branch
   way = @add_bend(edit plan, branch, @fronts[front].way)

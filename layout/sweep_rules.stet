@@ -78,7 +78,7 @@ spec fn is_finished(plan: Plan, branch: Int) -> Bool {
 }
 
 // Courses only grow inward, so each branch ends where it did.
-spec fn keeps_ends(before: Plan, after: Plan) -> Bool {
+spec fn grows_inward(before: Plan, after: Plan) -> Bool {
   identical(after.origin, before.origin)
     and after.tree.amounts == before.tree.amounts
     and after.courses.size >= before.courses.size

@@ -1,4 +1,4 @@
-// Times seas that are so crowded that they need every try, as a built program.
+// Times seas that are so packed with islands that they need every try, as a built program.
 import flowmap { point }
 import random
 import /tests/support/maps { to }
@@ -10,13 +10,13 @@ const limit = 28s
 
 // A world with wider bands, and ports that are on the islands' own coasts. Some of those are
 // too hemmed in to reach, so it needs every try.
-fn crowded_world(seed: Int) -> Sea {
+fn packed_world(seed: Int) -> Sea {
   var sea = world(seed, 1400), rng = random.new(seed)
   for edit port in sea.destinations {
     port.at = sea.islands[rng.between(continents.size, sea.islands.size - 1)].outline[0]
   }
 
-  Sea { ..sea, name: "crowded {sea.name}", max_width: 24.0 }
+  Sea { ..sea, name: "packed {sea.name}", max_width: 24.0 }
 }
 
 fn main() -> u8 {
@@ -31,7 +31,7 @@ fn main() -> u8 {
 
   var results: List<Bool> = [packed.passes(limit, max_detour: 2.5, max_overlaps: 31)]
   for (seed, max_overlaps) in [(0, 8), (1, 8), (2, 9)] {
-    results.push(crowded_world(seed).passes(limit, max_detour: 2.0, max_overlaps))
+    results.push(packed_world(seed).passes(limit, max_detour: 2.0, max_overlaps))
   }
 
   if results.all(passed => passed) { 0 } else { 1 }

@@ -4,7 +4,7 @@ import math { tau }
 import random
 import ./support/flow_rules { sound_layout }
 import ./support/label_rules { sound_labels }
-import ./support/maps { block, home, island, lattice, pinned, to }
+import ./support/maps { block, island, lattice, pinned, to, usual_origin }
 import ./support/measures { length_ashore, reports }
 import ./support/random_maps { any_island, roomy }
 import ./support/request { Request }
@@ -110,7 +110,7 @@ test "an arrow to anywhere on a continent crosses little more of it than it has 
 
 test "a continent that's full of destinations has no band on another" {
   set_time_limit(120s)
-  map = layout(home, lattice(10, 10), [block(60.0, -190.0, 410.0, 160.0)], 10.0)
+  map = layout(usual_origin, lattice(10, 10), [block(60.0, -190.0, 410.0, 160.0)], 10.0)
   expect map.overlaps.all(overlap => overlap.other == :obstacle(0))
 }
 

@@ -1,7 +1,7 @@
 import flowmap { Clash, Hindrance, Label, Labeling, Obstacle, Options, point }
 import ./support/label_rules { sound_labels }
 import ./support/maps { block, page, pinned, polygon, to }
-import ./support/random_maps { any_labeling, crowded }
+import ./support/random_maps { any_labeling, cramped }
 import ./support/request { Request, due_east }
 
 const two = [to(400.0, 0.0, 1), to(400.0, 300.0, 1)]
@@ -80,19 +80,19 @@ test "a leader may touch or graze another label" {
   expect clashes(Labeling { labels }) == only_if(is_clash, 0, :leader_through(1))
 }
 
-fn crowded_clashes(seed: Int) -> List<Clash> {
-  request = crowded(seed)
+fn cramped_clashes(seed: Int) -> List<Clash> {
+  request = cramped(seed)
   sound_labels(request, any_labeling(seed, request, pin_chance: 0.5)).clashes
 }
 
-test "any crowded map's clashes are reported truly" (seed: Int) { _ = crowded_clashes(seed) }
+test "any cramped map's clashes are reported truly" (seed: Int) { _ = cramped_clashes(seed) }
 
 // Otherwise the checks on clashes could pass without having any to judge.
-test "these crowded maps' clashes are reported truly, and are of every kind" {
+test "these cramped maps' clashes are reported truly, and are of every kind" {
   set_time_limit(480s)
   var kinds = Set<Text>()
   for seed in 0..150 {
-    for clash in crowded_clashes(seed) { kinds.add("{clash.other}".cut('(').0) }
+    for clash in cramped_clashes(seed) { kinds.add("{clash.other}".cut('(').0) }
   }
 
   expect kinds.size == 6

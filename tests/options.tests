@@ -1,9 +1,9 @@
 // What the turning angle does to a whole map, and that nothing but the arguments decides a map.
 import flowmap { Destination, FlowMap, Options, layout }
 import ./support/flow_rules { sound_layout }
-import ./support/maps { home, to }
+import ./support/maps { to, usual_origin }
 import ./support/measures { trunk_count }
-import ./support/random_maps { crowded }
+import ./support/random_maps { cramped }
 import ./support/request { Request }
 
 fn at_bearing(degrees: F64) -> Destination {
@@ -36,13 +36,13 @@ test "a smaller angle gives more trunks" {
 
 test "the default angle is 45 degrees" {
   degrees = each(44.0, 46.0)
-  map = layout(home, [at_bearing(degrees), at_bearing(-degrees)], [], 10.0)
+  map = layout(usual_origin, [at_bearing(degrees), at_bearing(-degrees)], [], 10.0)
   expect trunk_count(map) == if degrees < 45.0 { 1 } else { 2 }
 }
 
 test "the same input gives the same map, whatever was laid out in between" {
   seed = each(0..30)
-  first = crowded(seed).layout()
-  _ = crowded(seed + 1).layout()
-  expect crowded(seed).layout() == first
+  first = cramped(seed).layout()
+  _ = cramped(seed + 1).layout()
+  expect cramped(seed).layout() == first
 }

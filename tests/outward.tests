@@ -3,7 +3,7 @@ import flowmap { Destination, FlowMap, Obstacle, Options, layout, point }
 import math { tau }
 import random
 import ./support/flow_rules { clean_layout, expect_no_hooks, sound_layout }
-import ./support/maps { block, home, to }
+import ./support/maps { block, to, usual_origin }
 import ./support/measures { points_outward, trunk_count }
 import ./support/request { Request }
 import ./support/ways { detour }
@@ -12,7 +12,7 @@ import ./support/ways { detour }
 fn outward_layout(destinations: [Destination], obstacles: [Obstacle] = []) -> FlowMap {
   map = clean_layout(Request { destinations, obstacles, max_width: 30.0 })
   for i, destination in destinations {
-    expect points_outward(map.bands[i], home)
+    expect points_outward(map.bands[i], usual_origin)
     expect detour(map, i) <= 1.5
   }
 
@@ -64,7 +64,7 @@ test "an arrow points back into a bay that opens away from the origin" {
     max_width: 30.0,
   }).bands[0]
 
-  expect arrow.centerline.any(at => at.x > 340.0) and not points_outward(arrow, home)
+  expect arrow.centerline.any(at => at.x > 340.0) and not points_outward(arrow, usual_origin)
 }
 
 // Scatters destinations over a share of the circle, with more going to the nearer ones.
@@ -142,5 +142,5 @@ test "a channel that only a wider band would have to go round doesn't excuse a h
     max_width: 0.1,
   })
 
-  expect points_outward(map.bands[1], home)
+  expect points_outward(map.bands[1], usual_origin)
 }

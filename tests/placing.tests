@@ -3,7 +3,7 @@ import ./support/clash_rules { gap }
 import ./support/ink { Segment, crossings }
 import ./support/label_rules { label_of, sound_labels }
 import ./support/maps { block, page, pinned, to, usual }
-import ./support/random_maps { any_labeling, crowded }
+import ./support/random_maps { any_labeling, cramped }
 import ./support/request { Request, due_east }
 
 fn leader_of(result: LabeledMap, i: Int) -> Segment {
@@ -115,7 +115,7 @@ test "fifty labels on a spiral have no clashes, and few leaders" {
 }
 
 test "no label moves for the sake of one that should give way" (seed: Int) {
-  request = crowded(seed)
+  request = cramped(seed)
   var labeling = any_labeling(seed, request, pin_chance: 0.0)
   all = request.with_labels(labeling)
 

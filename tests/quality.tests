@@ -3,7 +3,7 @@ import flowmap { Destination, FlowMap, Obstacle, Point, layout, point }
 import math { tau }
 import random
 import ./support/flow_rules { clean_layout }
-import ./support/maps { block, fan, home, to }
+import ./support/maps { block, fan, to, usual_origin }
 import ./support/measures { trunk_count }
 import ./support/request { Request }
 
@@ -81,7 +81,7 @@ test "an origin on the coast, with a destination behind the land" {
 }
 
 test "only the arrow to a destination inside an obstacle lies on it" {
-  map = layout(home, fan, [Obstacle.circle(point(720.0, 160.0), 50.0)], 30.0)
+  map = layout(usual_origin, fan, [Obstacle.circle(point(720.0, 160.0), 50.0)], 30.0)
   expect map.overlaps.map(overlap => (overlap.band, overlap.other)) == [(0, :obstacle(0))]
 }
 

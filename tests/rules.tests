@@ -1,8 +1,8 @@
 import flowmap { Obstacle, Options, Overlap, layout, point }
 import random
 import ./support/flow_rules { sound_layout }
-import ./support/maps { home, polygon, to }
-import ./support/random_maps { crowded }
+import ./support/maps { polygon, to, usual_origin }
+import ./support/random_maps { cramped }
 import ./support/request { Request }
 
 // Few values, so that destinations often coincide or lie in a line.
@@ -29,10 +29,14 @@ test "any layout keeps the rules" (
 
   min_width = thinness.map(times => F64(width) / F64(times))
   options = Options { min_width, max_turn_degrees: F64(degrees) }
-  if destinations.find_where(each => each.at == home) is some(i) {
-    expect layout(home, destinations, obstacles, F64(width), options) fails :destination_at_origin(
-      i
-    )
+  if destinations.find_where(each => each.at == usual_origin) is some(i) {
+    expect layout(
+      usual_origin,
+      destinations,
+      obstacles,
+      F64(width),
+      options,
+    ) fails :destination_at_origin(i)
   }
 
   _ = sound_layout(Request {
@@ -44,19 +48,19 @@ test "any layout keeps the rules" (
   })
 }
 
-test "any crowded layout keeps the rules" (seed: Int) { _ = sound_layout(crowded(seed)) }
+test "any cramped layout keeps the rules" (seed: Int) { _ = sound_layout(cramped(seed)) }
 
 // It's rare for the two branches of a fork to overlap, but they do in some of the last few.
 const seeds = List.filled_by(150, seed => seed) + [211, 494, 541, 752, 946, 960]
 
-test "these crowded layouts keep the rules" { _ = sound_layout(crowded(each(seeds))) }
+test "these cramped layouts keep the rules" { _ = sound_layout(cramped(each(seeds))) }
 
 // Otherwise the checks on overlaps could pass without having any to judge.
 test "those layouts have overlaps of every kind" {
   set_time_limit(120s)
   var kinds = Set<Text>()
   for seed in seeds {
-    map = crowded(seed).layout()
+    map = cramped(seed).layout()
     for Overlap { band, other, .. } in map.overlaps {
       mine = map.bands[band]
       kinds.add(match other {
@@ -80,14 +84,19 @@ test "the least width may be anything from a billionth of the widest to all of i
 }
 
 test "a trunk divides among its destinations, and a trickle is widened" {
-  map = layout(home, [to(400.0, 80.0, 60), to(400.0, -80.0, 39), to(380.0, -140.0, 1)], [], 20.0)
+  map = layout(
+    usual_origin,
+    [to(400.0, 80.0, 60), to(400.0, -80.0, 39), to(380.0, -140.0, 1)],
+    [],
+    20.0,
+  )
   expect map.bands.map(band => band.amount) == [60, 39, 1, 40, 100]
   expect map.bands.map(band => band.width.to_fixed(1)) == ["12.0", "7.8", "1.0", "8.0", "20.0"]
   expect map.bands.map(band => band.is_widened) == [false, false, true, false, false]
   expect map.bands[3].end == :fork(1, 2) and map.bands[4].end == :fork(0, 3)
 }
 
-test "no destinations give no bands" { expect layout(home, [], [], 20.0).bands.is_empty() }
+test "no destinations give no bands" { expect layout(usual_origin, [], [], 20.0).bands.is_empty() }
 
 test "the largest and smallest maps keep the rules" {
   unit = each(1e-49, 1e47)

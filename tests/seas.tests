@@ -3,7 +3,7 @@
 import flowmap { Obstacle }
 import ./support/flow_rules { clean_layout, sound_layout }
 import ./support/maps { block, fan }
-import ./support/random_maps { crowded }
+import ./support/random_maps { cramped }
 import ./support/request { Request, due_east }
 
 // These give 1,200 places for waypoints, if they're several bands' widths apart.
@@ -64,7 +64,7 @@ test "each speck that a band lies on is reported under its own number, however m
 }
 
 test "cramped maps keep the rules, with many rocks far off" {
-  var request = crowded(each(0..12))
+  var request = cramped(each(0..12))
   request.obstacles.append(rocks(30.0 * request.max_width + 300.0, 0.0, 6.0 * request.max_width))
   _ = sound_layout(request)
 }

@@ -5,7 +5,7 @@ import ./support/flow_rules { sound_layout }
 import ./support/label_rules { sound_labels }
 import ./support/maps { pinned, to }
 import ./support/measures { trunk_count }
-import ./support/random_maps { any_labeling, crowded }
+import ./support/random_maps { any_labeling, cramped }
 import ./support/request { Request }
 
 fn year(destinations: [Destination], full_amount: Int = 100) -> Request {
@@ -117,32 +117,32 @@ fn with_full_amount(take request: Request, full_amount: Int) -> Request {
   request
 }
 
-test "giving a crowded map its own total changes nothing" {
-  request = crowded(each(0..40))
+test "giving a cramped map its own total changes nothing" {
+  request = cramped(each(0..40))
   expect with_full_amount(request, max(total_of(request), 1)).layout() == request.layout()
 }
 
 // The full amount is anything from the total to a thousand times that.
-fn crowded_year(seed: Int) -> Request {
+fn cramped_year(seed: Int) -> Request {
   var rng = random.new(seed)
-  request = crowded(seed)
+  request = cramped(seed)
   times = (10).pow(rng.below(4))
   with_full_amount(request, rng.between(total_of(request) + 1, total_of(request) * times + 1))
 }
 
-test "any crowded map keeps the rules, with a larger full amount" (seed: Int) {
-  _ = sound_layout(crowded_year(seed))
+test "any cramped map keeps the rules, with a larger full amount" (seed: Int) {
+  _ = sound_layout(cramped_year(seed))
 }
 
 test "labels keep their rules, with a larger full amount" {
   seed = each(0..30)
-  request = crowded_year(seed)
+  request = cramped_year(seed)
   _ = sound_labels(request, any_labeling(seed, request, pin_chance: 0.3))
 }
 
-// Returns whether a crowded map is drawn, with just enough for its largest destination.
+// Returns whether a cramped map is drawn, with just enough for its largest destination.
 fn is_drawn_when_tight(seed: Int) -> Bool {
-  request = crowded(seed)
+  request = cramped(seed)
   largest = request.destinations.map(each => each.amount).max() else panic("it has destinations")
   tight = with_full_amount(request, max(largest, 1))
   _ = tight.layout() catch e {
@@ -154,7 +154,7 @@ fn is_drawn_when_tight(seed: Int) -> Bool {
   true
 }
 
-test "any crowded map keeps the rules or is refused, with a smaller full amount" (seed: Int) {
+test "any cramped map keeps the rules or is refused, with a smaller full amount" (seed: Int) {
   _ = is_drawn_when_tight(seed)
 }
 
@@ -163,9 +163,9 @@ test "a later try that has too wide a band is passed over" {
   expect is_drawn_when_tight(each(5, 6, 27))
 }
 
-test "two crowded maps draw the same amount alike, and share a legend" {
+test "two cramped maps draw the same amount alike, and share a legend" {
   seed = each(0..30)
-  (first, other) = (with_full_amount(crowded(seed), 60_000), crowded(seed + 1))
+  (first, other) = (with_full_amount(cramped(seed), 60_000), cramped(seed + 1))
   var second = Request { ..other, max_width: first.max_width, options: first.options }
   second.destinations[0].amount = first.destinations[0].amount
 

@@ -2,7 +2,7 @@
 import flowmap { Obstacle, Options, point }
 import random { Rng }
 import ./support/flow_rules { sound_layout }
-import ./support/maps { block, fence, home, polygon, to }
+import ./support/maps { block, fence, polygon, to, usual_origin }
 import ./support/measures { reports }
 import ./support/request { Request }
 
@@ -97,7 +97,7 @@ test "a band takes any channel that's twice its width, whatever the widest width
 
   // It goes out of the enclosure, or into it.
   (origin, destination) = if rng.chance(0.5) {
-    (home, outside)
+    (usual_origin, outside)
   } else {
     (outside.at, to(0.0, 0.0, 1))
   }

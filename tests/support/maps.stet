@@ -1,7 +1,7 @@
 // Short ways to write a map's places and obstacles, for the tests and the scripts.
 import flowmap { Destination, Label, Obstacle, Page, Point, point }
 
-pub const home = point(0.0, 0.0)
+pub const usual_origin = point(0.0, 0.0)
 
 pub fn to(x: F64, y: F64, amount: Int) -> Destination { Destination { at: point(x, y), amount } }
 

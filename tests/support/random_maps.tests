@@ -36,7 +36,7 @@ fn place(edit rng: Rng, reach: F64) -> Point {
 
 // It's too cramped to draw well, so that it has overlaps of every kind. The widths and the amounts
 // each range over several powers of ten.
-pub fn crowded(seed: Int) -> Request {
+pub fn cramped(seed: Int) -> Request {
   var rng = random.new(seed)
   destinations = List.filled_by(rng.between(1, 8), _ => Destination {
     at: place(edit rng, 200.0),

@@ -1,9 +1,9 @@
 // The arguments of one call.
 import flowmap { Destination, FlowMap, LabeledMap, Labeling, Obstacle, Options, Point }
-import ./maps { home, to }
+import ./maps { to, usual_origin }
 
 pub data Request {
-  origin: Point = home,
+  origin: Point = usual_origin,
   destinations: List<Destination>,
   obstacles: List<Obstacle> = [],
   max_width: F64 = 20.0,

@@ -1,23 +1,25 @@
 // A smooth curve swings wide of a long, straight leg. In a sea of islands it then runs over some,
-// and relaxing can't ease it off one without pushing it onto another. So such a leg gets a knot
-// near each end, which pins the curve to it. Relaxing drops those that it can do without.
-import ./course { Knot, Plan }
+// and relaxing can't ease it off one without pushing it onto another. So such a leg gets an anchor
+// near each end, which is a knot that holds the curve to it. Relaxing drops those that it can do
+// without.
+import ./course { Knot, Plan, keeps_ends }
 import ./curve
 import ./plane { Point, direction, distance }
-import ./relax { keeps_ends }
 import ./scale { Scale }
 import ./terrain { Terrain }
 
-pub fn pin(edit plan: Plan, terrain: Terrain) {
+pub fn add(edit plan: Plan, terrain: Terrain) {
   proved require plan.is_complete()
   claim terminates
   claim never panics except ["deep recursion"]
   claim keeps_ends(old plan, plan)
 
-  for branch in 0..plan.courses.size { plan.courses[branch] = pinned_course(plan, branch, terrain) }
+  for branch in 0..plan.courses.size {
+    plan.courses[branch] = anchored_course(plan, branch, terrain)
+  }
 }
 
-fn pinned_course(plan: Plan, branch: Int, terrain: Terrain) -> List<Knot> {
+fn anchored_course(plan: Plan, branch: Int, terrain: Terrain) -> List<Knot> {
   proved require plan.has(branch)
   claim terminates
   claim never panics except ["deep recursion"]
@@ -29,12 +31,12 @@ fn pinned_course(plan: Plan, branch: Int, terrain: Terrain) -> List<Knot> {
   (course, width) = (plan.courses[branch], plan.width(branch))
   var knots = List<Knot>()
   if plan.tree.branches[branch].parent is some(parent) {
-    knots = pins_between(plan.end(parent), course[0], width, plan.scale, terrain)
+    knots = anchors_between(plan.end(parent), course[0], width, plan.scale, terrain)
   }
 
   knots.push(course[0])
   for i in 1..course.size {
-    knots.append(pins_between(course[i - 1], course[i], width, plan.scale, terrain))
+    knots.append(anchors_between(course[i - 1], course[i], width, plan.scale, terrain))
     knots.push(course[i])
   }
 
@@ -42,7 +44,7 @@ fn pinned_course(plan: Plan, branch: Int, terrain: Terrain) -> List<Knot> {
 }
 
 // There are none unless a band would be clear of the obstacles on the leg, but not on the curve.
-fn pins_between(from: Knot, to: Knot, width: F64, scale: Scale, terrain: Terrain) -> List<Knot> {
+fn anchors_between(from: Knot, to: Knot, width: F64, scale: Scale, terrain: Terrain) -> List<Knot> {
   claim terminates
   claim never panics except ["deep recursion"]
 
