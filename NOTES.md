@@ -28,10 +28,10 @@
 ## Other rules
 
 ### Input
-- A call is refused for the first of these that's wrong, and the message names the destination, the
-  obstacle or the page. A length is out of range if it's NaN, or is farther from 0 than 1e50 or than
-  a billion times `min_width`. Right at a billionth of a length that a float can't hold, such as
-  1.1, rounding decides.
+- A call is refused for the first of these that's wrong. A length is out of range if it's NaN, or is
+  farther from 0 than 1e50 or than a billion times `min_width`. Right at a billionth of a length
+  that a float can't hold, such as 1.1, rounding decides. A message about a label's size or pin
+  names its destination, and one about the page says so.
   1. A `max_width` that isn't over 0 or is out of range, a `min_width` that's under 1e-50 or over
      `max_width`, a `max_turn_degrees` that isn't over 0 and under 90, or a `full_amount` that isn't
      over 0, even with no destinations.

@@ -1,11 +1,15 @@
 # flowmap
 
-Merges flows from one origin to many destinations into a branching tree of smooth bands, each as
-wide as the amount it carries. It steers them around obstacles, ends each in an arrowhead, and
-reports any overlap that it couldn't remove. It can also place a label for each destination. You get
-polygons and boxes, to draw however you like.
+flowmap is a Stet package for drawing where things go from one place, such as a port's exports. It
+merges the flows to many destinations into a tree that divides like a river, and each band of that
+is as wide as the amount it carries. It steers the bands around obstacles, ends each in an
+arrowhead, and reports any overlap that it couldn't remove. It can also place a label for each
+destination. It gives you polygons and boxes, which you can draw however you like.
 
-Add it to a Stet project with `stet add PATH/TO/THIS/FOLDER local/flowmap`.
+## Laying out a map
+Add the package to your project with `stet add PATH/TO/THIS/FOLDER local/flowmap`. Then call
+`layout` with an origin, the destinations and their amounts, any obstacles, and the width of the
+widest band. This program sends three flows past an island, and prints what's shown below it.
 
 ```stet
 import local/flowmap { Destination, Obstacle, point }
@@ -37,6 +41,10 @@ fn main() {
 100 is 20.0 wide
 ```
 
+The first three bands are the arrows, in the order of their destinations. The last is the trunk,
+which leaves the origin, and the one before it feeds the two smaller arrows. Nothing is printed
+about overlaps, because this map has none.
+
 demo/main.stet draws a whole map, with labels and a legend. Build it with
 `stet build demo/main.stet -o tmp/demo`, and then run `tmp/demo > tmp/exports.svg`.
 
@@ -45,13 +53,13 @@ Points and widths share one flat unit, such as pixels, so project longitudes and
 
 | Argument of `layout` | What it is |
 |-|-|
-| `origin` | Where the flow starts. |
-| `destinations` | A point and an amount for each. Amounts are whole numbers, 0 or more. |
-| `obstacles` | `Obstacle { outline }` for any polygon, or `Obstacle.circle` or `Obstacle.rectangle`. A circle has 24 sides, and its corners stick out by 1% of its radius. |
-| `max_width` | The width of the total of all the amounts, or of `options.full_amount` if you give one. An arrowhead is 1.6 times as wide as its band, plus 3 `min_width`, so it may be wider than this. |
+| `origin` | The flow starts here. |
+| `destinations` | Each has a point and an amount. Amounts are whole numbers, 0 or more, so that they add up exactly. For 2.5 tonnes, pass 2,500 kilograms. |
+| `obstacles` | The bands keep off these, which this page also calls land. Use `Obstacle { outline }` for any polygon, or for a wall between two points. `Obstacle.rectangle` and `Obstacle.circle` make common ones. A circle has 24 sides, and its corners stick out by 1% of its radius. |
+| `max_width` | This is the width of the total of all the amounts, or of `options.full_amount` if you give one. An arrowhead is 1.6 times as wide as its band, plus 3 `min_width`, so it may be wider than this. |
 | `options.min_width` | A thinner band is widened to this, and marked. The default is `max_width / 20`. |
-| `options.max_turn_degrees` | Two branches join if neither has to turn more than this. The default is 45. A smaller angle gives more trunks, and a map with overlaps or too wide a band may be tried with less. Smoothing then decides where each fork is drawn. |
-| `options.full_amount` | The amount that `max_width` stands for, as a whole number over 0. The default is the map's total. |
+| `options.max_turn_degrees` | Two branches join if neither has to turn more than this. The default is 45. A smaller angle gives more trunks, and a map with overlaps or too wide a band may be tried with less. Smoothing then moves the forks, so the angles that are drawn differ. |
+| `options.full_amount` | This is the amount that `max_width` stands for, as a whole number over 0. The default is the map's total. |
 
 An arrow doesn't turn back toward the origin, unless an obstacle makes it. With no obstacles, each
 arrowhead points within 90 degrees of the straight line from the origin to its destination, even if
@@ -86,25 +94,17 @@ Three kinds of overlap aren't reported:
   origin.
 - A widened band has no room in its fork, and may lie on the other branch until they first part,
   though it's reported if it cuts across that branch's middle.
-- A graze that's within a tenth of `min_width` of the bands' edges is ignored.
+- An overlap that's within a tenth of `min_width` of the bands' edges is a *graze*, and is ignored.
 
-Fifty destinations take about 0.04 seconds, a thousand about 1, and ten thousand about 40. A distant
-destination adds next to nothing. A map with overlaps is tried up to four ways, up to six more if
-its bands are thin, and up to four more if one is on land. Those are repeated for an origin that has
-to look past a lake for the sea. A trunk on its way to the sea calls for no more tries. Nor does an
-arrow on its own destination's land, but a thousand of those can take 20 to 40 seconds if they also
-get in each other's way. A map that's hopelessly crowded is much slower: 200 destinations on one
-spot take a minute or so.
-
-You can load the land with every island, since the time for each try grows roughly in step with the
-obstacles' corners. With 20 destinations, a sea of 400 small circles takes about 0.1 seconds, and
-1,600 take 0.4. If no flow comes near them, 1,600 take 0.2. A world with 16 ports takes about 0.05
-seconds with 120 ragged islands, 0.2 with 500, and 0.5 with 1,400.
-
-A sea that's so crowded that a band is left on land needs every try, and takes up to 25 times as
-long. That world of 1,400 takes 4 to 10 seconds if its ports are hemmed in. With a `max_width`
-of 24, 1,600 circles with gaps of 6 take about 9 seconds if a few destinations are among them. Ten
-thousand circles take about 10 if there's room, and a minute if they're as crowded as that.
+## Three things to watch for
+- **Add up rows that repeat a place before you pass them.** Each destination gets its own arrow, so
+  many in one place are slow, and give a tangle. A thousand shipments to 20 cities take about a
+  minute and have thousands of overlaps, but the 20 totals take a moment.
+- **A band may leave the page, and that isn't reported.** The page only limits labels. To keep the
+  bands in too, add a wall along each of its four sides, as `Obstacle { outline: [from, to] }`.
+- **The origin's marker can hide the arrow to a very near destination, and that isn't reported.**
+  The marker may reach 0.75 of `max_width` from the origin, so look out for a destination as near as
+  that.
 
 ## A series of maps
 Each map is scaled to its own total, unless you give it a `full_amount`. To compare maps, give them
@@ -189,9 +189,9 @@ label 1 is centered on 463, -80
 
 | Field of `Labeling` | What it is |
 |-|-|
-| `labels` | A `Label` or none for each destination, in the same order. Its size includes any padding. `pinned_at` fixes its corner with the least x and y, which is the top left in SVG. |
-| `barring_obstacles` | The indexes of the obstacles that labels must keep off. They may lie on the others. |
-| `page` | A rectangle for the labels to stay in. It doesn't limit the bands. |
+| `labels` | It has a `Label` or none for each destination, in the same order. Its size includes any padding. `pinned_at` fixes its corner with the least x and y, which is the top left in SVG. |
+| `barring_obstacles` | These are the indexes of the obstacles that labels must keep off. They may lie on the others. |
+| `page` | This is a rectangle for the labels to stay in. It doesn't limit the bands. |
 
 `labeled.labels[i]` is destination i's label, with its `low` corner, `width` and `height`. It's
 *beside* its destination if the box's nearest point is within one label height of it, and no other
@@ -215,10 +215,6 @@ destination, or else within six label heights, on a leader that avoids bands and
 it can. Failing that, it still comes back within six heights, and its clashes are reported. The
 label with the smaller amount gives way, or the later one on a tie.
 
-**This is a search that can miss.** It tries a grid of places, so it may overlook a gap that a label
-only just fits, and it never moves one label to make room for a later one. Pin any that you'd rather
-have elsewhere.
-
 The other labels give way to a pinned one. If the map without pins has no band on any pinned label,
 beyond a graze, you get exactly that map, so you can pin labels where they are to keep them still.
 Otherwise bands steer round all the pins as they would round obstacles, and an arrow goes straight
@@ -226,13 +222,39 @@ in to a label that covers its destination. A band that lies on a pin is a clash,
 Nothing else in a `Labeling` changes the bands, so you can translate the names and keep your
 picture.
 
-A thousand labels add about 0.1 seconds if they have room, and 1 if they'd cover the map twice over.
-Labels that are each a fifth of the map across take 4 or more. Pins cost next to nothing if no band
-is on them. Otherwise the map is drawn again with an obstacle for each, so pinning all thousand over
-their destinations took 15.
+## How long it takes
+A map that has overlaps is tried again in other ways, so it takes longer than one that has none. The
+time for each try grows roughly in step with the obstacles' corners, and a distant destination adds
+next to nothing.
+
+| Map | Seconds |
+|-|-|
+| 50, 1,000 or 10,000 destinations | 0.04, 1 or 40 |
+| 1,000 destinations on land that get in each other's way | 20 to 40 |
+| 200 destinations on one spot | 60 |
+| 20 destinations among 400, 1,600 or 10,000 small circles | 0.1, 0.4 or 10 |
+| 1,600 or 10,000 circles that are so close that a band is left on land | 9 or 60 |
+| A world of 16 ports and 120, 500 or 1,400 ragged islands | 0.05, 0.2 or 0.5 |
+| That world of 1,400, with its ports hemmed in | 4 to 10 |
+| 1,000 labels that have room, cover the map twice over, or are each a fifth of it across | 0.1, 1 or at least 4 more |
+| 1,000 labels that are pinned over their destinations, so that the map is drawn again | 15 |
+
+## Where the search can miss
+Avoiding overlaps is a search, so it may leave one that a better map wouldn't have. Such an overlap
+is still reported. These are the known misses:
+- About one map in forty has an overlap if its ports are exactly on a jagged coast.
+- Two branches that need the same tight strait may go through it apart, and cross.
+- Hundreds of destinations that are all on land often get in each other's way.
+- Very thin bands between distant destinations may overlap, since the near flows come first.
+- Arrows may swing wide if the origin is in a lake, or is on land beside one that other obstacles
+  enclose. They do so to leave the lake over the least land.
+- Rarely, a band runs right across an obstacle that it could have gone round, or is left on land
+  beside a strait that it fits. The second is mostly when `max_width` is dozens of times as wide.
+- A label tries a grid of places, so it may overlook a gap that it only just fits, and it never
+  moves to make room for a later one. Pin any label that you'd rather have elsewhere.
 
 ## What's proved
-For every call of `layout` or `layout_with_labels` that returns a map:
+The compiler proves these for every call of `layout` or `layout_with_labels` that returns a map:
 - The amount entering each fork equals the sum of the amounts leaving it, and the trunks add up to
   the destinations' total.
 - Every destination is the tip of exactly one band, which carries its amount, and exactly one chain
@@ -249,7 +271,7 @@ For every call of `layout` or `layout_with_labels` that returns a map:
 - Every trunk's centerline starts exactly on the origin. Every arrow has an arrowhead, whose point
   is exactly on its destination and is a corner of its outline.
 
-And for its labels:
+It proves these for the map's labels:
 - Every label that you ask for comes back once, at its size, and no other does. A pinned one is at
   its place, and any other is within six of its heights of its destination.
 - A label that's beside its destination has no leader, and every other label has one. It runs from
@@ -272,7 +294,7 @@ The proofs stop here:
 - They're about those two calls, and not `Obstacle.circle` or `Obstacle.rectangle`.
 
 ## What's only tested
-The rest of the geometry is measured on the outlines of generated maps, many of them crowded, with
+The rest of the geometry is measured on the outlines of generated maps, many of them cramped, with
 many values of `min_width`:
 - Each outline is as wide as its `width` says. Measured square to the way that the band is going,
   it's within a fifth of a percent.
@@ -290,26 +312,25 @@ many values of `min_width`:
   those.
 - A `full_amount` that's just the total gives the same map as none.
 
-Which place a label gets is tested by examples, and test/time_labels.stet checks that a thousand labels
-add under 2 seconds.
+Examples test which place a label gets, which `Problem` a refusal gives, which branches
+`max_turn_degrees` lets join, and that laying a map out twice gives the same map. Nothing compares
+maps between machines.
 
-Examples test which `Problem` a refusal gives, which branches `max_turn_degrees` lets join, and that
-laying a map out twice gives the same map. Nothing compares maps between machines.
+How well the search avoids overlaps is tested on straits, bays, coasts, scattered islands, seas of
+thousands, destinations and origins on land, distant destinations, big flows to near ones and very
+thin bands. Scripts count its misses in 2,200 more maps, and time the largest ones.
 
-Avoiding overlaps is a search that can miss, and is tested on straits, bays, coasts, scattered
-islands, seas of thousands, destinations and origins on land, distant destinations, big flows to
-near ones and very thin bands. It misses most often in these places:
-- Ports that are exactly on a jagged coast, on about one map in forty.
-- A tight strait that several branches need, where two may go through apart and cross. Rarely, a
-  band is left on land beside a strait that it fits, mostly if `max_width` is dozens of times as
-  wide.
-- Hundreds of destinations that are all on land.
-- An origin in a lake, or on land beside one that's enclosed by other obstacles than its own. Its
-  arrows may swing wide, to leave the lake over the least land.
-- Very thin bands between distant destinations, since the near flows aren't crowded for their sake.
+## Working on the package
+flowmap.stet and labeling.stet check a call's arguments, and rules.stet has the terms that their
+claims use. The work is done in layout/. Start there with tries.stet, which says which tries are
+made, and attempt.stet, which runs the steps of one.
 
-Rarely, a band runs right across an obstacle that it could have gone round. test/count_misses.stet counts
-the tangles in a thousand maps of islands and ports, and the tangles and long ways in 1,200 whose
-origin is inland. test/time_islands.stet checks that seas of up to 4,000 islands take only seconds,
-test/time_packed_seas.stet times those that need every try, and test/time_distant.stet checks that a distant
-destination adds little time.
+| Tests | What they do |
+|-|-|
+| layout/\*.tests | Each tests the module that it's beside. |
+| flowmap.tests | It checks the reports of overlaps on random tangles, which skip the search. |
+| tests/\*.tests | Each tests whole maps of one kind, as a caller sees them. |
+| tests/support/ | It has their helpers. The rules there share no geometry with the package, and mustn't. |
+| test/ | It has the scripts, which time the built package and count its misses. |
+
+To check a change, run `stet prove --thorough`, and then `stet test --thorough --scripts`.

@@ -133,6 +133,7 @@ fn through_straits(take setting: Setting, take best: Drawing) -> Drawing {
       widest_tried = width
     }
 
+    // A try that's passed over leaves `next_width` as it is, so that width is added again.
     drawing = untangled_try(setting, approach) else continue
     ashore = drawing.widths_ashore(setting.job)
     best = better(best, drawing)
