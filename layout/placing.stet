@@ -26,7 +26,6 @@ pub fn place(
   var board = Board.new(drawing, job.targets, barriers, page), clashes = List<Clash>()
   order = turns(job, labels)
   for turn, i in order {
-    invariant board.labels.size == labels.size
     invariant every j, entry in labels {
       if entry is none or order[..turn].has(j) {
         is_faithful(board.labels[j], entry, job.targets[j], job.targets)

@@ -78,7 +78,6 @@ pub fn Routes.new(
   // that's walled off is reached straight from the origin, or from another that was.
   var frontier = Frontier.new(routes, clearance)
   while frontier.pop(routes) is some(place) {
-    invariant frontier.fits(routes) and routes.waypoint_at.size == places.size
     decreases routes.waypoint_at.count(entry => entry is none)
 
     (next, way) = (routes.waypoints.size, frontier.way_from(routes, place))

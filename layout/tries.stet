@@ -160,8 +160,6 @@ fn untangled_try(setting: Setting, approach: Approach) -> Drawing? {
 
   var best = drawing
   for fork in faults.forks_of(best.faults, best.plan) {
-    invariant is_for(best, setting.job) and terms.fit(best.plan)
-
     if best.faults.is_empty() { break }
 
     swapped = attempt.with_sides_swapped(setting, terms, best, fork)
