@@ -1,3 +1,4 @@
+// Which clashes are reported for a label, and which are only a graze.
 import flowmap { Clash, Hindrance, Label, Labeling, Obstacle, Options, point }
 import ./support/label_rules { sound_labels }
 import ./support/maps { block, page, pinned, polygon, to }

@@ -1,3 +1,4 @@
+// Labels' leaders, what pinning one does to the bands, and the labels that are refused.
 import flowmap { Clash, Label, Labeling, Leader, point }
 import math { tau }
 import random

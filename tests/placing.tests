@@ -1,3 +1,4 @@
+// Which place a label gets.
 import flowmap { Clash, Label, LabeledMap, Labeling, Leader, point }
 import ./support/clash_rules { gap }
 import ./support/ink { Segment, crossings }

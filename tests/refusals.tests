@@ -1,3 +1,4 @@
+// The calls that are refused, and which `Problem` each gives.
 import flowmap { Labeling, Obstacle, Options, layout, point }
 import ./support/maps { polygon, to, usual, usual_origin }
 import ./support/request { Request }

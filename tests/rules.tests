@@ -1,3 +1,4 @@
+// Generated maps and extreme ones keep the rules in support/flow_rules.tests.
 import flowmap { Obstacle, Options, Overlap, layout, point }
 import random
 import ./support/flow_rules { sound_layout }
